@@ -1,0 +1,12 @@
+// The operator's list of yarn batches and machines.
+import json { Json }
+import ./machine { Machine }
+import ./swatch { Swatch }
+
+pub data Catalog is Json { batches: Map<Text, Swatch>, machines: Map<Text, Machine> }
+
+pub type Unknown = batch | machine
+
+pub fn Catalog.look_up(self, batch: Str, machine_name: Str) -> (Swatch, Machine) fails Unknown {
+  (@batches.get(batch) else fail :batch, @machines.get(machine_name) else fail :machine)
+}

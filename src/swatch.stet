@@ -23,3 +23,13 @@ pub fn Swatch.nearest_rows(self, height: Length) -> Size {
 
   (2 * height.units * @rows + @washed_height_mm.units) / (2 * @washed_height_mm.units)
 }
+
+// ## Ticks
+// Positions are compared in ticks, which keeps the arithmetic exact. A tick is small enough that a
+// hundredth of a millimetre, and a stitch or a row, are both a whole number of them. Ticks across
+// the fabric and ticks up it aren't the same size.
+
+pub fn Swatch.width_ticks(self, width: Length) -> Int { width.units * @stitches }
+pub fn Swatch.height_ticks(self, height: Length) -> Int { height.units * @rows }
+pub fn Swatch.stitch_ticks(self) -> Int { @washed_width_mm.units }
+pub fn Swatch.row_ticks(self) -> Int { @washed_height_mm.units }

@@ -1,7 +1,13 @@
 import ./machine { Machine }
-import ./swatch { Swatch }
+import ./outline { Outline, Point }
+import ./swatch { Length, Swatch }
 
 // A stitch is 1 mm wide and a row is 1 mm high, so a test's measurements are also its counts.
 pub const square = Swatch { stitches: 100, rows: 100, washed_width_mm: 100, washed_height_mm: 100 }
 
 pub const flat_bed = Machine { needles: 200, max_increase: 1, max_decrease: 3, shaping_interval: 2 }
+
+// Makes an outline from pairs of a height and a width.
+pub fn through(points: [(Length, Length)]) -> Outline {
+  points.map(((height_mm, width_mm)) => Point { height_mm, width_mm })
+}

@@ -1,0 +1,73 @@
+// An edge's outline, and what it asks of each stretch of rows.
+import json { Json }
+import ./swatch { Length, Swatch }
+
+const max_points = 1000
+
+pub data Point is Json { height_mm: Length, width_mm: Length }
+
+// Straight lines join the points. Two points at one height make a level step, as at an underarm.
+pub type Outline = List<Point>
+  where 2 <= it.size <= max_points, "must have 2 to 1000 points",
+    runs_upward(it), "must start at height 0 and never go down",
+    has_two_widths_at_most(it), "must have at most two points at any height"
+
+fn runs_upward(points: [Point]) -> Bool {
+  points.first()?.height_mm == 0 and points.map(point => point.height_mm).is_sorted()
+}
+
+fn has_two_widths_at_most(points: [Point]) -> Bool {
+  every i in 2..points.size { points[i - 2].height_mm != points[i].height_mm }
+}
+
+// The least and the greatest width of a part of an outline, in ticks, rounded outward.
+pub data Span { narrowest: Int, widest: Int }
+
+fn Span.with_span(self, other: Span) -> Span {
+  Span { narrowest: min(@narrowest, other.narrowest), widest: max(@widest, other.widest) }
+}
+
+// How far a straight edge of this width gets from that part of the outline.
+pub fn Span.departure(self, width: Int) -> Int { max(width - @narrowest, @widest - width) }
+
+// The shaping rows cut a piece into *stretches*, in each of which the stitch count can't change.
+// Returns the span of each. The last stretch is whatever lies above the last shaping row, so it has
+// the final stitch count even if it has no rows.
+pub fn stretch_spans(edge: Outline, washed: Swatch, shaping_rows: [Int], rows: Int) -> List<Span> {
+  claim result.size == shaping_rows.size + 1
+
+  List.filled_by(shaping_rows.size + 1, i => {
+    bottom = if i == 0 { 0 } else { shaping_rows[i - 1] }
+
+    // The outline may end up to half a row above the last row.
+    top = if i == shaping_rows.size { rows + 1 } else { shaping_rows[i] }
+    span_between(edge, washed, bottom * washed.row_ticks(), top * washed.row_ticks())
+  })
+}
+
+// A level step exactly at `bottom` or `top` counts only with the width on this side of it.
+fn span_between(edge: Outline, washed: Swatch, bottom: Int, top: Int) -> Span {
+  first = edge.partition_point(point => washed.height_ticks(point.height_mm) <= bottom)
+  end = edge.partition_point(point => washed.height_ticks(point.height_mm) < top)
+  var span = span_at(edge, washed, first, bottom).with_span(span_at(edge, washed, end, top))
+  for point in edge[first..end] { span = span.with_span(point.span(washed)) }
+
+  span
+}
+
+fn Point.span(self, washed: Swatch) -> Span {
+  width = washed.width_ticks(@width_mm)
+  Span { narrowest: width, widest: width }
+}
+
+// The width at a height on the line that ends at `edge[next]`. Above its last point, an outline
+// goes straight on.
+fn span_at(edge: Outline, washed: Swatch, next: Int, height: Int) -> Span {
+  below = edge[next - 1]
+  above = edge.get(next) else return below.span(washed)
+  base = washed.width_ticks(below.width_mm)
+  line_height = washed.height_ticks(above.height_mm) - washed.height_ticks(below.height_mm)
+  gain =
+    (washed.width_ticks(above.width_mm) - base) * (height - washed.height_ticks(below.height_mm))
+  Span { narrowest: base + gain.floor_div(line_height), widest: base + gain.ceil_div(line_height) }
+}

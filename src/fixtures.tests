@@ -1,5 +1,7 @@
+import ./job { Job }
 import ./machine { Machine }
 import ./outline { Outline, Point }
+import ./pattern { Pattern }
 import ./swatch { Length, Swatch }
 
 // A stitch is 1 mm wide and a row is 1 mm high, so a test's measurements are also its counts.
@@ -10,4 +12,12 @@ pub const flat_bed = Machine { needles: 200, max_increase: 1, max_decrease: 3, s
 // Makes an outline from pairs of a height and a width.
 pub fn through(points: [(Length, Length)]) -> Outline {
   points.map(((height_mm, width_mm)) => Point { height_mm, width_mm })
+}
+
+pub fn square_job(
+  points: [(Length, Length)],
+  pattern: Pattern = Pattern {},
+  machine: Machine = flat_bed,
+) -> Job {
+  Job { outline: through(points), swatch: square, machine, pattern }
 }

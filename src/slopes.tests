@@ -1,0 +1,55 @@
+import ./fixtures { square_job }
+import ./pattern { Pattern, RowRange }
+import ./swatch { Length }
+
+// Returns the heights of the slope that's too steep, with the stitches needed and possible.
+fn steep_part(
+  points: [(Length, Length)],
+  pattern: Pattern = Pattern {},
+) -> (Length, Length, Int, Int)? {
+  job = square_job(points, pattern)
+  rows = job.swatch.nearest_rows(points[points.size - 1].0)
+  slope = try too_steep(job, pattern.shaping_rows(job.machine, rows))
+  (slope.from.height_mm, slope.to.height_mm, slope.needed, slope.possible)
+}
+
+fn forbidding(from: pattern.Row, to: pattern.Row) -> Pattern {
+  Pattern { forbidden_rows: [RowRange { from, to }] }
+}
+
+test "a slope at the machine's limit passes, and one more stitch doesn't" {
+  expect steep_part([(0, 50), (20, 60)]) is none
+  expect steep_part([(0, 50), (20, 61)]) == (0, 20, 11, 10)
+  expect steep_part([(0, 50), (20, 20)]) is none
+  expect steep_part([(0, 50), (20, 19)]) == (0, 20, 31, 30)
+}
+
+test "a steep slope isn't spread over the straight rows around it" {
+  expect steep_part([(0, 50), (100, 50), (110, 56), (200, 56)]) == (100, 110, 6, 5)
+  expect steep_part([(0, 50), (101, 50), (111, 56), (200, 56)]) == (101, 111, 6, 5)
+  expect steep_part([(0, 50), (101, 50), (111, 55), (200, 55)]) is none
+}
+
+test "drawing a slope as many short lines doesn't change the verdict" {
+  at_limit = List.filled_by(41, i => (Length.units(50 * i), Length.units(5000 + 25 * i)))
+  expect steep_part(at_limit) is none
+
+  twice_that = List.filled_by(21, i => (Length.units(100 * i), Length.units(5000 + 100 * i)))
+  expect steep_part(twice_that) == (0, 20, 20, 10)
+}
+
+test "a level step has to fit in one move" {
+  expect steep_part([(0, 50), (11, 50), (11, 47), (40, 47)]) is none
+  expect steep_part([(0, 50), (11, 50), (11, 46), (40, 46)]) == (11, 11, 4, 3)
+}
+
+test "a spike between two shaping rows isn't overlooked" {
+  expect steep_part([(0, 50), (10.2, 50), (10.4, 70), (10.6, 50), (40, 50)]) == (10.2, 10.4, 20, 1)
+}
+
+test "forbidden rows and part repeats don't count" {
+  expect steep_part([(0, 50), (20, 60)], forbidding(8, 8)) == (0, 20, 10, 9)
+  expect steep_part([(0, 50), (40, 50), (50, 51), (90, 51)], forbidding(20, 70)) == (40, 50, 1, 0)
+  expect steep_part([(0, 50), (20, 28)], Pattern { repeat: 2 }) == (0, 20, 22, 20)
+  expect steep_part([(0, 48), (200, 44)], Pattern { repeat: 4 }) == (0, 200, 4, 0)
+}

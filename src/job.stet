@@ -11,3 +11,20 @@ pub fn Job.repeats_at(self, point: Point) -> Int {
 }
 
 pub fn Job.stitches_at(self, point: Point) -> Int { @pattern.stitches(@repeats_at(point)) }
+
+pub fn Job.top(self) -> Point { @outline[@outline.size - 1] }
+pub fn Job.first_repeats(self) -> Int { @repeats_at(@outline[0]) }
+pub fn Job.final_repeats(self) -> Int { @repeats_at(@top()) }
+
+// The washed width of a row, in ticks.
+pub fn Job.width_of(self, repeats: Int) -> Int {
+  @pattern.stitches(repeats) * @swatch.stitch_ticks()
+}
+
+pub spec fn Job.can_hold(self, repeats: Int) -> Bool {
+  @pattern.fewest_repeats() <= repeats <= @pattern.most_repeats(@machine)
+}
+
+// The most repeats that one step can add, and remove.
+pub fn Job.most_added(self) -> Int { @machine.max_increase / @pattern.repeat }
+pub fn Job.most_removed(self) -> Int { @machine.max_decrease / @pattern.repeat }

@@ -1,0 +1,111 @@
+// Chooses how many repeats each stretch has, to follow the outline as closely as the machine can.
+//
+// For a given departure, each stretch has a range of counts that stay within it and can still reach
+// the final count. Those ranges are a *corridor*. We search for the narrowest one, and walk up it.
+import ./job { Job }
+import ./outline { Span }
+
+data Range { low: Int, high: Int }
+
+pub spec fn can_step(job: Job, from: Int, to: Int) -> Bool {
+  from - job.most_removed() <= to <= from + job.most_added()
+}
+
+// `spans` has an item for each stretch. The caller has checked that the outline fits the bed, and
+// that there are enough steps to get from its first point to its last.
+pub fn closest_repeats(job: Job, spans: [Span]) -> List<Int> {
+  require not spans.is_empty()
+  claim result.size == spans.size
+  claim result[0] == job.first_repeats() and result[spans.size - 1] == job.final_repeats()
+  claim every repeats in result { job.can_hold(repeats) }
+  claim every i in 1..result.size { can_step(job, result[i - 1], result[i]) }
+
+  ranges = corridor(job, spans, least_departure(job, spans))
+    else panic("the machine can get from the first point to the last")
+  var counts: List<Int> = [job.first_repeats()]
+  for at in 1..spans.size {
+    invariant counts.size == at and counts[0] == job.first_repeats()
+    invariant ranges[at - 1].low <= counts[at - 1] <= ranges[at - 1].high
+    invariant every repeats in counts { job.can_hold(repeats) }
+    invariant every i in 1..counts.size { can_step(job, counts[i - 1], counts[i]) }
+
+    previous = counts[at - 1]
+    low = max(ranges[at].low, previous - job.most_removed())
+    high = min(ranges[at].high, previous + job.most_added())
+    counts.push(min(max(preferred_repeats(job, spans[at], previous), low), high))
+  }
+
+  counts
+}
+
+// Moves no further than it takes to meet the outline. Aiming for the middle of the span would begin
+// and end an even slope with steps of odd sizes.
+fn preferred_repeats(job: Job, span: Span, previous: Int) -> Int {
+  job.pattern.nearest_repeats(job.swatch, job.width_of(previous).clamp(span.narrowest, span.widest))
+}
+
+// The least departure, in ticks, that has a corridor.
+fn least_departure(job: Job, spans: [Span]) -> Int {
+  // Nothing on the bed is this far from an outline that fits it.
+  var enough = 2 * job.machine.needles * job.swatch.stitch_ticks(), too_little = -1
+  while enough - too_little > 1 {
+    middle = (enough + too_little) / 2
+    if corridor(job, spans, middle) is none { too_little = middle } else { enough = middle }
+  }
+
+  enough
+}
+
+// Whether one step can get into `next` from anywhere in `range`.
+spec fn leads_to(job: Job, range: Range, next: Range) -> Bool {
+  next.low - job.most_added() <= range.low and range.high <= next.high + job.most_removed()
+}
+
+spec fn is_on_bed(job: Job, range: Range) -> Bool {
+  range.low <= range.high and job.can_hold(range.low) and job.can_hold(range.high)
+}
+
+fn corridor(job: Job, spans: [Span], departure: Int) -> List<Range>? {
+  require not spans.is_empty()
+  claim if result is some(found) {
+    found.size == spans.size
+      and found[0].low <= job.first_repeats() <= found[0].high
+      and found[spans.size - 1] == Range { low: job.final_repeats(), high: job.final_repeats() }
+      and every i in 0..found.size { is_on_bed(job, found[i]) }
+      and every i in 1..found.size { leads_to(job, found[i - 1], found[i]) }
+  }
+
+  goal = Range { low: job.final_repeats(), high: job.final_repeats() }
+  var ranges = List.filled(spans.size, goal), can_finish = goal
+  for at in reverse 0..spans.size {
+    invariant ranges.size == spans.size and ranges[spans.size - 1] == goal
+    invariant if at == spans.size {
+      can_finish == goal
+    } else {
+      leads_to(job, can_finish, ranges[at])
+    }
+
+    invariant every i in at..ranges.size { is_on_bed(job, ranges[i]) }
+    invariant every i in at + 1..ranges.size { leads_to(job, ranges[i - 1], ranges[i]) }
+
+    near = repeats_within(job, spans[at], departure)
+    range = Range { low: max(near.low, can_finish.low), high: min(near.high, can_finish.high) }
+    if range.low > range.high { return none }
+    ranges[at] = range
+    can_finish = Range { low: range.low - job.most_added(), high: range.high + job.most_removed() }
+  }
+
+  if ranges[0].low <= job.first_repeats() <= ranges[0].high { ranges } else { none }
+}
+
+// The counts that fit the bed, and are no further than `departure` from any width in the span.
+fn repeats_within(job: Job, span: Span, departure: Int) -> Range {
+  edge_width = job.width_of(0)
+  repeat_width = job.pattern.repeat * job.swatch.stitch_ticks()
+  fewest = (span.widest - departure - edge_width).ceil_div(repeat_width)
+  most = (span.narrowest + departure - edge_width).floor_div(repeat_width)
+  Range {
+    low: max(fewest, job.pattern.fewest_repeats()),
+    high: min(most, job.pattern.most_repeats(job.machine)),
+  }
+}

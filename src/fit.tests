@@ -1,0 +1,27 @@
+import ./fixtures { square, square_job }
+import ./swatch { Length }
+
+fn fitted(points: [(Length, Length)], shaping_rows: [Int]) -> List<Int> {
+  job = square_job(points)
+  rows = square.nearest_rows(job.top().height_mm)
+  closest_repeats(job, outline.stretch_spans(job.outline, square, shaping_rows, rows))
+}
+
+test "a straight edge keeps its count" {
+  expect fitted([(0, 50.4), (6, 50.4)], [2, 4, 6]) == [50, 50, 50, 50]
+  expect fitted([(0, 50), (6, 50)], []) == [50]
+}
+
+test "a gentle slope steps halfway between two counts" {
+  expect fitted([(0, 50), (8, 51)], [2, 4, 6, 8]) == [50, 50, 51, 51, 51]
+}
+
+test "an even slope has even steps" {
+  expect fitted([(0, 50), (8, 42)], [2, 4, 6, 8]) == [50, 48, 46, 44, 42]
+}
+
+test "the knitting gets ahead of the outline before a gap in the shaping rows" {
+  expect fitted([(0, 50), (32, 58)], [2, 4, 6, 8, 26, 28, 30, 32])
+    == [50, 51, 52, 53, 54, 55, 56, 57, 58]
+  expect fitted([(0, 50), (16, 46)], [2, 4]) == [50, 49, 46]
+}

@@ -33,7 +33,12 @@ pub fn Span.departure(self, width: Int) -> Int { max(width - @narrowest, @widest
 // The shaping rows cut a piece into *stretches*, in each of which the stitch count can't change.
 // Returns the span of each. The last stretch is whatever lies above the last shaping row, so it has
 // the final stitch count even if it has no rows.
-pub fn stretch_spans(edge: Outline, washed: Swatch, shaping_rows: [Int], rows: Int) -> List<Span> {
+pub fn stretch_spans(
+  outline: Outline,
+  swatch: Swatch,
+  shaping_rows: [Int],
+  rows: Int,
+) -> List<Span> {
   claim result.size == shaping_rows.size + 1
 
   List.filled_by(shaping_rows.size + 1, i => {
@@ -41,33 +46,33 @@ pub fn stretch_spans(edge: Outline, washed: Swatch, shaping_rows: [Int], rows: I
 
     // The outline may end up to half a row above the last row.
     top = if i == shaping_rows.size { rows + 1 } else { shaping_rows[i] }
-    span_between(edge, washed, bottom * washed.row_ticks(), top * washed.row_ticks())
+    span_between(outline, swatch, bottom * swatch.row_ticks(), top * swatch.row_ticks())
   })
 }
 
 // A level step exactly at `bottom` or `top` counts only with the width on this side of it.
-fn span_between(edge: Outline, washed: Swatch, bottom: Int, top: Int) -> Span {
-  first = edge.partition_point(point => washed.height_ticks(point.height_mm) <= bottom)
-  end = edge.partition_point(point => washed.height_ticks(point.height_mm) < top)
-  var span = span_at(edge, washed, first, bottom).with_span(span_at(edge, washed, end, top))
-  for point in edge[first..end] { span = span.with_span(point.span(washed)) }
+fn span_between(outline: Outline, swatch: Swatch, bottom: Int, top: Int) -> Span {
+  first = outline.partition_point(point => swatch.height_ticks(point.height_mm) <= bottom)
+  end = outline.partition_point(point => swatch.height_ticks(point.height_mm) < top)
+  var span = span_at(outline, swatch, first, bottom).with_span(span_at(outline, swatch, end, top))
+  for point in outline[first..end] { span = span.with_span(point.span(swatch)) }
 
   span
 }
 
-fn Point.span(self, washed: Swatch) -> Span {
-  width = washed.width_ticks(@width_mm)
+fn Point.span(self, swatch: Swatch) -> Span {
+  width = swatch.width_ticks(@width_mm)
   Span { narrowest: width, widest: width }
 }
 
-// The width at a height on the line that ends at `edge[next]`. Above its last point, an outline
+// The width at a height on the line that ends at `outline[next]`. Above its last point, an outline
 // goes straight on.
-fn span_at(edge: Outline, washed: Swatch, next: Int, height: Int) -> Span {
-  below = edge[next - 1]
-  above = edge.get(next) else return below.span(washed)
-  base = washed.width_ticks(below.width_mm)
-  line_height = washed.height_ticks(above.height_mm) - washed.height_ticks(below.height_mm)
+fn span_at(outline: Outline, swatch: Swatch, next: Int, height: Int) -> Span {
+  below = outline[next - 1]
+  above = outline.get(next) else return below.span(swatch)
+  base = swatch.width_ticks(below.width_mm)
+  line_height = swatch.height_ticks(above.height_mm) - swatch.height_ticks(below.height_mm)
   gain =
-    (washed.width_ticks(above.width_mm) - base) * (height - washed.height_ticks(below.height_mm))
+    (swatch.width_ticks(above.width_mm) - base) * (height - swatch.height_ticks(below.height_mm))
   Span { narrowest: base + gain.floor_div(line_height), widest: base + gain.ceil_div(line_height) }
 }

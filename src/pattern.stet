@@ -32,26 +32,26 @@ pub fn Pattern.fewest_repeats(self) -> Int {
   if @edge_stitches > 0 { 0 } else { 1 }
 }
 
-pub fn Pattern.most_repeats(self, limits: Machine) -> Int {
-  (limits.needles - @edge_stitches).floor_div(@repeat)
+pub fn Pattern.most_repeats(self, machine: Machine) -> Int {
+  (machine.needles - @edge_stitches).floor_div(@repeat)
 }
 
 // Takes a width in ticks, and gives a tie to the wider piece. The result is negative if the edge
 // stitches alone are far too wide.
-pub fn Pattern.nearest_repeats(self, washed: Swatch, width: Int) -> Int {
+pub fn Pattern.nearest_repeats(self, swatch: Swatch, width: Int) -> Int {
   // After washing, that many stitches are within half a repeat of the width.
-  claim 2 * (@stitches(result) * washed.stitch_ticks() - width).abs()
-    <= @repeat * washed.stitch_ticks()
+  claim 2 * (@stitches(result) * swatch.stitch_ticks() - width).abs()
+    <= @repeat * swatch.stitch_ticks()
 
-  repeat_width = @repeat * washed.stitch_ticks()
-  inside_edge = width - @edge_stitches * washed.stitch_ticks()
+  repeat_width = @repeat * swatch.stitch_ticks()
+  inside_edge = width - @edge_stitches * swatch.stitch_ticks()
   (2 * inside_edge + repeat_width).floor_div(2 * repeat_width)
 }
 
 // ## Rows
 
-pub spec fn Pattern.permits_shaping(self, limits: Machine, row: Int) -> Bool {
-  row % limits.shaping_interval == 0 and every range in @forbidden_rows {
+pub spec fn Pattern.permits_shaping(self, machine: Machine, row: Int) -> Bool {
+  row % machine.shaping_interval == 0 and every range in @forbidden_rows {
     row < range.from or row > range.to or (row - range.from) % range.interval != 0
   }
 }
@@ -59,19 +59,19 @@ pub spec fn Pattern.permits_shaping(self, limits: Machine, row: Int) -> Bool {
 fn RowRange.has(self, row: Row) -> Bool { @from <= row <= @to and (row - @from) % @interval == 0 }
 
 // Lists the rows of a piece on which a step may fall.
-pub fn Pattern.shaping_rows(self, limits: Machine, rows: Row) -> List<Int> {
-  claim every row in result { 1 <= row <= rows and @permits_shaping(limits, row) }
+pub fn Pattern.shaping_rows(self, machine: Machine, rows: Row) -> List<Int> {
+  claim every row in result { 1 <= row <= rows and @permits_shaping(machine, row) }
   claim every i in 1..result.size { result[i - 1] < result[i] }
 
   var permitted = List<Int>()
   for row in 1..rows + 1 {
     invariant every earlier in permitted {
-      1 <= earlier < row and @permits_shaping(limits, earlier)
+      1 <= earlier < row and @permits_shaping(machine, earlier)
     }
 
     invariant every i in 1..permitted.size { permitted[i - 1] < permitted[i] }
 
-    if row % limits.shaping_interval == 0 and not @forbidden_rows.any(range => range.has(row)) {
+    if row % machine.shaping_interval == 0 and not @forbidden_rows.any(range => range.has(row)) {
       permitted.push(row)
     }
   }

@@ -1,7 +1,7 @@
 import ./fixtures { flat_bed, square }
 
-fn nearest_stitches(design: Pattern, width: swatch.Length) -> Int {
-  design.stitches(design.nearest_repeats(square, square.width_ticks(width)))
+fn nearest_stitches(pattern: Pattern, width: swatch.Length) -> Int {
+  pattern.stitches(pattern.nearest_repeats(square, square.width_ticks(width)))
 }
 
 test "a width becomes edge stitches and whole repeats, and a tie goes to the wider piece" {

@@ -3,7 +3,7 @@
 // For a given departure, each stretch has a range of counts that stay within it and can still reach
 // the final count. Those ranges are a *corridor*. We search for the narrowest one, and walk up it.
 import ./job { Job }
-import ./outline { Span }
+import ./outline { Span, Stretch }
 
 data Range { low: Int, high: Int }
 
@@ -11,19 +11,19 @@ pub spec fn can_step(job: Job, from: Int, to: Int) -> Bool {
   from - job.most_removed() <= to <= from + job.most_added()
 }
 
-// `spans` has an item for each stretch. The caller has checked that the outline fits the bed, and
-// that there are enough steps to get from its first point to its last.
-pub fn closest_repeats(job: Job, spans: [Span]) -> List<Int> {
-  require not spans.is_empty()
-  claim result.size == spans.size
-  claim result[0] == job.first_repeats() and result[spans.size - 1] == job.final_repeats()
+// The caller has checked that the outline fits the bed, and that there are enough steps to get from
+// its first point to its last.
+pub fn closest_repeats(job: Job, stretches: [Stretch]) -> List<Int> {
+  require not stretches.is_empty()
+  claim result.size == stretches.size
+  claim result[0] == job.first_repeats() and result[stretches.size - 1] == job.final_repeats()
   claim every repeats in result { job.can_hold(repeats) }
   claim every i in 1..result.size { can_step(job, result[i - 1], result[i]) }
 
-  ranges = corridor(job, spans, least_departure(job, spans))
+  ranges = corridor(job, stretches, least_departure(job, stretches))
     else panic("the machine can get from the first point to the last")
   var counts: List<Int> = [job.first_repeats()]
-  for at in 1..spans.size {
+  for at in 1..stretches.size {
     invariant counts.size == at and counts[0] == job.first_repeats()
     invariant ranges[at - 1].low <= counts[at - 1] <= ranges[at - 1].high
     invariant every repeats in counts { job.can_hold(repeats) }
@@ -32,25 +32,23 @@ pub fn closest_repeats(job: Job, spans: [Span]) -> List<Int> {
     previous = counts[at - 1]
     low = max(ranges[at].low, previous - job.most_removed())
     high = min(ranges[at].high, previous + job.most_added())
-    counts.push(min(max(preferred_repeats(job, spans[at], previous), low), high))
+
+    // Where there's a choice, match the outline on the shaping row, as a knitter would. Aiming for
+    // the middle of the stretch would begin and end an even slope with steps of odd sizes.
+    preferred = job.pattern.nearest_repeats(job.swatch, stretches[at].bottom_width)
+    counts.push(min(max(preferred, low), high))
   }
 
   counts
 }
 
-// Moves no further than it takes to meet the outline. Aiming for the middle of the span would begin
-// and end an even slope with steps of odd sizes.
-fn preferred_repeats(job: Job, span: Span, previous: Int) -> Int {
-  job.pattern.nearest_repeats(job.swatch, job.width_of(previous).clamp(span.narrowest, span.widest))
-}
-
 // The least departure, in ticks, that has a corridor.
-fn least_departure(job: Job, spans: [Span]) -> Int {
+fn least_departure(job: Job, stretches: [Stretch]) -> Int {
   // Nothing on the bed is this far from an outline that fits it.
   var enough = 2 * job.machine.needles * job.swatch.stitch_ticks(), too_little = -1
   while enough - too_little > 1 {
     middle = (enough + too_little) / 2
-    if corridor(job, spans, middle) is none { too_little = middle } else { enough = middle }
+    if corridor(job, stretches, middle) is none { too_little = middle } else { enough = middle }
   }
 
   enough
@@ -65,21 +63,21 @@ spec fn is_on_bed(job: Job, range: Range) -> Bool {
   range.low <= range.high and job.can_hold(range.low) and job.can_hold(range.high)
 }
 
-fn corridor(job: Job, spans: [Span], departure: Int) -> List<Range>? {
-  require not spans.is_empty()
+fn corridor(job: Job, stretches: [Stretch], departure: Int) -> List<Range>? {
+  require not stretches.is_empty()
   claim if result is some(found) {
-    found.size == spans.size
+    found.size == stretches.size
       and found[0].low <= job.first_repeats() <= found[0].high
-      and found[spans.size - 1] == Range { low: job.final_repeats(), high: job.final_repeats() }
+      and found[stretches.size - 1] == Range { low: job.final_repeats(), high: job.final_repeats() }
       and every i in 0..found.size { is_on_bed(job, found[i]) }
       and every i in 1..found.size { leads_to(job, found[i - 1], found[i]) }
   }
 
   goal = Range { low: job.final_repeats(), high: job.final_repeats() }
-  var ranges = List.filled(spans.size, goal), can_finish = goal
-  for at in reverse 0..spans.size {
-    invariant ranges.size == spans.size and ranges[spans.size - 1] == goal
-    invariant if at == spans.size {
+  var ranges = List.filled(stretches.size, goal), can_finish = goal
+  for at in reverse 0..stretches.size {
+    invariant ranges.size == stretches.size and ranges[stretches.size - 1] == goal
+    invariant if at == stretches.size {
       can_finish == goal
     } else {
       leads_to(job, can_finish, ranges[at])
@@ -88,7 +86,7 @@ fn corridor(job: Job, spans: [Span], departure: Int) -> List<Range>? {
     invariant every i in at..ranges.size { is_on_bed(job, ranges[i]) }
     invariant every i in at + 1..ranges.size { leads_to(job, ranges[i - 1], ranges[i]) }
 
-    near = repeats_within(job, spans[at], departure)
+    near = repeats_within(job, stretches[at].span, departure)
     range = Range { low: max(near.low, can_finish.low), high: min(near.high, can_finish.high) }
     if range.low > range.high { return none }
     ranges[at] = range

@@ -4,7 +4,7 @@ import ./swatch { Length }
 fn fitted(points: [(Length, Length)], shaping_rows: [Int]) -> List<Int> {
   job = square_job(points)
   rows = square.nearest_rows(job.top().height_mm)
-  closest_repeats(job, outline.stretch_spans(job.outline, square, shaping_rows, rows))
+  closest_repeats(job, outline.stretches_of(job.outline, square, shaping_rows, rows))
 }
 
 test "a straight edge keeps its count" {

@@ -30,34 +30,40 @@ fn Span.with_span(self, other: Span) -> Span {
 // How far a straight edge of this width gets from that part of the outline.
 pub fn Span.departure(self, width: Int) -> Int { max(width - @narrowest, @widest - width) }
 
-// The shaping rows cut a piece into *stretches*, in each of which the stitch count can't change.
-// Returns the span of each. The last stretch is whatever lies above the last shaping row, so it has
-// the final stitch count even if it has no rows.
-pub fn stretch_spans(
+// Rows in which the stitch count can't change, and the outline's widths beside them.
+pub data Stretch { from_row: Int, to_row: Int, bottom_width: Int, span: Span }
+
+// Cuts a piece after each shaping row. The last stretch has the final stitch count. If the piece
+// ends on a shaping row, that stretch has no row of its own, and is named after that one.
+pub fn stretches_of(
   outline: Outline,
   swatch: Swatch,
   shaping_rows: [Int],
   rows: Int,
-) -> List<Span> {
+) -> List<Stretch> {
   claim result.size == shaping_rows.size + 1
 
   List.filled_by(shaping_rows.size + 1, i => {
-    bottom = if i == 0 { 0 } else { shaping_rows[i - 1] }
+    rows_below = if i == 0 { 0 } else { shaping_rows[i - 1] }
 
     // The outline may end up to half a row above the last row.
-    top = if i == shaping_rows.size { rows + 1 } else { shaping_rows[i] }
-    span_between(outline, swatch, bottom * swatch.row_ticks(), top * swatch.row_ticks())
+    top_row = if i == shaping_rows.size { rows + 1 } else { shaping_rows[i] }
+    (bottom_width, span) =
+      widths_between(outline, swatch, rows_below * swatch.row_ticks(), top_row * swatch.row_ticks())
+    Stretch { from_row: min(rows_below + 1, rows), to_row: min(top_row, rows), bottom_width, span }
   })
 }
 
-// A level step exactly at `bottom` or `top` counts only with the width on this side of it.
-fn span_between(outline: Outline, swatch: Swatch, bottom: Int, top: Int) -> Span {
+// Returns the width at `bottom`, and the span from there to `top`. A level step at exactly either
+// height counts only with the width on this side of it.
+fn widths_between(outline: Outline, swatch: Swatch, bottom: Int, top: Int) -> (Int, Span) {
   first = outline.partition_point(point => swatch.height_ticks(point.height_mm) <= bottom)
   end = outline.partition_point(point => swatch.height_ticks(point.height_mm) < top)
-  var span = span_at(outline, swatch, first, bottom).with_span(span_at(outline, swatch, end, top))
+  at_bottom = span_at(outline, swatch, first, bottom)
+  var span = at_bottom.with_span(span_at(outline, swatch, end, top))
   for point in outline[first..end] { span = span.with_span(point.span(swatch)) }
 
-  span
+  (at_bottom.narrowest, span)
 }
 
 fn Point.span(self, swatch: Swatch) -> Span {

@@ -24,6 +24,11 @@ pub fn Swatch.nearest_rows(self, height: Length) -> Size {
   (2 * height.units * @rows + @washed_height_mm.units) / (2 * @washed_height_mm.units)
 }
 
+// What that many rows measure after washing, to the nearest hundredth.
+pub fn Swatch.height_of(self, rows: Size) -> Millimetres {
+  (@washed_height_mm * rows).div(@rows, :half_up)
+}
+
 // ## Ticks
 // Positions are compared in ticks, which keeps the arithmetic exact. A tick is small enough that a
 // hundredth of a millimetre, and a stitch or a row, are both a whole number of them. Ticks across
@@ -33,3 +38,8 @@ pub fn Swatch.width_ticks(self, width: Length) -> Int { width.units * @stitches 
 pub fn Swatch.height_ticks(self, height: Length) -> Int { height.units * @rows }
 pub fn Swatch.stitch_ticks(self) -> Int { @washed_width_mm.units }
 pub fn Swatch.row_ticks(self) -> Int { @washed_height_mm.units }
+
+// Rounds up, so that a departure is never understated.
+pub fn Swatch.width_in_mm(self, ticks: Int) -> Millimetres {
+  Millimetres.units(ticks.ceil_div(@stitches))
+}

@@ -1,0 +1,104 @@
+// Plans how an edge is knitted, or says why it can't be.
+import json { Json }
+import ./fit
+import ./instructions { Instruction, compact, expanded }
+import ./job { Job }
+import ./outline { Point, Stretch, stretches_of }
+import ./pattern { Row }
+import ./slopes { Slope }
+import ./steps { is_knittable, steps_through, total_change, total_rows }
+import ./swatch { Millimetres }
+
+pub data Plan is Json {
+  rows: Row,
+  height_mm: Millimetres,
+  cast_on: Int,
+  final_stitches: Int,
+  departure: Departure,
+  instructions: List<Instruction>,
+}
+
+// The furthest that the washed edge lies to either side of the outline, and the first stretch of
+// rows in which it does.
+pub data Departure is Json { mm: Millimetres, from_row: Int, to_row: Int }
+
+pub type Refusal =
+  | too_short
+  | too_long(rows: Int)
+  | too_narrow(Point)
+  | too_wide(Point, stitches: Int)
+  | too_steep(Slope)
+
+pub fn plan(job: Job) -> Plan fails Refusal {
+  // The instructions expand to exactly the stated row count and final stitch count.
+  claim if succeeds { total_rows(expanded(result.instructions)) == result.rows }
+  claim if succeeds {
+    result.cast_on + total_change(expanded(result.instructions)) == result.final_stitches
+  }
+
+  // Every step keeps to the machine's limits and the pattern's.
+  claim if succeeds {
+    is_knittable(job, result.cast_on, expanded(result.instructions))
+  }
+
+  // The piece has the size that was asked for.
+  claim if succeeds {
+    result.rows == job.swatch.nearest_rows(job.top().height_mm)
+      and result.cast_on == job.stitches_at(job.outline[0])
+      and result.final_stitches == job.stitches_at(job.top())
+  }
+
+  // An outline that's anywhere steeper than the machine can knit gets no instructions.
+  claim if succeeds {
+    every end in 0..job.outline.size {
+      every start in 0..end {
+        slopes.is_within_rate(job, job.outline[start], job.outline[end])
+      }
+    }
+  }
+
+  rows = row_count(job)
+  check_widths(job)
+  shaping_rows = job.pattern.shaping_rows(job.machine, rows)
+  if slopes.too_steep(job, shaping_rows) is some(slope) { fail :too_steep(slope) }
+
+  stretches = stretches_of(job.outline, job.swatch, shaping_rows, rows)
+  repeats = fit.closest_repeats(job, stretches)
+  Plan {
+    rows,
+    height_mm: job.swatch.height_of(rows),
+    cast_on: job.stitches_at(job.outline[0]),
+    final_stitches: job.stitches_at(job.top()),
+    departure: largest_departure(job, stretches, repeats),
+    instructions: compact(steps_through(job, shaping_rows, repeats, rows)),
+  }
+}
+
+fn row_count(job: Job) -> Row fails Refusal {
+  rows = job.swatch.nearest_rows(job.top().height_mm)
+  if rows == 0 { fail :too_short }
+  Row.of(rows) else fail :too_long(rows)
+}
+
+fn check_widths(job: Job) fails Refusal {
+  for point in job.outline {
+    repeats = job.repeats_at(point)
+    if repeats < job.pattern.fewest_repeats() { fail :too_narrow(point) }
+    if repeats > job.pattern.most_repeats(job.machine) {
+      fail :too_wide(point, job.stitches_at(point))
+    }
+  }
+}
+
+fn largest_departure(job: Job, stretches: [Stretch], repeats: [Int]) -> Departure {
+  departures = List.filled_by(stretches.size, i => {
+    Stretch { from_row, to_row, span, .. } = stretches[i]
+    Departure {
+      mm: job.swatch.width_in_mm(span.departure(job.width_of(repeats[i]))),
+      from_row,
+      to_row,
+    }
+  })
+
+  departures.max_by(departure => departure.mm) else panic("a piece has at least one stretch")
+}

@@ -1,0 +1,74 @@
+import ./fixtures { flat_bed, square, square_job, through }
+import ./pattern { Pattern, RowRange }
+import ./swatch { Swatch }
+
+// Writes a plan's instructions as in "3x(6:1 8:1) 1x(4:0)", where a step is "rows:change".
+fn written(job: Job) -> Text {
+  plan(job).instructions
+    .map(instruction => {
+      group = instruction.steps.map(step => "{step.rows}:{step.change}")
+      "{instruction.times}x({group.join(" ")})"
+    })
+    .join(" ")
+}
+
+test "a straight edge is one instruction, and departs by what was rounded off" {
+  job = square_job([(0, 50.3), (40.2, 50.3)])
+  expect written(job) == "1x(40:0)"
+  expect plan(job).height_mm == 40
+  expect plan(job).departure == Departure { mm: 0.3, from_row: 1, to_row: 2 }
+}
+
+test "a sleeve's increases are spread evenly" {
+  job = square_job([(0, 30), (160, 50)])
+  expect written(job) == "1x(4:1) 19x(8:1) 1x(4:0)"
+  expect plan(job).departure.mm == 0.5
+}
+
+test "a slope at the machine's limit uses every shaping row" {
+  expect written(square_job([(0, 50), (20, 60)])) == "10x(2:1)"
+  expect written(square_job([(0, 60), (20, 30)])) == "10x(2:-3)"
+}
+
+test "a sharp tip is knitted, unless leaving it off is closer to the outline" {
+  expect written(square_job([(0, 50), (20, 60), (40, 50)])) == "10x(2:1) 10x(2:-1)"
+
+  // Two rows of 60 stitches would end 3 mm outside this one.
+  lopsided = square_job([(0, 50), (20, 60), (40, 30)])
+  expect written(lopsided) == "9x(2:1) 1x(4:-3) 8x(2:-3) 1x(2:-2)"
+  expect plan(lopsided).departure.mm == 2
+}
+
+test "whole repeats are removed, down to the edge stitches" {
+  job = square_job([(0, 14), (32, 2)], Pattern { repeat: 3, edge_stitches: 2 })
+  expect written(job) == "1x(4:-3) 3x(8:-3) 1x(4:0)"
+  expect plan(job).final_stitches == 2
+}
+
+test "increases that a cuff forbids are made up above it, and the departure shows that" {
+  cuff = Pattern { forbidden_rows: [RowRange { from: 1, to: 15 }] }
+  job = square_job([(0, 50), (40, 60)], cuff)
+  expect written(job) == "1x(16:1) 7x(2:1) 2x(4:1) 1x(2:0)"
+  expect plan(job).departure == Departure { mm: 4, from_row: 1, to_row: 16 }
+}
+
+test "a steep slope is refused, though the piece has rows to spare" {
+  job = square_job([(0, 50), (100, 50), (110, 56), (200, 56)])
+  expect plan(job) fails :too_steep(Slope { needed: 6, possible: 5, .. })
+}
+
+test "a width has to fit between the edge stitches and the bed" {
+  expect plan(square_job([(0, 200.49), (9, 200.49)])).cast_on == 200
+  expect plan(square_job([(0, 200), (9, 200.5), (20, 200)])) fails :too_wide(_, 201)
+  expect plan(square_job([(0, 4), (20, 0.49)])) fails :too_narrow(_)
+  expect plan(square_job([(0, 9), (20, 3)], Pattern { edge_stitches: 4 })) fails :too_narrow(_)
+}
+
+test "a piece has from 1 to 10,000 rows" {
+  expect plan(square_job([(0, 9), (0.49, 9)])) fails :too_short
+  expect written(square_job([(0, 9), (0.5, 9)])) == "1x(1:0)"
+
+  longest = square_job([(0, 9), (10_000, 9)])
+  expect written(longest) == "1x(10000:0)"
+  expect plan(Job { ..longest, swatch: Swatch { ..square, rows: 101 } }) fails :too_long(10_100)
+}

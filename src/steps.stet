@@ -1,0 +1,63 @@
+// What makes a list of steps knittable, and how to get one from the counts of a piece's stretches.
+import ./fit
+import ./instructions { Step }
+import ./job { Job }
+
+pub spec fn total_rows(steps: [Step]) -> Int { steps.sum(step => step.rows) }
+pub spec fn total_change(steps: [Step]) -> Int { steps.sum(step => step.change) }
+
+// A row has the edge stitches and a whole number of repeats, isn't empty, and fits the bed.
+pub spec fn is_allowed_count(job: Job, stitches: Int) -> Bool {
+  max(job.pattern.edge_stitches, 1) <= stitches <= job.machine.needles
+    and (stitches - job.pattern.edge_stitches) % job.pattern.repeat == 0
+}
+
+// Works the steps as a knitter would, and checks each on the row where it falls.
+pub spec fn is_knittable(job: Job, cast_on: Int, steps: [Step]) -> Bool {
+  last = steps.last() else return is_allowed_count(job, cast_on)
+  is_knittable(job, cast_on, steps[..steps.size - 1])
+    and last.rows >= 1
+    and -job.machine.max_decrease <= last.change <= job.machine.max_increase
+    and (last.change == 0 or job.pattern.permits_shaping(job.machine, total_rows(steps)))
+    and is_allowed_count(job, cast_on + total_change(steps))
+}
+
+proof fn whole_repeats_are_allowed(job: Job, repeats: Int) {
+  require job.can_hold(repeats)
+  claim is_allowed_count(job, job.pattern.edge_stitches + repeats * job.pattern.repeat)
+}
+
+// `repeats[i]` is the count below `shaping_rows[i]`, and `repeats[i + 1]` is the count above it.
+pub fn steps_through(job: Job, shaping_rows: [Int], repeats: [Int], rows: Size) -> List<Step> {
+  proved require repeats.size == shaping_rows.size + 1
+  proved require every row in shaping_rows {
+    1 <= row <= rows and job.pattern.permits_shaping(job.machine, row)
+  }
+
+  proved require every i in 1..shaping_rows.size { shaping_rows[i - 1] < shaping_rows[i] }
+  proved require every count in repeats { job.can_hold(count) }
+  proved require every i in 1..repeats.size { fit.can_step(job, repeats[i - 1], repeats[i]) }
+
+  spec cast_on = job.pattern.stitches(repeats[0])
+  claim is_knittable(job, cast_on, result) and total_rows(result) == rows
+  claim cast_on + total_change(result) == job.pattern.stitches(repeats[repeats.size - 1])
+
+  proof whole_repeats_are_allowed(job, repeats[0])
+  var steps = List<Step>(), knitted = 0
+  for at, row in shaping_rows {
+    invariant 0 <= knitted <= if at == 0 { 0 } else { shaping_rows[at - 1] }
+    invariant is_knittable(job, cast_on, steps) and total_rows(steps) == knitted
+    invariant cast_on + total_change(steps) == job.pattern.stitches(repeats[at])
+
+    proof whole_repeats_are_allowed(job, repeats[at + 1])
+    change = (repeats[at + 1] - repeats[at]) * job.pattern.repeat
+    if change != 0 {
+      steps.push(Step { rows: row - knitted, change })
+      knitted = row
+    }
+  }
+
+  proof whole_repeats_are_allowed(job, repeats[repeats.size - 1])
+  if knitted < rows { steps.push(Step { rows: rows - knitted, change: 0 }) }
+  steps
+}

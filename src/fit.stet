@@ -44,8 +44,9 @@ pub fn closest_repeats(job: Job, stretches: [Stretch]) -> List<Int> {
 
 // The least departure, in ticks, that has a corridor.
 fn least_departure(job: Job, stretches: [Stretch]) -> Int {
-  // Nothing on the bed is this far from an outline that fits it.
-  var enough = 2 * job.machine.needles * job.swatch.stitch_ticks(), too_little = -1
+  // An outline that fits the bed overhangs it by half a repeat at most, so no row is this far off.
+  var enough = (job.machine.needles + job.pattern.repeat) * job.swatch.stitch_ticks()
+  var too_little = -1
   while enough - too_little > 1 {
     middle = (enough + too_little) / 2
     if corridor(job, stretches, middle) is none { too_little = middle } else { enough = middle }

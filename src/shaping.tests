@@ -1,4 +1,5 @@
 import ./fixtures { flat_bed, square, square_job, through }
+import ./machine { Machine }
 import ./pattern { Pattern, RowRange }
 import ./swatch { Swatch }
 
@@ -62,6 +63,17 @@ test "a width has to fit between the edge stitches and the bed" {
   expect plan(square_job([(0, 200), (9, 200.5), (20, 200)])) fails :too_wide(_, 201)
   expect plan(square_job([(0, 4), (20, 0.49)])) fails :too_narrow(_)
   expect plan(square_job([(0, 9), (20, 3)], Pattern { edge_stitches: 4 })) fails :too_narrow(_)
+}
+
+test "edge stitches can be knitted alone, even if one repeat is wider than the bed" {
+  job = Job {
+    outline: through([(0, 0), (0.5, 0.02)]),
+    swatch: Swatch { stitches: 151, rows: 1, washed_width_mm: 1, washed_height_mm: 1 },
+    machine: Machine { needles: 1, max_increase: 0, max_decrease: 0, shaping_interval: 1 },
+    pattern: Pattern { repeat: 5, edge_stitches: 1 },
+  }
+
+  expect written(job) == "1x(1:0)"
 }
 
 test "a piece has from 1 to 10,000 rows" {

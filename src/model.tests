@@ -1,0 +1,218 @@
+// Compares plans with a slow model that knits them a row at a time, and measures in millimetres.
+// It calls none of the planner's helpers.
+import random
+import ./job { Job }
+import ./machine { Machine }
+import ./outline { Point }
+import ./pattern { Pattern, RowRange }
+import ./shaping { Plan, plan }
+import ./swatch { Millimetres, Swatch }
+
+const float_error = 0.000_001
+
+fn float(length: Millimetres) -> F64 { F64(length.units) / 100.0 }
+
+// The stitches that each row is knitted with, and then the final count.
+fn knit(planned: Plan) -> List<Int> {
+  var counts = List<Int>(), stitches = planned.cast_on
+  for instruction in planned.instructions {
+    for _ in 0..instruction.times {
+      for step in instruction.steps {
+        counts.grow_by(step.rows, stitches)
+        stitches += step.change
+      }
+    }
+  }
+
+  counts + [stitches]
+}
+
+// The widths at both ends of each piece of the outline that lies beside a row.
+fn widths_beside(job: Job, row: Int) -> List<F64> {
+  // One division of whole numbers each, so that a point exactly on a row's boundary equals it.
+  bottom = F64((row - 1) * job.swatch.washed_height_mm.units) / F64(100 * job.swatch.rows)
+  top = F64(row * job.swatch.washed_height_mm.units) / F64(100 * job.swatch.rows)
+  var points = job.outline.map(point => (float(point.height_mm), float(point.width_mm)))
+  points.push((1_000_000.0, points[points.size - 1].1))
+
+  var widths = List<F64>()
+  for i in 1..points.size {
+    (low, low_width) = points[i - 1]
+    (high, high_width) = points[i]
+    if max(low, bottom) >= min(high, top) { continue }
+    for height in [max(low, bottom), min(high, top)] {
+      widths.push(low_width + (high_width - low_width) * (height - low) / (high - low))
+    }
+  }
+
+  widths
+}
+
+fn stitch_width(job: Job) -> F64 { float(job.swatch.washed_width_mm) / F64(job.swatch.stitches) }
+
+fn distance(job: Job, stitches: Int, widths: [F64]) -> F64 {
+  var furthest = 0.0
+  for width in widths {
+    furthest = max(furthest, (F64(stitches) * stitch_width(job) - width).abs())
+  }
+
+  furthest
+}
+
+fn can_change(job: Job, row: Int, change: Int) -> Bool {
+  if change == 0 { return true }
+  for range in job.pattern.forbidden_rows {
+    for forbidden in range.from..=range.to by range.interval {
+      if forbidden == row { return false }
+    }
+  }
+
+  row % job.machine.shaping_interval == 0
+    and change % job.pattern.repeat == 0
+    and -job.machine.max_decrease <= change <= job.machine.max_increase
+}
+
+// Tries every way of knitting from the plan's cast-on to its final count.
+fn least_possible_departure(job: Job, planned: Plan) -> F64? {
+  var best = Map<Int, F64>()
+  best[planned.cast_on] = distance(job, planned.cast_on, widths_beside(job, 1))
+  for row in 1..=planned.rows {
+    widths = widths_beside(job, row + 1)
+    var next = Map<Int, F64>()
+    for before, so_far in best {
+      fewest = max(before - job.machine.max_decrease, max(job.pattern.edge_stitches, 1))
+      for after in fewest..=min(before + job.machine.max_increase, job.machine.needles) {
+        if not can_change(job, row, after - before) { continue }
+        departure = max(so_far, distance(job, after, widths))
+        next[after] = min(departure, next.get(after) else departure)
+      }
+    }
+
+    best = next
+  }
+
+  best.get(planned.final_stitches)
+}
+
+fn check_against_model(job: Job, planned: Plan) {
+  counts = knit(planned)
+  expect counts.size == planned.rows + 1 and counts[planned.rows] == planned.final_stitches
+  for row in 1..=planned.rows { expect can_change(job, row, counts[row] - counts[row - 1]) }
+
+  // The stated departure is the true one, rounded up, and it's in the rows that are named.
+  stated = float(planned.departure.mm)
+  var largest = 0.0, largest_in_named_rows = 0.0
+  for at, stitches in counts {
+    departure = distance(job, stitches, widths_beside(job, at + 1))
+    largest = max(largest, departure)
+    if planned.departure.from_row <= min(at + 1, planned.rows) <= planned.departure.to_row {
+      largest_in_named_rows = max(largest_in_named_rows, departure)
+    }
+  }
+
+  expect largest <= stated + float_error
+  expect largest_in_named_rows > stated - 0.01
+
+  least = least_possible_departure(job, planned) else panic("the plan itself is one way")
+  expect (largest - least).abs() <= float_error
+
+  // An edge that only widens is never narrowed, nor the other way round.
+  widths = job.outline.map(point => point.width_mm)
+  if widths.is_sorted() { expect counts.is_sorted() }
+  if widths.reversed().is_sorted() { expect counts.reversed().is_sorted() }
+}
+
+// Whole millimetres on a square swatch make ties, and put points exactly on rows.
+fn random_job(edit rng: random.Rng) -> Job {
+  grain = if rng.below(2) == 0 { 100 } else { 1 }
+  var points = List<Point>(), height = 0, width = 3000
+  for _ in 0..2 + rng.below(5) {
+    width = max(width + (rng.below(1400) - 700) / grain * grain, 0)
+    points.push(Point { height_mm: Millimetres.units(height), width_mm: Millimetres.units(width) })
+    is_level = rng.below(8) == 0 and points.count(point => point.height_mm.units == height) == 1
+    if not is_level { height += (1 + rng.below(2500 / grain)) * grain }
+  }
+
+  var forbidden_rows = List<RowRange>()
+  for _ in 0..rng.below(3) {
+    from = 1 + rng.below(40)
+    forbidden_rows.push(RowRange { from, to: from + rng.below(15), interval: 1 + rng.below(4) })
+  }
+
+  Job {
+    outline: points,
+    swatch: Swatch {
+      stitches: 30,
+      rows: 40,
+      washed_width_mm: Millimetres.units(if grain == 1 { 2000 + rng.below(4000) } else { 3000 }),
+      washed_height_mm: Millimetres.units(if grain == 1 { 2000 + rng.below(4000) } else { 4000 }),
+    },
+    machine: Machine {
+      needles: 30 + rng.below(40),
+      max_increase: rng.below(5),
+      max_decrease: rng.below(7),
+      shaping_interval: 1 + rng.below(4),
+    },
+    pattern: Pattern { repeat: 1 + rng.below(3), edge_stitches: rng.below(20), forbidden_rows },
+  }
+}
+
+test "no way of knitting an outline is closer than its plan, whose departure is stated truly" {
+  var rng = random.new(1), planned_count = 0
+  for _ in 0..5000 {
+    job = random_job(edit rng)
+    planned = plan(job) catch _ { continue }
+    check_against_model(job, planned)
+    planned_count += 1
+  }
+
+  expect planned_count > 1000
+}
+
+// Whether no line is steeper than the machine's largest step of whole repeats on every shaping row.
+fn is_gentle(job: Job) -> Bool {
+  row_height = float(job.swatch.washed_height_mm) / F64(job.swatch.rows)
+  for i in 1..job.outline.size {
+    gain = float(job.outline[i].width_mm) - float(job.outline[i - 1].width_mm)
+    height = float(job.outline[i].height_mm) - float(job.outline[i - 1].height_mm)
+    limit = if gain > 0.0 { job.machine.max_increase } else { job.machine.max_decrease }
+    step_width = F64(limit / job.pattern.repeat * job.pattern.repeat) * stitch_width(job)
+    if gain.abs() > step_width * height / (row_height * F64(job.machine.shaping_interval)) {
+      return false
+    }
+  }
+
+  true
+}
+
+test "with no forbidden rows, a gentle outline is never called too steep" {
+  var rng = random.new(2), gentle_count = 0
+  for _ in 0..5000 {
+    drawn = random_job(edit rng)
+
+    // Straight rows at the top make sure that there's a shaping row on which to finish.
+    top = drawn.outline[drawn.outline.size - 1]
+    job = Job {
+      ..drawn,
+      outline: drawn.outline + [Point { ..top, height_mm: top.height_mm + 6 }],
+      pattern: Pattern { ..drawn.pattern, forbidden_rows: [] },
+    }
+
+    if not is_gentle(job) { continue }
+    gentle_count += 1
+    _ = plan(job) catch refusal { expect refusal is not :too_steep(_) }
+  }
+
+  expect gentle_count > 500
+}
+
+test "measurements of any size get a plan or a refusal" (
+  swatch: Swatch,
+  machine: Machine,
+  pattern: Pattern,
+  low: Point,
+  high: Point,
+) {
+  outline: List<Point> = [Point { ..low, height_mm: 0 }, high]
+  _ = plan(Job { outline, swatch, machine, pattern }) catch _ {}
+}

@@ -1,4 +1,5 @@
 // These tests run the real main on a simulated network, disk and clock.
+import json
 import server/scenarios { checkpoint, send_sigterm, udp_connect_to, write_bytes }
 
 with scenarios
@@ -7,6 +8,7 @@ const catalog_json = """
   \{
     "batches": \{
       "merino": \{"stitches": 60, "rows": 80, "washed_width_mm": 200, "washed_height_mm": 200},
+      "fine": \{"stitches": 90, "rows": 200, "washed_width_mm": 100, "washed_height_mm": 100},
       "felted": \{"stitches": 60, "rows": 80, "washed_width_mm": 150, "washed_height_mm": 160}
     },
     "machines": \{
@@ -30,21 +32,77 @@ fn send(datagram: [u8], client: Str = "workstation") -> Text {
   write_bytes(client, datagram, 1s).bytes().utf8_lossy()
 }
 
-test "a height is converted by its batch's washed swatch" {
+const sleeve: List<(Int, Int)> = [(0, 120), (400, 187)]
+
+// `points` are pairs of a height and a width.
+fn request(
+  points: [(Int, Int)],
+  batch: Str = "merino",
+  machine: Str = "flat",
+  pattern: Str = `{}`,
+  id: Str = "1",
+) -> Text {
+  outline = points.map(((height, width)) => "\{\"height_mm\":{height},\"width_mm\":{width}}")
+  names = "\"batch\":\"{batch}\",\"machine\":\"{machine}\""
+  "SHAPE {id} \{{names},\"pattern\":{pattern},\"outline\":[{outline.join(",")}]}"
+}
+
+fn error_for(datagram: Str) -> Text {
+  reply = send(datagram)
+  expect reply.starts_with("ERR 1 ")
+  json.parse(reply.trim_prefix("ERR 1 ")).at("error").text()
+}
+
+// At the top of row 156 the outline is 185.325 mm wide, and 55 stitches are 183.333 mm.
+test "a sleeve gets its counts, its departure and compact instructions" {
   with_server(() => {
-    expect send(`SHAPE a {"batch":"merino","machine":"flat","height":100}`)
-      == `OK a {"rows":40}` + "\n"
-    expect send(`SHAPE b {"batch":"felted","machine":"flat","height":100}`)
-      == `OK b {"rows":50}` + "\n"
+    expect send(request(sleeve))
+      == `OK 1 {"rows":160,"height_mm":400.00,"cast_on":36,"final_stitches":56,`
+        + `"departure":{"mm":2.00,"from_row":155,"to_row":156},"instructions":[`
+        + `{"times":1,"steps":[{"rows":4,"change":1}]},`
+        + `{"times":19,"steps":[{"rows":8,"change":1}]},`
+        + `{"times":1,"steps":[{"rows":4,"change":0}]}]}`
+        + "\n"
   })
 }
 
-test "an unknown batch or machine is refused" {
+test "a batch that shrinks more gets more stitches and rows" {
   with_server(() => {
-    expect send(`SHAPE 1 {"batch":"silk","machine":"flat","height":100}`)
-      .starts_with(`ERR 1 {"error":"unknown_batch"`)
-    expect send(`SHAPE 1 {"batch":"merino","machine":"round","height":100}`)
-      .starts_with(`ERR 1 {"error":"unknown_machine"`)
+    expect send(request(sleeve, batch: "felted"))
+      .starts_with(`OK 1 {"rows":200,"height_mm":400.00,"cast_on":48,"final_stitches":75,`)
+  })
+}
+
+test "the request's pattern decides the counts and the rows" {
+  with_server(() => {
+    lace = `{"repeat":3,"edge_stitches":2,"forbidden_rows":[{"from":2,"to":40,"every":4}]}`
+    reply = send(request([(0, 100), (100, 90)], pattern: lace))
+    expect reply.contains(`"cast_on":29,"final_stitches":26,`)
+    expect reply.contains(`{"rows":32,"change":-3}`)
+  })
+}
+
+test "a slope that's too steep is reported with its place and its shortfall" {
+  with_server(() => {
+    expect send(request([(0, 100), (200, 100), (220, 150), (400, 150)]))
+      == `ERR 1 {"error":"too_steep","message":"from 200.00 to 220.00 mm up, `
+        + `the edge moves 15 stitches, but whole repeats on permitted rows can move 4",`
+        + `"slope":{"from":{"height_mm":200.00,"width_mm":100.00},`
+        + `"to":{"height_mm":220.00,"width_mm":150.00},"needed":15,"possible":4}}`
+        + "\n"
+  })
+}
+
+test "each other refusal has a code of its own" {
+  with_server(() => {
+    expect error_for(request(sleeve, batch: "silk")) == "unknown_batch"
+    expect error_for(request(sleeve, machine: "round")) == "unknown_machine"
+    expect error_for(request([(0, 100), (1, 100)])) == "too_short"
+    expect error_for(request([(0, 100), (6000, 100)], batch: "fine")) == "too_long"
+    expect error_for(request([(0, 100), (400, 1)])) == "too_narrow"
+    expect error_for(request([(0, 1200), (400, 1200)])) == "too_wide"
+    expect error_for(request([(0, 100), (400, 100), (300, 100)])) == "bad_request"
+    expect error_for(request(sleeve, pattern: `{"forbiden_rows":[]}`)) == "bad_request"
   })
 }
 

@@ -1,7 +1,11 @@
 // Turns a request's datagram into its reply. README.md describes both.
 import json { Json }
-import ./catalog { Catalog, Unknown }
-import ./swatch { Length }
+import ./catalog { Catalog }
+import ./job { Job }
+import ./outline { Outline }
+import ./pattern { Pattern }
+import ./problems { Problem }
+import ./shaping { Plan }
 
 const max_id_size = 64
 const id_characters = ascii_set_where(c => c is 'a'..='z' | 'A'..='Z' | '0'..='9' | '-' | '_' | '.')
@@ -9,8 +13,7 @@ const id_characters = ascii_set_where(c => c is 'a'..='z' | 'A'..='Z' | '0'..='9
 // The id is outside the JSON, so that a client can match a reply even to a malformed body.
 data Envelope { id: Str, body: [u8] }
 
-data Request is Json { batch: Text, machine: Text, height: Length }
-data Answer is Json { rows: Int }
+data Request is Json { batch: Text, machine: Text, outline: Outline, pattern: Pattern = Pattern {} }
 
 fn open_envelope(datagram: [u8]) -> Envelope? {
   (id, body) = (try datagram.strip_prefix("SHAPE ")).cut(' ')
@@ -22,23 +25,17 @@ fn open_envelope(datagram: [u8]) -> Envelope? {
 // would never stop.
 pub fn reply_to(datagram: [u8], known: Catalog) -> Text? {
   Envelope { id, body } = try open_envelope(datagram)
-  answer = calculate(body, known) catch e {
-    error = match e {
-      json.Error(invalid) =>
-        json.object().put("error", "bad_request").put("message", invalid.public_message())
-      Unknown(unknown) => json.object()
-        .put("error", "unknown_{unknown.name}")
-        .put("message", "that {unknown.name} isn't in the catalog")
-    }
-
-    return "ERR {id} {error.finish()}\n"
-  }
-
-  "OK {id} {json.encode(answer)}\n"
+  plan = calculate(body, known) catch problem { return "ERR {id} {json.encode(problem)}\n" }
+  "OK {id} {json.encode(plan)}\n"
 }
 
-fn calculate(body: [u8], known: Catalog) -> Answer {
-  request = json.decode_strict<Request>(body)
-  (washed, _) = known.look_up(request.batch, request.machine)
-  Answer { rows: washed.nearest_rows(request.height) }
+fn calculate(body: [u8], known: Catalog) -> Plan fails Problem {
+  // Reading is strict, or a misspelled "forbidden_rows" would quietly permit those rows.
+  request = json.decode_strict<Request>(body) catch e { fail problems.of_json_error(e) }
+  (swatch, machine) = known.look_up(request.batch, request.machine) catch e {
+    fail problems.of_unknown(e)
+  }
+
+  job = Job { outline: request.outline, swatch, machine, pattern: request.pattern }
+  shaping.plan(job) catch e { fail problems.of_refusal(e) }
 }

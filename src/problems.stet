@@ -1,0 +1,57 @@
+// What a client is told when it gets no instructions.
+import json { Json }
+import ./catalog { Unknown }
+import ./outline { Point }
+import ./pattern { max_rows }
+import ./shaping { Refusal }
+import ./slopes { Slope }
+
+pub type Code =
+  | bad_request
+  | unknown_batch
+  | unknown_machine
+  | too_short
+  | too_long
+  | too_narrow
+  | too_wide
+  | too_steep
+
+pub data Problem is Json { error: Code, message: Text, point: Point? = none, slope: Slope? = none }
+
+pub fn of_json_error(invalid: json.Error) -> Problem {
+  Problem { error: :bad_request, message: invalid.public_message() }
+}
+
+pub fn of_unknown(unknown: Unknown) -> Problem {
+  match unknown {
+    :batch => Problem { error: :unknown_batch, message: "that batch has no washed swatch" }
+    :machine => Problem { error: :unknown_machine, message: "that machine isn't in the catalog" }
+  }
+}
+
+pub fn of_refusal(refusal: Refusal) -> Problem {
+  match refusal {
+    :too_short => Problem { error: :too_short, message: "the outline is less than half a row high" }
+    :too_long(rows) => Problem {
+      error: :too_long,
+      message: "the outline takes {rows} rows, and the limit is {max_rows}",
+    }
+    :too_narrow(point) => Problem {
+      error: :too_narrow,
+      message: "at {point.height_mm} mm up, a row would be empty or lose edge stitches",
+      point,
+    }
+    :too_wide(point, stitches) => Problem {
+      error: :too_wide,
+      message: "at {point.height_mm} mm up, a row takes {stitches} needles, and the bed has fewer",
+      point,
+    }
+    :too_steep(slope) => Problem { error: :too_steep, message: describe(slope), slope }
+  }
+}
+
+fn describe(slope: Slope) -> Text {
+  place = "from {slope.from.height_mm} to {slope.to.height_mm} mm up"
+  needed = slope.needed.with_noun("stitch", "stitches")
+  "{place}, the edge moves {needed}, but whole repeats on permitted rows can move {slope.possible}"
+}

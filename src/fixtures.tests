@@ -1,3 +1,4 @@
+import ./instructions { Instruction }
 import ./job { Job }
 import ./machine { Machine }
 import ./outline { Outline, Point }
@@ -20,4 +21,14 @@ pub fn square_job(
   machine: Machine = flat_bed,
 ) -> Job {
   Job { outline: through(points), swatch: square, machine, pattern }
+}
+
+// Writes instructions as in "3x[2x(6:1) 1x(8:1)] 1x(4:0)", where a step is "rows:change".
+pub fn notation(instructions: [Instruction]) -> Text {
+  groups = instructions.map(instruction => {
+    runs = instruction.runs.map(run => "{run.times}x({run.rows}:{run.change})").join(" ")
+    if instruction.times == 1 { runs } else { "{instruction.times}x[{runs}]" }
+  })
+
+  groups.join(" ")
 }

@@ -1,75 +1,126 @@
 // Steps, and the compact instructions that repeat them.
 import json { Json }
 
-// A longer group would be hard to read, and slow to look for.
+// A group of more runs would be hard to read, and slow to look for.
 const max_group_size = 16
 
 // Knit `rows` rows, and on the last of them move `change` needles. An increase is positive.
-pub data Step is Json { rows: Int, change: Int }
+pub data Step { rows: Int, change: Int }
 
-// Work all of `steps` in order, `times` times over.
-pub data Instruction is Json { times: Int, steps: List<Step> }
+// One step, `times` times over, as in "increase 1 every 6 rows, 4 times".
+pub data Run is Json { rows: Int, change: Int, times: Int }
 
-spec fn repeated(steps: [Step], times: Int) -> [Step] {
-  if times <= 0 { [] } else { repeated(steps, times - 1) + steps }
-}
+// Work all of `runs` in order, `times` times over.
+pub data Instruction { times: Int, runs: List<Run> }
 
-pub spec fn expanded(instructions: [Instruction]) -> [Step] {
+pub Instruction is Json { runs as "steps" }
+
+// ## What instructions mean
+
+pub spec fn expanded(instructions: [Instruction]) -> [Step] { steps_in(runs_in(instructions)) }
+
+spec fn runs_in(instructions: [Instruction]) -> [Run] {
   last = instructions.last() else return []
-  expanded(instructions[..instructions.size - 1]) + repeated(last.steps, last.times)
+  runs_in(instructions[..instructions.size - 1]) + repeated(last.runs, last.times)
 }
 
-// A group of `size` steps that comes `times` times in a row, and covers `total` steps.
-data Repetition { size: Int, times: Int, total: Int }
-
-spec fn Repetition.begins(self, steps: [Step]) -> Bool {
-  1 <= @size <= @total <= steps.size and repeated(steps[..@size], @times) == steps[..@total]
+spec fn steps_in(runs: [Run]) -> [Step] {
+  last = runs.last() else return []
+  step = Step { rows: last.rows, change: last.change }
+  steps_in(runs[..runs.size - 1]) + repeated([step], last.times)
 }
 
-fn repetition_of(steps: [Step], size: Int) -> Repetition {
-  require 1 <= size <= steps.size
-  claim result.begins(steps)
+spec fn repeated<T: Exact>(items: [T], times: Int) -> [T] {
+  if times <= 0 { [] } else { repeated(items, times - 1) + items }
+}
 
-  var times = 0, total = 0
-  while total + size <= steps.size and steps[total..total + size] == steps[..size] {
-    invariant times >= 0 and (total == 0 or size <= total <= steps.size)
-    invariant repeated(steps[..size], times) == steps[..total]
+// ## Writing them
 
-    times += 1
-    total += size
+pub fn compact(steps: [Step]) -> List<Instruction> {
+  claim expanded(result) == steps
+
+  group_runs(count_runs(steps))
+}
+
+fn count_runs(steps: [Step]) -> List<Run> {
+  claim steps_in(result) == steps
+
+  var runs = List<Run>()
+  for at, step in steps {
+    invariant steps_in(runs) == steps[..at] and every run in runs { run.times >= 1 }
+
+    if runs.last() is some(last) and last.rows == step.rows and last.change == step.change {
+      runs[runs.size - 1].times += 1
+    } else {
+      runs.push(Run { rows: step.rows, change: step.change, times: 1 })
+    }
   }
 
-  Repetition { size, times, total }
+  runs
 }
 
-// Finds the repetition at the start of `steps` that saves writing the most of them.
-fn best_repetition(steps: [Step]) -> Repetition {
-  require not steps.is_empty()
-  claim result.begins(steps)
+fn group_runs(runs: [Run]) -> List<Instruction> {
+  claim runs_in(result) == runs
 
-  var best = repetition_of(steps, 1)
-  for size in 2..min(max_group_size, steps.size / 2) + 1 {
-    invariant best.begins(steps)
+  var instructions = List<Instruction>(), done = 0
+  while done < runs.size {
+    invariant 0 <= done <= runs.size and runs_in(instructions) == runs[..done]
 
-    found = repetition_of(steps, size)
+    rest = runs[done..]
+    best = best_repetition(rest)
+    add_group(edit instructions, rest[..best.size], best.times)
+    done += best.total
+  }
+
+  instructions
+}
+
+// Neighbouring groups that aren't repeated share one instruction.
+fn add_group(edit instructions: List<Instruction>, group: [Run], times: Int) {
+  claim runs_in(instructions) == runs_in(old instructions) + repeated(group, times)
+
+  if times == 1 and instructions.last()?.times == 1 {
+    instructions[instructions.size - 1].runs.extend(group)
+  } else {
+    instructions.push(Instruction { times, runs: group })
+  }
+}
+
+// A group of `size` runs that comes `times` times in a row, and covers `total` runs.
+data Repetition { size: Int, times: Int, total: Int }
+
+spec fn Repetition.begins(self, runs: [Run]) -> Bool {
+  1 <= @size <= @total <= runs.size and repeated(runs[..@size], @times) == runs[..@total]
+}
+
+// Finds the repetition at the start of `runs` that saves writing the most of them.
+fn best_repetition(runs: [Run]) -> Repetition {
+  require not runs.is_empty()
+  claim result.begins(runs)
+
+  var best = repetition_of(runs, 1)
+  for size in 2..min(max_group_size, runs.size / 2) + 1 {
+    invariant best.begins(runs)
+
+    found = repetition_of(runs, size)
     if found.total - found.size > best.total - best.size { best = found }
   }
 
   best
 }
 
-pub fn compact(steps: [Step]) -> List<Instruction> {
-  claim expanded(result) == steps
+fn repetition_of(runs: [Run], size: Int) -> Repetition {
+  require 1 <= size <= runs.size
+  claim result.begins(runs)
 
-  var instructions = List<Instruction>(), done = 0
-  while done < steps.size {
-    invariant 0 <= done <= steps.size and expanded(instructions) == steps[..done]
+  var times = 0, total = 0
+  while total + size <= runs.size and runs[total..total + size] == runs[..size] {
+    invariant times >= 0 and (total == 0 or size <= total <= runs.size)
+    invariant repeated(runs[..size], times) == runs[..total]
 
-    rest = steps[done..]
-    best = best_repetition(rest)
-    instructions.push(Instruction { times: best.times, steps: rest[..best.size] })
-    done += best.total
+    times += 1
+    total += size
   }
 
-  instructions
+  Repetition { size, times, total }
 }

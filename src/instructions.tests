@@ -1,17 +1,18 @@
-const sixth = Step { rows: 6, change: 1 }
-const eighth = Step { rows: 8, change: 1 }
-const straight = Step { rows: 8, change: 0 }
+import ./fixtures { notation }
 
-test "equal steps become one instruction" {
-  expect compact([sixth, sixth, sixth, sixth, straight])
-    == [Instruction { times: 4, steps: [sixth] }, Instruction { times: 1, steps: [straight] }]
+// Compacts single increases that are these many rows apart.
+fn compacted(gaps: [Int]) -> Text {
+  notation(compact(gaps.map(rows => Step { rows, change: 1 })))
 }
 
-test "a rhythm of several steps is repeated as a group" {
-  expect compact([sixth, sixth, eighth, sixth, sixth, eighth, sixth]) == [
-    Instruction { times: 2, steps: [sixth, sixth, eighth] },
-    Instruction { times: 1, steps: [sixth] },
-  ]
+test "equal steps become one run" { expect compacted([6, 6, 6, 6, 8]) == "4x(6:1) 1x(8:1)" }
+
+test "a rhythm of several runs is repeated as a group" {
+  expect compacted([4, 6, 6, 8, 6, 6, 8, 6]) == "1x(4:1) 2x[2x(6:1) 1x(8:1)] 1x(6:1)"
+}
+
+test "runs that aren't repeated share an instruction" {
+  expect compact([Step { rows: 2, change: 1 }, Step { rows: 2, change: -1 }]).size == 1
 }
 
 expect compact([]).is_empty()

@@ -59,9 +59,8 @@ test "a sleeve gets its counts, its departure and compact instructions" {
     expect send(request(sleeve))
       == `OK 1 {"rows":160,"height_mm":400.00,"cast_on":36,"final_stitches":56,`
         + `"departure":{"mm":2.00,"from_row":155,"to_row":156},"instructions":[`
-        + `{"times":1,"steps":[{"rows":4,"change":1}]},`
-        + `{"times":19,"steps":[{"rows":8,"change":1}]},`
-        + `{"times":1,"steps":[{"rows":4,"change":0}]}]}`
+        + `{"times":1,"steps":[{"rows":4,"change":1,"times":1},`
+        + `{"rows":8,"change":1,"times":19},{"rows":4,"change":0,"times":1}]}]}`
         + "\n"
   })
 }
@@ -78,7 +77,7 @@ test "the request's pattern decides the counts and the rows" {
     lace = `{"repeat":3,"edge_stitches":2,"forbidden_rows":[{"from":2,"to":40,"every":4}]}`
     reply = send(request([(0, 100), (100, 90)], pattern: lace))
     expect reply.contains(`"cast_on":29,"final_stitches":26,`)
-    expect reply.contains(`{"rows":32,"change":-3}`)
+    expect reply.contains(`{"rows":32,"change":-3,"times":1}`)
   })
 }
 

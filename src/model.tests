@@ -17,9 +17,11 @@ fn knit(planned: Plan) -> List<Int> {
   var counts = List<Int>(), stitches = planned.cast_on
   for instruction in planned.instructions {
     for _ in 0..instruction.times {
-      for step in instruction.steps {
-        counts.grow_by(step.rows, stitches)
-        stitches += step.change
+      for run in instruction.runs {
+        for _ in 0..run.times {
+          counts.grow_by(run.rows, stitches)
+          stitches += run.change
+        }
       }
     }
   }

@@ -1,17 +1,9 @@
-import ./fixtures { flat_bed, square, square_job, through }
+import ./fixtures { flat_bed, notation, square, square_job, through }
 import ./machine { Machine }
 import ./pattern { Pattern, RowRange }
 import ./swatch { Swatch }
 
-// Writes a plan's instructions as in "3x(6:1 8:1) 1x(4:0)", where a step is "rows:change".
-fn written(job: Job) -> Text {
-  plan(job).instructions
-    .map(instruction => {
-      group = instruction.steps.map(step => "{step.rows}:{step.change}")
-      "{instruction.times}x({group.join(" ")})"
-    })
-    .join(" ")
-}
+fn written(job: Job) -> Text { notation(plan(job).instructions) }
 
 test "a straight edge is one instruction, and departs by what was rounded off" {
   job = square_job([(0, 50.3), (40.2, 50.3)])

@@ -8,10 +8,10 @@ import net
 import serving
 import settings
 import tasks
-import ./catalog { Catalog }
+import ./catalog { Catalog, Current, Latest }
 import ./protocol
 
-const max_datagram_size = 65_507
+const catalog_check_interval = 2s
 
 data Options is cli.Cli {
   listen: net.Address,  // where workstations send their requests
@@ -22,36 +22,52 @@ data Datagram { sender: net.Peer, bytes: List<u8> }
 
 fn receive(socket: net.Socket) -> tasks.Next<Datagram> {
   var bytes = List<u8>()
-  match Udp.receive(socket, edit bytes, max_datagram_size) {
+  match Udp.receive(socket, edit bytes, protocol.max_datagram_size) {
     :ok(_, sender) => :ok(Datagram { sender, bytes })
     :refused | :timed_out => :not_yet
     :closed | :canceled | :malformed => :done
   }
 }
 
-fn answer(socket: net.Socket, request: Datagram, known: Catalog) {
-  reply = protocol.reply_to(request.bytes, known) else return
+fn answer(socket: net.Socket, request: Datagram) {
+  reply = protocol.reply_to(request.bytes, Current.get()) else return
 
   // A request changes nothing, so a client whose reply is lost just asks again.
   _ = Udp.reply(socket, request.sender, reply)
 }
 
 // Answers requests until it's canceled or the socket fails, and returns the exit code.
-fn serve(socket: net.Socket, known: Catalog) -> u8 {
+fn serve(socket: net.Socket) -> u8 {
   tasks.workers<Datagram>(
     limits: tasks.request_limits,
     () => receive(socket),
-    request => answer(socket, request, known),
+    request => answer(socket, request),
   )
   if tasks.is_canceled() { 0 } else { io.report(1, "the socket failed") }
 }
 
+fn read_catalog(file: Path) -> Frozen<Catalog> { Frozen.of(settings.json_file<Catalog>(file)) }
+
+fn reload_until_stopped(file: Path) {
+  tasks.cancel_when(
+    () => { _ = Signal.wait_for_term() },
+    () => settings.on_reload(
+      [file],
+      catalog_check_interval,
+      _ => read_catalog(file),
+      latest => Current.replace(latest),
+    ),
+  )
+}
+
 // The exit code is 2 for a bad option or catalog, and 1 for any other failure.
 fn main() -> u8 {
-  Options { listen: address, catalog: file } = cli.read<Options>("knit-shaping")
-  known = settings.json_file<Catalog>(file.path())
-  _serving = serving.begin()
-  socket = net.listen_udp(address.host, address.port)
-  Console.line("listening on {address}")
-  tasks.cancel_when(() => serve(socket, known), () => { _ = Signal.wait_for_term() })
+  Options { listen: address, catalog } = cli.read<Options>("knit-shaping")
+  file = catalog.path()
+  with Current = Latest { catalog: read_catalog(file) } {
+    _serving = serving.begin()
+    socket = net.listen_udp(address.host, address.port)
+    Console.line("listening on {address}")
+    tasks.cancel_when(() => serve(socket), () => reload_until_stopped(file))
+  }
 }

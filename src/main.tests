@@ -1,6 +1,9 @@
 // These tests run the real main on a simulated network, disk and clock.
 import json
-import server/scenarios { checkpoint, send_sigterm, udp_connect_to, write_bytes }
+import random
+import server/scenarios {
+  checkpoint, reload_config, send_sigterm, start, udp_connect_to, wait, write_bytes, write_file,
+}
 
 with scenarios
 
@@ -12,6 +15,7 @@ const catalog_json = """
       "felted": \{"stitches": 60, "rows": 80, "washed_width_mm": 150, "washed_height_mm": 160}
     },
     "machines": \{
+      "seamless": \{"needles": 900, "max_increase": 4, "max_decrease": 4, "shaping_interval": 1},
       "flat": \{"needles": 350, "max_increase": 1, "max_decrease": 3, "shaping_interval": 2}
     }
   }
@@ -105,6 +109,33 @@ test "each other refusal has a code of its own" {
   })
 }
 
+// Its slopes have no rhythm, so its instructions are long.
+fn zigzag(points: Size) -> List<(Int, Int)> {
+  var rng = random.new(1)
+  List.filled_by(points, i => (i * 10, 100 + rng.below(40)))
+}
+
+test "a long reply is sent only to a request that's padded to its size" {
+  with_server(() => {
+    short = request(zigzag(100), machine: "seamless")
+    refusal = json.parse(send(short).trim_prefix("ERR 1 "))
+    expect refusal.at("error").text() == "needs_padding"
+
+    size = refusal.at("bytes").int()
+    expect error_for(short.pad_end(size - 1)) == "needs_padding"
+
+    reply = send(short.pad_end(size))
+    expect reply.starts_with("OK 1 ") and reply.size == size
+  })
+}
+
+test "instructions that no datagram could hold are refused, and not cut short" {
+  with_server(() => {
+    expect error_for(request(zigzag(1000), batch: "felted", machine: "seamless"))
+      == "reply_too_large"
+  })
+}
+
 test "a malformed body is refused under its request's id" {
   with_server(() => {
     expect send(`SHAPE cuff-2 {"batch":`).starts_with(`ERR cuff-2 {"error":"bad_request"`)
@@ -119,6 +150,50 @@ test "a datagram that isn't a request gets no reply" {
     }
 
     expect send("SHAPE {"x".repeat(65)} 1") == ""
+  })
+}
+
+test "a new swatch is used without a restart, and a bad catalog leaves the last good one" {
+  with_server(() => {
+    expect error_for(request(sleeve, batch: "silk")) == "unknown_batch"
+    write_file("catalog.json", catalog_json.replace("felted", "silk"))
+    wait(10s)
+    reply = send(request(sleeve, batch: "silk"))
+    expect reply.starts_with(`OK 1 {"rows":200,`)
+    expect error_for(request(sleeve, batch: "felted")) == "unknown_batch"
+
+    reload_config([("catalog.json", catalog_json.replace("150", "0"))])
+    expect send(request(sleeve, batch: "silk")) == reply
+  })
+}
+
+test "the server doesn't start with an impossible swatch, or a batch that's listed twice" {
+  (good, bad) = each(("150", "0"), ("felted", "merino"))
+  with_server(() => {
+    send_sigterm()
+    write_file("catalog.json", catalog_json.replace(good, bad))
+    since = checkpoint()
+    start([])
+    expect since.exit_codes() == [2]
+  })
+}
+
+test "workstations that ask at once, during a reload, each get their own answer" {
+  with_server(() => {
+    requests = List.filled_by(3, i => request([(0, 120), (400, 150 + 20 * i)], id: "edge-{i}"))
+    before = requests.map(datagram => send(datagram))
+    (during, _) = simulate(
+      only: [],
+      () => tasks.all(
+        () => tasks.map_index(3, i => send(requests[i], client: "workstation-{i}")),
+        () => reload_config([("catalog.json", catalog_json.replace("80", "90"))]),
+      ),
+    )
+    for i, datagram in requests {
+      after = send(datagram)
+      expect after != before[i]
+      expect during[i] == before[i] or during[i] == after
+    }
   })
 }
 

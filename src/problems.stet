@@ -15,8 +15,16 @@ pub type Code =
   | too_narrow
   | too_wide
   | too_steep
+  | needs_padding
+  | reply_too_large
 
-pub data Problem is Json { error: Code, message: Text, point: Point? = none, slope: Slope? = none }
+pub data Problem is Json {
+  error: Code,
+  message: Text,
+  point: Point? = none,
+  slope: Slope? = none,
+  bytes: Int? = none,
+}
 
 pub fn of_json_error(invalid: json.Error) -> Problem {
   Problem { error: :bad_request, message: invalid.public_message() }
@@ -47,6 +55,18 @@ pub fn of_refusal(refusal: Refusal) -> Problem {
       point,
     }
     :too_steep(slope) => Problem { error: :too_steep, message: describe(slope), slope }
+  }
+}
+
+pub fn of_long_reply(bytes: Int, max_datagram_size: Int) -> Problem {
+  if bytes <= max_datagram_size {
+    Problem {
+      error: :needs_padding,
+      message: "pad the request with spaces to {bytes} bytes",
+      bytes,
+    }
+  } else {
+    Problem { error: :reply_too_large, message: "ask for the outline in shorter parts", bytes }
   }
 }
 

@@ -7,6 +7,12 @@ import ./pattern { Pattern }
 import ./problems { Problem }
 import ./shaping { Plan }
 
+pub const max_datagram_size = 65_507
+
+// A longer reply goes only to a request that's as long. A sender's address can be forged, so this
+// limits how much a small request can have sent to somebody else.
+const max_unpadded_reply_size = 4096
+
 const max_id_size = 64
 const id_characters = ascii_set_where(c => c is 'a'..='z' | 'A'..='Z' | '0'..='9' | '-' | '_' | '.')
 
@@ -23,16 +29,20 @@ fn open_envelope(datagram: [u8]) -> Envelope? {
 
 // Returns none for a datagram that isn't a request. Two servers that answered each other's errors
 // would never stop.
-pub fn reply_to(datagram: [u8], known: Catalog) -> Text? {
+pub fn reply_to(datagram: [u8], catalog: Catalog) -> Text? {
   Envelope { id, body } = try open_envelope(datagram)
-  plan = calculate(body, known) catch problem { return "ERR {id} {json.encode(problem)}\n" }
-  "OK {id} {json.encode(plan)}\n"
+  plan = calculate(body, catalog) catch problem { return error_reply(id, problem) }
+  reply = "OK {id} {json.encode(plan)}\n"
+  if reply.size <= max(datagram.size, max_unpadded_reply_size) { return reply }
+  error_reply(id, problems.of_long_reply(reply.size, max_datagram_size))
 }
 
-fn calculate(body: [u8], known: Catalog) -> Plan fails Problem {
+fn error_reply(id: Str, problem: Problem) -> Text { "ERR {id} {json.encode(problem)}\n" }
+
+fn calculate(body: [u8], catalog: Catalog) -> Plan fails Problem {
   // Reading is strict, or a misspelled "forbidden_rows" would quietly permit those rows.
   request = json.decode_strict<Request>(body) catch e { fail problems.of_json_error(e) }
-  (swatch, machine) = known.look_up(request.batch, request.machine) catch e {
+  (swatch, machine) = catalog.look_up(request.batch, request.machine) catch e {
     fail problems.of_unknown(e)
   }
 

@@ -1,0 +1,67 @@
+// Runs the built server on real sockets, with its largest request and many workstations at once.
+// The program's path is in PROGRAM, and a free port is in PORT.
+import exec
+import io
+import net
+import settings
+import tasks
+
+const catalog = `{"batches":{"wool":`
+  + `{"stitches":1000,"rows":1000,"washed_width_mm":1000,"washed_height_mm":1000}},`
+  + `"machines":{"wide":{"needles":10000,"max_increase":4,"max_decrease":4,"shaping_interval":1}}}`
+
+// `points` are pairs of a height and a width.
+fn request(id: Int, points: [(Int, Int)], forbidden: [Text] = []) -> Text {
+  outline = points.map(((height, width)) => "\{\"height_mm\":{height},\"width_mm\":{width}}")
+  pattern = "\{\"forbidden_rows\":[{forbidden.join(",")}]}"
+  names = `"batch":"wool","machine":"wide"`
+  "SHAPE {id} \{{names},\"pattern\":{pattern},\"outline\":[{outline.join(",")}]}"
+}
+
+fn send(port: net.Port, datagram: Str) -> net.Socket {
+  :ok(socket) = Udp.connect("127.0.0.1", port) else panic("couldn't open a socket")
+  if Udp.write(socket, datagram) is not :sent { panic("couldn't send a request") }
+  socket
+}
+
+fn check_reply(socket: net.Socket, start: Str) {
+  reply = tasks.limit_waits(20s, () => {
+    var bytes = List<u8>()
+    if Udp.receive(socket, edit bytes, 65_536) is not :ok(_, _) { panic("no reply came") }
+    bytes.utf8_lossy()
+  })
+
+  if not reply.starts_with(start) {
+    Log.line("expected {start}, but got {reply}")
+    panic("a reply was wrong")
+  }
+}
+
+// It has the most bytes, points, rows, stitches and forbidden ranges that a request can.
+fn check_largest_request(port: net.Port) {
+  points = List.filled_by(999, i => (10 * i, 10 * i + 1)) + [(10_000, 10_000)]
+  forbidden = List.filled_by(1000, i => "\{\"from\":{10 * i + 5},\"to\":{10 * i + 5}}")
+  check_reply(
+    send(port, request(0, points, forbidden).pad_end(65_507)),
+    `OK 0 {"rows":10000,"height_mm":10000.00,"cast_on":1,"final_stitches":10000,`,
+  )
+}
+
+fn check_many_workstations(port: net.Port) {
+  sockets = List.filled_by(100, i => send(port, request(i, [(0, 50), (100 + i, 80)])))
+  for i, socket in sockets { check_reply(socket, "OK {i} \{\"rows\":{100 + i},") }
+}
+
+fn main() {
+  program = Env.get("PROGRAM") else panic("PROGRAM isn't set")
+  port = settings.port("PORT") else panic("PORT isn't set")
+  io.save("catalog.json", catalog)
+  command = exec.any_program(program, ["--listen", "127.0.0.1:{port}", "--catalog", "catalog.json"])
+  :started(server) = exec.start(command, exec.Start { output: :pipe, error: :inherit })
+    else panic("the server didn't start")
+  if Exec.stream(server, :output)?.next() is none { panic("the server didn't start") }
+
+  check_largest_request(port)
+  check_many_workstations(port)
+  if exec.stop(server, :term, 10s) is not :exited(0) { panic("the server didn't stop cleanly") }
+}

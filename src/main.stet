@@ -3,6 +3,7 @@
 // A UDP server that turns a garment edge's measurements into needle and row instructions.
 
 import cli
+import cores
 import io
 import net
 import serving
@@ -12,6 +13,9 @@ import ./catalog { Catalog, Current, Latest }
 import ./protocol
 
 const catalog_check_interval = 2s
+
+// Further requests wait in the socket's buffer, and are dropped when that's full.
+const max_requests_at_once = 32
 
 data Options is cli.Cli {
   listen: net.Address,  // where workstations send their requests
@@ -30,7 +34,9 @@ fn receive(socket: net.Socket) -> tasks.Next<Datagram> {
 }
 
 fn answer(socket: net.Socket, request: Datagram) {
-  reply = protocol.reply_to(request.bytes, Current.get()) else return
+  // The largest outline takes about 100 ms, which other workstations shouldn't have to wait for.
+  catalog = Current.get()
+  some(some(reply)) = cores.compute(() => protocol.reply_to(request.bytes, catalog)) else return
 
   // A request changes nothing, so a client whose reply is lost just asks again.
   _ = Udp.reply(socket, request.sender, reply)
@@ -39,6 +45,7 @@ fn answer(socket: net.Socket, request: Datagram) {
 // Answers requests until it's canceled or the socket fails, and returns the exit code.
 fn serve(socket: net.Socket) -> u8 {
   tasks.workers<Datagram>(
+    max_tasks: max_requests_at_once,
     limits: tasks.request_limits,
     () => receive(socket),
     request => answer(socket, request),

@@ -10,7 +10,14 @@ pub fn Job.repeats_at(self, point: Point) -> Int {
   @pattern.nearest_repeats(@swatch, @swatch.width_ticks(point.width_mm))
 }
 
-pub fn Job.stitches_at(self, point: Point) -> Int { @pattern.stitches(@repeats_at(point)) }
+pub fn Job.stitches_at(self, point: Point) -> Int {
+  // After washing, that many stitches are within half a repeat of the point's width.
+  spec swatch_width = @swatch.washed_width_mm.units
+  claim 2 * (result * swatch_width - point.width_mm.units * @swatch.stitches).abs()
+    <= @pattern.repeat * swatch_width
+
+  @pattern.stitches(@repeats_at(point))
+}
 
 pub fn Job.top(self) -> Point { @outline[@outline.size - 1] }
 pub fn Job.first_repeats(self) -> Int { @repeats_at(@outline[0]) }

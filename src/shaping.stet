@@ -42,10 +42,11 @@ pub fn plan(job: Job) -> Plan fails Refusal {
   }
 
   // The piece has the size that was asked for.
+  spec top = job.outline[job.outline.size - 1]
   claim if succeeds {
-    result.rows == job.swatch.nearest_rows(job.top().height_mm)
+    result.rows == job.swatch.nearest_rows(top.height_mm)
       and result.cast_on == job.stitches_at(job.outline[0])
-      and result.final_stitches == job.stitches_at(job.top())
+      and result.final_stitches == job.stitches_at(top)
   }
 
   // An outline that's anywhere steeper than the machine can knit gets no instructions.

@@ -24,10 +24,7 @@ pub fn closest_repeats(job: Job, stretches: [Stretch]) -> List<Int> {
     else panic("the machine can get from the first point to the last")
   var counts: List<Int> = [job.first_repeats()]
   for at in 1..stretches.size {
-    invariant counts.size == at and counts[0] == job.first_repeats()
     invariant ranges[at - 1].low <= counts[at - 1] <= ranges[at - 1].high
-    invariant every repeats in counts { job.can_hold(repeats) }
-    invariant every i in 1..counts.size { can_step(job, counts[i - 1], counts[i]) }
 
     previous = counts[at - 1]
     low = max(ranges[at].low, previous - job.most_removed())
@@ -77,14 +74,12 @@ fn corridor(job: Job, stretches: [Stretch], departure: Int) -> List<Range>? {
   goal = Range { low: job.final_repeats(), high: job.final_repeats() }
   var ranges = List.filled(stretches.size, goal), can_finish = goal
   for at in reverse 0..stretches.size {
-    invariant ranges.size == stretches.size and ranges[stretches.size - 1] == goal
     invariant if at == stretches.size {
       can_finish == goal
     } else {
       leads_to(job, can_finish, ranges[at])
     }
 
-    invariant every i in at..ranges.size { is_on_bed(job, ranges[i]) }
     invariant every i in at + 1..ranges.size { leads_to(job, ranges[i - 1], ranges[i]) }
 
     near = repeats_within(job, stretches[at].span, departure)

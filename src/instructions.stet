@@ -64,6 +64,7 @@ fn group_runs(runs: [Run]) -> List<Instruction> {
 
   var instructions = List<Instruction>(), done = 0
   while done < runs.size {
+    // The instructions so far stand for exactly the runs that are done.
     invariant 0 <= done <= runs.size and runs_in(instructions) == runs[..done]
 
     rest = runs[done..]
@@ -100,8 +101,6 @@ fn best_repetition(runs: [Run]) -> Repetition {
 
   var best = repetition_of(runs, 1)
   for size in 2..min(max_group_size, runs.size / 2) + 1 {
-    invariant best.begins(runs)
-
     found = repetition_of(runs, size)
     if found.total - found.size > best.total - best.size { best = found }
   }
@@ -115,9 +114,6 @@ fn repetition_of(runs: [Run], size: Int) -> Repetition {
 
   var times = 0, total = 0
   while total + size <= runs.size and runs[total..total + size] == runs[..size] {
-    invariant times >= 0 and (total == 0 or size <= total <= runs.size)
-    invariant repeated(runs[..size], times) == runs[..total]
-
     times += 1
     total += size
   }

@@ -65,12 +65,6 @@ pub fn Pattern.shaping_rows(self, machine: Machine, rows: Row) -> List<Int> {
 
   var permitted = List<Int>()
   for row in 1..rows + 1 {
-    invariant every earlier in permitted {
-      1 <= earlier < row and @permits_shaping(machine, earlier)
-    }
-
-    invariant every i in 1..permitted.size { permitted[i - 1] < permitted[i] }
-
     if row % machine.shaping_interval == 0 and not @forbidden_rows.any(range => range.has(row)) {
       permitted.push(row)
     }

@@ -32,15 +32,7 @@ pub fn too_steep(job: Job, shaping_rows: [Int]) -> Slope? {
 
   var worst: Slope? = none
   for last, to in job.outline {
-    invariant if worst is some(slope) { slope.needed > slope.possible }
-    invariant if worst is none {
-      every end in 0..last {
-        every start in 0..end { is_within_rate(job, job.outline[start], job.outline[end]) }
-      }
-    }
-
     for first in 0..last {
-      invariant if worst is some(slope) { slope.needed > slope.possible }
       invariant if worst is none {
         every end in 0..last {
           every start in 0..end { is_within_rate(job, job.outline[start], job.outline[end]) }

@@ -5,6 +5,8 @@
 2. **Does a batch measure the same on every machine?** We say yes, and keep one swatch for each batch. If it doesn't, list the batch once for each machine, under different names.
 3. **Is one edge shaped at a time?** We say yes. A width is measured from the piece's straight side or centre line, so for a symmetric sleeve the counts, and the check against the needle bed, are for one half.
 4. **Who records swatches and machines?** We say the operator, in a file. Nothing can be changed over UDP, where a sender can be forged.
+5. **Which matters more, a close fit or short instructions?** We say the fit. Two spacings are interleaved, where a hand pattern would work all of one and then all of the other, which is shorter but bows the edge.
+6. **Is casting off limited like any decrease?** We say yes, so an underarm or the flat of a neckline that's wider than `max_decrease` is too steep. Start the outline above it.
 
 ## Rules that must always hold
 1. Expanding the instructions gives exactly the stated row count and final stitch count.
@@ -14,3 +16,11 @@
 5. A slope too steep to knit is reported, and never quietly flattened.
 6. The piece comes out the right size after washing: its rows, cast-on and final count are the nearest that its own batch's swatch allows.
 7. The knitting is never further from my outline than the reply says.
+
+## Other rules
+- When rounding to rows or repeats, a tie goes to the larger piece.
+- A slope may use the permitted rows inside it, and one more that's within a shaping interval of either end, but never more steps than it has intervals, rounded up. A level step gets one. A slope that needs more is too steep.
+- Forbidden rows partway along a slope don't make it too steep if its other rows can make up for them. The departure shows what that cost.
+- Only the outline's first and last widths are always knitted. A sharp tip between them is left off where that comes closer to the outline.
+- A step may fall on the last row, and then counts toward the final stitches.
+- An outline can't taper to nothing: the final count keeps the edge stitches, or one repeat if there are none.

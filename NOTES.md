@@ -7,6 +7,7 @@
 4. **Who records swatches and machines?** We say the operator, in a file. Nothing can be changed over UDP, where a sender can be forged.
 5. **Which matters more, a close fit or short instructions?** We say the fit. Two spacings are interleaved, where a hand pattern would work all of one and then all of the other, which is shorter but bows the edge.
 6. **Is casting off limited like any decrease?** We say yes, so an underarm or the flat of a neckline that's wider than `max_decrease` is too steep. Start the outline above it.
+7. **May the rest of a curve make up for forbidden rows, as the rest of a straight line does?** We say no, since a steep part could then be spread over the gentle parts around it. So a curve is too steep if it needs more than one step within a band of forbidden rows. Draw it straight across the band and some way past it.
 
 ## Rules that must always hold
 1. Expanding the instructions gives exactly the stated row count and final stitch count.
@@ -19,8 +20,10 @@
 
 ## Other rules
 - When rounding to rows or repeats, a tie goes to the larger piece.
-- A slope may use the permitted rows inside it, and one more that's within a shaping interval of either end, but never more steps than it has intervals, rounded up. A level step gets one. A slope that needs more is too steep.
-- Forbidden rows partway along a slope don't make it too steep if its other rows can make up for them. The departure shows what that cost.
+- A *corner* is an end of the outline, or a point where it turns. A point that's within 0.01 mm of a straight line, in height and in width, may be taken as part of that line.
+- Between any two points, the edge gets at most one step for each shaping interval, rounded up. A level step gets one. A slope that needs more is too steep.
+- Between any two corners, it also gets only the permitted rows inside it, and one more that's within a shaping interval of either end.
+- Forbidden rows partway along a straight slope don't make it too steep if its other rows can make up for them, however many points draw it. The departure shows what that cost.
 - Only the outline's first and last widths are always knitted. A sharp tip between them is left off where that comes closer to the outline.
 - A step may fall on the last row, and then counts toward the final stitches.
 - An outline can't taper to nothing: the final count keeps the edge stitches, or one repeat if there are none.

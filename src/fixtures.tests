@@ -15,6 +15,17 @@ pub fn through(points: [(Length, Length)]) -> Outline {
   points.map(((height_mm, width_mm)) => Point { height_mm, width_mm })
 }
 
+// Draws a straight line as evenly spaced points, each rounded to a hundredth.
+pub fn line(from: (Length, Length), to: (Length, Length), points: Size) -> List<(Length, Length)> {
+  List.filled_by(points, i => {
+    (part_way(from.0, to.0, i, points - 1), part_way(from.1, to.1, i, points - 1))
+  })
+}
+
+fn part_way(from: Length, to: Length, done: Int, parts: Int) -> Length {
+  Length.units((2 * (from.units * (parts - done) + to.units * done) + parts) / (2 * parts))
+}
+
 pub fn square_job(
   points: [(Length, Length)],
   pattern: Pattern = Pattern {},

@@ -96,6 +96,18 @@ test "a slope that's too steep is reported with its place and its shortfall" {
   })
 }
 
+test "a line across forbidden rows gets the same plan as 2, 11 or 41 points" {
+  with_server(() => {
+    replies = [2, 11, 41].map(count => {
+      points = List.filled_by(count, i => (400 * i / (count - 1), 100 + 80 * i / (count - 1)))
+      send(request(points, pattern: `{"forbidden_rows":[{"from":41,"to":52}]}`))
+    })
+
+    expect replies[0].starts_with("OK 1 ") and replies[0].contains(`"departure":{"mm":3.67,`)
+    expect replies[1] == replies[0] and replies[2] == replies[0]
+  })
+}
+
 test "each other refusal has a code of its own" {
   with_server(() => {
     expect error_for(request(sleeve, batch: "silk")) == "unknown_batch"

@@ -1,5 +1,6 @@
 // Decides whether an outline is too steep to knit.
 import json { Json }
+import ./corners { corners_of }
 import ./job { Job }
 import ./outline { Point }
 
@@ -21,7 +22,8 @@ pub spec fn is_within_rate(job: Job, from: Point, to: Point) -> Bool {
 
 // Returns the slope that the machine would miss by the most stitches, or none if it can knit them
 // all. Every pair of points is tried, since a steep slope may be drawn as many short lines, each of
-// which needs only one step.
+// which needs only one step. But forbidden rows count only from one corner to another, since the
+// rest of a line may make up for them.
 pub fn too_steep(job: Job, shaping_rows: [Int]) -> Slope? {
   claim if result is some(slope) { slope.needed > slope.possible }
   claim if result is none {
@@ -30,6 +32,7 @@ pub fn too_steep(job: Job, shaping_rows: [Int]) -> Slope? {
     }
   }
 
+  is_corner = corners_of(job.outline)
   var worst: Slope? = none
   for last, to in job.outline {
     for first in 0..last {
@@ -43,7 +46,12 @@ pub fn too_steep(job: Job, shaping_rows: [Int]) -> Slope? {
         every start in 0..first { is_within_rate(job, job.outline[start], to) }
       }
 
-      found = slope_between(job, shaping_rows, job.outline[first], to)
+      from = job.outline[first]
+      if not (is_corner[first] and is_corner[last]) and fits_at_full_rate(job, from, to) {
+        continue
+      }
+
+      found = slope_between(job, shaping_rows, from, to)
       if found.shortfall() > (worst?.shortfall() else 0) { worst = found }
     }
   }
@@ -51,14 +59,31 @@ pub fn too_steep(job: Job, shaping_rows: [Int]) -> Slope? {
   worst
 }
 
+// Whether a slope could be knitted in whole repeats if no row were forbidden.
+fn fits_at_full_rate(job: Job, from: Point, to: Point) -> Bool {
+  claim if result { is_within_rate(job, from, to) }
+
+  change = job.stitches_at(to) - job.stitches_at(from)
+  change.abs() <= steps_at_full_rate(job, from, to) * largest_step(job, change)
+}
+
 fn slope_between(job: Job, shaping_rows: [Int], from: Point, to: Point) -> Slope {
   claim if result.needed <= result.possible { is_within_rate(job, from, to) }
 
   change = job.stitches_at(to) - job.stitches_at(from)
-  limit = if change > 0 { job.machine.max_increase } else { job.machine.max_decrease }
-  largest_step = limit - limit % job.pattern.repeat
   steps = steps_between(job, shaping_rows, from, to)
-  Slope { from, to, needed: change.abs(), possible: steps * largest_step }
+  Slope { from, to, needed: change.abs(), possible: steps * largest_step(job, change) }
+}
+
+// The most stitches that one step can move in the direction of `change`.
+fn largest_step(job: Job, change: Int) -> Size {
+  limit = if change > 0 { job.machine.max_increase } else { job.machine.max_decrease }
+  limit - limit % job.pattern.repeat
+}
+
+fn steps_at_full_rate(job: Job, from: Point, to: Point) -> Int {
+  height = job.swatch.height_ticks(to.height_mm) - job.swatch.height_ticks(from.height_mm)
+  max(height.ceil_div(job.machine.shaping_interval * job.swatch.row_ticks()), 1)
 }
 
 // A slope gets the shaping rows inside it. Its ends seldom fall on one, so it may also borrow one
@@ -70,8 +95,7 @@ fn steps_between(job: Job, shaping_rows: [Int], from: Point, to: Point) -> Int {
   top = job.swatch.height_ticks(to.height_mm)
   inside = count_between(shaping_rows, row, bottom + 1, top - 1)
   nearby = count_between(shaping_rows, row, bottom - interval, top + interval)
-  at_full_rate = max((top - bottom).ceil_div(interval), 1)
-  min(min(inside + 1, nearby), at_full_rate)
+  min(min(inside + 1, nearby), steps_at_full_rate(job, from, to))
 }
 
 // Counts the rows that end at a height from `bottom` to `top`.

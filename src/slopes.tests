@@ -1,4 +1,4 @@
-import ./fixtures { square_job }
+import ./fixtures { line, square_job }
 import ./pattern { Pattern, RowRange }
 import ./swatch { Length }
 
@@ -52,4 +52,23 @@ test "forbidden rows and part repeats don't count" {
   expect steep_part([(0, 50), (40, 50), (50, 51), (90, 51)], forbidding(20, 70)) == (40, 50, 1, 0)
   expect steep_part([(0, 50), (20, 28)], Pattern { repeat: 2 }) == (0, 20, 22, 20)
   expect steep_part([(0, 48), (200, 44)], Pattern { repeat: 4 }) == (0, 200, 4, 0)
+}
+
+test "the rest of a line makes up for forbidden rows, however many points draw it" {
+  points = each(2, 3, 7, 11, 41, 300)
+  expect steep_part(line((0, 50), (40, 64), points), forbidding(11, 22)) is none
+  expect steep_part(line((0, 50), (40, 65), points), forbidding(11, 22)) == (0, 40, 15, 14)
+}
+
+test "a slope on forbidden rows isn't spread over the gentler lines around it" {
+  points = each(2, 3, 7, 41)
+  bent = [(0, 50)] + line((40, 51), (60, 56), points) + [(100, 57)]
+  expect steep_part(bent, forbidding(41, 60)) == (40, 60, 5, 1)
+}
+
+// The ends of this line round to 10 stitches apart, though they're 10.8 apart.
+test "a line just over the machine's rate passes by rounding, unless a point on it shows that" {
+  expect steep_part([(0, 49.6), (20, 60.4)]) is none
+  expect steep_part([(0, 49.6), (2, 50.68), (20, 60.4)]) is none
+  expect steep_part([(0, 49.6), (9, 54.46), (11, 55.54), (20, 60.4)]) == (9, 11, 2, 1)
 }

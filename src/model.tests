@@ -1,10 +1,11 @@
 // Compares plans with a slow model that knits them a row at a time, and measures in millimetres.
 // It calls none of the planner's helpers.
 import random
+import ./draws { random_job, varied_job }
 import ./job { Job }
 import ./machine { Machine }
 import ./outline { Point }
-import ./pattern { Pattern, RowRange }
+import ./pattern { Pattern }
 import ./shaping { Plan, plan }
 import ./swatch { Millimetres, Swatch }
 
@@ -75,7 +76,7 @@ fn can_change(job: Job, row: Int, change: Int) -> Bool {
 }
 
 // Tries every way of knitting from the plan's cast-on to its final count.
-fn least_possible_departure(job: Job, planned: Plan) -> F64? {
+fn least_possible_departure(job: Job, planned: Plan) -> F64 {
   var best = Map<Int, F64>()
   best[planned.cast_on] = distance(job, planned.cast_on, widths_beside(job, 1))
   for row in 1..=planned.rows {
@@ -93,10 +94,11 @@ fn least_possible_departure(job: Job, planned: Plan) -> F64? {
     best = next
   }
 
-  best.get(planned.final_stitches)
+  best.get(planned.final_stitches) else panic("the plan itself is one way")
 }
 
-fn check_against_model(job: Job, planned: Plan) {
+// Returns the plan's true departure.
+fn check_against_model(job: Job, planned: Plan) -> F64 {
   counts = knit(planned)
   expect counts.size == planned.rows + 1 and counts[planned.rows] == planned.final_stitches
   for row in 1..=planned.rows { expect can_change(job, row, counts[row] - counts[row - 1]) }
@@ -115,48 +117,11 @@ fn check_against_model(job: Job, planned: Plan) {
   expect largest <= stated + float_error
   expect largest_in_named_rows > stated - 0.01
 
-  least = least_possible_departure(job, planned) else panic("the plan itself is one way")
-  expect (largest - least).abs() <= float_error
-
   // An edge that only widens is never narrowed, nor the other way round.
   widths = job.outline.map(point => point.width_mm)
   if widths.is_sorted() { expect counts.is_sorted() }
   if widths.reversed().is_sorted() { expect counts.reversed().is_sorted() }
-}
-
-// Whole millimetres on a square swatch make ties, and put points exactly on rows.
-fn random_job(edit rng: random.Rng) -> Job {
-  grain = if rng.below(2) == 0 { 100 } else { 1 }
-  var points = List<Point>(), height = 0, width = 3000
-  for _ in 0..2 + rng.below(5) {
-    width = max(width + (rng.below(1400) - 700) / grain * grain, 0)
-    points.push(Point { height_mm: Millimetres.units(height), width_mm: Millimetres.units(width) })
-    is_level = rng.below(8) == 0 and points.count(point => point.height_mm.units == height) == 1
-    if not is_level { height += (1 + rng.below(2500 / grain)) * grain }
-  }
-
-  var forbidden_rows = List<RowRange>()
-  for _ in 0..rng.below(3) {
-    from = 1 + rng.below(40)
-    forbidden_rows.push(RowRange { from, to: from + rng.below(15), interval: 1 + rng.below(4) })
-  }
-
-  Job {
-    outline: points,
-    swatch: Swatch {
-      stitches: 30,
-      rows: 40,
-      washed_width_mm: Millimetres.units(if grain == 1 { 2000 + rng.below(4000) } else { 3000 }),
-      washed_height_mm: Millimetres.units(if grain == 1 { 2000 + rng.below(4000) } else { 4000 }),
-    },
-    machine: Machine {
-      needles: 30 + rng.below(40),
-      max_increase: rng.below(5),
-      max_decrease: rng.below(7),
-      shaping_interval: 1 + rng.below(4),
-    },
-    pattern: Pattern { repeat: 1 + rng.below(3), edge_stitches: rng.below(20), forbidden_rows },
-  }
+  largest
 }
 
 test "no way of knitting an outline is closer than its plan, whose departure is stated truly" {
@@ -164,11 +129,29 @@ test "no way of knitting an outline is closer than its plan, whose departure is 
   for _ in 0..5000 {
     job = random_job(edit rng)
     planned = plan(job) catch _ { continue }
-    check_against_model(job, planned)
+    departure = check_against_model(job, planned)
+    expect (departure - least_possible_departure(job, planned)).abs() <= float_error
     planned_count += 1
   }
 
   expect planned_count > 1000
+}
+
+// The planner can't tell apart two departures that round up to the same tick.
+fn in_ticks(job: Job, mm: F64) -> F64 { (mm * F64(100 * job.swatch.stitches) - float_error).ceil() }
+
+test "plans for any swatch, and for outlines of many points, agree with the model" {
+  var rng = random.new(3), planned_count = 0, many_points_count = 0
+  for _ in 0..10_000 {
+    job = varied_job(edit rng)
+    planned = plan(job) catch _ { continue }
+    departure = check_against_model(job, planned)
+    expect in_ticks(job, departure) == in_ticks(job, least_possible_departure(job, planned))
+    planned_count += 1
+    if job.outline.size > 10 { many_points_count += 1 }
+  }
+
+  expect planned_count > 4000 and many_points_count > 400
 }
 
 // Whether no line is steeper than the machine's largest step of whole repeats on every shaping row.

@@ -1,0 +1,107 @@
+// Random jobs, for the tests that compare the planner with a model.
+import random { Rng }
+import ./job { Job }
+import ./machine { Machine }
+import ./outline { Point }
+import ./pattern { Pattern, RowRange }
+import ./swatch { Length, Millimetres, Swatch }
+
+// Whole millimetres on a square swatch make ties, and put points exactly on rows.
+pub fn random_job(edit rng: Rng) -> Job {
+  grain = if rng.below(2) == 0 { 100 } else { 1 }
+  var points = List<Point>(), height = 0, width = 3000
+  for _ in 0..2 + rng.below(5) {
+    width = max(width + (rng.below(1400) - 700) / grain * grain, 0)
+    points.push(Point { height_mm: Millimetres.units(height), width_mm: Millimetres.units(width) })
+    is_level = rng.below(8) == 0 and points.count(point => point.height_mm.units == height) == 1
+    if not is_level { height += (1 + rng.below(2500 / grain)) * grain }
+  }
+
+  var forbidden_rows = List<RowRange>()
+  for _ in 0..rng.below(3) {
+    from = 1 + rng.below(40)
+    forbidden_rows.push(RowRange { from, to: from + rng.below(15), interval: 1 + rng.below(4) })
+  }
+
+  Job {
+    outline: points,
+    swatch: Swatch {
+      stitches: 30,
+      rows: 40,
+      washed_width_mm: Millimetres.units(if grain == 1 { 2000 + rng.below(4000) } else { 3000 }),
+      washed_height_mm: Millimetres.units(if grain == 1 { 2000 + rng.below(4000) } else { 4000 }),
+    },
+    machine: Machine {
+      needles: 30 + rng.below(40),
+      max_increase: rng.below(5),
+      max_decrease: rng.below(7),
+      shaping_interval: 1 + rng.below(4),
+    },
+    pattern: Pattern { repeat: 1 + rng.below(3), edge_stitches: rng.below(20), forbidden_rows },
+  }
+}
+
+// A number from `low` to `high`. Small ones come up as often as large ones, and so do the limits.
+fn of_any_size(edit rng: Rng, low: Int, high: Int) -> Int {
+  if rng.below(10) == 0 {
+    return if rng.below(2) == 0 { low } else { high }
+  }
+
+  low + rng.below(max((high - low) >> rng.below(10), 1))
+}
+
+fn any_swatch(edit rng: Rng) -> Swatch {
+  Swatch {
+    stitches: of_any_size(edit rng, 1, 1000),
+    rows: of_any_size(edit rng, 1, 1000),
+    washed_width_mm: Millimetres.units(of_any_size(edit rng, 100, 1_000_000)),
+    washed_height_mm: Millimetres.units(of_any_size(edit rng, 100, 1_000_000)),
+  }
+}
+
+// Draws in hundredths of a stitch and of a row, so that the piece is small enough for a model
+// whatever the swatch. Most lines are within the machine's rate, and a few are just over it.
+fn outline_for(edit rng: Rng, swatch: Swatch, machine: Machine, pattern: Pattern) -> List<Point> {
+  count = of_any_size(edit rng, 2, 40)
+  var points = List<Point>(), rows = 0, stitches = 100 * pattern.edge_stitches + rng.below(4000)
+  for _ in 0..count {
+    point = Point {
+      height_mm: length(rows * swatch.washed_height_mm.units / (100 * swatch.rows)),
+      width_mm: length(stitches * swatch.washed_width_mm.units / (100 * swatch.stitches)),
+    }
+
+    if points.count(other => other.height_mm == point.height_mm) < 2 { points.push(point) }
+    rise = if rng.below(10) == 0 { 0 } else { rng.below(12_000 / count) }
+    limit = each_way(edit rng, machine) / pattern.repeat * pattern.repeat
+    stitches += limit * max(rise / machine.shaping_interval, 50) * rng.below(115) / 100
+    stitches += rng.below(60) - 30
+    rows += rise
+  }
+
+  points
+}
+
+fn each_way(edit rng: Rng, machine: Machine) -> Int {
+  if rng.below(2) == 0 { machine.max_increase } else { -machine.max_decrease }
+}
+
+fn length(hundredths: Int) -> Length { Length.units(hundredths.clamp(0, 1_000_000)) }
+
+// Has any swatch that a catalog can hold, and up to 40 points.
+pub fn varied_job(edit rng: Rng) -> Job {
+  swatch = any_swatch(edit rng)
+  machine = Machine {
+    needles: 40 + rng.below(60),
+    max_increase: rng.below(6),
+    max_decrease: rng.below(8),
+    shaping_interval: 1 + rng.below(6),
+  }
+
+  forbidden_rows = List.filled_by(rng.below(4), _ => {
+    from = 1 + rng.below(60)
+    RowRange { from, to: from + rng.below(20), interval: 1 + rng.below(4) }
+  })
+
+  pattern = Pattern { repeat: 1 + rng.below(4), edge_stitches: rng.below(3) * 4, forbidden_rows }
+  Job { outline: outline_for(edit rng, swatch, machine, pattern), swatch, machine, pattern }
+}

@@ -62,7 +62,7 @@ fn distance(job: Job, stitches: Int, widths: [F64]) -> F64 {
   furthest
 }
 
-fn can_change(job: Job, row: Int, change: Int) -> Bool {
+pub fn can_change(job: Job, row: Int, change: Int) -> Bool {
   if change == 0 { return true }
   for range in job.pattern.forbidden_rows {
     for forbidden in range.from..=range.to by range.interval {
@@ -200,4 +200,23 @@ test "measurements of any size get a plan or a refusal" (
 ) {
   outline: List<Point> = [Point { ..low, height_mm: 0 }, high]
   _ = plan(Job { outline, swatch, machine, pattern }) catch _ {}
+}
+
+// Whatever the rule for steepness says, an edge that strays further than this has been flattened.
+test "with no forbidden rows, a plan stays within two steps and a repeat of its outline" {
+  var rng = random.new(6), planned_count = 0
+  for _ in 0..5000 {
+    drawn = varied_job(edit rng)
+    job = Job { ..drawn, pattern: Pattern { ..drawn.pattern, forbidden_rows: [] } }
+    planned = plan(job) catch _ { continue }
+    repeats = 2 * (max(job.machine.max_increase, job.machine.max_decrease) / job.pattern.repeat) + 1
+    for at, stitches in knit(planned) {
+      expect distance(job, stitches, widths_beside(job, at + 1))
+        <= F64(repeats * job.pattern.repeat) * stitch_width(job)
+    }
+
+    planned_count += 1
+  }
+
+  expect planned_count > 2000
 }

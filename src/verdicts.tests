@@ -1,0 +1,215 @@
+// Checks every verdict, and every number in a refusal, against a model that tries each count and
+// each row in turn. It calls none of the planner's helpers.
+import random
+import ./draws { random_job, varied_job }
+import ./job { Job }
+import ./model { can_change }
+import ./outline { Point }
+import ./pattern { Pattern }
+import ./shaping { Refusal, plan }
+import ./slopes { Slope }
+import ./swatch { Length }
+
+// The nearest of `first`, `first + step` and so on to `numerator / denominator`. A tie goes up.
+fn nearest(numerator: Int, denominator: Int, first: Int, step: Int) -> Int {
+  var count = first
+  while count * denominator > numerator { count -= step }
+  while (count + step) * denominator - numerator <= numerator - count * denominator {
+    count += step
+  }
+
+  count
+}
+
+pub fn rows_for(job: Job) -> Int {
+  height = job.outline[job.outline.size - 1].height_mm
+  nearest(height.units * job.swatch.rows, job.swatch.washed_height_mm.units, 0, 1)
+}
+
+pub fn stitches_for(job: Job, point: Point) -> Int {
+  nearest(
+    point.width_mm.units * job.swatch.stitches,
+    job.swatch.washed_width_mm.units,
+    job.pattern.edge_stitches,
+    job.pattern.repeat,
+  )
+}
+
+fn is_too_narrow(job: Job, point: Point) -> Bool {
+  stitches_for(job, point) < max(job.pattern.edge_stitches, 1)
+}
+
+fn is_too_wide(job: Job, point: Point) -> Bool { stitches_for(job, point) > job.machine.needles }
+
+// The stitches that a slope needs, and how many it gets by each of NOTES.md's two rules.
+data Budget { needed: Int, at_full_rate: Int, on_permitted_rows: Int }
+
+fn budget(job: Job, from: Point, to: Point) -> Budget {
+  change = stitches_for(job, to) - stitches_for(job, from)
+  limit = if change > 0 { job.machine.max_increase } else { job.machine.max_decrease }
+  var step = 0
+  while step + job.pattern.repeat <= limit { step += job.pattern.repeat }
+
+  // Heights are multiplied by the swatch's rows, to keep them whole.
+  row_height = job.swatch.washed_height_mm.units
+  interval = job.machine.shaping_interval * row_height
+  (bottom, top) = (from.height_mm.units * job.swatch.rows, to.height_mm.units * job.swatch.rows)
+  var intervals = 1
+  while bottom + intervals * interval < top { intervals += 1 }
+
+  var inside = 0, borrowed = 0
+  for row in 1..=rows_for(job) {
+    height = row * row_height
+    if height < bottom - interval or height > top + interval { continue }
+    if not can_change(job, row, step * change.sign()) { continue }
+    if bottom < height < top { inside += 1 } else { borrowed = 1 }
+  }
+
+  Budget {
+    needed: change.abs(),
+    at_full_rate: intervals * step,
+    on_permitted_rows: min(inside + borrowed, intervals) * step,
+  }
+}
+
+// A point that's within rounding of the line through its neighbours may or may not be a corner.
+type Turn = straight | slight | corner
+
+fn turn_at(outline: [Point], at: Int) -> Turn {
+  if at == 0 or at == outline.size - 1 { return :corner }
+  heights = outline[at - 1..at + 2].map(point => point.height_mm.units)
+  widths = outline[at - 1..at + 2].map(point => point.width_mm.units)
+  (rise, gain) = (heights[2] - heights[0], widths[2] - widths[0])
+  area = (widths[1] - widths[0]) * rise - gain * (heights[1] - heights[0])
+  if area == 0 and heights[0] < heights[1] < heights[2] { return :straight }
+  if area.abs() > 4 * (rise + gain.abs()) { :corner } else { :slight }
+}
+
+// The most stitches by which a slope that's surely too steep falls short, or 0 if there's none.
+fn worst_shortfall(job: Job) -> Int {
+  var worst = 0
+  for last, to in job.outline {
+    for first, from in job.outline[..last] {
+      found = budget(job, from, to)
+      if found.needed > found.at_full_rate
+          or [first, last].all(at => turn_at(job.outline, at) == :corner) {
+        worst = max(worst, found.needed - found.on_permitted_rows)
+      }
+    }
+  }
+
+  worst
+}
+
+fn may_be_corner(job: Job, point: Point) -> Bool {
+  any at, each_point in job.outline {
+    each_point == point and turn_at(job.outline, at) != :straight
+  }
+}
+
+fn check_slope(job: Job, slope: Slope) {
+  first = job.outline.find(slope.from) else panic("the slope starts at a point of the outline")
+  expect job.outline[first + 1..].has(slope.to)
+
+  found = budget(job, slope.from, slope.to)
+  expect slope.needed == found.needed and slope.possible == found.on_permitted_rows
+  expect slope.needed - slope.possible >= max(worst_shortfall(job), 1)
+  expect found.needed > found.at_full_rate
+    or (may_be_corner(job, slope.from) and may_be_corner(job, slope.to))
+}
+
+pub fn check_refusal(job: Job, refusal: Refusal) {
+  match refusal {
+    :too_short => expect rows_for(job) == 0
+    :too_long(rows) => expect rows == rows_for(job) and rows > 10_000
+    :too_narrow(point) => expect job.outline.has(point) and is_too_narrow(job, point)
+    :too_wide(point, stitches) => {
+      expect job.outline.has(point) and is_too_wide(job, point)
+      expect stitches == stitches_for(job, point)
+    }
+    :too_steep(slope) => check_slope(job, slope)
+  }
+}
+
+pub fn check_nothing_to_refuse(job: Job) {
+  expect 1 <= rows_for(job) <= 10_000
+  expect not job.outline.any(point => is_too_narrow(job, point) or is_too_wide(job, point))
+  expect worst_shortfall(job) == 0
+}
+
+// Checks the job's verdict, and names it. A steep slope is named after what makes it so.
+fn checked_verdict(job: Job) -> Text {
+  _ = plan(job) catch refusal {
+    check_refusal(job, refusal)
+    return match refusal {
+      :too_short => "short"
+      :too_long(_) => "long"
+      :too_narrow(_) => "narrow"
+      :too_wide(_, _) => "wide"
+      :too_steep(slope) => cause(job, slope)
+    }
+  }
+
+  check_nothing_to_refuse(job)
+  "plan"
+}
+
+fn cause(job: Job, slope: Slope) -> Text {
+  found = budget(job, slope.from, slope.to)
+  if found.needed <= found.at_full_rate { return "rows" }
+  single = budget(Job { ..job, pattern: Pattern {} }, slope.from, slope.to)
+  if single.needed <= single.at_full_rate { "repeats" } else { "rate" }
+}
+
+test "a job is refused just when the model says so, and with the model's numbers" {
+  var rng = random.new(4), seen = Map<Text, Int>()
+  for i in 0..6000 {
+    job = if i % 2 == 0 { random_job(edit rng) } else { varied_job(edit rng) }
+    seen.increment(checked_verdict(job))
+  }
+
+  for verdict in ["plan", "short", "narrow", "wide", "rate", "repeats", "rows"] {
+    expect (seen.get(verdict) else 0) >= 50
+  }
+}
+
+// Adds points that lie exactly on the outline's lines.
+fn redrawn(edit rng: random.Rng, outline: [Point]) -> List<Point> {
+  var points: List<Point> = [outline[0]]
+  for at in 1..outline.size {
+    (from, to) = (outline[at - 1], outline[at])
+    rise = to.height_mm.units - from.height_mm.units
+    gain = to.width_mm.units - from.width_mm.units
+    parts = if rise == 0 { 1 } else { rise.gcd(gain) }
+    for done in 1..parts {
+      if rng.below(parts) >= 6 { continue }
+      points.push(Point {
+        height_mm: Length.units(from.height_mm.units + rise / parts * done),
+        width_mm: Length.units(from.width_mm.units + gain / parts * done),
+      })
+    }
+
+    points.push(to)
+  }
+
+  points
+}
+
+test "more points on the same lines change nothing, unless they show the rate is exceeded" {
+  var rng = random.new(5), same_plans = 0
+  for _ in 0..4000 {
+    job = random_job(edit rng)
+    finer = Job { ..job, outline: redrawn(edit rng, job.outline) }
+    verdict = checked_verdict(finer)
+    planned = plan(job) catch _ {
+      expect verdict != "plan"
+      continue
+    }
+
+    if verdict is "rate" | "repeats" { continue }
+    expect plan(finer) == planned
+    if finer.outline.size > job.outline.size { same_plans += 1 }
+  }
+
+  expect same_plans > 500
+}

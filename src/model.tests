@@ -98,7 +98,7 @@ fn least_possible_departure(job: Job, planned: Plan) -> F64 {
 }
 
 // Returns the plan's true departure.
-fn check_against_model(job: Job, planned: Plan) -> F64 {
+pub fn check_against_model(job: Job, planned: Plan) -> F64 {
   counts = knit(planned)
   expect counts.size == planned.rows + 1 and counts[planned.rows] == planned.final_stitches
   for row in 1..=planned.rows { expect can_change(job, row, counts[row] - counts[row - 1]) }

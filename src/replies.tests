@@ -1,0 +1,165 @@
+// Sends drawn requests to the real main, and checks what a workstation gets against the models.
+// Each field is written and read by its name in README.md, and not by the server's own formats.
+import json { Node }
+import random
+import server/scenarios { udp_connect_to, write_bytes }
+import ./draws { random_job, varied_job }
+import ./instructions { Instruction, Run }
+import ./job { Job }
+import ./main
+import ./model { check_against_model }
+import ./outline { Point }
+import ./shaping { Departure, Plan }
+import ./slopes { Slope }
+import ./swatch { Length, Millimetres }
+import ./verdicts { check_nothing_to_refuse, check_refusal, rows_for, stitches_for }
+
+with scenarios
+
+fn object(fields: [(Str, Text)]) -> Text {
+  "\{{fields.map(((name, value)) => "\"{name}\":{value}").join(",")}}"
+}
+
+// Gives each job a batch and a machine of its own, so that a wrong lookup shows.
+fn catalog_for(jobs: [Job]) -> Text {
+  var batches = List<Text>(), machines = List<Text>()
+  for i, job in jobs {
+    swatch = object([
+      ("stitches", "{job.swatch.stitches}"),
+      ("rows", "{job.swatch.rows}"),
+      ("washed_width_mm", "{job.swatch.washed_width_mm}"),
+      ("washed_height_mm", "{job.swatch.washed_height_mm}"),
+    ])
+    machine = object([
+      ("needles", "{job.machine.needles}"),
+      ("max_increase", "{job.machine.max_increase}"),
+      ("max_decrease", "{job.machine.max_decrease}"),
+      ("shaping_interval", "{job.machine.shaping_interval}"),
+    ])
+    batches.push("\"{i}\":{swatch}")
+    machines.push("\"{i + 1}\":{machine}")
+  }
+
+  object([("batches", "\{{batches.join(",")}}"), ("machines", "\{{machines.join(",")}}")])
+}
+
+fn request_for(i: Int, job: Job) -> Text {
+  points = job.outline.map(point => {
+    object([("height_mm", "{point.height_mm}"), ("width_mm", "{point.width_mm}")])
+  })
+
+  ranges = job.pattern.forbidden_rows.map(range => {
+    object([("from", "{range.from}"), ("to", "{range.to}"), ("every", "{range.interval}")])
+  })
+
+  pattern = object([
+    ("repeat", "{job.pattern.repeat}"),
+    ("edge_stitches", "{job.pattern.edge_stitches}"),
+    ("forbidden_rows", "[{ranges.join(",")}]"),
+  ])
+  body = object([
+    ("batch", "\"{i}\""),
+    ("machine", "\"{i + 1}\""),
+    ("outline", "[{points.join(",")}]"),
+    ("pattern", pattern),
+  ])
+  "SHAPE edge-{i} {body}"
+}
+
+fn read_run(step: Node) -> Run {
+  Run {
+    rows: step.at("rows").int(min: 1),
+    change: step.at("change").int(),
+    times: step.at("times").int(min: 1),
+  }
+}
+
+fn read_plan(reply: Node) -> Plan {
+  departure = reply.at("departure")
+  Plan {
+    rows: reply.at("rows").int(),
+    height_mm: reply.at("height_mm").decode<Millimetres>(),
+    cast_on: reply.at("cast_on").int(),
+    final_stitches: reply.at("final_stitches").int(),
+    departure: Departure {
+      mm: departure.at("mm").decode<Millimetres>(),
+      from_row: departure.at("from_row").int(),
+      to_row: departure.at("to_row").int(),
+    },
+    instructions: reply.at("instructions").items().map(instruction => Instruction {
+      times: instruction.at("times").int(min: 1),
+      runs: instruction.at("steps").items().map(step => read_run(step)),
+    }),
+  }
+}
+
+fn read_point(point: Node) -> Point {
+  Point {
+    height_mm: point.at("height_mm").decode<Length>(),
+    width_mm: point.at("width_mm").decode<Length>(),
+  }
+}
+
+fn read_slope(slope: Node) -> Slope {
+  Slope {
+    from: read_point(slope.at("from")),
+    to: read_point(slope.at("to")),
+    needed: slope.at("needed").int(),
+    possible: slope.at("possible").int(),
+  }
+}
+
+fn check_plan(job: Job, planned: Plan) {
+  check_nothing_to_refuse(job)
+  _ = check_against_model(job, planned)
+  expect planned.rows == rows_for(job)
+  expect planned.cast_on == stitches_for(job, job.outline[0])
+  expect planned.final_stitches == stitches_for(job, job.outline[job.outline.size - 1])
+
+  row_height = F64(job.swatch.washed_height_mm.units) / F64(job.swatch.rows)
+  expect (F64(planned.height_mm.units) - F64(planned.rows) * row_height).abs() <= 0.500_001
+}
+
+fn check_error(job: Job, reply: Node) {
+  match reply.at("error").text() {
+    "too_short" => check_refusal(job, :too_short)
+    "too_narrow" => check_refusal(job, :too_narrow(read_point(reply.at("point"))))
+    "too_wide" => {
+      point = read_point(reply.at("point"))
+      check_refusal(job, :too_wide(point, stitches_for(job, point)))
+      expect reply.at("message").text().contains(" {stitches_for(job, point)} needles")
+    }
+    "too_steep" => check_refusal(job, :too_steep(read_slope(reply.at("slope"))))
+    else => panic("the request is valid, and its reply is short")
+  }
+}
+
+test "the reply to a drawn request knits as it says, or is a refusal that's deserved" {
+  var rng = random.new(7)
+  jobs =
+    List.filled_by(400, i => if i % 2 == 0 { random_job(edit rng) } else { varied_job(edit rng) })
+  scenarios.run(
+    main.main,
+    settings: ["--listen", "127.0.0.1:8090", "--catalog", "catalog.json"],
+    files: [("catalog.json", catalog_for(jobs))],
+    () => {
+      udp_connect_to("workstation", 8090)
+      var seen = Map<Text, Int>()
+      for i, job in jobs {
+        reply = write_bytes("workstation", request_for(i, job), 1s).bytes().utf8_lossy()
+        if reply.strip_prefix("OK edge-{i} ") is some(body) {
+          check_plan(job, read_plan(json.parse(body).root()))
+          seen.increment("plan")
+        } else {
+          error = json.parse(reply.strip_prefix("ERR edge-{i} ") else panic("the id is echoed"))
+          check_error(job, error.root())
+          seen.increment(error.at("error").text())
+        }
+      }
+
+      for verdict in ["plan", "too_short", "too_narrow", "too_wide", "too_steep"] {
+        expect (seen.get(verdict) else 0) >= 10
+      }
+    },
+  )
+}

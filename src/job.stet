@@ -11,10 +11,12 @@ pub fn Job.repeats_at(self, point: Point) -> Int {
 }
 
 pub fn Job.stitches_at(self, point: Point) -> Int {
-  // After washing, that many stitches are within half a repeat of the point's width.
+  // After washing, that many stitches are within half a repeat of the point's width. A tie goes to
+  // the wider piece.
   spec swatch_width = @swatch.washed_width_mm.units
-  claim 2 * (result * swatch_width - point.width_mm.units * @swatch.stitches).abs()
-    <= @pattern.repeat * swatch_width
+  spec excess = result * swatch_width - point.width_mm.units * @swatch.stitches
+  claim -(@pattern.repeat * swatch_width) < 2 * excess <= @pattern.repeat * swatch_width
+  claim (result - @pattern.edge_stitches) % @pattern.repeat == 0
 
   @pattern.stitches(@repeats_at(point))
 }

@@ -6,7 +6,7 @@ import ./job { Job }
 import ./outline { Point, Stretch, stretches_of }
 import ./pattern { Row }
 import ./slopes { Slope }
-import ./steps { is_knittable, steps_through, total_change, total_rows }
+import ./steps { is_allowed_count, is_knittable, steps_through, total_change, total_rows }
 import ./swatch { Millimetres }
 
 pub data Plan is Json {
@@ -29,6 +29,20 @@ pub type Refusal =
   | too_wide(Point, stitches: Int)
   | too_steep(Slope)
 
+spec fn is_deserved(job: Job, refusal: Refusal) -> Bool {
+  height = job.outline[job.outline.size - 1].height_mm
+  match refusal {
+    :too_short => job.swatch.nearest_rows(height) == 0
+    :too_long(rows) => rows == job.swatch.nearest_rows(height) and rows > 10_000
+    :too_narrow(point) =>
+      job.outline.has(point) and job.stitches_at(point) < max(job.pattern.edge_stitches, 1)
+    :too_wide(point, stitches) => job.outline.has(point)
+      and stitches == job.stitches_at(point)
+      and stitches > job.machine.needles
+    :too_steep(slope) => slope.needed > slope.possible
+  }
+}
+
 pub fn plan(job: Job) -> Plan fails Refusal {
   // The instructions expand to exactly the stated row count and final stitch count.
   claim if succeeds { total_rows(expanded(result.instructions)) == result.rows }
@@ -47,7 +61,16 @@ pub fn plan(job: Job) -> Plan fails Refusal {
     result.rows == job.swatch.nearest_rows(top.height_mm)
       and result.cast_on == job.stitches_at(job.outline[0])
       and result.final_stitches == job.stitches_at(top)
+      and result.height_mm == job.swatch.height_of(result.rows)
   }
+
+  // An outline that's anywhere too narrow or too wide gets no instructions.
+  claim if succeeds {
+    every point in job.outline { is_allowed_count(job, job.stitches_at(point)) }
+  }
+
+  // A refusal is deserved, and what it says is true.
+  claim if fails refusal { is_deserved(job, refusal) }
 
   // An outline that's anywhere steeper than the machine can knit gets no instructions.
   claim if succeeds {

@@ -10,12 +10,17 @@ pub data Slope is Json { from: Point, to: Point, needed: Int, possible: Int }
 
 fn Slope.shortfall(self) -> Int { @needed - @possible }
 
-// Whether the machine could get from one point to a later one by making its largest step as often
-// as it can. Part of an interval counts as a whole one, and so does a level step.
-pub spec fn is_within_rate(job: Job, from: Point, to: Point) -> Bool {
+// Part of a shaping interval counts as a whole one, and so does a level step.
+spec fn intervals_between(job: Job, from: Point, to: Point) -> Int {
   height = (to.height_mm.units - from.height_mm.units) * job.swatch.rows
   interval = job.machine.shaping_interval * job.swatch.washed_height_mm.units
-  steps = max(height.ceil_div(interval), 1)
+  max(height.ceil_div(interval), 1)
+}
+
+// Whether the machine could get from one point to a later one by making its largest step as often
+// as it can.
+pub spec fn is_within_rate(job: Job, from: Point, to: Point) -> Bool {
+  steps = intervals_between(job, from, to)
   change = job.stitches_at(to) - job.stitches_at(from)
   -(steps * job.machine.max_decrease) <= change <= steps * job.machine.max_increase
 }
@@ -82,6 +87,8 @@ fn largest_step(job: Job, change: Int) -> Size {
 }
 
 fn steps_at_full_rate(job: Job, from: Point, to: Point) -> Int {
+  claim result == intervals_between(job, from, to)
+
   height = job.swatch.height_ticks(to.height_mm) - job.swatch.height_ticks(from.height_mm)
   max(height.ceil_div(job.machine.shaping_interval * job.swatch.row_ticks()), 1)
 }

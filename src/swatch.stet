@@ -15,17 +15,19 @@ pub data Swatch is Json {
   washed_height_mm: SwatchLength,
 }
 
-// A tie goes to the longer piece.
 pub fn Swatch.nearest_rows(self, height: Length) -> Size {
-  // After washing, that many rows are within half a row of the height.
-  claim 2 * (result * @washed_height_mm.units - height.units * @rows).abs()
-    <= @washed_height_mm.units
+  // After washing, that many rows are within half a row of the height. A tie goes to the longer
+  // piece.
+  spec excess = result * @washed_height_mm.units - height.units * @rows
+  claim -@washed_height_mm.units < 2 * excess <= @washed_height_mm.units
 
   (2 * height.units * @rows + @washed_height_mm.units) / (2 * @washed_height_mm.units)
 }
 
-// What that many rows measure after washing, to the nearest hundredth.
 pub fn Swatch.height_of(self, rows: Size) -> Millimetres {
+  // It's what that many rows measure after washing, to the nearest hundredth.
+  claim 2 * (result.units * @rows - rows * @washed_height_mm.units).abs() <= @rows
+
   (@washed_height_mm * rows).div(@rows, :half_up)
 }
 

@@ -1,11 +1,58 @@
 // Finds where an outline turns, so that a line is one slope however many points draw it.
 import ./outline { Outline, Point }
 
-// Says of each point whether it's a corner. The first and the last always are.
+// Whether the line from `from` to `to` passes within a hundredth of a point, in height and in
+// width, and the point is no more than a hundredth wider or narrower than the line ever is.
+pub spec fn lies_along(from: Point, to: Point, point: Point) -> Bool {
+  (bottom, top, height) = (from.height_mm.units, to.height_mm.units, point.height_mm.units)
+  (first, last, width) = (from.width_mm.units, to.width_mm.units, point.width_mm.units)
+  (first * (top - height) + last * (height - bottom) - width * (top - bottom)).abs()
+      <= top - bottom + (last - first).abs()
+    and min(first, last) - 1 <= width <= max(first, last) + 1
+}
+
+pub spec fn is_one_line(outline: [Point], start: Int, end: Int) -> Bool {
+  0 <= start < end < outline.size
+    and every at in start + 1..end { lies_along(outline[start], outline[end], outline[at]) }
+}
+
+// Says of each point whether it's a corner.
 pub fn corners_of(outline: Outline) -> List<Bool> {
+  claim result.size == outline.size and result[0] and result[outline.size - 1]
+
+  // No turn is overlooked: the outline is straight from each corner to the next.
+  claim every end in 0..outline.size {
+    every start in 0..end {
+      if result[start] and result[end] and every at in start + 1..end { not result[at] } {
+        is_one_line(outline, start, end)
+      }
+    }
+  }
+
+  // A straight outline has no corners but its ends, however many points draw it.
+  claim if every end in 1..outline.size { is_one_line(outline, 0, end) } {
+    every at in 1..outline.size - 1 { not result[at] }
+  }
+
   var is_corner = List.filled(outline.size, false), at = 0
   is_corner[0] = true
   while at < outline.size - 1 {
+    invariant 0 <= at < outline.size and is_corner.size == outline.size
+    invariant is_corner[0]
+      and is_corner[at]
+      and every i in at + 1..outline.size { not is_corner[i] }
+    invariant every end in 0..at + 1 {
+      every start in 0..end {
+        if is_corner[start] and is_corner[end] and every i in start + 1..end { not is_corner[i] } {
+          is_one_line(outline, start, end)
+        }
+      }
+    }
+
+    invariant if every end in 1..outline.size { is_one_line(outline, 0, end) } {
+      every i in 1..outline.size - 1 { not is_corner[i] }
+    }
+
     at = end_of_line(outline, at)
     is_corner[at] = true
   }
@@ -16,6 +63,10 @@ pub fn corners_of(outline: Outline) -> List<Bool> {
 // Follows the outline from `start` for as long as it's straight.
 fn end_of_line(outline: Outline, start: Int) -> Int {
   require 0 <= start < outline.size - 1
+  claim is_one_line(outline, start, result)
+  claim if every last in start + 1..outline.size { is_one_line(outline, start, last) } {
+    result == outline.size - 1
+  }
 
   var end = start + 1
   for next in start + 2..outline.size {
@@ -36,11 +87,16 @@ fn is_exactly_in_line(outline: Outline, at: Int) -> Bool {
 }
 
 fn is_straight(outline: Outline, start: Int, end: Int) -> Bool {
+  require 0 <= start < end < outline.size
+  claim result == is_one_line(outline, start, end)
+
   every at in start + 1..end { is_near_line(outline[start], outline[end], outline[at]) }
 }
 
 // Lengths have two decimals, so a point on a line may be a hundredth off in height and in width.
 fn is_near_line(from: Point, to: Point, point: Point) -> Bool {
+  claim result == lies_along(from, to, point)
+
   rise = to.height_mm.units - from.height_mm.units
   gain = to.width_mm.units - from.width_mm.units
   gained = point.width_mm.units - from.width_mm.units

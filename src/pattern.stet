@@ -56,10 +56,15 @@ pub spec fn Pattern.permits_shaping(self, machine: Machine, row: Int) -> Bool {
   }
 }
 
+pub spec fn Pattern.permitted_rows(self, machine: Machine, rows: Int) -> [Int] {
+  range_list(1, rows + 1).filter(row => @permits_shaping(machine, row))
+}
+
 fn RowRange.has(self, row: Row) -> Bool { @from <= row <= @to and (row - @from) % @interval == 0 }
 
 // Lists the rows of a piece on which a step may fall.
 pub fn Pattern.shaping_rows(self, machine: Machine, rows: Row) -> List<Int> {
+  claim result == @permitted_rows(machine, rows)
   claim every row in result { 1 <= row <= rows and @permits_shaping(machine, row) }
   claim every i in 1..result.size { result[i - 1] < result[i] }
 

@@ -1,11 +1,13 @@
 // Plans how an edge is knitted, or says why it can't be.
 import json { Json }
+import ./corners { corners_of }
 import ./fit
 import ./instructions { Instruction, compact, expanded }
 import ./job { Job }
 import ./outline { Point, Stretch, stretches_of }
 import ./pattern { Row }
 import ./slopes { Slope }
+import ./steepness
 import ./steps { is_allowed_count, is_knittable, steps_through, total_change, total_rows }
 import ./swatch { Millimetres }
 
@@ -29,7 +31,7 @@ pub type Refusal =
   | too_wide(Point, stitches: Int)
   | too_steep(Slope)
 
-spec fn is_deserved(job: Job, refusal: Refusal) -> Bool {
+spec fn is_deserved(job: Job, is_corner: [Bool], refusal: Refusal) -> Bool {
   height = job.outline[job.outline.size - 1].height_mm
   match refusal {
     :too_short => job.swatch.nearest_rows(height) == 0
@@ -39,7 +41,7 @@ spec fn is_deserved(job: Job, refusal: Refusal) -> Bool {
     :too_wide(point, stitches) => job.outline.has(point)
       and stitches == job.stitches_at(point)
       and stitches > job.machine.needles
-    :too_steep(slope) => slope.needed > slope.possible
+    :too_steep(slope) => slope.needed > slope.possible and slope.is_worst(job, is_corner)
   }
 }
 
@@ -70,21 +72,31 @@ pub fn plan(job: Job) -> Plan fails Refusal {
   }
 
   // A refusal is deserved, and what it says is true.
-  claim if fails refusal { is_deserved(job, refusal) }
+  claim if fails refusal { is_deserved(job, corners_of(job.outline), refusal) }
 
   // An outline that's anywhere steeper than the machine can knit gets no instructions.
   claim if succeeds {
     every end in 0..job.outline.size {
       every start in 0..end {
-        slopes.is_within_rate(job, job.outline[start], job.outline[end])
+        steepness.is_within_rate(job, job.outline[start], job.outline[end])
       }
     }
   }
+
+  // Nor does one that's too steep for whole repeats, or for the permitted rows between two corners.
+  claim if succeeds { steepness.no_shortfall_over(job, corners_of(job.outline), 0) }
 
   rows = row_count(job)
   check_widths(job)
   shaping_rows = job.pattern.shaping_rows(job.machine, rows)
   if slopes.too_steep(job, shaping_rows) is some(slope) { fail :too_steep(slope) }
+  prove every end in 0..job.outline.size {
+    every start in 0..end {
+      steepness.is_within_rate(job, job.outline[start], job.outline[end])
+    }
+  } by {
+    steepness.no_shortfall_is_within_rate(job, corners_of(job.outline), start, end)
+  }
 
   stretches = stretches_of(job.outline, job.swatch, shaping_rows, rows)
   repeats = fit.closest_repeats(job, stretches)

@@ -3,6 +3,7 @@ import json { Json }
 import ./corners { corners_of }
 import ./job { Job }
 import ./outline { Point }
+import ./steepness { no_shortfall_over, shortfall }
 
 // `needed` is how many stitches have to be added or removed between two points, and `possible` is
 // how many can be.
@@ -10,19 +11,24 @@ pub data Slope is Json { from: Point, to: Point, needed: Int, possible: Int }
 
 fn Slope.shortfall(self) -> Int { @needed - @possible }
 
-// Part of a shaping interval counts as a whole one, and so does a level step.
-spec fn intervals_between(job: Job, from: Point, to: Point) -> Int {
-  height = (to.height_mm.units - from.height_mm.units) * job.swatch.rows
-  interval = job.machine.shaping_interval * job.swatch.washed_height_mm.units
-  max(height.ceil_div(interval), 1)
+// Whether a slope joins two of the outline's points, is too steep, and has the true numbers, and
+// no other falls further short.
+pub spec fn Slope.is_worst(self, job: Job, is_corner: [Bool]) -> Bool {
+  @is_too_steep(job, is_corner) and no_shortfall_over(job, is_corner, @needed - @possible)
 }
 
-// Whether the machine could get from one point to a later one by making its largest step as often
-// as it can.
-pub spec fn is_within_rate(job: Job, from: Point, to: Point) -> Bool {
-  steps = intervals_between(job, from, to)
-  change = job.stitches_at(to) - job.stitches_at(from)
-  -(steps * job.machine.max_decrease) <= change <= steps * job.machine.max_increase
+spec fn Slope.is_too_steep(self, job: Job, is_corner: [Bool]) -> Bool {
+  @needed == steepness.stitches_needed(job, @from, @to)
+    and @possible == steepness.stitches_possible(job, @from, @to)
+    and any end in 0..job.outline.size {
+      any start in 0..end {
+        @joins(job, start, end) and shortfall(job, is_corner, start, end) > 0
+      }
+    }
+}
+
+spec fn Slope.joins(self, job: Job, start: Int, end: Int) -> Bool {
+  job.outline.get(start) == @from and job.outline.get(end) == @to
 }
 
 // Returns the slope that the machine would miss by the most stitches, or none if it can knit them
@@ -30,25 +36,33 @@ pub spec fn is_within_rate(job: Job, from: Point, to: Point) -> Bool {
 // which needs only one step. But forbidden rows count only from one corner to another, since the
 // rest of a line may make up for them.
 pub fn too_steep(job: Job, shaping_rows: [Int]) -> Slope? {
-  claim if result is some(slope) { slope.needed > slope.possible }
-  claim if result is none {
-    every end in 0..job.outline.size {
-      every start in 0..end { is_within_rate(job, job.outline[start], job.outline[end]) }
-    }
-  }
+  proved require shaping_rows == steepness.permitted_rows(job)
+  proved require every i in 1..shaping_rows.size { shaping_rows[i - 1] < shaping_rows[i] }
+  claim if result is some(slope) { slope.is_worst(job, corners_of(job.outline)) }
+  claim if result is none { no_shortfall_over(job, corners_of(job.outline), 0) }
 
   is_corner = corners_of(job.outline)
   var worst: Slope? = none
   for last, to in job.outline {
+    invariant if worst is some(slope) {
+      slope.is_too_steep(job, is_corner) and slope.needed > slope.possible
+    }
+
+    invariant every end in 0..last {
+      every start in 0..end { shortfall(job, is_corner, start, end) <= shortfall_of(worst) }
+    }
+
     for first in 0..last {
-      invariant if worst is none {
-        every end in 0..last {
-          every start in 0..end { is_within_rate(job, job.outline[start], job.outline[end]) }
-        }
+      invariant if worst is some(slope) {
+        slope.is_too_steep(job, is_corner) and slope.needed > slope.possible
       }
 
-      invariant if worst is none {
-        every start in 0..first { is_within_rate(job, job.outline[start], to) }
+      invariant every end in 0..last {
+        every start in 0..end { shortfall(job, is_corner, start, end) <= shortfall_of(worst) }
+      }
+
+      invariant every start in 0..first {
+        shortfall(job, is_corner, start, last) <= shortfall_of(worst)
       }
 
       from = job.outline[first]
@@ -64,16 +78,23 @@ pub fn too_steep(job: Job, shaping_rows: [Int]) -> Slope? {
   worst
 }
 
-// Whether a slope could be knitted in whole repeats if no row were forbidden.
+spec fn shortfall_of(worst: Slope?) -> Int {
+  if worst is some(slope) { slope.needed - slope.possible } else { 0 }
+}
+
 fn fits_at_full_rate(job: Job, from: Point, to: Point) -> Bool {
-  claim if result { is_within_rate(job, from, to) }
+  claim result == steepness.fits_at_full_rate(job, from, to)
 
   change = job.stitches_at(to) - job.stitches_at(from)
   change.abs() <= steps_at_full_rate(job, from, to) * largest_step(job, change)
 }
 
 fn slope_between(job: Job, shaping_rows: [Int], from: Point, to: Point) -> Slope {
-  claim if result.needed <= result.possible { is_within_rate(job, from, to) }
+  proved require shaping_rows == steepness.permitted_rows(job)
+  proved require every i in 1..shaping_rows.size { shaping_rows[i - 1] < shaping_rows[i] }
+  claim result.from == from and result.to == to
+  claim result.needed == steepness.stitches_needed(job, from, to)
+  claim result.possible == steepness.stitches_possible(job, from, to)
 
   change = job.stitches_at(to) - job.stitches_at(from)
   steps = steps_between(job, shaping_rows, from, to)
@@ -87,7 +108,7 @@ fn largest_step(job: Job, change: Int) -> Size {
 }
 
 fn steps_at_full_rate(job: Job, from: Point, to: Point) -> Int {
-  claim result == intervals_between(job, from, to)
+  claim result == steepness.intervals_between(job, from, to)
 
   height = job.swatch.height_ticks(to.height_mm) - job.swatch.height_ticks(from.height_mm)
   max(height.ceil_div(job.machine.shaping_interval * job.swatch.row_ticks()), 1)
@@ -96,6 +117,10 @@ fn steps_at_full_rate(job: Job, from: Point, to: Point) -> Int {
 // A slope gets the shaping rows inside it. Its ends seldom fall on one, so it may also borrow one
 // that's within an interval of either end, so long as that doesn't beat the machine's rate.
 fn steps_between(job: Job, shaping_rows: [Int], from: Point, to: Point) -> Int {
+  proved require shaping_rows == steepness.permitted_rows(job)
+  proved require every i in 1..shaping_rows.size { shaping_rows[i - 1] < shaping_rows[i] }
+  claim result == steepness.steps_possible(job, from, to)
+
   row = job.swatch.row_ticks()
   interval = job.machine.shaping_interval * row
   bottom = job.swatch.height_ticks(from.height_mm)
@@ -105,8 +130,40 @@ fn steps_between(job: Job, shaping_rows: [Int], from: Point, to: Point) -> Int {
   min(min(inside + 1, nearby), steps_at_full_rate(job, from, to))
 }
 
-// Counts the rows that end at a height from `bottom` to `top`.
 fn count_between(rows: [Int], row_height: Int, bottom: Int, top: Int) -> Size {
+  proved require row_height > 0 and every i in 1..rows.size { rows[i - 1] < rows[i] }
+  claim result == steepness.rows_between(rows, row_height, bottom, top)
+
   first = rows.partition_point(row => row * row_height < bottom)
-  rows[first..].partition_point(row => row * row_height <= top)
+  count = rows[first..].partition_point(row => row * row_height <= top)
+  proof counts_a_run(rows, row_height, bottom, top, first, first + count)
+  count
+}
+
+// In rising rows, it's enough to look at those on either side of where a run starts and ends.
+proof fn counts_a_run(rows: [Int], row_height: Int, bottom: Int, top: Int, first: Int, end: Int) {
+  require row_height > 0 and every i in 1..rows.size { rows[i - 1] < rows[i] }
+  require 0 <= first <= end <= rows.size
+  require first == 0 or rows[first - 1] * row_height < bottom
+  require first == rows.size or rows[first] * row_height >= bottom
+  require end == first or rows[end - 1] * row_height <= top
+  require end == rows.size or rows[end] * row_height > top
+  claim steepness.rows_between(rows, row_height, bottom, top) == end - first
+
+  prove every j in 0..rows.size {
+    every i in 0..j { rows[i] < rows[j] }
+  }
+
+  prove every j in 0..rows.size {
+    every i in 0..j { rows[i] * row_height < rows[j] * row_height }
+  }
+
+  prove every i in 0..rows.size {
+    (bottom <= rows[i] * row_height <= top) == (first <= i < end)
+  }
+
+  prove steepness.rows_between(rows[..first], row_height, bottom, top) == 0
+  prove steepness.rows_between(rows[first..end], row_height, bottom, top) == end - first
+  prove steepness.rows_between(rows[end..], row_height, bottom, top) == 0
+  prove rows == rows[..first] + rows[first..end] + rows[end..]
 }

@@ -1,0 +1,83 @@
+// What "too steep" means, in terms for claims to use. slopes.stet works it out.
+import ./job { Job }
+import ./outline { Point }
+
+// Part of a shaping interval counts as a whole one, and so does a level step.
+pub spec fn intervals_between(job: Job, from: Point, to: Point) -> Int {
+  height = (to.height_mm.units - from.height_mm.units) * job.swatch.rows
+  interval = job.machine.shaping_interval * job.swatch.washed_height_mm.units
+  max(height.ceil_div(interval), 1)
+}
+
+// Whether the machine could get from one point to a later one by making its largest step as often
+// as it can.
+pub spec fn is_within_rate(job: Job, from: Point, to: Point) -> Bool {
+  steps = intervals_between(job, from, to)
+  change = job.stitches_at(to) - job.stitches_at(from)
+  -(steps * job.machine.max_decrease) <= change <= steps * job.machine.max_increase
+}
+
+pub spec fn stitches_needed(job: Job, from: Point, to: Point) -> Int {
+  (job.stitches_at(to) - job.stitches_at(from)).abs()
+}
+
+// The most stitches that one step of whole repeats can move toward `to`.
+pub spec fn stitches_per_step(job: Job, from: Point, to: Point) -> Int {
+  widens = job.stitches_at(to) > job.stitches_at(from)
+  limit = if widens { job.machine.max_increase } else { job.machine.max_decrease }
+  limit / job.pattern.repeat * job.pattern.repeat
+}
+
+pub spec fn permitted_rows(job: Job) -> [Int] {
+  rows = job.swatch.nearest_rows(job.outline[job.outline.size - 1].height_mm)
+  job.pattern.permitted_rows(job.machine, rows)
+}
+
+// Counts the rows that end at a height from `bottom` to `top`.
+pub spec fn rows_between(rows: [Int], row_height: Int, bottom: Int, top: Int) -> Int {
+  rows.count(row => bottom <= row * row_height <= top)
+}
+
+// A slope gets the permitted rows inside it, and one more that's within a shaping interval of
+// either end, but never more steps than it has intervals.
+pub spec fn steps_possible(job: Job, from: Point, to: Point) -> Int {
+  row_height = job.swatch.washed_height_mm.units
+  interval = job.machine.shaping_interval * row_height
+  (bottom, top) = (from.height_mm.units * job.swatch.rows, to.height_mm.units * job.swatch.rows)
+  inside = rows_between(permitted_rows(job), row_height, bottom + 1, top - 1)
+  nearby = rows_between(permitted_rows(job), row_height, bottom - interval, top + interval)
+  min(min(inside + 1, nearby), intervals_between(job, from, to))
+}
+
+pub spec fn stitches_possible(job: Job, from: Point, to: Point) -> Int {
+  steps_possible(job, from, to) * stitches_per_step(job, from, to)
+}
+
+// Whether a slope could be knitted in whole repeats with a step in every shaping interval.
+pub spec fn fits_at_full_rate(job: Job, from: Point, to: Point) -> Bool {
+  stitches_needed(job, from, to)
+    <= intervals_between(job, from, to) * stitches_per_step(job, from, to)
+}
+
+// The stitches by which the slope between two of the outline's points is too steep, or 0 if it
+// isn't. Forbidden rows count against it only if both are corners.
+pub spec fn shortfall(job: Job, is_corner: [Bool], start: Int, end: Int) -> Int {
+  if not (0 <= start < end < job.outline.size == is_corner.size) { return 0 }
+  (from, to) = (job.outline[start], job.outline[end])
+  if not (is_corner[start] and is_corner[end]) and fits_at_full_rate(job, from, to) { return 0 }
+  max(stitches_needed(job, from, to) - stitches_possible(job, from, to), 0)
+}
+
+pub spec fn no_shortfall_over(job: Job, is_corner: [Bool], most: Int) -> Bool {
+  every end in 0..job.outline.size {
+    every start in 0..end { shortfall(job, is_corner, start, end) <= most }
+  }
+}
+
+// Code that finds no shortfall has also kept to the machine's bare rate.
+pub proof fn no_shortfall_is_within_rate(job: Job, is_corner: [Bool], start: Int, end: Int) {
+  require 0 <= start < end < job.outline.size == is_corner.size
+  require shortfall(job, is_corner, start, end) <= 0
+  claim fits_at_full_rate(job, job.outline[start], job.outline[end])
+  claim is_within_rate(job, job.outline[start], job.outline[end])
+}

@@ -1,5 +1,6 @@
 // An edge's outline, and what it asks of each stretch of rows.
 import json { Json }
+import ./bounds { Window, point_height, is_between_at, point_width }
 import ./swatch { Length, Swatch }
 
 const max_points = 1000
@@ -33,6 +34,18 @@ pub fn Span.departure(self, width: Int) -> Int { max(width - @narrowest, @widest
 // Rows in which the stitch count can't change, and the outline's widths beside them.
 pub data Stretch { from_row: Int, to_row: Int, bottom_width: Int, span: Span }
 
+// Stretch `i` has the rows above `rows_below` and up to `top_row`. The last has one row more than
+// the piece, for the final count.
+pub spec fn rows_below(shaping_rows: [Int], i: Int) -> Int { shaping_rows.get(i - 1) else 0 }
+
+pub spec fn top_row(shaping_rows: [Int], rows: Int, i: Int) -> Int {
+  shaping_rows.get(i) else rows + 1
+}
+
+pub spec fn Span.window(self, bottom: Int, top: Int) -> Window {
+  Window { bottom, top, narrowest: @narrowest, widest: @widest }
+}
+
 // Cuts a piece after each shaping row. The last stretch has the final stitch count. If the piece
 // ends on a shaping row, that stretch has no row of its own, and is named after that one.
 pub fn stretches_of(
@@ -41,29 +54,101 @@ pub fn stretches_of(
   shaping_rows: [Int],
   rows: Int,
 ) -> List<Stretch> {
+  proved require rows >= 0 and every row in shaping_rows { 1 <= row <= rows }
+  proved require every i in 1..shaping_rows.size { shaping_rows[i - 1] < shaping_rows[i] }
   claim result.size == shaping_rows.size + 1
 
+  // Each stretch's span has every width that the outline takes beside its rows.
+  spec row_height = swatch.washed_height_mm.units
+  claim every i in 0..result.size {
+    result[i].span.window(
+      rows_below(shaping_rows, i) * row_height,
+      top_row(shaping_rows, rows, i) * row_height,
+    ).holds(swatch, outline)
+  }
+
   List.filled_by(shaping_rows.size + 1, i => {
-    rows_below = if i == 0 { 0 } else { shaping_rows[i - 1] }
+    below = if i == 0 { 0 } else { shaping_rows[i - 1] }
 
     // The outline may end up to half a row above the last row.
-    top_row = if i == shaping_rows.size { rows + 1 } else { shaping_rows[i] }
+    top = if i == shaping_rows.size { rows + 1 } else { shaping_rows[i] }
     (bottom_width, span) =
-      widths_between(outline, swatch, rows_below * swatch.row_ticks(), top_row * swatch.row_ticks())
-    Stretch { from_row: min(rows_below + 1, rows), to_row: min(top_row, rows), bottom_width, span }
+      widths_between(outline, swatch, below * swatch.row_ticks(), top * swatch.row_ticks())
+    Stretch { from_row: min(below + 1, rows), to_row: min(top, rows), bottom_width, span }
   })
 }
 
 // Returns the width at `bottom`, and the span from there to `top`. A level step at exactly either
 // height counts only with the width on this side of it.
 fn widths_between(outline: Outline, swatch: Swatch, bottom: Int, top: Int) -> (Int, Span) {
+  proved require 0 <= bottom < top
+  claim result.1.window(bottom, top).holds(swatch, outline)
+
   first = outline.partition_point(point => swatch.height_ticks(point.height_mm) <= bottom)
   end = outline.partition_point(point => swatch.height_ticks(point.height_mm) < top)
+  proof heights_rise(outline, swatch)
+  prove every i in 0..outline.size { (i < first) == (point_height(swatch, outline[i]) <= bottom) }
+  prove every i in 0..outline.size { (i < end) == (point_height(swatch, outline[i]) < top) }
   at_bottom = span_at(outline, swatch, first, bottom)
-  var span = at_bottom.with_span(span_at(outline, swatch, end, top))
-  for point in outline[first..end] { span = span.with_span(point.span(swatch)) }
+  at_top = span_at(outline, swatch, end, top)
+  var span = at_bottom.with_span(at_top)
+  for at in first..end {
+    invariant span.narrowest <= min(at_bottom.narrowest, at_top.narrowest)
+    invariant span.widest >= max(at_bottom.widest, at_top.widest)
+    invariant every i in first..at {
+      span.narrowest <= point_width(swatch, outline[i]) <= span.widest
+    }
+
+    span = span.with_span(outline[at].span(swatch))
+  }
+
+  spec window = span.window(bottom, top)
+  prove every next in 1..outline.size {
+    window.holds_line(swatch, outline[next - 1], outline[next])
+  } by {
+    (from, to) = (outline[next - 1], outline[next])
+    if max(point_height(swatch, from), bottom) < min(point_height(swatch, to), top) {
+      prove first <= next <= end
+      if next == first {
+        bounds.wider_limits(swatch, from, to, bottom, at_bottom.narrowest, at_bottom.widest, window)
+      } else {
+        prove span.narrowest <= point_width(swatch, from) <= span.widest
+        prove is_between_at(
+          swatch,
+          from,
+          to,
+          point_height(swatch, from),
+          span.narrowest,
+          span.widest,
+        )
+      }
+
+      if next == end {
+        bounds.wider_limits(swatch, from, to, top, at_top.narrowest, at_top.widest, window)
+      } else {
+        prove span.narrowest <= point_width(swatch, to) <= span.widest
+        prove is_between_at(swatch, from, to, point_height(swatch, to), span.narrowest, span.widest)
+      }
+    }
+
+    bounds.ends_are_enough(window, swatch, from, to)
+  }
 
   (at_bottom.narrowest, span)
+}
+
+proof fn heights_rise(outline: Outline, swatch: Swatch) {
+  claim point_height(swatch, outline[0]) == 0
+  claim every j in 0..outline.size {
+    every i in 0..j {
+      point_height(swatch, outline[i]) <= point_height(swatch, outline[j])
+    }
+  }
+
+  prove every i in 1..outline.size { outline[i - 1].height_mm.units <= outline[i].height_mm.units }
+  prove every j in 0..outline.size {
+    every i in 0..j { outline[i].height_mm.units <= outline[j].height_mm.units }
+  }
 }
 
 fn Point.span(self, swatch: Swatch) -> Span {
@@ -74,6 +159,15 @@ fn Point.span(self, swatch: Swatch) -> Span {
 // The width at a height on the line that ends at `outline[next]`. Above its last point, an outline
 // goes straight on.
 fn span_at(outline: Outline, swatch: Swatch, next: Int, height: Int) -> Span {
+  proved require 1 <= next <= outline.size
+  proved require next == outline.size
+    or point_height(swatch, outline[next - 1]) < point_height(swatch, outline[next])
+  claim if next < outline.size {
+    is_between_at(swatch, outline[next - 1], outline[next], height, result.narrowest, result.widest)
+  } else {
+    result.narrowest == point_width(swatch, outline[next - 1]) == result.widest
+  }
+
   below = outline[next - 1]
   above = outline.get(next) else return below.span(swatch)
   base = swatch.width_ticks(below.width_mm)

@@ -1,0 +1,110 @@
+// Says, for claims, that a part of an outline lies between two widths. All lengths are in ticks.
+import ./outline { Outline, Point }
+import ./swatch { Swatch }
+
+// A part of the plane: the heights from `bottom` to `top`, and the widths between two limits.
+pub spec data Window { bottom: Int, top: Int, narrowest: Int, widest: Int }
+
+pub spec fn point_height(swatch: Swatch, point: Point) -> Int {
+  point.height_mm.units * swatch.rows
+}
+
+pub spec fn point_width(swatch: Swatch, point: Point) -> Int {
+  point.width_mm.units * swatch.stitches
+}
+
+// Whether the line's exact width at a height is between two limits. Both sides are multiplied by
+// the line's own height, so that nothing is rounded.
+pub spec fn is_between_at(
+  swatch: Swatch,
+  from: Point,
+  to: Point,
+  height: Int,
+  narrowest: Int,
+  widest: Int,
+) -> Bool {
+  (low, high) = (point_height(swatch, from), point_height(swatch, to))
+  width = point_width(swatch, from) * (high - height) + point_width(swatch, to) * (height - low)
+  narrowest * (high - low) <= width <= widest * (high - low)
+}
+
+// A line that only touches the window's bottom or top doesn't count. Nor does a level step, whose
+// widths are those of the lines that it joins.
+pub spec fn Window.holds_line(self, swatch: Swatch, from: Point, to: Point) -> Bool {
+  start = max(point_height(swatch, from), @bottom)
+  end = min(point_height(swatch, to), @top)
+  start >= end or every height in start..end + 1 {
+    is_between_at(swatch, from, to, height, @narrowest, @widest)
+  }
+}
+
+// Whether the outline keeps within the window's widths at all of its heights. Above its last point,
+// an outline goes straight on.
+pub spec fn Window.holds(self, swatch: Swatch, outline: Outline) -> Bool {
+  last = outline[outline.size - 1]
+  (@top <= point_height(swatch, last) or @narrowest <= point_width(swatch, last) <= @widest)
+    and every next in 1..outline.size { @holds_line(swatch, outline[next - 1], outline[next]) }
+}
+
+// A straight line is within limits all along if it is at both ends.
+pub proof fn ends_are_enough(window: Window, swatch: Swatch, from: Point, to: Point) {
+  spec start = max(point_height(swatch, from), window.bottom)
+  spec end = min(point_height(swatch, to), window.top)
+
+  require start >= end
+    or (is_between_at(swatch, from, to, start, window.narrowest, window.widest)
+      and is_between_at(swatch, from, to, end, window.narrowest, window.widest))
+
+  claim window.holds_line(swatch, from, to)
+
+  if start < end {
+    prove every height in start..end + 1 {
+      is_between_at(swatch, from, to, height, window.narrowest, window.widest)
+    } by {
+      gain = point_width(swatch, to) - point_width(swatch, from)
+      if gain >= 0 {
+        prove gain * start <= gain * height <= gain * end
+      } else {
+        prove gain * end <= gain * height <= gain * start
+      }
+    }
+  }
+}
+
+pub proof fn wider_limits(
+  swatch: Swatch,
+  from: Point,
+  to: Point,
+  height: Int,
+  narrowest: Int,
+  widest: Int,
+  window: Window,
+) {
+  require point_height(swatch, from) < point_height(swatch, to)
+  require is_between_at(swatch, from, to, height, narrowest, widest)
+  require window.narrowest <= narrowest and widest <= window.widest
+  claim is_between_at(swatch, from, to, height, window.narrowest, window.widest)
+}
+
+// A window that's lower and wider than one that holds an outline holds it too.
+pub proof fn lower_and_wider(tall: Window, wide: Window, swatch: Swatch, outline: Outline) {
+  require tall.holds(swatch, outline)
+  require tall.bottom <= wide.bottom and wide.top <= tall.top
+  require wide.narrowest <= tall.narrowest and tall.widest <= wide.widest
+  claim wide.holds(swatch, outline)
+
+  prove every next in 1..outline.size {
+    wide.holds_line(swatch, outline[next - 1], outline[next])
+  } by {
+    (from, to) = (outline[next - 1], outline[next])
+    start = max(point_height(swatch, from), wide.bottom)
+    end = min(point_height(swatch, to), wide.top)
+    prove tall.holds_line(swatch, from, to)
+    if start < end {
+      wider_limits(swatch, from, to, start, tall.narrowest, tall.widest, wide)
+      wider_limits(swatch, from, to, end, tall.narrowest, tall.widest, wide)
+    }
+
+    ends_are_enough(wide, swatch, from, to)
+  }
+}

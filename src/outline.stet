@@ -42,8 +42,26 @@ pub spec fn top_row(shaping_rows: [Int], rows: Int, i: Int) -> Int {
   shaping_rows.get(i) else rows + 1
 }
 
-pub spec fn Span.window(self, bottom: Int, top: Int) -> Window {
+spec fn Span.between(self, bottom: Int, top: Int) -> Window {
   Window { bottom, top, narrowest: @narrowest, widest: @widest }
+}
+
+pub spec fn Span.window(self, swatch: Swatch, below: Int, top: Int) -> Window {
+  @between(below * swatch.washed_height_mm.units, top * swatch.washed_height_mm.units)
+}
+
+// Whether each stretch's span has every width that the outline takes beside its rows.
+pub spec fn are_stretches_of(
+  outline: Outline,
+  swatch: Swatch,
+  shaping_rows: [Int],
+  rows: Int,
+  stretches: [Stretch],
+) -> Bool {
+  stretches.size == shaping_rows.size + 1 and every i in 0..stretches.size {
+    stretches[i].span.window(swatch, rows_below(shaping_rows, i), top_row(shaping_rows, rows, i))
+      .holds(swatch, outline)
+  }
 }
 
 // Cuts a piece after each shaping row. The last stretch has the final stitch count. If the piece
@@ -57,15 +75,7 @@ pub fn stretches_of(
   proved require rows >= 0 and every row in shaping_rows { 1 <= row <= rows }
   proved require every i in 1..shaping_rows.size { shaping_rows[i - 1] < shaping_rows[i] }
   claim result.size == shaping_rows.size + 1
-
-  // Each stretch's span has every width that the outline takes beside its rows.
-  spec row_height = swatch.washed_height_mm.units
-  claim every i in 0..result.size {
-    result[i].span.window(
-      rows_below(shaping_rows, i) * row_height,
-      top_row(shaping_rows, rows, i) * row_height,
-    ).holds(swatch, outline)
-  }
+  claim are_stretches_of(outline, swatch, shaping_rows, rows, result)
 
   List.filled_by(shaping_rows.size + 1, i => {
     below = if i == 0 { 0 } else { shaping_rows[i - 1] }
@@ -82,7 +92,7 @@ pub fn stretches_of(
 // height counts only with the width on this side of it.
 fn widths_between(outline: Outline, swatch: Swatch, bottom: Int, top: Int) -> (Int, Span) {
   proved require 0 <= bottom < top
-  claim result.1.window(bottom, top).holds(swatch, outline)
+  claim result.1.between(bottom, top).holds(swatch, outline)
 
   first = outline.partition_point(point => swatch.height_ticks(point.height_mm) <= bottom)
   end = outline.partition_point(point => swatch.height_ticks(point.height_mm) < top)
@@ -102,7 +112,7 @@ fn widths_between(outline: Outline, swatch: Swatch, bottom: Int, top: Int) -> (I
     span = span.with_span(outline[at].span(swatch))
   }
 
-  spec window = span.window(bottom, top)
+  spec window = span.between(bottom, top)
   prove every next in 1..outline.size {
     window.holds_line(swatch, outline[next - 1], outline[next])
   } by {

@@ -3,13 +3,14 @@
 import json { Node }
 import random
 import server/scenarios { udp_connect_to, write_bytes }
+import ./departures { Departure }
 import ./draws { random_job, varied_job }
 import ./instructions { Instruction, Run }
 import ./job { Job }
 import ./main
 import ./model { check_against_model }
 import ./outline { Point }
-import ./shaping { Departure, Plan }
+import ./shaping { Plan }
 import ./slopes { Slope }
 import ./swatch { Length, Millimetres }
 import ./verdicts { check_nothing_to_refuse, check_refusal, rows_for, stitches_for }

@@ -1,10 +1,11 @@
 // Plans how an edge is knitted, or says why it can't be.
 import json { Json }
 import ./corners { corners_of }
+import ./departures { Departure, stays_within }
 import ./fit
 import ./instructions { Instruction, compact, expanded }
 import ./job { Job }
-import ./outline { Point, Stretch, stretches_of }
+import ./outline { Point, stretches_of }
 import ./pattern { Row }
 import ./slopes { Slope }
 import ./steepness
@@ -19,10 +20,6 @@ pub data Plan is Json {
   departure: Departure,
   instructions: List<Instruction>,
 }
-
-// The furthest that the washed edge lies to either side of the outline, and the first stretch of
-// rows in which it does.
-pub data Departure is Json { mm: Millimetres, from_row: Int, to_row: Int }
 
 pub type Refusal =
   | too_short
@@ -66,6 +63,18 @@ pub fn plan(job: Job) -> Plan fails Refusal {
       and result.height_mm == job.swatch.height_of(result.rows)
   }
 
+  // No row is further from the outline than the stated departure, and nor is the final count.
+  claim if succeeds {
+    stays_within(
+      job,
+      result.cast_on,
+      expanded(result.instructions),
+      1,
+      result.rows + 1,
+      result.departure.mm.units,
+    )
+  }
+
   // An outline that's anywhere too narrow or too wide gets no instructions.
   claim if succeeds {
     every point in job.outline { is_allowed_count(job, job.stitches_at(point)) }
@@ -100,13 +109,20 @@ pub fn plan(job: Job) -> Plan fails Refusal {
 
   stretches = stretches_of(job.outline, job.swatch, shaping_rows, rows)
   repeats = fit.closest_repeats(job, stretches)
+  departure = departures.largest(job, stretches, repeats)
+  cast_on = job.stitches_at(job.outline[0])
+  steps = steps_through(job, shaping_rows, repeats, rows)
+  proof departures.rows_stay_within(
+    job, shaping_rows, rows, stretches, repeats, cast_on, steps, departure.mm.units,
+  )
+
   Plan {
     rows,
     height_mm: job.swatch.height_of(rows),
-    cast_on: job.stitches_at(job.outline[0]),
+    cast_on,
     final_stitches: job.stitches_at(job.top()),
-    departure: largest_departure(job, stretches, repeats),
-    instructions: compact(steps_through(job, shaping_rows, repeats, rows)),
+    departure,
+    instructions: compact(steps),
   }
 }
 
@@ -124,17 +140,4 @@ fn check_widths(job: Job) fails Refusal {
       fail :too_wide(point, job.stitches_at(point))
     }
   }
-}
-
-fn largest_departure(job: Job, stretches: [Stretch], repeats: [Int]) -> Departure {
-  departures = List.filled_by(stretches.size, i => {
-    Stretch { from_row, to_row, span, .. } = stretches[i]
-    Departure {
-      mm: job.swatch.width_in_mm(span.departure(job.width_of(repeats[i]))),
-      from_row,
-      to_row,
-    }
-  })
-
-  departures.max_by(departure => departure.mm) else panic("a piece has at least one stretch")
 }

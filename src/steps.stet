@@ -2,9 +2,17 @@
 import ./fit
 import ./instructions { Step }
 import ./job { Job }
+import ./outline { rows_below, top_row }
 
 pub spec fn total_rows(steps: [Step]) -> Int { steps.sum(step => step.rows) }
 pub spec fn total_change(steps: [Step]) -> Int { steps.sum(step => step.change) }
+
+// The stitches that a row is knitted with. A step changes them at the end of its last row, so above
+// all the steps it's the final count.
+pub spec fn stitches_in_row(cast_on: Int, steps: [Step], row: Int) -> Int {
+  if steps.is_empty() or row > total_rows(steps) { return cast_on + total_change(steps) }
+  stitches_in_row(cast_on, steps[..steps.size - 1], row)
+}
 
 // A row has the edge stitches and a whole number of repeats, isn't empty, and fits the bed.
 pub spec fn is_allowed_count(job: Job, stitches: Int) -> Bool {
@@ -27,6 +35,34 @@ proof fn whole_repeats_are_allowed(job: Job, repeats: Int) {
   claim is_allowed_count(job, job.pattern.edge_stitches + repeats * job.pattern.repeat)
 }
 
+proof fn earlier_rows_stay(cast_on: Int, steps: [Step], next: Step) {
+  claim every row: Int {
+    stitches_in_row(cast_on, steps + [next], row)
+      == if row > total_rows(steps) + next.rows {
+        cast_on + total_change(steps) + next.change
+      } else {
+        stitches_in_row(cast_on, steps, row)
+      }
+  }
+}
+
+// Whether the steps knit every row of each stretch with that stretch's count.
+pub spec fn has_counts(
+  job: Job,
+  shaping_rows: [Int],
+  repeats: [Int],
+  rows: Int,
+  cast_on: Int,
+  steps: [Step],
+) -> Bool {
+  every i in 0..repeats.size {
+    every row in rows_below(shaping_rows, i) + 1..top_row(shaping_rows, rows, i) + 1 {
+      stitches_in_row(cast_on, steps, row)
+        == job.pattern.edge_stitches + repeats[i] * job.pattern.repeat
+    }
+  }
+}
+
 // `repeats[i]` is the count below `shaping_rows[i]`, and `repeats[i + 1]` is the count above it.
 pub fn steps_through(job: Job, shaping_rows: [Int], repeats: [Int], rows: Size) -> List<Step> {
   proved require repeats.size == shaping_rows.size + 1
@@ -41,6 +77,7 @@ pub fn steps_through(job: Job, shaping_rows: [Int], repeats: [Int], rows: Size) 
   spec cast_on = job.pattern.stitches(repeats[0])
   claim is_knittable(job, cast_on, result) and total_rows(result) == rows
   claim cast_on + total_change(result) == job.pattern.stitches(repeats[repeats.size - 1])
+  claim has_counts(job, shaping_rows, repeats, rows, cast_on, result)
 
   proof whole_repeats_are_allowed(job, repeats[0])
   var steps = List<Step>(), knitted = 0
@@ -48,16 +85,30 @@ pub fn steps_through(job: Job, shaping_rows: [Int], repeats: [Int], rows: Size) 
     invariant 0 <= knitted <= if at == 0 { 0 } else { shaping_rows[at - 1] }
     invariant is_knittable(job, cast_on, steps) and total_rows(steps) == knitted
     invariant cast_on + total_change(steps) == job.pattern.stitches(repeats[at])
+    invariant every i in 0..at {
+      top_row(shaping_rows, rows, i) <= rows_below(shaping_rows, at)
+    }
+
+    invariant every i in 0..at + 1 {
+      every below in rows_below(shaping_rows, i) + 1..top_row(shaping_rows, rows, i) + 1 {
+        stitches_in_row(cast_on, steps, below) == job.pattern.stitches(repeats[i])
+      }
+    }
 
     proof whole_repeats_are_allowed(job, repeats[at + 1])
     change = (repeats[at + 1] - repeats[at]) * job.pattern.repeat
     if change != 0 {
+      proof earlier_rows_stay(cast_on, steps, Step { rows: row - knitted, change })
       steps.push(Step { rows: row - knitted, change })
       knitted = row
     }
   }
 
   proof whole_repeats_are_allowed(job, repeats[repeats.size - 1])
-  if knitted < rows { steps.push(Step { rows: rows - knitted, change: 0 }) }
+  if knitted < rows {
+    proof earlier_rows_stay(cast_on, steps, Step { rows: rows - knitted, change: 0 })
+    steps.push(Step { rows: rows - knitted, change: 0 })
+  }
+
   steps
 }

@@ -41,7 +41,9 @@ pub fn Swatch.height_ticks(self, height: Length) -> Int { height.units * @rows }
 pub fn Swatch.stitch_ticks(self) -> Int { @washed_width_mm.units }
 pub fn Swatch.row_ticks(self) -> Int { @washed_height_mm.units }
 
-// Rounds up, so that a departure is never understated.
 pub fn Swatch.width_in_mm(self, ticks: Int) -> Millimetres {
+  // It rounds up, so that a departure is never understated.
+  claim (result.units - 1) * @stitches < ticks <= result.units * @stitches
+
   Millimetres.units(ticks.ceil_div(@stitches))
 }

@@ -46,6 +46,13 @@ pub spec fn Window.holds(self, swatch: Swatch, outline: Outline) -> Bool {
     and every next in 1..outline.size { @holds_line(swatch, outline[next - 1], outline[next]) }
 }
 
+// Whether a window holds the outline, and would no longer if either side moved in by a tick.
+pub spec fn Window.just_holds(self, swatch: Swatch, outline: Outline) -> Bool {
+  @holds(swatch, outline)
+    and not Window { ..self, narrowest: @narrowest + 1 }.holds(swatch, outline)
+    and not Window { ..self, widest: @widest - 1 }.holds(swatch, outline)
+}
+
 // A straight line is within limits all along if it is at both ends.
 pub proof fn ends_are_enough(window: Window, swatch: Swatch, from: Point, to: Point) {
   spec start = max(point_height(swatch, from), window.bottom)
@@ -106,5 +113,52 @@ pub proof fn lower_and_wider(tall: Window, wide: Window, swatch: Swatch, outline
     }
 
     ends_are_enough(wide, swatch, from, to)
+  }
+}
+
+// If two windows hold an outline, and one stands on the other, so does the window that they make.
+pub proof fn stacked(whole: Window, middle: Int, swatch: Swatch, outline: Outline) {
+  spec lower = Window { ..whole, top: middle }
+  spec upper = Window { ..whole, bottom: middle }
+
+  require whole.bottom <= middle <= whole.top
+  require lower.holds(swatch, outline) and upper.holds(swatch, outline)
+
+  claim whole.holds(swatch, outline)
+
+  prove every next in 1..outline.size {
+    whole.holds_line(swatch, outline[next - 1], outline[next])
+  } by {
+    (from, to) = (outline[next - 1], outline[next])
+    prove lower.holds_line(swatch, from, to) and upper.holds_line(swatch, from, to)
+    ends_are_enough(whole, swatch, from, to)
+  }
+}
+
+pub proof fn none_is_narrower(tight: Window, other: Window, swatch: Swatch, outline: Outline) {
+  require tight.just_holds(swatch, outline) and other.holds(swatch, outline)
+  require tight.bottom == other.bottom and tight.top == other.top
+  claim other.narrowest <= tight.narrowest and tight.widest <= other.widest
+
+  both = Window {
+    ..tight,
+    narrowest: max(tight.narrowest, other.narrowest),
+    widest: min(tight.widest, other.widest),
+  }
+
+  prove every next in 1..outline.size {
+    both.holds_line(swatch, outline[next - 1], outline[next])
+  } by {
+    (from, to) = (outline[next - 1], outline[next])
+    prove tight.holds_line(swatch, from, to) and other.holds_line(swatch, from, to)
+    ends_are_enough(both, swatch, from, to)
+  }
+
+  if other.narrowest > tight.narrowest {
+    lower_and_wider(both, Window { ..tight, narrowest: tight.narrowest + 1 }, swatch, outline)
+  }
+
+  if other.widest < tight.widest {
+    lower_and_wider(both, Window { ..tight, widest: tight.widest - 1 }, swatch, outline)
   }
 }

@@ -1,4 +1,6 @@
 // An edge's outline, and what it asks of each stretch of rows.
+part proofs/outline
+
 import json { Json }
 import ./bounds { Window, point_height, is_between_at, point_width }
 import ./swatch { Length, Swatch }
@@ -50,7 +52,8 @@ pub spec fn Span.window(self, swatch: Swatch, below: Int, top: Int) -> Window {
   @between(below * swatch.washed_height_mm.units, top * swatch.washed_height_mm.units)
 }
 
-// Whether each stretch's span has every width that the outline takes beside its rows.
+// Whether each stretch names its rows, and spans just the widths that the outline takes beside
+// them.
 pub spec fn are_stretches_of(
   outline: Outline,
   swatch: Swatch,
@@ -59,9 +62,27 @@ pub spec fn are_stretches_of(
   stretches: [Stretch],
 ) -> Bool {
   stretches.size == shaping_rows.size + 1 and every i in 0..stretches.size {
-    stretches[i].span.window(swatch, rows_below(shaping_rows, i), top_row(shaping_rows, rows, i))
-      .holds(swatch, outline)
+    stretches[i].is_beside(
+      outline,
+      swatch,
+      rows_below(shaping_rows, i),
+      top_row(shaping_rows, rows, i),
+      rows,
+    )
   }
+}
+
+pub spec fn Stretch.is_beside(
+  self,
+  outline: Outline,
+  swatch: Swatch,
+  below: Int,
+  top: Int,
+  rows: Int,
+) -> Bool {
+  @from_row == min(below + 1, rows)
+    and @to_row == min(top, rows)
+    and @span.window(swatch, below, top).just_holds(swatch, outline)
 }
 
 // Cuts a piece after each shaping row. The last stretch has the final stitch count. If the piece
@@ -92,7 +113,7 @@ pub fn stretches_of(
 // height counts only with the width on this side of it.
 fn widths_between(outline: Outline, swatch: Swatch, bottom: Int, top: Int) -> (Int, Span) {
   proved require 0 <= bottom < top
-  claim result.1.between(bottom, top).holds(swatch, outline)
+  claim result.1.between(bottom, top).just_holds(swatch, outline)
 
   first = outline.partition_point(point => swatch.height_ticks(point.height_mm) <= bottom)
   end = outline.partition_point(point => swatch.height_ticks(point.height_mm) < top)
@@ -103,62 +124,13 @@ fn widths_between(outline: Outline, swatch: Swatch, bottom: Int, top: Int) -> (I
   at_top = span_at(outline, swatch, end, top)
   var span = at_bottom.with_span(at_top)
   for at in first..end {
-    invariant span.narrowest <= min(at_bottom.narrowest, at_top.narrowest)
-    invariant span.widest >= max(at_bottom.widest, at_top.widest)
-    invariant every i in first..at {
-      span.narrowest <= point_width(swatch, outline[i]) <= span.widest
-    }
+    invariant span.encloses(at_bottom, at_top, outline[first..at], swatch)
 
     span = span.with_span(outline[at].span(swatch))
   }
 
-  spec window = span.between(bottom, top)
-  prove every next in 1..outline.size {
-    window.holds_line(swatch, outline[next - 1], outline[next])
-  } by {
-    (from, to) = (outline[next - 1], outline[next])
-    if max(point_height(swatch, from), bottom) < min(point_height(swatch, to), top) {
-      prove first <= next <= end
-      if next == first {
-        bounds.wider_limits(swatch, from, to, bottom, at_bottom.narrowest, at_bottom.widest, window)
-      } else {
-        prove span.narrowest <= point_width(swatch, from) <= span.widest
-        prove is_between_at(
-          swatch,
-          from,
-          to,
-          point_height(swatch, from),
-          span.narrowest,
-          span.widest,
-        )
-      }
-
-      if next == end {
-        bounds.wider_limits(swatch, from, to, top, at_top.narrowest, at_top.widest, window)
-      } else {
-        prove span.narrowest <= point_width(swatch, to) <= span.widest
-        prove is_between_at(swatch, from, to, point_height(swatch, to), span.narrowest, span.widest)
-      }
-    }
-
-    bounds.ends_are_enough(window, swatch, from, to)
-  }
-
+  proof is_the_span(span, outline, swatch, Ends { bottom, top, first, end, at_bottom, at_top })
   (at_bottom.narrowest, span)
-}
-
-proof fn heights_rise(outline: Outline, swatch: Swatch) {
-  claim point_height(swatch, outline[0]) == 0
-  claim every j in 0..outline.size {
-    every i in 0..j {
-      point_height(swatch, outline[i]) <= point_height(swatch, outline[j])
-    }
-  }
-
-  prove every i in 1..outline.size { outline[i - 1].height_mm.units <= outline[i].height_mm.units }
-  prove every j in 0..outline.size {
-    every i in 0..j { outline[i].height_mm.units <= outline[j].height_mm.units }
-  }
 }
 
 fn Point.span(self, swatch: Swatch) -> Span {
@@ -172,11 +144,7 @@ fn span_at(outline: Outline, swatch: Swatch, next: Int, height: Int) -> Span {
   proved require 1 <= next <= outline.size
   proved require next == outline.size
     or point_height(swatch, outline[next - 1]) < point_height(swatch, outline[next])
-  claim if next < outline.size {
-    is_between_at(swatch, outline[next - 1], outline[next], height, result.narrowest, result.widest)
-  } else {
-    result.narrowest == point_width(swatch, outline[next - 1]) == result.widest
-  }
+  claim result.is_at(outline, swatch, next, height)
 
   below = outline[next - 1]
   above = outline.get(next) else return below.span(swatch)

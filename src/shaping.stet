@@ -1,7 +1,7 @@
 // Plans how an edge is knitted, or says why it can't be.
 import json { Json }
 import ./corners { corners_of }
-import ./departures { Departure, stays_within }
+import ./departures { Departure }
 import ./fit
 import ./instructions { Instruction, compact, expanded }
 import ./job { Job }
@@ -63,16 +63,9 @@ pub fn plan(job: Job) -> Plan fails Refusal {
       and result.height_mm == job.swatch.height_of(result.rows)
   }
 
-  // No row is further from the outline than the stated departure, and nor is the final count.
+  // No row is further from the outline than the stated departure, which isn't overstated either.
   claim if succeeds {
-    stays_within(
-      job,
-      result.cast_on,
-      expanded(result.instructions),
-      1,
-      result.rows + 1,
-      result.departure.mm.units,
-    )
+    result.departure.is_true_of(job, result.cast_on, expanded(result.instructions), result.rows)
   }
 
   // An outline that's anywhere too narrow or too wide gets no instructions.
@@ -112,10 +105,7 @@ pub fn plan(job: Job) -> Plan fails Refusal {
   departure = departures.largest(job, stretches, repeats)
   cast_on = job.stitches_at(job.outline[0])
   steps = steps_through(job, shaping_rows, repeats, rows)
-  proof departures.rows_stay_within(
-    job, shaping_rows, rows, stretches, repeats, cast_on, steps, departure.mm.units,
-  )
-
+  proof departures.is_true(job, shaping_rows, rows, stretches, repeats, cast_on, steps, departure)
   Plan {
     rows,
     height_mm: job.swatch.height_of(rows),

@@ -1,0 +1,132 @@
+// Why a departure that's measured on stretches is true of every row that the steps knit.
+part of departures
+
+spec fn covers(job: Job, span: Span, repeats: Int, hundredths: Int) -> Bool {
+  width =
+    (job.pattern.edge_stitches + repeats * job.pattern.repeat) * job.swatch.washed_width_mm.units
+  max(width - span.narrowest, span.widest - width) <= hundredths * job.swatch.stitches
+}
+
+pub spec fn covers_all(job: Job, stretches: [Stretch], repeats: [Int], hundredths: Int) -> Bool {
+  repeats.size == stretches.size
+    and every i in 0..stretches.size { covers(job, stretches[i].span, repeats[i], hundredths) }
+}
+
+proof fn rows_stay_within(
+  job: Job,
+  shaping_rows: [Int],
+  rows: Int,
+  stretches: [Stretch],
+  repeats: [Int],
+  cast_on: Int,
+  steps: [Step],
+  hundredths: Int,
+) {
+  require are_stretches_of(job.outline, job.swatch, shaping_rows, rows, stretches)
+  require has_counts(job, shaping_rows, repeats, rows, cast_on, steps)
+  require covers_all(job, stretches, repeats, hundredths)
+  claim stays_within(job, cast_on, steps, 1, rows + 1, hundredths)
+
+  prove every row in 1..rows + 2 {
+    window_around(job, row - 1, row, stitches_in_row(cast_on, steps, row), hundredths)
+      .holds(job.swatch, job.outline)
+  } by {
+    i = stretch_of_row(shaping_rows, row)
+    (below, top) = (rows_below(shaping_rows, i), top_row(shaping_rows, rows, i))
+    stitches = job.pattern.edge_stitches + repeats[i] * job.pattern.repeat
+    prove below < row <= top
+    prove stitches_in_row(cast_on, steps, row) == stitches
+    prove covers(job, stretches[i].span, repeats[i], hundredths)
+    bounds.lower_and_wider(
+      stretches[i].span.window(job.swatch, below, top),
+      window_around(job, row - 1, row, stitches, hundredths),
+      job.swatch,
+      job.outline,
+    )
+  }
+}
+
+spec fn stretch_of_row(shaping_rows: [Int], row: Int) -> Int {
+  claim 0 <= result <= shaping_rows.size
+  claim result == 0 or shaping_rows[result - 1] < row
+  claim result == shaping_rows.size or row <= shaping_rows[result]
+
+  shaping_rows.find_where(shaping_row => row <= shaping_row) else shaping_rows.size
+}
+
+pub spec fn Departure.is_reached(self, job: Job, stretches: [Stretch], repeats: [Int]) -> Bool {
+  repeats.size == stretches.size and any i in 0..stretches.size {
+    stretches[i].from_row == @from_row
+      and stretches[i].to_row == @to_row
+      and not covers(job, stretches[i].span, repeats[i], @mm.units - 1)
+  }
+}
+
+pub proof fn is_true(
+  job: Job,
+  shaping_rows: [Int],
+  rows: Int,
+  stretches: [Stretch],
+  repeats: [Int],
+  cast_on: Int,
+  steps: [Step],
+  departure: Departure,
+) {
+  require rows >= 1 and every row in shaping_rows { 1 <= row <= rows }
+  require every i in 1..shaping_rows.size { shaping_rows[i - 1] < shaping_rows[i] }
+  require are_stretches_of(job.outline, job.swatch, shaping_rows, rows, stretches)
+  require has_counts(job, shaping_rows, repeats, rows, cast_on, steps)
+  require covers_all(job, stretches, repeats, departure.mm.units)
+    and departure.is_reached(job, stretches, repeats)
+  claim departure.is_true_of(job, cast_on, steps, rows)
+
+  rows_stay_within(job, shaping_rows, rows, stretches, repeats, cast_on, steps, departure.mm.units)
+  less = departure.mm.units - 1
+  prove every i in 0..stretches.size {
+    if stays_within(
+      job,
+      cast_on,
+      steps,
+      rows_below(shaping_rows, i) + 1,
+      top_row(shaping_rows, rows, i),
+      less,
+    ) {
+      covers(job, stretches[i].span, repeats[i], less)
+    }
+  } by {
+    (below, top) = (rows_below(shaping_rows, i), top_row(shaping_rows, rows, i))
+    stitches = job.pattern.edge_stitches + repeats[i] * job.pattern.repeat
+    prove below < top
+    prove every row in below + 1..top + 1 { stitches_in_row(cast_on, steps, row) == stitches }
+    prove stretches[i].is_beside(job.outline, job.swatch, below, top, rows)
+    rows_make_a_window(job, below, top, stitches, less)
+    bounds.none_is_narrower(
+      stretches[i].span.window(job.swatch, below, top),
+      window_around(job, below, top, stitches, less),
+      job.swatch,
+      job.outline,
+    )
+  }
+}
+
+proof fn rows_make_a_window(job: Job, below: Int, top: Int, stitches: Int, hundredths: Int) {
+  require below < top
+  require every row in below + 1..top + 1 {
+    window_around(job, row - 1, row, stitches, hundredths).holds(job.swatch, job.outline)
+  }
+
+  decreases top - below
+  claim window_around(job, below, top, stitches, hundredths).holds(job.swatch, job.outline)
+
+  prove window_around(job, top - 1, top, stitches, hundredths).holds(job.swatch, job.outline)
+
+  if below + 1 < top {
+    rows_make_a_window(job, below, top - 1, stitches, hundredths)
+    bounds.stacked(
+      window_around(job, below, top, stitches, hundredths),
+      (top - 1) * job.swatch.washed_height_mm.units,
+      job.swatch,
+      job.outline,
+    )
+  }
+}

@@ -1,0 +1,174 @@
+// Why the widths at the ends of a stretch, and at the points inside it, give its span.
+part of outline
+
+spec fn Span.is_in(self, window: Window) -> Bool {
+  window.narrowest <= @narrowest and @widest <= window.widest
+}
+
+// Whether a span is the width at a height on the line that ends at `outline[next]`, rounded
+// outward.
+spec fn Span.is_at(self, outline: Outline, swatch: Swatch, next: Int, height: Int) -> Bool {
+  if not (1 <= next <= outline.size) { return false }
+  below = outline[next - 1]
+  above = outline.get(next) else return @narrowest == point_width(swatch, below) == @widest
+  is_between_at(swatch, below, above, height, @narrowest, @widest)
+    and not is_between_at(swatch, below, above, height, @narrowest + 1, @widest)
+    and not is_between_at(swatch, below, above, height, @narrowest, @widest - 1)
+}
+
+// Where a range of heights meets the outline. The points strictly inside it are `first..end`.
+spec data Ends { bottom: Int, top: Int, first: Int, end: Int, at_bottom: Span, at_top: Span }
+
+spec fn Ends.lie_on(self, outline: Outline, swatch: Swatch) -> Bool {
+  0 <= @bottom < @top
+    and 1 <= @first <= @end <= outline.size
+    and every i in 0..outline.size {
+      (i < @first) == (point_height(swatch, outline[i]) <= @bottom)
+    }
+    and every i in 0..outline.size { (i < @end) == (point_height(swatch, outline[i]) < @top) }
+    and @at_bottom.is_at(outline, swatch, @first, @bottom)
+    and @at_top.is_at(outline, swatch, @end, @top)
+}
+
+// Whether this is the least span that has two others and some points in it.
+spec fn Span.encloses(self, low: Span, high: Span, points: [Point], swatch: Swatch) -> Bool {
+  narrowest = min(low.narrowest, high.narrowest)
+  widest = max(low.widest, high.widest)
+  @narrowest <= narrowest
+    and widest <= @widest
+    and every point in points { @narrowest <= point_width(swatch, point) <= @widest }
+    and (@narrowest == narrowest
+      or any point in points { @narrowest == point_width(swatch, point) })
+    and (@widest == widest or any point in points { @widest == point_width(swatch, point) })
+}
+
+proof fn is_the_span(span: Span, outline: Outline, swatch: Swatch, ends: Ends) {
+  require ends.lie_on(outline, swatch)
+  require span.encloses(ends.at_bottom, ends.at_top, outline[ends.first..ends.end], swatch)
+
+  spec window = span.between(ends.bottom, ends.top)
+  claim window.just_holds(swatch, outline)
+
+  prove every i in ends.first..ends.end {
+    span.narrowest <= point_width(swatch, outline[i]) <= span.widest
+  }
+
+  prove every next in 1..outline.size {
+    window.holds_line(swatch, outline[next - 1], outline[next])
+  } by {
+    (from, to) = (outline[next - 1], outline[next])
+    (low, high) = (ends.at_bottom, ends.at_top)
+    if max(point_height(swatch, from), ends.bottom) < min(point_height(swatch, to), ends.top) {
+      prove ends.first <= next <= ends.end
+      if next == ends.first {
+        bounds.wider_limits(swatch, from, to, ends.bottom, low.narrowest, low.widest, window)
+      } else {
+        prove span.narrowest <= point_width(swatch, from) <= span.widest
+        prove is_between_at(
+          swatch,
+          from,
+          to,
+          point_height(swatch, from),
+          span.narrowest,
+          span.widest,
+        )
+      }
+
+      if next == ends.end {
+        bounds.wider_limits(swatch, from, to, ends.top, high.narrowest, high.widest, window)
+      } else {
+        prove span.narrowest <= point_width(swatch, to) <= span.widest
+        prove is_between_at(swatch, from, to, point_height(swatch, to), span.narrowest, span.widest)
+      }
+    }
+
+    bounds.ends_are_enough(window, swatch, from, to)
+  }
+
+  holds_ends_and_points(Window { ..window, narrowest: span.narrowest + 1 }, swatch, outline, ends)
+  holds_ends_and_points(Window { ..window, widest: span.widest - 1 }, swatch, outline, ends)
+}
+
+proof fn holds_ends_and_points(window: Window, swatch: Swatch, outline: Outline, ends: Ends) {
+  require ends.lie_on(outline, swatch) and window.bottom == ends.bottom and window.top == ends.top
+  claim if window.holds(swatch, outline) {
+    ends.at_bottom.is_in(window)
+      and ends.at_top.is_in(window)
+      and every point in outline[ends.first..ends.end] {
+        window.narrowest <= point_width(swatch, point) <= window.widest
+      }
+  }
+
+  if window.holds(swatch, outline) {
+    holds_span(window, swatch, outline, ends.first, window.bottom, ends.at_bottom)
+    holds_span(window, swatch, outline, ends.end, window.top, ends.at_top)
+    prove every i in ends.first..ends.end {
+      window.narrowest <= point_width(swatch, outline[i]) <= window.widest
+    } by {
+      holds_point(window, swatch, outline, i)
+    }
+  }
+}
+
+proof fn holds_span(
+  window: Window,
+  swatch: Swatch,
+  outline: Outline,
+  next: Int,
+  height: Int,
+  span: Span,
+) {
+  require window.holds(swatch, outline) and span.is_at(outline, swatch, next, height)
+
+  spec start = max(point_height(swatch, outline[next - 1]), window.bottom)
+  spec end = if next < outline.size {
+    min(point_height(swatch, outline[next]), window.top)
+  } else {
+    window.top
+  }
+
+  require start < end and start <= height <= end
+
+  claim span.is_in(window)
+
+  if next < outline.size {
+    (from, to) = (outline[next - 1], outline[next])
+    prove window.holds_line(swatch, from, to)
+    prove is_between_at(swatch, from, to, height, window.narrowest, window.widest)
+  }
+}
+
+// A point is the end of a line that isn't level, unless it's the first or the last.
+proof fn holds_point(window: Window, swatch: Swatch, outline: Outline, at: Int) {
+  require window.holds(swatch, outline) and 1 <= at < outline.size
+
+  spec height = point_height(swatch, outline[at])
+
+  require window.bottom < height < window.top
+
+  claim window.narrowest <= point_width(swatch, outline[at]) <= window.widest
+
+  heights_rise(outline, swatch)
+  if at + 1 < outline.size {
+    prove outline[at - 1].height_mm != outline[at + 1].height_mm
+    next = if point_height(swatch, outline[at - 1]) < height { at } else { at + 1 }
+    (from, to) = (outline[next - 1], outline[next])
+    prove point_height(swatch, from) < point_height(swatch, to)
+    prove window.holds_line(swatch, from, to)
+    prove is_between_at(swatch, from, to, height, window.narrowest, window.widest)
+  }
+}
+
+proof fn heights_rise(outline: Outline, swatch: Swatch) {
+  claim point_height(swatch, outline[0]) == 0
+  claim every j in 0..outline.size {
+    every i in 0..j {
+      point_height(swatch, outline[i]) <= point_height(swatch, outline[j])
+    }
+  }
+
+  prove every i in 1..outline.size { outline[i - 1].height_mm.units <= outline[i].height_mm.units }
+  prove every j in 0..outline.size {
+    every i in 0..j { outline[i].height_mm.units <= outline[j].height_mm.units }
+  }
+}

@@ -1,4 +1,6 @@
 // Steps, and the compact instructions that repeat them.
+part proofs/instructions
+
 import json { Json }
 
 // A group of more runs would be hard to read, and slow to look for.
@@ -34,20 +36,60 @@ spec fn repeated<T: Exact>(items: [T], times: Int) -> [T] {
   if times <= 0 { [] } else { repeated(items, times - 1) + items }
 }
 
+// ## What makes them compact
+
+// Equal steps are counted, and never written one after the other, even in different instructions.
+spec fn counts_equal_steps(runs: [Run]) -> Bool {
+  every run in runs { run.times >= 1 } and every i in 1..runs.size {
+    runs[i - 1].rows != runs[i].rows or runs[i - 1].change != runs[i].change
+  }
+}
+
+// Whether the `size` runs at `at` are followed by the same ones again.
+spec fn comes_twice(runs: [Run], at: Int, size: Int) -> Bool {
+  0 <= at
+    and 1 <= size
+    and at + 2 * size <= runs.size
+    and runs[at..at + size] == runs[at + size..at + 2 * size]
+}
+
+spec fn has_no_rhythm(runs: [Run]) -> Bool {
+  every at in 0..runs.size {
+    every size in 1..=16 { not comes_twice(runs, at, size) }
+  }
+}
+
+// No instruction is idle, and one that isn't repeated has no group of up to 16 runs twice in a row,
+// and is followed by one that is.
+spec fn repeats_rhythms(instructions: [Instruction]) -> Bool {
+  every instruction in instructions {
+    not instruction.runs.is_empty()
+      and (instruction.times >= 2 or (instruction.times == 1 and has_no_rhythm(instruction.runs)))
+  }
+    and every i in 1..instructions.size {
+      instructions[i - 1].times > 1 or instructions[i].times > 1
+    }
+}
+
+pub spec fn is_compact(instructions: [Instruction]) -> Bool {
+  counts_equal_steps(runs_in(instructions)) and repeats_rhythms(instructions)
+}
+
 // ## Writing them
 
 pub fn compact(steps: [Step]) -> List<Instruction> {
   claim expanded(result) == steps
+  claim is_compact(result)
 
   group_runs(count_runs(steps))
 }
 
 fn count_runs(steps: [Step]) -> List<Run> {
-  claim steps_in(result) == steps
+  claim steps_in(result) == steps and counts_equal_steps(result)
 
   var runs = List<Run>()
   for at, step in steps {
-    invariant steps_in(runs) == steps[..at] and every run in runs { run.times >= 1 }
+    invariant steps_in(runs) == steps[..at] and counts_equal_steps(runs)
 
     if runs.last() is some(last) and last.rows == step.rows and last.change == step.change {
       runs[runs.size - 1].times += 1
@@ -60,17 +102,32 @@ fn count_runs(steps: [Step]) -> List<Run> {
 }
 
 fn group_runs(runs: [Run]) -> List<Instruction> {
-  claim runs_in(result) == runs
+  claim runs_in(result) == runs and repeats_rhythms(result)
 
   var instructions = List<Instruction>(), done = 0
   while done < runs.size {
     // The instructions so far stand for exactly the runs that are done.
     invariant 0 <= done <= runs.size and runs_in(instructions) == runs[..done]
+    invariant repeats_rhythms(instructions)
+
+    // No rhythm starts at any of the runs in an unrepeated instruction that may still grow.
+    invariant if instructions.last() is some(last) and last.times == 1 {
+      last.runs.size <= done
+        and last.runs == runs[done - last.runs.size..done]
+        and every at in done - last.runs.size..done { starts_no_rhythm(runs, at) }
+    }
 
     rest = runs[done..]
     best = best_repetition(rest)
+    prove if best.times == 1 { starts_no_rhythm(runs, done) } by {
+      prove every size in 1..=16 { comes_twice(rest, 0, size) == comes_twice(runs, done, size) }
+    }
+
     add_group(edit instructions, rest[..best.size], best.times)
     done += best.total
+    prove if best.times == 1 { has_no_rhythm(instructions[instructions.size - 1].runs) } by {
+      part_has_no_rhythm(runs, done - instructions[instructions.size - 1].runs.size, done)
+    }
   }
 
   instructions
@@ -97,10 +154,20 @@ spec fn Repetition.begins(self, runs: [Run]) -> Bool {
 // Finds the repetition at the start of `runs` that saves writing the most of them.
 fn best_repetition(runs: [Run]) -> Repetition {
   require not runs.is_empty()
-  claim result.begins(runs)
+  claim result.begins(runs) and result.times >= 1
+  claim if result.times == 1 {
+    result.size == 1 and result.total == 1 and starts_no_rhythm(runs, 0)
+  }
 
   var best = repetition_of(runs, 1)
   for size in 2..min(max_group_size, runs.size / 2) + 1 {
+    invariant best.begins(runs)
+      and best.times >= 1
+      and (best.times == 1) == (best.total == best.size)
+    invariant if best.times == 1 {
+      best.size == 1 and every less in 1..size { not comes_twice(runs, 0, less) }
+    }
+
     found = repetition_of(runs, size)
     if found.total - found.size > best.total - best.size { best = found }
   }
@@ -110,7 +177,9 @@ fn best_repetition(runs: [Run]) -> Repetition {
 
 fn repetition_of(runs: [Run], size: Int) -> Repetition {
   require 1 <= size <= runs.size
-  claim result.begins(runs)
+  claim result.begins(runs) and result.size == size and result.times >= 1
+  claim (result.times == 1) == (result.total == size)
+  claim if result.times == 1 { not comes_twice(runs, 0, size) }
 
   var times = 0, total = 0
   while total + size <= runs.size and runs[total..total + size] == runs[..size] {

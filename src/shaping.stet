@@ -3,13 +3,15 @@ import json { Json }
 import ./corners { corners_of }
 import ./departures { Departure }
 import ./fit
-import ./instructions { Instruction, compact, expanded }
+import ./instructions { Instruction, compact, expanded, is_compact }
 import ./job { Job }
 import ./outline { Point, stretches_of }
 import ./pattern { Row }
 import ./slopes { Slope }
 import ./steepness
-import ./steps { is_allowed_count, is_knittable, steps_through, total_change, total_rows }
+import ./steps {
+  is_allowed_count, is_knittable, shapes_in_every_step, steps_through, total_change, total_rows,
+}
 import ./swatch { Millimetres }
 
 pub data Plan is Json {
@@ -52,6 +54,11 @@ pub fn plan(job: Job) -> Plan fails Refusal {
   // Every step keeps to the machine's limits and the pattern's.
   claim if succeeds {
     is_knittable(job, result.cast_on, expanded(result.instructions))
+  }
+
+  // The instructions count equal steps, repeat rhythms and have no needless straight steps.
+  claim if succeeds {
+    is_compact(result.instructions) and shapes_in_every_step(expanded(result.instructions))
   }
 
   // The piece has the size that was asked for.

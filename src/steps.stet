@@ -30,6 +30,11 @@ pub spec fn is_knittable(job: Job, cast_on: Int, steps: [Step]) -> Bool {
     and is_allowed_count(job, cast_on + total_change(steps))
 }
 
+// Straight rows are part of the step above them, so only the last step can be without a change.
+pub spec fn shapes_in_every_step(steps: [Step]) -> Bool {
+  every i in 0..steps.size - 1 { steps[i].change != 0 }
+}
+
 proof fn whole_repeats_are_allowed(job: Job, repeats: Int) {
   require job.can_hold(repeats)
   claim is_allowed_count(job, job.pattern.edge_stitches + repeats * job.pattern.repeat)
@@ -77,6 +82,7 @@ pub fn steps_through(job: Job, shaping_rows: [Int], repeats: [Int], rows: Size) 
   spec cast_on = job.pattern.stitches(repeats[0])
   claim is_knittable(job, cast_on, result) and total_rows(result) == rows
   claim cast_on + total_change(result) == job.pattern.stitches(repeats[repeats.size - 1])
+  claim shapes_in_every_step(result)
   claim has_counts(job, shaping_rows, repeats, rows, cast_on, result)
 
   proof whole_repeats_are_allowed(job, repeats[0])

@@ -37,7 +37,20 @@ pub fn of_unknown(unknown: Unknown) -> Problem {
   }
 }
 
+// Whether a problem has the refusal's code, and its point or slope.
+pub spec fn Problem.reports(self, refusal: Refusal) -> Bool {
+  match refusal {
+    :too_short => @error == :too_short
+    :too_long(_) => @error == :too_long
+    :too_narrow(point) => @error == :too_narrow and @point == point
+    :too_wide(point, _) => @error == :too_wide and @point == point
+    :too_steep(slope) => @error == :too_steep and @slope == slope
+  }
+}
+
 pub fn of_refusal(refusal: Refusal) -> Problem {
+  claim result.reports(refusal)
+
   match refusal {
     :too_short => Problem { error: :too_short, message: "the outline is less than half a row high" }
     :too_long(rows) => Problem {

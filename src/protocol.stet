@@ -27,9 +27,37 @@ fn open_envelope(datagram: [u8]) -> Envelope? {
   Envelope { id: try id.utf8(), body: try body }
 }
 
+// The job for a request: its own outline and pattern, and the swatch and machine that it names.
+spec fn job_for(request: Request, catalog: Catalog) -> Job? {
+  Job {
+    outline: request.outline,
+    swatch: try catalog.batches.get(request.batch),
+    machine: try catalog.machines.get(request.machine),
+    pattern: request.pattern,
+  }
+}
+
 // Returns none for a datagram that isn't a request. Two servers that answered each other's errors
 // would never stop.
 pub fn reply_to(datagram: [u8], catalog: Catalog) -> Text? {
+  claim (result is none) == (open_envelope(datagram) is none)
+
+  // A request gets the whole of its own plan or problem, under its own id, unless that's too long.
+  claim if open_envelope(datagram) is some(Envelope { id, body }) {
+    if calculate(body, catalog) returns plan {
+      spec whole = "OK {id} {json.encode(plan)}\n"
+      if whole.size <= max(datagram.size, 4096) {
+        result == whole
+      } else {
+        result == error_reply(id, problems.of_long_reply(whole.size, 65_507))
+      }
+    }
+  }
+
+  claim if open_envelope(datagram) is some(Envelope { id, body }) {
+    if calculate(body, catalog) fails problem { result == error_reply(id, problem) }
+  }
+
   Envelope { id, body } = try open_envelope(datagram)
   plan = calculate(body, catalog) catch problem { return error_reply(id, problem) }
   reply = "OK {id} {json.encode(plan)}\n"
@@ -40,6 +68,19 @@ pub fn reply_to(datagram: [u8], catalog: Catalog) -> Text? {
 fn error_reply(id: Str, problem: Problem) -> Text { "ERR {id} {json.encode(problem)}\n" }
 
 fn calculate(body: [u8], catalog: Catalog) -> Plan fails Problem {
+  // A plan is always the one for the job that was asked for.
+  claim if succeeds {
+    json.decode_strict<Request>(body) returns request
+      and job_for(request, catalog) is some(job)
+      and result == shaping.plan(job)
+  }
+
+  // A job that can be read and looked up is refused only if `plan` refuses it, and for its reason.
+  claim if json.decode_strict<Request>(body) returns request
+      and job_for(request, catalog) is some(job) {
+    succeeds or (shaping.plan(job) fails refusal and fails problem and problem.reports(refusal))
+  }
+
   // Reading is strict, or a misspelled "forbidden_rows" would quietly permit those rows.
   request = json.decode_strict<Request>(body) catch e { fail problems.of_json_error(e) }
   (swatch, machine) = catalog.look_up(request.batch, request.machine) catch e {

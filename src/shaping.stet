@@ -138,3 +138,8 @@ fn check_widths(job: Job) fails Refusal {
     }
   }
 }
+
+// A plan's JSON reads back as the same plan, so no field is lost or rounded on the way.
+pub proof fn plan_reads_back(planned: Plan) {
+  claim json.try_decode<Plan>(json.encode(planned)) == planned
+}

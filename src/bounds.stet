@@ -162,3 +162,23 @@ pub proof fn none_is_narrower(tight: Window, other: Window, swatch: Swatch, outl
     lower_and_wider(both, Window { ..tight, widest: tight.widest - 1 }, swatch, outline)
   }
 }
+
+pub proof fn points_are_enough(window: Window, swatch: Swatch, outline: Outline) {
+  require every point in outline {
+    window.narrowest <= point_width(swatch, point) <= window.widest
+  }
+
+  claim window.holds(swatch, outline)
+
+  prove every next in 1..outline.size {
+    window.holds_line(swatch, outline[next - 1], outline[next])
+  } by {
+    (from, to) = (outline[next - 1], outline[next])
+    (low, high) = (point_height(swatch, from), point_height(swatch, to))
+    line = Window { ..window, bottom: low, top: high }
+    prove window.narrowest <= point_width(swatch, from) <= window.widest
+    prove window.narrowest <= point_width(swatch, to) <= window.widest
+    ends_are_enough(line, swatch, from, to)
+    ends_are_enough(window, swatch, from, to)
+  }
+}

@@ -3,6 +3,7 @@ part proofs/departures
 
 import json { Json }
 import ./bounds { Window }
+import ./fit
 import ./instructions { Step }
 import ./job { Job }
 import ./outline { Span, Stretch, are_stretches_of, rows_below, top_row }
@@ -50,6 +51,9 @@ spec fn window_around(job: Job, below: Int, top: Int, stitches: Int, hundredths:
 
 pub fn largest(job: Job, stretches: [Stretch], repeats: [Int]) -> Departure {
   require repeats.size == stretches.size
+  proved require not stretches.is_empty() and fit.fit_the_bed(job, stretches)
+  proved require every count in repeats { job.can_hold(count) }
+  claim never panics
   claim covers_all(job, stretches, repeats, result.mm.units)
   claim result.is_reached(job, stretches, repeats)
 

@@ -11,10 +11,30 @@ pub spec fn can_step(job: Job, from: Int, to: Int) -> Bool {
   from - job.most_removed() <= to <= from + job.most_added()
 }
 
-// The caller has checked that the outline fits the bed, and that there are enough steps to get from
-// its first point to its last.
+// An outline that fits the bed overhangs it by half a repeat at most, so no row is this far off.
+pub spec fn furthest(job: Job) -> Int {
+  (job.machine.needles + job.pattern.repeat) * job.swatch.washed_width_mm.units
+}
+
+pub spec fn fit_the_bed(job: Job, stretches: [Stretch]) -> Bool {
+  every stretch in stretches {
+    0 <= stretch.span.narrowest <= stretch.bottom_width <= stretch.span.widest <= furthest(job)
+  }
+}
+
+// Whether that many steps are enough to get from the outline's first point to its last.
+pub spec fn can_finish_in(job: Job, steps: Int) -> Bool {
+  job.can_hold(job.first_repeats())
+    and job.can_hold(job.final_repeats())
+    and -(steps * job.most_removed())
+      <= job.final_repeats() - job.first_repeats()
+      <= steps * job.most_added()
+}
+
 pub fn closest_repeats(job: Job, stretches: [Stretch]) -> List<Int> {
+  proved require fit_the_bed(job, stretches) and can_finish_in(job, stretches.size - 1)
   require not stretches.is_empty()
+  claim never panics
   claim result.size == stretches.size
   claim result[0] == job.first_repeats() and result[stretches.size - 1] == job.final_repeats()
   claim every repeats in result { job.can_hold(repeats) }
@@ -41,10 +61,16 @@ pub fn closest_repeats(job: Job, stretches: [Stretch]) -> List<Int> {
 
 // The least departure, in ticks, that has a corridor.
 fn least_departure(job: Job, stretches: [Stretch]) -> Int {
-  // An outline that fits the bed overhangs it by half a repeat at most, so no row is this far off.
+  proved require not stretches.is_empty()
+  proved require fit_the_bed(job, stretches) and can_finish_in(job, stretches.size - 1)
+  claim 0 <= result <= furthest(job) and corridor(job, stretches, result) is not none
+
   var enough = (job.machine.needles + job.pattern.repeat) * job.swatch.stitch_ticks()
   var too_little = -1
   while enough - too_little > 1 {
+    invariant -1 <= too_little < enough <= furthest(job)
+    invariant corridor(job, stretches, enough) is not none
+
     middle = (enough + too_little) / 2
     if corridor(job, stretches, middle) is none { too_little = middle } else { enough = middle }
   }
@@ -57,12 +83,25 @@ spec fn leads_to(job: Job, range: Range, next: Range) -> Bool {
   next.low - job.most_added() <= range.low and range.high <= next.high + job.most_removed()
 }
 
+// The counts on the bed from which that many steps can get to the final count.
+spec fn is_reach(job: Job, range: Range, steps: Int) -> Bool {
+  range.low == max(job.final_repeats() - steps * job.most_added(), job.pattern.fewest_repeats())
+    and range.high == min(
+      job.final_repeats() + steps * job.most_removed(),
+      job.pattern.most_repeats(job.machine),
+    )
+}
+
 spec fn is_on_bed(job: Job, range: Range) -> Bool {
   range.low <= range.high and job.can_hold(range.low) and job.can_hold(range.high)
 }
 
 fn corridor(job: Job, stretches: [Stretch], departure: Int) -> List<Range>? {
   require not stretches.is_empty()
+  proved require fit_the_bed(job, stretches) and 0 <= departure <= furthest(job)
+  proved require can_finish_in(job, stretches.size - 1)
+  claim never panics
+  claim if departure == furthest(job) { result is not none }
   claim if result is some(found) {
     found.size == stretches.size
       and found[0].low <= job.first_repeats() <= found[0].high
@@ -81,6 +120,15 @@ fn corridor(job: Job, stretches: [Stretch], departure: Int) -> List<Range>? {
     }
 
     invariant every i in at + 1..ranges.size { leads_to(job, ranges[i - 1], ranges[i]) }
+    invariant if departure == furthest(job) {
+      can_finish.low <= job.final_repeats() <= can_finish.high
+        and (at == stretches.size or is_reach(job, ranges[at], stretches.size - 1 - at))
+        and (at == stretches.size
+          or can_finish == Range {
+            low: ranges[at].low - job.most_added(),
+            high: ranges[at].high + job.most_removed(),
+          })
+    }
 
     near = repeats_within(job, stretches[at].span, departure)
     range = Range { low: max(near.low, can_finish.low), high: min(near.high, can_finish.high) }
@@ -94,6 +142,15 @@ fn corridor(job: Job, stretches: [Stretch], departure: Int) -> List<Range>? {
 
 // The counts that fit the bed, and are no further than `departure` from any width in the span.
 fn repeats_within(job: Job, span: Span, departure: Int) -> Range {
+  proved require 0 <= span.narrowest <= span.widest <= furthest(job)
+    and 0 <= departure <= furthest(job)
+  claim result.low >= job.pattern.fewest_repeats()
+    and result.high <= job.pattern.most_repeats(job.machine)
+  claim if departure == furthest(job) {
+    result.low == job.pattern.fewest_repeats()
+      and result.high == job.pattern.most_repeats(job.machine)
+  }
+
   edge_width = job.width_of(0)
   repeat_width = job.pattern.repeat * job.swatch.stitch_ticks()
   fewest = (span.widest - departure - edge_width).ceil_div(repeat_width)

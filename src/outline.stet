@@ -3,6 +3,7 @@ part proofs/outline
 
 import json { Json }
 import ./bounds { Window, point_height, is_between_at, point_width }
+import ./pattern { max_rows }
 import ./swatch { Length, Swatch }
 
 const max_points = 1000
@@ -93,9 +94,14 @@ pub fn stretches_of(
   shaping_rows: [Int],
   rows: Int,
 ) -> List<Stretch> {
-  proved require rows >= 0 and every row in shaping_rows { 1 <= row <= rows }
+  proved require 0 <= rows <= max_rows and every row in shaping_rows { 1 <= row <= rows }
   proved require every i in 1..shaping_rows.size { shaping_rows[i - 1] < shaping_rows[i] }
+  claim never panics
   claim result.size == shaping_rows.size + 1
+  claim every stretch in result {
+    stretch.span.narrowest <= stretch.bottom_width <= stretch.span.widest
+  }
+
   claim are_stretches_of(outline, swatch, shaping_rows, rows, result)
 
   List.filled_by(shaping_rows.size + 1, i => {
@@ -113,6 +119,7 @@ pub fn stretches_of(
 // height counts only with the width on this side of it.
 fn widths_between(outline: Outline, swatch: Swatch, bottom: Int, top: Int) -> (Int, Span) {
   proved require 0 <= bottom < top
+  claim result.1.narrowest <= result.0 <= result.1.widest
   claim result.1.between(bottom, top).just_holds(swatch, outline)
 
   first = outline.partition_point(point => swatch.height_ticks(point.height_mm) <= bottom)
@@ -144,6 +151,7 @@ fn span_at(outline: Outline, swatch: Swatch, next: Int, height: Int) -> Span {
   proved require 1 <= next <= outline.size
   proved require next == outline.size
     or point_height(swatch, outline[next - 1]) < point_height(swatch, outline[next])
+  claim result.narrowest <= result.widest
   claim result.is_at(outline, swatch, next, height)
 
   below = outline[next - 1]

@@ -1,4 +1,6 @@
 // Plans how an edge is knitted, or says why it can't be.
+part proofs/shaping
+
 import json { Json }
 import ./corners { corners_of }
 import ./departures { Departure }
@@ -13,6 +15,7 @@ import ./steps {
   is_allowed_count, is_knittable, shapes_in_every_step, steps_through, total_change, total_rows,
 }
 import ./swatch { Millimetres }
+import ./bounds
 
 pub data Plan is Json {
   rows: Row,
@@ -45,6 +48,10 @@ spec fn is_deserved(job: Job, is_corner: [Bool], refusal: Refusal) -> Bool {
 }
 
 pub fn plan(job: Job) -> Plan fails Refusal {
+  // Every job gets a plan or a refusal.
+  claim never panics
+  claim terminates
+
   // The instructions expand to exactly the stated row count and final stitch count.
   claim if succeeds { total_rows(expanded(result.instructions)) == result.rows }
   claim if succeeds {
@@ -108,6 +115,7 @@ pub fn plan(job: Job) -> Plan fails Refusal {
   }
 
   stretches = stretches_of(job.outline, job.swatch, shaping_rows, rows)
+  proof can_be_fitted(job, corners_of(job.outline), shaping_rows, rows, stretches)
   repeats = fit.closest_repeats(job, stretches)
   departure = departures.largest(job, stretches, repeats)
   cast_on = job.stitches_at(job.outline[0])

@@ -1,8 +1,11 @@
 // Decides whether an outline is too steep to knit.
+part proofs/slopes
+
 import json { Json }
 import ./corners { corners_of }
 import ./job { Job }
 import ./outline { Point }
+import ./pattern { max_rows }
 import ./steepness { no_shortfall_over, shortfall }
 
 // `needed` is how many stitches have to be added or removed between two points, and `possible` is
@@ -31,13 +34,19 @@ spec fn Slope.joins(self, job: Job, start: Int, end: Int) -> Bool {
   job.outline.get(start) == @from and job.outline.get(end) == @to
 }
 
+pub spec fn are_shaping_rows(job: Job, rows: [Int]) -> Bool {
+  rows == steepness.permitted_rows(job)
+    and every row in rows { 1 <= row <= max_rows }
+    and every i in 1..rows.size { rows[i - 1] < rows[i] }
+}
+
 // Returns the slope that the machine would miss by the most stitches, or none if it can knit them
 // all. Every pair of points is tried, since a steep slope may be drawn as many short lines, each of
 // which needs only one step. But forbidden rows count only from one corner to another, since the
 // rest of a line may make up for them.
 pub fn too_steep(job: Job, shaping_rows: [Int]) -> Slope? {
-  proved require shaping_rows == steepness.permitted_rows(job)
-  proved require every i in 1..shaping_rows.size { shaping_rows[i - 1] < shaping_rows[i] }
+  proved require are_shaping_rows(job, shaping_rows)
+  claim never panics
   claim if result is some(slope) { slope.is_worst(job, corners_of(job.outline)) }
   claim if result is none { no_shortfall_over(job, corners_of(job.outline), 0) }
 
@@ -90,8 +99,7 @@ fn fits_at_full_rate(job: Job, from: Point, to: Point) -> Bool {
 }
 
 fn slope_between(job: Job, shaping_rows: [Int], from: Point, to: Point) -> Slope {
-  proved require shaping_rows == steepness.permitted_rows(job)
-  proved require every i in 1..shaping_rows.size { shaping_rows[i - 1] < shaping_rows[i] }
+  proved require are_shaping_rows(job, shaping_rows)
   claim result.from == from and result.to == to
   claim result.needed == steepness.stitches_needed(job, from, to)
   claim result.possible == steepness.stitches_possible(job, from, to)
@@ -117,8 +125,7 @@ fn steps_at_full_rate(job: Job, from: Point, to: Point) -> Int {
 // A slope gets the shaping rows inside it. Its ends seldom fall on one, so it may also borrow one
 // that's within an interval of either end, so long as that doesn't beat the machine's rate.
 fn steps_between(job: Job, shaping_rows: [Int], from: Point, to: Point) -> Int {
-  proved require shaping_rows == steepness.permitted_rows(job)
-  proved require every i in 1..shaping_rows.size { shaping_rows[i - 1] < shaping_rows[i] }
+  proved require are_shaping_rows(job, shaping_rows)
   claim result == steepness.steps_possible(job, from, to)
 
   row = job.swatch.row_ticks()
@@ -131,39 +138,12 @@ fn steps_between(job: Job, shaping_rows: [Int], from: Point, to: Point) -> Int {
 }
 
 fn count_between(rows: [Int], row_height: Int, bottom: Int, top: Int) -> Size {
-  proved require row_height > 0 and every i in 1..rows.size { rows[i - 1] < rows[i] }
+  proved require 1 <= row_height <= 1_000_000 and every row in rows { 1 <= row <= max_rows }
+  proved require every i in 1..rows.size { rows[i - 1] < rows[i] }
   claim result == steepness.rows_between(rows, row_height, bottom, top)
 
   first = rows.partition_point(row => row * row_height < bottom)
   count = rows[first..].partition_point(row => row * row_height <= top)
   proof counts_a_run(rows, row_height, bottom, top, first, first + count)
   count
-}
-
-// In rising rows, it's enough to look at those on either side of where a run starts and ends.
-proof fn counts_a_run(rows: [Int], row_height: Int, bottom: Int, top: Int, first: Int, end: Int) {
-  require row_height > 0 and every i in 1..rows.size { rows[i - 1] < rows[i] }
-  require 0 <= first <= end <= rows.size
-  require first == 0 or rows[first - 1] * row_height < bottom
-  require first == rows.size or rows[first] * row_height >= bottom
-  require end == first or rows[end - 1] * row_height <= top
-  require end == rows.size or rows[end] * row_height > top
-  claim steepness.rows_between(rows, row_height, bottom, top) == end - first
-
-  prove every j in 0..rows.size {
-    every i in 0..j { rows[i] < rows[j] }
-  }
-
-  prove every j in 0..rows.size {
-    every i in 0..j { rows[i] * row_height < rows[j] * row_height }
-  }
-
-  prove every i in 0..rows.size {
-    (bottom <= rows[i] * row_height <= top) == (first <= i < end)
-  }
-
-  prove steepness.rows_between(rows[..first], row_height, bottom, top) == 0
-  prove steepness.rows_between(rows[first..end], row_height, bottom, top) == end - first
-  prove steepness.rows_between(rows[end..], row_height, bottom, top) == 0
-  prove rows == rows[..first] + rows[first..end] + rows[end..]
 }

@@ -24,7 +24,7 @@ pub fn Swatch.nearest_rows(self, height: Length) -> Size {
   (2 * height.units * @rows + @washed_height_mm.units) / (2 * @washed_height_mm.units)
 }
 
-pub fn Swatch.height_of(self, rows: Size) -> Millimetres {
+pub inline fn Swatch.height_of(self, rows: Size) -> Millimetres {
   // It's what that many rows measure after washing, to the nearest hundredth.
   claim 2 * (result.units * @rows - rows * @washed_height_mm.units).abs() <= @rows
 

@@ -63,19 +63,6 @@ pub proof fn ends_are_enough(window: Window, swatch: Swatch, from: Point, to: Po
       and is_between_at(swatch, from, to, end, window.narrowest, window.widest))
 
   claim window.holds_line(swatch, from, to)
-
-  if start < end {
-    prove every height in start..end + 1 {
-      is_between_at(swatch, from, to, height, window.narrowest, window.widest)
-    } by {
-      gain = point_width(swatch, to) - point_width(swatch, from)
-      if gain >= 0 {
-        prove gain * start <= gain * height <= gain * end
-      } else {
-        prove gain * end <= gain * height <= gain * start
-      }
-    }
-  }
 }
 
 pub proof fn wider_limits(
@@ -99,40 +86,6 @@ pub proof fn lower_and_wider(tall: Window, wide: Window, swatch: Swatch, outline
   require tall.bottom <= wide.bottom and wide.top <= tall.top
   require wide.narrowest <= tall.narrowest and tall.widest <= wide.widest
   claim wide.holds(swatch, outline)
-
-  prove every next in 1..outline.size {
-    wide.holds_line(swatch, outline[next - 1], outline[next])
-  } by {
-    (from, to) = (outline[next - 1], outline[next])
-    start = max(point_height(swatch, from), wide.bottom)
-    end = min(point_height(swatch, to), wide.top)
-    prove tall.holds_line(swatch, from, to)
-    if start < end {
-      wider_limits(swatch, from, to, start, tall.narrowest, tall.widest, wide)
-      wider_limits(swatch, from, to, end, tall.narrowest, tall.widest, wide)
-    }
-
-    ends_are_enough(wide, swatch, from, to)
-  }
-}
-
-// If two windows hold an outline, and one stands on the other, so does the window that they make.
-pub proof fn stacked(whole: Window, middle: Int, swatch: Swatch, outline: Outline) {
-  spec lower = Window { ..whole, top: middle }
-  spec upper = Window { ..whole, bottom: middle }
-
-  require whole.bottom <= middle <= whole.top
-  require lower.holds(swatch, outline) and upper.holds(swatch, outline)
-
-  claim whole.holds(swatch, outline)
-
-  prove every next in 1..outline.size {
-    whole.holds_line(swatch, outline[next - 1], outline[next])
-  } by {
-    (from, to) = (outline[next - 1], outline[next])
-    prove lower.holds_line(swatch, from, to) and upper.holds_line(swatch, from, to)
-    ends_are_enough(whole, swatch, from, to)
-  }
 }
 
 pub proof fn none_is_narrower(tight: Window, other: Window, swatch: Swatch, outline: Outline) {
@@ -151,7 +104,6 @@ pub proof fn none_is_narrower(tight: Window, other: Window, swatch: Swatch, outl
   } by {
     (from, to) = (outline[next - 1], outline[next])
     prove tight.holds_line(swatch, from, to) and other.holds_line(swatch, from, to)
-    ends_are_enough(both, swatch, from, to)
   }
 
   if other.narrowest > tight.narrowest {
@@ -160,25 +112,5 @@ pub proof fn none_is_narrower(tight: Window, other: Window, swatch: Swatch, outl
 
   if other.widest < tight.widest {
     lower_and_wider(both, Window { ..tight, widest: tight.widest - 1 }, swatch, outline)
-  }
-}
-
-pub proof fn points_are_enough(window: Window, swatch: Swatch, outline: Outline) {
-  require every point in outline {
-    window.narrowest <= point_width(swatch, point) <= window.widest
-  }
-
-  claim window.holds(swatch, outline)
-
-  prove every next in 1..outline.size {
-    window.holds_line(swatch, outline[next - 1], outline[next])
-  } by {
-    (from, to) = (outline[next - 1], outline[next])
-    (low, high) = (point_height(swatch, from), point_height(swatch, to))
-    line = Window { ..window, bottom: low, top: high }
-    prove window.narrowest <= point_width(swatch, from) <= window.widest
-    prove window.narrowest <= point_width(swatch, to) <= window.widest
-    ends_are_enough(line, swatch, from, to)
-    ends_are_enough(window, swatch, from, to)
   }
 }

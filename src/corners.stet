@@ -37,21 +37,9 @@ pub fn corners_of(outline: Outline) -> List<Bool> {
   var is_corner = List.filled(outline.size, false), at = 0
   is_corner[0] = true
   while at < outline.size - 1 {
-    invariant 0 <= at < outline.size and is_corner.size == outline.size
     invariant is_corner[0]
       and is_corner[at]
       and every i in at + 1..outline.size { not is_corner[i] }
-    invariant every end in 0..at + 1 {
-      every start in 0..end {
-        if is_corner[start] and is_corner[end] and every i in start + 1..end { not is_corner[i] } {
-          is_one_line(outline, start, end)
-        }
-      }
-    }
-
-    invariant if every end in 1..outline.size { is_one_line(outline, 0, end) } {
-      every i in 1..outline.size - 1 { not is_corner[i] }
-    }
 
     at = end_of_line(outline, at)
     is_corner[at] = true

@@ -69,7 +69,6 @@ fn least_departure(job: Job, stretches: [Stretch]) -> Int {
   var too_little = -1
   while enough - too_little > 1 {
     invariant -1 <= too_little < enough <= furthest(job)
-    invariant corridor(job, stretches, enough) is not none
 
     middle = (enough + too_little) / 2
     if corridor(job, stretches, middle) is none { too_little = middle } else { enough = middle }

@@ -108,7 +108,6 @@ fn group_runs(runs: [Run]) -> List<Instruction> {
   while done < runs.size {
     // The instructions so far stand for exactly the runs that are done.
     invariant 0 <= done <= runs.size and runs_in(instructions) == runs[..done]
-    invariant repeats_rhythms(instructions)
 
     // No rhythm starts at any of the runs in an unrepeated instruction that may still grow.
     invariant if instructions.last() is some(last) and last.times == 1 {
@@ -119,9 +118,6 @@ fn group_runs(runs: [Run]) -> List<Instruction> {
 
     rest = runs[done..]
     best = best_repetition(rest)
-    prove if best.times == 1 { starts_no_rhythm(runs, done) } by {
-      prove every size in 1..=16 { comes_twice(rest, 0, size) == comes_twice(runs, done, size) }
-    }
 
     add_group(edit instructions, rest[..best.size], best.times)
     done += best.total

@@ -131,6 +131,7 @@ fn widths_between(outline: Outline, swatch: Swatch, bottom: Int, top: Int) -> (I
   at_top = span_at(outline, swatch, end, top)
   var span = at_bottom.with_span(at_top)
   for at in first..end {
+    // Lines are straight, so the outline's extremes are at the two heights or at its points.
     invariant span.encloses(at_bottom, at_top, outline[first..at], swatch)
 
     span = span.with_span(outline[at].span(swatch))

@@ -2,6 +2,7 @@
 part proofs/shaping
 
 import json { Json }
+import ./bounds
 import ./corners { corners_of }
 import ./departures { Departure }
 import ./fit
@@ -13,9 +14,9 @@ import ./slopes { Slope }
 import ./steepness
 import ./steps {
   is_allowed_count, is_knittable, shapes_in_every_step, steps_through, total_change, total_rows,
+  whole_repeats_are_allowed,
 }
 import ./swatch { Millimetres }
-import ./bounds
 
 pub data Plan is Json {
   rows: Row,
@@ -106,13 +107,7 @@ pub fn plan(job: Job) -> Plan fails Refusal {
   check_widths(job)
   shaping_rows = job.pattern.shaping_rows(job.machine, rows)
   if slopes.too_steep(job, shaping_rows) is some(slope) { fail :too_steep(slope) }
-  prove every end in 0..job.outline.size {
-    every start in 0..end {
-      steepness.is_within_rate(job, job.outline[start], job.outline[end])
-    }
-  } by {
-    steepness.no_shortfall_is_within_rate(job, corners_of(job.outline), start, end)
-  }
+  proof steepness.no_shortfall_is_within_rate(job, corners_of(job.outline))
 
   stretches = stretches_of(job.outline, job.swatch, shaping_rows, rows)
   proof can_be_fitted(job, corners_of(job.outline), shaping_rows, rows, stretches)
@@ -138,12 +133,21 @@ fn row_count(job: Job) -> Row fails Refusal {
 }
 
 fn check_widths(job: Job) fails Refusal {
+  claim if succeeds {
+    every point in job.outline {
+      job.can_hold(job.repeats_at(point)) and is_allowed_count(job, job.stitches_at(point))
+    }
+  }
+
   for point in job.outline {
     repeats = job.repeats_at(point)
     if repeats < job.pattern.fewest_repeats() { fail :too_narrow(point) }
     if repeats > job.pattern.most_repeats(job.machine) {
       fail :too_wide(point, job.stitches_at(point))
     }
+
+    // Without this, the proof takes a long search.
+    proof whole_repeats_are_allowed(job, repeats)
   }
 }
 

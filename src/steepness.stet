@@ -74,8 +74,17 @@ pub spec fn no_shortfall_over(job: Job, is_corner: [Bool], most: Int) -> Bool {
   }
 }
 
-// Code that finds no shortfall has also kept to the machine's bare rate.
-pub proof fn no_shortfall_is_within_rate(job: Job, is_corner: [Bool], start: Int, end: Int) {
+// An outline with no shortfall also keeps to the machine's bare rate, wherever its corners are.
+pub proof fn no_shortfall_is_within_rate(job: Job, is_corner: [Bool]) {
+  require is_corner.size == job.outline.size and no_shortfall_over(job, is_corner, 0)
+  claim every end in 0..job.outline.size {
+    every start in 0..end { is_within_rate(job, job.outline[start], job.outline[end]) }
+  } by {
+    one_slope_is_within_rate(job, is_corner, start, end)
+  }
+}
+
+proof fn one_slope_is_within_rate(job: Job, is_corner: [Bool], start: Int, end: Int) {
   require 0 <= start < end < job.outline.size == is_corner.size
   require shortfall(job, is_corner, start, end) <= 0
   claim fits_at_full_rate(job, job.outline[start], job.outline[end])

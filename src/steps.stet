@@ -35,7 +35,7 @@ pub spec fn shapes_in_every_step(steps: [Step]) -> Bool {
   every i in 0..steps.size - 1 { steps[i].change != 0 }
 }
 
-proof fn whole_repeats_are_allowed(job: Job, repeats: Int) {
+pub proof fn whole_repeats_are_allowed(job: Job, repeats: Int) {
   require job.can_hold(repeats)
   claim is_allowed_count(job, job.pattern.edge_stitches + repeats * job.pattern.repeat)
 }

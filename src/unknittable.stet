@@ -57,8 +57,6 @@ proof fn one_more_row(job: Job, from: Point, to: Point, row: Int) {
   require row >= 1
   claim rows_inside(job, from, to, row)
     == rows_inside(job, from, to, row - 1) + if is_inside(job, from, to, row) { 1 } else { 0 }
-
-  prove range_list(1, row + 1) == range_list(1, row) + [row]
 }
 
 proof fn more_rows(job: Job, from: Point, to: Point, fewer: Int, more: Int) {
@@ -66,10 +64,7 @@ proof fn more_rows(job: Job, from: Point, to: Point, fewer: Int, more: Int) {
   decreases more
   claim rows_inside(job, from, to, fewer) <= rows_inside(job, from, to, more)
 
-  if fewer < more {
-    more_rows(job, from, to, fewer, more - 1)
-    one_more_row(job, from, to, more)
-  }
+  if fewer < more { more_rows(job, from, to, fewer, more - 1) }
 }
 
 proof fn each_row_moves_one_step(job: Job, from: Point, to: Point, cast_on: Int, steps: [Step]) {
@@ -83,12 +78,9 @@ proof fn each_row_moves_one_step(job: Job, from: Point, to: Point, cast_on: Int,
   if steps.last() is some(last) {
     earlier = steps[..steps.size - 1]
     each_row_moves_one_step(job, from, to, cast_on, earlier)
-    prove total_rows(steps) == total_rows(earlier) + last.rows
-    prove total_change(steps) == total_change(earlier) + last.change
     more_rows(job, from, to, total_rows(earlier), total_rows(steps) - 1)
     one_more_row(job, from, to, total_rows(steps))
     before = cast_on + total_change(earlier) - job.pattern.edge_stitches
-    prove before % job.pattern.repeat == 0
     if job.stitches_at(to) > job.stitches_at(from) {
       moves_whole_repeats(
         before,
@@ -111,9 +103,6 @@ proof fn moves_whole_repeats(fewer: Int, more: Int, repeat: Int, limit: Int) {
   require repeat >= 1 and limit >= 0 and fewer >= 0 and more >= 0
   require fewer % repeat == 0 and more % repeat == 0 and more - fewer <= limit
   claim more - fewer <= limit / repeat * repeat
-
-  prove more - fewer == (more / repeat - fewer / repeat) * repeat
-  prove more / repeat - fewer / repeat <= limit / repeat
 }
 
 proof fn rows_inside_are_possible(job: Job, from: Point, to: Point) {
@@ -139,11 +128,5 @@ proof fn rows_are_an_interval_apart(job: Job, from: Point, to: Point, rows: Int)
   if rows > 0 {
     rows_are_an_interval_apart(job, from, to, rows - 1)
     one_more_row(job, from, to, rows)
-    every_nth = job.machine.shaping_interval
-    prove (rows - 1) / every_nth <= rows / every_nth
-    if is_inside(job, from, to, rows) {
-      prove rows / every_nth == (rows - 1) / every_nth + 1
-      prove rows / every_nth * interval == rows * job.swatch.washed_height_mm.units
-    }
   }
 }

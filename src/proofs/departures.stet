@@ -34,9 +34,6 @@ proof fn rows_stay_within(
     i = stretch_of_row(shaping_rows, row)
     (below, top) = (rows_below(shaping_rows, i), top_row(shaping_rows, rows, i))
     stitches = job.pattern.edge_stitches + repeats[i] * job.pattern.repeat
-    prove below < row <= top
-    prove stitches_in_row(cast_on, steps, row) == stitches
-    prove covers(job, stretches[i].span, repeats[i], hundredths)
     bounds.lower_and_wider(
       stretches[i].span.window(job.swatch, below, top),
       window_around(job, row - 1, row, stitches, hundredths),
@@ -96,9 +93,6 @@ pub proof fn is_true(
   } by {
     (below, top) = (rows_below(shaping_rows, i), top_row(shaping_rows, rows, i))
     stitches = job.pattern.edge_stitches + repeats[i] * job.pattern.repeat
-    prove below < top
-    prove every row in below + 1..top + 1 { stitches_in_row(cast_on, steps, row) == stitches }
-    prove stretches[i].is_beside(job.outline, job.swatch, below, top, rows)
     rows_make_a_window(job, below, top, stitches, less)
     bounds.none_is_narrower(
       stretches[i].span.window(job.swatch, below, top),
@@ -118,15 +112,7 @@ proof fn rows_make_a_window(job: Job, below: Int, top: Int, stitches: Int, hundr
   decreases top - below
   claim window_around(job, below, top, stitches, hundredths).holds(job.swatch, job.outline)
 
-  prove window_around(job, top - 1, top, stitches, hundredths).holds(job.swatch, job.outline)
-
   if below + 1 < top {
     rows_make_a_window(job, below, top - 1, stitches, hundredths)
-    bounds.stacked(
-      window_around(job, below, top, stitches, hundredths),
-      (top - 1) * job.swatch.washed_height_mm.units,
-      job.swatch,
-      job.outline,
-    )
   }
 }

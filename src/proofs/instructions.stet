@@ -8,11 +8,4 @@ spec fn starts_no_rhythm(runs: [Run], at: Int) -> Bool {
 proof fn part_has_no_rhythm(runs: [Run], start: Int, end: Int) {
   require 0 <= start <= end <= runs.size and every at in start..end { starts_no_rhythm(runs, at) }
   claim has_no_rhythm(runs[start..end])
-
-  prove every at in 0..end - start {
-    every size in 1..=16 { not comes_twice(runs[start..end], at, size) }
-  } by {
-    prove starts_no_rhythm(runs, start + at)
-    prove not comes_twice(runs, start + at, size)
-  }
 }

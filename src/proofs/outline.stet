@@ -49,21 +49,15 @@ proof fn is_the_span(span: Span, outline: Outline, swatch: Swatch, ends: Ends) {
   spec window = span.between(ends.bottom, ends.top)
   claim window.just_holds(swatch, outline)
 
-  prove every i in ends.first..ends.end {
-    span.narrowest <= point_width(swatch, outline[i]) <= span.widest
-  }
-
   prove every next in 1..outline.size {
     window.holds_line(swatch, outline[next - 1], outline[next])
   } by {
     (from, to) = (outline[next - 1], outline[next])
     (low, high) = (ends.at_bottom, ends.at_top)
     if max(point_height(swatch, from), ends.bottom) < min(point_height(swatch, to), ends.top) {
-      prove ends.first <= next <= ends.end
       if next == ends.first {
         bounds.wider_limits(swatch, from, to, ends.bottom, low.narrowest, low.widest, window)
       } else {
-        prove span.narrowest <= point_width(swatch, from) <= span.widest
         prove is_between_at(
           swatch,
           from,
@@ -77,7 +71,6 @@ proof fn is_the_span(span: Span, outline: Outline, swatch: Swatch, ends: Ends) {
       if next == ends.end {
         bounds.wider_limits(swatch, from, to, ends.top, high.narrowest, high.widest, window)
       } else {
-        prove span.narrowest <= point_width(swatch, to) <= span.widest
         prove is_between_at(swatch, from, to, point_height(swatch, to), span.narrowest, span.widest)
       }
     }
@@ -85,7 +78,10 @@ proof fn is_the_span(span: Span, outline: Outline, swatch: Swatch, ends: Ends) {
     bounds.ends_are_enough(window, swatch, from, to)
   }
 
+  // Moving the narrow side in would leave out an end or a point.
   holds_ends_and_points(Window { ..window, narrowest: span.narrowest + 1 }, swatch, outline, ends)
+
+  // So would moving the wide side in.
   holds_ends_and_points(Window { ..window, widest: span.widest - 1 }, swatch, outline, ends)
 }
 
@@ -133,7 +129,6 @@ proof fn holds_span(
 
   if next < outline.size {
     (from, to) = (outline[next - 1], outline[next])
-    prove window.holds_line(swatch, from, to)
     prove is_between_at(swatch, from, to, height, window.narrowest, window.widest)
   }
 }
@@ -148,13 +143,10 @@ proof fn holds_point(window: Window, swatch: Swatch, outline: Outline, at: Int) 
 
   claim window.narrowest <= point_width(swatch, outline[at]) <= window.widest
 
-  heights_rise(outline, swatch)
   if at + 1 < outline.size {
-    prove outline[at - 1].height_mm != outline[at + 1].height_mm
     next = if point_height(swatch, outline[at - 1]) < height { at } else { at + 1 }
     (from, to) = (outline[next - 1], outline[next])
     prove point_height(swatch, from) < point_height(swatch, to)
-    prove window.holds_line(swatch, from, to)
     prove is_between_at(swatch, from, to, height, window.narrowest, window.widest)
   }
 }
@@ -165,10 +157,5 @@ proof fn heights_rise(outline: Outline, swatch: Swatch) {
     every i in 0..j {
       point_height(swatch, outline[i]) <= point_height(swatch, outline[j])
     }
-  }
-
-  prove every i in 1..outline.size { outline[i - 1].height_mm.units <= outline[i].height_mm.units }
-  prove every j in 0..outline.size {
-    every i in 0..j { outline[i].height_mm.units <= outline[j].height_mm.units }
   }
 }

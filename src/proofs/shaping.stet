@@ -36,7 +36,6 @@ proof fn can_be_fitted(
       outline.top_row(shaping_rows, rows, i),
     )
     bed = bounds.Window { ..tight, narrowest: 0, widest: fit.furthest(job) }
-    bounds.points_are_enough(bed, job.swatch, job.outline)
     bounds.none_is_narrower(tight, bed, job.swatch, job.outline)
   }
 
@@ -46,9 +45,7 @@ proof fn can_be_fitted(
   steps = steepness.steps_possible(job, from, to)
   prove job.stitches_at(to) - job.stitches_at(from) == change * job.pattern.repeat
   prove steepness.stitches_needed(job, from, to) == change.abs() * job.pattern.repeat
-  prove steepness.stitches_per_step(job, from, to) == most * job.pattern.repeat
   prove change.abs() * job.pattern.repeat <= steps * most * job.pattern.repeat
-  prove change.abs() <= steps * most
   prove steps <= shaping_rows.size
   prove change.abs() <= shaping_rows.size * most
 }

@@ -19,12 +19,6 @@ proof fn counts_a_run(rows: [Int], row_height: Int, bottom: Int, top: Int, first
     every i in 0..j { rows[i] * row_height < rows[j] * row_height }
   }
 
-  prove every i in 0..rows.size {
-    (bottom <= rows[i] * row_height <= top) == (first <= i < end)
-  }
-
-  prove steepness.rows_between(rows[..first], row_height, bottom, top) == 0
   prove steepness.rows_between(rows[first..end], row_height, bottom, top) == end - first
   prove steepness.rows_between(rows[end..], row_height, bottom, top) == 0
-  prove rows == rows[..first] + rows[first..end] + rows[end..]
 }

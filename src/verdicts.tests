@@ -2,10 +2,11 @@
 // each row in turn. It calls none of the planner's helpers.
 import random
 import ./draws { random_job, varied_job }
+import ./fixtures { line, square_job }
 import ./job { Job }
 import ./model { can_change }
 import ./outline { Point }
-import ./pattern { Pattern }
+import ./pattern { Pattern, RowRange }
 import ./shaping { Refusal, plan }
 import ./slopes { Slope }
 import ./swatch { Length }
@@ -212,4 +213,29 @@ test "more points on the same lines change nothing, unless they show the rate is
   }
 
   expect same_plans > 500
+}
+
+// The machine's rate is half a stitch a row outward, and a stitch and a half inward.
+test "a line below the machine's rate gets one verdict, however many rounded points draw it" {
+  var rng = random.new(8), seen = Map<Bool, Int>()
+  for _ in 0..500 {
+    height = 2000 + rng.below(6000)
+    gain = height * (rng.below(190) - 145) / 100
+    from: (Length, Length) = (0, 150)
+    to = (Length.units(height), Length.units(15_000 + gain))
+    first = 1 + rng.below(40)
+    band = Pattern { forbidden_rows: [RowRange { from: first, to: first + rng.below(30) }] }
+    plain = checked_verdict(square_job([from, to], band))
+    finer = square_job(line(from, to, 3 + rng.below(200)), band)
+    _ = plan(finer) catch _ {
+      expect plain != "plan"
+      seen.increment(false)
+      continue
+    }
+
+    expect plain == "plan"
+    seen.increment(true)
+  }
+
+  expect seen[true] > 100 and seen[false] > 100
 }

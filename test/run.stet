@@ -47,6 +47,15 @@ fn check_largest_request(port: net.Port) {
   )
 }
 
+// Every point is a corner, so the permitted rows are counted between every two of them.
+fn check_most_corners(port: net.Port) {
+  points = List.filled_by(1000, i => (10 * i, 100 + 5 * (i % 2)))
+  check_reply(
+    send(port, request(1, points).pad_end(65_507)),
+    `OK 1 {"rows":9990,"height_mm":9990.00,"cast_on":100,"final_stitches":105,`,
+  )
+}
+
 fn check_many_workstations(port: net.Port) {
   sockets = List.filled_by(100, i => send(port, request(i, [(0, 50), (100 + i, 80)])))
   for i, socket in sockets { check_reply(socket, "OK {i} \{\"rows\":{100 + i},") }
@@ -62,6 +71,7 @@ fn main() {
   if Exec.stream(server, :output)?.next() is none { panic("the server didn't start") }
 
   check_largest_request(port)
+  check_most_corners(port)
   check_many_workstations(port)
   if exec.stop(server, :term, 10s) is not :exited(0) { panic("the server didn't stop cleanly") }
 }

@@ -5,7 +5,7 @@
 2. **Does a batch measure the same on every machine?** We say yes, and keep one swatch for each batch. If it doesn't, list the batch once for each machine, under different names.
 3. **Is one edge shaped at a time?** We say yes. A width is measured from the piece's straight side or centre line, so for a symmetric sleeve the counts, and the check against the needle bed, are for one half.
 4. **Who records swatches and machines?** We say the operator, in a file. Nothing can be changed over UDP, where a sender can be forged.
-5. **Which matters more, a close fit or short instructions?** We say the fit. Two spacings are interleaved, where a hand pattern would work all of one and then all of the other, which is shorter but bows the edge.
+5. **Which matters more, a close fit or short instructions?** We say the fit. Two spacings are interleaved, where a hand pattern would work all of one and then all of the other, which is shorter but bows the edge. A straight edge can take nearly 50 entries.
 6. **Is casting off limited like any decrease?** We say yes, so an underarm or the flat of a neckline that's wider than `max_decrease` is too steep. Start the outline above it.
 7. **May the rest of a curve make up for forbidden rows, as the rest of a straight line does?** We say no, since a steep part could then be spread over the gentle parts around it. So a curve is too steep if it needs more than one step within a band of forbidden rows. Draw it straight across the band and some way past it.
 
@@ -21,9 +21,10 @@
 ## Other rules
 - When rounding to rows or repeats, a tie goes to the larger piece.
 - A *corner* is an end of the outline, or a point where it turns. A point that's within 0.01 mm of a straight line, in height and in width, may be taken as part of that line.
-- Between any two points, the edge gets at most one step for each shaping interval, rounded up. A level step gets one. A slope that needs more is too steep.
-- Between any two corners, it also gets only the permitted rows inside it, and one more that's within a shaping interval of either end.
-- Forbidden rows partway along a straight slope don't make it too steep if its other rows can make up for them, however many points draw it. The departure shows what that cost.
+- Between any two points, the edge gets at most one step of whole repeats for each shaping interval, rounded up. A level step gets one. A slope that needs more is too steep.
+- Between any two corners, the edge also gets only the permitted rows between them, and one more that's within a shaping interval of either end.
+- Forbidden rows partway along a straight slope don't make it too steep if its other rows can make up for them, however many points draw it (README.md has the limits). The departure shows what that cost.
 - Only the outline's first and last widths are always knitted. A sharp tip between them is left off where that comes closer to the outline.
+- The departure treats the final count as one more row, and the outline as going straight on above its last point. A level step at height 0 is below the knitting, so only its second width counts toward the departure.
 - A step may fall on the last row, and then counts toward the final stitches.
 - An outline can't taper to nothing: the final count keeps the edge stitches, or one repeat if there are none.

@@ -96,6 +96,18 @@ test "a slope that's too steep is reported with its place and its shortfall" {
   })
 }
 
+test "slopes that would have to share a row are reported, and not knitted as a straight edge" {
+  with_server(() => {
+    // Each side of a tooth takes one row, and the machine shapes on every second.
+    teeth = List.filled_by(41, i => (2 * i, 100 + 3 * (i % 2)))
+    expect error_for(request(teeth, batch: "felted")) == "too_steep"
+
+    only_row_40 = `{"forbidden_rows":[{"from":1,"to":39},{"from":41,"to":80}]}`
+    bulge = request([(0, 100), (100, 114), (200, 100)], machine: "seamless", pattern: only_row_40)
+    expect error_for(bulge) == "too_steep"
+  })
+}
+
 test "a line across forbidden rows gets the same plan as 2, 11 or 41 points" {
   with_server(() => {
     replies = [2, 11, 41].map(count => {

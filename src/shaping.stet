@@ -103,6 +103,9 @@ pub fn plan(job: Job) -> Plan fails Refusal {
   // Nor does one that's too steep for whole repeats, or for the permitted rows between two corners.
   claim if succeeds { steepness.no_shortfall_over(job, corners_of(job.outline), 0) }
 
+  // Nor does one whose slopes, going out and in by turns, would have to share a row.
+  claim if succeeds { steepness.zigzags_have_rows(job, corners_of(job.outline)) }
+
   rows = row_count(job)
   check_widths(job)
   shaping_rows = job.pattern.shaping_rows(job.machine, rows)

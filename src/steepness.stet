@@ -74,6 +74,79 @@ pub spec fn no_shortfall_over(job: Job, is_corner: [Bool], most: Int) -> Bool {
   }
 }
 
+// ## Edges that turn back
+// A row can't both add stitches and remove them, so slopes that go opposite ways can't share one.
+
+// The steps that it takes to move the whole repeats that fit between two widths. This rounds down,
+// so that an edge which only wavers around the tie between two counts takes none.
+pub spec fn steps_to_cross(job: Job, from: Point, to: Point) -> Int {
+  gain = (to.width_mm.units - from.width_mm.units) * job.swatch.stitches
+  repeats = gain.abs() / (job.pattern.repeat * job.swatch.washed_width_mm.units)
+  limit = if gain > 0 { job.machine.max_increase } else { job.machine.max_decrease }
+  repeats.ceil_div(max(limit / job.pattern.repeat, 1))
+}
+
+// Whether the outline goes out, or else in, by at least a repeat from one corner to a later one.
+pub spec fn is_leg(job: Job, is_corner: [Bool], start: Int, end: Int, widens: Bool) -> Bool {
+  0 <= start < end < job.outline.size == is_corner.size
+    and is_corner[start]
+    and is_corner[end]
+    and (job.outline[end].width_mm > job.outline[start].width_mm) == widens
+    and steps_to_cross(job, job.outline[start], job.outline[end]) >= 1
+}
+
+// Whether legs that go out and in by turns, and take that many steps in all, lead from one point to
+// another. `widens` is the way that the last one goes.
+pub spec fn is_zigzag(
+  job: Job,
+  is_corner: [Bool],
+  start: Int,
+  end: Int,
+  widens: Bool,
+  steps: Int,
+) -> Bool {
+  decreases end
+
+  if not (0 <= start < end < job.outline.size) { return start == end and steps == 0 }
+  any tip in start..end {
+    earlier = steps - steps_to_cross(job, job.outline[tip], job.outline[end])
+    is_leg(job, is_corner, tip, end, widens)
+      and is_zigzag(job, is_corner, start, tip, not widens, earlier)
+  }
+}
+
+// The permitted rows that are more than a shaping interval below a point.
+pub spec fn rows_too_low(job: Job, point: Point) -> Int {
+  row_height = job.swatch.washed_height_mm.units
+  lowest = point.height_mm.units * job.swatch.rows - job.machine.shaping_interval * row_height
+  rows_between(permitted_rows(job), row_height, 0, lowest - 1)
+}
+
+// The permitted rows up to a shaping interval above a point.
+pub spec fn rows_in_time(job: Job, point: Point) -> Int {
+  row_height = job.swatch.washed_height_mm.units
+  highest = point.height_mm.units * job.swatch.rows + job.machine.shaping_interval * row_height
+  rows_between(permitted_rows(job), row_height, 0, highest)
+}
+
+// Whether every zigzag has a permitted row for each of its steps, counting all those from a shaping
+// interval below it to one above it.
+pub spec fn zigzags_have_rows(job: Job, is_corner: [Bool]) -> Bool {
+  every end in 0..job.outline.size {
+    every start in 0..end {
+      every widens: Bool {
+        every steps: Int {
+          if is_zigzag(job, is_corner, start, end, widens, steps) {
+            steps <= rows_in_time(job, job.outline[end]) - rows_too_low(job, job.outline[start])
+          }
+        }
+      }
+    }
+  }
+}
+
+// ## Lemmas
+
 // An outline with no shortfall also keeps to the machine's bare rate, wherever its corners are.
 pub proof fn no_shortfall_is_within_rate(job: Job, is_corner: [Bool]) {
   require is_corner.size == job.outline.size and no_shortfall_over(job, is_corner, 0)

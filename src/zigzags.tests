@@ -1,0 +1,74 @@
+// Judges edges that turn back from the knitter's side, by trying every way of knitting them.
+import random
+import ./fixtures { square_job }
+import ./job { Job }
+import ./machine { Machine }
+import ./model { can_change }
+import ./pattern { Pattern, RowRange }
+import ./shaping { plan }
+import ./swatch { Length }
+
+// On the square swatch, with every point a tip whose width is a whole number of repeats.
+fn random_zigzag(edit rng: random.Rng) -> Job {
+  repeat = 1 + rng.below(2)
+  machine = Machine {
+    needles: 200,
+    max_increase: repeat + rng.below(4),
+    max_decrease: repeat + rng.below(4),
+    shaping_interval: 1 + rng.below(4),
+  }
+
+  forbidden_rows = List.filled_by(rng.below(3), _ => {
+    from = 1 + rng.below(20)
+    RowRange { from, to: from + rng.below(8), interval: 1 + rng.below(4) }
+  })
+
+  grain = if rng.below(2) == 0 { 100 } else { 1 }
+  var points = List<(Length, Length)>(), height = 0, stitches = 50, direction = 1 - 2 * rng.below(2)
+  for _ in 0..3 + rng.below(8) {
+    points.push((Length.units(height), Length.units(100 * stitches)))
+    height += (1 + rng.below(250 * machine.shaping_interval / grain)) * grain
+    stitches += direction * repeat * (1 + rng.below(4 / repeat))
+    direction = -direction
+  }
+
+  square_job(points, Pattern { repeat, forbidden_rows }, machine)
+}
+
+// Whether some permitted knitting has each tip's stitches in turn, on a row that's within a shaping
+// interval of the tip. The final count is one more row.
+fn can_knit_every_tip(job: Job) -> Bool {
+  interval = 100 * job.machine.shaping_interval
+
+  // A way is the stitches on the needles, and how many tips have been knitted.
+  var ways = Set.of([(job.outline[0].width_mm.units / 100, 0)])
+  for row in 1..=(job.top().height_mm.units + 50) / 100 + 1 {
+    var next = Set<(Int, Int)>()
+    for (stitches, done) in ways {
+      tip = job.outline[done]
+      is_at_tip = 100 * stitches == tip.width_mm.units
+        and 100 * (row - 1) - interval <= tip.height_mm.units <= 100 * row + interval
+      if is_at_tip and done + 1 == job.outline.size { return true }
+      for change in -job.machine.max_decrease..=job.machine.max_increase {
+        if not can_change(job, row, change) { continue }
+        next.add((stitches + change, if is_at_tip { done + 1 } else { done }))
+      }
+    }
+
+    ways = next
+  }
+
+  false
+}
+
+test "an edge that turns back gets a plan only if every one of its tips could be knitted" {
+  var rng = random.new(9), seen = Map<Text, Int>()
+  for _ in 0..6000 {
+    job = random_zigzag(edit rng)
+    _ = plan(job) catch _ { continue }
+    expect can_knit_every_tip(job)
+    seen.increment("plan")
+  }
+
+  expect seen["plan"] > 500
+}

@@ -23,6 +23,7 @@
 - A *corner* is an end of the outline, or a point where it turns. A point that's within 0.01 mm of a straight line, in height and in width, may be taken as part of that line.
 - Between any two points, the edge gets at most one step of whole repeats for each shaping interval, rounded up. A level step gets one. A slope that needs more is too steep.
 - Between any two corners, the edge also gets only the permitted rows between them, and one more that's within a shaping interval of either end.
+- An edge that goes out and in by turns, by at least a repeat each time, needs a permitted row for each of its steps, from a shaping interval below it to one above it. The slope that runs out of rows is too steep, however gentle it is.
 - Forbidden rows partway along a straight slope don't make it too steep if its other rows can make up for them, however many points draw it (README.md has the limits). The departure shows what that cost.
 - Only the outline's first and last widths are always knitted. A sharp tip between them is left off where that comes closer to the outline.
 - The departure treats the final count as one more row, and the outline as going straight on above its last point. A level step at height 0 is below the knitting, so only its second width counts toward the departure.

@@ -2,7 +2,7 @@ import ./instructions { Instruction }
 import ./job { Job }
 import ./machine { Machine }
 import ./outline { Outline, Point }
-import ./pattern { Pattern }
+import ./pattern { Pattern, Row, RowRange }
 import ./swatch { Length, Swatch }
 
 // A stitch is 1 mm wide and a row is 1 mm high, so a test's measurements are also its counts.
@@ -24,6 +24,10 @@ pub fn line(from: (Length, Length), to: (Length, Length), points: Size) -> List<
 
 fn part_way(from: Length, to: Length, done: Int, parts: Int) -> Length {
   Length.units((2 * (from.units * (parts - done) + to.units * done) + parts) / (2 * parts))
+}
+
+pub fn forbidding(from: Row, to: Row) -> Pattern {
+  Pattern { forbidden_rows: [RowRange { from, to }] }
 }
 
 pub fn square_job(

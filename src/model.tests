@@ -170,6 +170,7 @@ fn is_gentle(job: Job) -> Bool {
   true
 }
 
+// These have few turns. Many close together can run out of rows however gentle each slope is.
 test "with no forbidden rows, a gentle outline is never called too steep" {
   var rng = random.new(2), gentle_count = 0
   for _ in 0..5000 {
@@ -185,7 +186,7 @@ test "with no forbidden rows, a gentle outline is never called too steep" {
 
     if not is_gentle(job) { continue }
     gentle_count += 1
-    _ = plan(job) catch refusal { expect refusal is not :too_steep(_) }
+    _ = plan(job) catch refusal { expect refusal is not :too_steep(_) | :too_crowded(_) }
   }
 
   expect gentle_count > 500

@@ -44,7 +44,7 @@ pub spec fn Problem.reports(self, refusal: Refusal) -> Bool {
     :too_long(_) => @error == :too_long
     :too_narrow(point) => @error == :too_narrow and @point == point
     :too_wide(point, _) => @error == :too_wide and @point == point
-    :too_steep(slope) => @error == :too_steep and @slope == slope
+    :too_steep(slope) | :too_crowded(slope) => @error == :too_steep and @slope == slope
   }
 }
 
@@ -67,7 +67,16 @@ pub fn of_refusal(refusal: Refusal) -> Problem {
       message: "at {point.height_mm} mm up, a row takes {stitches} needles, and the bed has fewer",
       point,
     }
-    :too_steep(slope) => Problem { error: :too_steep, message: describe(slope), slope }
+    :too_steep(slope) => Problem {
+      error: :too_steep,
+      message: describe(slope, "permitted rows"),
+      slope,
+    }
+    :too_crowded(slope) => Problem {
+      error: :too_steep,
+      message: describe(slope, "the permitted rows that the slopes below it leave"),
+      slope,
+    }
   }
 }
 
@@ -83,8 +92,8 @@ pub fn of_long_reply(bytes: Int, max_datagram_size: Int) -> Problem {
   }
 }
 
-fn describe(slope: Slope) -> Text {
+fn describe(slope: Slope, rows: Str) -> Text {
   place = "from {slope.from.height_mm} to {slope.to.height_mm} mm up"
   needed = slope.needed.with_noun("stitch", "stitches")
-  "{place}, the edge moves {needed}, but whole repeats on permitted rows can move {slope.possible}"
+  "{place}, the edge moves {needed}, but whole repeats on {rows} can move {slope.possible}"
 }

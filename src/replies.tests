@@ -130,6 +130,8 @@ fn check_error(job: Job, reply: Node) {
       check_refusal(job, :too_wide(point, stitches_for(job, point)))
       expect reply.at("message").text().contains(" {stitches_for(job, point)} needles")
     }
+    "too_steep" if reply.at("message").text().contains("the slopes below it") =>
+      check_refusal(job, :too_crowded(read_slope(reply.at("slope"))))
     "too_steep" => check_refusal(job, :too_steep(read_slope(reply.at("slope"))))
     else => panic("the request is valid, and its reply is short")
   }

@@ -17,6 +17,7 @@ import ./steps {
   whole_repeats_are_allowed,
 }
 import ./swatch { Millimetres }
+import ./zigzags
 
 pub data Plan is Json {
   rows: Row,
@@ -33,6 +34,7 @@ pub type Refusal =
   | too_narrow(Point)
   | too_wide(Point, stitches: Int)
   | too_steep(Slope)
+  | too_crowded(Slope)  // too steep for the rows that the slopes below it leave
 
 spec fn is_deserved(job: Job, is_corner: [Bool], refusal: Refusal) -> Bool {
   height = job.outline[job.outline.size - 1].height_mm
@@ -45,6 +47,8 @@ spec fn is_deserved(job: Job, is_corner: [Bool], refusal: Refusal) -> Bool {
       and stitches == job.stitches_at(point)
       and stitches > job.machine.needles
     :too_steep(slope) => slope.needed > slope.possible and slope.is_worst(job, is_corner)
+    :too_crowded(slope) =>
+      slope.needed > slope.possible and zigzags.is_crowded(job, is_corner, slope)
   }
 }
 
@@ -111,6 +115,9 @@ pub fn plan(job: Job) -> Plan fails Refusal {
   shaping_rows = job.pattern.shaping_rows(job.machine, rows)
   if slopes.too_steep(job, shaping_rows) is some(slope) { fail :too_steep(slope) }
   proof steepness.no_shortfall_is_within_rate(job, corners_of(job.outline))
+  zigzags.check_rows(job, corners_of(job.outline), shaping_rows) catch slope {
+    fail :too_crowded(slope)
+  }
 
   stretches = stretches_of(job.outline, job.swatch, shaping_rows, rows)
   proof can_be_fitted(job, corners_of(job.outline), shaping_rows, rows, stretches)

@@ -30,7 +30,7 @@ spec fn Slope.is_too_steep(self, job: Job, is_corner: [Bool]) -> Bool {
     }
 }
 
-spec fn Slope.joins(self, job: Job, start: Int, end: Int) -> Bool {
+pub spec fn Slope.joins(self, job: Job, start: Int, end: Int) -> Bool {
   job.outline.get(start) == @from and job.outline.get(end) == @to
 }
 
@@ -110,7 +110,7 @@ fn slope_between(job: Job, shaping_rows: [Int], from: Point, to: Point) -> Slope
 }
 
 // The most stitches that one step can move in the direction of `change`.
-fn largest_step(job: Job, change: Int) -> Size {
+pub fn largest_step(job: Job, change: Int) -> Size {
   limit = if change > 0 { job.machine.max_increase } else { job.machine.max_decrease }
   limit - limit % job.pattern.repeat
 }
@@ -137,7 +137,7 @@ fn steps_between(job: Job, shaping_rows: [Int], from: Point, to: Point) -> Int {
   min(min(inside + 1, nearby), steps_at_full_rate(job, from, to))
 }
 
-fn count_between(rows: [Int], row_height: Int, bottom: Int, top: Int) -> Size {
+pub fn count_between(rows: [Int], row_height: Int, bottom: Int, top: Int) -> Size {
   proved require 1 <= row_height <= 1_000_000 and every row in rows { 1 <= row <= max_rows }
   proved require every i in 1..rows.size { rows[i - 1] < rows[i] }
   claim result == steepness.rows_between(rows, row_height, bottom, top)

@@ -1,5 +1,5 @@
-import ./fixtures { line, square_job }
-import ./pattern { Pattern, RowRange }
+import ./fixtures { forbidding, line, square_job }
+import ./pattern { Pattern }
 import ./swatch { Length }
 
 // Returns the heights of the slope that's too steep, with the stitches needed and possible.
@@ -11,10 +11,6 @@ fn steep_part(
   rows = job.swatch.nearest_rows(points[points.size - 1].0)
   slope = try too_steep(job, pattern.shaping_rows(job.machine, rows))
   (slope.from.height_mm, slope.to.height_mm, slope.needed, slope.possible)
-}
-
-fn forbidding(from: pattern.Row, to: pattern.Row) -> Pattern {
-  Pattern { forbidden_rows: [RowRange { from, to }] }
 }
 
 test "a slope at the machine's limit passes, and one more stitch doesn't" {

@@ -119,6 +119,20 @@ fn check_slope(job: Job, slope: Slope) {
     or (may_be_corner(job, slope.from) and may_be_corner(job, slope.to))
 }
 
+// zigzags.tests checks that the slopes below it do need its rows.
+fn check_crowded_slope(job: Job, slope: Slope) {
+  check_nothing_to_refuse(job)
+  expect may_be_corner(job, slope.from) and may_be_corner(job, slope.to)
+  expect 0 <= slope.possible < slope.needed == budget(job, slope.from, slope.to).needed
+
+  // The outline turns back where the slope starts.
+  turn = slope.from.width_mm.units
+  expect job.outline.any(point => {
+    point.height_mm <= slope.from.height_mm
+      and (point.width_mm.units - turn) * (slope.to.width_mm.units - turn) > 0
+  })
+}
+
 pub fn check_refusal(job: Job, refusal: Refusal) {
   match refusal {
     :too_short => expect rows_for(job) == 0
@@ -129,6 +143,7 @@ pub fn check_refusal(job: Job, refusal: Refusal) {
       expect stitches == stitches_for(job, point)
     }
     :too_steep(slope) => check_slope(job, slope)
+    :too_crowded(slope) => check_crowded_slope(job, slope)
   }
 }
 
@@ -148,6 +163,7 @@ fn checked_verdict(job: Job) -> Text {
       :too_narrow(_) => "narrow"
       :too_wide(_, _) => "wide"
       :too_steep(slope) => cause(job, slope)
+      :too_crowded(_) => "crowded"
     }
   }
 

@@ -1,12 +1,14 @@
 // Judges edges that turn back from the knitter's side, by trying every way of knitting them.
 import random
-import ./fixtures { square_job }
+import ./fixtures { flat_bed, forbidding, line, square_job }
 import ./job { Job }
 import ./machine { Machine }
 import ./model { can_change }
 import ./pattern { Pattern, RowRange }
 import ./shaping { plan }
+import ./slopes { Slope }
 import ./swatch { Length }
+import ./verdicts { check_refusal }
 
 // On the square swatch, with every point a tip whose width is a whole number of repeats.
 fn random_zigzag(edit rng: random.Rng) -> Job {
@@ -65,10 +67,39 @@ test "an edge that turns back gets a plan only if every one of its tips could be
   var rng = random.new(9), seen = Map<Text, Int>()
   for _ in 0..6000 {
     job = random_zigzag(edit rng)
-    _ = plan(job) catch _ { continue }
+    _ = plan(job) catch refusal {
+      if refusal is :too_crowded(_) {
+        expect not can_knit_every_tip(job)
+        check_refusal(job, refusal)
+        seen.increment("crowded")
+      }
+
+      continue
+    }
+
     expect can_knit_every_tip(job)
     seen.increment("plan")
   }
 
-  expect seen["plan"] > 500
+  expect seen["plan"] > 500 and seen["crowded"] > 50
+}
+
+test "both sides of a peak can't have the row at its tip, however many points draw them" {
+  points = each(2, 3, 20, 300)
+  peak = line((0, 50), (20, 60), points) + line((20, 60), (61, 30), points)
+  expect plan(square_job(peak, forbidding(30, 48))).rows == 61
+
+  one_row_short = square_job(peak, forbidding(30, 50))
+  expect plan(one_row_short) fails :too_crowded(Slope { needed: 30, possible: 27, .. })
+}
+
+test "teeth that are too fine for the shaping rows are refused, though no side is over the rate" {
+  teeth = List.filled_by(21, i => (Length.units(100 * i), Length.units(5000 + 100 * (i % 2))))
+  job = square_job(teeth, machine: Machine { ..flat_bed, max_increase: 3 })
+  expect plan(job) fails :too_crowded(Slope { needed: 1, possible: 0, .. })
+}
+
+test "a traced edge that wavers by less than a stitch is knitted straight, even around a tie" {
+  traced = List.filled_by(401, i => (Length.units(10 * i), Length.units(5000 + 99 * (i % 2))))
+  expect plan(square_job(traced)).departure.mm == 0.99
 }

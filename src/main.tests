@@ -69,6 +69,13 @@ test "a sleeve gets its counts, its departure and compact instructions" {
   })
 }
 
+// Nearly all of this edge is one pair of entries, over and over.
+test "a short rhythm isn't written out again and again inside a longer one" {
+  with_server(() => {
+    expect send(request([(0, 175), (366, 357)])).count(`"change"`) == 8
+  })
+}
+
 test "a batch that shrinks more gets more stitches and rows" {
   with_server(() => {
     expect send(request(sleeve, batch: "felted"))

@@ -1,12 +1,60 @@
 // How long the instructions are. The claims only say that no plain repetition is left in them.
 import random
 import ./fixtures { square_job }
-import ./instructions { Instruction, Step, compact }
+import ./instructions { Instruction, Run, Step, compact }
 import ./shaping { plan }
 import ./swatch { Length }
 
 fn entries(instructions: [Instruction]) -> Int {
   instructions.sum(instruction => instruction.runs.size)
+}
+
+// Tries every way of cutting the runs into parts, and every group of up to 16 that repeats to fill
+// a part.
+fn fewest_entries(runs: [Run]) -> Int {
+  var fewest = List.filled_by(runs.size + 1, end => end)
+  for end in 1..=runs.size {
+    for size in 1..=16 {
+      var start = end - size
+      while start >= 0 and runs[start..start + size] == runs[end - size..end] {
+        fewest[end] = min(fewest[end], fewest[start] + size)
+        start -= size
+      }
+    }
+  }
+
+  fewest[runs.size]
+}
+
+fn check_is_shortest(instructions: [Instruction]) {
+  var runs = List<Run>()
+  for instruction in instructions {
+    for _ in 0..instruction.times { runs.extend(instruction.runs) }
+  }
+
+  expect entries(instructions) == fewest_entries(runs)
+}
+
+test "no other grouping of any steps takes fewer entries" {
+  var rng = random.new(3)
+  for _ in 0..2000 {
+    var steps = List<Step>()
+    for _ in 0..rng.below(8) {
+      rhythm = List.filled_by(1 + rng.below(6), _ => Step { rows: 1 + rng.below(2), change: 1 })
+      for _ in 0..1 + rng.below(6) { steps.extend(rhythm) }
+    }
+
+    check_is_shortest(compact(steps))
+  }
+}
+
+test "no other grouping of a straight edge's steps takes fewer entries" {
+  for rows in 360..=400 {
+    for stitches in 21..=200 by 3 {
+      top = (Length.units(100 * rows), Length.units(100 * stitches))
+      check_is_shortest(plan(square_job([(0, 20), top])).instructions)
+    }
+  }
 }
 
 test "a rhythm of up to 16 steps is written once, however often it's worked" {

@@ -5,7 +5,7 @@
 2. **Does a batch measure the same on every machine?** We say yes, and keep one swatch for each batch. If it doesn't, list the batch once for each machine, under different names.
 3. **Is one edge shaped at a time?** We say yes. A width is measured from the piece's straight side or centre line, so for a symmetric sleeve the counts, and the check against the needle bed, are for one half.
 4. **Who records swatches and machines?** We say the operator, in a file. Nothing can be changed over UDP, where a sender can be forged.
-5. **Which matters more, a close fit or short instructions?** We say the fit. Two spacings are interleaved, where a hand pattern would work all of one and then all of the other, which is shorter but bows the edge. A straight edge can take nearly 50 entries.
+5. **Which matters more, a close fit or short instructions?** We say the fit. Two spacings are interleaved, where a hand pattern would work all of one and then all of the other, which is shorter but bows the edge. A group also holds 16 entries at most, and no other group. So a straight edge can take 40 entries, or over 100 in a fine yarn.
 6. **Is casting off limited like any decrease?** We say yes, so an underarm or the flat of a neckline that's wider than `max_decrease` is too steep. Start the outline above it.
 7. **May the rest of a curve make up for forbidden rows, as the rest of a straight line does?** We say no, since a steep part could then be spread over the gentle parts around it. So a curve is too steep if it needs more than one step within a band of forbidden rows. Draw it straight across the band and some way past it.
 

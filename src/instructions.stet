@@ -104,25 +104,26 @@ fn count_runs(steps: [Step]) -> List<Run> {
 fn group_runs(runs: [Run]) -> List<Instruction> {
   claim runs_in(result) == runs and repeats_rhythms(result)
 
+  choices = best_choices(runs)
   var instructions = List<Instruction>(), done = 0
   while done < runs.size {
     // The instructions so far stand for exactly the runs that are done.
     invariant 0 <= done <= runs.size and runs_in(instructions) == runs[..done]
 
-    // No rhythm starts at any of the runs in an unrepeated instruction that may still grow.
+    // No grouping would save an entry in an unrepeated instruction that may still grow.
     invariant if instructions.last() is some(last) and last.times == 1 {
       last.runs.size <= done
         and last.runs == runs[done - last.runs.size..done]
-        and every at in done - last.runs.size..done { starts_no_rhythm(runs, at) }
+        and saves_nothing(choices, done - last.runs.size, done)
     }
 
-    rest = runs[done..]
-    best = best_repetition(rest)
+    chosen = runs[done..choices[done].end]
+    best = repetition_of(chosen, choices[done].size)
 
-    add_group(edit instructions, rest[..best.size], best.times)
+    add_group(edit instructions, chosen[..best.size], best.times)
     done += best.total
     prove if best.times == 1 { has_no_rhythm(instructions[instructions.size - 1].runs) } by {
-      part_has_no_rhythm(runs, done - instructions[instructions.size - 1].runs.size, done)
+      part_has_no_rhythm(runs, choices, done - instructions[instructions.size - 1].runs.size, done)
     }
   }
 
@@ -147,30 +148,6 @@ spec fn Repetition.begins(self, runs: [Run]) -> Bool {
   1 <= @size <= @total <= runs.size and repeated(runs[..@size], @times) == runs[..@total]
 }
 
-// Finds the repetition at the start of `runs` that saves writing the most of them.
-fn best_repetition(runs: [Run]) -> Repetition {
-  require not runs.is_empty()
-  claim result.begins(runs) and result.times >= 1
-  claim if result.times == 1 {
-    result.size == 1 and result.total == 1 and starts_no_rhythm(runs, 0)
-  }
-
-  var best = repetition_of(runs, 1)
-  for size in 2..min(max_group_size, runs.size / 2) + 1 {
-    invariant best.begins(runs)
-      and best.times >= 1
-      and (best.times == 1) == (best.total == best.size)
-    invariant if best.times == 1 {
-      best.size == 1 and every less in 1..size { not comes_twice(runs, 0, less) }
-    }
-
-    found = repetition_of(runs, size)
-    if found.total - found.size > best.total - best.size { best = found }
-  }
-
-  best
-}
-
 fn repetition_of(runs: [Run], size: Int) -> Repetition {
   require 1 <= size <= runs.size
   claim result.begins(runs) and result.size == size and result.times >= 1
@@ -184,4 +161,48 @@ fn repetition_of(runs: [Run], size: Int) -> Repetition {
   }
 
   Repetition { size, times, total }
+}
+
+// ## Choosing the groups
+
+// How to write the runs from some place on: a group of `size` is repeated up to `end`, and that
+// group and those after it take `entries` in all.
+data Choice { size: Int, end: Int, entries: Int }
+
+// Finds the choice with the fewest entries for each place, from the last to the first. Taking the
+// repetition that saves the most isn't enough, since it can swallow the start of a better one.
+fn best_choices(runs: [Run]) -> List<Choice> {
+  claim are_choices_from(runs, result, 0)
+
+  var best = List.filled(runs.size + 1, Choice { size: 0, end: runs.size, entries: 0 })
+
+  // For each place and size, where it's best to stop repeating that group, or 0 if it isn't
+  // repeated.
+  var ends = List.filled(runs.size + 1, [0; max_group_size + 1])
+  for at in reverse 0..runs.size {
+    invariant are_choices_from(runs, best, at)
+    invariant every row in ends {
+      every end in row { end <= runs.size }
+    }
+
+    var choice = Choice { size: 1, end: at + 1, entries: 1 + best[at + 1].entries }
+    for size in reverse 1..max_group_size + 1 {
+      invariant choice.can_start(runs, best, at) and choice.beats_groups_from(runs, best, at, size)
+      invariant every row in ends {
+        every end in row { end <= runs.size }
+      }
+
+      var end = at + 2 * size
+      if end > runs.size or runs[at..at + size] != runs[at + size..end] { continue }
+      later = ends[at + size][size]
+      if later > end and best[later].entries <= best[end].entries { end = later }
+      ends[at][size] = end
+      entries = size + best[end].entries
+      if entries <= choice.entries { choice = Choice { size, end, entries } }
+    }
+
+    best[at] = choice
+  }
+
+  best
 }

@@ -174,6 +174,16 @@ test "a malformed body is refused under its request's id" {
   })
 }
 
+// Only a plan's reply is measured before it's sent. An error quotes the name that it refuses.
+test "an error is short, whatever name it quotes" {
+  with_server(() => {
+    for character in ["a", `\"`, `\u0001`, `\u2028`] {
+      reply = send("SHAPE 1 \{\"{character.repeat(5000)}\":1}")
+      expect reply.starts_with(`ERR 1 {"error":"bad_request"`) and reply.size <= 4096
+    }
+  })
+}
+
 test "a datagram that isn't a request gets no reply" {
   with_server(() => {
     for datagram in [`ERR 1 {}`, `OK 1 {}`, "SHAPE", `SHAPE {"batch": 1}`, `SHAPE  {}`] {

@@ -103,12 +103,13 @@ pub fn check_against_model(job: Job, planned: Plan) -> F64 {
   expect counts.size == planned.rows + 1 and counts[planned.rows] == planned.final_stitches
   for row in 1..=planned.rows { expect can_change(job, row, counts[row] - counts[row - 1]) }
 
-  // The stated departure is the true one, rounded up, and it's in the rows that are named.
+  // The stated departure is the true one, rounded up, and the rows that are named reach it first.
   stated = float(planned.departure.mm)
   var largest = 0.0, largest_in_named_rows = 0.0
   for at, stitches in counts {
     departure = distance(job, stitches, widths_beside(job, at + 1))
     largest = max(largest, departure)
+    if at + 1 < planned.departure.from_row { expect departure <= stated - 0.01 + float_error }
     if planned.departure.from_row <= min(at + 1, planned.rows) <= planned.departure.to_row {
       largest_in_named_rows = max(largest_in_named_rows, departure)
     }

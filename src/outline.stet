@@ -125,6 +125,8 @@ fn widths_between(outline: Outline, swatch: Swatch, bottom: Int, top: Int) -> (I
   first = outline.partition_point(point => swatch.height_ticks(point.height_mm) <= bottom)
   end = outline.partition_point(point => swatch.height_ticks(point.height_mm) < top)
   proof heights_rise(outline, swatch)
+
+  // Each search splits the points at its height.
   prove every i in 0..outline.size { (i < first) == (point_height(swatch, outline[i]) <= bottom) }
   prove every i in 0..outline.size { (i < end) == (point_height(swatch, outline[i]) < top) }
   at_bottom = span_at(outline, swatch, first, bottom)

@@ -107,7 +107,10 @@ fn most_spent(
   var most = too_low
   proof no_legs(job, is_corner, end, widens)
   for tip, spent in spent_below {
+    // Some zigzag does spend `most`, and has the rows for it.
     invariant too_low <= most <= in_time and spends(job, is_corner, end, widens, most)
+
+    // None whose last leg has been tried spends more.
     invariant covers_legs(job, is_corner, spent_below, widens, tip, most)
 
     from = job.outline[tip]

@@ -57,15 +57,6 @@ proof fn is_the_span(span: Span, outline: Outline, swatch: Swatch, ends: Ends) {
     if max(point_height(swatch, from), ends.bottom) < min(point_height(swatch, to), ends.top) {
       if next == ends.first {
         bounds.wider_limits(swatch, from, to, ends.bottom, low.narrowest, low.widest, window)
-      } else {
-        prove is_between_at(
-          swatch,
-          from,
-          to,
-          point_height(swatch, from),
-          span.narrowest,
-          span.widest,
-        )
       }
 
       if next == ends.end {

@@ -15,10 +15,6 @@ proof fn counts_a_run(rows: [Int], row_height: Int, bottom: Int, top: Int, first
     every i in 0..j { rows[i] < rows[j] }
   }
 
-  prove every j in 0..rows.size {
-    every i in 0..j { rows[i] * row_height < rows[j] * row_height }
-  }
-
   prove steepness.rows_between(rows[first..end], row_height, bottom, top) == end - first
   prove steepness.rows_between(rows[end..], row_height, bottom, top) == 0
 }

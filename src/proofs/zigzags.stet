@@ -21,8 +21,6 @@ spec fn covers_legs(
 proof fn no_legs(job: Job, is_corner: [Bool], end: Int, widens: Bool) {
   require 0 <= end < job.outline.size
   claim spends(job, is_corner, end, widens, steepness.rows_too_low(job, job.outline[end]))
-
-  prove is_zigzag(job, is_corner, end, end, widens, 0)
 }
 
 proof fn one_more_leg(job: Job, is_corner: [Bool], tip: Int, end: Int, widens: Bool, spent: Int) {
@@ -83,7 +81,6 @@ proof fn fewer_steps_fall_short(job: Job, from: Point, to: Point, steps: Int) {
   change = job.repeats_at(to) - job.repeats_at(from)
   most = if gain > 0 { job.most_added() } else { job.most_removed() }
   prove job.stitches_at(to) - job.stitches_at(from) == change * repeat
-  prove (change * repeat_width - gain).abs() < repeat_width
   whole_parts_fall_short(gain, repeat_width, change, most, steps, repeat)
 }
 

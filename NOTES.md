@@ -7,7 +7,10 @@
 4. **Who records swatches and machines?** We say the operator, in a file. Nothing can be changed over UDP, where a sender can be forged.
 5. **Which matters more, a close fit or short instructions?** We say the fit. Two spacings are interleaved, where a hand pattern would work all of one and then all of the other, which is shorter but bows the edge. A group also holds 16 entries at most, and no other group. So a straight edge can take 40 entries, or over 100 in a fine yarn.
 6. **Is casting off limited like any decrease?** We say yes, so an underarm or the flat of a neckline that's wider than `max_decrease` is too steep. Start the outline above it.
-7. **May the rest of a curve make up for forbidden rows, as the rest of a straight line does?** We say no, since a steep part could then be spread over the gentle parts around it. So a curve is too steep if it needs more than one step within a band of forbidden rows. Draw it straight across the band and some way past it.
+7. **May the rest of a curve make up for forbidden rows, as the rest of a straight line does?** We say no, since a steep part could then be spread over the gentle parts around it. So a curve is too steep if its rounded count changes between two corners that have no permitted row near them, however little its width does. Over a cuff of 20 rows in merino-2417, 101.6 to 101.7 mm in the first 20 mm is refused, and 100 to 101.6 mm isn't. Draw it straight across the band and some way past it.
+8. **Is there a limit to what a straight line may make up for?** We say no. If the lower half of a sleeve is forbidden, it's knitted straight, and the reply is `OK` with a departure that can be 50 mm. The alternative is a tolerance in the request, past which it's refused.
+9. **Does the fit matter away from the largest departure?** We make only the largest as small as it can be. Elsewhere, a count matches the outline on its shaping row. So a 10 mm bulge across a band of forbidden rows can be left off if a cuff already costs 12 mm, and the reply names only the cuff. The alternative fits each band as closely as it can, and reports each one's departure.
+10. **Is the departure measured only sideways?** We say yes. So a level step of 10 mm that's 0.5 mm above a shaping row is knitted as two steps and departs by 6.67 mm, or by all 10 mm at the outline's top. The alternative moves a level step to the nearest shaping row first.
 
 ## Rules that must always hold
 1. Expanding the instructions gives exactly the stated row count and final stitch count.
@@ -23,9 +26,9 @@
 - A *corner* is an end of the outline, or a point where it turns. A point that's within 0.01 mm of a straight line, in height and in width, may be taken as part of that line.
 - Between any two points, the edge gets at most one step of whole repeats for each shaping interval, rounded up. A level step gets one. A slope that needs more is too steep.
 - Between any two corners, the edge also gets only the permitted rows between them, and one more that's within a shaping interval of either end.
-- An edge that goes out and in by turns, by at least a repeat each time, needs a permitted row for each of its steps, from a shaping interval below it to one above it. The slope that runs out of rows is too steep, however gentle it is.
+- An edge that goes out and in by turns between corners, by at least a repeat each time, needs a permitted row for each of its steps. Each slope takes the steps for the whole repeats that fit between its widths, and the rows count from a shaping interval below the first slope to one above the last. The slope that runs out of rows is too steep, however gentle it is.
 - Forbidden rows partway along a straight slope don't make it too steep if its other rows can make up for them, however many points draw it (README.md has the limits). The departure shows what that cost.
-- Only the outline's first and last widths are always knitted. A sharp tip between them is left off where that comes closer to the outline.
+- Only the outline's first and last widths are always knitted. A sharp tip between them may be left off, if that doesn't add to the largest departure.
 - The departure treats the final count as one more row, and the outline as going straight on above its last point. A level step at height 0 is below the knitting, so only its second width counts toward the departure.
 - A step may fall on the last row, and then counts toward the final stitches.
 - An outline can't taper to nothing: the final count keeps the edge stitches, or one repeat if there are none.

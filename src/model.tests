@@ -131,7 +131,7 @@ test "no way of knitting an outline is closer than its plan, whose departure is 
     job = random_job(edit rng)
     planned = plan(job) catch _ { continue }
     departure = check_against_model(job, planned)
-    expect (departure - least_possible_departure(job, planned)).abs() <= float_error
+    expect in_ticks(job, departure) == in_ticks(job, least_possible_departure(job, planned))
     planned_count += 1
   }
 

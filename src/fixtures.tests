@@ -10,6 +10,11 @@ pub const square = Swatch { stitches: 100, rows: 100, washed_width_mm: 100, wash
 
 pub const flat_bed = Machine { needles: 200, max_increase: 1, max_decrease: 3, shaping_interval: 2 }
 
+// These are in the example catalog.
+const merino = Swatch { stitches: 60, rows: 80, washed_width_mm: 200, washed_height_mm: 200 }
+const flat_7 = Machine { needles: 350, max_increase: 1, max_decrease: 3, shaping_interval: 2 }
+pub const flat_12 = Machine { needles: 600, max_increase: 4, max_decrease: 4, shaping_interval: 1 }
+
 // Makes an outline from pairs of a height and a width.
 pub fn through(points: [(Length, Length)]) -> Outline {
   points.map(((height_mm, width_mm)) => Point { height_mm, width_mm })
@@ -36,6 +41,16 @@ pub fn square_job(
   machine: Machine = flat_bed,
 ) -> Job {
   Job { outline: through(points), swatch: square, machine, pattern }
+}
+
+// Each of `bands` is the first and the last of some forbidden rows.
+pub fn merino_job(
+  points: [(Length, Length)],
+  bands: [(Row, Row)] = [],
+  machine: Machine = flat_7,
+) -> Job {
+  pattern = Pattern { forbidden_rows: bands.map(((from, to)) => RowRange { from, to }) }
+  Job { outline: through(points), swatch: merino, machine, pattern }
 }
 
 // Writes instructions as in "3x[2x(6:1) 1x(8:1)] 1x(4:0)", where a step is "rows:change".

@@ -14,7 +14,7 @@ const float_error = 0.000_001
 fn float(length: Millimetres) -> F64 { F64(length.units) / 100.0 }
 
 // The stitches that each row is knitted with, and then the final count.
-fn knit(planned: Plan) -> List<Int> {
+pub fn knit(planned: Plan) -> List<Int> {
   var counts = List<Int>(), stitches = planned.cast_on
   for instruction in planned.instructions {
     for _ in 0..instruction.times {
@@ -31,7 +31,7 @@ fn knit(planned: Plan) -> List<Int> {
 }
 
 // The widths at both ends of each piece of the outline that lies beside a row.
-fn widths_beside(job: Job, row: Int) -> List<F64> {
+pub fn widths_beside(job: Job, row: Int) -> List<F64> {
   // One division of whole numbers each, so that a point exactly on a row's boundary equals it.
   bottom = F64((row - 1) * job.swatch.washed_height_mm.units) / F64(100 * job.swatch.rows)
   top = F64(row * job.swatch.washed_height_mm.units) / F64(100 * job.swatch.rows)
@@ -53,7 +53,7 @@ fn widths_beside(job: Job, row: Int) -> List<F64> {
 
 fn stitch_width(job: Job) -> F64 { float(job.swatch.washed_width_mm) / F64(job.swatch.stitches) }
 
-fn distance(job: Job, stitches: Int, widths: [F64]) -> F64 {
+pub fn distance(job: Job, stitches: Int, widths: [F64]) -> F64 {
   var furthest = 0.0
   for width in widths {
     furthest = max(furthest, (F64(stitches) * stitch_width(job) - width).abs())

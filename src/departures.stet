@@ -23,7 +23,7 @@ pub spec fn Departure.is_true_of(self, job: Job, cast_on: Int, steps: [Step], ro
 }
 
 // Whether each row from `first` to `last` is within that many hundredths of a millimetre of the
-// outline, at every height from the row's bottom to its top.
+// outline.
 spec fn stays_within(
   job: Job,
   cast_on: Int,
@@ -33,19 +33,24 @@ spec fn stays_within(
   hundredths: Int,
 ) -> Bool {
   every row in first..last + 1 {
-    window_around(job, row - 1, row, stitches_in_row(cast_on, steps, row), hundredths)
-      .holds(job.swatch, job.outline)
+    is_within(job, row, stitches_in_row(cast_on, steps, row), hundredths * job.swatch.stitches)
   }
 }
 
+// Whether a row of that many stitches is within that many ticks of the outline, at every height
+// from its bottom to its top.
+pub spec fn is_within(job: Job, row: Int, stitches: Int, ticks: Int) -> Bool {
+  window_around(job, row - 1, row, stitches, ticks).holds(job.swatch, job.outline)
+}
+
 // The widths that are near a straight edge of that many stitches, from above one row up to another.
-spec fn window_around(job: Job, below: Int, top: Int, stitches: Int, hundredths: Int) -> Window {
+spec fn window_around(job: Job, below: Int, top: Int, stitches: Int, ticks: Int) -> Window {
   width = stitches * job.swatch.washed_width_mm.units
   Window {
     bottom: below * job.swatch.washed_height_mm.units,
     top: top * job.swatch.washed_height_mm.units,
-    narrowest: width - hundredths * job.swatch.stitches,
-    widest: width + hundredths * job.swatch.stitches,
+    narrowest: width - ticks,
+    widest: width + ticks,
   }
 }
 

@@ -1,15 +1,44 @@
 // Why a departure that's measured on stretches is true of every row that the steps knit.
 part of departures
 
-spec fn covers(job: Job, span: Span, repeats: Int, hundredths: Int) -> Bool {
+pub spec fn covers(job: Job, span: Span, repeats: Int, ticks: Int) -> Bool {
   width =
     (job.pattern.edge_stitches + repeats * job.pattern.repeat) * job.swatch.washed_width_mm.units
-  max(width - span.narrowest, span.widest - width) <= hundredths * job.swatch.stitches
+  max(width - span.narrowest, span.widest - width) <= ticks
 }
 
 pub spec fn covers_all(job: Job, stretches: [Stretch], repeats: [Int], hundredths: Int) -> Bool {
-  repeats.size == stretches.size
-    and every i in 0..stretches.size { covers(job, stretches[i].span, repeats[i], hundredths) }
+  repeats.size == stretches.size and every i in 0..stretches.size {
+    covers(job, stretches[i].span, repeats[i], hundredths * job.swatch.stitches)
+  }
+}
+
+// A stretch is within some distance of the outline just when all of its rows are.
+pub proof fn span_stands_for_rows(
+  job: Job,
+  span: Span,
+  below: Int,
+  top: Int,
+  repeats: Int,
+  ticks: Int,
+) {
+  require below < top and span.window(job.swatch, below, top).just_holds(job.swatch, job.outline)
+
+  spec stitches = job.pattern.edge_stitches + repeats * job.pattern.repeat
+  claim covers(job, span, repeats, ticks)
+    == every row in below + 1..top + 1 { is_within(job, row, stitches, ticks) }
+
+  tight = span.window(job.swatch, below, top)
+  if covers(job, span, repeats, ticks) {
+    prove every row in below + 1..top + 1 { is_within(job, row, stitches, ticks) } by {
+      around = window_around(job, row - 1, row, stitches, ticks)
+      bounds.lower_and_wider(tight, around, job.swatch, job.outline)
+    }
+  } else if every row in below + 1..top + 1 { is_within(job, row, stitches, ticks) } {
+    rows_make_a_window(job, below, top, stitches, ticks)
+    around = window_around(job, below, top, stitches, ticks)
+    bounds.none_is_narrower(tight, around, job.swatch, job.outline)
+  }
 }
 
 proof fn rows_stay_within(
@@ -27,19 +56,13 @@ proof fn rows_stay_within(
   require covers_all(job, stretches, repeats, hundredths)
   claim stays_within(job, cast_on, steps, 1, rows + 1, hundredths)
 
+  ticks = hundredths * job.swatch.stitches
   prove every row in 1..rows + 2 {
-    window_around(job, row - 1, row, stitches_in_row(cast_on, steps, row), hundredths)
-      .holds(job.swatch, job.outline)
+    is_within(job, row, stitches_in_row(cast_on, steps, row), ticks)
   } by {
     i = stretch_of_row(shaping_rows, row)
     (below, top) = (rows_below(shaping_rows, i), top_row(shaping_rows, rows, i))
-    stitches = job.pattern.edge_stitches + repeats[i] * job.pattern.repeat
-    bounds.lower_and_wider(
-      stretches[i].span.window(job.swatch, below, top),
-      window_around(job, row - 1, row, stitches, hundredths),
-      job.swatch,
-      job.outline,
-    )
+    span_stands_for_rows(job, stretches[i].span, below, top, repeats[i], ticks)
   }
 }
 
@@ -55,7 +78,7 @@ pub spec fn Departure.is_reached(self, job: Job, stretches: [Stretch], repeats: 
   repeats.size == stretches.size and any i in 0..stretches.size {
     stretches[i].from_row == @from_row
       and stretches[i].to_row == @to_row
-      and not covers(job, stretches[i].span, repeats[i], @mm.units - 1)
+      and not covers(job, stretches[i].span, repeats[i], (@mm.units - 1) * job.swatch.stitches)
   }
 }
 
@@ -88,31 +111,18 @@ pub proof fn is_true(
       top_row(shaping_rows, rows, i),
       less,
     ) {
-      covers(job, stretches[i].span, repeats[i], less)
+      covers(job, stretches[i].span, repeats[i], less * job.swatch.stitches)
     }
   } by {
     (below, top) = (rows_below(shaping_rows, i), top_row(shaping_rows, rows, i))
-    stitches = job.pattern.edge_stitches + repeats[i] * job.pattern.repeat
-    rows_make_a_window(job, below, top, stitches, less)
-    bounds.none_is_narrower(
-      stretches[i].span.window(job.swatch, below, top),
-      window_around(job, below, top, stitches, less),
-      job.swatch,
-      job.outline,
-    )
+    span_stands_for_rows(job, stretches[i].span, below, top, repeats[i], less * job.swatch.stitches)
   }
 }
 
-proof fn rows_make_a_window(job: Job, below: Int, top: Int, stitches: Int, hundredths: Int) {
-  require below < top
-  require every row in below + 1..top + 1 {
-    window_around(job, row - 1, row, stitches, hundredths).holds(job.swatch, job.outline)
-  }
-
+proof fn rows_make_a_window(job: Job, below: Int, top: Int, stitches: Int, ticks: Int) {
+  require below < top and every row in below + 1..top + 1 { is_within(job, row, stitches, ticks) }
   decreases top - below
-  claim window_around(job, below, top, stitches, hundredths).holds(job.swatch, job.outline)
+  claim window_around(job, below, top, stitches, ticks).holds(job.swatch, job.outline)
 
-  if below + 1 < top {
-    rows_make_a_window(job, below, top - 1, stitches, hundredths)
-  }
+  if below + 1 < top { rows_make_a_window(job, below, top - 1, stitches, ticks) }
 }

@@ -1,7 +1,61 @@
 // Checks that a poor fit in one place never excuses a poor fit in another.
+import random
+import ./draws { banded_job, random_job, varied_job }
 import ./fixtures { flat_12, merino_job }
-import ./model { distance, knit, widths_beside }
+import ./job { Job }
+import ./model { can_change, check_against_model, distance, in_ticks, knit, widths_beside }
 import ./shaping { plan }
+
+// Tries every other way of knitting each run of rows. Returns the first and the last row of a run
+// that could be a whole repeat closer.
+fn poorly_fitted_run(job: Job, counts: [Int]) -> (Int, Int)? {
+  repeat_width = F64(job.pattern.repeat * job.swatch.washed_width_mm.units)
+  widths = List.filled_by(counts.size, at => widths_beside(job, at + 1))
+  departures =
+    List.filled_by(counts.size, at => in_ticks(job, distance(job, counts[at], widths[at])))
+  for first in 2..counts.size {
+    // A way that gets further off than this can't be a repeat closer, wherever the run ends.
+    limit = (departures[first - 1..].max() else panic("there's a row")) - repeat_width
+
+    // For each count, the least departure with which the run can get to it.
+    var ways = Map.of_pairs([(counts[first - 2], 0.0)]), planned = 0.0
+    for last in first..counts.size {
+      var next = Map<Int, F64>()
+      for before, so_far in ways {
+        fewest = max(before - job.machine.max_decrease, max(job.pattern.edge_stitches, 1))
+        for after in fewest..=min(before + job.machine.max_increase, job.machine.needles) {
+          if not can_change(job, last - 1, after - before) { continue }
+          departure = max(so_far, in_ticks(job, distance(job, after, widths[last - 1])))
+          if departure <= limit { next[after] = min(departure, next.get(after) else departure) }
+        }
+      }
+
+      ways = next
+      planned = max(planned, departures[last - 1])
+      for stitches, departure in ways {
+        if departure <= planned - repeat_width and can_change(job, last, counts[last] - stitches) {
+          return (first, last)
+        }
+      }
+    }
+  }
+
+  none
+}
+
+test "no run of rows in a plan could be knitted a whole repeat closer" {
+  var rng = random.new(10), planned_count = 0
+  for _ in 0..2000 {
+    for job in [random_job(edit rng), varied_job(edit rng), banded_job(edit rng)] {
+      planned = plan(job) catch _ { continue }
+      expect poorly_fitted_run(job, knit(planned)) == none
+      _ = check_against_model(job, planned)
+      planned_count += 1
+    }
+  }
+
+  expect planned_count > 2000
+}
 
 test "a bulge across forbidden rows is knitted, though a cuff departs by more" {
   planned = plan(

@@ -1,5 +1,6 @@
 // Random jobs, for the tests that compare the planner with a model.
 import random { Rng }
+import ./fixtures { square_job }
 import ./job { Job }
 import ./machine { Machine }
 import ./outline { Point }
@@ -104,4 +105,30 @@ pub fn varied_job(edit rng: Rng) -> Job {
 
   pattern = Pattern { repeat: 1 + rng.below(4), edge_stitches: rng.below(3) * 4, forbidden_rows }
   Job { outline: outline_for(edit rng, swatch, machine, pattern), swatch, machine, pattern }
+}
+
+// Has long lines within the machine's rate, which cross several bands of forbidden rows.
+pub fn banded_job(edit rng: Rng) -> Job {
+  repeat = 1 + rng.below(2)
+  machine = Machine {
+    needles: 200,
+    max_increase: repeat * (1 + rng.below(3)),
+    max_decrease: repeat * (1 + rng.below(3)),
+    shaping_interval: 1 + rng.below(2),
+  }
+
+  forbidden_rows = List.filled_by(2 + rng.below(3), _ => {
+    from = 1 + rng.below(80)
+    RowRange { from, to: from + rng.below(16) }
+  })
+
+  var points = List<(Length, Length)>(), height = 0, width = 10_000
+  for _ in 0..2 + rng.below(4) {
+    points.push((length(height), length(width)))
+    rise = 1000 + rng.below(3000)
+    height += rise
+    width += each_way(edit rng, machine) * rise / machine.shaping_interval * rng.below(90) / 100
+  }
+
+  square_job(points, Pattern { repeat, forbidden_rows }, machine)
 }

@@ -139,7 +139,9 @@ test "no way of knitting an outline is closer than its plan, whose departure is 
 }
 
 // The planner can't tell apart two departures that round up to the same tick.
-fn in_ticks(job: Job, mm: F64) -> F64 { (mm * F64(100 * job.swatch.stitches) - float_error).ceil() }
+pub fn in_ticks(job: Job, mm: F64) -> F64 {
+  (mm * F64(100 * job.swatch.stitches) - float_error).ceil()
+}
 
 test "plans for any swatch, and for outlines of many points, agree with the model" {
   var rng = random.new(3), planned_count = 0, many_points_count = 0

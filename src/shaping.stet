@@ -3,6 +3,7 @@ part proofs/shaping
 
 import json { Json }
 import ./bounds
+import ./closeness
 import ./corners { corners_of }
 import ./departures { Departure }
 import ./fit
@@ -85,6 +86,11 @@ pub fn plan(job: Job) -> Plan fails Refusal {
   // No row is further from the outline than the stated departure, which isn't overstated either.
   claim if succeeds {
     result.departure.is_true_of(job, result.cast_on, expanded(result.instructions), result.rows)
+  }
+
+  // A poor fit in one place never excuses a poor fit in another.
+  claim if succeeds {
+    closeness.fits_everywhere(job, result.cast_on, expanded(result.instructions))
   }
 
   // An outline that's anywhere too narrow or too wide gets no instructions.

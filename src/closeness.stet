@@ -1,0 +1,53 @@
+// What it means for the whole of an edge to fit, in terms for claims to use. fit.stet sees to it.
+import ./departures { is_within }
+import ./instructions { Step }
+import ./job { Job }
+import ./steps { is_allowed_count, stitches_in_row, total_rows }
+
+// A *knitting* lists the stitches in each row, and then the final count.
+spec fn is_permitted(job: Job, knitting: [Int]) -> Bool {
+  every stitches in knitting { is_allowed_count(job, stitches) } and every row in 1..knitting.size {
+    change = knitting[row] - knitting[row - 1]
+    -job.machine.max_decrease <= change <= job.machine.max_increase
+      and (change == 0 or job.pattern.permits_shaping(job.machine, row))
+  }
+}
+
+// Whether a permitted knitting differs from the steps only in the rows from `first` to `last`, and
+// keeps those within that many ticks of the outline. The cast-on and the final count are fixed.
+spec fn is_alternative(
+  job: Job,
+  cast_on: Int,
+  steps: [Step],
+  knitting: [Int],
+  first: Int,
+  last: Int,
+  ticks: Int,
+) -> Bool {
+  1 <= first <= last <= knitting.size == total_rows(steps) + 1
+    and is_permitted(job, knitting)
+    and every row in first..last + 1 { is_within(job, row, knitting[row - 1], ticks) }
+    and every row in 1..knitting.size + 1 {
+      knitting[row - 1] == stitches_in_row(cast_on, steps, row)
+        or (first <= row <= last and 1 < row < knitting.size)
+    }
+}
+
+// Whether no run of rows could be knitted a whole repeat closer: however near an alternative gets,
+// the steps keep the same rows less than a repeat further off.
+pub spec fn fits_everywhere(job: Job, cast_on: Int, steps: [Step]) -> Bool {
+  repeat_width = job.pattern.repeat * job.swatch.washed_width_mm.units
+  every knitting: List<Int> {
+    every first: Int {
+      every last: Int {
+        every ticks: Int {
+          if is_alternative(job, cast_on, steps, knitting, first, last, ticks) {
+            every row in first..last + 1 {
+              is_within(job, row, stitches_in_row(cast_on, steps, row), ticks + repeat_width - 1)
+            }
+          }
+        }
+      }
+    }
+  }
+}

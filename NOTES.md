@@ -9,7 +9,7 @@
 6. **Is casting off limited like any decrease?** We say yes, so an underarm or the flat of a neckline that's wider than `max_decrease` is too steep. Start the outline above it.
 7. **May the rest of a curve make up for forbidden rows, as the rest of a straight line does?** We say no, since a steep part could then be spread over the gentle parts around it. So a curve is too steep if its rounded count changes between two corners that have no permitted row near them, however little its width does. Over a cuff of 20 rows in merino-2417, 101.6 to 101.7 mm in the first 20 mm is refused, and 100 to 101.6 mm isn't. Draw it straight across the band and some way past it.
 8. **Is there a limit to what a straight line may make up for?** We say no. If the lower half of a sleeve is forbidden, it's knitted straight, and the reply is `OK` with a departure that can be 50 mm. The alternative is a tolerance in the request, past which it's refused.
-9. **Does the fit matter away from the largest departure?** We make only the largest as small as it can be. Elsewhere, a count matches the outline on its shaping row. So a 10 mm bulge across a band of forbidden rows can be left off if a cuff already costs 12 mm, and the reply names only the cuff. The alternative fits each band as closely as it can, and reports each one's departure.
+9. **Which gives way when a slope's equal steps are a whole repeat further off than they need be?** The owner asks that an even slope keep its even steps, and that no run of rows could be a whole repeat closer. On a slope of more than one repeat a shaping row, both can't always hold. We keep the second, since it's a rule that must hold, so its opening steps can be larger and the last smaller. In merino-2417 on flat-7, 200 to 100 mm over 75 mm decreases by 3, then by 2 thirteen times, then by 1. Fifteen steps of 2 would leave rows 3 to 30 6.67 mm off, where these are 3.34 mm off. The alternative exempts a slope whose steps are all equal.
 10. **Is the departure measured only sideways?** We say yes. So a level step of 10 mm that's 0.5 mm above a shaping row is knitted as two steps and departs by 6.67 mm, or by all 10 mm at the outline's top. The alternative moves a level step to the nearest shaping row first.
 
 ## Rules that must always hold
@@ -20,6 +20,7 @@
 5. A slope too steep to knit is reported, and never quietly flattened.
 6. The piece comes out the right size after washing: its rows, cast-on and final count are the nearest that its own batch's swatch allows.
 7. The knitting is never further from my outline than the reply says.
+8. A poor fit in one place never excuses a poor fit in another: no run of rows could be knitted a whole repeat closer.
 
 ## Other rules
 - When rounding to rows or repeats, a tie goes to the larger piece.
@@ -28,7 +29,9 @@
 - Between any two corners, the edge also gets only the permitted rows between them, and one more that's within a shaping interval of either end.
 - An edge that goes out and in by turns between corners, by at least a repeat each time, needs a permitted row for each of its steps. Each slope takes the steps for the whole repeats that fit between its widths, and the rows count from a shaping interval below the first slope to one above the last. The slope that runs out of rows is too steep, however gentle it is.
 - Forbidden rows partway along a straight slope don't make it too steep if its other rows can make up for them, however many points draw it (README.md has the limits). The departure shows what that cost.
-- Only the outline's first and last widths are always knitted. A sharp tip between them may be left off, if that doesn't add to the largest departure.
+- The largest departure is as small as it can be. So is that of any run of neighbouring rows, to within less than a repeat's width, among the permitted knittings whose counts differ only in those rows. The cast-on and the final count are fixed.
+- An even slope has even steps, though on one of more than a repeat a shaping row, the opening steps may be larger and the last smaller.
+- Only the outline's first and last widths are always knitted. A sharp tip between them may be left off, if that doesn't add to the largest departure, or cost any run of rows a whole repeat.
 - The departure treats the final count as one more row, and the outline as going straight on above its last point. A level step at height 0 is below the knitting, so only its second width counts toward the departure.
 - A step may fall on the last row, and then counts toward the final stitches.
 - An outline can't taper to nothing: the final count keeps the edge stitches, or one repeat if there are none.

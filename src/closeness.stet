@@ -1,8 +1,13 @@
-// What it means for the whole of an edge to fit, in terms for claims to use. fit.stet sees to it.
+// What it means for the whole of an edge to fit, in terms for claims to use.
+part proofs/closeness
+
 import ./departures { is_within }
+import ./fit
 import ./instructions { Step }
 import ./job { Job }
-import ./steps { is_allowed_count, stitches_in_row, total_rows }
+import ./outline { Stretch, are_stretches_of, rows_below, top_row }
+import ./refinement
+import ./steps { has_counts, is_allowed_count, stitches_in_row, total_rows }
 
 // A *knitting* lists the stitches in each row, and then the final count.
 spec fn is_permitted(job: Job, knitting: [Int]) -> Bool {

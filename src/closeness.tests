@@ -1,10 +1,11 @@
 // Checks that a poor fit in one place never excuses a poor fit in another.
 import random
 import ./draws { banded_job, random_job, varied_job }
-import ./fixtures { flat_12, merino_job }
+import ./fixtures { flat_12, merino_job, notation, square_job }
 import ./job { Job }
 import ./model { can_change, check_against_model, distance, in_ticks, knit, widths_beside }
 import ./shaping { plan }
+import ./swatch { Length }
 
 // Tries every other way of knitting each run of rows. Returns the first and the last row of a run
 // that could be a whole repeat closer.
@@ -87,4 +88,36 @@ test "a straight sleeve gets ahead before a band of forbidden rows, though it ha
   planned = plan(merino_job([(0, 100), (400, 200)], [(1, 20), (101, 119)]))
   expect planned.departure.mm == 13.75
   expect knit(planned)[100..120].all(stitches => stitches is 50 | 51)
+}
+
+test "a slope of a stitch in so many shaping rows keeps its even steps" {
+  for spacing in 2..=40 by 2 {
+    for change in [-1, 1] {
+      top = (Length.units(1000 * spacing), Length.units(5000 + 1000 * change))
+      counts = knit(plan(square_job([(0, 50), top])))
+      rows =
+        List.filled_by(counts.size - 1, i => i + 1).filter(row => counts[row] != counts[row - 1])
+      expect rows == List.filled_by(10, i => rows[0] + i * spacing)
+    }
+  }
+}
+
+// Ten steps of 2 would leave rows 3 to 20 2 mm off, where these are 1 mm off. See NOTES.md.
+test "a slope of several stitches a step keeps them even, apart from its first and last" {
+  expect notation(plan(square_job([(0, 50), (20, 30)])).instructions)
+    == "1x(2:-3) 8x(2:-2) 1x(2:-1)"
+}
+
+// A steep edge has to get a little ahead of its outline, which near the machine's rate takes
+// several of its largest steps.
+test "a straight edge's steps are spread evenly, after its opening ones and before its last" {
+  for gain in -6000..=2000 by 37 {
+    counts = knit(plan(square_job([(0, 100), (40, Length.units(10_000 + gain))])))
+    steps = List.filled_by(18, i => counts[2 * i + 4] - counts[2 * i + 3])
+    rest = steps[steps.find_where(change => change != -3) else steps.size..]
+    for size in 1..rest.size {
+      totals = List.filled_by(rest.size - size + 1, at => rest[at..at + size].sum())
+      expect totals.all(total => totals.all(other => total - other <= 1))
+    }
+  }
 }

@@ -2,6 +2,7 @@
 //
 // For a given departure, each stretch has a range of counts that stay within it and can still reach
 // the final count. Those ranges are a *corridor*. We search for the narrowest one, and walk up it.
+// That settles only the largest departure, and refinement.stet then fits the rest of the edge.
 import ./job { Job }
 import ./outline { Span, Stretch }
 
@@ -31,14 +32,22 @@ pub spec fn can_finish_in(job: Job, steps: Int) -> Bool {
       <= steps * job.most_added()
 }
 
+// Whether the machine can knit these counts, one for each stretch, from the cast-on to the final
+// count.
+pub spec fn is_fit(job: Job, stretches: [Stretch], counts: [Int]) -> Bool {
+  counts.size == stretches.size
+    and counts.size >= 1
+    and counts[0] == job.first_repeats()
+    and counts[counts.size - 1] == job.final_repeats()
+    and every repeats in counts { job.can_hold(repeats) }
+    and every i in 1..counts.size { can_step(job, counts[i - 1], counts[i]) }
+}
+
 pub fn closest_repeats(job: Job, stretches: [Stretch]) -> List<Int> {
   proved require fit_the_bed(job, stretches) and can_finish_in(job, stretches.size - 1)
   require not stretches.is_empty()
   claim never panics
-  claim result.size == stretches.size
-  claim result[0] == job.first_repeats() and result[stretches.size - 1] == job.final_repeats()
-  claim every repeats in result { job.can_hold(repeats) }
-  claim every i in 1..result.size { can_step(job, result[i - 1], result[i]) }
+  claim is_fit(job, stretches, result)
 
   ranges = corridor(job, stretches, least_departure(job, stretches))
     else panic("the machine can get from the first point to the last")

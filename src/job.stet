@@ -30,6 +30,12 @@ pub fn Job.width_of(self, repeats: Int) -> Int {
   @pattern.stitches(repeats) * @swatch.stitch_ticks()
 }
 
+pub spec fn Job.exact_width(self, repeats: Int) -> Int {
+  (@pattern.edge_stitches + repeats * @pattern.repeat) * @swatch.washed_width_mm.units
+}
+
+pub fn Job.repeat_width(self) -> Int { @pattern.repeat * @swatch.stitch_ticks() }
+
 pub spec fn Job.can_hold(self, repeats: Int) -> Bool {
   @pattern.fewest_repeats() <= repeats <= @pattern.most_repeats(@machine)
 }

@@ -11,6 +11,7 @@ import ./instructions { Instruction, compact, expanded, is_compact }
 import ./job { Job }
 import ./outline { Point, stretches_of }
 import ./pattern { Row }
+import ./refinement { refine }
 import ./slopes { Slope }
 import ./steepness
 import ./steps {
@@ -127,11 +128,14 @@ pub fn plan(job: Job) -> Plan fails Refusal {
 
   stretches = stretches_of(job.outline, job.swatch, shaping_rows, rows)
   proof can_be_fitted(job, corners_of(job.outline), shaping_rows, rows, stretches)
-  repeats = fit.closest_repeats(job, stretches)
+  var repeats = fit.closest_repeats(job, stretches)
+  proof can_be_refined(job, shaping_rows, rows, stretches)
+  refine(job, stretches, edit repeats)
   departure = departures.largest(job, stretches, repeats)
   cast_on = job.stitches_at(job.outline[0])
   steps = steps_through(job, shaping_rows, repeats, rows)
   proof departures.is_true(job, shaping_rows, rows, stretches, repeats, cast_on, steps, departure)
+  proof closeness.refined_fits_everywhere(job, shaping_rows, stretches, repeats, cast_on, steps)
   Plan {
     rows,
     height_mm: job.swatch.height_of(rows),

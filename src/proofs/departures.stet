@@ -2,8 +2,7 @@
 part of departures
 
 pub spec fn covers(job: Job, span: Span, repeats: Int, ticks: Int) -> Bool {
-  width =
-    (job.pattern.edge_stitches + repeats * job.pattern.repeat) * job.swatch.washed_width_mm.units
+  width = job.exact_width(repeats)
   max(width - span.narrowest, span.widest - width) <= ticks
 }
 
@@ -66,7 +65,7 @@ proof fn rows_stay_within(
   }
 }
 
-spec fn stretch_of_row(shaping_rows: [Int], row: Int) -> Int {
+pub spec fn stretch_of_row(shaping_rows: [Int], row: Int) -> Int {
   claim 0 <= result <= shaping_rows.size
   claim result == 0 or shaping_rows[result - 1] < row
   claim result == shaping_rows.size or row <= shaping_rows[result]
@@ -125,4 +124,16 @@ proof fn rows_make_a_window(job: Job, below: Int, top: Int, stitches: Int, ticks
   claim window_around(job, below, top, stitches, ticks).holds(job.swatch, job.outline)
 
   if below + 1 < top { rows_make_a_window(job, below, top - 1, stitches, ticks) }
+}
+
+pub proof fn is_within_more(job: Job, row: Int, stitches: Int, ticks: Int, more: Int) {
+  require is_within(job, row, stitches, ticks) and ticks <= more
+  claim is_within(job, row, stitches, more)
+
+  bounds.lower_and_wider(
+    window_around(job, row - 1, row, stitches, ticks),
+    window_around(job, row - 1, row, stitches, more),
+    job.swatch,
+    job.outline,
+  )
 }

@@ -27,17 +27,7 @@ proof fn can_be_fitted(
     prove job.stitches_at(point) <= job.machine.needles
   }
 
-  prove every i in 0..stretches.size {
-    0 <= stretches[i].span.narrowest and stretches[i].span.widest <= fit.furthest(job)
-  } by {
-    tight = stretches[i].span.window(
-      job.swatch,
-      outline.rows_below(shaping_rows, i),
-      outline.top_row(shaping_rows, rows, i),
-    )
-    bed = bounds.Window { ..tight, narrowest: 0, widest: fit.furthest(job) }
-    bounds.none_is_narrower(tight, bed, job.swatch, job.outline)
-  }
+  spans_lie_between(job, shaping_rows, rows, stretches, 0, fit.furthest(job))
 
   (from, to) = (job.outline[0], job.outline[last])
   change = job.final_repeats() - job.first_repeats()
@@ -48,4 +38,54 @@ proof fn can_be_fitted(
   prove change.abs() * job.pattern.repeat <= steps * most * job.pattern.repeat
   prove steps <= shaping_rows.size
   prove change.abs() <= shaping_rows.size * most
+}
+
+proof fn can_be_refined(job: Job, shaping_rows: [Int], rows: Int, stretches: [outline.Stretch]) {
+  require every point in job.outline { job.can_hold(job.repeats_at(point)) }
+  require outline.are_stretches_of(job.outline, job.swatch, shaping_rows, rows, stretches)
+  require fit.fit_the_bed(job, stretches)
+  claim refinement.are_near_the_bed(job, stretches)
+
+  narrowest = job.exact_width(job.pattern.fewest_repeats() - 1) + 1
+  widest = job.exact_width(job.pattern.most_repeats(job.machine) + 1) - 1
+  prove every point in job.outline {
+    narrowest <= bounds.point_width(job.swatch, point) <= widest
+  } by {
+    repeats = job.repeats_at(point)
+    prove job.exact_width(repeats - 1)
+      < bounds.point_width(job.swatch, point)
+      < job.exact_width(repeats + 1)
+  }
+
+  spans_lie_between(job, shaping_rows, rows, stretches, narrowest, widest)
+}
+
+proof fn spans_lie_between(
+  job: Job,
+  shaping_rows: [Int],
+  rows: Int,
+  stretches: [outline.Stretch],
+  narrowest: Int,
+  widest: Int,
+) {
+  require outline.are_stretches_of(job.outline, job.swatch, shaping_rows, rows, stretches)
+  require every point in job.outline {
+    narrowest <= bounds.point_width(job.swatch, point) <= widest
+  }
+
+  claim every i in 0..stretches.size {
+    narrowest <= stretches[i].span.narrowest and stretches[i].span.widest <= widest
+  } by {
+    tight = stretches[i].span.window(
+      job.swatch,
+      outline.rows_below(shaping_rows, i),
+      outline.top_row(shaping_rows, rows, i),
+    )
+    bounds.none_is_narrower(
+      tight,
+      bounds.Window { ..tight, narrowest, widest },
+      job.swatch,
+      job.outline,
+    )
+  }
 }

@@ -24,7 +24,7 @@ pub spec fn Departure.is_true_of(self, job: Job, cast_on: Int, steps: [Step], ro
 
 // Whether each row from `first` to `last` is within that many hundredths of a millimetre of the
 // outline.
-spec fn stays_within(
+pub spec fn stays_within(
   job: Job,
   cast_on: Int,
   steps: [Step],

@@ -6,6 +6,10 @@ import ./swatch { Swatch }
 
 pub data Job { outline: Outline, swatch: Swatch, machine: Machine, pattern: Pattern }
 
+pub fn Job.without_forbidden_rows(self) -> Job {
+  Job { ..self, pattern: Pattern { ..@pattern, forbidden_rows: [] } }
+}
+
 pub fn Job.repeats_at(self, point: Point) -> Int {
   @pattern.nearest_repeats(@swatch, @swatch.width_ticks(point.width_mm))
 }

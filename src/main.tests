@@ -51,6 +51,10 @@ fn request(
   "SHAPE {id} \{{names},\"pattern\":{pattern},\"outline\":[{outline.join(",")}]}"
 }
 
+fn with_tolerance(datagram: Str, tolerance: Str) -> Text {
+  datagram.replace(`"outline":`, "\"tolerance_mm\":{tolerance},\"outline\":")
+}
+
 fn error_for(datagram: Str) -> Text {
   reply = send(datagram)
   expect reply.starts_with("ERR 1 ")
@@ -164,6 +168,38 @@ test "instructions that no datagram could hold are refused, and not cut short" {
   with_server(() => {
     expect error_for(request(zigzag(1000), batch: "felted", machine: "seamless"))
       == "reply_too_large"
+  })
+}
+
+test "a plan is sent if its departure is within the tolerance, and otherwise only that is" {
+  with_server(() => {
+    expect send(with_tolerance(request(sleeve), "2")) == send(request(sleeve))
+    expect send(with_tolerance(request(sleeve), "1.99"))
+      == `ERR 1 {"error":"out_of_tolerance",`
+        + `"message":"the closest knitting departs by 2.00 mm, which is over the tolerance",`
+        + `"departure":{"mm":2.00,"from_row":155,"to_row":156}}`
+        + "\n"
+  })
+}
+
+test "a tolerance is a length from 0 to 10,000 mm, with at most two decimals" {
+  with_server(() => {
+    exact = request([(0, 100), (400, 100)])
+    for good in ["0", "0.01", "10000"] { expect send(with_tolerance(exact, good)) == send(exact) }
+    for bad in ["-1", "2.001", "10000.01", "null", "true", `"two"`] {
+      expect error_for(with_tolerance(request(sleeve), bad)) == "bad_request"
+    }
+  })
+}
+
+test "a plan that's out of tolerance is refused for that, though it's also too long to send" {
+  with_server(() => {
+    unpadded = request(zigzag(100), machine: "seamless")
+    too_large = request(zigzag(1000), batch: "felted", machine: "seamless")
+    expect error_for(with_tolerance(unpadded, "1")) == "out_of_tolerance"
+    expect error_for(with_tolerance(unpadded, "100")) == "needs_padding"
+    expect error_for(with_tolerance(too_large, "1")) == "out_of_tolerance"
+    expect error_for(with_tolerance(too_large, "100")) == "reply_too_large"
   })
 }
 

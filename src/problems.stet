@@ -1,6 +1,7 @@
 // What a client is told when it gets no instructions.
 import json { Json }
 import ./catalog { Unknown }
+import ./departures { Departure }
 import ./outline { Point }
 import ./pattern { max_rows }
 import ./shaping { Refusal }
@@ -15,6 +16,7 @@ pub type Code =
   | too_narrow
   | too_wide
   | too_steep
+  | out_of_tolerance
   | needs_padding
   | reply_too_large
 
@@ -23,6 +25,7 @@ pub data Problem is Json {
   message: Text,
   point: Point? = none,
   slope: Slope? = none,
+  departure: Departure? = none,
   bytes: Int? = none,
 }
 
@@ -37,7 +40,7 @@ pub fn of_unknown(unknown: Unknown) -> Problem {
   }
 }
 
-// Whether a problem has the refusal's code, and its point or slope.
+// Whether a problem has the refusal's code, and its point, slope or departure.
 pub spec fn Problem.reports(self, refusal: Refusal) -> Bool {
   match refusal {
     :too_short => @error == :too_short
@@ -45,6 +48,7 @@ pub spec fn Problem.reports(self, refusal: Refusal) -> Bool {
     :too_narrow(point) => @error == :too_narrow and @point == point
     :too_wide(point, _) => @error == :too_wide and @point == point
     :too_steep(slope) | :too_crowded(slope) => @error == :too_steep and @slope == slope
+    :out_of_tolerance(departure) => @error == :out_of_tolerance and @departure == departure
   }
 }
 
@@ -76,6 +80,11 @@ pub fn of_refusal(refusal: Refusal) -> Problem {
       error: :too_steep,
       message: describe(slope, "the permitted rows that the slopes below it leave"),
       slope,
+    }
+    :out_of_tolerance(departure) => Problem {
+      error: :out_of_tolerance,
+      message: "the closest knitting departs by {departure.mm} mm, which is over the tolerance",
+      departure,
     }
   }
 }

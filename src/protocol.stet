@@ -6,6 +6,7 @@ import ./outline { Outline }
 import ./pattern { Pattern }
 import ./problems { Problem }
 import ./shaping { Plan }
+import ./swatch { Length }
 
 pub const max_datagram_size = 65_507
 
@@ -19,7 +20,16 @@ const id_characters = ascii_set_where(c => c is 'a'..='z' | 'A'..='Z' | '0'..='9
 // The id is outside the JSON, so that a client can match a reply even to a malformed body.
 data Envelope { id: Str, body: [u8] }
 
-data Request is Json { batch: Text, machine: Text, outline: Outline, pattern: Pattern = Pattern {} }
+data Request {
+  batch: Text,
+  machine: Text,
+  outline: Outline,
+  tolerance_mm: Length? = none,
+  pattern: Pattern = Pattern {},
+}
+
+// A sender whose tolerance came out as null shouldn't get a plan with no limit on its departure.
+Request is Json { null_is_none = false }
 
 fn open_envelope(datagram: [u8]) -> Envelope? {
   (id, body) = (try datagram.strip_prefix("SHAPE ")).cut(' ')
@@ -72,13 +82,16 @@ fn calculate(body: [u8], catalog: Catalog) -> Plan fails Problem {
   claim if succeeds {
     json.decode_strict<Request>(body) returns request
       and job_for(request, catalog) is some(job)
-      and result == shaping.plan(job)
+      and result == shaping.plan(job, request.tolerance_mm)
   }
 
   // A job that can be read and looked up is refused only if `plan` refuses it, and for its reason.
   claim if json.decode_strict<Request>(body) returns request
       and job_for(request, catalog) is some(job) {
-    succeeds or (shaping.plan(job) fails refusal and fails problem and problem.reports(refusal))
+    succeeds
+      or (shaping.plan(job, request.tolerance_mm) fails refusal
+        and fails problem
+        and problem.reports(refusal))
   }
 
   // Reading is strict, or a misspelled "forbidden_rows" would quietly permit those rows.
@@ -88,5 +101,5 @@ fn calculate(body: [u8], catalog: Catalog) -> Plan fails Problem {
   }
 
   job = Job { outline: request.outline, swatch, machine, pattern: request.pattern }
-  shaping.plan(job) catch e { fail problems.of_refusal(e) }
+  shaping.plan(job, request.tolerance_mm) catch e { fail problems.of_refusal(e) }
 }

@@ -18,7 +18,7 @@ import ./steps {
   is_allowed_count, is_knittable, shapes_in_every_step, steps_through, total_change, total_rows,
   whole_repeats_are_allowed,
 }
-import ./swatch { Millimetres }
+import ./swatch { Length, Millimetres }
 import ./zigzags
 
 pub data Plan is Json {
@@ -37,8 +37,9 @@ pub type Refusal =
   | too_wide(Point, stitches: Int)
   | too_steep(Slope)
   | too_crowded(Slope)  // too steep for the rows that the slopes below it leave
+  | out_of_tolerance(Departure)
 
-spec fn is_deserved(job: Job, is_corner: [Bool], refusal: Refusal) -> Bool {
+spec fn is_deserved(job: Job, is_corner: [Bool], tolerance: Length?, refusal: Refusal) -> Bool {
   height = job.outline[job.outline.size - 1].height_mm
   match refusal {
     :too_short => job.swatch.nearest_rows(height) == 0
@@ -51,10 +52,17 @@ spec fn is_deserved(job: Job, is_corner: [Bool], refusal: Refusal) -> Bool {
     :too_steep(slope) => slope.needed > slope.possible and slope.is_worst(job, is_corner)
     :too_crowded(slope) =>
       slope.needed > slope.possible and zigzags.is_crowded(job, is_corner, slope)
+    :out_of_tolerance(departure) => tolerance is some(most) and departure.mm > most
   }
 }
 
-pub fn plan(job: Job) -> Plan fails Refusal {
+spec fn Plan.keeps_to(self, job: Job, tolerance: Length?) -> Bool {
+  most = tolerance else return true
+  @departure.mm <= most
+    and departures.stays_within(job, @cast_on, expanded(@instructions), 1, @rows + 1, most.units)
+}
+
+pub fn plan(job: Job, tolerance: Length? = none) -> Plan fails Refusal {
   // Every job gets a plan or a refusal.
   claim never panics
   claim terminates
@@ -100,7 +108,9 @@ pub fn plan(job: Job) -> Plan fails Refusal {
   }
 
   // A refusal is deserved, and what it says is true.
-  claim if fails refusal { is_deserved(job, corners_of(job.outline), refusal) }
+  claim if fails refusal {
+    is_deserved(job, corners_of(job.outline), tolerance, refusal)
+  }
 
   // An outline that's anywhere steeper than the machine can knit gets no instructions.
   claim if succeeds {
@@ -111,25 +121,45 @@ pub fn plan(job: Job) -> Plan fails Refusal {
     }
   }
 
-  // Nor does one that's too steep for whole repeats, or for the permitted rows between two corners.
-  claim if succeeds { steepness.no_shortfall_over(job, corners_of(job.outline), 0) }
+  // Nor does one that's too steep for its permitted rows, unless a tolerance lets the rest of the
+  // edge make up for them. Then it's never called too steep.
+  spec is_excused = tolerance is not none and steepness.can_make_up(job, corners_of(job.outline))
+  claim if succeeds {
+    steepness.slopes_have_rows(job, corners_of(job.outline)) or is_excused
+  }
 
-  // Nor does one whose slopes, going out and in by turns, would have to share a row.
-  claim if succeeds { steepness.zigzags_have_rows(job, corners_of(job.outline)) }
+  claim if fails refusal and refusal is :too_steep(_) | :too_crowded(_) { not is_excused }
+
+  // No row is further from the outline than the tolerance.
+  claim if succeeds { result.keeps_to(job, tolerance) }
 
   rows = row_count(job)
   check_widths(job)
   shaping_rows = job.pattern.shaping_rows(job.machine, rows)
-  if slopes.too_steep(job, shaping_rows) is some(slope) { fail :too_steep(slope) }
-  proof steepness.no_shortfall_is_within_rate(job, corners_of(job.outline))
-  zigzags.check_rows(job, corners_of(job.outline), shaping_rows) catch slope {
-    fail :too_crowded(slope)
+  if tolerance is none or not can_make_up(job, shaping_rows, rows) {
+    check_slopes(job, shaping_rows)
   }
 
+  proof steepness.passing_slopes_can_be_knitted(job, corners_of(job.outline))
+  closest = closest_plan(job, shaping_rows, rows)
+  if tolerance is some(most) and closest.departure.mm > most {
+    fail :out_of_tolerance(closest.departure)
+  }
+
+  proof departure_bounds_every_row(job, closest, tolerance)
+  closest
+}
+
+// This isn't given the tolerance, which must never change a plan.
+fn closest_plan(job: Job, shaping_rows: [Int], rows: Row) -> Plan {
+  proved require slopes.are_shaping_rows(job, shaping_rows) and steepness.can_reach_the_top(job)
+  proved require rows == job.swatch.nearest_rows(job.top().height_mm)
+  proved require every point in job.outline { job.can_hold(job.repeats_at(point)) }
+
   stretches = stretches_of(job.outline, job.swatch, shaping_rows, rows)
-  proof can_be_fitted(job, corners_of(job.outline), shaping_rows, rows, stretches)
-  var repeats = fit.closest_repeats(job, stretches)
+  proof can_be_fitted(job, shaping_rows, rows, stretches)
   proof can_be_refined(job, shaping_rows, rows, stretches)
+  var repeats = fit.closest_repeats(job, stretches)
   refine(job, stretches, edit repeats)
   departure = departures.largest(job, stretches, repeats)
   cast_on = job.stitches_at(job.outline[0])
@@ -144,6 +174,36 @@ pub fn plan(job: Job) -> Plan fails Refusal {
     departure,
     instructions: compact(steps),
   }
+}
+
+fn check_slopes(job: Job, shaping_rows: [Int]) fails Refusal {
+  proved require slopes.are_shaping_rows(job, shaping_rows)
+  claim never panics
+  claim succeeds == steepness.slopes_have_rows(job, corners_of(job.outline))
+  claim if fails refusal {
+    refusal is :too_steep(_) | :too_crowded(_)
+      and is_deserved(job, corners_of(job.outline), none, refusal)
+  }
+
+  if slopes.too_steep(job, shaping_rows) is some(slope) { fail :too_steep(slope) }
+  zigzags.check_rows(job, corners_of(job.outline), shaping_rows) catch slope {
+    fail :too_crowded(slope)
+  }
+}
+
+fn can_make_up(job: Job, shaping_rows: [Int], rows: Row) -> Bool {
+  proved require slopes.are_shaping_rows(job, shaping_rows)
+    and rows == job.swatch.nearest_rows(job.top().height_mm)
+  claim never panics
+  claim result == steepness.can_make_up(job, corners_of(job.outline))
+
+  unforbidden = job.without_forbidden_rows()
+  check_slopes(unforbidden, unforbidden.pattern.shaping_rows(job.machine, rows)) catch _ {
+    return false
+  }
+
+  change = job.stitches_at(job.top()) - job.stitches_at(job.outline[0])
+  change.abs() <= shaping_rows.size * slopes.largest_step(job, change)
 }
 
 fn row_count(job: Job) -> Row fails Refusal {

@@ -106,6 +106,7 @@ pub spec fn is_zigzag(
   steps: Int,
 ) -> Bool {
   decreases end
+  claim if result { steps >= 0 }
 
   if not (0 <= start < end < job.outline.size) { return start == end and steps == 0 }
   any tip in start..end {
@@ -145,10 +146,50 @@ pub spec fn zigzags_have_rows(job: Job, is_corner: [Bool]) -> Bool {
   }
 }
 
+// ## The whole outline
+
+// Whether no slope is too steep for whole repeats, or for the permitted rows between two corners,
+// and none that go out and in by turns would have to share a row.
+pub spec fn slopes_have_rows(job: Job, is_corner: [Bool]) -> Bool {
+  no_shortfall_over(job, is_corner, 0) and zigzags_have_rows(job, is_corner)
+}
+
+// Whether the permitted rows can get from the cast-on to the final count.
+pub spec fn can_reach_the_top(job: Job) -> Bool {
+  (from, to) = (job.outline[0], job.outline[job.outline.size - 1])
+  stitches_needed(job, from, to) <= permitted_rows(job).size * stitches_per_step(job, from, to)
+}
+
+// Whether the rest of the edge can make up for its forbidden rows, as a tolerance allows.
+pub spec fn can_make_up(job: Job, is_corner: [Bool]) -> Bool {
+  slopes_have_rows(job.without_forbidden_rows(), is_corner) and can_reach_the_top(job)
+}
+
 // ## Lemmas
 
+// Either way of passing keeps an outline to the machine's rate, and lets it get to its final count.
+pub proof fn passing_slopes_can_be_knitted(job: Job, is_corner: [Bool]) {
+  spec last = job.outline.size - 1
+
+  require is_corner.size == job.outline.size and is_corner[0] and is_corner[last]
+  require slopes_have_rows(job, is_corner) or can_make_up(job, is_corner)
+
+  claim can_reach_the_top(job)
+  claim every end in 0..job.outline.size {
+    every start in 0..end { is_within_rate(job, job.outline[start], job.outline[end]) }
+  }
+
+  if slopes_have_rows(job, is_corner) {
+    no_shortfall_is_within_rate(job, is_corner)
+    prove shortfall(job, is_corner, 0, last) <= 0
+    prove steps_possible(job, job.outline[0], job.outline[last]) <= permitted_rows(job).size
+  } else {
+    no_shortfall_is_within_rate(job.without_forbidden_rows(), is_corner)
+  }
+}
+
 // An outline with no shortfall also keeps to the machine's bare rate, wherever its corners are.
-pub proof fn no_shortfall_is_within_rate(job: Job, is_corner: [Bool]) {
+proof fn no_shortfall_is_within_rate(job: Job, is_corner: [Bool]) {
   require is_corner.size == job.outline.size and no_shortfall_over(job, is_corner, 0)
   claim every end in 0..job.outline.size {
     every start in 0..end { is_within_rate(job, job.outline[start], job.outline[end]) }

@@ -144,6 +144,7 @@ pub fn check_refusal(job: Job, refusal: Refusal) {
     }
     :too_steep(slope) => check_slope(job, slope)
     :too_crowded(slope) => check_crowded_slope(job, slope)
+    :out_of_tolerance(_) => panic("no tolerance was given")
   }
 }
 
@@ -164,6 +165,7 @@ fn checked_verdict(job: Job) -> Text {
       :too_wide(_, _) => "wide"
       :too_steep(slope) => cause(job, slope)
       :too_crowded(_) => "crowded"
+      :out_of_tolerance(_) => panic("no tolerance was given")
     }
   }
 

@@ -59,7 +59,7 @@ spec fn are_spent(job: Job, is_corner: [Bool], widens: Bool, spent: [Int]) -> Bo
 pub fn check_rows(job: Job, is_corner: [Bool], shaping_rows: [Int]) fails Slope {
   proved require are_shaping_rows(job, shaping_rows) and is_corner.size == job.outline.size
   claim never panics
-  claim if succeeds { zigzags_have_rows(job, is_corner) }
+  claim succeeds == zigzags_have_rows(job, is_corner)
   claim if fails slope {
     slope.needed > slope.possible and is_crowded(job, is_corner, slope)
   }
@@ -101,6 +101,8 @@ fn most_spent(
     slope.needed > slope.possible and is_crowded(job, is_corner, slope)
   }
 
+  claim if fails { not zigzags_have_rows(job, is_corner) }
+
   end = spent_below.size
   to = job.outline[end]
   (too_low, in_time) = rows_around(job, shaping_rows, to)
@@ -121,13 +123,14 @@ fn most_spent(
     steps = steps_to_cross(job, from, to)
     if steps == 0 { continue }
     proof more_rows_higher_up(job, tip, end)
+    proof one_more_leg(job, is_corner, tip, end, widens, spent)
     if spent + steps > in_time {
       slope = slope_on(job, from, to, in_time - spent)
       proof ends_crowded(job, is_corner, tip, end, widens, spent, slope)
+      proof spends_too_many(job, is_corner, end, widens, spent + steps)
       fail slope
     }
 
-    proof one_more_leg(job, is_corner, tip, end, widens, spent)
     most = max(most, spent + steps)
   }
 

@@ -1,18 +1,11 @@
 // Why a job that isn't refused can always be fitted.
 part of shaping
 
-proof fn can_be_fitted(
-  job: Job,
-  is_corner: [Bool],
-  shaping_rows: [Int],
-  rows: Int,
-  stretches: [outline.Stretch],
-) {
+proof fn can_be_fitted(job: Job, shaping_rows: [Int], rows: Int, stretches: [outline.Stretch]) {
   spec last = job.outline.size - 1
 
   require every point in job.outline { job.can_hold(job.repeats_at(point)) }
-  require is_corner.size == job.outline.size and is_corner[0] and is_corner[last]
-  require steepness.shortfall(job, is_corner, 0, last) <= 0
+  require steepness.can_reach_the_top(job)
   require shaping_rows == steepness.permitted_rows(job)
   require outline.are_stretches_of(job.outline, job.swatch, shaping_rows, rows, stretches)
   require every stretch in stretches {
@@ -32,11 +25,9 @@ proof fn can_be_fitted(
   (from, to) = (job.outline[0], job.outline[last])
   change = job.final_repeats() - job.first_repeats()
   most = if change > 0 { job.most_added() } else { job.most_removed() }
-  steps = steepness.steps_possible(job, from, to)
   prove job.stitches_at(to) - job.stitches_at(from) == change * job.pattern.repeat
   prove steepness.stitches_needed(job, from, to) == change.abs() * job.pattern.repeat
-  prove change.abs() * job.pattern.repeat <= steps * most * job.pattern.repeat
-  prove steps <= shaping_rows.size
+  prove change.abs() * job.pattern.repeat <= shaping_rows.size * most * job.pattern.repeat
   prove change.abs() <= shaping_rows.size * most
 }
 
@@ -87,5 +78,30 @@ proof fn spans_lie_between(
       job.swatch,
       job.outline,
     )
+  }
+}
+
+proof fn departure_bounds_every_row(job: Job, planned: Plan, tolerance: Length?) {
+  spec knitted = expanded(planned.instructions)
+
+  require planned.departure.is_true_of(job, planned.cast_on, knitted, planned.rows)
+  require if tolerance is some(most) { planned.departure.mm <= most }
+
+  claim planned.keeps_to(job, tolerance)
+
+  if tolerance is some(most) {
+    (ticks, more) =
+      (planned.departure.mm.units * job.swatch.stitches, most.units * job.swatch.stitches)
+    prove every row in 1..planned.rows + 2 {
+      departures.is_within(job, row, steps.stitches_in_row(planned.cast_on, knitted, row), more)
+    } by {
+      departures.is_within_more(
+        job,
+        row,
+        steps.stitches_in_row(planned.cast_on, knitted, row),
+        ticks,
+        more,
+      )
+    }
   }
 }

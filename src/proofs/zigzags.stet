@@ -38,6 +38,28 @@ proof fn none_spends_more(job: Job, is_corner: [Bool], spent: [Int], widens: Boo
   claim none_spends_over(job, is_corner, spent.size, widens, most)
 }
 
+proof fn spends_too_many(job: Job, is_corner: [Bool], end: Int, widens: Bool, spent: Int) {
+  require 0 <= end and spends(job, is_corner, end, widens, spent)
+  require steepness.rows_too_low(job, job.outline[end])
+    <= steepness.rows_in_time(job, job.outline[end])
+    < spent
+    <= Int.max_value()
+  claim not zigzags_have_rows(job, is_corner)
+
+  prove every start in 0..end + 1 {
+    steps = spent - steepness.rows_too_low(job, job.outline[start])
+    if is_zigzag(job, is_corner, start, end, widens, steps) {
+      not zigzags_have_rows(job, is_corner)
+    }
+  } by {
+    taken = spent - steepness.rows_too_low(job, job.outline[start])
+    if is_zigzag(job, is_corner, start, end, widens, taken) {
+      prove start < end
+      prove 0 <= taken <= Int.max_value()
+    }
+  }
+}
+
 proof fn more_rows_higher_up(job: Job, lower: Int, higher: Int) {
   require 0 <= lower < higher < job.outline.size
   claim steepness.rows_in_time(job, job.outline[lower])

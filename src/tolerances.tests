@@ -1,7 +1,6 @@
 // Checks what a tolerance decides, and that it changes nothing else.
 import ./departures { Departure }
 import ./fixtures { merino_job }
-import ./shaping { plan }
 import ./slopes { Slope }
 
 test "a bowed sleeve that's too steep for its forbidden rows is knitted within a tolerance" {

@@ -1,0 +1,35 @@
+// A tolerance decides only whether a job gets its plan. These rules compare two requests for one
+// job.
+import ./job { Job }
+import ./shaping { plan }
+import ./swatch { Length }
+
+pub proof fn never_changes_a_plan(job: Job, one: Length?, other: Length?) {
+  claim if plan(job, one) returns first and plan(job, other) returns second { first == second }
+}
+
+pub proof fn larger_one_never_loses_a_plan(job: Job, smaller: Length, larger: Length) {
+  require smaller <= larger
+  claim if plan(job, smaller) returns planned { plan(job, larger) == planned }
+}
+
+// If a job ever gets a plan, a tolerance gets that plan or else is told its departure.
+pub proof fn only_the_departure_decides(job: Job, one: Length?, other: Length) {
+  claim if plan(job, one) returns planned {
+    if planned.departure.mm <= other {
+      plan(job, other) == planned
+    } else {
+      plan(job, other) fails refusal and refusal == :out_of_tolerance(planned.departure)
+    }
+  }
+}
+
+pub proof fn other_refusals_are_as_without_one(job: Job, tolerance: Length) {
+  claim if plan(job, tolerance) fails refusal and refusal is not :out_of_tolerance(_) {
+    plan(job) fails same and same == refusal
+  }
+
+  claim if plan(job) fails refusal and refusal is not :too_steep(_) | :too_crowded(_) {
+    plan(job, tolerance) fails same and same == refusal
+  }
+}

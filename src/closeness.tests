@@ -48,7 +48,11 @@ test "no run of rows in a plan could be knitted a whole repeat closer" {
   var rng = random.new(10), planned_count = 0
   for _ in 0..2000 {
     for job in [random_job(edit rng), varied_job(edit rng), banded_job(edit rng)] {
-      planned = plan(job) catch _ { continue }
+      // A tolerance adds the curves that have to make up for forbidden rows.
+      planned = plan(job) catch _ {
+        plan(job, 10_000) catch _ { continue }
+      }
+
       expect poorly_fitted_run(job, knit(planned)) == none
       _ = check_against_model(job, planned)
       planned_count += 1

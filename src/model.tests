@@ -76,7 +76,7 @@ pub fn can_change(job: Job, row: Int, change: Int) -> Bool {
 }
 
 // Tries every way of knitting from the plan's cast-on to its final count.
-fn least_possible_departure(job: Job, planned: Plan) -> F64 {
+pub fn least_possible_departure(job: Job, planned: Plan) -> F64 {
   var best = Map<Int, F64>()
   best[planned.cast_on] = distance(job, planned.cast_on, widths_beside(job, 1))
   for row in 1..=planned.rows {

@@ -1,7 +1,11 @@
 // Checks what a tolerance decides, and that it changes nothing else.
+import random
 import ./departures { Departure }
-import ./fixtures { merino_job }
+import ./draws { banded_job, random_job, varied_job }
+import ./fixtures { flat_12, merino_job }
+import ./model { check_against_model, in_ticks, least_possible_departure }
 import ./slopes { Slope }
+import ./verdicts { can_be_fitted }
 
 test "a bowed sleeve that's too steep for its forbidden rows is knitted within a tolerance" {
   bowed = merino_job([(0, 100), (100, 121.5), (120, 125.68), (400, 180)], [(41, 52)])
@@ -37,4 +41,39 @@ test "no tolerance flattens a slope that's too steep for the machine" {
   // The numbers still count the forbidden rows, as they do without a tolerance.
   cuffed = merino_job([(0, 100), (20, 130), (400, 140)], [(1, 4)])
   expect plan(cuffed, 100) fails :too_steep(Slope { needed: 9, possible: 2, .. })
+}
+
+test "a tolerance lets slopes share a row only if it's the pattern that leaves them too few" {
+  bulge = merino_job([(0, 100), (100, 114), (200, 100)], [(1, 39), (41, 80)], flat_12)
+  expect plan(bulge) fails :too_crowded(_)
+  expect plan(bulge, 14).departure.mm == 14
+
+  teeth = List.filled_by(21, i => (Length.units(250 * i), Length.units(10_000 + 400 * (i % 2))))
+  expect plan(merino_job(teeth), 10_000) fails :too_crowded(_)
+}
+
+test "a tolerance gets a refused job fitted just when the model says so, and as closely" {
+  var rng = random.new(11), fitted_count = 0, refused_count = 0
+  for _ in 0..1000 {
+    for job in [random_job(edit rng), varied_job(edit rng), banded_job(edit rng)] {
+      if gets_a_plan(job) { continue }
+      planned = plan(job, 10_000) catch refusal {
+        expect can_be_fitted(job) == (refusal is :out_of_tolerance(_))
+        refused_count += 1
+        continue
+      }
+
+      expect can_be_fitted(job)
+      departure = check_against_model(job, planned)
+      expect in_ticks(job, departure) == in_ticks(job, least_possible_departure(job, planned))
+      fitted_count += 1
+    }
+  }
+
+  expect fitted_count > 200 and refused_count > 200
+}
+
+fn gets_a_plan(job: Job) -> Bool {
+  _ = plan(job) catch _ { return false }
+  true
 }

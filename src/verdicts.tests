@@ -154,6 +154,24 @@ pub fn check_nothing_to_refuse(job: Job) {
   expect worst_shortfall(job) == 0
 }
 
+// Whether a tolerance gets the job fitted. The tests here and in zigzags.tests check the planner's
+// verdict on it with no forbidden rows.
+pub fn can_be_fitted(job: Job) -> Bool {
+  _ = plan(Job { ..job, pattern: Pattern { ..job.pattern, forbidden_rows: [] } }) catch _ {
+    return false
+  }
+
+  var left =
+    stitches_for(job, job.outline[job.outline.size - 1]) - stitches_for(job, job.outline[0])
+  for row in 1..=rows_for(job) {
+    var change = left
+    while not can_change(job, row, change) { change -= left.sign() }
+    left -= change
+  }
+
+  left == 0
+}
+
 // Checks the job's verdict, and names it. A steep slope is named after what makes it so.
 fn checked_verdict(job: Job) -> Text {
   _ = plan(job) catch refusal {

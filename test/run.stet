@@ -56,6 +56,19 @@ fn check_most_corners(port: net.Port) {
   )
 }
 
+// Rows are forbidden all the way up, so every slope lags its outline by hundreds of stitches.
+fn check_most_to_make_up(port: net.Port) {
+  points = List.filled_by(5, i => (2500 * i, 1 + 9999 * (i % 2)))
+  steep = request(2, points, [`{"from":1,"to":1000}`, `{"from":1,"to":10000,"every":3}`])
+  check_reply(send(port, steep), `ERR 2 {"error":"too_steep",`)
+
+  tolerant = steep.replace(`"outline"`, `"tolerance_mm":10000,"outline"`)
+  check_reply(
+    send(port, tolerant.pad_end(65_507)),
+    `OK 2 {"rows":10000,"height_mm":10000.00,"cast_on":1,"final_stitches":1,`,
+  )
+}
+
 fn check_many_workstations(port: net.Port) {
   sockets = List.filled_by(100, i => send(port, request(i, [(0, 50), (100 + i, 80)])))
   for i, socket in sockets { check_reply(socket, "OK {i} \{\"rows\":{100 + i},") }
@@ -72,6 +85,7 @@ fn main() {
 
   check_largest_request(port)
   check_most_corners(port)
+  check_most_to_make_up(port)
   check_many_workstations(port)
   if exec.stop(server, :term, 10s) is not :exited(0) { panic("the server didn't stop cleanly") }
 }

@@ -47,7 +47,6 @@ fn Pass.run(self, edit counts: List<Int>) {
 
   // A stretch is freed again if one that's further off drags its anchor away.
   loop {
-    invariant @can_move(counts) and if @is_held_behind(old counts) { @is_held_behind(counts) }
     decreases @room(counts)
 
     if not @sweep(edit counts) { return }
@@ -68,7 +67,6 @@ fn Pass.sweep(self, edit counts: List<Int>) -> Bool {
 
   var has_moved = false, anchor = 0
   for at in 0..@stretches.size {
-    invariant @can_move(counts) and if @is_held_behind(old counts) { @is_held_behind(counts) }
     invariant if has_moved { @room(counts) < @room(old counts) } else { counts == old counts }
     invariant has_moved or every i in 0..at { is_held(@job, @stretches, counts, @widens, i) }
 
@@ -76,8 +74,6 @@ fn Pass.sweep(self, edit counts: List<Int>) -> Bool {
 
     // One anchor often holds back a whole slope, so trying the last one saves a search for each.
     while not @holds_back(counts, anchor, at) {
-      invariant @can_move(counts) and if @is_held_behind(old counts) { @is_held_behind(counts) }
-      invariant if has_moved { @room(counts) < @room(old counts) } else { counts == old counts }
       decreases @room(counts)
 
       chain = @chain_of(counts, at)
@@ -115,11 +111,6 @@ fn Pass.strongest_anchor(self, counts: [Int], chain: Chain) -> Int {
 
   var anchor = chain.first
   for at in chain.first..chain.last + 1 {
-    invariant chain.first <= anchor <= chain.last and every i in chain.first..at {
-      overshoot_of(@job, @stretches[i], counts[i], @widens)
-        <= overshoot_of(@job, @stretches[anchor], counts[anchor], @widens)
-    }
-
     if @overshoot(counts, at) > @overshoot(counts, anchor) { anchor = at }
   }
 

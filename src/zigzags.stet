@@ -107,7 +107,6 @@ fn most_spent(
   to = job.outline[end]
   (too_low, in_time) = rows_around(job, shaping_rows, to)
   var most = too_low
-  proof no_legs(job, is_corner, end, widens)
   for tip, spent in spent_below {
     // Some zigzag does spend `most`, and has the rows for it.
     invariant too_low <= most <= in_time and spends(job, is_corner, end, widens, most)

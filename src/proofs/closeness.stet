@@ -46,7 +46,6 @@ proof fn stretch_is_straight(
       every j in 0..k { shaping_rows[j] < shaping_rows[k] }
     }
 
-    prove not shaping_rows.has(row - 1)
     permitted_row_is_listed(job, knitting.size - 1, row - 1)
   }
 }
@@ -56,8 +55,6 @@ proof fn permitted_row_is_listed(job: Job, rows: Int, row: Int) {
   claim if job.pattern.permits_shaping(job.machine, row) {
     job.pattern.permitted_rows(job.machine, rows).has(row)
   }
-
-  prove range_list(1, rows + 1)[row - 1] == row
 }
 
 proof fn knitting_is_a_fit(job: Job, shaping_rows: [Int], stretches: [Stretch], knitting: [Int]) {
@@ -87,13 +84,8 @@ proof fn knitting_is_a_fit(job: Job, shaping_rows: [Int], stretches: [Stretch], 
   }
 
   prove every i in 1..repeats.size { fit.can_step(job, repeats[i - 1], repeats[i]) } by {
-    row = shaping_rows[i - 1]
-    stretch_is_straight(job, shaping_rows, stretches, knitting, i - 1, row)
-    prove knitting[row] - knitting[row - 1] == (repeats[i] - repeats[i - 1]) * job.pattern.repeat
     is_one_step(job, repeats[i - 1], repeats[i])
   }
-
-  stretch_is_straight(job, shaping_rows, stretches, knitting, shaping_rows.size, knitting.size)
 }
 
 proof fn has_whole_repeats(job: Job, stitches: Int) {
@@ -180,7 +172,6 @@ proof fn row_is_nearly_as_close(
   claim is_within(job, row, stitches_in_row(cast_on, steps, row), ticks + job.repeat_width() - 1)
 
   rows = total_rows(steps)
-  prove knitting[0] == stitches_in_row(cast_on, steps, 1)
   prove knitting[rows] == stitches_in_row(cast_on, steps, rows + 1)
   knitting_is_a_fit(job, shaping_rows, stretches, knitting)
   other = repeats_of(job, shaping_rows, knitting)
@@ -203,9 +194,6 @@ proof fn row_is_nearly_as_close(
   }
 
   at = departures.stretch_of_row(shaping_rows, row)
-  prove knitting[row - 1] == job.pattern.edge_stitches + other[at] * job.pattern.repeat
-  prove stitches_in_row(cast_on, steps, row)
-    == job.pattern.edge_stitches + repeats[at] * job.pattern.repeat
   if other[at] == repeats[at] {
     departures.is_within_more(job, row, knitting[row - 1], ticks, ticks + job.repeat_width() - 1)
   } else {

@@ -127,7 +127,7 @@ proof fn moved_chain_fits(pass: Pass, before: [Int], after: [Int], chain: Chain,
   prove slack_of(pass.job, before, pass.widens, chain.leader, chain.first) == 0
   prove slack_of(pass.job, before, pass.widens, chain.leader, chain.last) == 0
   prove fit.can_step(pass.job, after[chain.first - 1], after[chain.first]) by { cases pass.widens }
-  prove fit.can_step(pass.job, after[chain.last], after[chain.last + 1]) by { cases pass.widens }
+  prove fit.can_step(pass.job, after[chain.last], after[chain.last + 1])
 }
 
 proof fn stays_on_the_bed(job: Job, stretch: Stretch, count: Int, repeats: Int, widens: Bool) {
@@ -137,12 +137,6 @@ proof fn stays_on_the_bed(job: Job, stretch: Stretch, count: Int, repeats: Int, 
 
   spec moved = if widens { count + repeats } else { count - repeats }
   claim job.can_hold(moved)
-
-  prove if widens {
-    job.exact_width(moved) <= stretch.span.widest
-  } else {
-    job.exact_width(moved) >= stretch.span.narrowest
-  }
 }
 
 // The leader becomes the anchor of all that it dragged, and every other stretch keeps its own.
@@ -165,6 +159,8 @@ proof fn moved_chain_stays_held(
       } else {
         anchor = anchor_for(job, stretches, before, not widens, at)
         slack_is_not_negative(job, stretches, after, not widens, at, anchor)
+
+        // The anchor can't have moved without dragging this stretch along.
         prove is_anchor(job, stretches, after, not widens, anchor, at)
       }
     }
@@ -222,6 +218,8 @@ pub proof fn no_other_is_a_repeat_closer(
   widens = other[at] > counts[at]
   anchor = anchor_for(job, stretches, counts, widens, at)
   slack_is_not_negative(job, stretches, other, widens, at, anchor)
+
+  // The anchor has no slack, so it moves the same way.
   prove if widens { other[anchor] > counts[anchor] } else { other[anchor] < counts[anchor] }
   moves_a_repeat(job, stretches[at], counts[at], other[at])
   moves_a_repeat(job, stretches[anchor], counts[anchor], other[anchor])

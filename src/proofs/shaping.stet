@@ -26,9 +26,7 @@ proof fn can_be_fitted(job: Job, shaping_rows: [Int], rows: Int, stretches: [out
   change = job.final_repeats() - job.first_repeats()
   most = if change > 0 { job.most_added() } else { job.most_removed() }
   prove job.stitches_at(to) - job.stitches_at(from) == change * job.pattern.repeat
-  prove steepness.stitches_needed(job, from, to) == change.abs() * job.pattern.repeat
   prove change.abs() * job.pattern.repeat <= shaping_rows.size * most * job.pattern.repeat
-  prove change.abs() <= shaping_rows.size * most
 }
 
 proof fn can_be_refined(job: Job, shaping_rows: [Int], rows: Int, stretches: [outline.Stretch]) {
@@ -39,14 +37,6 @@ proof fn can_be_refined(job: Job, shaping_rows: [Int], rows: Int, stretches: [ou
 
   narrowest = job.exact_width(job.pattern.fewest_repeats() - 1) + 1
   widest = job.exact_width(job.pattern.most_repeats(job.machine) + 1) - 1
-  prove every point in job.outline {
-    narrowest <= bounds.point_width(job.swatch, point) <= widest
-  } by {
-    repeats = job.repeats_at(point)
-    prove job.exact_width(repeats - 1)
-      < bounds.point_width(job.swatch, point)
-      < job.exact_width(repeats + 1)
-  }
 
   spans_lie_between(job, shaping_rows, rows, stretches, narrowest, widest)
 }

@@ -18,11 +18,6 @@ spec fn covers_legs(
   }
 }
 
-proof fn no_legs(job: Job, is_corner: [Bool], end: Int, widens: Bool) {
-  require 0 <= end < job.outline.size
-  claim spends(job, is_corner, end, widens, steepness.rows_too_low(job, job.outline[end]))
-}
-
 proof fn one_more_leg(job: Job, is_corner: [Bool], tip: Int, end: Int, widens: Bool, spent: Int) {
   require is_leg(job, is_corner, tip, end, widens)
     and spends(job, is_corner, tip, not widens, spent)

@@ -1,7 +1,7 @@
 # Notes
 
 ## Open questions
-1. **Which gives way when a slope's equal steps are a whole repeat further off than they need be?** The owner asks that an even slope keep its even steps, and that no run of rows could be a whole repeat closer. On a slope of more than one repeat a shaping row, both can't always hold. We keep the second, since it's a rule that must hold, so its opening steps can be larger and the last smaller. In merino-2417 on flat-7, 200 to 100 mm over 75 mm decreases by 3, then by 2 thirteen times, then by 1. Fifteen steps of 2 would leave rows 3 to 30 6.67 mm off, where these are 3.34 mm off. The alternative exempts a slope whose steps are all equal.
+1. **Which gives way when a slope's equal steps are a whole repeat further off than they need be?** The owner asks that an even slope keep its even steps, and that no run of rows could be a whole repeat closer. On a slope of a repeat or more for each shaping row, both can't always hold. We keep the second, since it's a rule that must hold, so its opening steps can be larger and the last smaller. In merino-2417 on flat-7, 200 to 100 mm over 75 mm decreases by 3, then by 2 thirteen times, then by 1. Fifteen steps of 2 would leave rows 3 to 30 6.67 mm off, where these are 3.34 mm off. The alternative exempts a slope whose steps are all equal.
 
 ## Rules that must always hold
 1. Expanding the instructions gives exactly the stated row count and final stitch count.
@@ -32,7 +32,7 @@
 - With a tolerance, an outline is too steep only if it would be with no forbidden rows, or if all its permitted rows together can't get from the cast-on to the final count. It then gets the same reply as without one, whose numbers do count the forbidden rows. Any other outline is fitted, and is refused if its stated departure is over the tolerance.
 - A `tolerance_mm` of `null` is a bad request, and isn't taken as no tolerance.
 - The largest departure is as small as it can be. So is that of any run of neighbouring rows, to within less than a repeat's width, among the permitted knittings whose counts differ only in those rows. The cast-on and the final count are fixed.
-- An even slope has even steps, though on one of more than a repeat a shaping row, the opening steps may be larger and the last smaller.
+- An even slope has even steps, though on one of a repeat or more for each shaping row, the opening steps may be larger and the last smaller.
 - Only the outline's first and last widths are always knitted. A sharp tip between them may be left off, if that doesn't add to the largest departure, or cost any run of rows a whole repeat.
 - The departure is measured only sideways. So a level step that's just off a shaping row may be knitted as two steps, and show a large departure.
 - The departure treats the final count as one more row, and the outline as going straight on above its last point. A level step at height 0 is below the knitting, so only its second width counts toward the departure.

@@ -16,6 +16,7 @@ test "a gentle slope steps halfway between two counts" {
   expect fitted([(0, 50), (8, 51)], [2, 4, 6, 8]) == [50, 50, 51, 51, 51]
 }
 
+// This is before refinement, which can change the ends of a steep slope. See closeness.tests.
 test "an even slope has even steps" {
   expect fitted([(0, 50), (8, 42)], [2, 4, 6, 8]) == [50, 48, 46, 44, 42]
 }

@@ -7,6 +7,11 @@ import ./swatch { Swatch }
 pub data Job { outline: Outline, swatch: Swatch, machine: Machine, pattern: Pattern }
 
 pub fn Job.without_forbidden_rows(self) -> Job {
+  claim result.pattern.forbidden_rows.is_empty()
+  claim result.outline == @outline and result.swatch == @swatch and result.machine == @machine
+  claim result.pattern.repeat == @pattern.repeat
+  claim result.pattern.edge_stitches == @pattern.edge_stitches
+
   Job { ..self, pattern: Pattern { ..@pattern, forbidden_rows: [] } }
 }
 

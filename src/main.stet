@@ -34,7 +34,7 @@ fn receive(socket: net.Socket) -> tasks.Next<Datagram> {
 }
 
 fn answer(socket: net.Socket, request: Datagram) {
-  // The largest outline takes about 100 ms, which other workstations shouldn't have to wait for.
+  // The hardest request takes about 200 ms, which other workstations shouldn't have to wait for.
   catalog = Current.get()
   some(some(reply)) = cores.compute(() => protocol.reply_to(request.bytes, catalog)) else return
 

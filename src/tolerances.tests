@@ -56,7 +56,11 @@ test "a tolerance gets a refused job fitted just when the model says so, and as 
   var rng = random.new(11), fitted_count = 0, refused_count = 0
   for _ in 0..1000 {
     for job in [random_job(edit rng), varied_job(edit rng), banded_job(edit rng)] {
-      if gets_a_plan(job) { continue }
+      if gets_a_plan(job) {
+        expect can_be_fitted(job)
+        continue
+      }
+
       planned = plan(job, 10_000) catch refusal {
         expect can_be_fitted(job) == (refusal is :out_of_tolerance(_))
         refused_count += 1

@@ -1,7 +1,7 @@
 # Notes
 
 ## Open questions
-1. **Which gives way when a slope's equal steps are a whole repeat further off than they need be?** The owner asks that an even slope keep its even steps, and that no run of rows could be a whole repeat closer. On a slope of a repeat or more for each shaping row, both can't always hold. We keep the second, since it's a rule that must hold, so its opening steps can be larger and the last smaller. In merino-2417 on flat-7, 200 to 100 mm over 75 mm decreases by 3, then by 2 thirteen times, then by 1. Fifteen steps of 2 would leave rows 3 to 30 6.67 mm off, where these are 3.34 mm off. The alternative exempts a slope whose steps are all equal.
+1. **Should anything limit an unmarked bulge that lies inside a cast-off's span?** Forbidden rows can move a cast-off far from its marks, and nothing in its span is measured sideways. With a tolerance, a bulge there that ends with the count it began with is left off, and the departure shows only how far the cast-off moved. We follow the ticket, and give the plan. The alternative refuses it as too steep.
 
 ## Rules that must always hold
 1. Expanding the instructions gives exactly the stated row count and final stitch count.
@@ -14,6 +14,10 @@
 8. A poor fit in one place never excuses a poor fit in another: no run of rows could be knitted a whole repeat closer.
 9. If I give a tolerance, I never get knitting that's further than that from my outline.
 10. A tolerance decides only whether I get the plan. It never changes the plan, and a larger one never loses it.
+11. A cast-off removes exactly the stitches between its two widths, so pieces that are linked together match.
+12. Stitches are cast off only where I marked, and never more at once than the machine can.
+
+Rules 1 to 10 hold for a piece with cast-offs too, with its departure measured as below.
 
 ## Other rules
 - A step adds or removes whole repeats, so a machine that can't move a whole repeat at once can't shape that pattern.
@@ -21,7 +25,7 @@
 - One edge is shaped at a time. For a symmetric sleeve the counts, and the check against the needle bed, are for one half.
 - The operator records swatches and machines, in a file. Nothing can be changed over UDP, where a sender can be forged.
 - A close fit matters more than short instructions. Two spacings are interleaved, and a group holds 16 entries at most, and no other group.
-- Casting off is limited like any decrease, so an underarm or the flat of a neckline that's wider than `max_decrease` is too steep. Start the outline above it.
+- Unless it's marked as a cast-off, an underarm or the flat of a neckline that's wider than `max_decrease` is too steep.
 - When rounding to rows or repeats, a tie goes to the larger piece.
 - A *corner* is an end of the outline, or a point where it turns. A point that's within 0.01 mm of a straight line, in height and in width, may be taken as part of that line.
 - Between any two points, the edge gets at most one step of whole repeats for each shaping interval, rounded up. A level step gets one. A slope that needs more is too steep.
@@ -29,12 +33,27 @@
 - An edge that goes out and in by turns between corners, by at least a repeat each time, needs a permitted row for each of its steps. Each slope takes the steps for the whole repeats that fit between its widths, and the rows count from a shaping interval below the first slope to one above the last. The slope that runs out of rows is too steep, however gentle it is.
 - Forbidden rows partway along a straight slope don't make it too steep if its other rows can make up for them, however many points draw it (README.md has the limits). The departure shows what that cost.
 - Without a tolerance, there's no limit to what a straight line may make up for, and the rest of a curve makes up for nothing. So a curve is too steep if its rounded count changes between two corners that have no permitted row near them, however little its width does.
-- With a tolerance, an outline is too steep only if it would be with no forbidden rows, or if all its permitted rows together can't get from the cast-on to the final count. It then gets the same reply as without one, whose numbers do count the forbidden rows. Any other outline is fitted, and is refused if its stated departure is over the tolerance.
+- With a tolerance, an outline is too steep only if it would be with no forbidden rows, or if all its permitted rows together can't get from the cast-on to the final count, or an unmarked part runs out of rows as below. It then gets the same reply as without one, whose numbers do count the forbidden rows. Any other outline is fitted, and is refused if its stated departure is over the tolerance.
 - A `tolerance_mm` of `null` is a bad request, and isn't taken as no tolerance.
-- The largest departure is as small as it can be. So is that of any run of neighbouring rows, to within less than a repeat's width, among the permitted knittings whose counts differ only in those rows. The cast-on and the final count are fixed.
-- An even slope has even steps, though on one of a repeat or more for each shaping row, the opening steps may be larger and the last smaller.
+- The largest departure is as small as it can be. So is that of any run of neighbouring rows, to within less than a repeat's width, among the permitted knittings whose counts differ only in those rows. The cast-on, the cast-offs and the final count are fixed.
+- An even slope has even steps, though on one of a repeat or more for each shaping row, the opening steps may be larger and the last smaller, since the closer fit wins.
 - Only the outline's first and last widths are always knitted. A sharp tip between them may be left off, if that doesn't add to the largest departure, or cost any run of rows a whole repeat.
-- The departure is measured only sideways. So a level step that's just off a shaping row may be knitted as two steps, and show a large departure.
+- Outside a cast-off's span, the departure is measured only sideways. So an unmarked level step that's just off a shaping row may be knitted as two steps, and show a large departure.
 - The departure treats the final count as one more row, and the outline as going straight on above its last point. A level step at height 0 is below the knitting, so only its second width counts toward the departure.
 - A step may fall on the last row, and then counts toward the final stitches.
 - An outline can't taper to nothing: the final count keeps the edge stitches, or one repeat if there are none.
+
+### Cast-offs
+- A mark is on the line that ends at its point. That line must narrow, by at least as much as it rises.
+- Neighbouring marked lines make one *cast-off*. The edge reaches it with its first point's count and leaves with its last point's. If those are equal, it's treated as unmarked.
+- Each repeat goes on the permitted row whose top is nearest to where the marked lines cross the middle of its washed width. A tie goes to the higher row. Repeats that share a row make one step, even from two cast-offs.
+- Such a step is limited by `max_cast_off`, and not by `max_decrease`. It's never spread over more rows, or counted together with an ordinary decrease.
+- A cast-off's *span* is the heights from the lowest to the highest of its points and its steps' row tops, ends included. No ordinary step falls on a row whose top is in a span.
+- In a span, nothing is measured sideways. Each step departs by the furthest that its marked lines lie above or below its row's top, across the washed width that it removes. Widths beyond the lines' ends don't count.
+- The departure is the largest of either kind, and the lowest of those that round up alike. A step's is named by its row. A sideways one is named by all the rows from one permitted row to the next, even if some are in a span.
+- After the refusals for size come these, in order:
+  1. The lowest step that's over `max_cast_off`.
+  2. The rules above for steep slopes, within each unmarked part, whose ends are corners. They count the permitted rows in a span too. The slope that's reported falls furthest short of any part's.
+  3. The lowest unmarked part that can't get from its first count to its last on the permitted rows that the spans leave it, or the lowest cast-off of a piece that has no permitted row.
+- An outline that breaks 1 or 3 gets the same reply with any tolerance as with none, even if that's the reply for 2.
+- A point in a refusal has only its height and width, and not its mark.

@@ -1,4 +1,4 @@
-import ./instructions { Instruction }
+import ./instructions { Instruction, Run }
 import ./job { Job }
 import ./machine { Machine }
 import ./outline { Outline, Point }
@@ -53,12 +53,18 @@ pub fn merino_job(
   Job { outline: through(points), swatch: merino, machine, pattern }
 }
 
-// Writes instructions as in "3x[2x(6:1) 1x(8:1)] 1x(4:0)", where a step is "rows:change".
+// Writes instructions as in "3x[2x(6:1) 1x(8:1)] 1x(4:0)", where a step is "rows:change". A star
+// marks a cast-off.
 pub fn notation(instructions: [Instruction]) -> Text {
   groups = instructions.map(instruction => {
-    runs = instruction.runs.map(run => "{run.times}x({run.rows}:{run.change})").join(" ")
+    runs = instruction.runs.map(run => run_notation(run)).join(" ")
     if instruction.times == 1 { runs } else { "{instruction.times}x[{runs}]" }
   })
 
   groups.join(" ")
+}
+
+fn run_notation(run: Run) -> Text {
+  star = if run.cast_off { "*" } else { "" }
+  "{run.times}x({run.rows}:{run.change}{star})"
 }

@@ -7,10 +7,12 @@ import json { Json }
 const max_group_size = 16
 
 // Knit `rows` rows, and on the last of them move `change` needles. An increase is positive.
-pub data Step { rows: Int, change: Int }
+pub data Step { rows: Int, change: Int, cast_off: Bool = false }
 
 // One step, `times` times over, as in "increase 1 every 6 rows, 4 times".
-pub data Run is Json { rows: Int, change: Int, times: Int }
+pub data Run { rows: Int, change: Int, times: Int, cast_off: Bool = false }
+
+pub Run is Json { omits_defaults = true }
 
 // Work all of `runs` in order, `times` times over.
 pub data Instruction { times: Int, runs: List<Run> }
@@ -28,7 +30,7 @@ spec fn runs_in(instructions: [Instruction]) -> [Run] {
 
 spec fn steps_in(runs: [Run]) -> [Step] {
   last = runs.last() else return []
-  step = Step { rows: last.rows, change: last.change }
+  step = Step { rows: last.rows, change: last.change, cast_off: last.cast_off }
   steps_in(runs[..runs.size - 1]) + repeated([step], last.times)
 }
 
@@ -41,7 +43,9 @@ spec fn repeated<T: Exact>(items: [T], times: Int) -> [T] {
 // Equal steps are counted, and never written one after the other, even in different instructions.
 spec fn counts_equal_steps(runs: [Run]) -> Bool {
   every run in runs { run.times >= 1 } and every i in 1..runs.size {
-    runs[i - 1].rows != runs[i].rows or runs[i - 1].change != runs[i].change
+    runs[i - 1].rows != runs[i].rows
+      or runs[i - 1].change != runs[i].change
+      or runs[i - 1].cast_off != runs[i].cast_off
   }
 }
 
@@ -91,10 +95,13 @@ fn count_runs(steps: [Step]) -> List<Run> {
   for at, step in steps {
     invariant steps_in(runs) == steps[..at] and counts_equal_steps(runs)
 
-    if runs.last() is some(last) and last.rows == step.rows and last.change == step.change {
+    if runs.last() is some(last)
+        and last.rows == step.rows
+        and last.change == step.change
+        and last.cast_off == step.cast_off {
       runs[runs.size - 1].times += 1
     } else {
-      runs.push(Run { rows: step.rows, change: step.change, times: 1 })
+      runs.push(Run { rows: step.rows, change: step.change, times: 1, cast_off: step.cast_off })
     }
   }
 

@@ -15,4 +15,12 @@ test "runs that aren't repeated share an instruction" {
   expect compact([Step { rows: 2, change: 1 }, Step { rows: 2, change: -1 }]).size == 1
 }
 
+test "a cast-off is never counted with a decrease, and only it says which it is" {
+  decrease = Step { rows: 2, change: -3 }
+  cast_off = Step { ..decrease, cast_off: true }
+  expect notation(compact([decrease, cast_off, cast_off])) == "1x(2:-3) 2x(2:-3*)"
+  expect json.encode(compact([decrease, cast_off])[0].runs)
+    == `[{"rows":2,"change":-3,"times":1},{"rows":2,"change":-3,"times":1,"cast_off":true}]`
+}
+
 expect compact([]).is_empty()

@@ -16,7 +16,10 @@ const catalog_json = """
     },
     "machines": \{
       "seamless": \{"needles": 900, "max_increase": 4, "max_decrease": 4, "shaping_interval": 1},
-      "flat": \{"needles": 350, "max_increase": 1, "max_decrease": 3, "shaping_interval": 2}
+      "flat": \{
+        "needles": 350, "max_increase": 1, "max_decrease": 3, "max_cast_off": 40,
+        "shaping_interval": 2
+      }
     }
   }
   """
@@ -53,6 +56,16 @@ fn request(
 
 fn with_tolerance(datagram: Str, tolerance: Str) -> Text {
   datagram.replace(`"outline":`, "\"tolerance_mm\":{tolerance},\"outline\":")
+}
+
+// Takes points as in "0,200 100,200 100,170* 200,170", where a star marks a cast-off.
+fn marked(points: Str, batch: Str = "merino", machine: Str = "flat", pattern: Str = `{}`) -> Text {
+  outline = points.words().map(point => {
+    fields = point.replace(",", `,"width_mm":`).replace("*", `,"cast_off":true`)
+    "\{\"height_mm\":{fields}}"
+  })
+
+  request([], batch, machine, pattern).replace("[]", "[{outline.join(",")}]")
 }
 
 fn error_for(datagram: Str) -> Text {
@@ -141,6 +154,25 @@ test "each other refusal has a code of its own" {
     expect error_for(request([(0, 1200), (400, 1200)])) == "too_wide"
     expect error_for(request([(0, 100), (400, 100), (300, 100)])) == "bad_request"
     expect error_for(request(sleeve, pattern: `{"forbiden_rows":[]}`)) == "bad_request"
+  })
+}
+
+test "only a line that narrows by at least as much as it rises can be marked" {
+  with_server(() => {
+    for points in ["0,200* 100,200", "0,200 10,230*", "0,200 30,170.01*", "0,200 9,200 9,200*"] {
+      expect error_for(marked(points)) == "bad_request"
+    }
+
+    expect send(marked("0,200 30,170*")).starts_with("OK 1 ")
+    expect error_for(marked("0,200 30,170*").replace("true", "null")) == "bad_request"
+    expect send(marked("0,120* 400,187*").replace("true", "false")) == send(request(sleeve))
+  })
+}
+
+test "a refusal names a point without its mark" {
+  with_server(() => {
+    expect send(marked("0,200 100,200 100,0*"))
+      .contains(`"point":{"height_mm":100.00,"width_mm":0.00}}`)
   })
 }
 
@@ -244,8 +276,8 @@ test "a new swatch is used without a restart, and a bad catalog leaves the last 
   })
 }
 
-test "the server doesn't start with an impossible swatch, or a batch that's listed twice" {
-  (good, bad) = each(("150", "0"), ("felted", "merino"))
+test "the server doesn't start with an impossible swatch or machine, or a batch listed twice" {
+  (good, bad) = each(("150", "0"), (": 40", ": -1"), (": 40", ": 10001"), ("felted", "merino"))
   with_server(() => {
     send_sigterm()
     write_file("catalog.json", catalog_json.replace(good, bad))

@@ -202,7 +202,14 @@ test "measurements of any size get a plan or a refusal" (
   low: Point,
   high: Point,
 ) {
-  outline: List<Point> = [Point { ..low, height_mm: 0 }, high]
+  // A request with any other mark can't be read.
+  cast_off = high.cast_off
+    and low.width_mm > high.width_mm
+    and low.width_mm - high.width_mm >= high.height_mm
+  outline: List<Point> = [
+    Point { height_mm: 0, width_mm: low.width_mm },
+    Point { ..high, cast_off },
+  ]
   _ = plan(Job { outline, swatch, machine, pattern }) catch _ {}
 }
 

@@ -8,13 +8,19 @@ import ./swatch { Length, Swatch }
 
 const max_points = 1000
 
-pub data Point is Json { height_mm: Length, width_mm: Length }
+// `cast_off` marks the line that ends at this point.
+pub data Point { height_mm: Length, width_mm: Length, cast_off: Bool = false }
+
+pub Point is Json { omits_defaults = true }
+
+pub fn Point.unmarked(self) -> Point { Point { ..self, cast_off: false } }
 
 // Straight lines join the points. Two points at one height make a level step, as at an underarm.
 pub type Outline = List<Point>
   where 2 <= it.size <= max_points, "must have 2 to 1000 points",
     runs_upward(it), "must start at height 0 and never go down",
-    has_two_widths_at_most(it), "must have at most two points at any height"
+    has_two_widths_at_most(it), "must have at most two points at any height",
+    marks_only_flat_lines(it), "may mark only a line that narrows by at least as much as it rises"
 
 fn runs_upward(points: [Point]) -> Bool {
   points.first()?.height_mm == 0 and points.map(point => point.height_mm).is_sorted()
@@ -22,6 +28,16 @@ fn runs_upward(points: [Point]) -> Bool {
 
 fn has_two_widths_at_most(points: [Point]) -> Bool {
   every i in 2..points.size { points[i - 2].height_mm != points[i].height_mm }
+}
+
+fn marks_only_flat_lines(points: [Point]) -> Bool {
+  every i, point in points {
+    not point.cast_off or (i > 0 and can_cast_off(points[i - 1], point))
+  }
+}
+
+fn can_cast_off(from: Point, to: Point) -> Bool {
+  from.width_mm > to.width_mm and from.width_mm - to.width_mm >= to.height_mm - from.height_mm
 }
 
 // The least and the greatest width of a part of an outline, in ticks, rounded outward.

@@ -45,9 +45,9 @@ pub spec fn Problem.reports(self, refusal: Refusal) -> Bool {
   match refusal {
     :too_short => @error == :too_short
     :too_long(_) => @error == :too_long
-    :too_narrow(point) => @error == :too_narrow and @point == point
-    :too_wide(point, _) => @error == :too_wide and @point == point
-    :too_steep(slope) | :too_crowded(slope) => @error == :too_steep and @slope == slope
+    :too_narrow(point) => @error == :too_narrow and @point == point.unmarked()
+    :too_wide(point, _) => @error == :too_wide and @point == point.unmarked()
+    :too_steep(slope) | :too_crowded(slope) => @error == :too_steep and @slope == slope.unmarked()
     :out_of_tolerance(departure) => @error == :out_of_tolerance and @departure == departure
   }
 }
@@ -64,22 +64,22 @@ pub fn of_refusal(refusal: Refusal) -> Problem {
     :too_narrow(point) => Problem {
       error: :too_narrow,
       message: "at {point.height_mm} mm up, a row would be empty or lose edge stitches",
-      point,
+      point: point.unmarked(),
     }
     :too_wide(point, stitches) => Problem {
       error: :too_wide,
       message: "at {point.height_mm} mm up, a row takes {stitches} needles, and the bed has fewer",
-      point,
+      point: point.unmarked(),
     }
     :too_steep(slope) => Problem {
       error: :too_steep,
       message: describe(slope, "permitted rows"),
-      slope,
+      slope: slope.unmarked(),
     }
     :too_crowded(slope) => Problem {
       error: :too_steep,
       message: describe(slope, "the permitted rows that the slopes below it leave"),
-      slope,
+      slope: slope.unmarked(),
     }
     :out_of_tolerance(departure) => Problem {
       error: :out_of_tolerance,

@@ -12,6 +12,10 @@ import ./steepness { no_shortfall_over, shortfall }
 // how many can be.
 pub data Slope is Json { from: Point, to: Point, needed: Int, possible: Int }
 
+pub fn Slope.unmarked(self) -> Slope {
+  Slope { ..self, from: @from.unmarked(), to: @to.unmarked() }
+}
+
 fn Slope.shortfall(self) -> Int { @needed - @possible }
 
 // Whether a slope joins two of the outline's points, is too steep, and has the true numbers, and

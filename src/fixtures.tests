@@ -1,3 +1,4 @@
+import json
 import ./instructions { Instruction, Run }
 import ./job { Job }
 import ./machine { Machine }
@@ -12,7 +13,15 @@ pub const flat_bed = Machine { needles: 200, max_increase: 1, max_decrease: 3, s
 
 // These are in the example catalog.
 const merino = Swatch { stitches: 60, rows: 80, washed_width_mm: 200, washed_height_mm: 200 }
-const flat_7 = Machine { needles: 350, max_increase: 1, max_decrease: 3, shaping_interval: 2 }
+
+const flat_7 = Machine {
+  needles: 350,
+  max_increase: 1,
+  max_decrease: 3,
+  max_cast_off: 40,
+  shaping_interval: 2,
+}
+
 pub const flat_12 = Machine { needles: 600, max_increase: 4, max_decrease: 4, shaping_interval: 1 }
 
 // Makes an outline from pairs of a height and a width.
@@ -51,6 +60,21 @@ pub fn merino_job(
 ) -> Job {
   pattern = Pattern { forbidden_rows: bands.map(((from, to)) => RowRange { from, to }) }
   Job { outline: through(points), swatch: merino, machine, pattern }
+}
+
+// Takes points as in "0,200 100,200 100,170* 200,170", where a star marks a cast-off.
+pub fn marked_job(points: Str, bands: [(Row, Row)] = [], machine: Machine = flat_7) -> Job {
+  outline = points.words().map(word => read_point(word) else panic("a point is mistyped"))
+  Job { ..merino_job([(0, 0), (0, 0)], bands, machine), outline }
+}
+
+fn read_point(word: Str) -> Point? {
+  (height, width) = word.trim_suffix("*").cut(',')
+  Point {
+    height_mm: try json.try_decode<Length>(height),
+    width_mm: try json.try_decode<Length>(try width),
+    cast_off: word.ends_with("*"),
+  }
 }
 
 // Writes instructions as in "3x[2x(6:1) 1x(8:1)] 1x(4:0)", where a step is "rows:change". A star

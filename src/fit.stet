@@ -1,12 +1,15 @@
 // Chooses how many repeats each stretch has, to follow the outline as closely as the machine can.
 //
 // For a given departure, each stretch has a range of counts that stay within it and can still reach
-// the final count. Those ranges are a *corridor*. We search for the narrowest one, and walk up it.
+// the last count. Those ranges are a *corridor*. We search for the narrowest one, and walk up it.
 // That settles only the largest departure, and refinement.stet then fits the rest of the edge.
 import ./job { Job }
 import ./outline { Span, Stretch }
 
 data Range { low: Int, high: Int }
+
+// The repeats in the first stretch and in the last, which a fit can't choose.
+pub data Ends { first: Int, last: Int }
 
 pub spec fn can_step(job: Job, from: Int, to: Int) -> Bool {
   from - job.most_removed() <= to <= from + job.most_added()
@@ -23,35 +26,34 @@ pub spec fn fit_the_bed(job: Job, stretches: [Stretch]) -> Bool {
   }
 }
 
-// Whether that many steps are enough to get from the outline's first point to its last.
-pub spec fn can_finish_in(job: Job, steps: Int) -> Bool {
-  job.can_hold(job.first_repeats())
-    and job.can_hold(job.final_repeats())
-    and -(steps * job.most_removed())
-      <= job.final_repeats() - job.first_repeats()
-      <= steps * job.most_added()
+// Whether that many steps are enough to get from one end to the other.
+pub spec fn can_finish_in(job: Job, ends: Ends, steps: Int) -> Bool {
+  job.can_hold(ends.first)
+    and job.can_hold(ends.last)
+    and -(steps * job.most_removed()) <= ends.last - ends.first <= steps * job.most_added()
 }
 
-// Whether the machine can knit these counts, one for each stretch, from the cast-on to the final
-// count.
+// Whether the machine can knit these counts, one for each stretch.
 pub spec fn is_fit(job: Job, stretches: [Stretch], counts: [Int]) -> Bool {
   counts.size == stretches.size
     and counts.size >= 1
-    and counts[0] == job.first_repeats()
-    and counts[counts.size - 1] == job.final_repeats()
     and every repeats in counts { job.can_hold(repeats) }
     and every i in 1..counts.size { can_step(job, counts[i - 1], counts[i]) }
 }
 
-pub fn closest_repeats(job: Job, stretches: [Stretch]) -> List<Int> {
-  proved require fit_the_bed(job, stretches) and can_finish_in(job, stretches.size - 1)
+pub spec fn has_ends(counts: [Int], first: Int, last: Int) -> Bool {
+  counts.size >= 1 and counts[0] == first and counts[counts.size - 1] == last
+}
+
+pub fn closest_repeats(job: Job, ends: Ends, stretches: [Stretch]) -> List<Int> {
+  proved require fit_the_bed(job, stretches) and can_finish_in(job, ends, stretches.size - 1)
   require not stretches.is_empty()
   claim never panics
-  claim is_fit(job, stretches, result)
+  claim is_fit(job, stretches, result) and has_ends(result, ends.first, ends.last)
 
-  ranges = corridor(job, stretches, least_departure(job, stretches))
+  ranges = corridor(job, ends, stretches, least_departure(job, ends, stretches))
     else panic("the machine can get from the first point to the last")
-  var counts: List<Int> = [job.first_repeats()]
+  var counts: List<Int> = [ends.first]
   for at in 1..stretches.size {
     invariant ranges[at - 1].low <= counts[at - 1] <= ranges[at - 1].high
 
@@ -69,10 +71,10 @@ pub fn closest_repeats(job: Job, stretches: [Stretch]) -> List<Int> {
 }
 
 // The least departure, in ticks, that has a corridor.
-fn least_departure(job: Job, stretches: [Stretch]) -> Int {
+fn least_departure(job: Job, ends: Ends, stretches: [Stretch]) -> Int {
   proved require not stretches.is_empty()
-  proved require fit_the_bed(job, stretches) and can_finish_in(job, stretches.size - 1)
-  claim 0 <= result <= furthest(job) and corridor(job, stretches, result) is not none
+  proved require fit_the_bed(job, stretches) and can_finish_in(job, ends, stretches.size - 1)
+  claim 0 <= result <= furthest(job) and corridor(job, ends, stretches, result) is not none
 
   var enough = (job.machine.needles + job.pattern.repeat) * job.swatch.stitch_ticks()
   var too_little = -1
@@ -80,7 +82,11 @@ fn least_departure(job: Job, stretches: [Stretch]) -> Int {
     invariant -1 <= too_little < enough <= furthest(job)
 
     middle = (enough + too_little) / 2
-    if corridor(job, stretches, middle) is none { too_little = middle } else { enough = middle }
+    if corridor(job, ends, stretches, middle) is none {
+      too_little = middle
+    } else {
+      enough = middle
+    }
   }
 
   enough
@@ -91,34 +97,32 @@ spec fn leads_to(job: Job, range: Range, next: Range) -> Bool {
   next.low - job.most_added() <= range.low and range.high <= next.high + job.most_removed()
 }
 
-// The counts on the bed from which that many steps can get to the final count.
-spec fn is_reach(job: Job, range: Range, steps: Int) -> Bool {
-  range.low == max(job.final_repeats() - steps * job.most_added(), job.pattern.fewest_repeats())
-    and range.high == min(
-      job.final_repeats() + steps * job.most_removed(),
-      job.pattern.most_repeats(job.machine),
-    )
+// The counts on the bed from which that many steps can get to the last count.
+spec fn is_reach(job: Job, ends: Ends, range: Range, steps: Int) -> Bool {
+  range.low == max(ends.last - steps * job.most_added(), job.pattern.fewest_repeats())
+    and range.high
+      == min(ends.last + steps * job.most_removed(), job.pattern.most_repeats(job.machine))
 }
 
 spec fn is_on_bed(job: Job, range: Range) -> Bool {
   range.low <= range.high and job.can_hold(range.low) and job.can_hold(range.high)
 }
 
-fn corridor(job: Job, stretches: [Stretch], departure: Int) -> List<Range>? {
+fn corridor(job: Job, ends: Ends, stretches: [Stretch], departure: Int) -> List<Range>? {
   require not stretches.is_empty()
   proved require fit_the_bed(job, stretches) and 0 <= departure <= furthest(job)
-  proved require can_finish_in(job, stretches.size - 1)
+  proved require can_finish_in(job, ends, stretches.size - 1)
   claim never panics
   claim if departure == furthest(job) { result is not none }
   claim if result is some(found) {
     found.size == stretches.size
-      and found[0].low <= job.first_repeats() <= found[0].high
-      and found[stretches.size - 1] == Range { low: job.final_repeats(), high: job.final_repeats() }
+      and found[0].low <= ends.first <= found[0].high
+      and found[stretches.size - 1] == Range { low: ends.last, high: ends.last }
       and every i in 0..found.size { is_on_bed(job, found[i]) }
       and every i in 1..found.size { leads_to(job, found[i - 1], found[i]) }
   }
 
-  goal = Range { low: job.final_repeats(), high: job.final_repeats() }
+  goal = Range { low: ends.last, high: ends.last }
   var ranges = List.filled(stretches.size, goal), can_finish = goal
   for at in reverse 0..stretches.size {
     invariant if at == stretches.size {
@@ -129,8 +133,8 @@ fn corridor(job: Job, stretches: [Stretch], departure: Int) -> List<Range>? {
 
     invariant every i in at + 1..ranges.size { leads_to(job, ranges[i - 1], ranges[i]) }
     invariant if departure == furthest(job) {
-      can_finish.low <= job.final_repeats() <= can_finish.high
-        and (at == stretches.size or is_reach(job, ranges[at], stretches.size - 1 - at))
+      can_finish.low <= ends.last <= can_finish.high
+        and (at == stretches.size or is_reach(job, ends, ranges[at], stretches.size - 1 - at))
         and (at == stretches.size
           or can_finish == Range {
             low: ranges[at].low - job.most_added(),
@@ -145,7 +149,7 @@ fn corridor(job: Job, stretches: [Stretch], departure: Int) -> List<Range>? {
     can_finish = Range { low: range.low - job.most_added(), high: range.high + job.most_removed() }
   }
 
-  if ranges[0].low <= job.first_repeats() <= ranges[0].high { ranges } else { none }
+  if ranges[0].low <= ends.first <= ranges[0].high { ranges } else { none }
 }
 
 // The counts that fit the bed, and are no further than `departure` from any width in the span.

@@ -4,7 +4,8 @@ import ./swatch { Length }
 fn fitted(points: [(Length, Length)], shaping_rows: [Int]) -> List<Int> {
   job = square_job(points)
   rows = square.nearest_rows(job.top().height_mm)
-  closest_repeats(job, outline.stretches_of(job.outline, square, shaping_rows, rows))
+  ends = Ends { first: job.repeats_at(job.outline[0]), last: job.repeats_at(job.top()) }
+  closest_repeats(job, ends, outline.stretches_of(job.outline, square, shaping_rows, rows))
 }
 
 test "a straight edge keeps its count" {

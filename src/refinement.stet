@@ -1,7 +1,7 @@
 // Moves a fit's stretches toward the outline, until no run of them could be a whole repeat closer.
 //
 // A stretch that moves *drags* those that are joined to it by the machine's largest steps. It's
-// *held back* if it would drag the cast-on or the final count, or if after a move of one repeat it
+// *held back* if it would drag the first or the last stretch, or if after a move of one repeat it
 // or a stretch that it dragged would overshoot the outline by more than it still fell short. A
 // stretch that holds it back is its *anchor*. So no move adds to the largest departure.
 part proofs/refinement
@@ -28,10 +28,15 @@ pub spec fn is_refined(job: Job, stretches: [Stretch], counts: [Int]) -> Bool {
   are_held(job, stretches, counts, true) and are_held(job, stretches, counts, false)
 }
 
+pub spec fn keeps_ends(before: [Int], after: [Int]) -> Bool {
+  before.size >= 1 and fit.has_ends(after, before[0], before[before.size - 1])
+}
+
 pub fn refine(job: Job, stretches: [Stretch], edit counts: List<Int>) {
   proved require is_fit(job, stretches, counts) and are_near_the_bed(job, stretches)
   claim never panics
   claim is_fit(job, stretches, counts) and is_refined(job, stretches, counts)
+  claim keeps_ends(old counts, counts)
 
   // Narrowing never frees a stretch to widen again, so one pass each way is enough.
   Pass { job, stretches, widens: true }.run(edit counts)
@@ -44,6 +49,7 @@ fn Pass.run(self, edit counts: List<Int>) {
   claim terminates
   claim @can_move(counts) and are_held(@job, @stretches, counts, @widens)
   claim if @is_held_behind(old counts) { @is_held_behind(counts) }
+  claim keeps_ends(old counts, counts)
 
   // A stretch is freed again if one that's further off drags its anchor away.
   loop {
@@ -59,6 +65,7 @@ fn Pass.sweep(self, edit counts: List<Int>) -> Bool {
   claim never panics
   claim terminates
   claim @can_move(counts) and if @is_held_behind(old counts) { @is_held_behind(counts) }
+  claim keeps_ends(old counts, counts)
   claim if result {
     @room(counts) < @room(old counts)
   } else {
@@ -126,6 +133,7 @@ fn Pass.move(self, edit counts: List<Int>, chain: Chain, anchor: Int) {
   claim never panics
   claim @can_move(counts) and if @is_held_behind(old counts) { @is_held_behind(counts) }
   claim @room(counts) < @room(old counts)
+  claim keeps_ends(old counts, counts)
 
   Chain { first, leader, last } = chain
   slack = min(@slack(counts, leader, first - 1), @slack(counts, leader, last + 1))

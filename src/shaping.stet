@@ -159,7 +159,11 @@ fn closest_plan(job: Job, shaping_rows: [Int], rows: Row) -> Plan {
   stretches = stretches_of(job.outline, job.swatch, shaping_rows, rows)
   proof can_be_fitted(job, shaping_rows, rows, stretches)
   proof can_be_refined(job, shaping_rows, rows, stretches)
-  var repeats = fit.closest_repeats(job, stretches)
+  var repeats = fit.closest_repeats(
+    job,
+    fit.Ends { first: job.first_repeats(), last: job.final_repeats() },
+    stretches,
+  )
   refine(job, stretches, edit repeats)
   departure = departures.largest(job, stretches, repeats)
   cast_on = job.stitches_at(job.outline[0])

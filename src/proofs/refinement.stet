@@ -74,7 +74,7 @@ spec fn Pass.is_chain(self, counts: [Int], chain: Chain) -> Bool {
     and (last == counts.size - 1 or slack_of(@job, counts, @widens, leader, last + 1) != 0)
 }
 
-// Whether a chain has neither end of the piece, and none of it overshoots more than `anchor`.
+// Whether a chain has neither end of the fit, and none of it overshoots more than `anchor`.
 spec fn Pass.overshoots_most(self, counts: [Int], chain: Chain, anchor: Int) -> Bool {
   0 < chain.first <= anchor <= chain.last < counts.size - 1
     and counts.size == @stretches.size
@@ -207,7 +207,9 @@ pub proof fn no_other_is_a_repeat_closer(
   ticks: Int,
   at: Int,
 ) {
-  require is_fit(job, stretches, counts) and is_fit(job, stretches, other)
+  require is_fit(job, stretches, counts)
+    and is_fit(job, stretches, other)
+    and keeps_ends(counts, other)
   require is_refined(job, stretches, counts) and 0 <= at < counts.size and other[at] != counts[at]
   require every i in 0..counts.size {
     other[i] == counts[i] or departures.covers(job, stretches[i].span, other[i], ticks)

@@ -12,7 +12,12 @@ proof fn can_be_fitted(job: Job, shaping_rows: [Int], rows: Int, stretches: [out
     stretch.span.narrowest <= stretch.bottom_width <= stretch.span.widest
   }
 
-  claim fit.fit_the_bed(job, stretches) and fit.can_finish_in(job, stretches.size - 1)
+  claim fit.fit_the_bed(job, stretches)
+    and fit.can_finish_in(
+      job,
+      fit.Ends { first: job.first_repeats(), last: job.final_repeats() },
+      stretches.size - 1,
+    )
 
   prove every point in job.outline {
     bounds.point_width(job.swatch, point) <= fit.furthest(job)

@@ -40,6 +40,11 @@ fn can_cast_off(from: Point, to: Point) -> Bool {
   from.width_mm > to.width_mm and from.width_mm - to.width_mm >= to.height_mm - from.height_mm
 }
 
+// An unmarked part of an outline has its points from `first` to `last`. The spans of the cast-offs
+// beside it leave it the heights between `bottom` and `top`, in ticks, and the shaping rows
+// `start..end`. If those spans meet, it has none of either.
+pub data Part { first: Int, last: Int, bottom: Int, top: Int, start: Int, end: Int }
+
 // The least and the greatest width of a part of an outline, in ticks, rounded outward.
 pub data Span { narrowest: Int, widest: Int }
 

@@ -108,9 +108,16 @@ fn slope_between(job: Job, shaping_rows: [Int], from: Point, to: Point) -> Slope
   claim result.needed == steepness.stitches_needed(job, from, to)
   claim result.possible == steepness.stitches_possible(job, from, to)
 
+  slope_on(job, from, to, steps_between(job, shaping_rows, from, to))
+}
+
+pub fn slope_on(job: Job, from: Point, to: Point, rows: Int) -> Slope {
+  claim result.from == from and result.to == to
+  claim result.needed == steepness.stitches_needed(job, from, to)
+  claim result.possible == rows * steepness.stitches_per_step(job, from, to)
+
   change = job.stitches_at(to) - job.stitches_at(from)
-  steps = steps_between(job, shaping_rows, from, to)
-  Slope { from, to, needed: change.abs(), possible: steps * largest_step(job, change) }
+  Slope { from, to, needed: change.abs(), possible: rows * largest_step(job, change) }
 }
 
 // The most stitches that one step can move in the direction of `change`.

@@ -4,7 +4,7 @@ part proofs/zigzags
 
 import ./job { Job }
 import ./outline { Point }
-import ./slopes { Slope, are_shaping_rows, count_between, largest_step }
+import ./slopes { Slope, are_shaping_rows, count_between, slope_on }
 import ./steepness { is_leg, is_zigzag, zigzags_have_rows }
 
 // Whether a slope ends a zigzag whose other legs leave it too few rows, and has the true numbers.
@@ -160,14 +160,4 @@ fn steps_to_cross(job: Job, from: Point, to: Point) -> Size {
 
   // If the machine can't move a whole repeat, slopes.stet refuses any slope that has one.
   repeats.ceil_div(max(if gain > 0 { job.most_added() } else { job.most_removed() }, 1))
-}
-
-fn slope_on(job: Job, from: Point, to: Point, rows: Int) -> Slope {
-  proved require 0 <= rows < steepness.steps_to_cross(job, from, to)
-  claim result.from == from and result.to == to
-  claim result.needed == steepness.stitches_needed(job, from, to)
-  claim result.possible == rows * steepness.stitches_per_step(job, from, to)
-
-  change = job.stitches_at(to) - job.stitches_at(from)
-  Slope { from, to, needed: change.abs(), possible: rows * largest_step(job, change) }
 }

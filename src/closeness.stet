@@ -1,27 +1,30 @@
 // What it means for the whole of an edge to fit, in terms for claims to use.
 part proofs/closeness
 
-import ./departures { is_within }
+import ./departures { is_near, is_within }
 import ./fit
 import ./instructions { Step }
 import ./job { Job }
-import ./outline { Stretch, are_stretches_of, rows_below, top_row }
+import ./layouts { Layout }
+import ./outline { Part, Stretch, are_stretches_of, rows_below, top_row }
 import ./refinement
 import ./steps { has_counts, is_allowed_count, stitches_in_row, total_rows }
 
 // A *knitting* lists the stitches in each row, and then the final count.
-spec fn is_permitted(job: Job, knitting: [Int]) -> Bool {
+spec fn is_permitted(job: Job, layout: Layout, knitting: [Int]) -> Bool {
   every stitches in knitting { is_allowed_count(job, stitches) } and every row in 1..knitting.size {
     change = knitting[row] - knitting[row - 1]
-    -job.machine.max_decrease <= change <= job.machine.max_increase
+    (layout.spans_row(job, row) or -job.machine.max_decrease <= change <= job.machine.max_increase)
       and (change == 0 or job.pattern.permits_shaping(job.machine, row))
   }
 }
 
 // Whether a permitted knitting differs from the steps only in the rows from `first` to `last`, and
-// keeps those within that many ticks of the outline. The cast-on and the final count are fixed.
+// keeps those within that many ticks of the outline. The cast-on and the final count are fixed,
+// and so are the counts on both sides of a row top that's in a cast-off's span.
 spec fn is_alternative(
   job: Job,
+  layout: Layout,
   cast_on: Int,
   steps: [Step],
   knitting: [Int],
@@ -30,25 +33,34 @@ spec fn is_alternative(
   ticks: Int,
 ) -> Bool {
   1 <= first <= last <= knitting.size == total_rows(steps) + 1
-    and is_permitted(job, knitting)
-    and every row in first..last + 1 { is_within(job, row, knitting[row - 1], ticks) }
+    and is_permitted(job, layout, knitting)
+    and every row in first..last + 1 { is_within(job, layout, row, knitting[row - 1], ticks) }
     and every row in 1..knitting.size + 1 {
       knitting[row - 1] == stitches_in_row(cast_on, steps, row)
-        or (first <= row <= last and 1 < row < knitting.size)
+        or (first <= row <= last
+          and 1 < row < knitting.size
+          and not layout.spans_row(job, row - 1)
+          and not layout.spans_row(job, row))
     }
 }
 
 // Whether no run of rows could be knitted a whole repeat closer: however near an alternative gets,
 // the steps keep the same rows less than a repeat further off.
-pub spec fn fits_everywhere(job: Job, cast_on: Int, steps: [Step]) -> Bool {
+pub spec fn fits_everywhere(job: Job, layout: Layout, cast_on: Int, steps: [Step]) -> Bool {
   repeat_width = job.pattern.repeat * job.swatch.washed_width_mm.units
   every knitting: List<Int> {
     every first: Int {
       every last: Int {
         every ticks: Int {
-          if is_alternative(job, cast_on, steps, knitting, first, last, ticks) {
+          if is_alternative(job, layout, cast_on, steps, knitting, first, last, ticks) {
             every row in first..last + 1 {
-              is_within(job, row, stitches_in_row(cast_on, steps, row), ticks + repeat_width - 1)
+              is_within(
+                job,
+                layout,
+                row,
+                stitches_in_row(cast_on, steps, row),
+                ticks + repeat_width - 1,
+              )
             }
           }
         }

@@ -1,11 +1,12 @@
-import ./fixtures { square, square_job }
+import ./fixtures { square, square_job, whole_part }
 import ./swatch { Length }
 
 fn fitted(points: [(Length, Length)], shaping_rows: [Int]) -> List<Int> {
   job = square_job(points)
   rows = square.nearest_rows(job.top().height_mm)
   ends = Ends { first: job.repeats_at(job.outline[0]), last: job.repeats_at(job.top()) }
-  closest_repeats(job, ends, outline.stretches_of(job.outline, square, shaping_rows, rows))
+  part = whole_part(job.outline, shaping_rows, rows)
+  closest_repeats(job, ends, outline.stretches_of(job.outline, square, shaping_rows, rows, part))
 }
 
 test "a straight edge keeps its count" {

@@ -2,7 +2,7 @@ import json
 import ./instructions { Instruction, Run }
 import ./job { Job }
 import ./machine { Machine }
-import ./outline { Outline, Point }
+import ./outline { Outline, Part, Point }
 import ./pattern { Pattern, Row, RowRange }
 import ./swatch { Length, Swatch }
 
@@ -38,6 +38,12 @@ pub fn line(from: (Length, Length), to: (Length, Length), points: Size) -> List<
 
 fn part_way(from: Length, to: Length, done: Int, parts: Int) -> Length {
   Length.units((2 * (from.units * (parts - done) + to.units * done) + parts) / (2 * parts))
+}
+
+// The only part of an outline that has no cast-off, on the square swatch.
+pub fn whole_part(outline: Outline, shaping_rows: [Int], rows: Int) -> Part {
+  top = (rows + 1) * square.row_ticks()
+  Part { first: 0, last: outline.size - 1, bottom: 0, top, start: 0, end: shaping_rows.size }
 }
 
 pub fn forbidding(from: Row, to: Row) -> Pattern {

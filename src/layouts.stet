@@ -23,7 +23,8 @@ pub fn layout_of(job: Job, rows: Row) -> Layout fails Slope {
 }
 
 fn part_below(job: Job, shaping_rows: [Int], rows: Row, placed: [CastOff], at: Int) -> Part {
-  (below, above) = (placed.get(at - 1), placed.get(at))
+  below: read CastOff? = placed.get(at - 1)
+  above: read CastOff? = placed.get(at)
   Part {
     first: below?.marks.last else 0,
     last: above?.marks.first else (job.outline.size - 1),
@@ -33,6 +34,12 @@ fn part_below(job: Job, shaping_rows: [Int], rows: Row, placed: [CastOff], at: I
     top: above?.bottom else ((rows + 1) * job.swatch.row_ticks()),
     start: below?.end else 0,
     end: above?.start else shaping_rows.size,
+  }
+}
+
+pub spec fn Layout.spans_row(self, job: Job, row: Int) -> Bool {
+  any cast_off in @cast_offs {
+    cast_off.bottom <= row * job.swatch.washed_height_mm.units <= cast_off.top
   }
 }
 

@@ -70,25 +70,45 @@ spec fn Span.between(self, bottom: Int, top: Int) -> Window {
   Window { bottom, top, narrowest: @narrowest, widest: @widest }
 }
 
-pub spec fn Span.window(self, swatch: Swatch, below: Int, top: Int) -> Window {
-  @between(below * swatch.washed_height_mm.units, top * swatch.washed_height_mm.units)
+// The part's heights from above one row up to another.
+pub spec fn Part.window(
+  self,
+  swatch: Swatch,
+  below: Int,
+  top: Int,
+  narrowest: Int,
+  widest: Int,
+) -> Window {
+  row_height = swatch.washed_height_mm.units
+  Window {
+    bottom: max(below * row_height, @bottom),
+    top: min(top * row_height, @top),
+    narrowest,
+    widest,
+  }
 }
 
-// Whether each stretch names its rows, and spans just the widths that the outline takes beside
-// them.
+pub spec fn Span.window(self, swatch: Swatch, part: Part, below: Int, top: Int) -> Window {
+  part.window(swatch, below, top, @narrowest, @widest)
+}
+
+// Whether each of a part's stretches names its rows, and spans just the widths that the outline
+// takes beside them, at the part's heights.
 pub spec fn are_stretches_of(
   outline: Outline,
   swatch: Swatch,
   shaping_rows: [Int],
   rows: Int,
+  part: Part,
   stretches: [Stretch],
 ) -> Bool {
-  stretches.size == shaping_rows.size + 1 and every i in 0..stretches.size {
+  stretches.size == part.end - part.start + 1 and every i in 0..stretches.size {
     stretches[i].is_beside(
       outline,
       swatch,
-      rows_below(shaping_rows, i),
-      top_row(shaping_rows, rows, i),
+      part,
+      rows_below(shaping_rows, part.start + i),
+      top_row(shaping_rows, rows, part.start + i),
       rows,
     )
   }
@@ -98,40 +118,46 @@ pub spec fn Stretch.is_beside(
   self,
   outline: Outline,
   swatch: Swatch,
+  part: Part,
   below: Int,
   top: Int,
   rows: Int,
 ) -> Bool {
   @from_row == min(below + 1, rows)
     and @to_row == min(top, rows)
-    and @span.window(swatch, below, top).just_holds(swatch, outline)
+    and @span.window(swatch, part, below, top).just_holds(swatch, outline)
 }
 
-// Cuts a piece after each shaping row. The last stretch has the final stitch count. If the piece
-// ends on a shaping row, that stretch has no row of its own, and is named after that one.
+// Cuts a part after each shaping row. A piece's last stretch has the final stitch count. If the
+// piece ends on a shaping row, that stretch has no row of its own, and is named after that one.
 pub fn stretches_of(
   outline: Outline,
   swatch: Swatch,
   shaping_rows: [Int],
   rows: Int,
+  part: Part,
 ) -> List<Stretch> {
   proved require 0 <= rows <= max_rows and every row in shaping_rows { 1 <= row <= rows }
   proved require every i in 1..shaping_rows.size { shaping_rows[i - 1] < shaping_rows[i] }
   claim never panics
-  claim result.size == shaping_rows.size + 1
   claim every stretch in result {
     stretch.span.narrowest <= stretch.bottom_width <= stretch.span.widest
   }
 
-  claim are_stretches_of(outline, swatch, shaping_rows, rows, result)
+  claim are_stretches_of(outline, swatch, shaping_rows, rows, part, result)
 
-  List.filled_by(shaping_rows.size + 1, i => {
-    below = if i == 0 { 0 } else { shaping_rows[i - 1] }
+  List.filled_by(part.end - part.start + 1, i => {
+    at = part.start + i
+    below = if at == 0 { 0 } else { shaping_rows[at - 1] }
 
     // The outline may end up to half a row above the last row.
-    top = if i == shaping_rows.size { rows + 1 } else { shaping_rows[i] }
-    (bottom_width, span) =
-      widths_between(outline, swatch, below * swatch.row_ticks(), top * swatch.row_ticks())
+    top = if at == shaping_rows.size { rows + 1 } else { shaping_rows[at] }
+    (bottom_width, span) = widths_between(
+      outline,
+      swatch,
+      max(below * swatch.row_ticks(), part.bottom),
+      min(top * swatch.row_ticks(), part.top),
+    )
     Stretch { from_row: min(below + 1, rows), to_row: min(top, rows), bottom_width, span }
   })
 }

@@ -1,11 +1,12 @@
-import ./fixtures { square, through }
+import ./fixtures { square, through, whole_part }
 
 fn between(narrowest: Length, widest: Length) -> Span {
   Span { narrowest: square.width_ticks(narrowest), widest: square.width_ticks(widest) }
 }
 
 fn spans(outline: Outline, shaping_rows: [Int], rows: Int) -> List<Span> {
-  stretches_of(outline, square, shaping_rows, rows).map(stretch => stretch.span)
+  stretches_of(outline, square, shaping_rows, rows, whole_part(outline, shaping_rows, rows))
+    .map(stretch => stretch.span)
 }
 
 test "a stretch spans the widths at its ends, and at the points inside it" {

@@ -15,6 +15,7 @@ pub type Code =
   | too_long
   | too_narrow
   | too_wide
+  | cast_off_too_large
   | too_steep
   | out_of_tolerance
   | needs_padding
@@ -24,6 +25,8 @@ pub data Problem is Json {
   error: Code,
   message: Text,
   point: Point? = none,
+  row: Int? = none,
+  stitches: Int? = none,
   slope: Slope? = none,
   departure: Departure? = none,
   bytes: Int? = none,
@@ -40,14 +43,17 @@ pub fn of_unknown(unknown: Unknown) -> Problem {
   }
 }
 
-// Whether a problem has the refusal's code, and its point, slope or departure.
+// Whether a problem has the refusal's code, and its point, step, slope or departure.
 pub spec fn Problem.reports(self, refusal: Refusal) -> Bool {
   match refusal {
     :too_short => @error == :too_short
     :too_long(_) => @error == :too_long
     :too_narrow(point) => @error == :too_narrow and @point == point.unmarked()
     :too_wide(point, _) => @error == :too_wide and @point == point.unmarked()
-    :too_steep(slope) | :too_crowded(slope) => @error == :too_steep and @slope == slope.unmarked()
+    :cast_off_too_large(row, stitches) =>
+      @error == :cast_off_too_large and @row == row and @stitches == stitches
+    :too_steep(slope) | :too_crowded(slope) | :out_of_rows(slope) =>
+      @error == :too_steep and @slope == slope.unmarked()
     :out_of_tolerance(departure) => @error == :out_of_tolerance and @departure == departure
   }
 }
@@ -71,6 +77,12 @@ pub fn of_refusal(refusal: Refusal) -> Problem {
       message: "at {point.height_mm} mm up, a row takes {stitches} needles, and the bed has fewer",
       point: point.unmarked(),
     }
+    :cast_off_too_large(row, stitches) => Problem {
+      error: :cast_off_too_large,
+      message: "row {row} casts off {stitches}, and the machine can't cast off that many at once",
+      row,
+      stitches,
+    }
     :too_steep(slope) => Problem {
       error: :too_steep,
       message: describe(slope, "permitted rows"),
@@ -79,6 +91,11 @@ pub fn of_refusal(refusal: Refusal) -> Problem {
     :too_crowded(slope) => Problem {
       error: :too_steep,
       message: describe(slope, "the permitted rows that the slopes below it leave"),
+      slope: slope.unmarked(),
+    }
+    :out_of_rows(slope) => Problem {
+      error: :too_steep,
+      message: describe(slope, "the permitted rows that are left for it"),
       slope: slope.unmarked(),
     }
     :out_of_tolerance(departure) => Problem {

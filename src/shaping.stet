@@ -2,16 +2,15 @@
 part proofs/shaping
 
 import json { Json }
-import ./bounds
 import ./closeness
 import ./corners { corners_of }
 import ./departures { Departure }
-import ./fit
+import ./edges
 import ./instructions { Instruction, compact, expanded, is_compact }
 import ./job { Job }
-import ./outline { Point, stretches_of }
+import ./layouts { Layout, layout_of }
+import ./outline { Point }
 import ./pattern { Row }
-import ./refinement { refine }
 import ./slopes { Slope }
 import ./steepness
 import ./steps {
@@ -35,8 +34,10 @@ pub type Refusal =
   | too_long(rows: Int)
   | too_narrow(Point)
   | too_wide(Point, stitches: Int)
+  | cast_off_too_large(row: Int, stitches: Int)
   | too_steep(Slope)
   | too_crowded(Slope)  // too steep for the rows that the slopes below it leave
+  | out_of_rows(Slope)  // too steep for the rows that cast-offs leave, or a cast-off that has none
   | out_of_tolerance(Departure)
 
 spec fn is_deserved(job: Job, is_corner: [Bool], tolerance: Length?, refusal: Refusal) -> Bool {
@@ -52,14 +53,24 @@ spec fn is_deserved(job: Job, is_corner: [Bool], tolerance: Length?, refusal: Re
     :too_steep(slope) => slope.needed > slope.possible and slope.is_worst(job, is_corner)
     :too_crowded(slope) =>
       slope.needed > slope.possible and zigzags.is_crowded(job, is_corner, slope)
+    :cast_off_too_large(_, stitches) => stitches > job.machine.max_cast_off
+    :out_of_rows(slope) => slope.needed > slope.possible
     :out_of_tolerance(departure) => tolerance is some(most) and departure.mm > most
   }
 }
 
-spec fn Plan.keeps_to(self, job: Job, tolerance: Length?) -> Bool {
+spec fn Plan.keeps_to(self, job: Job, layout: Layout, tolerance: Length?) -> Bool {
   most = tolerance else return true
   @departure.mm <= most
-    and departures.stays_within(job, @cast_on, expanded(@instructions), 1, @rows + 1, most.units)
+    and departures.stays_within(
+      job,
+      layout,
+      @cast_on,
+      expanded(@instructions),
+      1,
+      @rows + 1,
+      most.units,
+    )
 }
 
 pub fn plan(job: Job, tolerance: Length? = none) -> Plan fails Refusal {
@@ -94,12 +105,23 @@ pub fn plan(job: Job, tolerance: Length? = none) -> Plan fails Refusal {
 
   // No row is further from the outline than the stated departure, which isn't overstated either.
   claim if succeeds {
-    result.departure.is_true_of(job, result.cast_on, expanded(result.instructions), result.rows)
+    result.departure.is_true_of(
+      job,
+      layout_of(job, result.rows),
+      result.cast_on,
+      expanded(result.instructions),
+      result.rows,
+    )
   }
 
   // A poor fit in one place never excuses a poor fit in another.
   claim if succeeds {
-    closeness.fits_everywhere(job, result.cast_on, expanded(result.instructions))
+    closeness.fits_everywhere(
+      job,
+      layout_of(job, result.rows),
+      result.cast_on,
+      expanded(result.instructions),
+    )
   }
 
   // An outline that's anywhere too narrow or too wide gets no instructions.
@@ -131,48 +153,45 @@ pub fn plan(job: Job, tolerance: Length? = none) -> Plan fails Refusal {
   claim if fails refusal and refusal is :too_steep(_) | :too_crowded(_) { not is_excused }
 
   // No row is further from the outline than the tolerance.
-  claim if succeeds { result.keeps_to(job, tolerance) }
+  claim if succeeds { result.keeps_to(job, layout_of(job, result.rows), tolerance) }
 
   rows = row_count(job)
   check_widths(job)
-  shaping_rows = job.pattern.shaping_rows(job.machine, rows)
-  if tolerance is none or not can_make_up(job, shaping_rows, rows) {
-    check_slopes(job, shaping_rows)
+  layout = layout_of(job, rows) catch slope {
+    check_slopes(job, [])
+    fail :out_of_rows(slope)
   }
 
+  if layout.oversized_step(job) is some((row, stitches)) { fail :cast_off_too_large(row, stitches) }
+  short_part = layout.short_part(job)
+  if tolerance is none or short_part is not none or not passes_without_forbidden_rows(job, rows) {
+    check_slopes(job, layout.shaping_rows)
+  }
+
+  if short_part is some(slope) { fail :out_of_rows(slope) }
+
   proof steepness.passing_slopes_can_be_knitted(job, corners_of(job.outline))
-  closest = closest_plan(job, shaping_rows, rows)
+  closest = closest_plan(job, layout)
   if tolerance is some(most) and closest.departure.mm > most {
     fail :out_of_tolerance(closest.departure)
   }
 
-  proof departure_bounds_every_row(job, closest, tolerance)
+  proof departure_bounds_every_row(job, layout, closest, tolerance)
   closest
 }
 
 // This isn't given the tolerance, which must never change a plan.
-fn closest_plan(job: Job, shaping_rows: [Int], rows: Row) -> Plan {
-  proved require slopes.are_shaping_rows(job, shaping_rows) and steepness.can_reach_the_top(job)
-  proved require rows == job.swatch.nearest_rows(job.top().height_mm)
+fn closest_plan(job: Job, layout: Layout) -> Plan {
   proved require every point in job.outline { job.can_hold(job.repeats_at(point)) }
 
-  stretches = stretches_of(job.outline, job.swatch, shaping_rows, rows)
-  proof can_be_fitted(job, shaping_rows, rows, stretches)
-  proof can_be_refined(job, shaping_rows, rows, stretches)
-  var repeats = fit.closest_repeats(
-    job,
-    fit.Ends { first: job.first_repeats(), last: job.final_repeats() },
-    stretches,
-  )
-  refine(job, stretches, edit repeats)
-  departure = departures.largest(job, stretches, repeats)
+  fits = layout.parts.map(part => edges.fit_part(job, layout, part))
+  repeats = edges.join(layout, fits)
+  departure = departures.largest(job, fits)
   cast_on = job.stitches_at(job.outline[0])
-  steps = steps_through(job, shaping_rows, repeats, rows)
-  proof departures.is_true(job, shaping_rows, rows, stretches, repeats, cast_on, steps, departure)
-  proof closeness.refined_fits_everywhere(job, shaping_rows, stretches, repeats, cast_on, steps)
+  steps = steps_through(job, layout, repeats)
   Plan {
-    rows,
-    height_mm: job.swatch.height_of(rows),
+    rows: layout.rows,
+    height_mm: job.swatch.height_of(layout.rows),
     cast_on,
     final_stitches: job.stitches_at(job.top()),
     departure,
@@ -195,19 +214,17 @@ fn check_slopes(job: Job, shaping_rows: [Int]) fails Refusal {
   }
 }
 
-fn can_make_up(job: Job, shaping_rows: [Int], rows: Row) -> Bool {
-  proved require slopes.are_shaping_rows(job, shaping_rows)
-    and rows == job.swatch.nearest_rows(job.top().height_mm)
+fn passes_without_forbidden_rows(job: Job, rows: Row) -> Bool {
+  proved require rows == job.swatch.nearest_rows(job.top().height_mm)
   claim never panics
-  claim result == steepness.can_make_up(job, corners_of(job.outline))
+  claim result == steepness.slopes_have_rows(job.without_forbidden_rows(), corners_of(job.outline))
 
   unforbidden = job.without_forbidden_rows()
   check_slopes(unforbidden, unforbidden.pattern.shaping_rows(job.machine, rows)) catch _ {
     return false
   }
 
-  change = job.stitches_at(job.top()) - job.stitches_at(job.outline[0])
-  change.abs() <= shaping_rows.size * slopes.largest_step(job, change)
+  true
 }
 
 fn row_count(job: Job) -> Row fails Refusal {

@@ -1,4 +1,4 @@
-import ./fixtures { flat_bed, notation, square, square_job, through }
+import ./fixtures { flat_bed, marked_job, notation, square, square_job, through }
 import ./machine { Machine }
 import ./pattern { Pattern, RowRange }
 import ./swatch { Swatch }
@@ -75,4 +75,15 @@ test "a piece has from 1 to 10,000 rows" {
   longest = square_job([(0, 9), (10_000, 9)])
   expect written(longest) == "1x(10000:0)"
   expect plan(Job { ..longest, swatch: Swatch { ..square, rows: 101 } }) fails :too_long(10_100)
+}
+
+test "a cast-off isn't counted with a decrease of the same size" {
+  job = marked_job("0,200 50,200 50,190 100,190 100,180* 150,180")
+  expect written(job) == "1x(20:-3) 1x(20:-3*) 1x(20:0)"
+  expect plan(job).departure.mm == 0
+}
+
+test "two cast-offs that share a row make one step" {
+  expect written(marked_job("0,200 99,200 99,197* 101,197 101,190* 200,190"))
+    == "1x(40:-3*) 1x(40:0)"
 }

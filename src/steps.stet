@@ -2,6 +2,7 @@
 import ./fit
 import ./instructions { Step }
 import ./job { Job }
+import ./layouts { Layout }
 import ./outline { rows_below, top_row }
 
 pub spec fn total_rows(steps: [Step]) -> Int { steps.sum(step => step.rows) }
@@ -20,12 +21,20 @@ pub spec fn is_allowed_count(job: Job, stitches: Int) -> Bool {
     and (stitches - job.pattern.edge_stitches) % job.pattern.repeat == 0
 }
 
+spec fn machine_can_move(job: Job, step: Step) -> Bool {
+  if step.cast_off {
+    -job.machine.max_cast_off <= step.change < 0
+  } else {
+    -job.machine.max_decrease <= step.change <= job.machine.max_increase
+  }
+}
+
 // Works the steps as a knitter would, and checks each on the row where it falls.
 pub spec fn is_knittable(job: Job, cast_on: Int, steps: [Step]) -> Bool {
   last = steps.last() else return is_allowed_count(job, cast_on)
   is_knittable(job, cast_on, steps[..steps.size - 1])
     and last.rows >= 1
-    and -job.machine.max_decrease <= last.change <= job.machine.max_increase
+    and machine_can_move(job, last)
     and (last.change == 0 or job.pattern.permits_shaping(job.machine, total_rows(steps)))
     and is_allowed_count(job, cast_on + total_change(steps))
 }
@@ -51,17 +60,20 @@ proof fn earlier_rows_stay(cast_on: Int, steps: [Step], next: Step) {
   }
 }
 
-// Whether the steps knit every row of each stretch with that stretch's count.
+// Whether the steps knit every row of each stretch with that stretch's count. The first of them
+// has `start` shaping rows below it.
 pub spec fn has_counts(
   job: Job,
   shaping_rows: [Int],
+  start: Int,
   repeats: [Int],
   rows: Int,
   cast_on: Int,
   steps: [Step],
 ) -> Bool {
   every i in 0..repeats.size {
-    every row in rows_below(shaping_rows, i) + 1..top_row(shaping_rows, rows, i) + 1 {
+    every row in rows_below(shaping_rows, start + i) + 1
+        ..top_row(shaping_rows, rows, start + i) + 1 {
       stitches_in_row(cast_on, steps, row)
         == job.pattern.edge_stitches + repeats[i] * job.pattern.repeat
     }
@@ -69,7 +81,9 @@ pub spec fn has_counts(
 }
 
 // `repeats[i]` is the count below `shaping_rows[i]`, and `repeats[i + 1]` is the count above it.
-pub fn steps_through(job: Job, shaping_rows: [Int], repeats: [Int], rows: Size) -> List<Step> {
+pub fn steps_through(job: Job, layout: Layout, repeats: [Int]) -> List<Step> {
+  spec shaping_rows = layout.shaping_rows
+  spec rows = layout.rows
   proved require repeats.size == shaping_rows.size + 1
   proved require every row in shaping_rows {
     1 <= row <= rows and job.pattern.permits_shaping(job.machine, row)
@@ -83,11 +97,11 @@ pub fn steps_through(job: Job, shaping_rows: [Int], repeats: [Int], rows: Size) 
   claim is_knittable(job, cast_on, result) and total_rows(result) == rows
   claim cast_on + total_change(result) == job.pattern.stitches(repeats[repeats.size - 1])
   claim shapes_in_every_step(result)
-  claim has_counts(job, shaping_rows, repeats, rows, cast_on, result)
+  claim has_counts(job, shaping_rows, 0, repeats, rows, cast_on, result)
 
   proof whole_repeats_are_allowed(job, repeats[0])
   var steps = List<Step>(), knitted = 0
-  for at, row in shaping_rows {
+  for at, row in layout.shaping_rows {
     invariant 0 <= knitted <= if at == 0 { 0 } else { shaping_rows[at - 1] }
     invariant is_knittable(job, cast_on, steps) and total_rows(steps) == knitted
     invariant cast_on + total_change(steps) == job.pattern.stitches(repeats[at])
@@ -104,16 +118,17 @@ pub fn steps_through(job: Job, shaping_rows: [Int], repeats: [Int], rows: Size) 
     proof whole_repeats_are_allowed(job, repeats[at + 1])
     change = (repeats[at + 1] - repeats[at]) * job.pattern.repeat
     if change != 0 {
-      proof earlier_rows_stay(cast_on, steps, Step { rows: row - knitted, change })
-      steps.push(Step { rows: row - knitted, change })
+      step = Step { rows: row - knitted, change, cast_off: layout.is_in_span(at) }
+      proof earlier_rows_stay(cast_on, steps, step)
+      steps.push(step)
       knitted = row
     }
   }
 
   proof whole_repeats_are_allowed(job, repeats[repeats.size - 1])
-  if knitted < rows {
+  if knitted < layout.rows {
     proof earlier_rows_stay(cast_on, steps, Step { rows: rows - knitted, change: 0 })
-    steps.push(Step { rows: rows - knitted, change: 0 })
+    steps.push(Step { rows: layout.rows - knitted, change: 0 })
   }
 
   steps

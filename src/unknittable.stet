@@ -10,15 +10,20 @@ spec fn ends_between(job: Job, from: Point, to: Point, row: Int) -> Bool {
   from.height_mm.units * job.swatch.rows < height < to.height_mm.units * job.swatch.rows
 }
 
-// The stitches that are added on rows which end above one point and below another.
+// The stitches that ordinary steps add on rows which end above one point and below another.
 spec fn added_between(job: Job, steps: [Step], from: Point, to: Point) -> Int {
   last = steps.last() else return 0
   added_between(job, steps[..steps.size - 1], from, to)
-    + if ends_between(job, from, to, total_rows(steps)) { last.change } else { 0 }
+    + if ends_between(job, from, to, total_rows(steps)) and not last.cast_off {
+      last.change
+    } else {
+      0
+    }
 }
 
 // If a slope needs more stitches than are said to be possible, no way of knitting the piece that
-// keeps to the machine and the pattern moves them on the rows between its points.
+// keeps to the machine and the pattern moves them on the rows between its points, unless it casts
+// them off.
 pub proof fn steep_slope_is_unknittable(
   job: Job,
   from: Point,

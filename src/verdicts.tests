@@ -144,6 +144,7 @@ pub fn check_refusal(job: Job, refusal: Refusal) {
     }
     :too_steep(slope) => check_slope(job, slope)
     :too_crowded(slope) => check_crowded_slope(job, slope)
+    :cast_off_too_large(_, _) | :out_of_rows(_) => panic("the outline has no marks")
     :out_of_tolerance(_) => panic("no tolerance was given")
   }
 }
@@ -183,6 +184,7 @@ fn checked_verdict(job: Job) -> Text {
       :too_wide(_, _) => "wide"
       :too_steep(slope) => cause(job, slope)
       :too_crowded(_) => "crowded"
+      :cast_off_too_large(_, _) | :out_of_rows(_) => panic("the outline has no marks")
       :out_of_tolerance(_) => panic("no tolerance was given")
     }
   }

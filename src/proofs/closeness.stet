@@ -1,12 +1,19 @@
 // Why a fit that's refined stretch by stretch can't be beaten by any knitting, row by row.
 part of closeness
 
-spec fn is_cut_at(job: Job, shaping_rows: [Int], rows: Int, stretches: [Stretch]) -> Bool {
-  rows >= 1
+spec fn is_cut_at(
+  job: Job,
+  layout: Layout,
+  part: Part,
+  shaping_rows: [Int],
+  rows: Int,
+  stretches: [Stretch],
+) -> Bool {
+  rows == layout.rows
     and shaping_rows == job.pattern.permitted_rows(job.machine, rows)
     and every row in shaping_rows { 1 <= row <= rows }
     and every i in 1..shaping_rows.size { shaping_rows[i - 1] < shaping_rows[i] }
-    and are_stretches_of(job.outline, job.swatch, shaping_rows, rows, stretches)
+    and are_stretches_of(job.outline, job.swatch, shaping_rows, rows, part, stretches)
 }
 
 // Whether a knitting has these counts of repeats, one for each stretch.
@@ -28,20 +35,23 @@ spec fn repeats_of(job: Job, shaping_rows: [Int], knitting: [Int]) -> [Int] {
 // No permitted row is inside a stretch, so the count can't change there.
 proof fn stretch_is_straight(
   job: Job,
+  layout: Layout,
+  part: Part,
   shaping_rows: [Int],
   stretches: [Stretch],
   knitting: [Int],
   i: Int,
   row: Int,
 ) {
-  require is_cut_at(job, shaping_rows, knitting.size - 1, stretches) and is_permitted(job, knitting)
+  require is_cut_at(job, layout, part, shaping_rows, knitting.size - 1, stretches)
+    and is_permitted(job, layout, knitting)
   require 0 <= i <= shaping_rows.size
   require rows_below(shaping_rows, i) < row <= top_row(shaping_rows, knitting.size - 1, i)
   decreases row
   claim knitting[row - 1] == knitting[rows_below(shaping_rows, i)]
 
   if row - 1 > rows_below(shaping_rows, i) {
-    stretch_is_straight(job, shaping_rows, stretches, knitting, i, row - 1)
+    stretch_is_straight(job, layout, part, shaping_rows, stretches, knitting, i, row - 1)
     prove every k in 0..shaping_rows.size {
       every j in 0..k { shaping_rows[j] < shaping_rows[k] }
     }
@@ -57,8 +67,16 @@ proof fn permitted_row_is_listed(job: Job, rows: Int, row: Int) {
   }
 }
 
-proof fn knitting_is_a_fit(job: Job, shaping_rows: [Int], stretches: [Stretch], knitting: [Int]) {
-  require is_cut_at(job, shaping_rows, knitting.size - 1, stretches) and is_permitted(job, knitting)
+proof fn knitting_is_a_fit(
+  job: Job,
+  layout: Layout,
+  part: Part,
+  shaping_rows: [Int],
+  stretches: [Stretch],
+  knitting: [Int],
+) {
+  require is_cut_at(job, layout, part, shaping_rows, knitting.size - 1, stretches)
+    and is_permitted(job, layout, knitting)
   require knitting[0] == job.pattern.edge_stitches + job.first_repeats() * job.pattern.repeat
   require knitting[knitting.size - 1]
     == job.pattern.edge_stitches + job.final_repeats() * job.pattern.repeat
@@ -80,7 +98,7 @@ proof fn knitting_is_a_fit(job: Job, shaping_rows: [Int], stretches: [Stretch], 
       knitting.get(row - 1) == job.pattern.edge_stitches + repeats[i] * job.pattern.repeat
     }
   } by {
-    stretch_is_straight(job, shaping_rows, stretches, knitting, i, row)
+    stretch_is_straight(job, layout, part, shaping_rows, stretches, knitting, i, row)
   }
 
   prove every i in 1..repeats.size { fit.can_step(job, repeats[i - 1], repeats[i]) } by {
@@ -103,37 +121,42 @@ proof fn is_one_step(job: Job, from: Int, to: Int) {
 
 spec fn knits_refined(
   job: Job,
+  layout: Layout,
+  part: Part,
   shaping_rows: [Int],
   stretches: [Stretch],
   repeats: [Int],
   cast_on: Int,
   steps: [Step],
 ) -> Bool {
-  is_cut_at(job, shaping_rows, total_rows(steps), stretches)
+  is_cut_at(job, layout, part, shaping_rows, total_rows(steps), stretches)
     and fit.is_fit(job, stretches, repeats)
     and refinement.is_refined(job, stretches, repeats)
-    and has_counts(job, shaping_rows, repeats, total_rows(steps), cast_on, steps)
+    and has_counts(job, shaping_rows, part.start, repeats, total_rows(steps), cast_on, steps)
 }
 
 pub proof fn refined_fits_everywhere(
   job: Job,
+  layout: Layout,
+  part: Part,
   shaping_rows: [Int],
   stretches: [Stretch],
   repeats: [Int],
   cast_on: Int,
   steps: [Step],
 ) {
-  require knits_refined(job, shaping_rows, stretches, repeats, cast_on, steps)
-  claim fits_everywhere(job, cast_on, steps)
+  require knits_refined(job, layout, part, shaping_rows, stretches, repeats, cast_on, steps)
+  claim fits_everywhere(job, layout, cast_on, steps)
 
   prove every knitting: List<Int> {
     every first: Int {
       every last: Int {
         every ticks: Int {
-          if is_alternative(job, cast_on, steps, knitting, first, last, ticks) {
+          if is_alternative(job, layout, cast_on, steps, knitting, first, last, ticks) {
             every row in first..last + 1 {
               is_within(
                 job,
+                layout,
                 row,
                 stitches_in_row(cast_on, steps, row),
                 ticks + job.repeat_width() - 1,
@@ -145,10 +168,17 @@ pub proof fn refined_fits_everywhere(
     }
   } by {
     prove every row in first..last + 1 {
-      is_within(job, row, stitches_in_row(cast_on, steps, row), ticks + job.repeat_width() - 1)
+      is_within(
+        job,
+        layout,
+        row,
+        stitches_in_row(cast_on, steps, row),
+        ticks + job.repeat_width() - 1,
+      )
     } by {
       row_is_nearly_as_close(
-        job, shaping_rows, stretches, repeats, cast_on, steps, knitting, first, last, ticks, row,
+        job, layout, part, shaping_rows, stretches, repeats, cast_on, steps, knitting, first, last,
+        ticks, row,
       )
     }
   }
@@ -156,6 +186,8 @@ pub proof fn refined_fits_everywhere(
 
 proof fn row_is_nearly_as_close(
   job: Job,
+  layout: Layout,
+  part: Part,
   shaping_rows: [Int],
   stretches: [Stretch],
   repeats: [Int],
@@ -167,13 +199,20 @@ proof fn row_is_nearly_as_close(
   ticks: Int,
   row: Int,
 ) {
-  require knits_refined(job, shaping_rows, stretches, repeats, cast_on, steps)
-  require is_alternative(job, cast_on, steps, knitting, first, last, ticks) and first <= row <= last
-  claim is_within(job, row, stitches_in_row(cast_on, steps, row), ticks + job.repeat_width() - 1)
+  require knits_refined(job, layout, part, shaping_rows, stretches, repeats, cast_on, steps)
+  require is_alternative(job, layout, cast_on, steps, knitting, first, last, ticks)
+    and first <= row <= last
+  claim is_within(
+    job,
+    layout,
+    row,
+    stitches_in_row(cast_on, steps, row),
+    ticks + job.repeat_width() - 1,
+  )
 
   rows = total_rows(steps)
   prove knitting[rows] == stitches_in_row(cast_on, steps, rows + 1)
-  knitting_is_a_fit(job, shaping_rows, stretches, knitting)
+  knitting_is_a_fit(job, layout, part, shaping_rows, stretches, knitting)
   other = repeats_of(job, shaping_rows, knitting)
 
   // A stretch that differs does so in all of its rows, so they're all in the run.
@@ -183,23 +222,37 @@ proof fn row_is_nearly_as_close(
     (below, top) = (rows_below(shaping_rows, i), top_row(shaping_rows, rows, i))
     if other[i] != repeats[i] {
       prove every inside in below + 1..top + 1 {
-        is_within(job, inside, job.pattern.edge_stitches + other[i] * job.pattern.repeat, ticks)
+        is_within(
+          job,
+          layout,
+          inside,
+          job.pattern.edge_stitches + other[i] * job.pattern.repeat,
+          ticks,
+        )
       } by {
         prove knitting[inside - 1] == job.pattern.edge_stitches + other[i] * job.pattern.repeat
         prove knitting[inside - 1] != stitches_in_row(cast_on, steps, inside)
       }
 
-      departures.span_stands_for_rows(job, stretches[i].span, below, top, other[i], ticks)
+      departures.span_stands_for_rows(job, part, stretches[i].span, below, top, other[i], ticks)
     }
   }
 
   at = departures.stretch_of_row(shaping_rows, row)
   if other[at] == repeats[at] {
-    departures.is_within_more(job, row, knitting[row - 1], ticks, ticks + job.repeat_width() - 1)
+    departures.is_near_more(
+      job,
+      part,
+      row,
+      knitting[row - 1],
+      ticks,
+      ticks + job.repeat_width() - 1,
+    )
   } else {
     refinement.no_other_is_a_repeat_closer(job, stretches, repeats, other, ticks, at)
     departures.span_stands_for_rows(
       job,
+      part,
       stretches[at].span,
       rows_below(shaping_rows, at),
       top_row(shaping_rows, rows, at),

@@ -3,17 +3,18 @@ part proofs/departures
 
 import json { Json }
 import ./bounds { Window }
+import ./cast_offs { CastOff }
 import ./edges { Fitted }
 import ./fit
 import ./instructions { Step }
 import ./job { Job }
 import ./layouts { Layout }
-import ./outline { Part, Span, Stretch, are_stretches_of, rows_below, top_row }
+import ./outline { Part, Point, Span, Stretch, are_stretches_of, rows_below, top_row }
 import ./steps { has_counts, stitches_in_row }
-import ./swatch { Millimetres }
+import ./swatch { Millimetres, Swatch }
 
-// The furthest that the washed edge lies to either side of the outline, and the first stretch of
-// rows in which it does.
+// The furthest that the washed edge lies to either side of the outline, or that a cast-off's step
+// lies above or below its marks, and the first rows in which it does.
 pub data Departure is Json { mm: Millimetres, from_row: Int, to_row: Int }
 
 // Whether no row is further from the outline than this says, and a row that it names would be if it
@@ -77,10 +78,11 @@ spec fn window_around(
   part.window(job.swatch, below, top, width - ticks, width + ticks)
 }
 
-pub fn largest(job: Job, fits: [Fitted]) -> Departure {
-  var furthest: Departure? = none
-  for fitted in fits {
-    furthest = further(furthest, sideways(job, fitted.stretches, fitted.repeats))
+pub fn largest(job: Job, layout: Layout, fits: [Fitted], repeats: [Int]) -> Departure {
+  var furthest = sideways(job, fits[0].stretches, fits[0].repeats)
+  for at, cast_off in layout.cast_offs {
+    furthest = further(furthest, of_cast_off(job, layout.shaping_rows, cast_off, repeats))
+    furthest = further(furthest, sideways(job, fits[at + 1].stretches, fits[at + 1].repeats))
   }
 
   furthest else panic("the final count is above every span")
@@ -112,4 +114,50 @@ fn sideways(job: Job, stretches: [Stretch], repeats: [Int]) -> Departure? {
   })
 
   departures.max_by(departure => departure.mm)
+}
+
+fn of_cast_off(job: Job, shaping_rows: [Int], cast_off: CastOff, repeats: [Int]) -> Departure? {
+  points = job.outline[cast_off.marks.first..cast_off.marks.last + 1]
+  var furthest: Departure? = none
+  for at in cast_off.start..cast_off.end {
+    if cast_off.removes(at) == 0 { continue }
+    row = shaping_rows[at]
+    removed = Span { narrowest: job.width_of(repeats[at + 1]), widest: job.width_of(repeats[at]) }
+    if distance_to_lines(job.swatch, points, removed, row * job.swatch.row_ticks()) is some(ticks) {
+      furthest = further(furthest, Departure {
+        mm: job.swatch.height_in_mm(ticks),
+        from_row: row,
+        to_row: row,
+      })
+    }
+  }
+
+  furthest
+}
+
+// The most ticks by which narrowing lines lie above or below a height, across some widths. Returns
+// none if they have none of those widths.
+fn distance_to_lines(swatch: Swatch, points: [Point], widths: Span, height: Int) -> Int? {
+  var furthest: Int? = none
+  for next in 1..points.size {
+    (from, to) = (points[next - 1], points[next])
+    narrowest = max(widths.narrowest, swatch.width_ticks(to.width_mm))
+    widest = min(widths.widest, swatch.width_ticks(from.width_mm))
+    if narrowest > widest { continue }
+    distance = max(
+      distance_at(swatch, from, to, narrowest, height),
+      distance_at(swatch, from, to, widest, height),
+    )
+    furthest = max(furthest else distance, distance)
+  }
+
+  furthest
+}
+
+// It rounds up, so that a departure is never understated.
+fn distance_at(swatch: Swatch, from: Point, to: Point, width: Int, height: Int) -> Int {
+  (bottom, widest) = (swatch.height_ticks(from.height_mm), swatch.width_ticks(from.width_mm))
+  line_width = widest - swatch.width_ticks(to.width_mm)
+  rise = (swatch.height_ticks(to.height_mm) - bottom) * (widest - width)
+  max(bottom + rise.ceil_div(line_width) - height, height - bottom - rise.floor_div(line_width))
 }

@@ -186,7 +186,7 @@ fn closest_plan(job: Job, layout: Layout) -> Plan {
 
   fits = layout.parts.map(part => edges.fit_part(job, layout, part))
   repeats = edges.join(layout, fits)
-  departure = departures.largest(job, fits)
+  departure = departures.largest(job, layout, fits, repeats)
   cast_on = job.stitches_at(job.outline[0])
   steps = steps_through(job, layout, repeats)
   Plan {

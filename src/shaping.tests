@@ -83,6 +83,15 @@ test "a cast-off isn't counted with a decrease of the same size" {
   expect plan(job).departure.mm == 0
 }
 
+test "a cast-off departs by how far its row is from its marks, and not sideways" {
+  expect plan(marked_job("0,200 101,200 101,190* 200,190")).departure
+    == Departure { mm: 1, from_row: 40, to_row: 40 }
+
+  // A level step at height 0 is below the knitting, but a cast-off has to wait for a row.
+  expect plan(marked_job("0,200 0,190* 200,190")).departure
+    == Departure { mm: 5, from_row: 2, to_row: 2 }
+}
+
 test "two cast-offs that share a row make one step" {
   expect written(marked_job("0,200 99,200 99,197* 101,197 101,190* 200,190"))
     == "1x(40:-3*) 1x(40:0)"

@@ -47,3 +47,9 @@ pub fn Swatch.width_in_mm(self, ticks: Int) -> Millimetres {
 
   Millimetres.units(ticks.ceil_div(@stitches))
 }
+
+pub fn Swatch.height_in_mm(self, ticks: Int) -> Millimetres {
+  claim (result.units - 1) * @rows < ticks <= result.units * @rows
+
+  Millimetres.units(ticks.ceil_div(@rows))
+}

@@ -1,5 +1,31 @@
 // Finds where an outline turns, so that a line is one slope however many points draw it.
+import ./cast_offs { Marks, marks_of }
+import ./job { Job }
 import ./outline { Outline, Point }
+
+// How the rules for steepness see a point. A slope that ends at it can start no lower than the
+// point at `part_start`, or it would cross a cast-off.
+pub data Joint { is_corner: Bool, part_start: Int }
+
+pub fn joints_of(job: Job) -> List<Joint> {
+  marked = marks_of(job)
+  is_in_cast_off =
+    List.filled_by(job.outline.size, at => marked.any(marks => marks.first <= at <= marks.last))
+  is_corner = corners_of(job.outline, is_in_cast_off)
+  List.filled_by(job.outline.size, at => Joint {
+    is_corner: is_corner[at],
+    part_start: part_start(marked, at),
+  })
+}
+
+fn part_start(marked: [Marks], at: Int) -> Int {
+  var start = 0
+  for marks in marked {
+    if marks.first < at { start = max(start, min(marks.last, at)) }
+  }
+
+  start
+}
 
 // Whether the line from `from` to `to` passes within a hundredth of a point, in height and in
 // width, and the point is no more than a hundredth wider or narrower than the line ever is.
@@ -16,8 +42,8 @@ pub spec fn is_one_line(outline: [Point], start: Int, end: Int) -> Bool {
     and every at in start + 1..end { lies_along(outline[start], outline[end], outline[at]) }
 }
 
-// Says of each point whether it's a corner.
-pub fn corners_of(outline: Outline) -> List<Bool> {
+// Says of each point whether it's a corner. Those of a cast-off always are.
+fn corners_of(outline: Outline, is_in_cast_off: [Bool]) -> List<Bool> {
   claim result.size == outline.size and result[0] and result[outline.size - 1]
 
   // No turn is overlooked: the outline is straight from each corner to the next.
@@ -30,7 +56,8 @@ pub fn corners_of(outline: Outline) -> List<Bool> {
   }
 
   // A straight outline has no corners but its ends, however many points draw it.
-  claim if every end in 1..outline.size { is_one_line(outline, 0, end) } {
+  claim if not is_in_cast_off.has(true)
+      and every end in 1..outline.size { is_one_line(outline, 0, end) } {
     every at in 1..outline.size - 1 { not result[at] }
   }
 
@@ -41,25 +68,28 @@ pub fn corners_of(outline: Outline) -> List<Bool> {
       and is_corner[at]
       and every i in at + 1..outline.size { not is_corner[i] }
 
-    at = end_of_line(outline, at)
+    at = end_of_line(outline, is_in_cast_off, at)
     is_corner[at] = true
   }
 
   is_corner
 }
 
-// Follows the outline from `start` for as long as it's straight.
-fn end_of_line(outline: Outline, start: Int) -> Int {
+// Follows the outline from `start` for as long as it's straight, and stops at a cast-off.
+fn end_of_line(outline: Outline, is_in_cast_off: [Bool], start: Int) -> Int {
   require 0 <= start < outline.size - 1
   claim is_one_line(outline, start, result)
-  claim if every last in start + 1..outline.size { is_one_line(outline, start, last) } {
+  claim if not is_in_cast_off.has(true)
+      and every last in start + 1..outline.size { is_one_line(outline, start, last) } {
     result == outline.size - 1
   }
 
   var end = start + 1
   for next in start + 2..outline.size {
+    if is_in_cast_off[next - 1] { break }
+
     // Otherwise a line could run a little past a slight bend, if it had a point there to end on.
-    if is_exactly_in_line(outline, next) { continue }
+    if is_exactly_in_line(outline, next) and not is_in_cast_off[next] { continue }
     if not is_straight(outline, start, next) { break }
     end = next
   }

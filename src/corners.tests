@@ -1,10 +1,10 @@
-import ./fixtures { line, through }
+import ./fixtures { line, marked_job, square_job }
 import ./swatch { Length }
 
 fn corner_heights(points: [(Length, Length)]) -> List<Length> {
   var heights = List<Length>()
-  for at, is_corner in corners_of(through(points)) {
-    if is_corner { heights.push(points[at].0) }
+  for at, joint in joints_of(square_job(points)) {
+    if joint.is_corner { heights.push(points[at].0) }
   }
 
   heights
@@ -43,4 +43,10 @@ test "a level step and a thin spike have corners" {
 test "a point that's given twice is one corner at most" {
   expect corner_heights([(0, 50), (5, 50), (10, 50), (10, 50), (20, 55)]) == [0, 10, 20]
   expect corner_heights([(0, 50), (10, 55), (10, 55), (20, 60)]) == [0, 20]
+}
+
+test "a cast-off cuts a straight line into parts, whose ends are corners" {
+  joints = joints_of(marked_job("0,200 10,190 20,180 30,170* 40,160* 50,150 60,140"))
+  expect joints.map(joint => joint.is_corner) == [true, false, true, true, true, false, true]
+  expect joints.map(joint => joint.part_start) == [0, 0, 0, 3, 4, 4, 4]
 }

@@ -4,6 +4,10 @@ import random
 import server/scenarios {
   checkpoint, reload_config, send_sigterm, start, udp_connect_to, wait, write_bytes, write_file,
 }
+import ./departures { Departure }
+import ./model { cast_off_steps, knit }
+import ./shaping { Plan }
+import ./swatch { Millimetres }
 
 with scenarios
 
@@ -11,6 +15,7 @@ const catalog_json = """
   \{
     "batches": \{
       "merino": \{"stitches": 60, "rows": 80, "washed_width_mm": 200, "washed_height_mm": 200},
+      "cotton": \{"stitches": 60, "rows": 80, "washed_width_mm": 214.5, "washed_height_mm": 187},
       "fine": \{"stitches": 90, "rows": 200, "washed_width_mm": 100, "washed_height_mm": 100},
       "felted": \{"stitches": 60, "rows": 80, "washed_width_mm": 150, "washed_height_mm": 160}
     },
@@ -154,6 +159,101 @@ test "each other refusal has a code of its own" {
     expect error_for(request([(0, 1200), (400, 1200)])) == "too_wide"
     expect error_for(request([(0, 100), (400, 100), (300, 100)])) == "bad_request"
     expect error_for(request(sleeve, pattern: `{"forbiden_rows":[]}`)) == "bad_request"
+  })
+}
+
+fn plan_for(datagram: Str) -> Plan {
+  json.decode_strict<Plan>(send(datagram).trim_prefix("OK 1 "))
+}
+
+fn summary(planned: Plan) -> (Int, Int, Int, Millimetres) {
+  (planned.rows, planned.cast_on, planned.final_stitches, planned.departure.mm)
+}
+
+test "a set-in sleeve casts off at its underarm, if that's marked and the machine can" {
+  with_server(() => {
+    points = "0,115 430,190 430,165* 470,130 540,80 570,35"
+    planned = plan_for(marked(points))
+    expect summary(planned) == (228, 35, 11, 6.05)
+    expect knit(planned)[171] == 57 and cast_off_steps(planned) == [(172, 7)]
+    expect error_for(marked(points.replace("*", ""))) == "too_steep"
+    expect send(marked(points, machine: "seamless"))
+      == `ERR 1 {"error":"cast_off_too_large",`
+        + `"message":"row 172 casts off 7, and the machine can't cast off that many at once",`
+        + `"row":172,"stitches":7}`
+        + "\n"
+  })
+}
+
+test "a body casts off at its underarm, and in steps along its shoulder" {
+  with_server(() => {
+    body = "0,250 380,250 380,225* 430,195 600,195 625,85*"
+    merino = plan_for(marked(body))
+    expect summary(merino) == (250, 75, 26, 4.67)
+    expect cast_off_steps(merino)
+      == [(152, 7), (240, 4), (242, 6), (244, 7), (246, 7), (248, 6), (250, 3)]
+
+    cotton = plan_for(marked(body, batch: "cotton"))
+    expect summary(cotton) == (267, 70, 24, 3.16)
+    expect cast_off_steps(cotton)
+      == [(162, 7), (256, 1), (258, 6), (260, 6), (262, 6), (264, 5), (266, 7)]
+  })
+}
+
+const underarm = "0,200 101,200 101,170* 200,170"
+
+test "a cast-off goes on the nearest row, and its departure is named by that row" {
+  with_server(() => {
+    nearer = plan_for(marked(underarm))
+    expect summary(nearer) == (80, 60, 51, 1) and cast_off_steps(nearer) == [(40, 9)]
+    expect nearer.departure == Departure { mm: 1, from_row: 40, to_row: 40 }
+
+    tied = plan_for(marked(underarm.replace("101", "102.5")))
+    expect cast_off_steps(tied) == [(42, 9)]
+    expect tied.departure == Departure { mm: 2.5, from_row: 42, to_row: 42 }
+  })
+}
+
+test "forbidden rows move a cast-off, as far as the tolerance allows" {
+  with_server(() => {
+    banded = marked(underarm, pattern: `{"forbidden_rows":[{"from":37,"to":44}]}`)
+    expect cast_off_steps(plan_for(banded)) == [(36, 9)]
+    expect plan_for(banded).departure == Departure { mm: 11, from_row: 36, to_row: 36 }
+    expect error_for(with_tolerance(banded, "10")) == "out_of_tolerance"
+    expect send(with_tolerance(banded, "10"))
+      .contains(`"departure":{"mm":11.00,"from_row":36,"to_row":36}`)
+  })
+}
+
+test "whole repeats are cast off, though one is more than the machine can decrease" {
+  with_server(() => {
+    pattern = `{"repeat":8,"edge_stitches":2}`
+    planned = plan_for(marked("0,220 100,220 100,165* 200,165", pattern: pattern))
+    expect summary(planned) == (80, 66, 50, 1.67) and cast_off_steps(planned) == [(40, 16)]
+  })
+}
+
+test "a part that two cast-offs leave too few rows is too steep, with any tolerance" {
+  with_server(() => {
+    squeezed = marked("0,200 100,200 100,180* 110,160 110,140* 200,140")
+    expect send(with_tolerance(squeezed, "100")) == send(squeezed)
+    expect send(squeezed)
+      == `ERR 1 {"error":"too_steep","message":"from 100.00 to 110.00 mm up, the edge moves `
+        + `6 stitches, but whole repeats on the permitted rows that are left for it can move 3",`
+        + `"slope":{"from":{"height_mm":100.00,"width_mm":180.00},`
+        + `"to":{"height_mm":110.00,"width_mm":160.00},"needed":6,"possible":3}}`
+        + "\n"
+  })
+}
+
+test "a cast-off at the machine's limit is knitted, and one more stitch isn't spread over rows" {
+  with_server(() => {
+    widest = "0,200 100,200 100,66.67* 200,66.67"
+    expect cast_off_steps(plan_for(marked(widest))) == [(40, 40)]
+
+    wider = marked(widest.replace("66.67", "63"))
+    expect error_for(wider) == "cast_off_too_large"
+    expect send(wider).contains(`"row":40,"stitches":41}`)
   })
 }
 

@@ -30,6 +30,23 @@ pub fn knit(planned: Plan) -> List<Int> {
   counts + [stitches]
 }
 
+// The row and the stitches of each step that casts off.
+pub fn cast_off_steps(planned: Plan) -> List<(Int, Int)> {
+  var steps = List<(Int, Int)>(), row = 0
+  for instruction in planned.instructions {
+    for _ in 0..instruction.times {
+      for run in instruction.runs {
+        for _ in 0..run.times {
+          row += run.rows
+          if run.cast_off { steps.push((row, -run.change)) }
+        }
+      }
+    }
+  }
+
+  steps
+}
+
 // The widths at both ends of each piece of the outline that lies beside a row.
 pub fn widths_beside(job: Job, row: Int) -> List<F64> {
   // One division of whole numbers each, so that a point exactly on a row's boundary equals it.

@@ -3,7 +3,7 @@ part proofs/shaping
 
 import json { Json }
 import ./closeness
-import ./corners { corners_of }
+import ./corners { Joint, joints_of }
 import ./departures { Departure }
 import ./edges
 import ./instructions { Instruction, compact, expanded, is_compact }
@@ -40,7 +40,7 @@ pub type Refusal =
   | out_of_rows(Slope)  // too steep for the rows that cast-offs leave, or a cast-off that has none
   | out_of_tolerance(Departure)
 
-spec fn is_deserved(job: Job, is_corner: [Bool], tolerance: Length?, refusal: Refusal) -> Bool {
+spec fn is_deserved(job: Job, joints: [Joint], tolerance: Length?, refusal: Refusal) -> Bool {
   height = job.outline[job.outline.size - 1].height_mm
   match refusal {
     :too_short => job.swatch.nearest_rows(height) == 0
@@ -50,13 +50,20 @@ spec fn is_deserved(job: Job, is_corner: [Bool], tolerance: Length?, refusal: Re
     :too_wide(point, stitches) => job.outline.has(point)
       and stitches == job.stitches_at(point)
       and stitches > job.machine.needles
-    :too_steep(slope) => slope.needed > slope.possible and slope.is_worst(job, is_corner)
-    :too_crowded(slope) =>
-      slope.needed > slope.possible and zigzags.is_crowded(job, is_corner, slope)
+    :too_steep(slope) => slope.needed > slope.possible and slope.is_worst(job, joints)
+    :too_crowded(slope) => slope.needed > slope.possible and zigzags.is_crowded(job, joints, slope)
     :cast_off_too_large(_, stitches) => stitches > job.machine.max_cast_off
     :out_of_rows(slope) => slope.needed > slope.possible
     :out_of_tolerance(departure) => tolerance is some(most) and departure.mm > most
   }
+}
+
+// Whether the rest of the edge can make up for its forbidden rows, as a tolerance allows.
+spec fn can_make_up(job: Job) -> Bool {
+  steepness.slopes_have_rows(job.without_forbidden_rows(), joints_of(job))
+    and Row.of(job.swatch.nearest_rows(job.top().height_mm)) is some(rows)
+    and layout_of(job, rows) returns layout
+    and layout.short_part(job) is none
 }
 
 spec fn Plan.keeps_to(self, job: Job, layout: Layout, tolerance: Length?) -> Bool {
@@ -130,14 +137,12 @@ pub fn plan(job: Job, tolerance: Length? = none) -> Plan fails Refusal {
   }
 
   // A refusal is deserved, and what it says is true.
-  claim if fails refusal {
-    is_deserved(job, corners_of(job.outline), tolerance, refusal)
-  }
+  claim if fails refusal { is_deserved(job, joints_of(job), tolerance, refusal) }
 
-  // An outline that's anywhere steeper than the machine can knit gets no instructions.
+  // An unmarked part that's anywhere steeper than the machine can knit gets no instructions.
   claim if succeeds {
     every end in 0..job.outline.size {
-      every start in 0..end {
+      every start in joints_of(job)[end].part_start..end {
         steepness.is_within_rate(job, job.outline[start], job.outline[end])
       }
     }
@@ -145,9 +150,9 @@ pub fn plan(job: Job, tolerance: Length? = none) -> Plan fails Refusal {
 
   // Nor does one that's too steep for its permitted rows, unless a tolerance lets the rest of the
   // edge make up for them. Then it's never called too steep.
-  spec is_excused = tolerance is not none and steepness.can_make_up(job, corners_of(job.outline))
+  spec is_excused = tolerance is not none and can_make_up(job)
   claim if succeeds {
-    steepness.slopes_have_rows(job, corners_of(job.outline)) or is_excused
+    steepness.slopes_have_rows(job, joints_of(job)) or is_excused
   }
 
   claim if fails refusal and refusal is :too_steep(_) | :too_crowded(_) { not is_excused }
@@ -157,20 +162,22 @@ pub fn plan(job: Job, tolerance: Length? = none) -> Plan fails Refusal {
 
   rows = row_count(job)
   check_widths(job)
+  joints = joints_of(job)
   layout = layout_of(job, rows) catch slope {
-    check_slopes(job, [])
+    check_slopes(job, joints, [])
     fail :out_of_rows(slope)
   }
 
   if layout.oversized_step(job) is some((row, stitches)) { fail :cast_off_too_large(row, stitches) }
   short_part = layout.short_part(job)
-  if tolerance is none or short_part is not none or not passes_without_forbidden_rows(job, rows) {
-    check_slopes(job, layout.shaping_rows)
+  if tolerance is none
+      or short_part is not none
+      or not passes_without_forbidden_rows(job, joints, rows) {
+    check_slopes(job, joints, layout.shaping_rows)
   }
 
   if short_part is some(slope) { fail :out_of_rows(slope) }
 
-  proof steepness.passing_slopes_can_be_knitted(job, corners_of(job.outline))
   closest = closest_plan(job, layout)
   if tolerance is some(most) and closest.departure.mm > most {
     fail :out_of_tolerance(closest.departure)
@@ -199,28 +206,26 @@ fn closest_plan(job: Job, layout: Layout) -> Plan {
   }
 }
 
-fn check_slopes(job: Job, shaping_rows: [Int]) fails Refusal {
-  proved require slopes.are_shaping_rows(job, shaping_rows)
+fn check_slopes(job: Job, joints: [Joint], shaping_rows: [Int]) fails Refusal {
+  proved require slopes.are_shaping_rows(job, shaping_rows) and joints.size == job.outline.size
   claim never panics
-  claim succeeds == steepness.slopes_have_rows(job, corners_of(job.outline))
+  claim succeeds == steepness.slopes_have_rows(job, joints)
   claim if fails refusal {
-    refusal is :too_steep(_) | :too_crowded(_)
-      and is_deserved(job, corners_of(job.outline), none, refusal)
+    refusal is :too_steep(_) | :too_crowded(_) and is_deserved(job, joints, none, refusal)
   }
 
-  if slopes.too_steep(job, shaping_rows) is some(slope) { fail :too_steep(slope) }
-  zigzags.check_rows(job, corners_of(job.outline), shaping_rows) catch slope {
-    fail :too_crowded(slope)
-  }
+  if slopes.too_steep(job, joints, shaping_rows) is some(slope) { fail :too_steep(slope) }
+  zigzags.check_rows(job, joints, shaping_rows) catch slope { fail :too_crowded(slope) }
 }
 
-fn passes_without_forbidden_rows(job: Job, rows: Row) -> Bool {
+fn passes_without_forbidden_rows(job: Job, joints: [Joint], rows: Row) -> Bool {
   proved require rows == job.swatch.nearest_rows(job.top().height_mm)
+  proved require joints.size == job.outline.size
   claim never panics
-  claim result == steepness.slopes_have_rows(job.without_forbidden_rows(), corners_of(job.outline))
+  claim result == steepness.slopes_have_rows(job.without_forbidden_rows(), joints)
 
   unforbidden = job.without_forbidden_rows()
-  check_slopes(unforbidden, unforbidden.pattern.shaping_rows(job.machine, rows)) catch _ {
+  check_slopes(unforbidden, joints, unforbidden.pattern.shaping_rows(job.machine, rows)) catch _ {
     return false
   }
 

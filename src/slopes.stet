@@ -2,7 +2,7 @@
 part proofs/slopes
 
 import json { Json }
-import ./corners { corners_of }
+import ./corners { Joint }
 import ./job { Job }
 import ./outline { Point }
 import ./pattern { max_rows }
@@ -20,16 +20,16 @@ fn Slope.shortfall(self) -> Int { @needed - @possible }
 
 // Whether a slope joins two of the outline's points, is too steep, and has the true numbers, and
 // no other falls further short.
-pub spec fn Slope.is_worst(self, job: Job, is_corner: [Bool]) -> Bool {
-  @is_too_steep(job, is_corner) and no_shortfall_over(job, is_corner, @needed - @possible)
+pub spec fn Slope.is_worst(self, job: Job, joints: [Joint]) -> Bool {
+  @is_too_steep(job, joints) and no_shortfall_over(job, joints, @needed - @possible)
 }
 
-spec fn Slope.is_too_steep(self, job: Job, is_corner: [Bool]) -> Bool {
+spec fn Slope.is_too_steep(self, job: Job, joints: [Joint]) -> Bool {
   @needed == steepness.stitches_needed(job, @from, @to)
     and @possible == steepness.stitches_possible(job, @from, @to)
     and any end in 0..job.outline.size {
       any start in 0..end {
-        @joins(job, start, end) and shortfall(job, is_corner, start, end) > 0
+        @joins(job, start, end) and shortfall(job, joints, start, end) > 0
       }
     }
 }
@@ -45,41 +45,42 @@ pub spec fn are_shaping_rows(job: Job, rows: [Int]) -> Bool {
 }
 
 // Returns the slope that the machine would miss by the most stitches, or none if it can knit them
-// all. Every pair of points is tried, since a steep slope may be drawn as many short lines, each of
-// which needs only one step. But forbidden rows count only from one corner to another, since the
-// rest of a line may make up for them.
-pub fn too_steep(job: Job, shaping_rows: [Int]) -> Slope? {
-  proved require are_shaping_rows(job, shaping_rows)
+// all. Every pair of points in a part is tried, since a steep slope may be drawn as many short
+// lines, each of which needs only one step. But forbidden rows count only from one corner to
+// another, since the rest of a line may make up for them.
+pub fn too_steep(job: Job, joints: [Joint], shaping_rows: [Int]) -> Slope? {
+  proved require are_shaping_rows(job, shaping_rows) and joints.size == job.outline.size
   claim never panics
-  claim if result is some(slope) { slope.is_worst(job, corners_of(job.outline)) }
-  claim if result is none { no_shortfall_over(job, corners_of(job.outline), 0) }
+  claim if result is some(slope) { slope.is_worst(job, joints) }
+  claim if result is none { no_shortfall_over(job, joints, 0) }
 
-  is_corner = corners_of(job.outline)
   var worst: Slope? = none
   for last, to in job.outline {
     invariant if worst is some(slope) {
-      slope.is_too_steep(job, is_corner) and slope.needed > slope.possible
+      slope.is_too_steep(job, joints) and slope.needed > slope.possible
     }
 
     invariant every end in 0..last {
-      every start in 0..end { shortfall(job, is_corner, start, end) <= shortfall_of(worst) }
+      every start in 0..end { shortfall(job, joints, start, end) <= shortfall_of(worst) }
     }
 
     for first in 0..last {
       invariant if worst is some(slope) {
-        slope.is_too_steep(job, is_corner) and slope.needed > slope.possible
+        slope.is_too_steep(job, joints) and slope.needed > slope.possible
       }
 
       invariant every end in 0..last {
-        every start in 0..end { shortfall(job, is_corner, start, end) <= shortfall_of(worst) }
+        every start in 0..end { shortfall(job, joints, start, end) <= shortfall_of(worst) }
       }
 
       invariant every start in 0..first {
-        shortfall(job, is_corner, start, last) <= shortfall_of(worst)
+        shortfall(job, joints, start, last) <= shortfall_of(worst)
       }
 
+      if first < joints[last].part_start { continue }
       from = job.outline[first]
-      if not (is_corner[first] and is_corner[last]) and fits_at_full_rate(job, from, to) {
+      if not (joints[first].is_corner and joints[last].is_corner)
+          and fits_at_full_rate(job, from, to) {
         continue
       }
 

@@ -1,4 +1,5 @@
 // What "too steep" means, in terms for claims to use. slopes.stet works it out.
+import ./corners { Joint }
 import ./job { Job }
 import ./outline { Point }
 
@@ -60,17 +61,24 @@ pub spec fn fits_at_full_rate(job: Job, from: Point, to: Point) -> Bool {
 }
 
 // The stitches by which the slope between two of the outline's points is too steep, or 0 if it
-// isn't. Forbidden rows count against it only if both are corners.
-pub spec fn shortfall(job: Job, is_corner: [Bool], start: Int, end: Int) -> Int {
-  if not (0 <= start < end < job.outline.size == is_corner.size) { return 0 }
+// isn't. Forbidden rows count against it only if both are corners. There's no slope across a
+// cast-off.
+pub spec fn shortfall(job: Job, joints: [Joint], start: Int, end: Int) -> Int {
+  if not (0 <= start < end < job.outline.size == joints.size) or start < joints[end].part_start {
+    return 0
+  }
+
   (from, to) = (job.outline[start], job.outline[end])
-  if not (is_corner[start] and is_corner[end]) and fits_at_full_rate(job, from, to) { return 0 }
+  if not (joints[start].is_corner and joints[end].is_corner) and fits_at_full_rate(job, from, to) {
+    return 0
+  }
+
   max(stitches_needed(job, from, to) - stitches_possible(job, from, to), 0)
 }
 
-pub spec fn no_shortfall_over(job: Job, is_corner: [Bool], most: Int) -> Bool {
+pub spec fn no_shortfall_over(job: Job, joints: [Joint], most: Int) -> Bool {
   every end in 0..job.outline.size {
-    every start in 0..end { shortfall(job, is_corner, start, end) <= most }
+    every start in 0..end { shortfall(job, joints, start, end) <= most }
   }
 }
 
@@ -86,11 +94,13 @@ pub spec fn steps_to_cross(job: Job, from: Point, to: Point) -> Int {
   repeats.ceil_div(max(limit / job.pattern.repeat, 1))
 }
 
-// Whether the outline goes out, or else in, by at least a repeat from one corner to a later one.
-pub spec fn is_leg(job: Job, is_corner: [Bool], start: Int, end: Int, widens: Bool) -> Bool {
-  0 <= start < end < job.outline.size == is_corner.size
-    and is_corner[start]
-    and is_corner[end]
+// Whether the outline goes out, or else in, by at least a repeat from one corner to a later one of
+// the same unmarked part.
+pub spec fn is_leg(job: Job, joints: [Joint], start: Int, end: Int, widens: Bool) -> Bool {
+  0 <= start < end < job.outline.size == joints.size
+    and joints[end].part_start <= start
+    and joints[start].is_corner
+    and joints[end].is_corner
     and (job.outline[end].width_mm > job.outline[start].width_mm) == widens
     and steps_to_cross(job, job.outline[start], job.outline[end]) >= 1
 }
@@ -99,7 +109,7 @@ pub spec fn is_leg(job: Job, is_corner: [Bool], start: Int, end: Int, widens: Bo
 // another. `widens` is the way that the last one goes.
 pub spec fn is_zigzag(
   job: Job,
-  is_corner: [Bool],
+  joints: [Joint],
   start: Int,
   end: Int,
   widens: Bool,
@@ -111,8 +121,8 @@ pub spec fn is_zigzag(
   if not (0 <= start < end < job.outline.size) { return start == end and steps == 0 }
   any tip in start..end {
     earlier = steps - steps_to_cross(job, job.outline[tip], job.outline[end])
-    is_leg(job, is_corner, tip, end, widens)
-      and is_zigzag(job, is_corner, start, tip, not widens, earlier)
+    is_leg(job, joints, tip, end, widens)
+      and is_zigzag(job, joints, start, tip, not widens, earlier)
   }
 }
 
@@ -132,12 +142,12 @@ pub spec fn rows_in_time(job: Job, point: Point) -> Int {
 
 // Whether every zigzag has a permitted row for each of its steps, counting all those from a shaping
 // interval below it to one above it.
-pub spec fn zigzags_have_rows(job: Job, is_corner: [Bool]) -> Bool {
+pub spec fn zigzags_have_rows(job: Job, joints: [Joint]) -> Bool {
   every end in 0..job.outline.size {
     every start in 0..end {
       every widens: Bool {
         every steps: Int {
-          if is_zigzag(job, is_corner, start, end, widens, steps) {
+          if is_zigzag(job, joints, start, end, widens, steps) {
             steps <= rows_in_time(job, job.outline[end]) - rows_too_low(job, job.outline[start])
           }
         }
@@ -150,8 +160,8 @@ pub spec fn zigzags_have_rows(job: Job, is_corner: [Bool]) -> Bool {
 
 // Whether no slope is too steep for whole repeats, or for the permitted rows between two corners,
 // and none that go out and in by turns would have to share a row.
-pub spec fn slopes_have_rows(job: Job, is_corner: [Bool]) -> Bool {
-  no_shortfall_over(job, is_corner, 0) and zigzags_have_rows(job, is_corner)
+pub spec fn slopes_have_rows(job: Job, joints: [Joint]) -> Bool {
+  no_shortfall_over(job, joints, 0) and zigzags_have_rows(job, joints)
 }
 
 // Whether the permitted rows can get from the cast-on to the final count.
@@ -160,47 +170,39 @@ pub spec fn can_reach_the_top(job: Job) -> Bool {
   stitches_needed(job, from, to) <= permitted_rows(job).size * stitches_per_step(job, from, to)
 }
 
-// Whether the rest of the edge can make up for its forbidden rows, as a tolerance allows.
-pub spec fn can_make_up(job: Job, is_corner: [Bool]) -> Bool {
-  slopes_have_rows(job.without_forbidden_rows(), is_corner) and can_reach_the_top(job)
-}
-
 // ## Lemmas
 
-// Either way of passing keeps an outline to the machine's rate, and lets it get to its final count.
-pub proof fn passing_slopes_can_be_knitted(job: Job, is_corner: [Bool]) {
+// An outline that's all one part, and has no shortfall, can get to its final count.
+pub proof fn no_shortfall_reaches_the_top(job: Job, joints: [Joint]) {
   spec last = job.outline.size - 1
 
-  require is_corner.size == job.outline.size and is_corner[0] and is_corner[last]
-  require slopes_have_rows(job, is_corner) or can_make_up(job, is_corner)
+  require joints.size == job.outline.size and joints[0].is_corner and joints[last].is_corner
 
-  claim can_reach_the_top(job)
-  claim every end in 0..job.outline.size {
-    every start in 0..end { is_within_rate(job, job.outline[start], job.outline[end]) }
+  claim if joints[last].part_start == 0 and no_shortfall_over(job, joints, 0) {
+    can_reach_the_top(job)
   }
 
-  if slopes_have_rows(job, is_corner) {
-    no_shortfall_is_within_rate(job, is_corner)
-    prove shortfall(job, is_corner, 0, last) <= 0
+  if no_shortfall_over(job, joints, 0) {
+    prove shortfall(job, joints, 0, last) <= 0
     prove steps_possible(job, job.outline[0], job.outline[last]) <= permitted_rows(job).size
-  } else {
-    no_shortfall_is_within_rate(job.without_forbidden_rows(), is_corner)
   }
 }
 
 // An outline with no shortfall also keeps to the machine's bare rate, wherever its corners are.
-proof fn no_shortfall_is_within_rate(job: Job, is_corner: [Bool]) {
-  require is_corner.size == job.outline.size and no_shortfall_over(job, is_corner, 0)
+pub proof fn no_shortfall_is_within_rate(job: Job, joints: [Joint]) {
+  require joints.size == job.outline.size and no_shortfall_over(job, joints, 0)
   claim every end in 0..job.outline.size {
-    every start in 0..end { is_within_rate(job, job.outline[start], job.outline[end]) }
+    every start in max(joints[end].part_start, 0)..end {
+      is_within_rate(job, job.outline[start], job.outline[end])
+    }
   } by {
-    one_slope_is_within_rate(job, is_corner, start, end)
+    one_slope_is_within_rate(job, joints, start, end)
   }
 }
 
-proof fn one_slope_is_within_rate(job: Job, is_corner: [Bool], start: Int, end: Int) {
-  require 0 <= start < end < job.outline.size == is_corner.size
-  require shortfall(job, is_corner, start, end) <= 0
+proof fn one_slope_is_within_rate(job: Job, joints: [Joint], start: Int, end: Int) {
+  require 0 <= start < end < job.outline.size == joints.size
+  require joints[end].part_start <= start and shortfall(job, joints, start, end) <= 0
   claim fits_at_full_rate(job, job.outline[start], job.outline[end])
   claim is_within_rate(job, job.outline[start], job.outline[end])
 }

@@ -2,20 +2,21 @@
 // judges each slope alone, and so lets two that go opposite ways count the same row.
 part proofs/zigzags
 
+import ./corners { Joint }
 import ./job { Job }
 import ./outline { Point }
 import ./slopes { Slope, are_shaping_rows, count_between, slope_on }
 import ./steepness { is_leg, is_zigzag, zigzags_have_rows }
 
 // Whether a slope ends a zigzag whose other legs leave it too few rows, and has the true numbers.
-pub spec fn is_crowded(job: Job, is_corner: [Bool], slope: Slope) -> Bool {
+pub spec fn is_crowded(job: Job, joints: [Joint], slope: Slope) -> Bool {
   widens = slope.to.width_mm > slope.from.width_mm
   slope.needed == steepness.stitches_needed(job, slope.from, slope.to)
     and any end in 0..job.outline.size {
       any tip in 0..end {
-        slope.joins(job, tip, end) and is_leg(job, is_corner, tip, end, widens) and any spent: Int {
+        slope.joins(job, tip, end) and is_leg(job, joints, tip, end, widens) and any spent: Int {
           left = steepness.rows_in_time(job, slope.to) - spent
-          spends(job, is_corner, tip, not widens, spent)
+          spends(job, joints, tip, not widens, spent)
             and 0 <= left < steepness.steps_to_cross(job, slope.from, slope.to)
             and slope.possible == left * steepness.stitches_per_step(job, slope.from, slope.to)
         }
@@ -25,53 +26,53 @@ pub spec fn is_crowded(job: Job, is_corner: [Bool], slope: Slope) -> Bool {
 
 // A zigzag *spends* the permitted rows that are too low for it, and one more for each of its steps.
 // This says whether one that ends at `end` spends that many.
-spec fn spends(job: Job, is_corner: [Bool], end: Int, widens: Bool, rows: Int) -> Bool {
+spec fn spends(job: Job, joints: [Joint], end: Int, widens: Bool, rows: Int) -> Bool {
   end < job.outline.size and any start in 0..end + 1 {
     steps = rows - steepness.rows_too_low(job, job.outline[start])
-    is_zigzag(job, is_corner, start, end, widens, steps)
+    is_zigzag(job, joints, start, end, widens, steps)
   }
 }
 
-spec fn none_spends_over(job: Job, is_corner: [Bool], end: Int, widens: Bool, rows: Int) -> Bool {
+spec fn none_spends_over(job: Job, joints: [Joint], end: Int, widens: Bool, rows: Int) -> Bool {
   end < job.outline.size and every start in 0..end + 1 {
     every steps: Int {
-      if is_zigzag(job, is_corner, start, end, widens, steps) {
+      if is_zigzag(job, joints, start, end, widens, steps) {
         steepness.rows_too_low(job, job.outline[start]) + steps <= rows
       }
     }
   }
 }
 
-spec fn is_most_spent(job: Job, is_corner: [Bool], end: Int, widens: Bool, rows: Int) -> Bool {
-  spends(job, is_corner, end, widens, rows) and none_spends_over(job, is_corner, end, widens, rows)
+spec fn is_most_spent(job: Job, joints: [Joint], end: Int, widens: Bool, rows: Int) -> Bool {
+  spends(job, joints, end, widens, rows) and none_spends_over(job, joints, end, widens, rows)
 }
 
 // Whether each entry is the most that a zigzag to its point spends, and that many rows come in
 // time.
-spec fn are_spent(job: Job, is_corner: [Bool], widens: Bool, spent: [Int]) -> Bool {
+spec fn are_spent(job: Job, joints: [Joint], widens: Bool, spent: [Int]) -> Bool {
   spent.size <= job.outline.size and every at in 0..spent.size {
-    is_most_spent(job, is_corner, at, widens, spent[at])
+    is_most_spent(job, joints, at, widens, spent[at])
       and 0 <= spent[at] <= steepness.rows_in_time(job, job.outline[at])
   }
 }
 
 // Fails with the lowest slope that runs out of rows.
-pub fn check_rows(job: Job, is_corner: [Bool], shaping_rows: [Int]) fails Slope {
-  proved require are_shaping_rows(job, shaping_rows) and is_corner.size == job.outline.size
+pub fn check_rows(job: Job, joints: [Joint], shaping_rows: [Int]) fails Slope {
+  proved require are_shaping_rows(job, shaping_rows) and joints.size == job.outline.size
   claim never panics
-  claim succeeds == zigzags_have_rows(job, is_corner)
+  claim succeeds == zigzags_have_rows(job, joints)
   claim if fails slope {
-    slope.needed > slope.possible and is_crowded(job, is_corner, slope)
+    slope.needed > slope.possible and is_crowded(job, joints, slope)
   }
 
   // For each point so far, the most rows spent by a zigzag that ends there going out, and going in.
   var outward = List<Int>(), inward = List<Int>()
   for end in 0..job.outline.size {
-    invariant outward.size == end and are_spent(job, is_corner, true, outward)
-    invariant inward.size == end and are_spent(job, is_corner, false, inward)
+    invariant outward.size == end and are_spent(job, joints, true, outward)
+    invariant inward.size == end and are_spent(job, joints, false, inward)
 
-    going_out = most_spent(job, is_corner, shaping_rows, true, inward)
-    going_in = most_spent(job, is_corner, shaping_rows, false, outward)
+    going_out = most_spent(job, joints, shaping_rows, true, inward)
+    going_in = most_spent(job, joints, shaping_rows, false, outward)
     outward.push(going_out)
     inward.push(going_in)
   }
@@ -80,28 +81,26 @@ pub fn check_rows(job: Job, is_corner: [Bool], shaping_rows: [Int]) fails Slope 
 // Tries every last leg to the next point, given what's spent on the way to each point below it.
 fn most_spent(
   job: Job,
-  is_corner: [Bool],
+  joints: [Joint],
   shaping_rows: [Int],
   widens: Bool,
   spent_below: [Int],
 ) -> Int fails Slope {
   proved require are_shaping_rows(job, shaping_rows)
-  proved require spent_below.size < job.outline.size == is_corner.size
-  proved require are_spent(job, is_corner, not widens, spent_below)
+  proved require spent_below.size < job.outline.size == joints.size
+  proved require are_spent(job, joints, not widens, spent_below)
   claim never panics
-  claim if succeeds {
-    is_most_spent(job, is_corner, spent_below.size, widens, result)
-  }
+  claim if succeeds { is_most_spent(job, joints, spent_below.size, widens, result) }
 
   claim if succeeds {
     0 <= result <= steepness.rows_in_time(job, job.outline[spent_below.size])
   }
 
   claim if fails slope {
-    slope.needed > slope.possible and is_crowded(job, is_corner, slope)
+    slope.needed > slope.possible and is_crowded(job, joints, slope)
   }
 
-  claim if fails { not zigzags_have_rows(job, is_corner) }
+  claim if fails { not zigzags_have_rows(job, joints) }
 
   end = spent_below.size
   to = job.outline[end]
@@ -109,31 +108,34 @@ fn most_spent(
   var most = too_low
   for tip, spent in spent_below {
     // Some zigzag does spend `most`, and has the rows for it.
-    invariant too_low <= most <= in_time and spends(job, is_corner, end, widens, most)
+    invariant too_low <= most <= in_time and spends(job, joints, end, widens, most)
 
     // None whose last leg has been tried spends more.
-    invariant covers_legs(job, is_corner, spent_below, widens, tip, most)
+    invariant covers_legs(job, joints, spent_below, widens, tip, most)
 
+    if tip < joints[end].part_start { continue }
     from = job.outline[tip]
-    if not (is_corner[tip] and is_corner[end] and (to.width_mm > from.width_mm) == widens) {
+    if not (joints[tip].is_corner
+        and joints[end].is_corner
+        and (to.width_mm > from.width_mm) == widens) {
       continue
     }
 
     steps = steps_to_cross(job, from, to)
     if steps == 0 { continue }
     proof more_rows_higher_up(job, tip, end)
-    proof one_more_leg(job, is_corner, tip, end, widens, spent)
+    proof one_more_leg(job, joints, tip, end, widens, spent)
     if spent + steps > in_time {
       slope = slope_on(job, from, to, in_time - spent)
-      proof ends_crowded(job, is_corner, tip, end, widens, spent, slope)
-      proof spends_too_many(job, is_corner, end, widens, spent + steps)
+      proof ends_crowded(job, joints, tip, end, widens, spent, slope)
+      proof spends_too_many(job, joints, end, widens, spent + steps)
       fail slope
     }
 
     most = max(most, spent + steps)
   }
 
-  proof none_spends_more(job, is_corner, spent_below, widens, most)
+  proof none_spends_more(job, joints, spent_below, widens, most)
   most
 }
 

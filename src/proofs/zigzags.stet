@@ -5,50 +5,47 @@ part of zigzags
 // points.
 spec fn covers_legs(
   job: Job,
-  is_corner: [Bool],
+  joints: [Joint],
   spent: [Int],
   widens: Bool,
   tips: Int,
   most: Int,
 ) -> Bool {
   every tip in 0..tips {
-    if is_leg(job, is_corner, tip, spent.size, widens) {
+    if is_leg(job, joints, tip, spent.size, widens) {
       spent[tip] + steepness.steps_to_cross(job, job.outline[tip], job.outline[spent.size]) <= most
     }
   }
 }
 
-proof fn one_more_leg(job: Job, is_corner: [Bool], tip: Int, end: Int, widens: Bool, spent: Int) {
-  require is_leg(job, is_corner, tip, end, widens)
-    and spends(job, is_corner, tip, not widens, spent)
+proof fn one_more_leg(job: Job, joints: [Joint], tip: Int, end: Int, widens: Bool, spent: Int) {
+  require is_leg(job, joints, tip, end, widens) and spends(job, joints, tip, not widens, spent)
 
   spec steps = steepness.steps_to_cross(job, job.outline[tip], job.outline[end])
-  claim spends(job, is_corner, end, widens, spent + steps)
+  claim spends(job, joints, end, widens, spent + steps)
 }
 
-proof fn none_spends_more(job: Job, is_corner: [Bool], spent: [Int], widens: Bool, most: Int) {
-  require spent.size < job.outline.size and are_spent(job, is_corner, not widens, spent)
+proof fn none_spends_more(job: Job, joints: [Joint], spent: [Int], widens: Bool, most: Int) {
+  require spent.size < job.outline.size and are_spent(job, joints, not widens, spent)
   require steepness.rows_too_low(job, job.outline[spent.size]) <= most
-  require covers_legs(job, is_corner, spent, widens, spent.size, most)
-  claim none_spends_over(job, is_corner, spent.size, widens, most)
+  require covers_legs(job, joints, spent, widens, spent.size, most)
+  claim none_spends_over(job, joints, spent.size, widens, most)
 }
 
-proof fn spends_too_many(job: Job, is_corner: [Bool], end: Int, widens: Bool, spent: Int) {
-  require 0 <= end and spends(job, is_corner, end, widens, spent)
+proof fn spends_too_many(job: Job, joints: [Joint], end: Int, widens: Bool, spent: Int) {
+  require 0 <= end and spends(job, joints, end, widens, spent)
   require steepness.rows_too_low(job, job.outline[end])
     <= steepness.rows_in_time(job, job.outline[end])
     < spent
     <= Int.max_value()
-  claim not zigzags_have_rows(job, is_corner)
+  claim not zigzags_have_rows(job, joints)
 
   prove every start in 0..end + 1 {
     steps = spent - steepness.rows_too_low(job, job.outline[start])
-    if is_zigzag(job, is_corner, start, end, widens, steps) {
-      not zigzags_have_rows(job, is_corner)
-    }
+    if is_zigzag(job, joints, start, end, widens, steps) { not zigzags_have_rows(job, joints) }
   } by {
     taken = spent - steepness.rows_too_low(job, job.outline[start])
-    if is_zigzag(job, is_corner, start, end, widens, taken) {
+    if is_zigzag(job, joints, start, end, widens, taken) {
       prove start < end
       prove 0 <= taken <= Int.max_value()
     }
@@ -65,7 +62,7 @@ proof fn more_rows_higher_up(job: Job, lower: Int, higher: Int) {
 
 proof fn ends_crowded(
   job: Job,
-  is_corner: [Bool],
+  joints: [Joint],
   tip: Int,
   end: Int,
   widens: Bool,
@@ -74,13 +71,13 @@ proof fn ends_crowded(
 ) {
   spec left = steepness.rows_in_time(job, slope.to) - spent
 
-  require slope.joins(job, tip, end) and is_leg(job, is_corner, tip, end, widens)
-  require spends(job, is_corner, tip, not widens, spent)
+  require slope.joins(job, tip, end) and is_leg(job, joints, tip, end, widens)
+  require spends(job, joints, tip, not widens, spent)
   require 0 <= left < steepness.steps_to_cross(job, slope.from, slope.to)
   require slope.needed == steepness.stitches_needed(job, slope.from, slope.to)
   require slope.possible == left * steepness.stitches_per_step(job, slope.from, slope.to)
 
-  claim is_crowded(job, is_corner, slope)
+  claim is_crowded(job, joints, slope)
   claim slope.needed > slope.possible
 
   fewer_steps_fall_short(job, slope.from, slope.to, left)

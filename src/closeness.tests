@@ -1,9 +1,10 @@
 // Checks that a poor fit in one place never excuses a poor fit in another.
 import random
-import ./draws { banded_job, random_job, varied_job }
+import ./cast_off_model { cuts_of }
+import ./draws { banded_job, cast_off_job, random_job, varied_job }
 import ./fixtures { flat_12, merino_job, notation, square_job }
 import ./job { Job }
-import ./model { can_change, check_against_model, distance, in_ticks, knit, widths_beside }
+import ./model { check_against_model, counts_after, distance, in_ticks, knit, widths_beside }
 import ./shaping { plan }
 import ./swatch { Length }
 
@@ -11,7 +12,8 @@ import ./swatch { Length }
 // that could be a whole repeat closer.
 fn poorly_fitted_run(job: Job, counts: [Int]) -> (Int, Int)? {
   repeat_width = F64(job.pattern.repeat * job.swatch.washed_width_mm.units)
-  widths = List.filled_by(counts.size, at => widths_beside(job, at + 1))
+  cuts = cuts_of(job)
+  widths = List.filled_by(counts.size, at => widths_beside(job, at + 1, cuts))
   departures =
     List.filled_by(counts.size, at => in_ticks(job, distance(job, counts[at], widths[at])))
   for first in 2..counts.size {
@@ -23,9 +25,7 @@ fn poorly_fitted_run(job: Job, counts: [Int]) -> (Int, Int)? {
     for last in first..counts.size {
       var next = Map<Int, F64>()
       for before, so_far in ways {
-        fewest = max(before - job.machine.max_decrease, max(job.pattern.edge_stitches, 1))
-        for after in fewest..=min(before + job.machine.max_increase, job.machine.needles) {
-          if not can_change(job, last - 1, after - before) { continue }
+        for after in counts_after(job, cuts, last - 1, before) {
           departure = max(so_far, in_ticks(job, distance(job, after, widths[last - 1])))
           if departure <= limit { next[after] = min(departure, next.get(after) else departure) }
         }
@@ -34,7 +34,8 @@ fn poorly_fitted_run(job: Job, counts: [Int]) -> (Int, Int)? {
       ways = next
       planned = max(planned, departures[last - 1])
       for stitches, departure in ways {
-        if departure <= planned - repeat_width and can_change(job, last, counts[last] - stitches) {
+        if departure <= planned - repeat_width
+            and counts_after(job, cuts, last, stitches).has(counts[last]) {
           return (first, last)
         }
       }
@@ -60,6 +61,18 @@ test "no run of rows in a plan could be knitted a whole repeat closer" {
   }
 
   expect planned_count > 2000
+}
+
+test "no run of rows around fixed cast-offs could be knitted a whole repeat closer" {
+  var rng = random.new(13), planned_count = 0
+  for _ in 0..5000 {
+    job = cast_off_job(edit rng)
+    planned = plan(job, 10_000) catch _ { continue }
+    expect poorly_fitted_run(job, knit(planned)) == none
+    if not cuts_of(job).is_empty() { planned_count += 1 }
+  }
+
+  expect planned_count > 1000
 }
 
 test "a bulge across forbidden rows is knitted, though a cuff departs by more" {

@@ -132,3 +132,47 @@ pub fn banded_job(edit rng: Rng) -> Job {
 
   square_job(points, Pattern { repeat, forbidden_rows }, machine)
 }
+
+// Marks lines of another job, and adds more after some of its points. They're often close together,
+// at an end of the outline, or too short to remove a repeat.
+pub fn cast_off_job(edit rng: Rng) -> Job {
+  job = match rng.below(4) {
+    0 => varied_job(edit rng)
+    1 => banded_job(edit rng)
+    else => random_job(edit rng)
+  }
+
+  stitch = job.swatch.washed_width_mm.units / job.swatch.stitches
+  row = job.swatch.washed_height_mm.units / job.swatch.rows
+  var points = List<Point>(), raised = 0, widened = 15 * stitch
+  for point in job.outline {
+    add_point(edit points, point, raised, widened, rng.below(2) == 0)
+    if rng.below(job.outline.size + 2) >= 2 { continue }
+    for added in 0..1 + rng.below(4) {
+      is_marked = added % 2 == 0 or rng.below(3) == 0
+      raised += row * rng.below(5) / 2
+      widened -= stitch * (if is_marked { rng.below(16) } else { rng.below(4) - 1 }) / 2
+      add_point(edit points, point, raised, widened, is_marked)
+    }
+  }
+
+  machine = Machine {
+    ..job.machine,
+    needles: job.machine.needles + 15,
+    max_cast_off: rng.below(30),
+  }
+
+  Job { ..job, outline: points, machine }
+}
+
+// Leaves out a point or a mark that a request can't have.
+fn add_point(edit points: List<Point>, near: Point, raised: Int, widened: Int, is_marked: Bool) {
+  (height_mm, width_mm) =
+    (length(near.height_mm.units + raised), length(near.width_mm.units + widened))
+  if points.count(other => other.height_mm == height_mm) == 2 { return }
+  cast_off = is_marked
+    and points.last() is some(from)
+    and from.width_mm > width_mm
+    and from.width_mm - width_mm >= height_mm - from.height_mm
+  points.push(Point { height_mm, width_mm, cast_off })
+}

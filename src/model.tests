@@ -1,7 +1,10 @@
 // Compares plans with a slow model that knits them a row at a time, and measures in millimetres.
 // It calls none of the planner's helpers.
 import random
-import ./draws { random_job, varied_job }
+import ./cast_off_model {
+  Cut, casts_off_its_repeats, cuts_of, is_in_span, step_departure, steps_of,
+}
+import ./draws { cast_off_job, random_job, varied_job }
 import ./job { Job }
 import ./machine { Machine }
 import ./outline { Point }
@@ -47,11 +50,28 @@ pub fn cast_off_steps(planned: Plan) -> List<(Int, Int)> {
   steps
 }
 
-// The widths at both ends of each piece of the outline that lies beside a row.
-pub fn widths_beside(job: Job, row: Int) -> List<F64> {
+// The widths at both ends of each piece of the outline that lies beside a row, and in no span.
+pub fn widths_beside(job: Job, row: Int, cuts: [Cut] = []) -> List<F64> {
+  (bottom, top) =
+    ((row - 1) * job.swatch.washed_height_mm.units, row * job.swatch.washed_height_mm.units)
+  var heights: List<Int> = [bottom, top], widths = List<F64>()
+  for cut in cuts {
+    heights.extend([cut.bottom, cut.top].filter(height => bottom < height < top))
+  }
+
+  heights.sort()
+  for i in 1..heights.size {
+    if cuts.any(cut => cut.bottom <= heights[i - 1] and heights[i] <= cut.top) { continue }
+    widths.append(widths_between(job, heights[i - 1], heights[i]))
+  }
+
+  widths
+}
+
+fn widths_between(job: Job, lowest: Int, highest: Int) -> List<F64> {
   // One division of whole numbers each, so that a point exactly on a row's boundary equals it.
-  bottom = F64((row - 1) * job.swatch.washed_height_mm.units) / F64(100 * job.swatch.rows)
-  top = F64(row * job.swatch.washed_height_mm.units) / F64(100 * job.swatch.rows)
+  bottom = F64(lowest) / F64(100 * job.swatch.rows)
+  top = F64(highest) / F64(100 * job.swatch.rows)
   var points = job.outline.map(point => (float(point.height_mm), float(point.width_mm)))
   points.push((1_000_000.0, points[points.size - 1].1))
 
@@ -79,8 +99,7 @@ pub fn distance(job: Job, stitches: Int, widths: [F64]) -> F64 {
   furthest
 }
 
-pub fn can_change(job: Job, row: Int, change: Int) -> Bool {
-  if change == 0 { return true }
+pub fn is_permitted(job: Job, row: Int) -> Bool {
   for range in job.pattern.forbidden_rows {
     for forbidden in range.from..=range.to by range.interval {
       if forbidden == row { return false }
@@ -88,21 +107,39 @@ pub fn can_change(job: Job, row: Int, change: Int) -> Bool {
   }
 
   row % job.machine.shaping_interval == 0
+}
+
+pub fn can_change(job: Job, row: Int, change: Int) -> Bool {
+  if change == 0 { return true }
+  is_permitted(job, row)
     and change % job.pattern.repeat == 0
     and -job.machine.max_decrease <= change <= job.machine.max_increase
 }
 
-// Tries every way of knitting from the plan's cast-on to its final count.
+// Every count that can follow a row of that many stitches.
+pub fn counts_after(job: Job, cuts: [Cut], row: Int, before: Int) -> List<Int> {
+  is_fixed = is_in_span(job, cuts, row)
+  most_removed = if is_fixed { job.machine.max_cast_off } else { job.machine.max_decrease }
+  fewest = max(before - most_removed, max(job.pattern.edge_stitches, 1))
+  var counts = List<Int>()
+  for after in fewest..=min(before + job.machine.max_increase, job.machine.needles) {
+    if is_fixed and not casts_off_its_repeats(job, cuts, row, before, after) { continue }
+    if is_fixed or can_change(job, row, after - before) { counts.push(after) }
+  }
+
+  counts
+}
+
+// Tries every way of knitting from the plan's cast-on to its final count, and measures sideways.
 pub fn least_possible_departure(job: Job, planned: Plan) -> F64 {
+  cuts = cuts_of(job)
   var best = Map<Int, F64>()
-  best[planned.cast_on] = distance(job, planned.cast_on, widths_beside(job, 1))
+  best[planned.cast_on] = distance(job, planned.cast_on, widths_beside(job, 1, cuts))
   for row in 1..=planned.rows {
-    widths = widths_beside(job, row + 1)
+    widths = widths_beside(job, row + 1, cuts)
     var next = Map<Int, F64>()
     for before, so_far in best {
-      fewest = max(before - job.machine.max_decrease, max(job.pattern.edge_stitches, 1))
-      for after in fewest..=min(before + job.machine.max_increase, job.machine.needles) {
-        if not can_change(job, row, after - before) { continue }
+      for after in counts_after(job, cuts, row, before) {
         departure = max(so_far, distance(job, after, widths))
         next[after] = min(departure, next.get(after) else departure)
       }
@@ -114,25 +151,40 @@ pub fn least_possible_departure(job: Job, planned: Plan) -> F64 {
   best.get(planned.final_stitches) else panic("the plan itself is one way")
 }
 
-// Returns the plan's true departure.
+fn is_measured(job: Job, cuts: [Cut], row: Int) -> Bool {
+  not is_in_span(job, cuts, row)
+    or not widths_beside(job, row, cuts).is_empty()
+    or cuts.any(cut => cut.rows.has(row))
+}
+
+// Returns the plan's true departure sideways.
 pub fn check_against_model(job: Job, planned: Plan) -> F64 {
   counts = knit(planned)
   expect counts.size == planned.rows + 1 and counts[planned.rows] == planned.final_stitches
-  for row in 1..=planned.rows { expect can_change(job, row, counts[row] - counts[row - 1]) }
+  cuts = cuts_of(job)
+  expect cast_off_steps(planned) == steps_of(job, cuts)
+  for row in 1..=planned.rows {
+    expect counts_after(job, cuts, row, counts[row - 1]).has(counts[row])
+  }
 
   // The stated departure is the true one, rounded up, and the rows that are named reach it first.
   stated = float(planned.departure.mm)
   var largest = 0.0, largest_in_named_rows = 0.0
   for at, stitches in counts {
-    departure = distance(job, stitches, widths_beside(job, at + 1))
-    largest = max(largest, departure)
-    if at + 1 < planned.departure.from_row { expect departure <= stated - 0.01 + float_error }
+    sideways = distance(job, stitches, widths_beside(job, at + 1, cuts))
+    departure =
+      max(sideways, step_departure(job, cuts, at + 1, stitches, counts.get(at + 1) else stitches))
+    largest = max(largest, sideways)
+    expect departure <= stated + float_error
+    if at + 1 < planned.departure.from_row and is_measured(job, cuts, at + 1) {
+      expect departure <= stated - 0.01 + float_error
+    }
+
     if planned.departure.from_row <= min(at + 1, planned.rows) <= planned.departure.to_row {
       largest_in_named_rows = max(largest_in_named_rows, departure)
     }
   }
 
-  expect largest <= stated + float_error
   expect largest_in_named_rows > stated - 0.01
 
   // An edge that only widens is never narrowed, nor the other way round.
@@ -172,6 +224,22 @@ test "plans for any swatch, and for outlines of many points, agree with the mode
   }
 
   expect planned_count > 4000 and many_points_count > 400
+}
+
+test "plans with cast-offs agree with the model" {
+  var rng = random.new(12), planned_count = 0, shared_count = 0
+  for _ in 0..10_000 {
+    job = cast_off_job(edit rng)
+    planned = plan(job, 10_000) catch _ { continue }
+    departure = check_against_model(job, planned)
+    expect in_ticks(job, departure) == in_ticks(job, least_possible_departure(job, planned))
+
+    cuts = cuts_of(job)
+    if not cuts.is_empty() { planned_count += 1 }
+    if any i in 1..cuts.size { cuts[i - 1].rows.has(cuts[i].rows[0]) } { shared_count += 1 }
+  }
+
+  expect planned_count > 2000 and shared_count > 100
 }
 
 // Whether no line is steeper than the machine's largest step of whole repeats on every shaping row.

@@ -4,7 +4,7 @@ import json { Node }
 import random
 import server/scenarios { udp_connect_to, write_bytes }
 import ./departures { Departure }
-import ./draws { random_job, varied_job }
+import ./draws { cast_off_job, random_job, varied_job }
 import ./instructions { Instruction, Run }
 import ./job { Job }
 import ./main
@@ -35,6 +35,7 @@ fn catalog_for(jobs: [Job]) -> Text {
       ("needles", "{job.machine.needles}"),
       ("max_increase", "{job.machine.max_increase}"),
       ("max_decrease", "{job.machine.max_decrease}"),
+      ("max_cast_off", "{job.machine.max_cast_off}"),
       ("shaping_interval", "{job.machine.shaping_interval}"),
     ])
     batches.push("\"{i}\":{swatch}")
@@ -46,7 +47,11 @@ fn catalog_for(jobs: [Job]) -> Text {
 
 fn request_for(i: Int, job: Job) -> Text {
   points = job.outline.map(point => {
-    object([("height_mm", "{point.height_mm}"), ("width_mm", "{point.width_mm}")])
+    object([
+      ("height_mm", "{point.height_mm}"),
+      ("width_mm", "{point.width_mm}"),
+      ("cast_off", "{point.cast_off}"),
+    ])
   })
 
   ranges = job.pattern.forbidden_rows.map(range => {
@@ -72,6 +77,7 @@ fn read_run(step: Node) -> Run {
     rows: step.at("rows").int(min: 1),
     change: step.at("change").int(),
     times: step.at("times").int(min: 1),
+    cast_off: step.at("cast_off").opt_bool() == true,
   }
 }
 
@@ -132,6 +138,10 @@ fn check_error(job: Job, reply: Node) {
     }
     "too_steep" if reply.at("message").text().contains("the slopes below it") =>
       check_refusal(job, :too_crowded(read_slope(reply.at("slope"))))
+    "too_steep" if reply.at("message").text().contains("left for it") =>
+      check_refusal(job, :out_of_rows(read_slope(reply.at("slope"))))
+    "cast_off_too_large" =>
+      check_refusal(job, :cast_off_too_large(reply.at("row").int(), reply.at("stitches").int()))
     "too_steep" => check_refusal(job, :too_steep(read_slope(reply.at("slope"))))
     else => panic("the request is valid, and its reply is short")
   }
@@ -139,8 +149,12 @@ fn check_error(job: Job, reply: Node) {
 
 test "the reply to a drawn request knits as it says, or is a refusal that's deserved" {
   var rng = random.new(7)
-  jobs =
-    List.filled_by(400, i => if i % 2 == 0 { random_job(edit rng) } else { varied_job(edit rng) })
+  jobs = List.filled_by(400, i => if i % 2 == 0 {
+    random_job(edit rng)
+  } else {
+    varied_job(edit rng)
+  }) + List.filled_by(200, _ => cast_off_job(edit rng))
+
   scenarios.run(
     main.main,
     settings: ["--listen", "127.0.0.1:8090", "--catalog", "catalog.json"],
@@ -160,7 +174,9 @@ test "the reply to a drawn request knits as it says, or is a refusal that's dese
         }
       }
 
-      for verdict in ["plan", "too_short", "too_narrow", "too_wide", "too_steep"] {
+      for verdict in [
+        "plan", "too_short", "too_narrow", "too_wide", "too_steep", "cast_off_too_large",
+      ] {
         expect (seen.get(verdict) else 0) >= 10
       }
     },

@@ -96,3 +96,14 @@ test "two cast-offs that share a row make one step" {
   expect written(marked_job("0,200 99,200 99,197* 101,197 101,190* 200,190"))
     == "1x(40:-3*) 1x(40:0)"
 }
+
+test "marks that would remove nothing change nothing" {
+  expect plan(marked_job("0,200 101,201 102,198.5* 200,180"))
+    == plan(marked_job("0,200 101,201 102,198.5 200,180"))
+}
+
+test "a cast-off in a piece with no permitted row is too steep, with any tolerance" {
+  job = marked_job("0,200 100,200 100,170* 200,170", [(1, 80)])
+  expect plan(job) fails :out_of_rows(Slope { needed: 9, possible: 0, .. })
+  expect plan(job, 10_000) fails :out_of_rows(Slope { needed: 9, possible: 0, .. })
+}

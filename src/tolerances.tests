@@ -1,8 +1,8 @@
 // Checks what a tolerance decides, and that it changes nothing else.
 import random
 import ./departures { Departure }
-import ./draws { banded_job, random_job, varied_job }
-import ./fixtures { flat_12, merino_job }
+import ./draws { banded_job, cast_off_job, random_job, varied_job }
+import ./fixtures { flat_12, marked_job, merino_job }
 import ./model { check_against_model, in_ticks, least_possible_departure }
 import ./slopes { Slope }
 import ./verdicts { can_be_fitted }
@@ -52,10 +52,26 @@ test "a tolerance lets slopes share a row only if it's the pattern that leaves t
   expect plan(merino_job(teeth), 10_000) fails :too_crowded(_)
 }
 
+test "a tolerance lets a part make up for forbidden rows, unless any part is out of rows" {
+  flared = "0,200 50,230 200,240 200,220*"
+  expect plan(marked_job("{flared} 300,220", [(1, 20)])) fails :too_steep(_)
+  expect plan(marked_job("{flared} 300,220", [(1, 20)]), 100).final_stitches == 66
+
+  // The flare is still the reason that's given, since it's the one without a tolerance.
+  squeezed = marked_job("{flared} 210,200 210,180* 300,180", [(1, 20)])
+  expect plan(squeezed) fails :too_steep(Slope { needed: 9, possible: 1, .. })
+  expect plan(squeezed, 100) fails :too_steep(Slope { needed: 9, possible: 1, .. })
+}
+
 test "a tolerance gets a refused job fitted just when the model says so, and as closely" {
   var rng = random.new(11), fitted_count = 0, refused_count = 0
   for _ in 0..1000 {
-    for job in [random_job(edit rng), varied_job(edit rng), banded_job(edit rng)] {
+    for job in [
+      random_job(edit rng),
+      varied_job(edit rng),
+      banded_job(edit rng),
+      cast_off_job(edit rng),
+    ] {
       if gets_a_plan(job) {
         expect can_be_fitted(job)
         continue

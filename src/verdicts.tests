@@ -1,10 +1,12 @@
 // Checks every verdict, and every number in a refusal, against a model that tries each count and
 // each row in turn. It calls none of the planner's helpers.
 import random
-import ./draws { random_job, varied_job }
+import ./cast_off_model { Cut, cuts_of, is_in_span, steps_of }
+import ./draws { cast_off_job, random_job, varied_job }
 import ./fixtures { line, square_job }
 import ./job { Job }
-import ./model { can_change }
+import ./machine { Machine }
+import ./model { can_change, is_permitted }
 import ./outline { Point }
 import ./pattern { Pattern, RowRange }
 import ./shaping { Refusal, plan }
@@ -45,11 +47,16 @@ fn is_too_wide(job: Job, point: Point) -> Bool { stitches_for(job, point) > job.
 // The stitches that a slope needs, and how many it gets by each of NOTES.md's two rules.
 data Budget { needed: Int, at_full_rate: Int, on_permitted_rows: Int }
 
-fn budget(job: Job, from: Point, to: Point) -> Budget {
-  change = stitches_for(job, to) - stitches_for(job, from)
+fn largest_step(job: Job, change: Int) -> Int {
   limit = if change > 0 { job.machine.max_increase } else { job.machine.max_decrease }
   var step = 0
   while step + job.pattern.repeat <= limit { step += job.pattern.repeat }
+  step
+}
+
+fn budget(job: Job, from: Point, to: Point) -> Budget {
+  change = stitches_for(job, to) - stitches_for(job, from)
+  step = largest_step(job, change)
 
   // Heights are multiplied by the swatch's rows, to keep them whole.
   row_height = job.swatch.washed_height_mm.units
@@ -76,7 +83,8 @@ fn budget(job: Job, from: Point, to: Point) -> Budget {
 // A point that's within rounding of the line through its neighbours may or may not be a corner.
 type Turn = straight | slight | corner
 
-fn turn_at(outline: [Point], at: Int) -> Turn {
+fn turn_at(outline: [Point], cuts: [Cut], at: Int) -> Turn {
+  if cuts.any(cut => at == cut.first or at == cut.last) { return :corner }
   if at == 0 or at == outline.size - 1 { return :corner }
   heights = outline[at - 1..at + 2].map(point => point.height_mm.units)
   widths = outline[at - 1..at + 2].map(point => point.width_mm.units)
@@ -86,14 +94,20 @@ fn turn_at(outline: [Point], at: Int) -> Turn {
   if area.abs() > 4 * (rise + gain.abs()) { :corner } else { :slight }
 }
 
+fn crosses(cuts: [Cut], first: Int, last: Int) -> Bool {
+  cuts.any(cut => cut.first < last and first < cut.last)
+}
+
 // The most stitches by which a slope that's surely too steep falls short, or 0 if there's none.
 fn worst_shortfall(job: Job) -> Int {
+  cuts = cuts_of(job)
   var worst = 0
   for last, to in job.outline {
     for first, from in job.outline[..last] {
+      if crosses(cuts, first, last) { continue }
       found = budget(job, from, to)
       if found.needed > found.at_full_rate
-          or [first, last].all(at => turn_at(job.outline, at) == :corner) {
+          or [first, last].all(at => turn_at(job.outline, cuts, at) == :corner) {
         worst = max(worst, found.needed - found.on_permitted_rows)
       }
     }
@@ -104,13 +118,20 @@ fn worst_shortfall(job: Job) -> Int {
 
 fn may_be_corner(job: Job, point: Point) -> Bool {
   any at, each_point in job.outline {
-    each_point == point and turn_at(job.outline, at) != :straight
+    each_point.unmarked() == point.unmarked()
+      and turn_at(job.outline, cuts_of(job), at) != :straight
   }
 }
 
 fn check_slope(job: Job, slope: Slope) {
-  first = job.outline.find(slope.from) else panic("the slope starts at a point of the outline")
-  expect job.outline[first + 1..].has(slope.to)
+  check_sizes(job)
+  expect oversized_step(job) is none
+
+  points = job.outline.map(point => point.unmarked())
+  first =
+    points.find(slope.from.unmarked()) else panic("the slope starts at a point of the outline")
+  last = points.find(slope.to.unmarked()) else panic("the slope ends at a point of the outline")
+  expect first < last and not crosses(cuts_of(job), first, last)
 
   found = budget(job, slope.from, slope.to)
   expect slope.needed == found.needed and slope.possible == found.on_permitted_rows
@@ -121,7 +142,7 @@ fn check_slope(job: Job, slope: Slope) {
 
 // zigzags.tests checks that the slopes below it do need its rows.
 fn check_crowded_slope(job: Job, slope: Slope) {
-  check_nothing_to_refuse(job)
+  check_sizes_and_slopes(job)
   expect may_be_corner(job, slope.from) and may_be_corner(job, slope.to)
   expect 0 <= slope.possible < slope.needed == budget(job, slope.from, slope.to).needed
 
@@ -133,44 +154,88 @@ fn check_crowded_slope(job: Job, slope: Slope) {
   })
 }
 
+fn oversized_step(job: Job) -> (Int, Int)? {
+  steps_of(job, cuts_of(job)).first_where(step => step.1 > job.machine.max_cast_off)
+}
+
+// The lowest unmarked part that the spans leave too few rows, or cast-off that has no row at all.
+fn short_of_rows(job: Job) -> Slope? {
+  cuts = cuts_of(job)
+  for at in 0..=cuts.size {
+    from = job.outline[cuts.get(at - 1)?.last else 0]
+    to = job.outline[cuts.get(at)?.first else (job.outline.size - 1)]
+    rows = List.filled_by(rows_for(job), i => i + 1).count(row => {
+      is_permitted(job, row)
+        and not is_in_span(job, cuts, row)
+        and cuts.count(cut => cut.top < row * job.swatch.washed_height_mm.units) == at
+    })
+
+    slope = slope_with(job, from, to, rows)
+    if slope.needed > slope.possible { return slope }
+    if cuts.get(at) is some(cut) and cut.rows.is_empty() {
+      return slope_with(job, to, job.outline[cut.last], 0)
+    }
+  }
+
+  none
+}
+
+fn slope_with(job: Job, from: Point, to: Point, rows: Int) -> Slope {
+  change = stitches_for(job, to) - stitches_for(job, from)
+  Slope { from, to, needed: change.abs(), possible: rows * largest_step(job, change) }.unmarked()
+}
+
+fn has_point(job: Job, point: Point) -> Bool {
+  job.outline.any(other => other.unmarked() == point.unmarked())
+}
+
 pub fn check_refusal(job: Job, refusal: Refusal) {
   match refusal {
     :too_short => expect rows_for(job) == 0
     :too_long(rows) => expect rows == rows_for(job) and rows > 10_000
-    :too_narrow(point) => expect job.outline.has(point) and is_too_narrow(job, point)
+    :too_narrow(point) => expect has_point(job, point) and is_too_narrow(job, point)
     :too_wide(point, stitches) => {
-      expect job.outline.has(point) and is_too_wide(job, point)
+      expect has_point(job, point) and is_too_wide(job, point)
       expect stitches == stitches_for(job, point)
+    }
+    :cast_off_too_large(row, stitches) => {
+      check_sizes(job)
+      expect oversized_step(job) == (row, stitches)
     }
     :too_steep(slope) => check_slope(job, slope)
     :too_crowded(slope) => check_crowded_slope(job, slope)
-    :cast_off_too_large(_, _) | :out_of_rows(_) => panic("the outline has no marks")
+    :out_of_rows(slope) => {
+      check_sizes_and_slopes(job)
+      expect not cuts_of(job).is_empty() and short_of_rows(job) == slope.unmarked()
+    }
     :out_of_tolerance(_) => panic("no tolerance was given")
   }
 }
 
-pub fn check_nothing_to_refuse(job: Job) {
+fn check_sizes(job: Job) {
   expect 1 <= rows_for(job) <= 10_000
   expect not job.outline.any(point => is_too_narrow(job, point) or is_too_wide(job, point))
-  expect worst_shortfall(job) == 0
+}
+
+fn check_sizes_and_slopes(job: Job) {
+  check_sizes(job)
+  expect oversized_step(job) is none and worst_shortfall(job) == 0
+}
+
+pub fn check_nothing_to_refuse(job: Job) {
+  check_sizes_and_slopes(job)
+  expect short_of_rows(job) is none
 }
 
 // Whether a tolerance gets the job fitted. The tests here and in zigzags.tests check the planner's
-// verdict on it with no forbidden rows.
+// verdict on it with no forbidden rows, where its cast-offs may make other steps.
 pub fn can_be_fitted(job: Job) -> Bool {
-  _ = plan(Job { ..job, pattern: Pattern { ..job.pattern, forbidden_rows: [] } }) catch _ {
+  machine = Machine { ..job.machine, max_cast_off: 10_000 }
+  _ = plan(Job { ..job, machine, pattern: Pattern { ..job.pattern, forbidden_rows: [] } }) catch _ {
     return false
   }
 
-  var left =
-    stitches_for(job, job.outline[job.outline.size - 1]) - stitches_for(job, job.outline[0])
-  for row in 1..=rows_for(job) {
-    var change = left
-    while not can_change(job, row, change) { change -= left.sign() }
-    left -= change
-  }
-
-  left == 0
+  oversized_step(job) is none and short_of_rows(job) is none
 }
 
 // Checks the job's verdict, and names it. A steep slope is named after what makes it so.
@@ -184,7 +249,8 @@ fn checked_verdict(job: Job) -> Text {
       :too_wide(_, _) => "wide"
       :too_steep(slope) => cause(job, slope)
       :too_crowded(_) => "crowded"
-      :cast_off_too_large(_, _) | :out_of_rows(_) => panic("the outline has no marks")
+      :cast_off_too_large(_, _) => "oversized"
+      :out_of_rows(_) => "out of rows"
       :out_of_tolerance(_) => panic("no tolerance was given")
     }
   }
@@ -208,6 +274,14 @@ test "a job is refused just when the model says so, and with the model's numbers
   }
 
   for verdict in ["plan", "short", "narrow", "wide", "rate", "repeats", "rows"] {
+    expect (seen.get(verdict) else 0) >= 50
+  }
+}
+
+test "a job with cast-offs is refused just when the model says so, and for its first reason" {
+  var rng = random.new(14), seen = Map<Text, Int>()
+  for _ in 0..6000 { seen.increment(checked_verdict(cast_off_job(edit rng))) }
+  for verdict in ["plan", "narrow", "oversized", "rate", "rows", "out of rows"] {
     expect (seen.get(verdict) else 0) >= 50
   }
 }

@@ -8,7 +8,9 @@ import tasks
 
 const catalog = `{"batches":{"wool":`
   + `{"stitches":1000,"rows":1000,"washed_width_mm":1000,"washed_height_mm":1000}},`
-  + `"machines":{"wide":{"needles":10000,"max_increase":4,"max_decrease":4,"shaping_interval":1}}}`
+  + `"machines":{"wide":{"needles":10000,"max_increase":4,"max_decrease":4,"shaping_interval":1},`
+  + `"bold":{"needles":10000,"max_increase":10000,"max_decrease":4,"max_cast_off":10000,`
+  + `"shaping_interval":1}}}`
 
 // `points` are pairs of a height and a width.
 fn request(id: Int, points: [(Int, Int)], forbidden: [Text] = []) -> Text {
@@ -16,6 +18,18 @@ fn request(id: Int, points: [(Int, Int)], forbidden: [Text] = []) -> Text {
   pattern = "\{\"forbidden_rows\":[{forbidden.join(",")}]}"
   names = `"batch":"wool","machine":"wide"`
   "SHAPE {id} \{{names},\"pattern\":{pattern},\"outline\":[{outline.join(",")}]}"
+}
+
+// Marks every line that narrows.
+fn marked_request(id: Int, points: [(Int, Int)]) -> Text {
+  outline = List.filled_by(points.size, i => {
+    (height, width) = points[i]
+    is_marked = i > 0 and width < points[i - 1].1
+    "\{\"height_mm\":{height},\"width_mm\":{width},\"cast_off\":{is_marked}}"
+  })
+
+  names = `"batch":"wool","machine":"bold"`
+  "SHAPE {id} \{{names},\"outline\":[{outline.join(",")}]}"
 }
 
 fn send(port: net.Port, datagram: Str) -> net.Socket {
@@ -69,6 +83,24 @@ fn check_most_to_make_up(port: net.Port) {
   )
 }
 
+// Every row has a step, which is measured against every line.
+fn check_longest_cast_off(port: net.Port) {
+  points = List.filled_by(1000, i => (10 * i, 10_000 - 10 * i))
+  check_reply(
+    send(port, marked_request(3, points).pad_end(65_507)),
+    `OK 3 {"rows":9990,"height_mm":9990.00,"cast_on":10000,"final_stitches":10,`,
+  )
+}
+
+// Each of them takes nearly the whole bed, so about five million stitches are cast off.
+fn check_most_cast_offs(port: net.Port) {
+  points = List.filled_by(1000, i => (20 * ((i + 1) / 2), 1 + 9999 * (i % 2)))
+  check_reply(
+    send(port, marked_request(4, points).pad_end(65_507)),
+    `OK 4 {"rows":10000,"height_mm":10000.00,"cast_on":1,"final_stitches":10000,`,
+  )
+}
+
 fn check_many_workstations(port: net.Port) {
   sockets = List.filled_by(100, i => send(port, request(i, [(0, 50), (100 + i, 80)])))
   for i, socket in sockets { check_reply(socket, "OK {i} \{\"rows\":{100 + i},") }
@@ -86,6 +118,8 @@ fn main() {
   check_largest_request(port)
   check_most_corners(port)
   check_most_to_make_up(port)
+  check_longest_cast_off(port)
+  check_most_cast_offs(port)
   check_many_workstations(port)
   if exec.stop(server, :term, 10s) is not :exited(0) { panic("the server didn't stop cleanly") }
 }

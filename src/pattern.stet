@@ -60,6 +60,18 @@ pub spec fn Pattern.permitted_rows(self, machine: Machine, rows: Int) -> [Int] {
   range_list(1, rows + 1).filter(row => @permits_shaping(machine, row))
 }
 
+pub spec fn are_rising_rows(rows: [Int]) -> Bool {
+  every row in rows { 1 <= row <= max_rows } and every j in 0..rows.size {
+    every i in 0..j { rows[i] < rows[j] }
+  }
+}
+
+// Whether just the first `count` of these rows end below a height.
+pub spec fn are_rows_below(rows: [Int], row_height: Int, count: Int, height: Int) -> Bool {
+  0 <= count <= rows.size
+    and every i in 0..rows.size { (i < count) == (rows[i] * row_height < height) }
+}
+
 fn RowRange.has(self, row: Row) -> Bool { @from <= row <= @to and (row - @from) % @interval == 0 }
 
 // Lists the rows of a piece on which a step may fall.

@@ -142,7 +142,7 @@ proof fn holds_point(window: Window, swatch: Swatch, outline: Outline, at: Int) 
   }
 }
 
-proof fn heights_rise(outline: Outline, swatch: Swatch) {
+pub proof fn heights_rise(outline: Outline, swatch: Swatch) {
   claim point_height(swatch, outline[0]) == 0
   claim every j in 0..outline.size {
     every i in 0..j {

@@ -72,7 +72,7 @@ pub spec fn CastOff.has_sizes(self, shaping_rows: [Int]) -> Bool {
 }
 
 // Whether its counts go down from its first point's to its last point's.
-spec fn CastOff.has_its_counts(self, job: Job) -> Bool {
+pub spec fn CastOff.has_its_counts(self, job: Job) -> Bool {
   @marks.are_of(job)
     and @counts.size >= 2
     and @counts[0] == job.repeats_at(job.outline[@marks.first])
@@ -171,6 +171,14 @@ pub fn place(job: Job, shaping_rows: [Int], marks: Marks) -> CastOff {
 }
 
 // The repeats that it casts off on the shaping row at `at`.
+pub spec fn CastOff.share_of(self, at: Int) -> Int {
+  if 0 <= at - @start < @counts.size - 1 {
+    @counts[at - @start] - @counts[at - @start + 1]
+  } else {
+    0
+  }
+}
+
 pub fn CastOff.removes(self, at: Int) -> Int {
   if @start <= at < @end { @counts[at - @start] - @counts[at - @start + 1] } else { 0 }
 }

@@ -8,6 +8,41 @@ import ./outline { Outline, Point }
 pub data Joint { is_corner: Bool, part_start: Int }
 
 pub fn joints_of(job: Job) -> List<Joint> {
+  claim never panics
+  claim terminates
+  claim result.size == job.outline.size
+    and result[0].is_corner
+    and result[result.size - 1].is_corner
+
+  // Two points are in one part just when no cast-off has a line between them.
+  claim every end in 0..result.size {
+    result[end].part_start >= 0 and every start in 0..end {
+      (start < result[end].part_start)
+        == any marks in marks_of(job) { marks.first < end and start < marks.last }
+    }
+  }
+
+  claim every marks in marks_of(job) {
+    result[marks.first].is_corner and result[marks.last].is_corner
+  }
+
+  // No turn is overlooked: the outline is straight from each corner to the next.
+  claim every end in 0..result.size {
+    every start in 0..end {
+      if result[start].is_corner
+          and result[end].is_corner
+          and every at in start + 1..end { not result[at].is_corner } {
+        is_one_line(job.outline, start, end)
+      }
+    }
+  }
+
+  // A straight outline with no cast-off has no corners but its ends, however many points draw it.
+  claim if marks_of(job).is_empty()
+      and every end in 1..result.size { is_one_line(job.outline, 0, end) } {
+    every at in 1..result.size - 1 { not result[at].is_corner }
+  }
+
   marked = marks_of(job)
   is_in_cast_off =
     List.filled_by(job.outline.size, at => marked.any(marks => marks.first <= at <= marks.last))
@@ -19,6 +54,11 @@ pub fn joints_of(job: Job) -> List<Joint> {
 }
 
 fn part_start(marked: [Marks], at: Int) -> Int {
+  claim result >= 0
+  claim every lower in 0..at {
+    (lower < result) == any marks in marked { marks.first < at and lower < marks.last }
+  }
+
   var start = 0
   for marks in marked {
     if marks.first < at { start = max(start, min(marks.last, at)) }
@@ -44,9 +84,10 @@ pub spec fn is_one_line(outline: [Point], start: Int, end: Int) -> Bool {
 
 // Says of each point whether it's a corner. Those of a cast-off always are.
 fn corners_of(outline: Outline, is_in_cast_off: [Bool]) -> List<Bool> {
+  require is_in_cast_off.size == outline.size
   claim result.size == outline.size and result[0] and result[outline.size - 1]
+  claim every at in 0..outline.size { result[at] or not is_in_cast_off[at] }
 
-  // No turn is overlooked: the outline is straight from each corner to the next.
   claim every end in 0..outline.size {
     every start in 0..end {
       if result[start] and result[end] and every at in start + 1..end { not result[at] } {
@@ -55,7 +96,6 @@ fn corners_of(outline: Outline, is_in_cast_off: [Bool]) -> List<Bool> {
     }
   }
 
-  // A straight outline has no corners but its ends, however many points draw it.
   claim if not is_in_cast_off.has(true)
       and every end in 1..outline.size { is_one_line(outline, 0, end) } {
     every at in 1..outline.size - 1 { not result[at] }
@@ -77,8 +117,9 @@ fn corners_of(outline: Outline, is_in_cast_off: [Bool]) -> List<Bool> {
 
 // Follows the outline from `start` for as long as it's straight, and stops at a cast-off.
 fn end_of_line(outline: Outline, is_in_cast_off: [Bool], start: Int) -> Int {
-  require 0 <= start < outline.size - 1
+  require 0 <= start < outline.size - 1 and is_in_cast_off.size == outline.size
   claim is_one_line(outline, start, result)
+  claim every at in start + 1..result { not is_in_cast_off[at] }
   claim if not is_in_cast_off.has(true)
       and every last in start + 1..outline.size { is_one_line(outline, start, last) } {
     result == outline.size - 1

@@ -1,16 +1,72 @@
 // Shares a piece's rows among its cast-offs and the unmarked parts between them.
-import ./cast_offs { CastOff, marks_of, place }
+part proofs/layouts
+
+import ./bounds
+import ./cast_offs { CastOff, are_all_marks, marks_of, place }
 import ./job { Job }
 import ./outline { Part }
-import ./pattern { Row }
+import ./pattern { Row, are_rising_rows }
 import ./slopes { Slope, slope_on }
+import ./steepness { stitches_needed, stitches_per_step }
 
 // Part `i` is below cast-off `i`, and the last part is above them all. The first and the last may
 // have just one point.
 pub data Layout { rows: Row, shaping_rows: List<Int>, cast_offs: List<CastOff>, parts: List<Part> }
 
+// Whether it has every cast-off of the job, each in its place, and the parts between them.
+pub spec fn Layout.is_of(self, job: Job) -> Bool {
+  @has_rows_of(job)
+    and are_all_marks(job, @cast_offs.map(cast_off => cast_off.marks))
+    and every cast_off in @cast_offs { cast_off.is_placed(job, @shaping_rows) }
+    and @has_parts_of(job)
+}
+
+pub spec fn Layout.has_rows_of(self, job: Job) -> Bool {
+  @rows == job.swatch.nearest_rows(job.top().height_mm)
+    and @shaping_rows == job.pattern.permitted_rows(job.machine, @rows)
+    and are_rising_rows(@shaping_rows)
+    and every row in @shaping_rows {
+      row <= @rows and job.pattern.permits_shaping(job.machine, row)
+    }
+}
+
+// Whether the parts reach from the cast-on to the final count, and leave out only the spans.
+spec fn Layout.has_parts_of(self, job: Job) -> Bool {
+  if @parts.size != @cast_offs.size + 1 { return false }
+  (lowest, highest) = (@parts[0], @parts[@cast_offs.size])
+  lowest.first == 0
+    and lowest.bottom == 0
+    and lowest.start == 0
+    and highest.last == job.outline.size - 1
+    and highest.top == (@rows + 1) * job.swatch.washed_height_mm.units
+    and highest.end == @shaping_rows.size
+    and every i in 0..@cast_offs.size { is_between(@parts[i], @cast_offs[i], @parts[i + 1]) }
+}
+
+spec fn is_between(below: Part, cast_off: CastOff, above: Part) -> Bool {
+  below.last == cast_off.marks.first
+    and below.top == cast_off.bottom
+    and below.end == cast_off.start
+    and above.first == cast_off.marks.last
+    and above.bottom == cast_off.top
+    and above.start == cast_off.end
+}
+
 // Fails with the lowest cast-off if the piece has no permitted row to put it on.
 pub fn layout_of(job: Job, rows: Row) -> Layout fails Slope {
+  claim never panics
+  claim if succeeds and rows == job.swatch.nearest_rows(job.top().height_mm) { result.is_of(job) }
+  claim if succeeds {
+    every cast_off in result.cast_offs { cast_off.is_on_nearest_rows(job, result.shaping_rows) }
+  }
+
+  claim fails
+    == (job.pattern.permitted_rows(job.machine, rows).is_empty() and not marks_of(job).is_empty())
+  claim if fails slope {
+    marks_of(job).first() is some(marks)
+      and slope == slope_on(job, job.outline[marks.first], job.outline[marks.last], 0)
+  }
+
   shaping_rows = job.pattern.shaping_rows(job.machine, rows)
   marked = marks_of(job)
   if shaping_rows.is_empty() and marked.first() is some(marks) {
@@ -49,20 +105,89 @@ pub fn Layout.is_in_span(self, at: Int) -> Bool {
 }
 
 // The repeats that are cast off on the shaping row at `at`.
-fn Layout.removes(self, at: Int) -> Int { @cast_offs.sum(cast_off => cast_off.removes(at)) }
+pub spec fn removed_by(placed: [CastOff], at: Int) -> Int {
+  last = placed.last() else return 0
+  removed_by(placed[..placed.size - 1], at) + last.share_of(at)
+}
+
+pub spec fn Layout.stitches_cast_off(self, job: Job, at: Int) -> Int {
+  removed_by(@cast_offs, at) * job.pattern.repeat
+}
+
+fn Layout.step_size(self, job: Job, at: Int) -> Int {
+  proved require @is_sound(job)
+  claim never panics
+  claim result == @stitches_cast_off(job, at)
+
+  var repeats = 0
+  for done, cast_off in @cast_offs {
+    invariant repeats == removed_by(@cast_offs[..done], at) and 0 <= repeats <= 10_000 * done
+
+    repeats += cast_off.removes(at)
+  }
+
+  repeats * job.pattern.repeat
+}
+
+pub spec fn Layout.can_cast_off_below(self, job: Job, end: Int) -> Bool {
+  every at in 0..end { @stitches_cast_off(job, at) <= job.machine.max_cast_off }
+}
+
+pub spec fn Layout.is_lowest_oversized(self, job: Job, row: Int, stitches: Int) -> Bool {
+  stitches > job.machine.max_cast_off and any at in 0..@shaping_rows.size {
+    row == @shaping_rows[at]
+      and stitches == @stitches_cast_off(job, at)
+      and @can_cast_off_below(job, at)
+  }
+}
 
 // The row and the stitches of the lowest step that casts off more than the machine can.
 pub fn Layout.oversized_step(self, job: Job) -> (Int, Int)? {
+  proved require @is_sound(job)
+  claim never panics
+  claim if result is some((row, stitches)) {
+    @is_lowest_oversized(job, row, stitches)
+  } else {
+    @can_cast_off_below(job, @shaping_rows.size)
+  }
+
   for at, row in @shaping_rows {
-    stitches = @removes(at) * job.pattern.repeat
+    stitches = @step_size(job, at)
     if stitches > job.machine.max_cast_off { return (row, stitches) }
   }
 
   none
 }
 
+pub spec fn has_enough_rows(job: Job, part: Part) -> Bool {
+  if not (0 <= part.first <= part.last < job.outline.size) { return false }
+  (from, to) = (job.outline[part.first], job.outline[part.last])
+  stitches_needed(job, from, to) <= max(part.end - part.start, 0) * stitches_per_step(job, from, to)
+}
+
+pub spec fn Layout.parts_have_rows(self, job: Job) -> Bool {
+  every part in @parts { has_enough_rows(job, part) }
+}
+
+pub spec fn Layout.is_lowest_short(self, job: Job, slope: Slope) -> Bool {
+  slope.needed == stitches_needed(job, slope.from, slope.to) and any at, part in @parts {
+    slope.joins(job, part.first, part.last)
+      and slope.possible
+        == max(part.end - part.start, 0) * stitches_per_step(job, slope.from, slope.to)
+      and not has_enough_rows(job, part)
+      and every lower in 0..at { has_enough_rows(job, @parts[lower]) }
+  }
+}
+
 // The lowest part that can't get from its first count to its last on the rows that it's left.
 pub fn Layout.short_part(self, job: Job) -> Slope? {
+  proved require @is_sound(job)
+  claim never panics
+  claim (result is none) == @parts_have_rows(job)
+  claim if result is some(slope) {
+    slope.needed > slope.possible and @is_lowest_short(job, slope)
+  }
+
   for part in @parts {
     slope =
       slope_on(job, job.outline[part.first], job.outline[part.last], max(part.end - part.start, 0))

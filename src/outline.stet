@@ -3,7 +3,7 @@ part proofs/outline
 
 import json { Json }
 import ./bounds { Window, point_height, is_between_at, point_width }
-import ./pattern { max_rows }
+import ./pattern { are_rows_below, max_rows }
 import ./swatch { Length, Swatch }
 
 const max_points = 1000
@@ -44,6 +44,15 @@ fn can_cast_off(from: Point, to: Point) -> Bool {
 // beside it leave it the heights between `bottom` and `top`, in ticks, and the shaping rows
 // `start..end`. If those spans meet, it has none of either.
 pub data Part { first: Int, last: Int, bottom: Int, top: Int, start: Int, end: Int }
+
+// Whether `start..end` are just the shaping rows whose tops are between the part's heights.
+pub spec fn Part.has_its_rows(self, swatch: Swatch, shaping_rows: [Int], rows: Int) -> Bool {
+  row_height = swatch.washed_height_mm.units
+  0 <= @bottom < (rows + 1) * row_height
+    and are_rows_below(shaping_rows, row_height, @start, @bottom + 1)
+    and are_rows_below(shaping_rows, row_height, @end, @top)
+    and if @bottom < @top { @start <= @end } else { @end <= @start <= @end + 1 }
+}
 
 // The least and the greatest width of a part of an outline, in ticks, rounded outward.
 pub data Span { narrowest: Int, widest: Int }
@@ -139,6 +148,7 @@ pub fn stretches_of(
 ) -> List<Stretch> {
   proved require 0 <= rows <= max_rows and every row in shaping_rows { 1 <= row <= rows }
   proved require every i in 1..shaping_rows.size { shaping_rows[i - 1] < shaping_rows[i] }
+  proved require part.bottom < part.top and part.has_its_rows(swatch, shaping_rows, rows)
   claim never panics
   claim every stretch in result {
     stretch.span.narrowest <= stretch.bottom_width <= stretch.span.widest

@@ -168,6 +168,7 @@ pub fn plan(job: Job, tolerance: Length? = none) -> Plan fails Refusal {
     fail :out_of_rows(slope)
   }
 
+  proof layouts.is_sound_on_the_bed(job, layout)
   if layout.oversized_step(job) is some((row, stitches)) { fail :cast_off_too_large(row, stitches) }
   short_part = layout.short_part(job)
   if tolerance is none

@@ -14,8 +14,8 @@ import ./pattern { Row }
 import ./slopes { Slope }
 import ./steepness
 import ./steps {
-  is_allowed_count, is_knittable, shapes_in_every_step, steps_through, total_change, total_rows,
-  whole_repeats_are_allowed,
+  cast_offs_are_exact, casts_off_exactly, casts_off_just_in_spans, is_allowed_count, is_knittable,
+  shapes_in_every_step, steps_through, total_change, total_rows, whole_repeats_are_allowed,
 }
 import ./swatch { Length, Millimetres }
 import ./zigzags
@@ -94,6 +94,20 @@ pub fn plan(job: Job, tolerance: Length? = none) -> Plan fails Refusal {
   // Every step keeps to the machine's limits and the pattern's.
   claim if succeeds {
     is_knittable(job, result.cast_on, expanded(result.instructions))
+  }
+
+  // Stitches are cast off only where they're marked, and exactly those between a cast-off's widths.
+  claim if succeeds {
+    casts_off_just_in_spans(job, layout_of(job, result.rows), expanded(result.instructions))
+  }
+
+  claim if succeeds {
+    casts_off_exactly(
+      job,
+      layout_of(job, result.rows),
+      result.cast_on,
+      expanded(result.instructions),
+    )
   }
 
   // The instructions count equal steps, repeat rhythms and have no needless straight steps.
@@ -190,13 +204,17 @@ pub fn plan(job: Job, tolerance: Length? = none) -> Plan fails Refusal {
 
 // This isn't given the tolerance, which must never change a plan.
 fn closest_plan(job: Job, layout: Layout) -> Plan {
-  proved require every point in job.outline { job.can_hold(job.repeats_at(point)) }
+  proved require layout.is_sound(job) and layout.parts_have_rows(job)
+  proved require layout.can_cast_off_below(job, layout.shaping_rows.size)
 
   fits = layout.parts.map(part => edges.fit_part(job, layout, part))
+  proof edges.fits_can_be_joined(job, layout, fits)
   repeats = edges.join(layout, fits)
+  proof edges.joined_counts_can_be_knitted(job, layout, fits, repeats)
   departure = departures.largest(job, layout, fits, repeats)
   cast_on = job.stitches_at(job.outline[0])
   steps = steps_through(job, layout, repeats)
+  proof cast_offs_are_exact(job, layout, fits, repeats, cast_on, steps)
   Plan {
     rows: layout.rows,
     height_mm: job.swatch.height_of(layout.rows),

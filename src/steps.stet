@@ -1,9 +1,12 @@
 // What makes a list of steps knittable, and how to get one from the counts of a piece's stretches.
+part proofs/steps
+
+import ./edges { Fitted, are_counts_of }
 import ./fit
 import ./instructions { Step }
 import ./job { Job }
 import ./layouts { Layout }
-import ./outline { rows_below, top_row }
+import ./outline { Part, rows_below, top_row }
 
 pub spec fn total_rows(steps: [Step]) -> Int { steps.sum(step => step.rows) }
 pub spec fn total_change(steps: [Step]) -> Int { steps.sum(step => step.change) }
@@ -42,6 +45,33 @@ pub spec fn is_knittable(job: Job, cast_on: Int, steps: [Step]) -> Bool {
 // Straight rows are part of the step above them, so only the last step can be without a change.
 pub spec fn shapes_in_every_step(steps: [Step]) -> Bool {
   every i in 0..steps.size - 1 { steps[i].change != 0 }
+}
+
+// A step casts off if its row's top is in a span, and is an ordinary one if it isn't.
+pub spec fn casts_off_just_in_spans(job: Job, layout: Layout, steps: [Step]) -> Bool {
+  last = steps.last() else return true
+  casts_off_just_in_spans(job, layout, steps[..steps.size - 1])
+    and (last.change == 0 or last.cast_off == layout.spans_row(job, total_rows(steps)))
+}
+
+// Whether each row in a span loses just the repeats that are placed on it, and the edge reaches
+// each cast-off with its first point's count and leaves with its last point's.
+pub spec fn casts_off_exactly(job: Job, layout: Layout, cast_on: Int, steps: [Step]) -> Bool {
+  every part in layout.parts { knits_its_ends(job, layout, part, cast_on, steps) }
+    and every at, row in layout.shaping_rows {
+      lost = stitches_in_row(cast_on, steps, row) - stitches_in_row(cast_on, steps, row + 1)
+      not layout.spans_row(job, row) or lost == layout.stitches_cast_off(job, at)
+    }
+}
+
+// If two cast-offs share a row, the second begins with the count that the first ends with.
+spec fn knits_its_ends(job: Job, layout: Layout, part: Part, cast_on: Int, steps: [Step]) -> Bool {
+  if not (0 <= part.first <= part.last < job.outline.size) { return false }
+  (first, last) =
+    (job.stitches_at(job.outline[part.first]), job.stitches_at(job.outline[part.last]))
+  if part.start > part.end { return first == last }
+  stitches_in_row(cast_on, steps, rows_below(layout.shaping_rows, part.start) + 1) == first
+    and stitches_in_row(cast_on, steps, top_row(layout.shaping_rows, layout.rows, part.end)) == last
 }
 
 pub proof fn whole_repeats_are_allowed(job: Job, repeats: Int) {
@@ -84,19 +114,13 @@ pub spec fn has_counts(
 pub fn steps_through(job: Job, layout: Layout, repeats: [Int]) -> List<Step> {
   spec shaping_rows = layout.shaping_rows
   spec rows = layout.rows
-  proved require repeats.size == shaping_rows.size + 1
-  proved require every row in shaping_rows {
-    1 <= row <= rows and job.pattern.permits_shaping(job.machine, row)
-  }
-
-  proved require every i in 1..shaping_rows.size { shaping_rows[i - 1] < shaping_rows[i] }
-  proved require every count in repeats { job.can_hold(count) }
-  proved require every i in 1..repeats.size { fit.can_step(job, repeats[i - 1], repeats[i]) }
+  proved require layout.has_rows_of(job) and layout.can_cast_off_below(job, shaping_rows.size)
+  proved require layout.knows_its_spans(job) and are_counts_of(job, layout, repeats)
 
   spec cast_on = job.pattern.stitches(repeats[0])
   claim is_knittable(job, cast_on, result) and total_rows(result) == rows
   claim cast_on + total_change(result) == job.pattern.stitches(repeats[repeats.size - 1])
-  claim shapes_in_every_step(result)
+  claim shapes_in_every_step(result) and casts_off_just_in_spans(job, layout, result)
   claim has_counts(job, shaping_rows, 0, repeats, rows, cast_on, result)
 
   proof whole_repeats_are_allowed(job, repeats[0])
@@ -104,6 +128,7 @@ pub fn steps_through(job: Job, layout: Layout, repeats: [Int]) -> List<Step> {
   for at, row in layout.shaping_rows {
     invariant 0 <= knitted <= if at == 0 { 0 } else { shaping_rows[at - 1] }
     invariant is_knittable(job, cast_on, steps) and total_rows(steps) == knitted
+    invariant casts_off_just_in_spans(job, layout, steps)
     invariant cast_on + total_change(steps) == job.pattern.stitches(repeats[at])
     invariant every i in 0..at {
       top_row(shaping_rows, rows, i) <= rows_below(shaping_rows, at)
@@ -119,6 +144,7 @@ pub fn steps_through(job: Job, layout: Layout, repeats: [Int]) -> List<Step> {
     change = (repeats[at + 1] - repeats[at]) * job.pattern.repeat
     if change != 0 {
       step = Step { rows: row - knitted, change, cast_off: layout.is_in_span(at) }
+      proof machine_can_make(job, layout, repeats, at, step)
       proof earlier_rows_stay(cast_on, steps, step)
       steps.push(step)
       knitted = row

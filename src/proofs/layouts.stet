@@ -12,7 +12,11 @@ pub spec fn Layout.is_sound(self, job: Job) -> Bool {
         and every count in cast_off.counts { job.can_hold(count) }
     }
     and every part in @parts { @can_have(job, part) }
-    and every at in 0..@shaping_rows.size { @is_in_span(at) == @spans_row(job, @shaping_rows[at]) }
+    and @knows_its_spans(job)
+}
+
+pub spec fn Layout.knows_its_spans(self, job: Job) -> Bool {
+  every at in 0..@shaping_rows.size { @is_in_span(at) == @spans_row(job, @shaping_rows[at]) }
 }
 
 // Whether a part's rows are in no span, and the shaping rows next to them are.

@@ -1,4 +1,5 @@
-// Says, for claims, that a part of an outline lies between two widths. All lengths are in ticks.
+// Says, for claims, that a part of an outline lies between two widths, or two heights. All
+// lengths are in ticks.
 import ./outline { Outline, Point }
 import ./swatch { Swatch }
 
@@ -51,6 +52,29 @@ pub spec fn Window.just_holds(self, swatch: Swatch, outline: Outline) -> Bool {
   @holds(swatch, outline)
     and not Window { ..self, narrowest: @narrowest + 1 }.holds(swatch, outline)
     and not Window { ..self, widest: @widest - 1 }.holds(swatch, outline)
+}
+
+// Whether a narrowing line's exact height at a width is between two limits. Both sides are
+// multiplied by the line's own width.
+pub spec fn is_level_with(
+  swatch: Swatch,
+  from: Point,
+  to: Point,
+  width: Int,
+  bottom: Int,
+  top: Int,
+) -> Bool {
+  (wide, narrow) = (point_width(swatch, from), point_width(swatch, to))
+  height = point_height(swatch, from) * (width - narrow) + point_height(swatch, to) * (wide - width)
+  bottom * (wide - narrow) <= height <= top * (wide - narrow)
+}
+
+// Whether a narrowing line keeps within the window's heights, at each of its widths that it has.
+pub spec fn Window.has_heights_of(self, swatch: Swatch, from: Point, to: Point) -> Bool {
+  every width in max(point_width(swatch, to), @narrowest)
+      ..min(point_width(swatch, from), @widest) + 1 {
+    is_level_with(swatch, from, to, width, @bottom, @top)
+  }
 }
 
 // A straight line is within limits all along if it is at both ends.
@@ -113,4 +137,16 @@ pub proof fn none_is_narrower(tight: Window, other: Window, swatch: Swatch, outl
   if other.widest < tight.widest {
     lower_and_wider(both, Window { ..tight, widest: tight.widest - 1 }, swatch, outline)
   }
+}
+
+// A narrowing line's heights are within limits all along just when they are at both ends.
+pub proof fn end_heights_decide(window: Window, swatch: Swatch, from: Point, to: Point) {
+  spec narrowest = max(point_width(swatch, to), window.narrowest)
+  spec widest = min(point_width(swatch, from), window.widest)
+
+  require narrowest <= widest
+
+  claim window.has_heights_of(swatch, from, to)
+    == (is_level_with(swatch, from, to, narrowest, window.bottom, window.top)
+      and is_level_with(swatch, from, to, widest, window.bottom, window.top))
 }

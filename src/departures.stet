@@ -2,15 +2,19 @@
 part proofs/departures
 
 import json { Json }
-import ./bounds { Window }
-import ./cast_offs { CastOff }
+import ./bounds { Window, is_level_with, point_height, point_width }
+import ./cast_offs { CastOff, Marks }
 import ./edges { Fitted }
 import ./fit
 import ./instructions { Step }
 import ./job { Job }
 import ./layouts { Layout }
-import ./outline { Part, Point, Span, Stretch, are_stretches_of, rows_below, top_row }
-import ./steps { has_counts, stitches_in_row }
+import ./outline { Part, Point, Span, Stretch, rows_below, top_row }
+import ./pattern
+import ./steps {
+  counts_around_row, each_part_is_knitted, has_counts, knits_fits, knits_part, stitches_in_row,
+  stretch_has_rows,
+}
 import ./swatch { Millimetres, Swatch }
 
 // The furthest that the washed edge lies to either side of the outline, or that a cast-off's step
@@ -27,13 +31,24 @@ pub spec fn Departure.is_true_of(
   steps: [Step],
   rows: Int,
 ) -> Bool {
-  last_named = if @to_row == rows { rows + 1 } else { @to_row }
   stays_within(job, layout, cast_on, steps, 1, rows + 1, @mm.units)
-    and not stays_within(job, layout, cast_on, steps, @from_row, last_named, @mm.units - 1)
+    and not @is_overstated(job, layout, cast_on, steps, rows)
+}
+
+spec fn Departure.is_overstated(
+  self,
+  job: Job,
+  layout: Layout,
+  cast_on: Int,
+  steps: [Step],
+  rows: Int,
+) -> Bool {
+  last_named = if @to_row == rows { rows + 1 } else { @to_row }
+  stays_within(job, layout, cast_on, steps, @from_row, last_named, @mm.units - 1)
 }
 
 // Whether each row from `first` to `last` is within that many hundredths of a millimetre of the
-// outline.
+// outline, and each cast-off step on those rows is within that many of its marks.
 pub spec fn stays_within(
   job: Job,
   layout: Layout,
@@ -44,13 +59,50 @@ pub spec fn stays_within(
   hundredths: Int,
 ) -> Bool {
   every row in first..last + 1 {
-    is_within(
-      job,
-      layout,
-      row,
-      stitches_in_row(cast_on, steps, row),
-      hundredths * job.swatch.stitches,
-    )
+    (before, after) =
+      (stitches_in_row(cast_on, steps, row), stitches_in_row(cast_on, steps, row + 1))
+    is_within(job, layout, row, before, hundredths * job.swatch.stitches)
+      and step_is_within(job, layout, row, before, after, hundredths * job.swatch.rows)
+  }
+}
+
+// Whether the marked lines of each cast-off that has repeats on a row are within that many ticks of
+// its top, across the widths between the stitches before and after it.
+spec fn step_is_within(
+  job: Job,
+  layout: Layout,
+  row: Int,
+  before: Int,
+  after: Int,
+  ticks: Int,
+) -> Bool {
+  every cast_off in layout.cast_offs {
+    every at in 0..layout.shaping_rows.size {
+      if layout.shaping_rows[at] == row and cast_off.share_of(at) != 0 {
+        has_marks(window_of_step(job, row, before, after, ticks), job, cast_off.marks)
+      }
+    }
+  }
+}
+
+spec fn window_of_step(job: Job, row: Int, before: Int, after: Int, ticks: Int) -> Window {
+  (height, stitch_width) =
+    (row * job.swatch.washed_height_mm.units, job.swatch.washed_width_mm.units)
+  Window {
+    bottom: height - ticks,
+    top: height + ticks,
+    narrowest: after * stitch_width,
+    widest: before * stitch_width,
+  }
+}
+
+spec fn has_marks(window: Window, job: Job, marks: Marks) -> Bool {
+  has_lines(window, job, marks.first, marks.last)
+}
+
+spec fn has_lines(window: Window, job: Job, first: Int, last: Int) -> Bool {
+  0 <= first and last < job.outline.size and every next in first + 1..last + 1 {
+    window.has_heights_of(job.swatch, job.outline[next - 1], job.outline[next])
   }
 }
 
@@ -79,8 +131,25 @@ spec fn window_around(
 }
 
 pub fn largest(job: Job, layout: Layout, fits: [Fitted], repeats: [Int]) -> Departure {
+  proved require can_be_measured(job, layout, fits, repeats)
+  claim never panics
+  claim covers_up_to(job, layout, fits, repeats, layout.cast_offs.size, result.mm.units)
+  claim result.is_reached_anywhere(job, layout, fits, repeats)
+
   var furthest = sideways(job, fits[0].stretches, fits[0].repeats)
   for at, cast_off in layout.cast_offs {
+    invariant every hundredths: Int {
+      if is_at_most(furthest, hundredths) {
+        covers_up_to(job, layout, fits, repeats, at, hundredths)
+      }
+    }
+
+    invariant if furthest is some(found) {
+      found.is_reached_anywhere(job, layout, fits, repeats)
+    } else {
+      fits[at].stretches.is_empty()
+    }
+
     furthest = further(furthest, of_cast_off(job, layout.shaping_rows, cast_off, repeats))
     furthest = further(furthest, sideways(job, fits[at + 1].stretches, fits[at + 1].repeats))
   }
@@ -97,9 +166,12 @@ fn sideways(job: Job, stretches: [Stretch], repeats: [Int]) -> Departure? {
   proved require stretches.size <= repeats.size and fit.fit_the_bed(job, stretches)
   proved require every count in repeats { job.can_hold(count) }
   claim never panics
+  claim every hundredths: Int {
+    if is_at_most(result, hundredths) { covers_all(job, stretches, repeats, hundredths) }
+  }
+
   claim if result is some(found) {
-    covers_all(job, stretches, repeats, found.mm.units)
-      and found.is_reached(job, stretches, repeats)
+    found.is_reached(job, stretches, repeats)
   } else {
     stretches.is_empty()
   }
@@ -117,37 +189,88 @@ fn sideways(job: Job, stretches: [Stretch], repeats: [Int]) -> Departure? {
 }
 
 fn of_cast_off(job: Job, shaping_rows: [Int], cast_off: CastOff, repeats: [Int]) -> Departure? {
-  points = job.outline[cast_off.marks.first..cast_off.marks.last + 1]
+  proved require can_measure_steps(job, shaping_rows, cast_off, repeats)
+  claim never panics
+  claim every hundredths: Int {
+    if is_at_most(result, hundredths) {
+      every at in cast_off.start..cast_off.end {
+        covers_step(job, shaping_rows, cast_off, repeats, at, hundredths)
+      }
+    }
+  }
+
+  claim if result is some(found) { found.is_reached_by(job, shaping_rows, cast_off, repeats) }
+
   var furthest: Departure? = none
   for at in cast_off.start..cast_off.end {
-    if cast_off.removes(at) == 0 { continue }
-    row = shaping_rows[at]
-    removed = Span { narrowest: job.width_of(repeats[at + 1]), widest: job.width_of(repeats[at]) }
-    if distance_to_lines(job.swatch, points, removed, row * job.swatch.row_ticks()) is some(ticks) {
-      furthest = further(furthest, Departure {
-        mm: job.swatch.height_in_mm(ticks),
-        from_row: row,
-        to_row: row,
-      })
+    invariant every hundredths: Int {
+      if is_at_most(furthest, hundredths) {
+        every below in cast_off.start..at {
+          covers_step(job, shaping_rows, cast_off, repeats, below, hundredths)
+        }
+      }
     }
+
+    invariant if furthest is some(found) {
+      found.is_reached_by(job, shaping_rows, cast_off, repeats)
+    }
+
+    furthest = further(furthest, of_step(job, shaping_rows, cast_off, repeats, at))
   }
 
   furthest
 }
 
-// The most ticks by which narrowing lines lie above or below a height, across some widths. Returns
+fn of_step(
+  job: Job,
+  shaping_rows: [Int],
+  cast_off: CastOff,
+  repeats: [Int],
+  at: Int,
+) -> Departure? {
+  proved require can_measure_steps(job, shaping_rows, cast_off, repeats)
+  proved require cast_off.start <= at < cast_off.end
+  claim never panics
+  claim every hundredths: Int {
+    if is_at_most(result, hundredths) {
+      covers_step(job, shaping_rows, cast_off, repeats, at, hundredths)
+    }
+  }
+
+  claim if result is some(found) {
+    found.from_row == shaping_rows[at] == found.to_row
+      and not covers_step(job, shaping_rows, cast_off, repeats, at, found.mm.units - 1)
+  }
+
+  if cast_off.removes(at) == 0 { return none }
+  row = shaping_rows[at]
+  removed = Span { narrowest: job.width_of(repeats[at + 1]), widest: job.width_of(repeats[at]) }
+  ticks = distance_to_marks(job, cast_off.marks, removed, row * job.swatch.row_ticks())
+  proof distance_decides(job, shaping_rows, cast_off, repeats, at, removed, ticks)
+  Departure { mm: job.swatch.height_in_mm(try ticks), from_row: row, to_row: row }
+}
+
+// The most ticks by which marked lines lie above or below a height, across some widths. Returns
 // none if they have none of those widths.
-fn distance_to_lines(swatch: Swatch, points: [Point], widths: Span, height: Int) -> Int? {
+fn distance_to_marks(job: Job, marks: Marks, widths: Span, height: Int) -> Int? {
+  proved require marks.are_of(job) and 0 <= height <= max_height_ticks
+  claim never panics
+  claim is_distance_to(job, marks.first, marks.last, widths, height, result)
+  claim if result is some(ticks) { 0 <= ticks <= max_height_ticks }
+
   var furthest: Int? = none
-  for next in 1..points.size {
-    (from, to) = (points[next - 1], points[next])
-    narrowest = max(widths.narrowest, swatch.width_ticks(to.width_mm))
-    widest = min(widths.widest, swatch.width_ticks(from.width_mm))
+  for next in marks.first + 1..marks.last + 1 {
+    invariant is_distance_to(job, marks.first, next - 1, widths, height, furthest)
+
+    (from, to) = (job.outline[next - 1], job.outline[next])
+    narrowest = max(widths.narrowest, job.swatch.width_ticks(to.width_mm))
+    widest = min(widths.widest, job.swatch.width_ticks(from.width_mm))
     if narrowest > widest { continue }
-    distance = max(
-      distance_at(swatch, from, to, narrowest, height),
-      distance_at(swatch, from, to, widest, height),
-    )
+    inner = distance_at(job.swatch, from, to, narrowest, height)
+    outer = distance_at(job.swatch, from, to, widest, height)
+    distance = max(inner, outer)
+    proof further_end_decides(job, next, widths, height, inner, outer)
+    proof one_more_line(job, marks.first, next, widths, height, furthest, distance)
     furthest = max(furthest else distance, distance)
   }
 
@@ -156,8 +279,17 @@ fn distance_to_lines(swatch: Swatch, points: [Point], widths: Span, height: Int)
 
 // It rounds up, so that a departure is never understated.
 fn distance_at(swatch: Swatch, from: Point, to: Point, width: Int, height: Int) -> Int {
+  proved require from.width_mm > to.width_mm and from.height_mm <= to.height_mm
+  proved require 0 <= height <= max_height_ticks
+  proved require point_width(swatch, to) <= width <= point_width(swatch, from)
+  claim never panics
+  claim 0 <= result <= max_height_ticks
+  claim is_distance_at(swatch, from, to, width, height, result)
+
   (bottom, widest) = (swatch.height_ticks(from.height_mm), swatch.width_ticks(from.width_mm))
   line_width = widest - swatch.width_ticks(to.width_mm)
   rise = (swatch.height_ticks(to.height_mm) - bottom) * (widest - width)
-  max(bottom + rise.ceil_div(line_width) - height, height - bottom - rise.floor_div(line_width))
+  (low, high) = (rise.floor_div(line_width), rise.ceil_div(line_width))
+  proof rounding_loses_nothing(swatch, from, to, width, height, low, high)
+  max(bottom + high - height, height - bottom - low)
 }

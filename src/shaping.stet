@@ -211,10 +211,12 @@ fn closest_plan(job: Job, layout: Layout) -> Plan {
   proof edges.fits_can_be_joined(job, layout, fits)
   repeats = edges.join(layout, fits)
   proof edges.joined_counts_can_be_knitted(job, layout, fits, repeats)
+  proof departures.fits_can_be_measured(job, layout, fits, repeats)
   departure = departures.largest(job, layout, fits, repeats)
   cast_on = job.stitches_at(job.outline[0])
   steps = steps_through(job, layout, repeats)
   proof cast_offs_are_exact(job, layout, fits, repeats, cast_on, steps)
+  proof departures.is_true(job, layout, fits, repeats, cast_on, steps, departure)
   Plan {
     rows: layout.rows,
     height_mm: job.swatch.height_of(layout.rows),

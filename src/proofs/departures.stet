@@ -12,6 +12,14 @@ pub spec fn covers_all(job: Job, stretches: [Stretch], repeats: [Int], hundredth
   }
 }
 
+spec fn Departure.is_reached(self, job: Job, stretches: [Stretch], repeats: [Int]) -> Bool {
+  stretches.size <= repeats.size and any i in 0..stretches.size {
+    stretches[i].from_row == @from_row
+      and stretches[i].to_row == @to_row
+      and not covers(job, stretches[i].span, repeats[i], (@mm.units - 1) * job.swatch.stitches)
+  }
+}
+
 // A stretch is within some distance of the outline just when all of its rows are.
 pub proof fn span_stands_for_rows(
   job: Job,
@@ -22,14 +30,14 @@ pub proof fn span_stands_for_rows(
   repeats: Int,
   ticks: Int,
 ) {
-  require below < top
-    and span.window(job.swatch, part, below, top).just_holds(job.swatch, job.outline)
+  spec tight = span.window(job.swatch, part, below, top)
+
+  require below < top and tight.bottom < tight.top and tight.just_holds(job.swatch, job.outline)
 
   spec stitches = job.pattern.edge_stitches + repeats * job.pattern.repeat
   claim covers(job, span, repeats, ticks)
     == every row in below + 1..top + 1 { is_near(job, part, row, stitches, ticks) }
 
-  tight = span.window(job.swatch, part, below, top)
   if covers(job, span, repeats, ticks) {
     prove every row in below + 1..top + 1 { is_near(job, part, row, stitches, ticks) } by {
       around = window_around(job, part, row - 1, row, stitches, ticks)
@@ -42,30 +50,41 @@ pub proof fn span_stands_for_rows(
   }
 }
 
-proof fn rows_stay_within(
+pub proof fn stretch_stands_for_rows(
   job: Job,
   layout: Layout,
   part: Part,
-  shaping_rows: [Int],
-  rows: Int,
-  stretches: [Stretch],
-  repeats: [Int],
-  cast_on: Int,
-  steps: [Step],
-  hundredths: Int,
+  fitted: Fitted,
+  i: Int,
+  repeats: Int,
+  ticks: Int,
 ) {
-  require are_stretches_of(job.outline, job.swatch, shaping_rows, rows, part, stretches)
-  require has_counts(job, shaping_rows, part.start, repeats, rows, cast_on, steps)
-  require covers_all(job, stretches, repeats, hundredths)
-  claim stays_within(job, layout, cast_on, steps, 1, rows + 1, hundredths)
+  require layout.has_rows_of(job) and layout.can_have(job, part)
+  require fitted.is_closest(job, layout, part) and 0 <= i < fitted.stretches.size
 
-  ticks = hundredths * job.swatch.stitches
-  prove every row in 1..rows + 2 {
-    is_near(job, part, row, stitches_in_row(cast_on, steps, row), ticks)
-  } by {
-    i = stretch_of_row(shaping_rows, row)
-    (below, top) = (rows_below(shaping_rows, i), top_row(shaping_rows, rows, i))
-    span_stands_for_rows(job, part, stretches[i].span, below, top, repeats[i], ticks)
+  spec below = rows_below(layout.shaping_rows, part.start + i)
+  spec top = top_row(layout.shaping_rows, layout.rows, part.start + i)
+  spec stitches = job.pattern.edge_stitches + repeats * job.pattern.repeat
+  claim covers(job, fitted.stretches[i].span, repeats, ticks)
+    == every row in below + 1..top + 1 { is_near(job, part, row, stitches, ticks) }
+
+  stretch_has_rows(job, layout, part.start + i)
+  prove below * job.swatch.washed_height_mm.units < part.top
+  prove part.bottom < top * job.swatch.washed_height_mm.units
+  span_stands_for_rows(job, part, fitted.stretches[i].span, below, top, repeats, ticks)
+}
+
+proof fn rows_make_a_window(job: Job, part: Part, below: Int, top: Int, stitches: Int, ticks: Int) {
+  require below < top
+    and every row in below + 1..top + 1 { is_near(job, part, row, stitches, ticks) }
+  decreases top - below
+
+  spec window = window_around(job, part, below, top, stitches, ticks)
+  claim window.bottom >= window.top or window.holds(job.swatch, job.outline)
+
+  prove is_near(job, part, top, stitches, ticks)
+  if below + 1 < top {
+    rows_make_a_window(job, part, below, top - 1, stitches, ticks)
   }
 }
 
@@ -77,72 +96,28 @@ pub spec fn stretch_of_row(shaping_rows: [Int], row: Int) -> Int {
   shaping_rows.find_where(shaping_row => row <= shaping_row) else shaping_rows.size
 }
 
-pub spec fn Departure.is_reached(self, job: Job, stretches: [Stretch], repeats: [Int]) -> Bool {
-  stretches.size <= repeats.size and any i in 0..stretches.size {
-    stretches[i].from_row == @from_row
-      and stretches[i].to_row == @to_row
-      and not covers(job, stretches[i].span, repeats[i], (@mm.units - 1) * job.swatch.stitches)
-  }
-}
-
-pub proof fn is_true(
+// A row that isn't in one of a part's stretches has none of its heights.
+pub proof fn other_rows_are_near(
   job: Job,
   layout: Layout,
   part: Part,
-  shaping_rows: [Int],
-  rows: Int,
-  stretches: [Stretch],
-  repeats: [Int],
-  cast_on: Int,
-  steps: [Step],
-  departure: Departure,
+  row: Int,
+  stitches: Int,
+  ticks: Int,
 ) {
-  require rows >= 1 and every row in shaping_rows { 1 <= row <= rows }
-  require every i in 1..shaping_rows.size { shaping_rows[i - 1] < shaping_rows[i] }
-  require are_stretches_of(job.outline, job.swatch, shaping_rows, rows, part, stretches)
-  require has_counts(job, shaping_rows, part.start, repeats, rows, cast_on, steps)
-  require covers_all(job, stretches, repeats, departure.mm.units)
-    and departure.is_reached(job, stretches, repeats)
-  claim departure.is_true_of(job, layout, cast_on, steps, rows)
+  require part.has_its_rows(job.swatch, layout.shaping_rows, layout.rows)
 
-  rows_stay_within(
-    job, layout, part, shaping_rows, rows, stretches, repeats, cast_on, steps, departure.mm.units,
-  )
-  less = departure.mm.units - 1
-  prove every i in 0..stretches.size {
-    if stays_within(
-      job,
-      layout,
-      cast_on,
-      steps,
-      rows_below(shaping_rows, i) + 1,
-      top_row(shaping_rows, rows, i),
-      less,
-    ) {
-      covers(job, stretches[i].span, repeats[i], less * job.swatch.stitches)
-    }
-  } by {
-    (below, top) = (rows_below(shaping_rows, i), top_row(shaping_rows, rows, i))
-    span_stands_for_rows(
-      job,
-      part,
-      stretches[i].span,
-      below,
-      top,
-      repeats[i],
-      less * job.swatch.stitches,
-    )
+  spec at = stretch_of_row(layout.shaping_rows, row)
+  claim (part.bottom < part.top and part.start <= at <= part.end)
+    or is_near(job, part, row, stitches, ticks)
+
+  row_height = job.swatch.washed_height_mm.units
+  if at < part.start {
+    prove row * row_height <= layout.shaping_rows[at] * row_height <= part.bottom
   }
-}
 
-proof fn rows_make_a_window(job: Job, part: Part, below: Int, top: Int, stitches: Int, ticks: Int) {
-  require below < top
-    and every row in below + 1..top + 1 { is_near(job, part, row, stitches, ticks) }
-  decreases top - below
-  claim window_around(job, part, below, top, stitches, ticks).holds(job.swatch, job.outline)
-
-  if below + 1 < top {
-    rows_make_a_window(job, part, below, top - 1, stitches, ticks)
+  if at > part.end {
+    prove (row - 1) * row_height >= layout.shaping_rows[at - 1] * row_height >= part.top
   }
 }
 
@@ -150,24 +125,509 @@ pub proof fn is_near_more(job: Job, part: Part, row: Int, stitches: Int, ticks: 
   require is_near(job, part, row, stitches, ticks) and ticks <= more
   claim is_near(job, part, row, stitches, more)
 
-  bounds.lower_and_wider(
-    window_around(job, part, row - 1, row, stitches, ticks),
-    window_around(job, part, row - 1, row, stitches, more),
-    job.swatch,
-    job.outline,
-  )
+  window = window_around(job, part, row - 1, row, stitches, ticks)
+  if window.bottom < window.top {
+    wider = window_around(job, part, row - 1, row, stitches, more)
+    bounds.lower_and_wider(window, wider, job.swatch, job.outline)
+  }
 }
 
-pub proof fn is_within_more(
+// ## A cast-off's steps
+
+// The most rows, each as high as a swatch can be.
+const max_height_ticks = 10_000_000_000
+
+spec fn is_distance_at(
+  swatch: Swatch,
+  from: Point,
+  to: Point,
+  width: Int,
+  height: Int,
+  ticks: Int,
+) -> Bool {
+  is_level_with(swatch, from, to, width, height - ticks, height + ticks)
+    and not is_level_with(swatch, from, to, width, height - (ticks - 1), height + (ticks - 1))
+}
+
+// At this width, the line has risen by `low` ticks if that's rounded down, and by `high` if it's
+// rounded up.
+proof fn rounding_loses_nothing(
+  swatch: Swatch,
+  from: Point,
+  to: Point,
+  width: Int,
+  height: Int,
+  low: Int,
+  high: Int,
+) {
+  spec bottom = point_height(swatch, from)
+  spec line_height = point_height(swatch, to) - bottom
+  spec line_width = point_width(swatch, from) - point_width(swatch, to)
+  spec rise = line_height * (point_width(swatch, from) - width)
+
+  require line_width > 0 and line_height >= 0
+  require point_width(swatch, to) <= width <= point_width(swatch, from)
+  require low * line_width <= rise < (low + 1) * line_width
+  require (high - 1) * line_width < rise <= high * line_width
+
+  claim 0 <= low <= high <= line_height
+  claim is_distance_at(
+    swatch,
+    from,
+    to,
+    width,
+    height,
+    max(bottom + high - height, height - bottom - low),
+  )
+
+  prove 0 <= rise <= line_height * line_width
+}
+
+proof fn further_end_decides(
+  job: Job,
+  next: Int,
+  widths: Span,
+  height: Int,
+  inner: Int,
+  outer: Int,
+) {
+  require 1 <= next < job.outline.size
+
+  spec from = job.outline[next - 1]
+  spec to = job.outline[next]
+  spec narrowest = max(widths.narrowest, point_width(job.swatch, to))
+  spec widest = min(widths.widest, point_width(job.swatch, from))
+
+  require narrowest <= widest and is_distance_at(job.swatch, from, to, narrowest, height, inner)
+  require is_distance_at(job.swatch, from, to, widest, height, outer)
+
+  spec distance = max(inner, outer)
+  claim is_distance_to(job, next - 1, next, widths, height, distance)
+
+  prove is_level_with(job.swatch, from, to, narrowest, height - distance, height + distance)
+  prove is_level_with(job.swatch, from, to, widest, height - distance, height + distance)
+  bounds.end_heights_decide(window_across(widths, height, distance), job.swatch, from, to)
+  bounds.end_heights_decide(window_across(widths, height, distance - 1), job.swatch, from, to)
+}
+
+spec fn window_across(widths: Span, height: Int, ticks: Int) -> Window {
+  Window {
+    bottom: height - ticks,
+    top: height + ticks,
+    narrowest: widths.narrowest,
+    widest: widths.widest,
+  }
+}
+
+spec fn misses(job: Job, next: Int, widths: Span) -> Bool {
+  1 <= next < job.outline.size
+    and max(widths.narrowest, point_width(job.swatch, job.outline[next]))
+      > min(widths.widest, point_width(job.swatch, job.outline[next - 1]))
+}
+
+spec fn is_distance_to(
+  job: Job,
+  first: Int,
+  last: Int,
+  widths: Span,
+  height: Int,
+  distance: Int?,
+) -> Bool {
+  ticks = distance else return every next in first + 1..last + 1 { misses(job, next, widths) }
+  has_lines(window_across(widths, height, ticks), job, first, last)
+    and not has_lines(window_across(widths, height, ticks - 1), job, first, last)
+}
+
+proof fn one_more_line(
+  job: Job,
+  first: Int,
+  next: Int,
+  widths: Span,
+  height: Int,
+  so_far: Int?,
+  distance: Int,
+) {
+  require 0 <= first < next < job.outline.size
+  require is_distance_to(job, first, next - 1, widths, height, so_far)
+  require is_distance_to(job, next - 1, next, widths, height, distance)
+
+  spec furthest = max(so_far else distance, distance)
+  claim is_distance_to(job, first, next, widths, height, furthest)
+
+  distance_is_least(job, first, next - 1, widths, height, so_far, furthest)
+  distance_is_least(job, next - 1, next, widths, height, distance, furthest)
+}
+
+proof fn distance_is_least(
+  job: Job,
+  first: Int,
+  last: Int,
+  widths: Span,
+  height: Int,
+  distance: Int?,
+  ticks: Int,
+) {
+  require 0 <= first
+    and last < job.outline.size
+    and is_distance_to(job, first, last, widths, height, distance)
+
+  spec window = window_across(widths, height, ticks)
+  claim has_lines(window, job, first, last) == ((distance else ticks) <= ticks)
+
+  least = distance else return
+  if least <= ticks {
+    taller_window_has_lines(window_across(widths, height, least), window, job, first, last)
+  } else if has_lines(window, job, first, last) {
+    taller_window_has_lines(window, window_across(widths, height, least - 1), job, first, last)
+  }
+}
+
+spec fn can_measure_steps(
+  job: Job,
+  shaping_rows: [Int],
+  cast_off: CastOff,
+  repeats: [Int],
+) -> Bool {
+  pattern.are_rising_rows(shaping_rows)
+    and cast_off.marks.are_of(job)
+    and cast_off.has_sizes(shaping_rows)
+    and every count in cast_off.counts { job.can_hold(count) }
+    and repeats.size == shaping_rows.size + 1
+    and every count in repeats { job.can_hold(count) }
+}
+
+spec fn covers_step(
+  job: Job,
+  shaping_rows: [Int],
+  cast_off: CastOff,
+  repeats: [Int],
+  at: Int,
+  hundredths: Int,
+) -> Bool {
+  opaque
+  if not (0 <= at < shaping_rows.size < repeats.size) { return false }
+  before = job.pattern.edge_stitches + repeats[at] * job.pattern.repeat
+  after = job.pattern.edge_stitches + repeats[at + 1] * job.pattern.repeat
+  window = window_of_step(job, shaping_rows[at], before, after, hundredths * job.swatch.rows)
+  cast_off.share_of(at) == 0 or has_marks(window, job, cast_off.marks)
+}
+
+spec fn Departure.is_reached_by(
+  self,
+  job: Job,
+  shaping_rows: [Int],
+  cast_off: CastOff,
+  repeats: [Int],
+) -> Bool {
+  cast_off.has_sizes(shaping_rows) and any at in cast_off.start..cast_off.end {
+    @from_row == shaping_rows[at] == @to_row
+      and not covers_step(job, shaping_rows, cast_off, repeats, at, @mm.units - 1)
+  }
+}
+
+proof fn distance_decides(
+  job: Job,
+  shaping_rows: [Int],
+  cast_off: CastOff,
+  repeats: [Int],
+  at: Int,
+  removed: Span,
+  distance: Int?,
+) {
+  require can_measure_steps(job, shaping_rows, cast_off, repeats)
+  require cast_off.start <= at < cast_off.end and cast_off.share_of(at) != 0
+  require removed.narrowest == job.exact_width(repeats[at + 1])
+    and removed.widest == job.exact_width(repeats[at])
+
+  spec height = shaping_rows[at] * job.swatch.washed_height_mm.units
+
+  require is_distance_to(job, cast_off.marks.first, cast_off.marks.last, removed, height, distance)
+
+  claim every hundredths: Int {
+    covers_step(job, shaping_rows, cast_off, repeats, at, hundredths)
+      == if distance is some(ticks) { ticks <= hundredths * job.swatch.rows } else { true }
+  } by {
+    distance_is_least(
+      job,
+      cast_off.marks.first,
+      cast_off.marks.last,
+      removed,
+      height,
+      distance,
+      hundredths * job.swatch.rows,
+    )
+  }
+}
+
+proof fn taller_window_has_lines(window: Window, taller: Window, job: Job, first: Int, last: Int) {
+  require has_lines(window, job, first, last)
+    and taller.bottom <= window.bottom
+    and window.top <= taller.top
+  require taller.narrowest == window.narrowest and taller.widest == window.widest
+  claim has_lines(taller, job, first, last)
+}
+
+// ## The whole piece
+
+spec fn is_at_most(departure: Departure?, hundredths: Int) -> Bool {
+  if departure is some(found) { found.mm.units <= hundredths } else { true }
+}
+
+pub spec fn can_be_measured(job: Job, layout: Layout, fits: [Fitted], repeats: [Int]) -> Bool {
+  fits.size == layout.cast_offs.size + 1
+    and not fits[layout.cast_offs.size].stretches.is_empty()
+    and every cast_off in layout.cast_offs {
+      can_measure_steps(job, layout.shaping_rows, cast_off, repeats)
+    }
+    and every fitted in fits {
+      fitted.stretches.size <= fitted.repeats.size
+        and fit.fit_the_bed(job, fitted.stretches)
+        and every count in fitted.repeats { job.can_hold(count) }
+    }
+}
+
+pub proof fn fits_can_be_measured(job: Job, layout: Layout, fits: [Fitted], repeats: [Int]) {
+  require layout.is_sound(job)
+    and edges.are_fits_of(job, layout, fits)
+    and edges.are_counts_of(job, layout, repeats)
+  claim can_be_measured(job, layout, fits, repeats)
+}
+
+// Whether that many hundredths cover the first `done` cast-offs, and the parts beside them.
+pub spec fn covers_up_to(
   job: Job,
   layout: Layout,
+  fits: [Fitted],
+  repeats: [Int],
+  done: Int,
+  hundredths: Int,
+) -> Bool {
+  done <= layout.cast_offs.size < fits.size
+    and every i in 0..done + 1 {
+      covers_all(job, fits[i].stretches, fits[i].repeats, hundredths)
+    }
+    and every i in 0..done {
+      every at in layout.cast_offs[i].start..layout.cast_offs[i].end {
+        covers_step(job, layout.shaping_rows, layout.cast_offs[i], repeats, at, hundredths)
+      }
+    }
+}
+
+pub spec fn Departure.is_reached_anywhere(
+  self,
+  job: Job,
+  layout: Layout,
+  fits: [Fitted],
+  repeats: [Int],
+) -> Bool {
+  any fitted in fits { @is_reached(job, fitted.stretches, fitted.repeats) }
+    or any cast_off in layout.cast_offs {
+      @is_reached_by(job, layout.shaping_rows, cast_off, repeats)
+    }
+}
+
+pub proof fn is_true(
+  job: Job,
+  layout: Layout,
+  fits: [Fitted],
+  repeats: [Int],
+  cast_on: Int,
+  steps: [Step],
+  departure: Departure,
+) {
+  require knits_fits(job, layout, fits, repeats, cast_on, steps)
+  require covers_up_to(job, layout, fits, repeats, layout.cast_offs.size, departure.mm.units)
+  require departure.is_reached_anywhere(job, layout, fits, repeats)
+  claim departure.is_true_of(job, layout, cast_on, steps, layout.rows)
+
+  rows_stay_within(job, layout, fits, repeats, cast_on, steps, departure.mm.units)
+  if fits.find_where(fitted => departure.is_reached(job, fitted.stretches, fitted.repeats))
+      is some(i) {
+    each_part_is_knitted(job, layout, fits, repeats, cast_on, steps, i)
+    stretch_reaches_it(job, layout, i, fits[i], cast_on, steps, departure)
+  } else if layout.cast_offs.find_where(
+    cast_off => departure.is_reached_by(job, layout.shaping_rows, cast_off, repeats)
+  ) is some(i) {
+    step_reaches_it(job, layout, i, repeats, cast_on, steps, departure)
+  }
+}
+
+proof fn rows_stay_within(
+  job: Job,
+  layout: Layout,
+  fits: [Fitted],
+  repeats: [Int],
+  cast_on: Int,
+  steps: [Step],
+  hundredths: Int,
+) {
+  require knits_fits(job, layout, fits, repeats, cast_on, steps)
+  require covers_up_to(job, layout, fits, repeats, layout.cast_offs.size, hundredths)
+  claim stays_within(job, layout, cast_on, steps, 1, layout.rows + 1, hundredths)
+
+  prove every row in 1..layout.rows + 2 {
+    every i in 0..fits.size {
+      is_near(
+        job,
+        layout.parts[i],
+        row,
+        stitches_in_row(cast_on, steps, row),
+        hundredths * job.swatch.stitches,
+      )
+    }
+  } by {
+    each_part_is_knitted(job, layout, fits, repeats, cast_on, steps, i)
+    row_is_near(job, layout, layout.parts[i], fits[i], cast_on, steps, row, hundredths)
+  }
+
+  prove every i in 0..layout.cast_offs.size {
+    every at, row in layout.shaping_rows {
+      (before, after) =
+        (stitches_in_row(cast_on, steps, row), stitches_in_row(cast_on, steps, row + 1))
+      window = window_of_step(job, row, before, after, hundredths * job.swatch.rows)
+      layout.cast_offs[i].share_of(at) == 0 or has_marks(window, job, layout.cast_offs[i].marks)
+    }
+  } by {
+    counts_around_row(job, layout, repeats, cast_on, steps, at)
+    prove covers_step(job, layout.shaping_rows, layout.cast_offs[i], repeats, at, hundredths)
+  }
+}
+
+proof fn row_is_near(
+  job: Job,
+  layout: Layout,
+  part: Part,
+  fitted: Fitted,
+  cast_on: Int,
+  steps: [Step],
   row: Int,
-  stitches: Int,
-  ticks: Int,
+  hundredths: Int,
+) {
+  require knits_part(job, layout, part, fitted, cast_on, steps) and 1 <= row <= layout.rows + 1
+  require covers_all(job, fitted.stretches, fitted.repeats, hundredths)
+
+  spec ticks = hundredths * job.swatch.stitches
+  claim is_near(job, part, row, stitches_in_row(cast_on, steps, row), ticks)
+
+  other_rows_are_near(job, layout, part, row, stitches_in_row(cast_on, steps, row), ticks)
+  i = stretch_of_row(layout.shaping_rows, row) - part.start
+  if 0 <= i < fitted.stretches.size {
+    stretch_stands_for_rows(job, layout, part, fitted, i, fitted.repeats[i], ticks)
+  }
+}
+
+proof fn stretch_reaches_it(
+  job: Job,
+  layout: Layout,
+  at: Int,
+  fitted: Fitted,
+  cast_on: Int,
+  steps: [Step],
+  departure: Departure,
+) {
+  require 0 <= at < layout.parts.size
+    and knits_part(job, layout, layout.parts[at], fitted, cast_on, steps)
+  require departure.is_reached(job, fitted.stretches, fitted.repeats)
+  claim not departure.is_overstated(job, layout, cast_on, steps, layout.rows)
+
+  (part, ticks) = (layout.parts[at], (departure.mm.units - 1) * job.swatch.stitches)
+  if departure.is_overstated(job, layout, cast_on, steps, layout.rows) {
+    prove every i, stretch in fitted.stretches {
+      if stretch.from_row == departure.from_row and stretch.to_row == departure.to_row {
+        covers(job, stretch.span, fitted.repeats[i], ticks)
+      }
+    } by {
+      stretch_has_rows(job, layout, part.start + i)
+      below = rows_below(layout.shaping_rows, part.start + i)
+      prove every row in below + 1..top_row(layout.shaping_rows, layout.rows, part.start + i) + 1 {
+        is_near(job, part, row, stitches_in_row(cast_on, steps, row), ticks)
+      }
+
+      stretch_stands_for_rows(job, layout, part, fitted, i, fitted.repeats[i], ticks)
+    }
+  }
+}
+
+proof fn step_reaches_it(
+  job: Job,
+  layout: Layout,
+  i: Int,
+  repeats: [Int],
+  cast_on: Int,
+  steps: [Step],
+  departure: Departure,
+) {
+  require layout.has_rows_of(job)
+    and 0 <= i < layout.cast_offs.size
+    and layout.shaping_rows.size < repeats.size
+  require has_counts(job, layout.shaping_rows, 0, repeats, layout.rows, cast_on, steps)
+  require departure.is_reached_by(job, layout.shaping_rows, layout.cast_offs[i], repeats)
+  claim not departure.is_overstated(job, layout, cast_on, steps, layout.rows)
+
+  if departure.is_overstated(job, layout, cast_on, steps, layout.rows) {
+    prove every at, row in layout.shaping_rows {
+      if departure.from_row == row == departure.to_row {
+        covers_step(
+          job,
+          layout.shaping_rows,
+          layout.cast_offs[i],
+          repeats,
+          at,
+          departure.mm.units - 1,
+        )
+      }
+    } by {
+      counts_around_row(job, layout, repeats, cast_on, steps, at)
+    }
+  }
+}
+
+pub proof fn stays_within_more(
+  job: Job,
+  layout: Layout,
+  cast_on: Int,
+  steps: [Step],
+  last: Int,
+  hundredths: Int,
   more: Int,
 ) {
-  require is_within(job, layout, row, stitches, ticks) and ticks <= more
-  claim every part in layout.parts { is_near(job, part, row, stitches, more) } by {
-    is_near_more(job, part, row, stitches, ticks, more)
+  require stays_within(job, layout, cast_on, steps, 1, last, hundredths) and hundredths <= more
+  claim stays_within(job, layout, cast_on, steps, 1, last, more)
+
+  Swatch { stitches, rows, .. } = job.swatch
+  prove every row in 1..last + 1 {
+    every part in layout.parts {
+      is_near(job, part, row, stitches_in_row(cast_on, steps, row), more * stitches)
+    }
+  } by {
+    is_near_more(
+      job,
+      part,
+      row,
+      stitches_in_row(cast_on, steps, row),
+      hundredths * stitches,
+      more * stitches,
+    )
+  }
+
+  prove every row in 1..last + 1 {
+    step_is_within(
+      job,
+      layout,
+      row,
+      stitches_in_row(cast_on, steps, row),
+      stitches_in_row(cast_on, steps, row + 1),
+      more * rows,
+    )
+  } by {
+    (before, after) =
+      (stitches_in_row(cast_on, steps, row), stitches_in_row(cast_on, steps, row + 1))
+    window = window_of_step(job, row, before, after, hundredths * rows)
+    taller = window_of_step(job, row, before, after, more * rows)
+    prove every cast_off in layout.cast_offs {
+      if has_marks(window, job, cast_off.marks) { has_marks(taller, job, cast_off.marks) }
+    } by {
+      taller_window_has_lines(window, taller, job, cast_off.marks.first, cast_off.marks.last)
+    }
   }
 }

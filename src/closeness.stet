@@ -2,13 +2,17 @@
 part proofs/closeness
 
 import ./departures { is_near, is_within }
+import ./edges { Fitted }
 import ./fit
 import ./instructions { Step }
 import ./job { Job }
 import ./layouts { Layout }
-import ./outline { Part, Stretch, are_stretches_of, rows_below, top_row }
+import ./outline { Part, Stretch, rows_below, top_row }
 import ./refinement
-import ./steps { has_counts, is_allowed_count, stitches_in_row, total_rows }
+import ./steps {
+  each_part_is_knitted, is_allowed_count, knits_fits, knits_part, stitches_in_row, stretch_has_rows,
+  total_rows,
+}
 
 // A *knitting* lists the stitches in each row, and then the final count.
 spec fn is_permitted(job: Job, layout: Layout, knitting: [Int]) -> Bool {

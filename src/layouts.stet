@@ -2,7 +2,7 @@
 part proofs/layouts
 
 import ./bounds
-import ./cast_offs { CastOff, are_all_marks, marks_of, place }
+import ./cast_offs { CastOff, Marks, are_all_marks, marks_of, place }
 import ./job { Job }
 import ./outline { Part }
 import ./pattern { Row, are_rising_rows }
@@ -52,10 +52,17 @@ spec fn is_between(below: Part, cast_off: CastOff, above: Part) -> Bool {
     and above.start == cast_off.end
 }
 
+pub spec fn has_no_rows(job: Job, marks: Marks, slope: Slope) -> Bool {
+  slope.joins(job, marks.first, marks.last)
+    and slope.needed == stitches_needed(job, slope.from, slope.to)
+    and slope.needed > slope.possible == 0
+}
+
 // Fails with the lowest cast-off if the piece has no permitted row to put it on.
 pub fn layout_of(job: Job, rows: Row) -> Layout fails Slope {
   claim never panics
   claim if succeeds and rows == job.swatch.nearest_rows(job.top().height_mm) { result.is_of(job) }
+  claim if succeeds { result.cast_offs.size == marks_of(job).size }
   claim if succeeds {
     every cast_off in result.cast_offs { cast_off.is_on_nearest_rows(job, result.shaping_rows) }
   }
@@ -63,8 +70,7 @@ pub fn layout_of(job: Job, rows: Row) -> Layout fails Slope {
   claim fails
     == (job.pattern.permitted_rows(job.machine, rows).is_empty() and not marks_of(job).is_empty())
   claim if fails slope {
-    marks_of(job).first() is some(marks)
-      and slope == slope_on(job, job.outline[marks.first], job.outline[marks.last], 0)
+    marks_of(job).first() is some(marks) and has_no_rows(job, marks, slope)
   }
 
   shaping_rows = job.pattern.shaping_rows(job.machine, rows)

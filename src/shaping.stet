@@ -2,6 +2,7 @@
 part proofs/shaping
 
 import json { Json }
+import ./cast_offs { marks_of }
 import ./closeness
 import ./corners { Joint, joints_of }
 import ./departures { Departure }
@@ -40,6 +41,19 @@ pub type Refusal =
   | out_of_rows(Slope)  // too steep for the rows that cast-offs leave, or a cast-off that has none
   | out_of_tolerance(Departure)
 
+// This is none if the piece has too few or too many rows, or has no row for a cast-off.
+spec fn laid_out(job: Job) -> Layout? {
+  rows = try Row.of(job.swatch.nearest_rows(job.top().height_mm))
+  if layout_of(job, rows) returns layout { layout } else { none }
+}
+
+// Only an outline that has a cast-off can be.
+spec fn is_out_of_rows(job: Job, slope: Slope) -> Bool {
+  lowest = marks_of(job).first() else return false
+  if laid_out(job) is some(layout) { return layout.is_lowest_short(job, slope) }
+  steepness.permitted_rows(job).is_empty() and layouts.has_no_rows(job, lowest, slope)
+}
+
 spec fn is_deserved(job: Job, joints: [Joint], tolerance: Length?, refusal: Refusal) -> Bool {
   height = job.outline[job.outline.size - 1].height_mm
   match refusal {
@@ -52,8 +66,9 @@ spec fn is_deserved(job: Job, joints: [Joint], tolerance: Length?, refusal: Refu
       and stitches > job.machine.needles
     :too_steep(slope) => slope.needed > slope.possible and slope.is_worst(job, joints)
     :too_crowded(slope) => slope.needed > slope.possible and zigzags.is_crowded(job, joints, slope)
-    :cast_off_too_large(_, stitches) => stitches > job.machine.max_cast_off
-    :out_of_rows(slope) => slope.needed > slope.possible
+    :cast_off_too_large(row, stitches) =>
+      laid_out(job) is some(layout) and layout.is_lowest_oversized(job, row, stitches)
+    :out_of_rows(slope) => slope.needed > slope.possible and is_out_of_rows(job, slope)
     :out_of_tolerance(departure) => tolerance is some(most) and departure.mm > most
   }
 }
@@ -61,9 +76,8 @@ spec fn is_deserved(job: Job, joints: [Joint], tolerance: Length?, refusal: Refu
 // Whether the rest of the edge can make up for its forbidden rows, as a tolerance allows.
 spec fn can_make_up(job: Job) -> Bool {
   steepness.slopes_have_rows(job.without_forbidden_rows(), joints_of(job))
-    and Row.of(job.swatch.nearest_rows(job.top().height_mm)) is some(rows)
-    and layout_of(job, rows) returns layout
-    and layout.short_part(job) is none
+    and laid_out(job) is some(layout)
+    and layout.parts_have_rows(job)
 }
 
 spec fn Plan.keeps_to(self, job: Job, layout: Layout, tolerance: Length?) -> Bool {
@@ -169,7 +183,9 @@ pub fn plan(job: Job, tolerance: Length? = none) -> Plan fails Refusal {
     steepness.slopes_have_rows(job, joints_of(job)) or is_excused
   }
 
-  claim if fails refusal and refusal is :too_steep(_) | :too_crowded(_) { not is_excused }
+  claim if fails refusal and refusal is :too_steep(_) | :too_crowded(_) | :out_of_rows(_) {
+    not is_excused
+  }
 
   // No row is further from the outline than the tolerance.
   claim if succeeds { result.keeps_to(job, layout_of(job, result.rows), tolerance) }
@@ -191,8 +207,10 @@ pub fn plan(job: Job, tolerance: Length? = none) -> Plan fails Refusal {
     check_slopes(job, joints, layout.shaping_rows)
   }
 
+  proof steepness.no_shortfall_reaches_the_top(job, joints)
   if short_part is some(slope) { fail :out_of_rows(slope) }
 
+  proof steepness.passing_slopes_are_within_rate(job, joints)
   closest = closest_plan(job, layout)
   if tolerance is some(most) and closest.departure.mm > most {
     fail :out_of_tolerance(closest.departure)
@@ -217,6 +235,7 @@ fn closest_plan(job: Job, layout: Layout) -> Plan {
   steps = steps_through(job, layout, repeats)
   proof cast_offs_are_exact(job, layout, fits, repeats, cast_on, steps)
   proof departures.is_true(job, layout, fits, repeats, cast_on, steps, departure)
+  proof closeness.refined_fits_everywhere(job, layout, fits, repeats, cast_on, steps)
   Plan {
     rows: layout.rows,
     height_mm: job.swatch.height_of(layout.rows),

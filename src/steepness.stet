@@ -188,8 +188,25 @@ pub proof fn no_shortfall_reaches_the_top(job: Job, joints: [Joint]) {
   }
 }
 
+// Either way of passing keeps each part to the machine's rate.
+pub proof fn passing_slopes_are_within_rate(job: Job, joints: [Joint]) {
+  require joints.size == job.outline.size
+  require slopes_have_rows(job, joints) or slopes_have_rows(job.without_forbidden_rows(), joints)
+  claim every end in 0..job.outline.size {
+    every start in max(joints[end].part_start, 0)..end {
+      is_within_rate(job, job.outline[start], job.outline[end])
+    }
+  }
+
+  if slopes_have_rows(job, joints) {
+    no_shortfall_is_within_rate(job, joints)
+  } else {
+    no_shortfall_is_within_rate(job.without_forbidden_rows(), joints)
+  }
+}
+
 // An outline with no shortfall also keeps to the machine's bare rate, wherever its corners are.
-pub proof fn no_shortfall_is_within_rate(job: Job, joints: [Joint]) {
+proof fn no_shortfall_is_within_rate(job: Job, joints: [Joint]) {
   require joints.size == job.outline.size and no_shortfall_over(job, joints, 0)
   claim every end in 0..job.outline.size {
     every start in max(joints[end].part_start, 0)..end {

@@ -85,6 +85,7 @@ proof fn each_row_moves_one_step(job: Job, from: Point, to: Point, cast_on: Int,
     each_row_moves_one_step(job, from, to, cast_on, earlier)
     more_rows(job, from, to, total_rows(earlier), total_rows(steps) - 1)
     one_more_row(job, from, to, total_rows(steps))
+    if last.cast_off { return }
     before = cast_on + total_change(earlier) - job.pattern.edge_stitches
     if job.stitches_at(to) > job.stitches_at(from) {
       moves_whole_repeats(

@@ -1,62 +1,34 @@
 // Why a fit that's refined stretch by stretch can't be beaten by any knitting, row by row.
 part of closeness
 
-spec fn is_cut_at(
-  job: Job,
-  layout: Layout,
-  part: Part,
-  shaping_rows: [Int],
-  rows: Int,
-  stretches: [Stretch],
-) -> Bool {
-  rows == layout.rows
-    and shaping_rows == job.pattern.permitted_rows(job.machine, rows)
-    and every row in shaping_rows { 1 <= row <= rows }
-    and every i in 1..shaping_rows.size { shaping_rows[i - 1] < shaping_rows[i] }
-    and are_stretches_of(job.outline, job.swatch, shaping_rows, rows, part, stretches)
-}
-
-// Whether a knitting has these counts of repeats, one for each stretch.
-spec fn has_repeats(job: Job, shaping_rows: [Int], knitting: [Int], repeats: [Int]) -> Bool {
+// Whether a knitting has these counts of repeats, one for each of a part's stretches.
+spec fn has_repeats(job: Job, layout: Layout, part: Part, knitting: [Int], repeats: [Int]) -> Bool {
   every i in 0..repeats.size {
-    every row in rows_below(shaping_rows, i) + 1..top_row(shaping_rows, knitting.size - 1, i) + 1 {
+    below = rows_below(layout.shaping_rows, part.start + i)
+    every row in below + 1..top_row(layout.shaping_rows, layout.rows, part.start + i) + 1 {
       knitting.get(row - 1) == job.pattern.edge_stitches + repeats[i] * job.pattern.repeat
     }
   }
 }
 
-spec fn repeats_of(job: Job, shaping_rows: [Int], knitting: [Int]) -> [Int] {
-  range_list(0, shaping_rows.size + 1).map(i => {
-    ((knitting.get(rows_below(shaping_rows, i)) else 0) - job.pattern.edge_stitches)
-      / job.pattern.repeat
+spec fn repeats_of(job: Job, layout: Layout, part: Part, knitting: [Int]) -> [Int] {
+  range_list(0, part.end - part.start + 1).map(i => {
+    stitches = knitting.get(rows_below(layout.shaping_rows, part.start + i)) else 0
+    (stitches - job.pattern.edge_stitches) / job.pattern.repeat
   })
 }
 
 // No permitted row is inside a stretch, so the count can't change there.
-proof fn stretch_is_straight(
-  job: Job,
-  layout: Layout,
-  part: Part,
-  shaping_rows: [Int],
-  stretches: [Stretch],
-  knitting: [Int],
-  i: Int,
-  row: Int,
-) {
-  require is_cut_at(job, layout, part, shaping_rows, knitting.size - 1, stretches)
-    and is_permitted(job, layout, knitting)
-  require 0 <= i <= shaping_rows.size
-  require rows_below(shaping_rows, i) < row <= top_row(shaping_rows, knitting.size - 1, i)
+proof fn stretch_is_straight(job: Job, layout: Layout, knitting: [Int], i: Int, row: Int) {
+  require layout.has_rows_of(job) and 0 <= i <= layout.shaping_rows.size
+  require knitting.size == layout.rows + 1 and is_permitted(job, layout, knitting)
+  require rows_below(layout.shaping_rows, i) < row <= top_row(layout.shaping_rows, layout.rows, i)
   decreases row
-  claim knitting[row - 1] == knitting[rows_below(shaping_rows, i)]
+  claim knitting[row - 1] == knitting[rows_below(layout.shaping_rows, i)]
 
-  if row - 1 > rows_below(shaping_rows, i) {
-    stretch_is_straight(job, layout, part, shaping_rows, stretches, knitting, i, row - 1)
-    prove every k in 0..shaping_rows.size {
-      every j in 0..k { shaping_rows[j] < shaping_rows[k] }
-    }
-
-    permitted_row_is_listed(job, knitting.size - 1, row - 1)
+  if row - 1 > rows_below(layout.shaping_rows, i) {
+    stretch_is_straight(job, layout, knitting, i, row - 1)
+    permitted_row_is_listed(job, layout.rows, row - 1)
   }
 }
 
@@ -71,37 +43,39 @@ proof fn knitting_is_a_fit(
   job: Job,
   layout: Layout,
   part: Part,
-  shaping_rows: [Int],
   stretches: [Stretch],
   knitting: [Int],
 ) {
-  require is_cut_at(job, layout, part, shaping_rows, knitting.size - 1, stretches)
-    and is_permitted(job, layout, knitting)
-  require knitting[0] == job.pattern.edge_stitches + job.first_repeats() * job.pattern.repeat
-  require knitting[knitting.size - 1]
-    == job.pattern.edge_stitches + job.final_repeats() * job.pattern.repeat
+  require layout.has_rows_of(job) and layout.knows_its_spans(job) and layout.can_have(job, part)
+  require 1 <= stretches.size == part.end - part.start + 1
+  require knitting.size == layout.rows + 1 and is_permitted(job, layout, knitting)
 
-  spec repeats = repeats_of(job, shaping_rows, knitting)
-  claim has_repeats(job, shaping_rows, knitting, repeats)
+  spec repeats = repeats_of(job, layout, part, knitting)
+  claim has_repeats(job, layout, part, knitting, repeats)
   claim fit.is_fit(job, stretches, repeats)
 
+  Layout { shaping_rows, rows, .. } = layout
   prove every i in 0..repeats.size {
-    knitting[rows_below(shaping_rows, i)]
+    knitting[rows_below(shaping_rows, part.start + i)]
         == job.pattern.edge_stitches + repeats[i] * job.pattern.repeat
       and job.can_hold(repeats[i])
   } by {
-    has_whole_repeats(job, knitting[rows_below(shaping_rows, i)])
+    has_whole_repeats(job, knitting[rows_below(shaping_rows, part.start + i)])
   }
 
   prove every i in 0..repeats.size {
-    every row in rows_below(shaping_rows, i) + 1..top_row(shaping_rows, knitting.size - 1, i) + 1 {
+    every row in rows_below(shaping_rows, part.start + i) + 1
+        ..top_row(shaping_rows, rows, part.start + i) + 1 {
       knitting.get(row - 1) == job.pattern.edge_stitches + repeats[i] * job.pattern.repeat
     }
   } by {
-    stretch_is_straight(job, layout, part, shaping_rows, stretches, knitting, i, row)
+    stretch_is_straight(job, layout, knitting, part.start + i, row)
   }
 
   prove every i in 1..repeats.size { fit.can_step(job, repeats[i - 1], repeats[i]) } by {
+    row = shaping_rows[part.start + i - 1]
+    prove not layout.spans_row(job, row)
+    stretch_is_straight(job, layout, knitting, part.start + i - 1, row)
     is_one_step(job, repeats[i - 1], repeats[i])
   }
 }
@@ -119,33 +93,16 @@ proof fn is_one_step(job: Job, from: Int, to: Int) {
   claim fit.can_step(job, from, to)
 }
 
-spec fn knits_refined(
-  job: Job,
-  layout: Layout,
-  part: Part,
-  shaping_rows: [Int],
-  stretches: [Stretch],
-  repeats: [Int],
-  cast_on: Int,
-  steps: [Step],
-) -> Bool {
-  is_cut_at(job, layout, part, shaping_rows, total_rows(steps), stretches)
-    and fit.is_fit(job, stretches, repeats)
-    and refinement.is_refined(job, stretches, repeats)
-    and has_counts(job, shaping_rows, part.start, repeats, total_rows(steps), cast_on, steps)
-}
-
 pub proof fn refined_fits_everywhere(
   job: Job,
   layout: Layout,
-  part: Part,
-  shaping_rows: [Int],
-  stretches: [Stretch],
+  fits: [Fitted],
   repeats: [Int],
   cast_on: Int,
   steps: [Step],
 ) {
-  require knits_refined(job, layout, part, shaping_rows, stretches, repeats, cast_on, steps)
+  require knits_fits(job, layout, fits, repeats, cast_on, steps)
+    and total_rows(steps) == layout.rows
   claim fits_everywhere(job, layout, cast_on, steps)
 
   prove every knitting: List<Int> {
@@ -154,31 +111,33 @@ pub proof fn refined_fits_everywhere(
         every ticks: Int {
           if is_alternative(job, layout, cast_on, steps, knitting, first, last, ticks) {
             every row in first..last + 1 {
-              is_within(
-                job,
-                layout,
-                row,
-                stitches_in_row(cast_on, steps, row),
-                ticks + job.repeat_width() - 1,
-              )
+              stitches = stitches_in_row(cast_on, steps, row)
+              is_within(job, layout, row, stitches, ticks + job.repeat_width() - 1)
             }
           }
         }
       }
     }
   } by {
+    most = ticks + job.repeat_width() - 1
     prove every row in first..last + 1 {
-      is_within(
+      every i in 0..fits.size {
+        is_near(job, layout.parts[i], row, stitches_in_row(cast_on, steps, row), most)
+      }
+    } by {
+      each_part_is_knitted(job, layout, fits, repeats, cast_on, steps, i)
+      row_is_nearly_as_close(
         job,
         layout,
+        i,
+        fits[i],
+        cast_on,
+        steps,
+        knitting,
+        first,
+        last,
+        ticks,
         row,
-        stitches_in_row(cast_on, steps, row),
-        ticks + job.repeat_width() - 1,
-      )
-    } by {
-      row_is_nearly_as_close(
-        job, layout, part, shaping_rows, stretches, repeats, cast_on, steps, knitting, first, last,
-        ticks, row,
       )
     }
   }
@@ -187,10 +146,8 @@ pub proof fn refined_fits_everywhere(
 proof fn row_is_nearly_as_close(
   job: Job,
   layout: Layout,
-  part: Part,
-  shaping_rows: [Int],
-  stretches: [Stretch],
-  repeats: [Int],
+  part_at: Int,
+  fitted: Fitted,
   cast_on: Int,
   steps: [Step],
   knitting: [Int],
@@ -199,65 +156,59 @@ proof fn row_is_nearly_as_close(
   ticks: Int,
   row: Int,
 ) {
-  require knits_refined(job, layout, part, shaping_rows, stretches, repeats, cast_on, steps)
+  require 0 <= part_at < layout.parts.size and total_rows(steps) == layout.rows
+
+  spec part = layout.parts[part_at]
+  spec most = ticks + job.repeat_width() - 1
+
+  require knits_part(job, layout, part, fitted, cast_on, steps)
   require is_alternative(job, layout, cast_on, steps, knitting, first, last, ticks)
-    and first <= row <= last
-  claim is_within(
-    job,
-    layout,
-    row,
-    stitches_in_row(cast_on, steps, row),
-    ticks + job.repeat_width() - 1,
-  )
+  require first <= row <= last
 
-  rows = total_rows(steps)
-  prove knitting[rows] == stitches_in_row(cast_on, steps, rows + 1)
-  knitting_is_a_fit(job, layout, part, shaping_rows, stretches, knitting)
-  other = repeats_of(job, shaping_rows, knitting)
+  claim is_near(job, part, row, stitches_in_row(cast_on, steps, row), most)
 
-  // A stretch that differs does so in all of its rows, so they're all in the run.
+  departures.other_rows_are_near(job, layout, part, row, stitches_in_row(cast_on, steps, row), most)
+  Fitted { stretches, repeats } = fitted
+  at = departures.stretch_of_row(layout.shaping_rows, row) - part.start
+  if not (0 <= at < stretches.size) { return }
+
+  knitting_is_a_fit(job, layout, part, stretches, knitting)
+  other = repeats_of(job, layout, part, knitting)
+
+  // A stretch that differs does so in all of its rows, so they're all in the run, and none is
+  // fixed.
   prove every i in 0..repeats.size {
-    other[i] == repeats[i] or departures.covers(job, stretches[i].span, other[i], ticks)
+    other[i] == repeats[i]
+      or (0 < i < repeats.size - 1 and departures.covers(job, stretches[i].span, other[i], ticks))
   } by {
-    (below, top) = (rows_below(shaping_rows, i), top_row(shaping_rows, rows, i))
+    below = rows_below(layout.shaping_rows, part.start + i)
+    top = top_row(layout.shaping_rows, layout.rows, part.start + i)
+    stitches = job.pattern.edge_stitches + other[i] * job.pattern.repeat
     if other[i] != repeats[i] {
+      stretch_has_rows(job, layout, part.start + i)
       prove every inside in below + 1..top + 1 {
-        is_within(
-          job,
-          layout,
-          inside,
-          job.pattern.edge_stitches + other[i] * job.pattern.repeat,
-          ticks,
-        )
-      } by {
-        prove knitting[inside - 1] == job.pattern.edge_stitches + other[i] * job.pattern.repeat
-        prove knitting[inside - 1] != stitches_in_row(cast_on, steps, inside)
+        knitting[inside - 1] == stitches and stitches != stitches_in_row(cast_on, steps, inside)
       }
 
-      departures.span_stands_for_rows(job, part, stretches[i].span, below, top, other[i], ticks)
+      prove knitting[below] != stitches_in_row(cast_on, steps, below + 1)
+      prove knitting[top - 1] != stitches_in_row(cast_on, steps, top)
+      prove 0 < i < repeats.size - 1
+      prove every inside in below + 1..top + 1 { is_near(job, part, inside, stitches, ticks) } by {
+        prove knitting[inside - 1] != stitches_in_row(cast_on, steps, inside)
+        prove is_within(job, layout, inside, knitting[inside - 1], ticks)
+      }
+
+      departures.stretch_stands_for_rows(job, layout, part, fitted, i, other[i], ticks)
     }
   }
 
-  at = departures.stretch_of_row(shaping_rows, row)
+  prove stitches_in_row(cast_on, steps, row)
+    == job.pattern.edge_stitches + repeats[at] * job.pattern.repeat
   if other[at] == repeats[at] {
-    departures.is_near_more(
-      job,
-      part,
-      row,
-      knitting[row - 1],
-      ticks,
-      ticks + job.repeat_width() - 1,
-    )
+    prove knitting[row - 1] == stitches_in_row(cast_on, steps, row)
+    departures.is_near_more(job, part, row, knitting[row - 1], ticks, most)
   } else {
     refinement.no_other_is_a_repeat_closer(job, stretches, repeats, other, ticks, at)
-    departures.span_stands_for_rows(
-      job,
-      part,
-      stretches[at].span,
-      rows_below(shaping_rows, at),
-      top_row(shaping_rows, rows, at),
-      repeats[at],
-      ticks + job.repeat_width() - 1,
-    )
+    departures.stretch_stands_for_rows(job, layout, part, fitted, at, repeats[at], most)
   }
 }

@@ -47,6 +47,13 @@ spec fn laid_out(job: Job) -> Layout? {
   if layout_of(job, rows) returns layout { layout } else { none }
 }
 
+// Whether no cast-off step is over the machine's limit, and every part has the rows that it needs.
+pub spec fn has_room(job: Job) -> Bool {
+  laid_out(job) is some(layout)
+    and layout.can_cast_off_below(job, layout.shaping_rows.size)
+    and layout.parts_have_rows(job)
+}
+
 // Only an outline that has a cast-off can be.
 spec fn is_out_of_rows(job: Job, slope: Slope) -> Bool {
   lowest = marks_of(job).first() else return false
@@ -163,6 +170,9 @@ pub fn plan(job: Job, tolerance: Length? = none) -> Plan fails Refusal {
   claim if succeeds {
     every point in job.outline { is_allowed_count(job, job.stitches_at(point)) }
   }
+
+  // Nor does one that has no room for its cast-offs, which isn't even fitted.
+  claim if succeeds or (fails refusal and refusal is :out_of_tolerance(_)) { has_room(job) }
 
   // A refusal is deserved, and what it says is true.
   claim if fails refusal { is_deserved(job, joints_of(job), tolerance, refusal) }

@@ -2,7 +2,7 @@
 import random
 import ./departures { Departure }
 import ./draws { banded_job, cast_off_job, random_job, varied_job }
-import ./fixtures { flat_12, marked_job, merino_job }
+import ./fixtures { flat_12, marked_job, merino_job, notation }
 import ./model { check_against_model, in_ticks, least_possible_departure }
 import ./slopes { Slope }
 import ./verdicts { can_be_fitted }
@@ -61,6 +61,14 @@ test "a tolerance lets a part make up for forbidden rows, unless any part is out
   squeezed = marked_job("{flared} 210,200 210,180* 300,180", [(1, 20)])
   expect plan(squeezed) fails :too_steep(Slope { needed: 9, possible: 1, .. })
   expect plan(squeezed, 100) fails :too_steep(Slope { needed: 9, possible: 1, .. })
+}
+
+// NOTES.md asks the owner about this.
+test "a bulge inside a span is left off, and the departure is the cast-off's" {
+  bulge = marked_job("0,200 95,200 110,207 125,200 130,200 130,170* 300,170", [(37, 80)])
+  expect plan(bulge) fails :too_steep(_)
+  expect notation(plan(bulge, 40).instructions) == "1x(36:-9*) 1x(84:0)"
+  expect plan(bulge, 40).departure == Departure { mm: 40, from_row: 36, to_row: 36 }
 }
 
 test "a tolerance gets a refused job fitted just when the model says so, and as closely" {

@@ -203,16 +203,13 @@ fn of_cast_off(job: Job, shaping_rows: [Int], cast_off: CastOff, repeats: [Int])
 
   var furthest: Departure? = none
   for at in cast_off.start..cast_off.end {
+    // No step so far is further off than this.
     invariant every hundredths: Int {
       if is_at_most(furthest, hundredths) {
         every below in cast_off.start..at {
           covers_step(job, shaping_rows, cast_off, repeats, below, hundredths)
         }
       }
-    }
-
-    invariant if furthest is some(found) {
-      found.is_reached_by(job, shaping_rows, cast_off, repeats)
     }
 
     furthest = further(furthest, of_step(job, shaping_rows, cast_off, repeats, at))
@@ -260,6 +257,7 @@ fn distance_to_marks(job: Job, marks: Marks, widths: Span, height: Int) -> Int? 
 
   var furthest: Int? = none
   for next in marks.first + 1..marks.last + 1 {
+    // This is the answer for the lines that are done.
     invariant is_distance_to(job, marks.first, next - 1, widths, height, furthest)
 
     (from, to) = (job.outline[next - 1], job.outline[next])

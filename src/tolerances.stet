@@ -37,6 +37,4 @@ pub proof fn other_refusals_are_as_without_one(job: Job, tolerance: Length) {
 pub proof fn makes_no_room_for_cast_offs(job: Job, tolerance: Length) {
   require not shaping.has_room(job)
   claim plan(job) fails refusal and plan(job, tolerance) fails same and same == refusal
-
-  other_refusals_are_as_without_one(job, tolerance)
 }

@@ -101,8 +101,6 @@ proof fn nearest_count_is_left(
   claim line_leaves(job, from, to, half_ticks, count)
 
   prove 0 < twice_lost <= 2 * loss
-  middle_is_within(job, from, count)
-  middle_is_within(job, to, count + 1)
   prove every repeat in job.repeats_at(to) + 1..job.repeats_at(from) + 1 {
     crosses_below(job, from, to, repeat, half_ticks) == (repeat > count)
   } by {
@@ -141,15 +139,6 @@ proof fn one_line_decides(job: Job, marks: Marks, half_ticks: Int, next: Int, co
 
   outline.heights_rise(job.outline, job.swatch)
   marks_narrow_and_rise(job, marks)
-  prove every i in marks.first..marks.last + 1 {
-    if i < next {
-      2 * point_height(job.swatch, job.outline[i]) < half_ticks
-        and count <= job.repeats_at(job.outline[i])
-    } else {
-      half_ticks <= 2 * point_height(job.swatch, job.outline[i])
-        and job.repeats_at(job.outline[i]) <= count
-    }
-  }
 
   prove every repeat: Int {
     every at in marks.first + 1..marks.last + 1 {
@@ -196,8 +185,6 @@ proof fn counts_go_down(job: Job, shaping_rows: [Int], placed: CastOff) {
   claim every i in 1..placed.counts.size { placed.counts[i] <= placed.counts[i - 1] } by {
     (marks, done, count) = (placed.marks, placed.start + i, placed.counts[i])
     marks_narrow_and_rise(job, marks)
-    prove is_left(job, shaping_rows, marks, done - 1, placed.counts[i - 1])
-    prove is_left(job, shaping_rows, marks, done, count)
     if 1 < done < shaping_rows.size and count > placed.counts[i - 1] {
       higher = halfway_above(job, shaping_rows, done)
       is_below_higher_ones(job, marks, count, halfway_above(job, shaping_rows, done - 1), higher)
@@ -226,8 +213,6 @@ proof fn rows_are_nearest(job: Job, shaping_rows: [Int], placed: CastOff) {
     }
   } by {
     halfway = (shaping_rows[at] + shaping_rows[other]) * row_height
-    prove is_left(job, shaping_rows, marks, at, counts[at - start])
-    prove is_left(job, shaping_rows, marks, at + 1, counts[at - start + 1])
     if other > at {
       is_below_higher_ones(job, marks, repeat, halfway_above(job, shaping_rows, at + 1), halfway)
     } else if other < at {
@@ -244,8 +229,4 @@ pub proof fn share_one_row_at_most(job: Job, shaping_rows: [Int], lower: CastOff
   claim lower.end <= higher.start + 1
 
   outline.heights_rise(job.outline, job.swatch)
-  if higher.start + 1 < lower.end {
-    prove halfway_above(job, shaping_rows, higher.start + 1)
-      <= 2 * point_height(job.swatch, job.outline[lower.marks.last])
-  }
 }

@@ -74,9 +74,7 @@ proof fn knitting_is_a_fit(
 
   prove every i in 1..repeats.size { fit.can_step(job, repeats[i - 1], repeats[i]) } by {
     row = shaping_rows[part.start + i - 1]
-    prove not layout.spans_row(job, row)
     stretch_is_straight(job, layout, knitting, part.start + i - 1, row)
-    is_one_step(job, repeats[i - 1], repeats[i])
   }
 }
 
@@ -86,11 +84,6 @@ proof fn has_whole_repeats(job: Job, stitches: Int) {
   spec repeats = (stitches - job.pattern.edge_stitches) / job.pattern.repeat
   claim stitches == job.pattern.edge_stitches + repeats * job.pattern.repeat
     and job.can_hold(repeats)
-}
-
-proof fn is_one_step(job: Job, from: Int, to: Int) {
-  require -job.machine.max_decrease <= (to - from) * job.pattern.repeat <= job.machine.max_increase
-  claim fit.can_step(job, from, to)
 }
 
 pub proof fn refined_fits_everywhere(
@@ -185,27 +178,21 @@ proof fn row_is_nearly_as_close(
     top = top_row(layout.shaping_rows, layout.rows, part.start + i)
     stitches = job.pattern.edge_stitches + other[i] * job.pattern.repeat
     if other[i] != repeats[i] {
-      stretch_has_rows(job, layout, part.start + i)
       prove every inside in below + 1..top + 1 {
         knitting[inside - 1] == stitches and stitches != stitches_in_row(cast_on, steps, inside)
       }
 
       prove knitting[below] != stitches_in_row(cast_on, steps, below + 1)
       prove knitting[top - 1] != stitches_in_row(cast_on, steps, top)
-      prove 0 < i < repeats.size - 1
       prove every inside in below + 1..top + 1 { is_near(job, part, inside, stitches, ticks) } by {
         prove knitting[inside - 1] != stitches_in_row(cast_on, steps, inside)
-        prove is_within(job, layout, inside, knitting[inside - 1], ticks)
       }
 
       departures.stretch_stands_for_rows(job, layout, part, fitted, i, other[i], ticks)
     }
   }
 
-  prove stitches_in_row(cast_on, steps, row)
-    == job.pattern.edge_stitches + repeats[at] * job.pattern.repeat
   if other[at] == repeats[at] {
-    prove knitting[row - 1] == stitches_in_row(cast_on, steps, row)
     departures.is_near_more(job, part, row, knitting[row - 1], ticks, most)
   } else {
     refinement.no_other_is_a_repeat_closer(job, stretches, repeats, other, ticks, at)

@@ -68,9 +68,6 @@ pub proof fn stretch_stands_for_rows(
   claim covers(job, fitted.stretches[i].span, repeats, ticks)
     == every row in below + 1..top + 1 { is_near(job, part, row, stitches, ticks) }
 
-  stretch_has_rows(job, layout, part.start + i)
-  prove below * job.swatch.washed_height_mm.units < part.top
-  prove part.bottom < top * job.swatch.washed_height_mm.units
   span_stands_for_rows(job, part, fitted.stretches[i].span, below, top, repeats, ticks)
 }
 
@@ -82,7 +79,6 @@ proof fn rows_make_a_window(job: Job, part: Part, below: Int, top: Int, stitches
   spec window = window_around(job, part, below, top, stitches, ticks)
   claim window.bottom >= window.top or window.holds(job.swatch, job.outline)
 
-  prove is_near(job, part, top, stitches, ticks)
   if below + 1 < top {
     rows_make_a_window(job, part, below, top - 1, stitches, ticks)
   }
@@ -110,15 +106,6 @@ pub proof fn other_rows_are_near(
   spec at = stretch_of_row(layout.shaping_rows, row)
   claim (part.bottom < part.top and part.start <= at <= part.end)
     or is_near(job, part, row, stitches, ticks)
-
-  row_height = job.swatch.washed_height_mm.units
-  if at < part.start {
-    prove row * row_height <= layout.shaping_rows[at] * row_height <= part.bottom
-  }
-
-  if at > part.end {
-    prove (row - 1) * row_height >= layout.shaping_rows[at - 1] * row_height >= part.top
-  }
 }
 
 pub proof fn is_near_more(job: Job, part: Part, row: Int, stitches: Int, ticks: Int, more: Int) {
@@ -179,8 +166,6 @@ proof fn rounding_loses_nothing(
     height,
     max(bottom + high - height, height - bottom - low),
   )
-
-  prove 0 <= rise <= line_height * line_width
 }
 
 proof fn further_end_decides(
@@ -207,7 +192,6 @@ proof fn further_end_decides(
   prove is_level_with(job.swatch, from, to, narrowest, height - distance, height + distance)
   prove is_level_with(job.swatch, from, to, widest, height - distance, height + distance)
   bounds.end_heights_decide(window_across(widths, height, distance), job.swatch, from, to)
-  bounds.end_heights_decide(window_across(widths, height, distance - 1), job.swatch, from, to)
 }
 
 spec fn window_across(widths: Span, height: Int, ticks: Int) -> Window {
@@ -277,8 +261,6 @@ proof fn distance_is_least(
   least = distance else return
   if least <= ticks {
     taller_window_has_lines(window_across(widths, height, least), window, job, first, last)
-  } else if has_lines(window, job, first, last) {
-    taller_window_has_lines(window, window_across(widths, height, least - 1), job, first, last)
   }
 }
 
@@ -563,23 +545,6 @@ proof fn step_reaches_it(
   require has_counts(job, layout.shaping_rows, 0, repeats, layout.rows, cast_on, steps)
   require departure.is_reached_by(job, layout.shaping_rows, layout.cast_offs[i], repeats)
   claim not departure.is_overstated(job, layout, cast_on, steps, layout.rows)
-
-  if departure.is_overstated(job, layout, cast_on, steps, layout.rows) {
-    prove every at, row in layout.shaping_rows {
-      if departure.from_row == row == departure.to_row {
-        covers_step(
-          job,
-          layout.shaping_rows,
-          layout.cast_offs[i],
-          repeats,
-          at,
-          departure.mm.units - 1,
-        )
-      }
-    } by {
-      counts_around_row(job, layout, repeats, cast_on, steps, at)
-    }
-  }
 }
 
 pub proof fn stays_within_more(

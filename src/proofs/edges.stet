@@ -10,12 +10,6 @@ proof fn can_be_fitted(job: Job, shaping_rows: [Int], rows: Int, part: Part, str
 
   claim fit.fit_the_bed(job, stretches)
 
-  prove every point in job.outline {
-    bounds.point_width(job.swatch, point) <= fit.furthest(job)
-  } by {
-    prove job.stitches_at(point) <= job.machine.needles
-  }
-
   spans_lie_between(job, shaping_rows, rows, part, stretches, 0, fit.furthest(job))
 }
 
@@ -169,10 +163,7 @@ proof fn none_reaches_above(layout: Layout, fits: [Fitted], done: Int, at: Int) 
   decreases done
   claim not is_spanned(layout, done, at) and removed_by(layout.cast_offs[..done], at) == 0
 
-  if done > 0 {
-    none_reaches_above(layout, fits, done - 1, at)
-    one_more_cast_off(layout, done - 1, at)
-  }
+  if done > 0 { none_reaches_above(layout, fits, done - 1, at) }
 }
 
 // The row just below a part gets to its first count, though the next cast-off may take more there.
@@ -200,7 +191,6 @@ proof fn steps_lead_to_part(
   claim is_step(job, layout, done, at, repeats[at], after)
 
   if at >= part.start {
-    none_reaches_above(layout, fits, done, at)
     prove repeats[at] == fits[done].repeats[at - part.start]
     prove repeats[at + 1] == fits[done].repeats[at + 1 - part.start]
   } else {
@@ -247,7 +237,6 @@ pub proof fn joined_counts_can_be_knitted(
   prove is_chain(job, layout, fits, repeats)
   has_its_ends(job, layout, fits, repeats, 0)
   has_its_ends(job, layout, fits, repeats, last)
-  prove fit.has_ends(repeats, job.first_repeats(), job.final_repeats())
   prove every at in 0..layout.shaping_rows.size {
     is_step(job, layout, last, at, repeats[at], repeats[at + 1])
       and is_spanned(layout, last, at) == layout.is_in_span(at)

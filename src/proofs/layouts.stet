@@ -35,9 +35,6 @@ pub proof fn is_sound_on_the_bed(job: Job, layout: Layout) {
   (placed, shaping_rows) = (layout.cast_offs, layout.shaping_rows)
   cast_offs_are_in_order(job, layout)
   prove every i in 0..placed.size { i <= placed[i].marks.first }
-  prove every cast_off in placed {
-    every count in cast_off.counts { job.can_hold(count) }
-  }
 
   prove every i in 0..layout.parts.size { layout.can_have(job, layout.parts[i]) } by {
     part_is_sound(job, layout, i)
@@ -62,8 +59,6 @@ proof fn cast_offs_are_in_order(job: Job, layout: Layout) {
       placed[i].marks.last < placed[j].marks.first and placed[i].end <= placed[j].start + 1
     }
   } by {
-    marked = placed.map(cast_off => cast_off.marks)
-    prove marked[i].last < marked[j].first
     cast_offs.share_one_row_at_most(job, layout.shaping_rows, placed[i], placed[j])
   }
 }
@@ -77,15 +72,12 @@ proof fn part_is_sound(job: Job, layout: Layout, i: Int) {
   cast_offs_are_in_order(job, layout)
   if i > 0 {
     prove is_between(layout.parts[i - 1], placed[i - 1], part)
-    outline.heights_rise(job.outline, job.swatch)
     prove bounds.point_height(job.swatch, job.outline[part.first])
       <= bounds.point_height(job.swatch, job.top())
       < (layout.rows + 1) * row_height
   }
 
   prove 0 <= part.bottom < (layout.rows + 1) * row_height
-  prove pattern.are_rows_below(layout.shaping_rows, row_height, part.start, part.bottom + 1)
-  prove pattern.are_rows_below(layout.shaping_rows, row_height, part.end, part.top)
   more_rows_below_higher(
     layout.shaping_rows,
     row_height,
@@ -118,6 +110,4 @@ proof fn more_rows_below_higher(
   require pattern.are_rows_below(rows, row_height, count, height)
   require pattern.are_rows_below(rows, row_height, other_count, other)
   claim if height <= other { count <= other_count }
-
-  if other_count < count { prove other <= rows[other_count] * row_height < height }
 }

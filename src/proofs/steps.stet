@@ -7,12 +7,6 @@ proof fn machine_can_make(job: Job, layout: Layout, repeats: [Int], at: Int, ste
   require step.change == (repeats[at + 1] - repeats[at]) * job.pattern.repeat and step.change != 0
   require step.cast_off == layout.is_in_span(at)
   claim machine_can_move(job, step)
-
-  if step.cast_off {
-    prove step.change == -layout.stitches_cast_off(job, at)
-  } else {
-    prove fit.can_step(job, repeats[at], repeats[at + 1])
-  }
 }
 
 // Whether the steps knit a sound layout, with its parts fitted and joined.
@@ -84,13 +78,6 @@ pub proof fn cast_offs_are_exact(
     each_part_is_knitted(job, layout, fits, repeats, cast_on, steps, i)
     part_has_its_ends(job, layout, layout.parts[i], fits[i], cast_on, steps)
   }
-
-  prove every at, row in layout.shaping_rows {
-    lost = stitches_in_row(cast_on, steps, row) - stitches_in_row(cast_on, steps, row + 1)
-    not layout.spans_row(job, row) or lost == layout.stitches_cast_off(job, at)
-  } by {
-    counts_around_row(job, layout, repeats, cast_on, steps, at)
-  }
 }
 
 proof fn part_has_its_ends(
@@ -105,8 +92,6 @@ proof fn part_has_its_ends(
   claim knits_its_ends(job, layout, part, cast_on, steps)
 
   if part.start <= part.end {
-    stretch_has_rows(job, layout, part.start)
-    stretch_has_rows(job, layout, part.end)
     prove stitches_in_row(cast_on, steps, rows_below(layout.shaping_rows, part.start) + 1)
       == job.pattern.stitches(fitted.repeats[0])
     prove stitches_in_row(cast_on, steps, top_row(layout.shaping_rows, layout.rows, part.end))
@@ -138,7 +123,4 @@ pub proof fn counts_around_row(
     == job.pattern.edge_stitches + repeats[at] * job.pattern.repeat
   claim stitches_in_row(cast_on, steps, row + 1)
     == job.pattern.edge_stitches + repeats[at + 1] * job.pattern.repeat
-
-  stretch_has_rows(job, layout, at)
-  stretch_has_rows(job, layout, at + 1)
 }

@@ -1,7 +1,7 @@
 # Notes
 
 ## Open questions
-1. **Should anything limit an unmarked bulge that lies inside a cast-off's span?** Forbidden rows can move a cast-off far from its marks, and nothing in its span is measured sideways. With a tolerance, a bulge there that ends with the count it began with is left off, and the departure shows only how far the cast-off moved. We follow the ticket, and give the plan. The alternative refuses it as too steep.
+1. **Should anything limit an unmarked bulge that lies inside a cast-off's span?** Forbidden rows can move a cast-off far from its marks, and nothing in its span is measured sideways. With a tolerance, a bulge there that ends with the count it began with is left off, and the departure shows only how far the cast-off moved. Without one, so is a bulge that's small enough for the permitted rows beside it, though the span has taken them. We follow the ticket, and give the plan. The alternative refuses it as too steep.
 
 ## Rules that must always hold
 1. Expanding the instructions gives exactly the stated row count and final stitch count.

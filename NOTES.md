@@ -1,7 +1,7 @@
 # Notes
 
 ## Open questions
-1. **Should anything limit an unmarked bulge that lies inside a cast-off's span?** Forbidden rows can move a cast-off far from its marks, and nothing in its span is measured sideways. With a tolerance, a bulge there that ends with the count it began with is left off, and the departure shows only how far the cast-off moved. Without one, so is a bulge that's small enough for the permitted rows beside it, though the span has taken them. We follow the ticket, and give the plan. The alternative refuses it as too steep.
+1. **Should a symmetric piece be refused if its half fits the needle bed, but the whole doesn't?** The ticket for `both_edges` doesn't mention the bed, and rule 2 says that no row is wider than it. We keep the rule, so the piece is `too_wide`: on flat-7's 350 needles, a half can have 175 stitches. Anyone who knits the halves separately can still ask for one half.
 
 ## Rules that must always hold
 1. Expanding the instructions gives exactly the stated row count and final stitch count.
@@ -16,13 +16,17 @@
 10. A tolerance decides only whether I get the plan. It never changes the plan, and a larger one never loses it.
 11. A cast-off removes exactly the stitches between its two widths, so pieces that are linked together match.
 12. Stitches are cast off only where I marked, and never more at once than the machine can.
+13. If I ask for both edges, working every step at both takes the stated cast-on to exactly the stated final count.
+14. Each edge of a symmetric piece is knitted just as it would be alone.
+15. If I leave `both_edges` out, or give false, I get the reply for one edge, with nothing doubled or added.
 
-Rules 1 to 10 hold for a piece with cast-offs too, with its departure measured as below.
+Rules 1 to 10 hold for a piece with cast-offs too, with its departure measured as below. For a symmetric piece, the bed has to hold the whole row, and the rest of rules 1 to 12 hold for each half.
 
 ## Other rules
 - A step adds or removes whole repeats, so a machine that can't move a whole repeat at once can't shape that pattern.
 - A batch has one swatch, for every machine. One that measures differently is listed once for each machine, under different names.
-- One edge is shaped at a time. For a symmetric sleeve the counts, and the check against the needle bed, are for one half.
+- Without `both_edges`, the counts and the check against the needle bed are for the outline alone, even if it's half of a piece.
+- With `both_edges`, a piece is too wide if twice any point's count is over the bed, even at a tip that would be left off. That's a refusal for size, so it can come before the one that the half alone would get.
 - The operator records swatches and machines, in a file. Nothing can be changed over UDP, where a sender can be forged.
 - A close fit matters more than short instructions. Two spacings are interleaved, and a group holds 16 entries at most, and no other group.
 - Unless it's marked as a cast-off, an underarm or the flat of a neckline that's wider than `max_decrease` is too steep.
@@ -50,6 +54,7 @@ Rules 1 to 10 hold for a piece with cast-offs too, with its departure measured a
 - Such a step is limited by `max_cast_off`, and not by `max_decrease`. It's never spread over more rows, or counted together with an ordinary decrease.
 - A cast-off's *span* is the heights from the lowest to the highest of its points and its steps' row tops, ends included. No ordinary step falls on a row whose top is in a span.
 - In a span, nothing is measured sideways. Each step departs by the furthest that its marked lines lie above or below its row's top, across the washed width that it removes. Widths beyond the lines' ends don't count.
+- An unmarked bulge isn't too steep just because a span takes its rows. If it ends with the count it began with, it's left off, and the piece gets its plan.
 - The departure is the largest of either kind, and the lowest of those that round up alike. A step's is named by its row. A sideways one is named by all the rows from one permitted row to the next, even if some are in a span.
 - After the refusals for size come these, in order:
   1. The lowest step that's over `max_cast_off`.

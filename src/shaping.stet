@@ -21,14 +21,20 @@ import ./steps {
 import ./swatch { Length, Millimetres }
 import ./zigzags
 
-pub data Plan is Json {
+pub data Plan {
   rows: Row,
   height_mm: Millimetres,
   cast_on: Int,
   final_stitches: Int,
+  both_edges: Bool = false,  // the counts are for two halves, and each step is worked at both edges
   departure: Departure,
   instructions: List<Instruction>,
 }
+
+pub Plan is Json { omits_defaults = true }
+
+// How many times a row has the outline's width.
+pub type Copies = Int where 1 <= it <= 2
 
 pub type Refusal =
   | too_short
@@ -201,7 +207,7 @@ pub fn plan(job: Job, tolerance: Length? = none) -> Plan fails Refusal {
   claim if succeeds { result.keeps_to(job, layout_of(job, result.rows), tolerance) }
 
   rows = row_count(job)
-  check_widths(job)
+  check_widths(job, copies: 1)
   joints = joints_of(job)
   layout = layout_of(job, rows) catch slope {
     check_slopes(job, joints, [])
@@ -282,13 +288,13 @@ fn passes_without_forbidden_rows(job: Job, joints: [Joint], rows: Row) -> Bool {
   true
 }
 
-fn row_count(job: Job) -> Row fails Refusal {
+pub fn row_count(job: Job) -> Row fails Refusal {
   rows = job.swatch.nearest_rows(job.top().height_mm)
   if rows == 0 { fail :too_short }
   Row.of(rows) else fail :too_long(rows)
 }
 
-fn check_widths(job: Job) fails Refusal {
+pub fn check_widths(job: Job, copies: Copies) fails Refusal {
   claim if succeeds {
     every point in job.outline {
       job.can_hold(job.repeats_at(point)) and is_allowed_count(job, job.stitches_at(point))
@@ -298,9 +304,8 @@ fn check_widths(job: Job) fails Refusal {
   for point in job.outline {
     repeats = job.repeats_at(point)
     if repeats < job.pattern.fewest_repeats() { fail :too_narrow(point) }
-    if repeats > job.pattern.most_repeats(job.machine) {
-      fail :too_wide(point, job.stitches_at(point))
-    }
+    stitches = copies * job.stitches_at(point)
+    if stitches > job.machine.needles { fail :too_wide(point, stitches) }
 
     // Without this, the proof takes a long search.
     proof whole_repeats_are_allowed(job, repeats)

@@ -25,6 +25,7 @@ pub fn knit(planned: Plan) -> List<Int> {
         for _ in 0..run.times {
           counts.grow_by(run.rows, stitches)
           stitches += run.change
+          if planned.both_edges { stitches += run.change }
         }
       }
     }

@@ -5,8 +5,9 @@ import ./job { Job }
 import ./outline { Outline }
 import ./pattern { Pattern }
 import ./problems { Problem }
-import ./shaping { Plan }
+import ./shaping { Plan, Refusal }
 import ./swatch { Length }
+import ./symmetry
 
 pub const max_datagram_size = 65_507
 
@@ -24,6 +25,7 @@ data Request {
   batch: Text,
   machine: Text,
   outline: Outline,
+  both_edges: Bool = false,
   tolerance_mm: Length? = none,
   pattern: Pattern = Pattern {},
 }
@@ -82,16 +84,13 @@ fn calculate(body: [u8], catalog: Catalog) -> Plan fails Problem {
   claim if succeeds {
     json.decode_strict<Request>(body) returns request
       and job_for(request, catalog) is some(job)
-      and result == shaping.plan(job, request.tolerance_mm)
+      and result == request.plan(job)
   }
 
   // A job that can be read and looked up is refused only if `plan` refuses it, and for its reason.
   claim if json.decode_strict<Request>(body) returns request
       and job_for(request, catalog) is some(job) {
-    succeeds
-      or (shaping.plan(job, request.tolerance_mm) fails refusal
-        and fails problem
-        and problem.reports(refusal))
+    succeeds or (request.plan(job) fails refusal and fails problem and problem.reports(refusal))
   }
 
   // Reading is strict, or a misspelled "forbidden_rows" would quietly permit those rows.
@@ -101,5 +100,10 @@ fn calculate(body: [u8], catalog: Catalog) -> Plan fails Problem {
   }
 
   job = Job { outline: request.outline, swatch, machine, pattern: request.pattern }
-  shaping.plan(job, request.tolerance_mm) catch e { fail problems.of_refusal(e) }
+  request.plan(job) catch e { fail problems.of_refusal(e) }
+}
+
+fn Request.plan(self, job: Job) -> Plan fails Refusal {
+  if @both_edges { return symmetry.plan_both_edges(job, @tolerance_mm) }
+  shaping.plan(job, @tolerance_mm)
 }

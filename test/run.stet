@@ -61,6 +61,17 @@ fn check_largest_request(port: net.Port) {
   )
 }
 
+// It's the same, but for a symmetric piece whose halves together fill the bed.
+fn check_largest_whole_piece(port: net.Port) {
+  points = List.filled_by(999, i => (10 * i, 5 * i + 1)) + [(10_000, 5000)]
+  forbidden = List.filled_by(1000, i => "\{\"from\":{10 * i + 5},\"to\":{10 * i + 5}}")
+  whole = request(5, points, forbidden).replace(`"outline"`, `"both_edges":true,"outline"`)
+  check_reply(
+    send(port, whole.pad_end(65_507)),
+    `OK 5 {"rows":10000,"height_mm":10000.00,"cast_on":2,"final_stitches":10000,"both_edges":true,`,
+  )
+}
+
 // Every point is a corner, so the permitted rows are counted between every two of them.
 fn check_most_corners(port: net.Port) {
   points = List.filled_by(1000, i => (10 * i, 100 + 5 * (i % 2)))
@@ -116,6 +127,7 @@ fn main() {
   if Exec.stream(server, :output)?.next() is none { panic("the server didn't start") }
 
   check_largest_request(port)
+  check_largest_whole_piece(port)
   check_most_corners(port)
   check_most_to_make_up(port)
   check_longest_cast_off(port)

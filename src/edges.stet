@@ -67,6 +67,7 @@ pub fn fit_part(job: Job, layout: Layout, part: Part) -> Fitted {
   claim never panics
   claim terminates
   claim result.can_be_knitted(job, part) and result.is_closest(job, layout, part)
+  claim job.is_as_wide_as(result.repeats)
 
   ends = Ends {
     first: job.repeats_at(job.outline[part.first]),
@@ -86,6 +87,7 @@ pub fn fit_part(job: Job, layout: Layout, part: Part) -> Fitted {
   stretches = stretches_of(job.outline, job.swatch, layout.shaping_rows, layout.rows, part)
   proof can_be_fitted(job, layout.shaping_rows, layout.rows, part, stretches)
   proof can_be_refined(job, layout.shaping_rows, layout.rows, part, stretches)
+  proof spans_fit_the_outline(job, layout.shaping_rows, layout.rows, part, stretches)
   var repeats = fit.closest_repeats(job, ends, stretches)
   refine(job, stretches, edit repeats)
   Fitted { stretches, repeats }

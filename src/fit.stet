@@ -26,6 +26,15 @@ pub spec fn fit_the_bed(job: Job, stretches: [Stretch]) -> Bool {
   }
 }
 
+// Whether all of a span's widths round to at most that many repeats.
+pub spec fn rounds_within(job: Job, span: Span, repeats: Int) -> Bool {
+  2 * span.widest < job.exact_width(repeats) + job.exact_width(repeats + 1)
+}
+
+pub spec fn fit_the_outline(job: Job, stretches: [Stretch]) -> Bool {
+  every stretch in stretches { rounds_within(job, stretch.span, job.widest_repeats()) }
+}
+
 // Whether that many steps are enough to get from one end to the other.
 pub spec fn can_finish_in(job: Job, ends: Ends, steps: Int) -> Bool {
   job.can_hold(ends.first)
@@ -50,6 +59,9 @@ pub fn closest_repeats(job: Job, ends: Ends, stretches: [Stretch]) -> List<Int> 
   require not stretches.is_empty()
   claim never panics
   claim is_fit(job, stretches, result) and has_ends(result, ends.first, ends.last)
+  claim if fit_the_outline(job, stretches) and max(ends.first, ends.last) <= job.widest_repeats() {
+    job.is_as_wide_as(result)
+  }
 
   ranges = corridor(job, ends, stretches, least_departure(job, ends, stretches))
     else panic("the machine can get from the first point to the last")
@@ -122,6 +134,12 @@ fn corridor(job: Job, ends: Ends, stretches: [Stretch], departure: Int) -> List<
       and every i in 1..found.size { leads_to(job, found[i - 1], found[i]) }
   }
 
+  claim if result is some(found)
+      and fit_the_outline(job, stretches)
+      and ends.last <= job.widest_repeats() {
+    every range in found { range.low <= job.widest_repeats() }
+  }
+
   goal = Range { low: ends.last, high: ends.last }
   var ranges = List.filled(stretches.size, goal), can_finish = goal
   for at in reverse 0..stretches.size {
@@ -161,6 +179,10 @@ fn repeats_within(job: Job, span: Span, departure: Int) -> Range {
   claim if departure == furthest(job) {
     result.low == job.pattern.fewest_repeats()
       and result.high == job.pattern.most_repeats(job.machine)
+  }
+
+  claim if rounds_within(job, span, job.widest_repeats()) and result.low <= result.high {
+    result.low <= max(job.widest_repeats(), job.pattern.fewest_repeats())
   }
 
   edge_width = job.width_of(0)

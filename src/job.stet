@@ -34,6 +34,27 @@ pub fn Job.top(self) -> Point { @outline[@outline.size - 1] }
 pub fn Job.first_repeats(self) -> Int { @repeats_at(@outline[0]) }
 pub fn Job.final_repeats(self) -> Int { @repeats_at(@top()) }
 
+// The repeats at the outline's widest point.
+pub spec fn Job.widest_repeats(self) -> Int { @most_repeats_at(@outline) }
+
+pub spec fn Job.widest_stitches(self) -> Int {
+  @pattern.edge_stitches + @widest_repeats() * @pattern.repeat
+}
+
+spec fn Job.most_repeats_at(self, points: [Point]) -> Int {
+  claim every point in points { @repeats_at(point) <= result }
+  claim points.is_empty() or any point in points { @repeats_at(point) == result }
+
+  last = points.last() else return 0
+  if points.size == 1 { return @repeats_at(last) }
+  max(@most_repeats_at(points[..points.size - 1]), @repeats_at(last))
+}
+
+// Whether none of these counts has more repeats than the outline's widest point.
+pub spec fn Job.is_as_wide_as(self, counts: [Int]) -> Bool {
+  every repeats in counts { repeats <= @widest_repeats() }
+}
+
 // The washed width of a row, in ticks.
 pub fn Job.width_of(self, repeats: Int) -> Int {
   @pattern.stitches(repeats) * @swatch.stitch_ticks()

@@ -34,9 +34,10 @@ pub spec fn keeps_ends(before: [Int], after: [Int]) -> Bool {
 
 pub fn refine(job: Job, stretches: [Stretch], edit counts: List<Int>) {
   proved require is_fit(job, stretches, counts) and are_near_the_bed(job, stretches)
+  proved require fit.fit_the_outline(job, stretches) and job.is_as_wide_as(counts)
   claim never panics
   claim is_fit(job, stretches, counts) and is_refined(job, stretches, counts)
-  claim keeps_ends(old counts, counts)
+  claim keeps_ends(old counts, counts) and job.is_as_wide_as(counts)
 
   // Narrowing never frees a stretch to widen again, so one pass each way is enough.
   Pass { job, stretches, widens: true }.run(edit counts)

@@ -15,8 +15,9 @@ import ./pattern { Row }
 import ./slopes { Slope }
 import ./steepness
 import ./steps {
-  cast_offs_are_exact, casts_off_exactly, casts_off_just_in_spans, is_allowed_count, is_knittable,
-  shapes_in_every_step, steps_through, total_change, total_rows, whole_repeats_are_allowed,
+  cast_offs_are_exact, casts_off_exactly, casts_off_just_in_spans, has_no_row_over,
+  is_allowed_count, is_knittable, shapes_in_every_step, steps_through, total_change, total_rows,
+  whole_repeats_are_allowed,
 }
 import ./swatch { Length, Millimetres }
 import ./zigzags
@@ -121,6 +122,11 @@ pub fn plan(job: Job, tolerance: Length? = none) -> Plan fails Refusal {
   // Every step keeps to the machine's limits and the pattern's.
   claim if succeeds {
     is_knittable(job, result.cast_on, expanded(result.instructions))
+  }
+
+  // No row is wider than the outline's widest point, so the points decide whether two halves fit.
+  claim if succeeds {
+    has_no_row_over(job.widest_stitches(), result.cast_on, expanded(result.instructions))
   }
 
   // Stitches are cast off only where they're marked, and exactly those between a cast-off's widths.
@@ -245,6 +251,7 @@ fn closest_plan(job: Job, layout: Layout) -> Plan {
   proof edges.fits_can_be_joined(job, layout, fits)
   repeats = edges.join(layout, fits)
   proof edges.joined_counts_can_be_knitted(job, layout, fits, repeats)
+  proof edges.joined_counts_are_no_wider(job, layout, fits, repeats)
   proof departures.fits_can_be_measured(job, layout, fits, repeats)
   departure = departures.largest(job, layout, fits, repeats)
   cast_on = job.stitches_at(job.outline[0])

@@ -24,6 +24,10 @@ pub spec fn is_allowed_count(job: Job, stitches: Int) -> Bool {
     and (stitches - job.pattern.edge_stitches) % job.pattern.repeat == 0
 }
 
+pub spec fn has_no_row_over(most: Int, cast_on: Int, steps: [Step]) -> Bool {
+  every row: Int { stitches_in_row(cast_on, steps, row) <= most }
+}
+
 spec fn machine_can_move(job: Job, step: Step) -> Bool {
   if step.cast_off {
     -job.machine.max_cast_off <= step.change < 0
@@ -122,6 +126,7 @@ pub fn steps_through(job: Job, layout: Layout, repeats: [Int]) -> List<Step> {
   claim cast_on + total_change(result) == job.pattern.stitches(repeats[repeats.size - 1])
   claim shapes_in_every_step(result) and casts_off_just_in_spans(job, layout, result)
   claim has_counts(job, shaping_rows, 0, repeats, rows, cast_on, result)
+  claim if job.is_as_wide_as(repeats) { has_no_row_over(job.widest_stitches(), cast_on, result) }
 
   proof whole_repeats_are_allowed(job, repeats[0])
   var steps = List<Step>(), knitted = 0
@@ -130,6 +135,10 @@ pub fn steps_through(job: Job, layout: Layout, repeats: [Int]) -> List<Step> {
     invariant is_knittable(job, cast_on, steps) and total_rows(steps) == knitted
     invariant casts_off_just_in_spans(job, layout, steps)
     invariant cast_on + total_change(steps) == job.pattern.stitches(repeats[at])
+    invariant if job.is_as_wide_as(repeats) {
+      has_no_row_over(job.widest_stitches(), cast_on, steps)
+    }
+
     invariant every i in 0..at {
       top_row(shaping_rows, rows, i) <= rows_below(shaping_rows, at)
     }

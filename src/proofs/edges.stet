@@ -46,6 +46,22 @@ proof fn can_be_refined(
   spans_lie_between(job, shaping_rows, rows, part, stretches, narrowest, widest)
 }
 
+proof fn spans_fit_the_outline(
+  job: Job,
+  shaping_rows: [Int],
+  rows: Int,
+  part: Part,
+  stretches: [Stretch],
+) {
+  require outline.are_stretches_of(job.outline, job.swatch, shaping_rows, rows, part, stretches)
+  claim fit.fit_the_outline(job, stretches)
+
+  most = job.widest_repeats()
+  widest = (job.exact_width(most) + job.exact_width(most + 1) - 1).floor_div(2)
+
+  spans_lie_between(job, shaping_rows, rows, part, stretches, 0, widest)
+}
+
 proof fn spans_lie_between(
   job: Job,
   shaping_rows: [Int],
@@ -248,4 +264,41 @@ pub proof fn joined_counts_can_be_knitted(
 pub proof fn fits_can_be_joined(job: Job, layout: Layout, fits: [Fitted]) {
   require layout.is_sound(job) and are_fits_of(job, layout, fits)
   claim can_be_joined(layout, fits)
+}
+
+pub proof fn joined_counts_are_no_wider(job: Job, layout: Layout, fits: [Fitted], repeats: [Int]) {
+  require layout.is_sound(job) and can_be_joined(layout, fits) and are_joined(layout, fits, repeats)
+  require every fitted in fits { job.is_as_wide_as(fitted.repeats) }
+  claim job.is_as_wide_as(repeats)
+
+  prove every at in 0..repeats.size { repeats[at] <= job.widest_repeats() } by {
+    joined_count_is_at_most(layout, fits, repeats, job.widest_repeats(), layout.cast_offs.size, at)
+  }
+}
+
+// Each count up to the end of part `done` is a part's or a cast-off's.
+proof fn joined_count_is_at_most(
+  layout: Layout,
+  fits: [Fitted],
+  repeats: [Int],
+  most: Int,
+  done: Int,
+  at: Int,
+) {
+  require can_be_joined(layout, fits) and are_joined(layout, fits, repeats)
+  require every fitted in fits {
+    every count in fitted.repeats { count <= most }
+  }
+
+  require every cast_off in layout.cast_offs {
+    every count in cast_off.counts { count <= most }
+  }
+
+  require 0 <= done < fits.size and 0 <= at <= layout.parts[done].end and at < repeats.size
+  decreases done
+  claim repeats[at] <= most
+
+  if done > 0 and at <= layout.parts[done - 1].end {
+    joined_count_is_at_most(layout, fits, repeats, most, done - 1, at)
+  }
 }

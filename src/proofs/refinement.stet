@@ -49,7 +49,10 @@ spec fn are_held(job: Job, stretches: [Stretch], counts: [Int], widens: Bool) ->
 // ## A pass
 
 spec fn Pass.can_move(self, counts: [Int]) -> Bool {
-  is_fit(@job, @stretches, counts) and are_near_the_bed(@job, @stretches)
+  is_fit(@job, @stretches, counts)
+    and are_near_the_bed(@job, @stretches)
+    and fit.fit_the_outline(@job, @stretches)
+    and @job.is_as_wide_as(counts)
 }
 
 // Whether a pass the other way would have nothing to do.
@@ -119,8 +122,10 @@ proof fn moved_chain_fits(pass: Pass, before: [Int], after: [Int], chain: Chain,
     repeats,
     pass.widens,
   )
-  prove pass.job.can_hold(after[chain.leader])
-  prove every at in chain.first..chain.last + 1 { pass.job.can_hold(after[at]) } by {
+  prove pass.job.can_hold(after[chain.leader]) and after[chain.leader] <= pass.job.widest_repeats()
+  prove every at in chain.first..chain.last + 1 {
+    pass.job.can_hold(after[at]) and after[at] <= pass.job.widest_repeats()
+  } by {
     prove slack_of(pass.job, before, pass.widens, chain.leader, at) == 0
   }
 
@@ -132,11 +137,13 @@ proof fn moved_chain_fits(pass: Pass, before: [Int], after: [Int], chain: Chain,
 
 proof fn stays_on_the_bed(job: Job, stretch: Stretch, count: Int, repeats: Int, widens: Bool) {
   require job.can_hold(count) and is_near_the_bed(job, stretch.span) and repeats >= 1
+  require count <= job.widest_repeats()
+    and fit.rounds_within(job, stretch.span, job.widest_repeats())
   require overshoot_of(job, stretch, count, widens) + 2 * repeats * job.repeat_width()
     <= overshoot_of(job, stretch, count, not widens)
 
   spec moved = if widens { count + repeats } else { count - repeats }
-  claim job.can_hold(moved)
+  claim job.can_hold(moved) and moved <= job.widest_repeats()
 }
 
 // The leader becomes the anchor of all that it dragged, and every other stretch keeps its own.

@@ -104,6 +104,23 @@ fn calculate(body: [u8], catalog: Catalog) -> Plan fails Problem {
 }
 
 fn Request.plan(self, job: Job) -> Plan fails Refusal {
+  claim if @both_edges {
+    if succeeds {
+      result == symmetry.plan_both_edges(job, @tolerance_mm)
+    } else {
+      fails refusal and symmetry.plan_both_edges(job, @tolerance_mm) fails same and same == refusal
+    }
+  } else {
+    if succeeds {
+      result == shaping.plan(job, @tolerance_mm)
+    } else {
+      fails refusal and shaping.plan(job, @tolerance_mm) fails same and same == refusal
+    }
+  }
+
+  // A reply never leaves it unclear whether its counts have been doubled.
+  claim if succeeds { result.both_edges == @both_edges }
+
   if @both_edges { return symmetry.plan_both_edges(job, @tolerance_mm) }
   shaping.plan(job, @tolerance_mm)
 }

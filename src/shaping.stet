@@ -113,6 +113,9 @@ pub fn plan(job: Job, tolerance: Length? = none) -> Plan fails Refusal {
   claim never panics
   claim terminates
 
+  // The plan is for one edge.
+  claim if succeeds { not result.both_edges }
+
   // The instructions expand to exactly the stated row count and final stitch count.
   claim if succeeds { total_rows(expanded(result.instructions)) == result.rows }
   claim if succeeds {
@@ -188,6 +191,12 @@ pub fn plan(job: Job, tolerance: Length? = none) -> Plan fails Refusal {
 
   // A refusal is deserved, and what it says is true.
   claim if fails refusal { is_deserved(job, joints_of(job), tolerance, refusal) }
+
+  // The refusals for size come before any other.
+  claim if row_count(job) fails first { fails refusal and refusal == first }
+  claim if row_count(job) returns _ and check_widths(job, copies: 1) fails first {
+    fails refusal and refusal == first
+  }
 
   // An unmarked part that's anywhere steeper than the machine can knit gets no instructions.
   claim if succeeds {
@@ -301,7 +310,28 @@ pub fn row_count(job: Job) -> Row fails Refusal {
   Row.of(rows) else fail :too_long(rows)
 }
 
+spec fn can_knit_width(job: Job, copies: Copies, point: Point) -> Bool {
+  job.stitches_at(point) >= max(job.pattern.edge_stitches, 1)
+    and copies * job.stitches_at(point) <= job.machine.needles
+}
+
+// Whether a refusal is true of the lowest point that's too narrow or too wide.
+spec fn names_lowest_misfit(job: Job, copies: Copies, refusal: Refusal) -> Bool {
+  lowest =
+    job.outline.first_where(point => not can_knit_width(job, copies, point)) else return false
+  match refusal {
+    :too_narrow(point) =>
+      point == lowest and job.stitches_at(point) < max(job.pattern.edge_stitches, 1)
+    :too_wide(point, stitches) => point == lowest
+      and job.stitches_at(point) >= max(job.pattern.edge_stitches, 1)
+      and stitches == copies * job.stitches_at(point) > job.machine.needles
+    else => false
+  }
+}
+
 pub fn check_widths(job: Job, copies: Copies) fails Refusal {
+  claim succeeds == every point in job.outline { can_knit_width(job, copies, point) }
+  claim if fails refusal { names_lowest_misfit(job, copies, refusal) }
   claim if succeeds {
     every point in job.outline {
       job.can_hold(job.repeats_at(point)) and is_allowed_count(job, job.stitches_at(point))

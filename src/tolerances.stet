@@ -3,6 +3,7 @@
 import ./job { Job }
 import ./shaping { plan }
 import ./swatch { Length }
+import ./symmetry { plan_both_edges }
 
 pub proof fn never_changes_a_plan(job: Job, one: Length?, other: Length?) {
   claim if plan(job, one) returns first and plan(job, other) returns second { first == second }
@@ -37,4 +38,12 @@ pub proof fn other_refusals_are_as_without_one(job: Job, tolerance: Length) {
 pub proof fn makes_no_room_for_cast_offs(job: Job, tolerance: Length) {
   require not shaping.has_room(job)
   claim plan(job) fails refusal and plan(job, tolerance) fails same and same == refusal
+}
+
+// A symmetric piece that does fit the bed gets its half's verdict, so the rules above hold for it.
+pub proof fn makes_no_room_for_both_halves(job: Job, tolerance: Length) {
+  require not symmetry.both_halves_fit(job)
+  claim plan_both_edges(job) fails refusal
+    and plan_both_edges(job, tolerance) fails same
+    and same == refusal
 }

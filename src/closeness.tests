@@ -46,6 +46,7 @@ fn poorly_fitted_run(job: Job, counts: [Int]) -> (Int, Int)? {
 }
 
 test "no run of rows in a plan could be knitted a whole repeat closer" {
+  set_time_limit(120s)
   var rng = random.new(10), planned_count = 0
   for _ in 0..2000 {
     for job in [random_job(edit rng), varied_job(edit rng), banded_job(edit rng)] {

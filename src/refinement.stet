@@ -143,10 +143,10 @@ fn Pass.move(self, edit counts: List<Int>, chain: Chain, anchor: Int) {
   proof slack_is_not_negative(@job, @stretches, counts, @widens, leader, first - 1)
   proof slack_is_not_negative(@job, @stretches, counts, @widens, leader, last + 1)
   prove slack_of(@job, counts, @widens, leader, anchor) == 0
-  prove gap >= 2 * @job.repeat_width()
   prove 1 <= repeats and 2 * repeats * @job.repeat_width() <= gap
   change = if @widens { repeats } else { -repeats }
   for at in first..last + 1 {
+    // The stretches so far have moved, and no other has.
     invariant is_moved(old counts, counts, first, at, change)
     invariant counts.sum() == (old counts).sum() + (at - first) * change
 

@@ -59,8 +59,6 @@ proof fn knitting_is_a_fit(
     knitting[rows_below(shaping_rows, part.start + i)]
         == job.pattern.edge_stitches + repeats[i] * job.pattern.repeat
       and job.can_hold(repeats[i])
-  } by {
-    has_whole_repeats(job, knitting[rows_below(shaping_rows, part.start + i)])
   }
 
   prove every i in 0..repeats.size {
@@ -76,14 +74,6 @@ proof fn knitting_is_a_fit(
     row = shaping_rows[part.start + i - 1]
     stretch_is_straight(job, layout, knitting, part.start + i - 1, row)
   }
-}
-
-proof fn has_whole_repeats(job: Job, stitches: Int) {
-  require is_allowed_count(job, stitches)
-
-  spec repeats = (stitches - job.pattern.edge_stitches) / job.pattern.repeat
-  claim stitches == job.pattern.edge_stitches + repeats * job.pattern.repeat
-    and job.can_hold(repeats)
 }
 
 pub proof fn refined_fits_everywhere(
@@ -184,9 +174,7 @@ proof fn row_is_nearly_as_close(
 
       prove knitting[below] != stitches_in_row(cast_on, steps, below + 1)
       prove knitting[top - 1] != stitches_in_row(cast_on, steps, top)
-      prove every inside in below + 1..top + 1 { is_near(job, part, inside, stitches, ticks) } by {
-        prove knitting[inside - 1] != stitches_in_row(cast_on, steps, inside)
-      }
+      prove every inside in below + 1..top + 1 { is_near(job, part, inside, stitches, ticks) }
 
       departures.stretch_stands_for_rows(job, layout, part, fitted, i, other[i], ticks)
     }

@@ -208,7 +208,6 @@ proof fn steps_lead_to_part(
 
   if at >= part.start {
     prove repeats[at] == fits[done].repeats[at - part.start]
-    prove repeats[at + 1] == fits[done].repeats[at + 1 - part.start]
   } else {
     (below, cast_off) = (layout.parts[done - 1], layout.cast_offs[done - 1])
     one_more_cast_off(layout, done - 1, at)
@@ -249,7 +248,6 @@ pub proof fn joined_counts_can_be_knitted(
   claim are_counts_of(job, layout, repeats)
 
   last = layout.cast_offs.size
-  fits_can_be_joined(job, layout, fits)
   prove is_chain(job, layout, fits, repeats)
   has_its_ends(job, layout, fits, repeats, 0)
   has_its_ends(job, layout, fits, repeats, last)

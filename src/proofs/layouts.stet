@@ -94,6 +94,8 @@ proof fn part_is_sound(job: Job, layout: Layout, i: Int) {
     part.start,
     part.bottom + 1,
   )
+
+  // Each cast-off's rows are wholly below the part's, or wholly above them.
   prove every j in 0..placed.size {
     if j < i { placed[j].end <= part.start } else { part.end <= placed[j].start }
   }

@@ -122,7 +122,8 @@ proof fn moved_chain_fits(pass: Pass, before: [Int], after: [Int], chain: Chain,
     repeats,
     pass.widens,
   )
-  prove pass.job.can_hold(after[chain.leader]) and after[chain.leader] <= pass.job.widest_repeats()
+
+  // Those that it drags are behind it, so they keep within the same limits.
   prove every at in chain.first..chain.last + 1 {
     pass.job.can_hold(after[at]) and after[at] <= pass.job.widest_repeats()
   } by {
@@ -131,7 +132,7 @@ proof fn moved_chain_fits(pass: Pass, before: [Int], after: [Int], chain: Chain,
 
   prove slack_of(pass.job, before, pass.widens, chain.leader, chain.first) == 0
   prove slack_of(pass.job, before, pass.widens, chain.leader, chain.last) == 0
-  prove fit.can_step(pass.job, after[chain.first - 1], after[chain.first]) by { cases pass.widens }
+  prove fit.can_step(pass.job, after[chain.first - 1], after[chain.first])
   prove fit.can_step(pass.job, after[chain.last], after[chain.last + 1])
 }
 

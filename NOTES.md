@@ -54,7 +54,7 @@ Rules 1 to 10 hold for a piece with cast-offs too, with its departure measured a
 - Such a step is limited by `max_cast_off`, and not by `max_decrease`. It's never spread over more rows, or counted together with an ordinary decrease.
 - A cast-off's *span* is the heights from the lowest to the highest of its points and its steps' row tops, ends included. No ordinary step falls on a row whose top is in a span.
 - In a span, nothing is measured sideways. Each step departs by the furthest that its marked lines lie above or below its row's top, across the washed width that it removes. Widths beyond the lines' ends don't count.
-- An unmarked bulge isn't too steep just because a span takes its rows. If it ends with the count it began with, it's left off, and the piece gets its plan.
+- An unmarked bulge isn't too steep just because a span takes its rows. If it passes the rules for steep slopes, and ends with the count it began with, it's left off, and the piece gets its plan.
 - The departure is the largest of either kind, and the lowest of those that round up alike. A step's is named by its row. A sideways one is named by all the rows from one permitted row to the next, even if some are in a span.
 - After the refusals for size come these, in order:
   1. The lowest step that's over `max_cast_off`.

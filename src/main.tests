@@ -5,6 +5,7 @@ import server/scenarios {
   checkpoint, reload_config, send_sigterm, start, udp_connect_to, wait, write_bytes, write_file,
 }
 import ./departures { Departure }
+import ./fixtures { notation }
 import ./model { cast_off_steps, knit }
 import ./shaping { Plan }
 import ./swatch { Millimetres }
@@ -24,6 +25,10 @@ const catalog_json = """
       "flat": \{
         "needles": 350, "max_increase": 1, "max_decrease": 3, "max_cast_off": 40,
         "shaping_interval": 2
+      },
+      "flat-12": \{
+        "needles": 600, "max_increase": 4, "max_decrease": 4, "max_cast_off": 40,
+        "shaping_interval": 1
       }
     }
   }
@@ -222,6 +227,41 @@ test "forbidden rows move a cast-off, as far as the tolerance allows" {
     expect error_for(with_tolerance(banded, "10")) == "out_of_tolerance"
     expect send(with_tolerance(banded, "10"))
       .contains(`"departure":{"mm":11.00,"from_row":36,"to_row":36}`)
+  })
+}
+
+fn refused_departure(datagram: Str) -> Departure {
+  expect error_for(datagram) == "out_of_tolerance"
+  json.parse(send(datagram).trim_prefix("ERR 1 ")).at("departure").decode<Departure>()
+}
+
+test "a notch in a span is measured from the last count of the cast-off before it" {
+  with_server(() => {
+    band = `{"forbidden_rows":[{"from":30,"to":47}]}`
+    notched = marked("0,200 100,200 100,170* 110,120 120,170 200,170", "merino", "flat-12", band)
+    notch = Departure { mm: 50, from_row: 30, to_row: 48 }
+    expect refused_departure(with_tolerance(notched, "20")) == notch
+
+    planned = plan_for(with_tolerance(notched, "50"))
+    expect summary(planned) == (80, 60, 51, 50) and planned.departure == notch
+    expect notation(planned.instructions) == "1x(48:-9*) 1x(32:0)"
+
+    plain = marked("0,200 100,200 100,170* 200,170", "merino", "flat-12", band)
+    expect plan_for(with_tolerance(plain, "20")).departure
+      == Departure { mm: 20, from_row: 48, to_row: 48 }
+  })
+}
+
+test "a bulge in a span is measured from the first count of the cast-off after it" {
+  with_server(() => {
+    band = `{"forbidden_rows":[{"from":41,"to":60}]}`
+    bulging = marked("0,200 100,200 110,240 120,200 120,170* 200,170", "merino", "flat-12", band)
+    bulge = Departure { mm: 40, from_row: 41, to_row: 61 }
+    expect refused_departure(with_tolerance(bulging, "30")) == bulge
+
+    planned = plan_for(with_tolerance(bulging, "40"))
+    expect summary(planned) == (80, 60, 51, 40) and planned.departure == bulge
+    expect notation(planned.instructions) == "1x(40:-9*) 1x(40:0)"
   })
 }
 

@@ -39,6 +39,15 @@ pub spec fn Window.holds_line(self, swatch: Swatch, from: Point, to: Point) -> B
   }
 }
 
+// As `holds_line`, but a level step counts too: its first width as just below its height, and its
+// second as just above.
+pub spec fn Window.holds_line_or_step(self, swatch: Swatch, from: Point, to: Point) -> Bool {
+  height = point_height(swatch, from)
+  if height != point_height(swatch, to) { return @holds_line(swatch, from, to) }
+  (not (@bottom < height <= @top) or @narrowest <= point_width(swatch, from) <= @widest)
+    and (not (@bottom <= height < @top) or @narrowest <= point_width(swatch, to) <= @widest)
+}
+
 // Whether the outline keeps within the window's widths at all of its heights. Above its last point,
 // an outline goes straight on.
 pub spec fn Window.holds(self, swatch: Swatch, outline: Outline) -> Bool {

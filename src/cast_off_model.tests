@@ -100,3 +100,16 @@ pub fn step_departure(job: Job, cuts: [Cut], row: Int, before: Int, after: Int) 
 
   furthest
 }
+
+// The stitches that the line from the point at `at` is measured from, where it's in a cut's span.
+// They're those of the next cut along the outline, on that cut's side. A cut's own lines have none.
+pub fn count_for_line(job: Job, cuts: [Cut], cut: Cut, at: Int) -> Int? {
+  if cuts.any(other => other.first <= at < other.last) { return none }
+  end = if at < cut.first {
+    (try cuts.first_where(other => at < other.first)).first
+  } else {
+    (try cuts.last_where(other => other.last <= at)).last
+  }
+
+  stitches_for(job, job.outline[end])
+}

@@ -48,7 +48,8 @@ spec fn Departure.is_overstated(
 }
 
 // Whether each row from `first` to `last` is within that many hundredths of a millimetre of the
-// outline, and each cast-off step on those rows is within that many of its marks.
+// outline, each unmarked line in a span there is within that many of its count, and each cast-off
+// step on those rows is within that many of its marks.
 pub spec fn stays_within(
   job: Job,
   layout: Layout,
@@ -62,7 +63,37 @@ pub spec fn stays_within(
     (before, after) =
       (stitches_in_row(cast_on, steps, row), stitches_in_row(cast_on, steps, row + 1))
     is_within(job, layout, row, before, hundredths * job.swatch.stitches)
+      and spanned_lines_are_within(job, layout, row, hundredths * job.swatch.stitches)
       and step_is_within(job, layout, row, before, after, hundredths * job.swatch.rows)
+  }
+}
+
+// `is_within` measures each part between its bottom and its top. This measures all the rest of it:
+// what's lower from the count that it begins with, and what's higher from the one that it ends
+// with.
+spec fn spanned_lines_are_within(job: Job, layout: Layout, row: Int, ticks: Int) -> Bool {
+  row_height = job.swatch.washed_height_mm.units
+  (bottom, top) = ((row - 1) * row_height, row * row_height)
+  every part in layout.parts {
+    lines_are_near(job, part, part.first, bottom, min(top, part.bottom), ticks)
+      and lines_are_near(job, part, part.last, max(bottom, part.top), top, ticks)
+  }
+}
+
+// Whether a part's lines are within that many ticks of a point's count, between two heights.
+spec fn lines_are_near(
+  job: Job,
+  part: Part,
+  point: Int,
+  bottom: Int,
+  top: Int,
+  ticks: Int,
+) -> Bool {
+  if not (0 <= part.first <= point <= part.last < job.outline.size) { return false }
+  width = job.exact_width(job.repeats_at(job.outline[point]))
+  window = Window { bottom, top, narrowest: width - ticks, widest: width + ticks }
+  every next in part.first + 1..part.last + 1 {
+    window.holds_line_or_step(job.swatch, job.outline[next - 1], job.outline[next])
   }
 }
 

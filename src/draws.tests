@@ -1,6 +1,6 @@
 // Random jobs, for the tests that compare the planner with a model.
 import random { Rng }
-import ./fixtures { square_job }
+import ./fixtures { square, square_job }
 import ./job { Job }
 import ./machine { Machine }
 import ./outline { Point }
@@ -163,6 +163,36 @@ pub fn cast_off_job(edit rng: Rng) -> Job {
   }
 
   Job { ..job, outline: points, machine }
+}
+
+// Has short lines that go in and out around its cast-offs, in a band of forbidden rows that
+// stretches their spans. Its lengths are whole or half counts, so many ends meet and figures tie.
+pub fn notched_job(edit rng: Rng) -> Job {
+  var points = List<Point>(), height = 0, width = 10_000
+  for _ in 0..3 + rng.below(8) {
+    change = if rng.below(4) == 0 { 0 } else { 50 * (rng.below(13) - 8) }
+    is_marked = rng.below(2) == 0
+    add_point(edit points, Point { height_mm: 0, width_mm: 0 }, height, width + change, is_marked)
+    if points[points.size - 1].cast_off { width += change }
+    height += 50 * rng.below(6)
+  }
+
+  points.push(Point { height_mm: length(height + 50 + 50 * rng.below(8)), width_mm: length(width) })
+  from = 1 + rng.below(8)
+  pattern = Pattern {
+    repeat: 1 + rng.below(4),
+    forbidden_rows: [RowRange { from, to: from + rng.below(8) }],
+  }
+
+  machine = Machine {
+    needles: 200,
+    max_increase: 12,
+    max_decrease: 12,
+    max_cast_off: 100,
+    shaping_interval: 1 + rng.below(3),
+  }
+
+  Job { outline: points, swatch: square, machine, pattern }
 }
 
 // Leaves out a point or a mark that a request can't have.

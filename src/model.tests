@@ -2,9 +2,10 @@
 // It calls none of the planner's helpers.
 import random
 import ./cast_off_model {
-  Cut, casts_off_its_repeats, cuts_of, is_in_span, step_departure, steps_of,
+  Cut, casts_off_its_repeats, count_for_line, cuts_of, is_in_span, step_departure, steps_of,
 }
-import ./draws { cast_off_job, random_job, varied_job }
+import ./departures { Departure }
+import ./draws { cast_off_job, notched_job, random_job, varied_job }
 import ./job { Job }
 import ./machine { Machine }
 import ./outline { Point }
@@ -100,6 +101,36 @@ pub fn distance(job: Job, stitches: Int, widths: [F64]) -> F64 {
   furthest
 }
 
+// How far the unmarked lines beside a row get from their counts, where they're in a span. Returns
+// none if there are no such lines.
+fn departure_in_spans(job: Job, cuts: [Cut], row: Int) -> F64? {
+  row_height = job.swatch.washed_height_mm.units
+  var furthest: F64? = none
+  for cut in cuts {
+    (bottom, top) = (max((row - 1) * row_height, cut.bottom), min(row * row_height, cut.top))
+    if bottom > top { continue }
+    for at in 0..job.outline.size - 1 {
+      stitches = count_for_line(job, cuts, cut, at) else continue
+      (from, to) = (job.outline[at], job.outline[at + 1])
+      (low, high) = (from.height_mm.units * job.swatch.rows, to.height_mm.units * job.swatch.rows)
+      var widths = List<F64>()
+      if max(low, bottom) < min(high, top) {
+        widths = widths_between(job, max(low, bottom), min(high, top))
+      } else if low == high and bottom <= low <= top {
+        // A level step on a row's top has its first width in that row, and its second in the next.
+        if low != (row - 1) * row_height { widths.push(float(from.width_mm)) }
+        if low != row * row_height { widths.push(float(to.width_mm)) }
+      }
+
+      if not widths.is_empty() {
+        furthest = max(furthest else 0.0, distance(job, stitches, widths))
+      }
+    }
+  }
+
+  furthest
+}
+
 pub fn is_permitted(job: Job, row: Int) -> Bool {
   for range in job.pattern.forbidden_rows {
     for forbidden in range.from..=range.to by range.interval {
@@ -155,10 +186,11 @@ pub fn least_possible_departure(job: Job, planned: Plan) -> F64 {
 fn is_measured(job: Job, cuts: [Cut], row: Int) -> Bool {
   not is_in_span(job, cuts, row)
     or not widths_beside(job, row, cuts).is_empty()
+    or departure_in_spans(job, cuts, row) is not none
     or cuts.any(cut => cut.rows.has(row))
 }
 
-// Returns the plan's true departure sideways.
+// Returns the plan's true departure sideways, outside the spans.
 pub fn check_against_model(job: Job, planned: Plan) -> F64 {
   counts = knit(planned)
   expect counts.size == planned.rows + 1 and counts[planned.rows] == planned.final_stitches
@@ -173,8 +205,8 @@ pub fn check_against_model(job: Job, planned: Plan) -> F64 {
   var largest = 0.0, largest_in_named_rows = 0.0
   for at, stitches in counts {
     sideways = distance(job, stitches, widths_beside(job, at + 1, cuts))
-    departure =
-      max(sideways, step_departure(job, cuts, at + 1, stitches, counts.get(at + 1) else stitches))
+    of_step = step_departure(job, cuts, at + 1, stitches, counts.get(at + 1) else stitches)
+    departure = max(max(sideways, of_step), departure_in_spans(job, cuts, at + 1) else 0.0)
     largest = max(largest, sideways)
     expect departure <= stated + float_error
     if at + 1 < planned.departure.from_row and is_measured(job, cuts, at + 1) {
@@ -241,6 +273,25 @@ test "plans with cast-offs agree with the model" {
   }
 
   expect planned_count > 2000 and shared_count > 100
+}
+
+test "notches, bulges and level steps in spans are measured as the model measures them" {
+  var rng = random.new(16), furthest_in_span_count = 0
+  for _ in 0..10_000 {
+    job = notched_job(edit rng)
+    planned = plan(job, 10_000) catch _ { continue }
+    _ = check_against_model(job, planned)
+
+    Departure { mm, from_row, to_row } = planned.departure
+    cuts = cuts_of(job)
+    if any row in from_row..to_row + 1 {
+      (departure_in_spans(job, cuts, row) else -1.0) > float(mm) - 0.01
+    } {
+      furthest_in_span_count += 1
+    }
+  }
+
+  expect furthest_in_span_count > 500
 }
 
 // Whether no line is steeper than the machine's largest step of whole repeats on every shaping row.

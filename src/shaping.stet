@@ -160,7 +160,8 @@ pub fn plan(job: Job, tolerance: Length? = none) -> Plan fails Refusal {
       and result.height_mm == job.swatch.height_of(result.rows)
   }
 
-  // No row is further from the outline than the stated departure, which isn't overstated either.
+  // No unmarked line, even in a span, is further from its count than the stated departure, which
+  // isn't overstated either.
   claim if succeeds {
     result.departure.is_true_of(
       job,

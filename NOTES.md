@@ -10,7 +10,7 @@
 4. Every row has its edge stitches and a whole number of pattern repeats.
 5. A slope too steep to knit is reported, and never quietly flattened. If I give a tolerance, the rest of the edge may make up for forbidden rows, but never for the machine's limits.
 6. The piece comes out the right size after washing: its rows, cast-on and final count are the nearest that its own batch's swatch allows.
-7. The knitting is never further from my outline than the reply says.
+7. The knitting is never further from my outline than the reply says. No unmarked line, even in a span, is further from its count than the stated departure.
 8. A poor fit in one place never excuses a poor fit in another: no run of rows could be knitted a whole repeat closer.
 9. If I give a tolerance, I never get knitting that's further than that from my outline.
 10. A tolerance decides only whether I get the plan. It never changes the plan, and a larger one never loses it.
@@ -42,7 +42,7 @@ Rules 1 to 10 hold for a piece with cast-offs too, with its departure measured a
 - The largest departure is as small as it can be. So is that of any run of neighbouring rows, to within less than a repeat's width, among the permitted knittings whose counts differ only in those rows. The cast-on, the cast-offs and the final count are fixed.
 - An even slope has even steps, though on one of a repeat or more for each shaping row, the opening steps may be larger and the last smaller, since the closer fit wins.
 - Only the outline's first and last widths are always knitted. A sharp tip between them may be left off, if that doesn't add to the largest departure, or cost any run of rows a whole repeat.
-- Outside a cast-off's span, the departure is measured only sideways. So an unmarked level step that's just off a shaping row may be knitted as two steps, and show a large departure.
+- An unmarked line is measured only sideways. So an unmarked level step that's just off a shaping row may be knitted as two steps, and show a large departure.
 - The departure treats the final count as one more row, and the outline as going straight on above its last point. A level step at height 0 is below the knitting, so only its second width counts toward the departure.
 - A step may fall on the last row, and then counts toward the final stitches.
 - An outline can't taper to nothing: the final count keeps the edge stitches, or one repeat if there are none.
@@ -53,9 +53,10 @@ Rules 1 to 10 hold for a piece with cast-offs too, with its departure measured a
 - Each repeat goes on the permitted row whose top is nearest to where the marked lines cross the middle of its washed width. A tie goes to the higher row. Repeats that share a row make one step, even from two cast-offs.
 - Such a step is limited by `max_cast_off`, and not by `max_decrease`. It's never spread over more rows, or counted together with an ordinary decrease.
 - A cast-off's *span* is the heights from the lowest to the highest of its points and its steps' row tops, ends included. No ordinary step falls on a row whose top is in a span.
-- In a span, nothing is measured sideways. Each step departs by the furthest that its marked lines lie above or below its row's top, across the washed width that it removes. Widths beyond the lines' ends don't count.
-- An unmarked bulge isn't too steep just because a span takes its rows. If it passes the rules for steep slopes, and ends with the count it began with, it's left off, and the piece gets its plan.
-- The departure is the largest of either kind, and the lowest of those that round up alike. A step's is named by its row. A sideways one is named by all the rows from one permitted row to the next, even if some are in a span.
+- A cast-off's own lines aren't measured sideways. Each step departs by the furthest that its marked lines lie above or below its row's top, across the washed width that it removes. Widths beyond the lines' ends don't count.
+- An unmarked bulge isn't too steep just because a span takes its rows. If it passes the rules for steep slopes, and ends with the count it began with, it's left off, and the piece gets its plan unless that's over its tolerance.
+- Both widths of an unmarked level step in a span are measured, unless it's at height 0. If it's exactly at a row's top, its first width belongs to that row, and its second to the next.
+- The departure is the largest of either kind. Of those that round up alike, it's the one whose rows start lowest. A step's is named by its row. A sideways one is named by all the rows from one permitted row to the next, even in a span.
 - After the refusals for size come these, in order:
   1. The lowest step that's over `max_cast_off`.
   2. The rules above for steep slopes, within each unmarked part, whose ends are corners. They count the permitted rows in a span too. The slope that's reported falls furthest short of any part's.

@@ -9,7 +9,7 @@ import ./fit
 import ./instructions { Step }
 import ./job { Job }
 import ./layouts { Layout }
-import ./outline { Part, Point, Span, Stretch, rows_below, top_row }
+import ./outline { Part, Point, Span, Stretch, rows_below, span_at, top_row }
 import ./pattern
 import ./steps {
   counts_around_row, each_part_is_knitted, has_counts, knits_fits, knits_part, stitches_in_row,
@@ -185,12 +185,18 @@ pub fn largest(job: Job, layout: Layout, fits: [Fitted], repeats: [Int]) -> Depa
     furthest = further(furthest, sideways(job, fits[at + 1].stretches, fits[at + 1].repeats))
   }
 
-  furthest else panic("the final count is above every span")
+  further(furthest, in_spans(job, layout)) else panic("the final count is above every span")
 }
 
-fn further(lower: Departure?, higher: Departure?) -> Departure? {
-  first = lower else return higher
-  if higher is some(second) and second.mm > first.mm { second } else { first }
+// Of two that are equal, it's the one whose rows are lower.
+fn further(one: Departure?, other: Departure?) -> Departure? {
+  first = one else return other
+  second = other else return first
+  if second.mm > first.mm or (second.mm == first.mm and second.from_row < first.from_row) {
+    second
+  } else {
+    first
+  }
 }
 
 fn sideways(job: Job, stretches: [Stretch], repeats: [Int]) -> Departure? {
@@ -217,6 +223,71 @@ fn sideways(job: Job, stretches: [Stretch], repeats: [Int]) -> Departure? {
   })
 
   departures.max_by(departure => departure.mm)
+}
+
+// Heights that a span takes from a part, and the point whose count the part has there.
+data Overlap { bottom: Int, top: Int, point: Int }
+
+// No stretch has the heights in a span, so the unmarked lines there are measured one by one.
+fn in_spans(job: Job, layout: Layout) -> Departure? {
+  top = (layout.rows + 1) * job.swatch.row_ticks()
+  var furthest: Departure? = none
+  for part in layout.parts {
+    below = Overlap { bottom: 0, top: part.bottom, point: part.first }
+    above = Overlap { bottom: part.top, top, point: part.last }
+    furthest = further(furthest, of_lines(job, layout, part, below))
+    furthest = further(furthest, of_lines(job, layout, part, above))
+  }
+
+  furthest
+}
+
+fn of_lines(job: Job, layout: Layout, part: Part, overlap: Overlap) -> Departure? {
+  var furthest: Departure? = none
+  for next in part.first + 1..part.last + 1 {
+    furthest = further(furthest, of_line(job, layout, next, overlap))
+  }
+
+  furthest
+}
+
+// Measures what an overlap has of the line that ends at `outline[next]`. It's straight, so it's
+// furthest off just above the lowest of those heights, or just below the highest.
+fn of_line(job: Job, layout: Layout, next: Int, overlap: Overlap) -> Departure? {
+  (from, to) = (job.outline[next - 1], job.outline[next])
+  (low, high) = (job.swatch.height_ticks(from.height_mm), job.swatch.height_ticks(to.height_mm))
+  (start, end) = (max(low, overlap.bottom), min(high, overlap.top))
+  if start > end or (start == end and low != high) { return none }
+  (above_start, below_end) = if low == high {
+    (to.span(job.swatch), from.span(job.swatch))
+  } else {
+    (span_at(job.outline, job.swatch, next, start), span_at(job.outline, job.swatch, next, end))
+  }
+
+  width = job.width_of(job.repeats_at(job.outline[overlap.point]))
+  row_height = job.swatch.row_ticks()
+  var furthest: Departure? = none
+  if start < overlap.top {
+    furthest = beside_row(job, layout, start / row_height + 1, above_start.departure(width))
+  }
+
+  if end > overlap.bottom {
+    row = end.ceil_div(row_height)
+    furthest = further(furthest, beside_row(job, layout, row, below_end.departure(width)))
+  }
+
+  furthest
+}
+
+// A sideways departure is named by all the rows from one permitted row to the next.
+fn beside_row(job: Job, layout: Layout, row: Int, ticks: Int) -> Departure {
+  Layout { shaping_rows, rows, .. } = layout
+  at = shaping_rows.partition_point(shaping_row => shaping_row < row)
+  Departure {
+    mm: job.swatch.width_in_mm(ticks),
+    from_row: min((shaping_rows.get(at - 1) else 0) + 1, rows),
+    to_row: shaping_rows.get(at) else rows,
+  }
 }
 
 fn of_cast_off(job: Job, shaping_rows: [Int], cast_off: CastOff, repeats: [Int]) -> Departure? {

@@ -170,7 +170,7 @@ pub fn cast_off_job(edit rng: Rng) -> Job {
 pub fn notched_job(edit rng: Rng) -> Job {
   var points = List<Point>(), height = 0, width = 10_000
   for _ in 0..3 + rng.below(8) {
-    change = if rng.below(4) == 0 { 0 } else { 50 * (rng.below(13) - 8) }
+    change = if rng.below(2) == 0 { 0 } else { 50 * (rng.below(25) - 16) }
     is_marked = rng.below(2) == 0
     add_point(edit points, Point { height_mm: 0, width_mm: 0 }, height, width + change, is_marked)
     if points[points.size - 1].cast_off { width += change }

@@ -277,7 +277,7 @@ test "plans with cast-offs agree with the model" {
 
 test "notches, bulges and level steps in spans are measured as the model measures them" {
   var rng = random.new(16), furthest_in_span_count = 0
-  for _ in 0..10_000 {
+  for _ in 0..20_000 {
     job = notched_job(edit rng)
     planned = plan(job, 10_000) catch _ { continue }
     _ = check_against_model(job, planned)

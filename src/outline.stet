@@ -200,14 +200,14 @@ fn widths_between(outline: Outline, swatch: Swatch, bottom: Int, top: Int) -> (I
   (at_bottom.narrowest, span)
 }
 
-fn Point.span(self, swatch: Swatch) -> Span {
+pub fn Point.span(self, swatch: Swatch) -> Span {
   width = swatch.width_ticks(@width_mm)
   Span { narrowest: width, widest: width }
 }
 
 // The width at a height on the line that ends at `outline[next]`. Above its last point, an outline
 // goes straight on.
-fn span_at(outline: Outline, swatch: Swatch, next: Int, height: Int) -> Span {
+pub fn span_at(outline: Outline, swatch: Swatch, next: Int, height: Int) -> Span {
   proved require 1 <= next <= outline.size
   proved require next == outline.size
     or point_height(swatch, outline[next - 1]) < point_height(swatch, outline[next])

@@ -1,4 +1,4 @@
-import ./fixtures { flat_bed, marked_job, notation, square, square_job, through }
+import ./fixtures { flat_12, flat_bed, marked_job, notation, square, square_job, through }
 import ./machine { Machine }
 import ./pattern { Pattern, RowRange }
 import ./swatch { Swatch }
@@ -106,4 +106,21 @@ test "a cast-off in a piece with no permitted row is too steep, with any toleran
   job = marked_job("0,200 100,200 100,170* 200,170", [(1, 80)])
   expect plan(job) fails :out_of_rows(Slope { needed: 9, possible: 0, .. })
   expect plan(job, 10_000) fails :out_of_rows(Slope { needed: 9, possible: 0, .. })
+}
+
+test "a line in two spans is measured from the cast-off that's next to it" {
+  machine = Machine { ..flat_12, max_increase: 10, max_decrease: 10, max_cast_off: 40 }
+  points = "0,200 100,200 100,190* 105,190 105,170* 110,140 115,170 200,170"
+  job = marked_job(points, [(20, 45)], machine)
+  expect notation(plan(job, 30).instructions) == "1x(46:-9*) 1x(34:0)"
+  expect plan(job, 30).departure == Departure { mm: 30, from_row: 20, to_row: 46 }
+}
+
+test "of a step and a line in its span that depart alike, the one with the lower rows is named" {
+  machine = Machine { ..flat_12, max_cast_off: 40 }
+  notched = marked_job("0,200 100,200 100,170* 110,150 120,170 200,170", [(30, 47)], machine)
+  expect plan(notched, 20).departure == Departure { mm: 20, from_row: 30, to_row: 48 }
+
+  bulging = marked_job("0,200 100,200 110,220 120,200 120,170* 200,170", [(41, 60)], machine)
+  expect plan(bulging, 20).departure == Departure { mm: 20, from_row: 40, to_row: 40 }
 }

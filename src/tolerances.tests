@@ -63,8 +63,7 @@ test "a tolerance lets a part make up for forbidden rows, unless any part is out
   expect plan(squeezed, 100) fails :too_steep(Slope { needed: 9, possible: 1, .. })
 }
 
-// README.md warns of this.
-test "a bulge inside a span is left off, and the departure is the cast-off's" {
+test "a bulge inside a span is left off, and the departure is the cast-off's if that's larger" {
   bulge = marked_job("0,200 95,200 110,207 125,200 130,200 130,170* 300,170", [(37, 80)])
   expect plan(bulge) fails :too_steep(_)
   expect notation(plan(bulge, 40).instructions) == "1x(36:-9*) 1x(84:0)"

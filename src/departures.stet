@@ -162,10 +162,12 @@ spec fn window_around(
 }
 
 pub fn largest(job: Job, layout: Layout, fits: [Fitted], repeats: [Int]) -> Departure {
-  proved require can_be_measured(job, layout, fits, repeats)
+  proved require can_be_measured(job, layout, fits, repeats) and can_measure_spans(job, layout)
   claim never panics
   claim covers_up_to(job, layout, fits, repeats, layout.cast_offs.size, result.mm.units)
+  claim covers_spans(job, layout, layout.parts.size, result.mm.units)
   claim result.is_reached_anywhere(job, layout, fits, repeats)
+    or result.is_reached_in_spans(job, layout)
 
   var furthest = sideways(job, fits[0].stretches, fits[0].repeats)
   for at, cast_off in layout.cast_offs {
@@ -230,9 +232,23 @@ data Overlap { bottom: Int, top: Int, point: Int }
 
 // No stretch has the heights in a span, so the unmarked lines there are measured one by one.
 fn in_spans(job: Job, layout: Layout) -> Departure? {
+  proved require can_measure_spans(job, layout)
+  claim never panics
+  claim every hundredths: Int {
+    if is_at_most(result, hundredths) { covers_spans(job, layout, layout.parts.size, hundredths) }
+  }
+
+  claim if result is some(found) { found.is_reached_in_spans(job, layout) }
+
   top = (layout.rows + 1) * job.swatch.row_ticks()
   var furthest: Departure? = none
-  for part in layout.parts {
+  for done, part in layout.parts {
+    invariant every hundredths: Int {
+      if is_at_most(furthest, hundredths) { covers_spans(job, layout, done, hundredths) }
+    }
+
+    invariant if furthest is some(found) { found.is_reached_in_spans(job, layout) }
+
     below = Overlap { bottom: 0, top: part.bottom, point: part.first }
     above = Overlap { bottom: part.top, top, point: part.last }
     furthest = further(furthest, of_lines(job, layout, part, below))
@@ -243,9 +259,25 @@ fn in_spans(job: Job, layout: Layout) -> Departure? {
 }
 
 fn of_lines(job: Job, layout: Layout, part: Part, overlap: Overlap) -> Departure? {
+  proved require can_measure_spans(job, layout) and overlap.is_of(job, layout, part)
+  claim never panics
+  claim every hundredths: Int {
+    if is_at_most(result, hundredths) { overlap.is_covered(job, part, part.last, hundredths) }
+  }
+
+  claim if result is some(found) { found.is_reached_in_spans(job, layout) }
+
   var furthest: Departure? = none
   for next in part.first + 1..part.last + 1 {
-    furthest = further(furthest, of_line(job, layout, next, overlap))
+    invariant every hundredths: Int {
+      if is_at_most(furthest, hundredths) { overlap.is_covered(job, part, next - 1, hundredths) }
+    }
+
+    invariant if furthest is some(found) { found.is_reached_in_spans(job, layout) }
+
+    of_next = of_line(job, layout, next, overlap)
+    proof line_reaches_it(job, layout, part, overlap, next, of_next)
+    furthest = further(furthest, of_next)
   }
 
   furthest
@@ -254,6 +286,15 @@ fn of_lines(job: Job, layout: Layout, part: Part, overlap: Overlap) -> Departure
 // Measures what an overlap has of the line that ends at `outline[next]`. It's straight, so it's
 // furthest off just above the lowest of those heights, or just below the highest.
 fn of_line(job: Job, layout: Layout, next: Int, overlap: Overlap) -> Departure? {
+  proved require can_measure_spans(job, layout) and 1 <= next < job.outline.size
+  proved require overlap.is_in_piece(job, layout)
+  claim never panics
+  claim every hundredths: Int {
+    if is_at_most(result, hundredths) { overlap.covers_line(job, next, hundredths) }
+  }
+
+  claim if result is some(found) { found.is_reached_on_line(job, layout, overlap, next) }
+
   (from, to) = (job.outline[next - 1], job.outline[next])
   (low, high) = (job.swatch.height_ticks(from.height_mm), job.swatch.height_ticks(to.height_mm))
   (start, end) = (max(low, overlap.bottom), min(high, overlap.top))
@@ -264,27 +305,35 @@ fn of_line(job: Job, layout: Layout, next: Int, overlap: Overlap) -> Departure? 
     (span_at(job.outline, job.swatch, next, start), span_at(job.outline, job.swatch, next, end))
   }
 
-  width = job.width_of(job.repeats_at(job.outline[overlap.point]))
+  repeats = job.repeats_at(job.outline[overlap.point])
   row_height = job.swatch.row_ticks()
+  (first_row, last_row) = (start / row_height + 1, end.ceil_div(row_height))
+  proof ends_are_enough(job, overlap, next, above_start, below_end)
+  proof ends_are_in_rows(job, overlap, next, above_start, below_end, first_row, last_row)
   var furthest: Departure? = none
   if start < overlap.top {
-    furthest = beside_row(job, layout, start / row_height + 1, above_start.departure(width))
+    furthest = beside_row(job, layout, first_row, above_start, repeats)
   }
 
   if end > overlap.bottom {
-    row = end.ceil_div(row_height)
-    furthest = further(furthest, beside_row(job, layout, row, below_end.departure(width)))
+    furthest = further(furthest, beside_row(job, layout, last_row, below_end, repeats))
   }
 
   furthest
 }
 
 // A sideways departure is named by all the rows from one permitted row to the next.
-fn beside_row(job: Job, layout: Layout, row: Int, ticks: Int) -> Departure {
+fn beside_row(job: Job, layout: Layout, row: Int, span: Span, repeats: Int) -> Departure {
+  proved require can_measure_spans(job, layout) and 1 <= row <= layout.rows + 1
+  claim result.names(layout.rows, row)
+  claim every hundredths: Int {
+    covers(job, span, repeats, hundredths * job.swatch.stitches) == (result.mm.units <= hundredths)
+  }
+
   Layout { shaping_rows, rows, .. } = layout
   at = shaping_rows.partition_point(shaping_row => shaping_row < row)
   Departure {
-    mm: job.swatch.width_in_mm(ticks),
+    mm: job.swatch.width_in_mm(span.departure(job.width_of(repeats))),
     from_row: min((shaping_rows.get(at - 1) else 0) + 1, rows),
     to_row: shaping_rows.get(at) else rows,
   }

@@ -22,6 +22,7 @@ pub spec fn Layout.knows_its_spans(self, job: Job) -> Bool {
 // Whether a part's rows are in no span, and the shaping rows next to them are.
 pub spec fn Layout.can_have(self, job: Job, part: Part) -> Bool {
   0 <= part.first <= part.last < job.outline.size
+    and part.top >= 0
     and part.has_its_rows(job.swatch, @shaping_rows, @rows)
     and every at in part.start..part.end { not @is_in_span(at) }
     and (part.start == 0 or @is_in_span(part.start - 1))

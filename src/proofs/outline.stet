@@ -7,7 +7,7 @@ spec fn Span.is_in(self, window: Window) -> Bool {
 
 // Whether a span is the width at a height on the line that ends at `outline[next]`, rounded
 // outward.
-spec fn Span.is_at(self, outline: Outline, swatch: Swatch, next: Int, height: Int) -> Bool {
+pub spec fn Span.is_at(self, outline: Outline, swatch: Swatch, next: Int, height: Int) -> Bool {
   if not (1 <= next <= outline.size) { return false }
   below = outline[next - 1]
   above = outline.get(next) else return @narrowest == point_width(swatch, below) == @widest

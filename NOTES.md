@@ -14,7 +14,7 @@
 8. A poor fit in one place never excuses a poor fit in another: no run of rows could be knitted a whole repeat closer.
 9. If I give a tolerance, I never get knitting that's further than that from my outline.
 10. A tolerance decides only whether I get the plan. It never changes the plan, and a larger one never loses it.
-11. A cast-off removes exactly the stitches between its two widths, so pieces that are linked together match.
+11. A cast-off removes exactly the stitches between the counts at its two ends, each of which is rounded by itself.
 12. Stitches are cast off only where I marked, and never more at once than the machine can.
 13. If I ask for both edges, working every step at both takes the stated cast-on to exactly the stated final count.
 14. Each edge of a symmetric piece is knitted just as it would be alone.

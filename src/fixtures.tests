@@ -12,7 +12,9 @@ pub const square = Swatch { stitches: 100, rows: 100, washed_width_mm: 100, wash
 pub const flat_bed = Machine { needles: 200, max_increase: 1, max_decrease: 3, shaping_interval: 2 }
 
 // These are in the example catalog.
-const merino = Swatch { stitches: 60, rows: 80, washed_width_mm: 200, washed_height_mm: 200 }
+pub const merino = Swatch { stitches: 60, rows: 80, washed_width_mm: 200, washed_height_mm: 200 }
+
+pub const cotton = Swatch { stitches: 60, rows: 80, washed_width_mm: 214.5, washed_height_mm: 187 }
 
 const flat_7 = Machine {
   needles: 350,

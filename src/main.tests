@@ -205,6 +205,23 @@ test "a body casts off at its underarm, and in steps along its shoulder" {
   })
 }
 
+fn underarm_steps(wide: Str, narrow: Str, pattern: Str = `{}`) -> List<(Int, Int)> {
+  points = "0,{wide} 380,{wide} 380,{narrow}* 500,{narrow}"
+  cast_off_steps(plan_for(marked(points, pattern: pattern)))
+}
+
+test "underarms of one width can differ by a repeat, unless their ends are whole counts" {
+  with_server(() => {
+    expect underarm_steps("252", "227") == [(152, 8)]
+    expect underarm_steps("190", "165") == [(152, 7)]
+    expect underarm_steps("250", "225", `{"repeat":8}`) == [(152, 8)]
+    expect underarm_steps("172", "147", `{"repeat":8}`) == []
+
+    expect underarm_steps("250", "223.33") == [(152, 8)]
+    expect underarm_steps("190", "163.33") == [(152, 8)]
+  })
+}
+
 const underarm = "0,200 101,200 101,170* 200,170"
 
 test "a cast-off goes on the nearest row, and its departure is named by that row" {

@@ -1,5 +1,8 @@
-import ./fixtures { flat_12, flat_bed, marked_job, notation, square, square_job, through }
+import ./fixtures {
+  cotton, flat_12, flat_bed, marked_job, merino, notation, square, square_job, through,
+}
 import ./machine { Machine }
+import ./model { cast_off_steps }
 import ./pattern { Pattern, RowRange }
 import ./swatch { Swatch }
 
@@ -123,4 +126,20 @@ test "of a step and a line in its span that depart alike, the one with the lower
 
   bulging = marked_job("0,200 100,200 110,220 120,200 120,170* 200,170", [(41, 60)], machine)
   expect plan(bulging, 20).departure == Departure { mm: 20, from_row: 40, to_row: 40 }
+}
+
+// README.md gives this as the way to make linked pieces match.
+test "a cast-off between the widths of two whole counts removes just their difference" {
+  swatch = each(merino, cotton)
+  pattern = Pattern { repeat: each(1, 2, 8), edge_stitches: each(0, 3) }
+  for repeats in 1..40 {
+    narrow = pattern.edge_stitches + repeats * pattern.repeat
+    (from, to) = (width_for(swatch, narrow + 8), width_for(swatch, narrow))
+    job = Job { ..marked_job("0,{from} 380,{from} 380,{to}* 500,{to}"), swatch, pattern }
+    expect cast_off_steps(plan(job)).map(step => step.1) == [8]
+  }
+}
+
+fn width_for(swatch: Swatch, stitches: Int) -> Millimetres {
+  (swatch.washed_width_mm * stitches).div(swatch.stitches, :half_up)
 }

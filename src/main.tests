@@ -303,6 +303,22 @@ test "a part that two cast-offs leave too few rows is too steep, with any tolera
   })
 }
 
+test "a neck that's marked again after a gentle line is told to remove the later marks" {
+  with_server(() => {
+    neck = "0,171 479,171 489,141* 493,138 500,130* 580,104"
+    expect send(marked(neck))
+      == `ERR 1 {"error":"too_steep","message":"from 489.00 to 493.00 mm up, the edge moves `
+        + `1 stitch, but whole repeats on the permitted rows that are left for it can move 0: `
+        + `the cast-offs before and after it take its rows, `
+        + `so try removing the later one's marks",`
+        + `"slope":{"from":{"height_mm":489.00,"width_mm":141.00},`
+        + `"to":{"height_mm":493.00,"width_mm":138.00},"needed":1,"possible":0}}`
+        + "\n"
+    expect send(with_tolerance(marked(neck), "100")) == send(marked(neck))
+    expect summary(plan_for(marked(neck.replace("130*", "130")))) == (232, 51, 31, 4.29)
+  })
+}
+
 test "a cast-off at the machine's limit is knitted, and one more stitch isn't spread over rows" {
   with_server(() => {
     widest = "0,200 100,200 100,66.67* 200,66.67"

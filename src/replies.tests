@@ -4,7 +4,7 @@ import json { Node }
 import random
 import server/scenarios { udp_connect_to, write_bytes }
 import ./departures { Departure }
-import ./draws { cast_off_job, random_job, varied_job }
+import ./draws { cast_off_job, notched_job, random_job, varied_job }
 import ./instructions { Instruction, Run }
 import ./job { Job }
 import ./main
@@ -13,7 +13,9 @@ import ./outline { Point }
 import ./shaping { Plan }
 import ./slopes { Slope }
 import ./swatch { Length, Millimetres }
-import ./verdicts { check_nothing_to_refuse, check_refusal, rows_for, stitches_for }
+import ./verdicts {
+  check_nothing_to_refuse, check_refusal, is_short_between_cast_offs, rows_for, stitches_for,
+}
 
 with scenarios
 
@@ -127,7 +129,14 @@ fn check_plan(job: Job, planned: Plan) {
   expect (F64(planned.height_mm.units) - F64(planned.rows) * row_height).abs() <= 0.500_001
 }
 
+fn blames_cast_offs(reply: Node) -> Bool {
+  message = reply.at("message").text()
+  message.contains("the cast-offs before and after it take its rows")
+    and message.contains("removing the later one's marks")
+}
+
 fn check_error(job: Job, reply: Node) {
+  if blames_cast_offs(reply) { expect is_short_between_cast_offs(job) }
   match reply.at("error").text() {
     "too_short" => check_refusal(job, :too_short)
     "too_narrow" => check_refusal(job, :too_narrow(read_point(reply.at("point"))))
@@ -138,8 +147,10 @@ fn check_error(job: Job, reply: Node) {
     }
     "too_steep" if reply.at("message").text().contains("the slopes below it") =>
       check_refusal(job, :too_crowded(read_slope(reply.at("slope"))))
-    "too_steep" if reply.at("message").text().contains("left for it") =>
+    "too_steep" if reply.at("message").text().contains("left for it") => {
       check_refusal(job, :out_of_rows(read_slope(reply.at("slope"))))
+      expect blames_cast_offs(reply) == is_short_between_cast_offs(job)
+    }
     "cast_off_too_large" =>
       check_refusal(job, :cast_off_too_large(reply.at("row").int(), reply.at("stitches").int()))
     "too_steep" => check_refusal(job, :too_steep(read_slope(reply.at("slope"))))
@@ -153,7 +164,9 @@ test "the reply to a drawn request knits as it says, or is a refusal that's dese
     random_job(edit rng)
   } else {
     varied_job(edit rng)
-  }) + List.filled_by(200, _ => cast_off_job(edit rng))
+  })
+    + List.filled_by(200, _ => cast_off_job(edit rng))
+    + List.filled_by(200, _ => notched_job(edit rng))
 
   scenarios.run(
     main.main,
@@ -171,11 +184,12 @@ test "the reply to a drawn request knits as it says, or is a refusal that's dese
           error = json.parse(reply.strip_prefix("ERR edge-{i} ") else panic("the id is echoed"))
           check_error(job, error.root())
           seen.increment(error.at("error").text())
+          if blames_cast_offs(error.root()) { seen.increment("hint") }
         }
       }
 
       for verdict in [
-        "plan", "too_short", "too_narrow", "too_wide", "too_steep", "cast_off_too_large",
+        "plan", "too_short", "too_narrow", "too_wide", "too_steep", "cast_off_too_large", "hint",
       ] {
         expect (seen.get(verdict) else 0) >= 10
       }

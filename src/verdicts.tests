@@ -180,6 +180,16 @@ fn short_of_rows(job: Job) -> Slope? {
   none
 }
 
+// Whether the lowest part that's short of rows has a cast-off before it and another after it.
+pub fn is_short_between_cast_offs(job: Job) -> Bool {
+  slope = short_of_rows(job) else return false
+  cuts = cuts_of(job)
+  any i in 1..cuts.size {
+    job.outline[cuts[i - 1].last].unmarked() == slope.from
+      and job.outline[cuts[i].first].unmarked() == slope.to
+  }
+}
+
 fn slope_with(job: Job, from: Point, to: Point, rows: Int) -> Slope {
   change = stitches_for(job, to) - stitches_for(job, from)
   Slope { from, to, needed: change.abs(), possible: rows * largest_step(job, change) }.unmarked()

@@ -61,5 +61,6 @@ Rules 1 to 10 hold for a piece with cast-offs too, with its departure measured a
   1. The lowest step that's over `max_cast_off`.
   2. The rules above for steep slopes, within each unmarked part, whose ends are corners. They count the permitted rows in a span too. The slope that's reported falls furthest short of any part's.
   3. The lowest unmarked part that can't get from its first count to its last on the permitted rows that the spans leave it, or the lowest cast-off of a piece that has no permitted row.
+- Only refusal 3 suggests removing marks, and only for a part between two cast-offs. If a slope is too steep as well, the reply is about that slope alone.
 - An outline that breaks 1 or 3 gets the same reply with any tolerance as with none, even if that's the reply for 2.
 - A point in a refusal has only its height and width, and not its mark.

@@ -175,9 +175,15 @@ pub spec fn Layout.parts_have_rows(self, job: Job) -> Bool {
   every part in @parts { has_enough_rows(job, part) }
 }
 
-pub spec fn Layout.is_lowest_short(self, job: Job, slope: Slope) -> Bool {
+pub spec fn Layout.is_lowest_short(
+  self,
+  job: Job,
+  slope: Slope,
+  is_between_cast_offs: Bool,
+) -> Bool {
   slope.needed == stitches_needed(job, slope.from, slope.to) and any at, part in @parts {
     slope.joins(job, part.first, part.last)
+      and is_between_cast_offs == (0 < at < @cast_offs.size)
       and slope.possible
         == max(part.end - part.start, 0) * stitches_per_step(job, slope.from, slope.to)
       and not has_enough_rows(job, part)
@@ -185,19 +191,23 @@ pub spec fn Layout.is_lowest_short(self, job: Job, slope: Slope) -> Bool {
   }
 }
 
+pub data ShortPart { slope: Slope, is_between_cast_offs: Bool }
+
 // The lowest part that can't get from its first count to its last on the rows that it's left.
-pub fn Layout.short_part(self, job: Job) -> Slope? {
+pub fn Layout.short_part(self, job: Job) -> ShortPart? {
   proved require @is_sound(job)
   claim never panics
   claim (result is none) == @parts_have_rows(job)
-  claim if result is some(slope) {
-    slope.needed > slope.possible and @is_lowest_short(job, slope)
+  claim if result is some(ShortPart { slope, is_between_cast_offs }) {
+    slope.needed > slope.possible and @is_lowest_short(job, slope, is_between_cast_offs)
   }
 
-  for part in @parts {
+  for at, part in @parts {
     slope =
       slope_on(job, job.outline[part.first], job.outline[part.last], max(part.end - part.start, 0))
-    if slope.needed > slope.possible { return slope }
+    if slope.needed > slope.possible {
+      return ShortPart { slope, is_between_cast_offs: 0 < at < @cast_offs.size }
+    }
   }
 
   none

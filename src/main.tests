@@ -296,7 +296,9 @@ test "a part that two cast-offs leave too few rows is too steep, with any tolera
     expect send(with_tolerance(squeezed, "100")) == send(squeezed)
     expect send(squeezed)
       == `ERR 1 {"error":"too_steep","message":"from 100.00 to 110.00 mm up, the edge moves `
-        + `6 stitches, but whole repeats on the permitted rows that are left for it can move 3",`
+        + `6 stitches, but whole repeats on the permitted rows that are left for it can move 3: `
+        + `the cast-offs before and after it take its rows, `
+        + `so try removing the later one's marks",`
         + `"slope":{"from":{"height_mm":100.00,"width_mm":180.00},`
         + `"to":{"height_mm":110.00,"width_mm":160.00},"needed":6,"possible":3}}`
         + "\n"

@@ -52,7 +52,7 @@ pub spec fn Problem.reports(self, refusal: Refusal) -> Bool {
     :too_wide(point, _) => @error == :too_wide and @point == point.unmarked()
     :cast_off_too_large(row, stitches) =>
       @error == :cast_off_too_large and @row == row and @stitches == stitches
-    :too_steep(slope) | :too_crowded(slope) | :out_of_rows(slope) =>
+    :too_steep(slope) | :too_crowded(slope) | :out_of_rows(slope) | :squeezed(slope) =>
       @error == :too_steep and @slope == slope.unmarked()
     :out_of_tolerance(departure) => @error == :out_of_tolerance and @departure == departure
   }
@@ -96,6 +96,12 @@ pub fn of_refusal(refusal: Refusal) -> Problem {
     :out_of_rows(slope) => Problem {
       error: :too_steep,
       message: describe(slope, "the permitted rows that are left for it"),
+      slope: slope.unmarked(),
+    }
+    :squeezed(slope) => Problem {
+      error: :too_steep,
+      message: describe(slope, "the permitted rows that are left for it")
+        + ": the cast-offs before and after it take its rows, so try removing the later one's marks",
       slope: slope.unmarked(),
     }
     :out_of_tolerance(departure) => Problem {

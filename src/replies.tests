@@ -13,9 +13,7 @@ import ./outline { Point }
 import ./shaping { Plan }
 import ./slopes { Slope }
 import ./swatch { Length, Millimetres }
-import ./verdicts {
-  check_nothing_to_refuse, check_refusal, is_short_between_cast_offs, rows_for, stitches_for,
-}
+import ./verdicts { check_nothing_to_refuse, check_refusal, rows_for, stitches_for }
 
 with scenarios
 
@@ -136,7 +134,6 @@ fn blames_cast_offs(reply: Node) -> Bool {
 }
 
 fn check_error(job: Job, reply: Node) {
-  if blames_cast_offs(reply) { expect is_short_between_cast_offs(job) }
   match reply.at("error").text() {
     "too_short" => check_refusal(job, :too_short)
     "too_narrow" => check_refusal(job, :too_narrow(read_point(reply.at("point"))))
@@ -147,10 +144,10 @@ fn check_error(job: Job, reply: Node) {
     }
     "too_steep" if reply.at("message").text().contains("the slopes below it") =>
       check_refusal(job, :too_crowded(read_slope(reply.at("slope"))))
-    "too_steep" if reply.at("message").text().contains("left for it") => {
+    "too_steep" if blames_cast_offs(reply) =>
+      check_refusal(job, :squeezed(read_slope(reply.at("slope"))))
+    "too_steep" if reply.at("message").text().contains("left for it") =>
       check_refusal(job, :out_of_rows(read_slope(reply.at("slope"))))
-      expect blames_cast_offs(reply) == is_short_between_cast_offs(job)
-    }
     "cast_off_too_large" =>
       check_refusal(job, :cast_off_too_large(reply.at("row").int(), reply.at("stitches").int()))
     "too_steep" => check_refusal(job, :too_steep(read_slope(reply.at("slope"))))

@@ -45,7 +45,8 @@ pub type Refusal =
   | cast_off_too_large(row: Int, stitches: Int)
   | too_steep(Slope)
   | too_crowded(Slope)  // too steep for the rows that the slopes below it leave
-  | out_of_rows(Slope)  // too steep for the rows that cast-offs leave, or a cast-off that has none
+  | out_of_rows(Slope)  // too steep for the rows that one cast-off leaves, or a cast-off with none
+  | squeezed(Slope)     // too steep for the rows that the cast-offs before and after it leave
   | out_of_tolerance(Departure)
 
 // This is none if the piece has too few or too many rows, or has no row for a cast-off.
@@ -64,7 +65,10 @@ pub spec fn has_room(job: Job) -> Bool {
 // Only an outline that has a cast-off can be.
 spec fn is_out_of_rows(job: Job, slope: Slope) -> Bool {
   lowest = marks_of(job).first() else return false
-  if laid_out(job) is some(layout) { return layout.is_lowest_short(job, slope) }
+  if laid_out(job) is some(layout) {
+    return layout.is_lowest_short(job, slope, is_between_cast_offs: false)
+  }
+
   steepness.permitted_rows(job).is_empty() and layouts.has_no_rows(job, lowest, slope)
 }
 
@@ -83,6 +87,9 @@ spec fn is_deserved(job: Job, joints: [Joint], tolerance: Length?, refusal: Refu
     :cast_off_too_large(row, stitches) =>
       laid_out(job) is some(layout) and layout.is_lowest_oversized(job, row, stitches)
     :out_of_rows(slope) => slope.needed > slope.possible and is_out_of_rows(job, slope)
+    :squeezed(slope) => slope.needed > slope.possible
+      and laid_out(job) is some(layout)
+      and layout.is_lowest_short(job, slope, is_between_cast_offs: true)
     :out_of_tolerance(departure) => tolerance is some(most) and departure.mm > most
   }
 }
@@ -215,7 +222,8 @@ pub fn plan(job: Job, tolerance: Length? = none) -> Plan fails Refusal {
     steepness.slopes_have_rows(job, joints_of(job)) or is_excused
   }
 
-  claim if fails refusal and refusal is :too_steep(_) | :too_crowded(_) | :out_of_rows(_) {
+  claim if fails refusal
+      and refusal is :too_steep(_) | :too_crowded(_) | :out_of_rows(_) | :squeezed(_) {
     not is_excused
   }
 
@@ -240,7 +248,10 @@ pub fn plan(job: Job, tolerance: Length? = none) -> Plan fails Refusal {
   }
 
   proof steepness.no_shortfall_reaches_the_top(job, joints)
-  if short_part is some(slope) { fail :out_of_rows(slope) }
+  if short_part is some(short) {
+    if short.is_between_cast_offs { fail :squeezed(short.slope) }
+    fail :out_of_rows(short.slope)
+  }
 
   proof steepness.passing_slopes_are_within_rate(job, joints)
   closest = closest_plan(job, layout)

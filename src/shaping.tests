@@ -1,3 +1,4 @@
+import random
 import ./fixtures {
   cotton, flat_12, flat_bed, marked_job, merino, notation, square, square_job, through,
 }
@@ -142,4 +143,39 @@ test "a cast-off between the widths of two whole counts removes just their diffe
 
 fn width_for(swatch: Swatch, stitches: Int) -> Millimetres {
   (swatch.washed_width_mm * stitches).div(swatch.stitches, :half_up)
+}
+
+// README.md gives this as the way to mark a curve.
+test "a round neck gets a plan if its marks stop at the first line that's too gentle for one" {
+  var rng = random.new(17), squeezed_count = 0
+  for _ in 0..500 {
+    (depth, width) = (60 + rng.below(60), 60 + rng.below(40))
+    neck = round_neck(depth, width, lines: 6 + rng.below(19))
+    _ = plan(marked_job(neck.join(" "))) catch refusal {
+      expect refusal is :squeezed(_)
+      squeezed_count += 1
+    }
+
+    gentle = neck[2..].find_where(point => not point.ends_with("*")) else panic("it ends upright")
+    (flat, steep) = (neck[..2 + gentle].join(" "), neck[2 + gentle..].join(" "))
+    expect plan(marked_job("{flat} {steep.replace("*", "")}")).departure.mm < 10
+  }
+
+  expect squeezed_count > 10
+}
+
+// A quarter of an ellipse, measured to the millimetre, and marked wherever a mark is allowed.
+fn round_neck(depth: Int, width: Int, lines: Int) -> List<Text> {
+  var points: List<Text> = ["0,200", "480,200"], last = (480, 200)
+  for line in 1..=lines {
+    angle = (90.0 * F64(line) / F64(lines)).to_radians()
+    up = 480 + (F64(depth) * (1.0 - angle.cos())).round().to_int_clamped(0, depth)
+    across = 200 - (F64(width) * angle.sin()).round().to_int_clamped(0, width)
+    if up == last.0 and line > 1 { continue }
+    star = if last.1 - across >= up - last.0 { "*" } else { "" }
+    points.push("{up},{across}{star}")
+    last = (up, across)
+  }
+
+  points
 }

@@ -181,7 +181,7 @@ fn short_of_rows(job: Job) -> Slope? {
 }
 
 // Whether the lowest part that's short of rows has a cast-off before it and another after it.
-pub fn is_short_between_cast_offs(job: Job) -> Bool {
+fn is_short_between_cast_offs(job: Job) -> Bool {
   slope = short_of_rows(job) else return false
   cuts = cuts_of(job)
   any i in 1..cuts.size {
@@ -214,9 +214,10 @@ pub fn check_refusal(job: Job, refusal: Refusal) {
     }
     :too_steep(slope) => check_slope(job, slope)
     :too_crowded(slope) => check_crowded_slope(job, slope)
-    :out_of_rows(slope) => {
+    :out_of_rows(slope) | :squeezed(slope) => {
       check_sizes_and_slopes(job)
       expect not cuts_of(job).is_empty() and short_of_rows(job) == slope.unmarked()
+      expect is_short_between_cast_offs(job) == (refusal is :squeezed(_))
     }
     :out_of_tolerance(_) => panic("no tolerance was given")
   }
@@ -261,6 +262,7 @@ fn checked_verdict(job: Job) -> Text {
       :too_crowded(_) => "crowded"
       :cast_off_too_large(_, _) => "oversized"
       :out_of_rows(_) => "out of rows"
+      :squeezed(_) => "squeezed"
       :out_of_tolerance(_) => panic("no tolerance was given")
     }
   }
@@ -291,7 +293,7 @@ test "a job is refused just when the model says so, and with the model's numbers
 test "a job with cast-offs is refused just when the model says so, and for its first reason" {
   var rng = random.new(14), seen = Map<Text, Int>()
   for _ in 0..6000 { seen.increment(checked_verdict(cast_off_job(edit rng))) }
-  for verdict in ["plan", "narrow", "oversized", "rate", "rows", "out of rows"] {
+  for verdict in ["plan", "narrow", "oversized", "rate", "rows", "out of rows", "squeezed"] {
     expect (seen.get(verdict) else 0) >= 50
   }
 }

@@ -1,6 +1,6 @@
 // Random jobs, for the tests that compare the planner with a model.
 import random { Rng }
-import ./fixtures { square, square_job }
+import ./fixtures { line, square, square_job }
 import ./job { Job }
 import ./machine { Machine }
 import ./outline { Point }
@@ -131,6 +131,36 @@ pub fn banded_job(edit rng: Rng) -> Job {
   }
 
   square_job(points, Pattern { repeat, forbidden_rows }, machine)
+}
+
+// Ends with a straight slope of less than a repeat for each shaping row, whose first point is
+// returned too. Half are raglans, above a marked underarm, and some are drawn with many points.
+pub fn gentle_job(edit rng: Rng) -> (Job, Point) {
+  pattern = Pattern { repeat: 1 + rng.below(3), edge_stitches: rng.below(3) }
+  machine = Machine {
+    needles: 400,
+    max_increase: rng.below(4) * pattern.repeat,
+    max_decrease: rng.below(4) * pattern.repeat,
+    max_cast_off: 40,
+    shaping_interval: 1 + rng.below(3),
+  }
+
+  var points = List<Point>()
+  var from = Point { height_mm: 0, width_mm: length(15_000 + rng.below(300)) }
+  if rng.below(2) == 0 {
+    wider = Point { height_mm: 0, width_mm: length(from.width_mm.units + rng.below(1000) + 1) }
+    from = Point { ..from, height_mm: length(1 + rng.below(1000)), cast_off: true }
+    points = [wider, Point { ..wider, height_mm: from.height_mm }]
+  }
+
+  rise = 500 + rng.below(3000)
+  gain = rise * pattern.repeat * (rng.below(199) - 99) / (100 * machine.shaping_interval)
+  to = (length(from.height_mm.units + rise), length(from.width_mm.units + gain))
+  slope =
+    line((from.height_mm, from.width_mm), to, if rng.below(4) == 0 { 3 + rng.below(20) } else { 2 })
+  outline =
+    points + [from] + slope[1..].map(((height_mm, width_mm)) => Point { height_mm, width_mm })
+  (Job { outline, swatch: square, machine, pattern }, from)
 }
 
 // Marks lines of another job, and adds more after some of its points. They're often close together,

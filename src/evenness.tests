@@ -1,7 +1,11 @@
 // Checks that a gentle, even slope never has a double step where two single ones would fit closer.
+import random
+import ./cast_off_model { cuts_of, is_in_span }
+import ./draws { banded_job, cast_off_job, gentle_job, random_job, varied_job }
 import ./fixtures { cotton, flat_12, marked_job }
 import ./job { Job }
-import ./model { cast_off_steps, knit }
+import ./model { cast_off_steps, distance, in_ticks, is_permitted, knit, widths_beside }
+import ./outline { Point }
 import ./shaping { Plan, plan }
 import ./swatch { Millimetres }
 
@@ -45,4 +49,72 @@ test "a double step stays if it fits closer than two single ones" {
   planned = plan(marked_job("0,279 258,279 258,255* 512,134"))
   expect summary(planned) == (205, 84, 40, 5.01) and cast_off_steps(planned) == [(104, 7)]
   expect ordinary_steps(planned)[..2] == [(106, -2), (110, -1)]
+}
+
+// Whether a line moves less than a repeat for each shaping row.
+fn is_gentle(job: Job, from: Point, to: Point) -> Bool {
+  gain = (to.width_mm - from.width_mm).units.abs() * job.swatch.stitches
+  rise = (to.height_mm - from.height_mm).units * job.swatch.rows
+  interval = job.machine.shaping_interval * job.swatch.washed_height_mm.units
+  i128(gain) * interval < i128(rise) * job.pattern.repeat * job.swatch.washed_width_mm.units
+}
+
+// Finds two neighbouring shaping rows on a line, of which one is idle and the other moves several
+// repeats, though giving one to the first would fit the rows between them closer.
+fn needless_double_step(job: Job, counts: [Int], from: Point, to: Point) -> (Int, Int)? {
+  (cuts, row_height) = (cuts_of(job), job.swatch.washed_height_mm.units)
+  for lower in 1..counts.size - job.machine.shaping_interval {
+    upper = lower + job.machine.shaping_interval
+    if lower * row_height < from.height_mm.units * job.swatch.rows { continue }
+    if upper * row_height > to.height_mm.units * job.swatch.rows { break }
+    (first, second) = (counts[lower] - counts[lower - 1], counts[upper] - counts[upper - 1])
+    if first * second != 0 or (first + second).abs() <= job.pattern.repeat { continue }
+    if [lower, upper].any(row => not is_permitted(job, row) or is_in_span(job, cuts, row)) {
+      continue
+    }
+
+    widths =
+      List.filled_by(upper - lower, i => widths_beside(job, lower + 1 + i)).flat_map(row => row)
+    shared = counts[lower] + (second - first).sign() * job.pattern.repeat
+    if in_ticks(job, distance(job, shared, widths))
+        < in_ticks(job, distance(job, counts[lower], widths)) {
+      return (lower, upper)
+    }
+  }
+
+  none
+}
+
+test "no drawn gentle slope has a double step where two single ones would fit closer" {
+  var rng = random.new(18), planned_count = 0
+  for _ in 0..20_000 {
+    (job, from) = gentle_job(edit rng)
+    planned = plan(job) catch _ { continue }
+    expect needless_double_step(job, knit(planned), from, job.top()) == none
+    planned_count += 1
+  }
+
+  expect planned_count > 10_000
+}
+
+test "nor does a gentle line among other slopes, cast-offs and forbidden rows" {
+  var rng = random.new(19), gentle_count = 0
+  for _ in 0..5000 {
+    for job in [
+      random_job(edit rng),
+      varied_job(edit rng),
+      banded_job(edit rng),
+      cast_off_job(edit rng),
+    ] {
+      counts = knit(plan(job, 10_000) catch _ { continue })
+      for at in 1..job.outline.size {
+        (from, to) = (job.outline[at - 1], job.outline[at])
+        if not is_gentle(job, from, to) { continue }
+        expect needless_double_step(job, counts, from, to) == none
+        gentle_count += 1
+      }
+    }
+  }
+
+  expect gentle_count > 10_000
 }

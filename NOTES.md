@@ -19,8 +19,9 @@
 13. If I ask for both edges, working every step at both takes the stated cast-on to exactly the stated final count.
 14. Each edge of a symmetric piece is knitted just as it would be alone.
 15. If I leave `both_edges` out, or give false, I get the reply for one edge, with nothing doubled or added.
+16. A gentle, even slope never has a double step where two neighbouring single steps would fit closer.
 
-Rules 1 to 10 hold for a piece with cast-offs too, with its departure measured as below. For a symmetric piece, the bed has to hold the whole row, and the rest of rules 1 to 12 hold for each half.
+Rules 1 to 10 and 16 hold for a piece with cast-offs too, with its departure measured as below. For a symmetric piece, the bed has to hold the whole row, and the rest of rules 1 to 12, and 16, hold for each half.
 
 ## Other rules
 - A step adds or removes whole repeats, so a machine that can't move a whole repeat at once can't shape that pattern.
@@ -41,6 +42,8 @@ Rules 1 to 10 hold for a piece with cast-offs too, with its departure measured a
 - A `tolerance_mm` of `null` is a bad request, and isn't taken as no tolerance.
 - The largest departure is as small as it can be. So is that of any run of neighbouring rows, to within less than a repeat's width, among the permitted knittings whose counts differ only in those rows. The cast-on, the cast-offs and the final count are fixed.
 - An even slope has even steps, though on one of a repeat or more for each shaping row, the opening steps may be larger and the last smaller, since the closer fit wins.
+- A *gentle, even slope* runs straight from one corner to the next, moves less than a repeat for each shaping row, and has none of its own shaping rows forbidden. An ordinary step on it that moves several repeats gives one to an idle shaping row beside it, if that fits the rows between them closer. If it's no closer, the step stays. So do the steps of a slope that has forbidden rows.
+- That idle row may be just beyond the slope's corner. But rule 8 comes first. So where the outline turns at or between the two rows, the step may stay if it's the machine's largest, or the machine shapes only one way.
 - Only the outline's first and last widths are always knitted. A sharp tip between them may be left off, if that doesn't add to the largest departure, or cost any run of rows a whole repeat.
 - An unmarked line is measured only sideways. So an unmarked level step that's just off a shaping row may be knitted as two steps, and show a large departure.
 - The departure treats the final count as one more row, and the outline as going straight on above its last point. A level step at height 0 is below the knitting, so only its second width counts toward the departure.

@@ -2,11 +2,12 @@
 part proofs/edges
 
 import ./bounds
+import ./evenness { GentleSlope }
 import ./fit { Ends }
 import ./job { Job }
 import ./layouts { Layout, has_enough_rows, removed_by }
 import ./outline { Part, Stretch, stretches_of }
-import ./refinement { refine }
+import ./refinement { refine, share_steps }
 import ./steepness
 
 // The repeats in each of a part's stretches. If spans take all of its heights, `stretches` is
@@ -62,7 +63,7 @@ pub spec fn are_counts_of(job: Job, layout: Layout, repeats: [Int]) -> Bool {
     }
 }
 
-pub fn fit_part(job: Job, layout: Layout, part: Part) -> Fitted {
+pub fn fit_part(job: Job, layout: Layout, slopes: [GentleSlope], part: Part) -> Fitted {
   proved require layout.is_sound(job) and layout.can_have(job, part) and has_enough_rows(job, part)
   claim never panics
   claim terminates
@@ -90,6 +91,7 @@ pub fn fit_part(job: Job, layout: Layout, part: Part) -> Fitted {
   proof spans_fit_the_outline(job, layout.shaping_rows, layout.rows, part, stretches)
   var repeats = fit.closest_repeats(job, ends, stretches)
   refine(job, stretches, edit repeats)
+  share_steps(job, stretches, slopes, edit repeats)
   Fitted { stretches, repeats }
 }
 

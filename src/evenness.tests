@@ -3,11 +3,10 @@ import random
 import ./cast_off_model { cuts_of, is_in_span }
 import ./draws { banded_job, cast_off_job, gentle_job, random_job, varied_job }
 import ./fixtures { cotton, flat_12, marked_job }
-import ./job { Job }
 import ./model { cast_off_steps, distance, in_ticks, is_permitted, knit, widths_beside }
-import ./outline { Point }
 import ./shaping { Plan, plan }
 import ./swatch { Millimetres }
+import ./verdicts { is_sure_corner, rows_for }
 
 fn summary(planned: Plan) -> (Int, Int, Int, Millimetres) {
   (planned.rows, planned.cast_on, planned.final_stitches, planned.departure.mm)
@@ -51,6 +50,15 @@ test "a double step stays if it fits closer than two single ones" {
   expect ordinary_steps(planned)[..2] == [(106, -2), (110, -1)]
 }
 
+test "a slope's steps are shared however many points draw it, and with a cuff below it" {
+  check_single_steps(plan(marked_job("0,135 24,122 96,83 168,44")), -1, [64, 66])
+  check_single_steps(plan(marked_job("0,135 50,135 218,44", [(1, 20)])), -1, [84, 86])
+}
+
+test "a slope that has forbidden rows may still end with a double step" {
+  expect ordinary_steps(plan(marked_job("0,135 168,44", [(8, 8)]))).last() == (66, -2)
+}
+
 // Whether a line moves less than a repeat for each shaping row.
 fn is_gentle(job: Job, from: Point, to: Point) -> Bool {
   gain = (to.width_mm - from.width_mm).units.abs() * job.swatch.stitches
@@ -59,16 +67,39 @@ fn is_gentle(job: Job, from: Point, to: Point) -> Bool {
   i128(gain) * interval < i128(rise) * job.pattern.repeat * job.swatch.washed_width_mm.units
 }
 
-// Finds two neighbouring shaping rows on a line, of which one is idle and the other moves several
-// repeats, though giving one to the first would fit the rows between them closer.
+// Whether a line is a whole slope, and none of its shaping rows is forbidden.
+fn is_even(job: Job, at: Int) -> Bool {
+  (from, to) = (job.outline[at - 1], job.outline[at])
+  [at - 1, at].all(end => is_sure_corner(job, end)) and every row in 1..rows_for(job) + 1 {
+    height = row * job.swatch.washed_height_mm.units
+    is_permitted(job, row)
+      or row % job.machine.shaping_interval != 0
+      or height <= from.height_mm.units * job.swatch.rows
+      or not is_on(job, from, to, row)
+  }
+}
+
+// Whether a row's top is on a line. The last row may end a little above the outline.
+fn is_on(job: Job, from: Point, to: Point, row: Int) -> Bool {
+  height = row * job.swatch.washed_height_mm.units
+  from.height_mm.units * job.swatch.rows <= height
+    and (height <= to.height_mm.units * job.swatch.rows or to.height_mm == job.top().height_mm)
+}
+
+// Finds two neighbouring shaping rows, of which one is idle and the other moves several repeats on
+// a line, though giving one to the first would fit the rows between them closer.
 fn needless_double_step(job: Job, counts: [Int], from: Point, to: Point) -> (Int, Int)? {
-  (cuts, row_height) = (cuts_of(job), job.swatch.washed_height_mm.units)
+  cuts = cuts_of(job)
   for lower in 1..counts.size - job.machine.shaping_interval {
     upper = lower + job.machine.shaping_interval
-    if lower * row_height < from.height_mm.units * job.swatch.rows { continue }
-    if upper * row_height > to.height_mm.units * job.swatch.rows { break }
     (first, second) = (counts[lower] - counts[lower - 1], counts[upper] - counts[upper - 1])
     if first * second != 0 or (first + second).abs() <= job.pattern.repeat { continue }
+    (idle, moving) = if first == 0 { (lower, upper) } else { (upper, lower) }
+    if not is_on(job, from, to, moving) { continue }
+
+    // NOTES.md says why an idle row beyond the slope may stay idle if the machine can't go back.
+    can_go_back = min(job.machine.max_increase, job.machine.max_decrease) >= job.pattern.repeat
+    if not (can_go_back or is_on(job, from, to, idle)) { continue }
     if [lower, upper].any(row => not is_permitted(job, row) or is_in_span(job, cuts, row)) {
       continue
     }
@@ -97,7 +128,7 @@ test "no drawn gentle slope has a double step where two single ones would fit cl
   expect planned_count > 10_000
 }
 
-test "nor does a gentle line among other slopes, cast-offs and forbidden rows" {
+test "nor does one among other slopes and cast-offs, with forbidden rows elsewhere" {
   var rng = random.new(19), gentle_count = 0
   for _ in 0..5000 {
     for job in [
@@ -109,7 +140,7 @@ test "nor does a gentle line among other slopes, cast-offs and forbidden rows" {
       counts = knit(plan(job, 10_000) catch _ { continue })
       for at in 1..job.outline.size {
         (from, to) = (job.outline[at - 1], job.outline[at])
-        if not is_gentle(job, from, to) { continue }
+        if not (is_gentle(job, from, to) and is_even(job, at)) { continue }
         expect needless_double_step(job, counts, from, to) == none
         gentle_count += 1
       }

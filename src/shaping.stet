@@ -7,6 +7,7 @@ import ./closeness
 import ./corners { Joint, joints_of }
 import ./departures { Departure }
 import ./edges
+import ./evenness { gentle_slopes }
 import ./instructions { Instruction, compact, expanded, is_compact }
 import ./job { Job }
 import ./layouts { Layout, layout_of }
@@ -254,7 +255,7 @@ pub fn plan(job: Job, tolerance: Length? = none) -> Plan fails Refusal {
   }
 
   proof steepness.passing_slopes_are_within_rate(job, joints)
-  closest = closest_plan(job, layout)
+  closest = closest_plan(job, layout, joints)
   if tolerance is some(most) and closest.departure.mm > most {
     fail :out_of_tolerance(closest.departure)
   }
@@ -264,11 +265,13 @@ pub fn plan(job: Job, tolerance: Length? = none) -> Plan fails Refusal {
 }
 
 // This isn't given the tolerance, which must never change a plan.
-fn closest_plan(job: Job, layout: Layout) -> Plan {
+fn closest_plan(job: Job, layout: Layout, joints: [Joint]) -> Plan {
   proved require layout.is_sound(job) and layout.parts_have_rows(job)
+  proved require joints.size == job.outline.size
   proved require layout.can_cast_off_below(job, layout.shaping_rows.size)
 
-  fits = layout.parts.map(part => edges.fit_part(job, layout, part))
+  gentle = gentle_slopes(job, layout, joints)
+  fits = layout.parts.map(part => edges.fit_part(job, layout, gentle, part))
   proof edges.fits_can_be_joined(job, layout, fits)
   repeats = edges.join(layout, fits)
   proof edges.joined_counts_can_be_knitted(job, layout, fits, repeats)

@@ -94,6 +94,10 @@ fn turn_at(outline: [Point], cuts: [Cut], at: Int) -> Turn {
   if area.abs() > 4 * (rise + gain.abs()) { :corner } else { :slight }
 }
 
+pub fn is_sure_corner(job: Job, at: Int) -> Bool {
+  turn_at(job.outline, cuts_of(job), at) == :corner
+}
+
 fn crosses(cuts: [Cut], first: Int, last: Int) -> Bool {
   cuts.any(cut => cut.first < last and first < cut.last)
 }

@@ -203,6 +203,93 @@ proof fn slack_is_not_negative(
   }
 }
 
+// ## Double steps
+
+pub spec fn have_rows(stretches: [Stretch]) -> Bool {
+  every stretch in stretches {
+    1 <= stretch.from_row <= 10_000 and 1 <= stretch.to_row <= 10_000
+  }
+}
+
+spec fn departure_of(job: Job, stretch: Stretch, repeats: Int) -> Int {
+  max(overshoot_of(job, stretch, repeats, true), overshoot_of(job, stretch, repeats, false))
+}
+
+pub spec fn is_no_further(job: Job, stretches: [Stretch], before: [Int], after: [Int]) -> Bool {
+  before.size == stretches.size == after.size and every i, stretch in stretches {
+    departure_of(job, stretch, after[i]) <= departure_of(job, stretch, before[i])
+  }
+}
+
+// Whether all that a stretch holds back by way of a neighbour is held back by that neighbour too.
+spec fn Pass.can_spare(self, counts: [Int], at: Int, neighbour: Int) -> Bool {
+  0 <= at < counts.size == @stretches.size
+    and 0 <= neighbour < counts.size
+    and (slack_of(@job, counts, @widens, neighbour, at) > 0
+      or overshoot_of(@job, @stretches[neighbour], counts[neighbour], @widens)
+        >= overshoot_of(@job, @stretches[at], counts[at], @widens))
+}
+
+// Whether one stretch has moved a repeat closer, from one neighbour's count toward the other's.
+spec fn Pass.is_lone_move(self, before: [Int], after: [Int], at: Int) -> Bool {
+  @can_move(before)
+    and 0 < at < before.size - 1
+    and is_moved(before, after, at, at + 1, if @widens { 1 } else { -1 })
+    and min(before[at - 1], before[at + 1]) <= after[at] <= max(before[at - 1], before[at + 1])
+    and (before[at] == before[at - 1] or before[at] == before[at + 1])
+    and overshoot_of(@job, @stretches[at], before[at], @widens) + @job.repeat_width()
+      < overshoot_of(@job, @stretches[at], before[at], not @widens)
+    and @can_spare(before, at, at - 1)
+    and @can_spare(before, at, at + 1)
+}
+
+proof fn lone_move_stays_refined(pass: Pass, before: [Int], after: [Int], moved: Int) {
+  require pass.is_lone_move(before, after, moved) and is_refined(pass.job, pass.stretches, before)
+  claim pass.can_move(after) and is_refined(pass.job, pass.stretches, after)
+  claim is_no_further(pass.job, pass.stretches, before, after)
+
+  Pass { job, stretches, widens } = pass
+  prove pass.can_move(after)
+  prove every at in 0..after.size { is_held(job, stretches, after, not widens, at) } by {
+    if at == moved {
+      prove is_anchor(job, stretches, after, not widens, at, at)
+    } else {
+      anchor = anchor_for(job, stretches, before, not widens, at)
+      slack_is_not_negative(job, stretches, after, not widens, at, anchor)
+      prove is_anchor(job, stretches, after, not widens, anchor, at)
+    }
+  }
+
+  prove every at in 0..after.size { is_held(job, stretches, after, widens, at) } by {
+    lone_move_frees_none(pass, before, after, moved, at)
+  }
+}
+
+// What the moved stretch held back is held back by its neighbour on that side.
+proof fn lone_move_frees_none(pass: Pass, before: [Int], after: [Int], moved: Int, at: Int) {
+  require pass.is_lone_move(before, after, moved) and pass.can_move(after) and 0 <= at < after.size
+  require is_held(pass.job, pass.stretches, before, pass.widens, at)
+  claim is_held(pass.job, pass.stretches, after, pass.widens, at)
+
+  Pass { job, stretches, widens } = pass
+  anchor = anchor_for(job, stretches, before, widens, at)
+  if at == moved {
+    slack_is_not_negative(job, stretches, after, widens, at, anchor)
+    prove anchor == at
+    prove is_anchor(job, stretches, after, widens, at, at)
+  } else if anchor == moved {
+    neighbour = if at < moved { moved - 1 } else { moved + 1 }
+    slack_is_not_negative(job, stretches, before, widens, at, neighbour)
+    slack_is_not_negative(job, stretches, before, widens, neighbour, moved)
+    prove slack_of(job, before, widens, at, moved)
+      == slack_of(job, before, widens, at, neighbour)
+        + slack_of(job, before, widens, neighbour, moved)
+    prove is_anchor(job, stretches, after, widens, neighbour, at)
+  } else {
+    prove is_anchor(job, stretches, after, widens, anchor, at)
+  }
+}
+
 // ## The result
 
 // Another fit that brought a stretch a whole repeat closer would have to move its anchor too, which

@@ -19,10 +19,12 @@ fail() {
 sed -n '/^    exec 3<>/,/^$/p' "$project/README.md" |
   sed -e "s|/7400|/$PORT|" -e "s|'SHAPE sleeve .*'|\"\$(<request)\"|" >ask.sh
 
-# Takes a request and what its reply starts with. The whole reply is left in the file `reply`.
+# Takes a request, what its reply starts with, and any size to pad it to, as README.md says to. The
+# whole reply is left in the file `reply`.
 check() {
   printf %s "$1" >request
-  timeout 20 bash ask.sh >reply || fail "the commands didn't finish, for ${#1} bytes"
+  timeout 20 bash -c "$(sed "s/printf %s/printf %${3:+-$3}s/" ask.sh)" >reply ||
+    fail "the commands didn't finish, for ${#1} bytes"
   [[ $(<reply) == "$2"* ]] || fail "expected $2 for ${#1} bytes, but got $(head -c 200 reply)"
   [[ $(wc -l <reply) -eq 1 && $(<reply) == *} ]] || fail "the reply to ${#1} bytes was cut short"
 }
@@ -49,8 +51,7 @@ check_padded_request() {
   short=$(request cotton-0932 flat-12 0,30 9000,1100 10000,37)
   check "$short" 'ERR 1 {"error":"needs_padding",'
   bytes=$(sed 's/.*"bytes":\([0-9]*\).*/\1/' reply)
-  check "$(printf '%-*s' "$bytes" "$short")" \
-    'OK 1 {"rows":4278,"height_mm":9999.83,"cast_on":8,"final_stitches":10,'
+  check "$short" 'OK 1 {"rows":4278,"height_mm":9999.83,"cast_on":8,"final_stitches":10,' "$bytes"
 }
 
 check_long_reply() {
@@ -60,6 +61,30 @@ check_long_reply() {
   [[ $(wc -c <reply) -gt 8192 ]] || fail "the long reply isn't long"
 }
 
+# A request that's cut anywhere is malformed, since its spaces come before its last brace.
+check_any_request_size() {
+  local short bytes
+  short=$(request merino-2417 flat-7 0,120 400,187)
+  for bytes in 512 513 1024 4096 4097 8192 8193 16385 32769 65506 65507; do
+    check "$(printf '%-*s}' $((bytes - 1)) "${short%?}")" 'OK 1 {"rows":160,'
+  done
+}
+
+# More points make a longer reply, and the last of these nearly fills a datagram.
+check_any_reply_size() {
+  local points=() i
+  for i in {0..999}; do
+    points+=("$((10 * i)),$((100 + i * i % 101 % 56))")
+    if ((i % 100 == 99)); then
+      check "$(request cotton-0932 flat-12 "${points[@]}")" 'OK 1 ' 65507
+    fi
+  done
+
+  [[ $(wc -c <reply) -gt 60000 ]] || fail "the longest reply has only $(wc -c <reply) bytes"
+}
+
+check_any_request_size
+check_any_reply_size
 check_long_request
 check_padded_request
 check_long_reply

@@ -112,6 +112,18 @@ fn check_most_cast_offs(port: net.Port) {
   )
 }
 
+// Only the first row is permitted, so the span of a cast-off at the top has every other line.
+fn check_most_lines_in_a_span(port: net.Port) {
+  points = List.filled_by(999, i => (10 * i, 100 + 5 * (i % 2))) + [(10_000, 50)]
+  notched = request(6, points, [`{"from":2,"to":10000}`])
+    .replace(`"wide"`, `"bold","tolerance_mm":10000`)
+    .replace(`"width_mm":50}`, `"width_mm":50,"cast_off":true}`)
+  check_reply(
+    send(port, notched),
+    `OK 6 {"rows":10000,"height_mm":10000.00,"cast_on":100,"final_stitches":50,`,
+  )
+}
+
 fn check_many_workstations(port: net.Port) {
   sockets = List.filled_by(100, i => send(port, request(i, [(0, 50), (100 + i, 80)])))
   for i, socket in sockets { check_reply(socket, "OK {i} \{\"rows\":{100 + i},") }
@@ -132,6 +144,7 @@ fn main() {
   check_most_to_make_up(port)
   check_longest_cast_off(port)
   check_most_cast_offs(port)
+  check_most_lines_in_a_span(port)
   check_many_workstations(port)
   if exec.stop(server, :term, 10s) is not :exited(0) { panic("the server didn't stop cleanly") }
 }

@@ -1,7 +1,7 @@
 # Notes
 
 ## Open questions
-1. **Should a symmetric piece be refused if its half fits the needle bed, but the whole doesn't?** The ticket for `both_edges` doesn't mention the bed, and rule 2 says that no row is wider than it. We keep the rule, so the piece is `too_wide`: on flat-7's 350 needles, a half can have 175 stitches. Anyone who knits the halves separately can still ask for one half.
+1. **Should a gentle slope that has forbidden rows share its double steps too?** Rule 16 was asked for on slopes with none, so the others keep their plans. Sharing would bring some rows closer in about 6% of those that we drew, and no departure would grow. A slope does share if the piece's forbidden rows are all elsewhere, as in a cuff below it.
 
 ## Rules that must always hold
 1. Expanding the instructions gives exactly the stated row count and final stitch count.
@@ -27,11 +27,11 @@ Rules 1 to 10 and 16 hold for a piece with cast-offs too, with its departure mea
 - A step adds or removes whole repeats, so a machine that can't move a whole repeat at once can't shape that pattern.
 - A batch has one swatch, for every machine. One that measures differently is listed once for each machine, under different names.
 - Without `both_edges`, the counts and the check against the needle bed are for the outline alone, even if it's half of a piece.
-- With `both_edges`, a piece is too wide if twice any point's count is over the bed, even at a tip that would be left off. That's a refusal for size, so it can come before the one that the half alone would get.
-- The operator records swatches and machines, in a file. Nothing can be changed over UDP, where a sender can be forged.
+- With `both_edges`, a piece is too wide if the whole doesn't fit the bed, though its half does. That's if twice any point's count is over the bed, even at a tip that would be left off. That's a refusal for size, so it can come before the one that the half alone would get.
+- The operator records swatches and machines, in a file. Nothing can be changed over UDP, where a sender can be forged. A workstation isn't told if an edit was refused.
 - A close fit matters more than short instructions. Two spacings are interleaved, and a group holds 16 entries at most, and no other group.
 - Unless it's marked as a cast-off, an underarm or the flat of a neckline that's wider than `max_decrease` is too steep.
-- When rounding to rows or repeats, a tie goes to the larger piece.
+- When rounding to rows or repeats, a tie goes to the larger piece. A tiny change of width that crosses a tie needs a step like any other, so it can be too steep.
 - A *corner* is an end of the outline, or a point where it turns. A point that's within 0.01 mm of a straight line, in height and in width, may be taken as part of that line.
 - Between any two points, the edge gets at most one step of whole repeats for each shaping interval, rounded up. A level step gets one. A slope that needs more is too steep.
 - Between any two corners, the edge also gets only the permitted rows between them, and one more that's within a shaping interval of either end.
@@ -53,7 +53,7 @@ Rules 1 to 10 and 16 hold for a piece with cast-offs too, with its departure mea
 ### Cast-offs
 - A mark is on the line that ends at its point. That line must narrow, by at least as much as it rises.
 - Neighbouring marked lines make one *cast-off*. The edge reaches it with its first point's count and leaves with its last point's. If those are equal, it's treated as unmarked.
-- Each repeat goes on the permitted row whose top is nearest to where the marked lines cross the middle of its washed width. A tie goes to the higher row. Repeats that share a row make one step, even from two cast-offs.
+- Each repeat goes on the permitted row whose top is nearest to where the marked lines cross the middle of its washed width. A tie goes to the higher row. Only a tolerance limits how far off that row can be. Repeats that share a row make one step, even from two cast-offs.
 - Such a step is limited by `max_cast_off`, and not by `max_decrease`. It's never spread over more rows, or counted together with an ordinary decrease.
 - A cast-off's *span* is the heights from the lowest to the highest of its points and its steps' row tops, ends included. No ordinary step falls on a row whose top is in a span.
 - A cast-off's own lines aren't measured sideways. Each step departs by the furthest that its marked lines lie above or below its row's top, across the washed width that it removes. Widths beyond the lines' ends don't count.

@@ -1,4 +1,5 @@
 # Reviews
+The bugs below have been fixed, and all nine questions are settled. The answers in 2, 3, 4, 8 and 9 stand. README.md and NOTES.md have today's rules for the others.
 
 ## 2027-01-08, of commit 15e1993
 One small bug was found. No reply had a wrong count or departure, or a step that the machine or the pattern forbids.

@@ -247,8 +247,6 @@ fn in_spans(job: Job, layout: Layout) -> Departure? {
       if is_at_most(furthest, hundredths) { covers_spans(job, layout, done, hundredths) }
     }
 
-    invariant if furthest is some(found) { found.is_reached_in_spans(job, layout) }
-
     below = Overlap { bottom: 0, top: part.bottom, point: part.first }
     above = Overlap { bottom: part.top, top, point: part.last }
     furthest = further(furthest, of_lines(job, layout, part, below))
@@ -269,11 +267,10 @@ fn of_lines(job: Job, layout: Layout, part: Part, overlap: Overlap) -> Departure
 
   var furthest: Departure? = none
   for next in part.first + 1..part.last + 1 {
+    // No line so far is further off than this.
     invariant every hundredths: Int {
       if is_at_most(furthest, hundredths) { overlap.is_covered(job, part, next - 1, hundredths) }
     }
-
-    invariant if furthest is some(found) { found.is_reached_in_spans(job, layout) }
 
     of_next = of_line(job, layout, next, overlap)
     proof line_reaches_it(job, layout, part, overlap, next, of_next)

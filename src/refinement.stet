@@ -213,8 +213,6 @@ pub fn share_steps(job: Job, stretches: [Stretch], slopes: [GentleSlope], edit c
 
   for at in 1..stretches.size - 1 {
     invariant is_fit(job, stretches, counts) and is_refined(job, stretches, counts)
-    invariant keeps_ends(old counts, counts) and job.is_as_wide_as(counts)
-    invariant is_no_further(job, stretches, old counts, counts)
 
     (below, above) = (counts[at] - counts[at - 1], counts[at + 1] - counts[at])
     if min(below.abs(), above.abs()) != 0 or (below + above).abs() < 2 { continue }

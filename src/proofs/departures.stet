@@ -491,6 +491,8 @@ proof fn ends_are_enough(
       bounds.wider_limits(
         job.swatch, from, to, start, above_start.narrowest, above_start.widest, window,
       )
+
+      // The other end is within the window's widths too.
       bounds.wider_limits(job.swatch, from, to, end, below_end.narrowest, below_end.widest, window)
       bounds.ends_are_enough(window, job.swatch, from, to)
     }

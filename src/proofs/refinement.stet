@@ -251,12 +251,9 @@ proof fn lone_move_stays_refined(pass: Pass, before: [Int], after: [Int], moved:
   Pass { job, stretches, widens } = pass
   prove pass.can_move(after)
   prove every at in 0..after.size { is_held(job, stretches, after, not widens, at) } by {
-    if at == moved {
-      prove is_anchor(job, stretches, after, not widens, at, at)
-    } else {
+    if at != moved {
       anchor = anchor_for(job, stretches, before, not widens, at)
       slack_is_not_negative(job, stretches, after, not widens, at, anchor)
-      prove is_anchor(job, stretches, after, not widens, anchor, at)
     }
   }
 
@@ -275,15 +272,13 @@ proof fn lone_move_frees_none(pass: Pass, before: [Int], after: [Int], moved: In
   anchor = anchor_for(job, stretches, before, widens, at)
   if at == moved {
     slack_is_not_negative(job, stretches, after, widens, at, anchor)
+
+    // It moved without dragging any other, so it was its own anchor.
     prove anchor == at
-    prove is_anchor(job, stretches, after, widens, at, at)
   } else if anchor == moved {
     neighbour = if at < moved { moved - 1 } else { moved + 1 }
     slack_is_not_negative(job, stretches, before, widens, at, neighbour)
     slack_is_not_negative(job, stretches, before, widens, neighbour, moved)
-    prove slack_of(job, before, widens, at, moved)
-      == slack_of(job, before, widens, at, neighbour)
-        + slack_of(job, before, widens, neighbour, moved)
     prove is_anchor(job, stretches, after, widens, neighbour, at)
   } else {
     prove is_anchor(job, stretches, after, widens, anchor, at)

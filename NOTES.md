@@ -41,7 +41,7 @@ Rules 1 to 10 and 16 hold for a piece with cast-offs too, with its departure mea
 - With a tolerance, an outline is too steep only if it would be with no forbidden rows, or if all its permitted rows together can't get from the cast-on to the final count, or an unmarked part runs out of rows as below. It then gets the same reply as without one, whose numbers do count the forbidden rows. Any other outline is fitted, and is refused if its stated departure is over the tolerance.
 - A `tolerance_mm` of `null` is a bad request, and isn't taken as no tolerance.
 - The largest departure is as small as it can be. So is that of any run of neighbouring rows, to within less than a repeat's width, among the permitted knittings whose counts differ only in those rows. The cast-on, the cast-offs and the final count are fixed.
-- An even slope has even steps, though on one of a repeat or more for each shaping row, the opening steps may be larger and the last smaller, since the closer fit wins.
+- An even slope has even steps, except where the closer fit wins. On one of a repeat or more for each shaping row, the opening steps may be larger and the last smaller.
 - A *gentle, even slope* runs straight from one corner to the next, moves less than a repeat for each shaping row, and has none of its own shaping rows forbidden. An ordinary step on it that moves several repeats gives one to an idle shaping row beside it, if that fits the rows between them closer. If it's no closer, the step stays. So do the steps of a slope that has forbidden rows.
 - That idle row may be just beyond the slope's corner. But rule 8 comes first. So where the outline turns at or between the two rows, the step may stay if it's the machine's largest, or the machine shapes only one way.
 - Only the outline's first and last widths are always knitted. A sharp tip between them may be left off, if that doesn't add to the largest departure, or cost any run of rows a whole repeat.

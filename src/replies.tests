@@ -2,24 +2,20 @@
 // Each field is written and read by its name in README.md, and not by the server's own formats.
 import json { Node }
 import random
-import server/scenarios { udp_connect_to, write_bytes }
+import server/scenarios
 import ./departures { Departure }
 import ./draws { cast_off_job, notched_job, random_job, varied_job }
 import ./instructions { Instruction, Run }
 import ./job { Job }
-import ./main
 import ./model { check_against_model }
 import ./outline { Point }
 import ./shaping { Plan }
 import ./slopes { Slope }
 import ./swatch { Length, Millimetres }
 import ./verdicts { check_nothing_to_refuse, check_refusal, rows_for, stitches_for }
+import ./workstation { object, send_datagram, with_catalog }
 
 with scenarios
-
-fn object(fields: [(Str, Text)]) -> Text {
-  "\{{fields.map(((name, value)) => "\"{name}\":{value}").join(",")}}"
-}
 
 // Gives each job a batch and a machine of its own, so that a wrong lookup shows.
 fn catalog_for(jobs: [Job]) -> Text {
@@ -165,31 +161,25 @@ test "the reply to a drawn request knits as it says, or is a refusal that's dese
     + List.filled_by(200, _ => cast_off_job(edit rng))
     + List.filled_by(200, _ => notched_job(edit rng))
 
-  scenarios.run(
-    main.main,
-    settings: ["--listen", "127.0.0.1:8090", "--catalog", "catalog.json"],
-    files: [("catalog.json", catalog_for(jobs))],
-    () => {
-      udp_connect_to("workstation", 8090)
-      var seen = Map<Text, Int>()
-      for i, job in jobs {
-        reply = write_bytes("workstation", request_for(i, job), 1s).bytes().utf8_lossy()
-        if reply.strip_prefix("OK edge-{i} ") is some(body) {
-          check_plan(job, read_plan(json.parse(body).root()))
-          seen.increment("plan")
-        } else {
-          error = json.parse(reply.strip_prefix("ERR edge-{i} ") else panic("the id is echoed"))
-          check_error(job, error.root())
-          seen.increment(error.at("error").text())
-          if blames_cast_offs(error.root()) { seen.increment("hint") }
-        }
+  with_catalog(catalog_for(jobs), () => {
+    var seen = Map<Text, Int>()
+    for i, job in jobs {
+      reply = send_datagram(request_for(i, job))
+      if reply.strip_prefix("OK edge-{i} ") is some(body) {
+        check_plan(job, read_plan(json.parse(body).root()))
+        seen.increment("plan")
+      } else {
+        error = json.parse(reply.strip_prefix("ERR edge-{i} ") else panic("the id is echoed"))
+        check_error(job, error.root())
+        seen.increment(error.at("error").text())
+        if blames_cast_offs(error.root()) { seen.increment("hint") }
       }
+    }
 
-      for verdict in [
-        "plan", "too_short", "too_narrow", "too_wide", "too_steep", "cast_off_too_large", "hint",
-      ] {
-        expect (seen.get(verdict) else 0) >= 10
-      }
-    },
-  )
+    for verdict in [
+      "plan", "too_short", "too_narrow", "too_wide", "too_steep", "cast_off_too_large", "hint",
+    ] {
+      expect (seen.get(verdict) else 0) >= 10
+    }
+  })
 }

@@ -6,35 +6,48 @@ import net
 import settings
 import tasks
 
+const max_datagram_size = 65_507
+
 const catalog = `{"batches":{"wool":`
   + `{"stitches":1000,"rows":1000,"washed_width_mm":1000,"washed_height_mm":1000}},`
   + `"machines":{"wide":{"needles":10000,"max_increase":4,"max_decrease":4,"shaping_interval":1},`
   + `"bold":{"needles":10000,"max_increase":10000,"max_decrease":4,"max_cast_off":10000,`
   + `"shaping_interval":1}}}`
 
-// `points` are pairs of a height and a width.
-fn request(id: Int, points: [(Int, Int)], forbidden: [Text] = []) -> Text {
-  outline = points.map(((height, width)) => "\{\"height_mm\":{height},\"width_mm\":{width}}")
-  pattern = "\{\"forbidden_rows\":[{forbidden.join(",")}]}"
-  names = `"batch":"wool","machine":"wide"`
-  "SHAPE {id} \{{names},\"pattern\":{pattern},\"outline\":[{outline.join(",")}]}"
+data Request {
+  id: Int,
+  points: List<(Int, Int)>,  // pairs of a height and a width
+  marks_from: Int? = none,   // from the point at this index on, each line that narrows is marked
+  machine: Text = "wide",
+  forbidden: List<Text> = [],
+  tolerance_mm: Int? = none,
+  both_edges: Bool = false,
+  padded_size: Size = max_datagram_size,
 }
 
-// Marks every line that narrows.
-fn marked_request(id: Int, points: [(Int, Int)]) -> Text {
-  outline = List.filled_by(points.size, i => {
-    (height, width) = points[i]
-    is_marked = i > 0 and width < points[i - 1].1
-    "\{\"height_mm\":{height},\"width_mm\":{width},\"cast_off\":{is_marked}}"
-  })
-
-  names = `"batch":"wool","machine":"bold"`
-  "SHAPE {id} \{{names},\"outline\":[{outline.join(",")}]}"
+fn Request.point(self, at: Int) -> Text {
+  (height, width) = @points[at]
+  is_marked = @marks_from is some(first) and at >= first and width < @points[at - 1].1
+  mark = if is_marked { `,"cast_off":true` } else { "" }
+  "\{\"height_mm\":{height},\"width_mm\":{width}{mark}}"
 }
 
-fn send(port: net.Port, datagram: Str) -> net.Socket {
+fn Request.datagram(self) -> Text {
+  outline = List.filled_by(@points.size, at => @point(at))
+  var fields: List<Text> = [
+    `"batch":"wool"`,
+    "\"machine\":\"{@machine}\"",
+    "\"pattern\":\{\"forbidden_rows\":[{@forbidden.join(",")}]}",
+    "\"both_edges\":{@both_edges}",
+    "\"outline\":[{outline.join(",")}]",
+  ]
+  if @tolerance_mm is some(most) { fields.push("\"tolerance_mm\":{most}") }
+  "SHAPE {@id} \{{fields.join(",")}}".pad_end(@padded_size)
+}
+
+fn send(port: net.Port, request: Request) -> net.Socket {
   :ok(socket) = Udp.connect("127.0.0.1", port) else panic("couldn't open a socket")
-  if Udp.write(socket, datagram) is not :sent { panic("couldn't send a request") }
+  if Udp.write(socket, request.datagram()) is not :sent { panic("couldn't send a request") }
   socket
 }
 
@@ -56,7 +69,7 @@ fn check_largest_request(port: net.Port) {
   points = List.filled_by(999, i => (10 * i, 10 * i + 1)) + [(10_000, 10_000)]
   forbidden = List.filled_by(1000, i => "\{\"from\":{10 * i + 5},\"to\":{10 * i + 5}}")
   check_reply(
-    send(port, request(0, points, forbidden).pad_end(65_507)),
+    send(port, Request { id: 0, points, forbidden }),
     `OK 0 {"rows":10000,"height_mm":10000.00,"cast_on":1,"final_stitches":10000,`,
   )
 }
@@ -65,9 +78,8 @@ fn check_largest_request(port: net.Port) {
 fn check_largest_whole_piece(port: net.Port) {
   points = List.filled_by(999, i => (10 * i, 5 * i + 1)) + [(10_000, 5000)]
   forbidden = List.filled_by(1000, i => "\{\"from\":{10 * i + 5},\"to\":{10 * i + 5}}")
-  whole = request(5, points, forbidden).replace(`"outline"`, `"both_edges":true,"outline"`)
   check_reply(
-    send(port, whole.pad_end(65_507)),
+    send(port, Request { id: 5, points, forbidden, both_edges: true }),
     `OK 5 {"rows":10000,"height_mm":10000.00,"cast_on":2,"final_stitches":10000,"both_edges":true,`,
   )
 }
@@ -76,7 +88,7 @@ fn check_largest_whole_piece(port: net.Port) {
 fn check_most_corners(port: net.Port) {
   points = List.filled_by(1000, i => (10 * i, 100 + 5 * (i % 2)))
   check_reply(
-    send(port, request(1, points).pad_end(65_507)),
+    send(port, Request { id: 1, points }),
     `OK 1 {"rows":9990,"height_mm":9990.00,"cast_on":100,"final_stitches":105,`,
   )
 }
@@ -84,12 +96,11 @@ fn check_most_corners(port: net.Port) {
 // Rows are forbidden all the way up, so every slope lags its outline by hundreds of stitches.
 fn check_most_to_make_up(port: net.Port) {
   points = List.filled_by(5, i => (2500 * i, 1 + 9999 * (i % 2)))
-  steep = request(2, points, [`{"from":1,"to":1000}`, `{"from":1,"to":10000,"every":3}`])
-  check_reply(send(port, steep), `ERR 2 {"error":"too_steep",`)
-
-  tolerant = steep.replace(`"outline"`, `"tolerance_mm":10000,"outline"`)
+  forbidden: List<Text> = [`{"from":1,"to":1000}`, `{"from":1,"to":10000,"every":3}`]
+  steep = Request { id: 2, points, forbidden }
+  check_reply(send(port, Request { ..steep, padded_size: 0 }), `ERR 2 {"error":"too_steep",`)
   check_reply(
-    send(port, tolerant.pad_end(65_507)),
+    send(port, Request { ..steep, tolerance_mm: 10_000 }),
     `OK 2 {"rows":10000,"height_mm":10000.00,"cast_on":1,"final_stitches":1,`,
   )
 }
@@ -98,7 +109,7 @@ fn check_most_to_make_up(port: net.Port) {
 fn check_longest_cast_off(port: net.Port) {
   points = List.filled_by(1000, i => (10 * i, 10_000 - 10 * i))
   check_reply(
-    send(port, marked_request(3, points).pad_end(65_507)),
+    send(port, Request { id: 3, points, marks_from: 1, machine: "bold" }),
     `OK 3 {"rows":9990,"height_mm":9990.00,"cast_on":10000,"final_stitches":10,`,
   )
 }
@@ -107,7 +118,7 @@ fn check_longest_cast_off(port: net.Port) {
 fn check_most_cast_offs(port: net.Port) {
   points = List.filled_by(1000, i => (20 * ((i + 1) / 2), 1 + 9999 * (i % 2)))
   check_reply(
-    send(port, marked_request(4, points).pad_end(65_507)),
+    send(port, Request { id: 4, points, marks_from: 1, machine: "bold" }),
     `OK 4 {"rows":10000,"height_mm":10000.00,"cast_on":1,"final_stitches":10000,`,
   )
 }
@@ -115,9 +126,16 @@ fn check_most_cast_offs(port: net.Port) {
 // Only the first row is permitted, so the span of a cast-off at the top has every other line.
 fn check_most_lines_in_a_span(port: net.Port) {
   points = List.filled_by(999, i => (10 * i, 100 + 5 * (i % 2))) + [(10_000, 50)]
-  notched = request(6, points, [`{"from":2,"to":10000}`])
-    .replace(`"wide"`, `"bold","tolerance_mm":10000`)
-    .replace(`"width_mm":50}`, `"width_mm":50,"cast_off":true}`)
+  notched = Request {
+    id: 6,
+    points,
+    marks_from: 999,
+    machine: "bold",
+    forbidden: [`{"from":2,"to":10000}`],
+    tolerance_mm: 10_000,
+    padded_size: 0,
+  }
+
   check_reply(
     send(port, notched),
     `OK 6 {"rows":10000,"height_mm":10000.00,"cast_on":100,"final_stitches":50,`,
@@ -125,7 +143,10 @@ fn check_most_lines_in_a_span(port: net.Port) {
 }
 
 fn check_many_workstations(port: net.Port) {
-  sockets = List.filled_by(100, i => send(port, request(i, [(0, 50), (100 + i, 80)])))
+  sockets = List.filled_by(100, i => {
+    send(port, Request { id: i, points: [(0, 50), (100 + i, 80)], padded_size: 0 })
+  })
+
   for i, socket in sockets { check_reply(socket, "OK {i} \{\"rows\":{100 + i},") }
 }
 

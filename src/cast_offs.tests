@@ -1,4 +1,4 @@
-import ./fixtures { marked_job }
+import ./fixtures { merino_job }
 import ./pattern { Row }
 
 fn placed(job: Job) -> (CastOff, List<Int>) {
@@ -8,7 +8,7 @@ fn placed(job: Job) -> (CastOff, List<Int>) {
 
 // The row and the repeats of each of the first cast-off's steps.
 fn steps_for(points: Str, bands: [(Row, Row)] = []) -> List<(Int, Int)> {
-  (cast_off, shaping_rows) = placed(marked_job(points, bands))
+  (cast_off, shaping_rows) = placed(merino_job(points, bands))
   List
     .filled_by(shaping_rows.size, at => (shaping_rows[at], cast_off.removes(at)))
     .filter(step => step.1 != 0)
@@ -16,13 +16,13 @@ fn steps_for(points: Str, bands: [(Row, Row)] = []) -> List<(Int, Int)> {
 
 // The first cast-off's span, in whole millimetres.
 fn span_for(points: Str, bands: [(Row, Row)] = []) -> (Int, Int) {
-  job = marked_job(points, bands)
+  job = merino_job(points, bands)
   (cast_off, _) = placed(job)
   (cast_off.bottom / job.swatch.height_ticks(1), cast_off.top / job.swatch.height_ticks(1))
 }
 
 test "neighbouring marked lines make one cast-off, unless it would remove nothing" {
-  expect marks_of(marked_job("0,200 0,199* 5,190* 50,190 50,189* 90,189 90,180*"))
+  expect marks_of(merino_job("0,200 0,199* 5,190* 50,190 50,189* 90,189 90,180*"))
     == [Marks { first: 0, last: 2 }, Marks { first: 5, last: 6 }]
 }
 

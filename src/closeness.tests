@@ -79,7 +79,7 @@ test "no run of rows around fixed cast-offs could be knitted a whole repeat clos
 test "a bulge across forbidden rows is knitted, though a cuff departs by more" {
   planned = plan(
     merino_job(
-      [(0, 100), (200, 150), (250, 150), (251, 160), (299, 160), (300, 150), (400, 150)],
+      "0,100 200,150 250,150 251,160 299,160 300,150 400,150",
       [(1, 20), (101, 119)],
       flat_12,
     )
@@ -91,7 +91,7 @@ test "a bulge across forbidden rows is knitted, though a cuff departs by more" {
 }
 
 test "a cuff doesn't spoil the fit of a sleeve's cap" {
-  job = merino_job([(0, 100), (400, 200), (450, 110)], [(1, 20)])
+  job = merino_job("0,100 400,200 450,110", [(1, 20)])
   planned = plan(job)
   expect (planned.rows, planned.cast_on, planned.final_stitches) == (180, 30, 33)
   expect planned.departure.mm == 13.75
@@ -103,7 +103,7 @@ test "a cuff doesn't spoil the fit of a sleeve's cap" {
 }
 
 test "a straight sleeve gets ahead before a band of forbidden rows, though it has a cuff too" {
-  planned = plan(merino_job([(0, 100), (400, 200)], [(1, 20), (101, 119)]))
+  planned = plan(merino_job("0,100 400,200", [(1, 20), (101, 119)]))
   expect planned.departure.mm == 13.75
   expect knit(planned)[100..120].all(stitches => stitches is 50 | 51)
 }

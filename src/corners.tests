@@ -1,4 +1,4 @@
-import ./fixtures { line, marked_job, square_job }
+import ./fixtures { line, merino_job, square_job }
 import ./swatch { Length }
 
 fn corner_heights(points: [(Length, Length)]) -> List<Length> {
@@ -46,7 +46,7 @@ test "a point that's given twice is one corner at most" {
 }
 
 test "a cast-off cuts a straight line into parts, whose ends are corners" {
-  joints = joints_of(marked_job("0,200 10,190 20,180 30,170* 40,160* 50,150 60,140"))
+  joints = joints_of(merino_job("0,200 10,190 20,180 30,170* 40,160* 50,150 60,140"))
   expect joints.map(joint => joint.is_corner) == [true, false, true, true, true, false, true]
   expect joints.map(joint => joint.part_start) == [0, 0, 0, 3, 4, 4, 4]
 }

@@ -2,15 +2,10 @@
 import random
 import ./cast_off_model { cuts_of, is_in_span }
 import ./draws { banded_job, cast_off_job, gentle_job, random_job, varied_job }
-import ./fixtures { cotton, flat_12, marked_job }
+import ./fixtures { cotton, flat_12, merino_job, summary }
 import ./model { cast_off_steps, distance, in_ticks, is_permitted, knit, widths_beside }
 import ./shaping { Plan, plan }
-import ./swatch { Millimetres }
 import ./verdicts { is_sure_corner, rows_for }
-
-fn summary(planned: Plan) -> (Int, Int, Int, Millimetres) {
-  (planned.rows, planned.cast_on, planned.final_stitches, planned.departure.mm)
-}
 
 // The row and the change of each step that isn't a cast-off.
 fn ordinary_steps(planned: Plan) -> List<(Int, Int)> {
@@ -27,36 +22,36 @@ fn check_single_steps(planned: Plan, change: Int, last_rows: [Int]) {
 }
 
 test "a gentle slope ends with single decreases, and doesn't skip a row" {
-  planned = plan(marked_job("0,135 168,44"))
+  planned = plan(merino_job("0,135 168,44"))
   expect summary(planned) == (67, 41, 13, 4.38)
   check_single_steps(planned, -1, [64, 66])
 }
 
 test "a gentle slope ends with single increases" {
-  planned = plan(Job { ..marked_job("0,30 195,270", machine: flat_12), swatch: cotton })
+  planned = plan(Job { ..merino_job("0,30 195,270", machine: flat_12), swatch: cotton })
   expect summary(planned) == (83, 8, 76, 4.28)
   check_single_steps(planned, 1, [82, 83])
 }
 
 test "a raglan has single decreases above its underarm" {
-  planned = plan(Job { ..marked_job("0,243 283,243 283,231* 513,116"), swatch: cotton })
+  planned = plan(Job { ..merino_job("0,243 283,243 283,231* 513,116"), swatch: cotton })
   expect summary(planned) == (219, 68, 32, 4.8) and cast_off_steps(planned) == [(122, 3)]
   check_single_steps(planned, -1, [216, 218])
 }
 
 test "a double step stays if it fits closer than two single ones" {
-  planned = plan(marked_job("0,279 258,279 258,255* 512,134"))
+  planned = plan(merino_job("0,279 258,279 258,255* 512,134"))
   expect summary(planned) == (205, 84, 40, 5.01) and cast_off_steps(planned) == [(104, 7)]
   expect ordinary_steps(planned)[..2] == [(106, -2), (110, -1)]
 }
 
 test "a slope's steps are shared however many points draw it, and with a cuff below it" {
-  check_single_steps(plan(marked_job("0,135 24,122 96,83 168,44")), -1, [64, 66])
-  check_single_steps(plan(marked_job("0,135 50,135 218,44", [(1, 20)])), -1, [84, 86])
+  check_single_steps(plan(merino_job("0,135 24,122 96,83 168,44")), -1, [64, 66])
+  check_single_steps(plan(merino_job("0,135 50,135 218,44", [(1, 20)])), -1, [84, 86])
 }
 
 test "a slope that has forbidden rows may still end with a double step" {
-  expect ordinary_steps(plan(marked_job("0,135 168,44", [(8, 8)]))).last() == (66, -2)
+  expect ordinary_steps(plan(merino_job("0,135 168,44", [(8, 8)]))).last() == (66, -2)
 }
 
 // Whether a line moves less than a repeat for each shaping row.

@@ -4,7 +4,8 @@ import ./job { Job }
 import ./machine { Machine }
 import ./outline { Outline, Part, Point }
 import ./pattern { Pattern, Row, RowRange }
-import ./swatch { Length, Swatch }
+import ./shaping { Plan }
+import ./swatch { Length, Millimetres, Swatch }
 
 // A stitch is 1 mm wide and a row is 1 mm high, so a test's measurements are also its counts.
 pub const square = Swatch { stitches: 100, rows: 100, washed_width_mm: 100, washed_height_mm: 100 }
@@ -60,20 +61,12 @@ pub fn square_job(
   Job { outline: through(points), swatch: square, machine, pattern }
 }
 
-// Each of `bands` is the first and the last of some forbidden rows.
-pub fn merino_job(
-  points: [(Length, Length)],
-  bands: [(Row, Row)] = [],
-  machine: Machine = flat_7,
-) -> Job {
-  pattern = Pattern { forbidden_rows: bands.map(((from, to)) => RowRange { from, to }) }
-  Job { outline: through(points), swatch: merino, machine, pattern }
-}
-
-// Takes points as in "0,200 100,200 100,170* 200,170", where a star marks a cast-off.
-pub fn marked_job(points: Str, bands: [(Row, Row)] = [], machine: Machine = flat_7) -> Job {
+// Takes points as in "0,200 100,200 100,170* 200,170", where a star marks a cast-off. Each of
+// `bands` is the first and the last of some forbidden rows.
+pub fn merino_job(points: Str, bands: [(Row, Row)] = [], machine: Machine = flat_7) -> Job {
   outline = points.words().map(word => read_point(word) else panic("a point is mistyped"))
-  Job { ..merino_job([(0, 0), (0, 0)], bands, machine), outline }
+  pattern = Pattern { forbidden_rows: bands.map(((from, to)) => RowRange { from, to }) }
+  Job { outline, swatch: merino, machine, pattern }
 }
 
 fn read_point(word: Str) -> Point? {
@@ -83,6 +76,11 @@ fn read_point(word: Str) -> Point? {
     width_mm: try json.try_decode<Length>(try width),
     cast_off: word.ends_with("*"),
   }
+}
+
+// A plan's rows, cast-on, final count and departure.
+pub fn summary(planned: Plan) -> (Int, Int, Int, Millimetres) {
+  (planned.rows, planned.cast_on, planned.final_stitches, planned.departure.mm)
 }
 
 // Writes instructions as in "3x[2x(6:1) 1x(8:1)] 1x(4:0)", where a step is "rows:change". A star

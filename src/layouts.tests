@@ -1,15 +1,15 @@
-import ./fixtures { marked_job }
+import ./fixtures { merino_job }
 
 fn laid_out(job: Job) -> Layout { layout_of(job, job.swatch.nearest_rows(job.top().height_mm)) }
 
 fn oversized(points: Str) -> (Int, Int)? {
-  job = marked_job(points)
+  job = merino_job(points)
   laid_out(job).oversized_step(job)
 }
 
 // The stitches that the lowest short part needs, and those that are possible.
 fn shortage(points: Str) -> (Int, Int)? {
-  job = marked_job(points)
+  job = merino_job(points)
   laid_out(job).short_part(job).map(short => (short.slope.needed, short.slope.possible))
 }
 
@@ -27,11 +27,11 @@ test "a part has only the rows that the spans beside it leave" {
 }
 
 test "a cast-off needs a permitted row" {
-  expect laid_out(marked_job("0,200 100,200 100,170* 200,170", [(1, 80)])) fails Slope {
+  expect laid_out(merino_job("0,200 100,200 100,170* 200,170", [(1, 80)])) fails Slope {
     needed: 9,
     possible: 0,
     ..,
   }
 
-  expect laid_out(marked_job("0,200 100,200 100,199* 200,199", [(1, 80)])).parts.size == 1
+  expect laid_out(merino_job("0,200 100,200 100,199* 200,199", [(1, 80)])).parts.size == 1
 }

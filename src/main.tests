@@ -3,10 +3,8 @@ import json
 import random
 import server/scenarios { checkpoint, reload_config, send_sigterm, start, wait, write_file }
 import ./departures { Departure }
-import ./fixtures { notation }
+import ./fixtures { notation, summary }
 import ./model { cast_off_steps, knit }
-import ./shaping { Plan }
-import ./swatch { Millimetres }
 import ./workstation {
   Request, catalog_json, error_for, plan_for, send, send_datagram, sleeve, with_server,
 }
@@ -97,10 +95,6 @@ test "each other refusal has a code of its own" {
     expect error_for(Request { outline: "0,100 400,100 300,100" }) == "bad_request"
     expect error_for(Request { ..sleeve, pattern: `{"forbiden_rows":[]}` }) == "bad_request"
   })
-}
-
-fn summary(planned: Plan) -> (Int, Int, Int, Millimetres) {
-  (planned.rows, planned.cast_on, planned.final_stitches, planned.departure.mm)
 }
 
 test "a set-in sleeve casts off at its underarm, if that's marked and the machine can" {

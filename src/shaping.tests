@@ -1,6 +1,6 @@
 import random
 import ./fixtures {
-  cotton, flat_12, flat_bed, marked_job, merino, notation, square, square_job, through,
+  cotton, flat_12, flat_bed, merino_job, merino, notation, square, square_job, through,
 }
 import ./machine { Machine }
 import ./model { cast_off_steps }
@@ -82,32 +82,32 @@ test "a piece has from 1 to 10,000 rows" {
 }
 
 test "a cast-off isn't counted with a decrease of the same size" {
-  job = marked_job("0,200 50,200 50,190 100,190 100,180* 150,180")
+  job = merino_job("0,200 50,200 50,190 100,190 100,180* 150,180")
   expect written(job) == "1x(20:-3) 1x(20:-3*) 1x(20:0)"
   expect plan(job).departure.mm == 0
 }
 
 test "a cast-off departs by how far its row is from its marks, and not sideways" {
-  expect plan(marked_job("0,200 101,200 101,190* 200,190")).departure
+  expect plan(merino_job("0,200 101,200 101,190* 200,190")).departure
     == Departure { mm: 1, from_row: 40, to_row: 40 }
 
   // A level step at height 0 is below the knitting, but a cast-off has to wait for a row.
-  expect plan(marked_job("0,200 0,190* 200,190")).departure
+  expect plan(merino_job("0,200 0,190* 200,190")).departure
     == Departure { mm: 5, from_row: 2, to_row: 2 }
 }
 
 test "two cast-offs that share a row make one step" {
-  expect written(marked_job("0,200 99,200 99,197* 101,197 101,190* 200,190"))
+  expect written(merino_job("0,200 99,200 99,197* 101,197 101,190* 200,190"))
     == "1x(40:-3*) 1x(40:0)"
 }
 
 test "marks that would remove nothing change nothing" {
-  expect plan(marked_job("0,200 101,201 102,198.5* 200,180"))
-    == plan(marked_job("0,200 101,201 102,198.5 200,180"))
+  expect plan(merino_job("0,200 101,201 102,198.5* 200,180"))
+    == plan(merino_job("0,200 101,201 102,198.5 200,180"))
 }
 
 test "a cast-off in a piece with no permitted row is too steep, with any tolerance" {
-  job = marked_job("0,200 100,200 100,170* 200,170", [(1, 80)])
+  job = merino_job("0,200 100,200 100,170* 200,170", [(1, 80)])
   expect plan(job) fails :out_of_rows(Slope { needed: 9, possible: 0, .. })
   expect plan(job, 10_000) fails :out_of_rows(Slope { needed: 9, possible: 0, .. })
 }
@@ -115,17 +115,17 @@ test "a cast-off in a piece with no permitted row is too steep, with any toleran
 test "a line in two spans is measured from the cast-off that's next to it" {
   machine = Machine { ..flat_12, max_increase: 10, max_decrease: 10, max_cast_off: 40 }
   points = "0,200 100,200 100,190* 105,190 105,170* 110,140 115,170 200,170"
-  job = marked_job(points, [(20, 45)], machine)
+  job = merino_job(points, [(20, 45)], machine)
   expect notation(plan(job, 30).instructions) == "1x(46:-9*) 1x(34:0)"
   expect plan(job, 30).departure == Departure { mm: 30, from_row: 20, to_row: 46 }
 }
 
 test "of a step and a line in its span that depart alike, the one with the lower rows is named" {
   machine = Machine { ..flat_12, max_cast_off: 40 }
-  notched = marked_job("0,200 100,200 100,170* 110,150 120,170 200,170", [(30, 47)], machine)
+  notched = merino_job("0,200 100,200 100,170* 110,150 120,170 200,170", [(30, 47)], machine)
   expect plan(notched, 20).departure == Departure { mm: 20, from_row: 30, to_row: 48 }
 
-  bulging = marked_job("0,200 100,200 110,220 120,200 120,170* 200,170", [(41, 60)], machine)
+  bulging = merino_job("0,200 100,200 110,220 120,200 120,170* 200,170", [(41, 60)], machine)
   expect plan(bulging, 20).departure == Departure { mm: 20, from_row: 40, to_row: 40 }
 }
 
@@ -136,7 +136,7 @@ test "a cast-off between the widths of two whole counts removes just their diffe
   for repeats in 1..40 {
     narrow = pattern.edge_stitches + repeats * pattern.repeat
     (from, to) = (width_for(swatch, narrow + 8), width_for(swatch, narrow))
-    job = Job { ..marked_job("0,{from} 380,{from} 380,{to}* 500,{to}"), swatch, pattern }
+    job = Job { ..merino_job("0,{from} 380,{from} 380,{to}* 500,{to}"), swatch, pattern }
     expect cast_off_steps(plan(job)).map(step => step.1) == [8]
   }
 }
@@ -151,14 +151,14 @@ test "a round neck gets a plan if its marks stop at the first line that's too ge
   for _ in 0..500 {
     (depth, width) = (60 + rng.below(60), 60 + rng.below(40))
     neck = round_neck(depth, width, lines: 6 + rng.below(19))
-    _ = plan(marked_job(neck.join(" "))) catch refusal {
+    _ = plan(merino_job(neck.join(" "))) catch refusal {
       expect refusal is :squeezed(_)
       squeezed_count += 1
     }
 
     gentle = neck[2..].find_where(point => not point.ends_with("*")) else panic("it ends upright")
     (flat, steep) = (neck[..2 + gentle].join(" "), neck[2 + gentle..].join(" "))
-    expect plan(marked_job("{flat} {steep.replace("*", "")}")).departure.mm < 10
+    expect plan(merino_job("{flat} {steep.replace("*", "")}")).departure.mm < 10
   }
 
   expect squeezed_count > 10

@@ -36,9 +36,9 @@ test "the halves don't share the odd needle of a bed" {
 }
 
 test "a whole piece is too wide before it's too steep or out of tolerance, but not too short" {
-  expect plan_both_edges(merino_job([(0, 500), (10, 600)])) fails :too_wide(_, 360)
-  expect plan_both_edges(merino_job([(0, 500), (400, 600)]), 0) fails :too_wide(_, 360)
-  expect plan_both_edges(merino_job([(0, 600), (1, 600)])) fails :too_short
+  expect plan_both_edges(merino_job("0,500 10,600")) fails :too_wide(_, 360)
+  expect plan_both_edges(merino_job("0,500 400,600"), 0) fails :too_wide(_, 360)
+  expect plan_both_edges(merino_job("0,600 1,600")) fails :too_short
 }
 
 fn refusal_for_size(job: Job) -> Refusal? {

@@ -1,6 +1,6 @@
 // Judges edges that turn back from the knitter's side, by trying every way of knitting them.
 import random
-import ./fixtures { flat_bed, forbidding, line, marked_job, square_job }
+import ./fixtures { flat_bed, forbidding, line, merino_job, square_job }
 import ./job { Job }
 import ./machine { Machine }
 import ./model { can_change }
@@ -106,6 +106,6 @@ test "a traced edge that wavers by less than a stitch is knitted straight, even 
 
 test "teeth are judged within their own part, and a cast-off isn't the side of one" {
   teeth = "0,200 50,200 50,100* 52.5,104 55,100 57.5,104 60,100 62.5,104 65,100 67.5,104 100,104"
-  expect plan(marked_job(teeth)) fails :too_crowded(_)
-  expect plan(marked_job("0,100 50,120 50,100* 100,120 100,100* 150,120")).final_stitches == 36
+  expect plan(merino_job(teeth)) fails :too_crowded(_)
+  expect plan(merino_job("0,100 50,120 50,100* 100,120 100,100* 150,120")).final_stitches == 36
 }

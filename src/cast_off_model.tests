@@ -1,8 +1,7 @@
 // A slow model of cast-offs, which tries every row for each repeat. It calls none of the planner's
 // helpers. Heights are multiplied by the swatch's rows, and widths by its stitches.
+import ./counting_model { is_permitted, rows_for, stitches_for }
 import ./job { Job }
-import ./model { is_permitted }
-import ./verdicts { rows_for, stitches_for }
 
 // A cast-off's first and last points, the stitches that it's reached with, the row for each of its
 // repeats, widest first, and its span.

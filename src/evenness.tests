@@ -1,11 +1,12 @@
 // Checks that a gentle, even slope never has a double step where two single ones would fit closer.
 import random
 import ./cast_off_model { cuts_of, is_in_span }
+import ./counting_model { is_permitted, rows_for }
 import ./draws { banded_job, cast_off_job, gentle_job, random_job, varied_job }
 import ./fixtures { cotton, flat_12, merino_job, summary }
-import ./model { cast_off_steps, distance, in_ticks, is_permitted, knit, widths_beside }
+import ./model { cast_off_steps, distance, in_ticks, knit, widths_beside }
 import ./shaping { Plan, plan }
-import ./verdicts { is_sure_corner, rows_for }
+import ./verdicts { is_sure_corner }
 
 // The row and the change of each step that isn't a cast-off.
 fn ordinary_steps(planned: Plan) -> List<(Int, Int)> {

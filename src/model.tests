@@ -4,8 +4,10 @@ import random
 import ./cast_off_model {
   Cut, casts_off_its_repeats, count_for_line, cuts_of, is_in_span, step_departure, steps_of,
 }
+import ./counting_model { can_change }
 import ./departures { Departure }
 import ./draws { cast_off_job, notched_job, random_job, varied_job }
+import ./instructions { Run }
 import ./job { Job }
 import ./machine { Machine }
 import ./outline { Point }
@@ -17,19 +19,25 @@ const float_error = 0.000_001
 
 fn float(length: Millimetres) -> F64 { F64(length.units) / 100.0 }
 
+// The steps in the order that they're worked, each written out as a run of one.
+fn worked_steps(planned: Plan) -> List<Run> {
+  var steps = List<Run>()
+  for instruction in planned.instructions {
+    for _ in 0..instruction.times {
+      for run in instruction.runs { steps.grow_by(run.times, Run { ..run, times: 1 }) }
+    }
+  }
+
+  steps
+}
+
 // The stitches that each row is knitted with, and then the final count.
 pub fn knit(planned: Plan) -> List<Int> {
   var counts = List<Int>(), stitches = planned.cast_on
-  for instruction in planned.instructions {
-    for _ in 0..instruction.times {
-      for run in instruction.runs {
-        for _ in 0..run.times {
-          counts.grow_by(run.rows, stitches)
-          stitches += run.change
-          if planned.both_edges { stitches += run.change }
-        }
-      }
-    }
+  for step in worked_steps(planned) {
+    counts.grow_by(step.rows, stitches)
+    stitches += step.change
+    if planned.both_edges { stitches += step.change }
   }
 
   counts + [stitches]
@@ -38,15 +46,9 @@ pub fn knit(planned: Plan) -> List<Int> {
 // The row and the stitches of each step that casts off.
 pub fn cast_off_steps(planned: Plan) -> List<(Int, Int)> {
   var steps = List<(Int, Int)>(), row = 0
-  for instruction in planned.instructions {
-    for _ in 0..instruction.times {
-      for run in instruction.runs {
-        for _ in 0..run.times {
-          row += run.rows
-          if run.cast_off { steps.push((row, -run.change)) }
-        }
-      }
-    }
+  for step in worked_steps(planned) {
+    row += step.rows
+    if step.cast_off { steps.push((row, -step.change)) }
   }
 
   steps
@@ -129,23 +131,6 @@ fn departure_in_spans(job: Job, cuts: [Cut], row: Int) -> F64? {
   }
 
   furthest
-}
-
-pub fn is_permitted(job: Job, row: Int) -> Bool {
-  for range in job.pattern.forbidden_rows {
-    for forbidden in range.from..=range.to by range.interval {
-      if forbidden == row { return false }
-    }
-  }
-
-  row % job.machine.shaping_interval == 0
-}
-
-pub fn can_change(job: Job, row: Int, change: Int) -> Bool {
-  if change == 0 { return true }
-  is_permitted(job, row)
-    and change % job.pattern.repeat == 0
-    and -job.machine.max_decrease <= change <= job.machine.max_increase
 }
 
 // Every count that can follow a row of that many stitches.
@@ -295,7 +280,7 @@ test "notches, bulges and level steps in spans are measured as the model measure
 }
 
 // Whether no line is steeper than the machine's largest step of whole repeats on every shaping row.
-fn is_gentle(job: Job) -> Bool {
+fn keeps_to_the_rate(job: Job) -> Bool {
   row_height = float(job.swatch.washed_height_mm) / F64(job.swatch.rows)
   for i in 1..job.outline.size {
     gain = float(job.outline[i].width_mm) - float(job.outline[i - 1].width_mm)
@@ -311,8 +296,8 @@ fn is_gentle(job: Job) -> Bool {
 }
 
 // These have few turns. Many close together can run out of rows however gentle each slope is.
-test "with no forbidden rows, a gentle outline is never called too steep" {
-  var rng = random.new(2), gentle_count = 0
+test "with no forbidden rows, an outline within the machine's rate is never called too steep" {
+  var rng = random.new(2), checked_count = 0
   for _ in 0..5000 {
     drawn = random_job(edit rng)
 
@@ -324,12 +309,12 @@ test "with no forbidden rows, a gentle outline is never called too steep" {
       pattern: Pattern { ..drawn.pattern, forbidden_rows: [] },
     }
 
-    if not is_gentle(job) { continue }
-    gentle_count += 1
+    if not keeps_to_the_rate(job) { continue }
+    checked_count += 1
     _ = plan(job) catch refusal { expect refusal is not :too_steep(_) | :too_crowded(_) }
   }
 
-  expect gentle_count > 500
+  expect checked_count > 500
 }
 
 test "measurements of any size get a plan or a refusal" (

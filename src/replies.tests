@@ -3,6 +3,7 @@
 import json { Node }
 import random
 import server/scenarios
+import ./counting_model { rows_for, stitches_for }
 import ./departures { Departure }
 import ./draws { cast_off_job, notched_job, random_job, varied_job }
 import ./instructions { Instruction, Run }
@@ -12,7 +13,7 @@ import ./outline { Point }
 import ./shaping { Plan }
 import ./slopes { Slope }
 import ./swatch { Length, Millimetres }
-import ./verdicts { check_nothing_to_refuse, check_refusal, rows_for, stitches_for }
+import ./verdicts { check_nothing_to_refuse, check_refusal }
 import ./workstation { object, send_datagram, with_catalog }
 
 with scenarios

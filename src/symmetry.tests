@@ -1,11 +1,11 @@
 import random
+import ./counting_model { rows_for, stitches_for }
 import ./draws { banded_job, cast_off_job, random_job, varied_job }
 import ./fixtures { flat_bed, merino_job, notation, square_job }
 import ./machine { Machine }
 import ./model { knit }
 import ./outline { Point }
 import ./pattern { Pattern }
-import ./verdicts { rows_for, stitches_for }
 
 test "each half has its own edge stitches, and is rounded by itself" {
   pattern = Pattern { repeat: 3, edge_stitches: 2 }

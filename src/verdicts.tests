@@ -2,41 +2,16 @@
 // each row in turn. It calls none of the planner's helpers.
 import random
 import ./cast_off_model { Cut, cuts_of, is_in_span, steps_of }
+import ./counting_model { can_change, is_permitted, rows_for, stitches_for }
 import ./draws { cast_off_job, random_job, varied_job }
 import ./fixtures { line, square_job }
 import ./job { Job }
 import ./machine { Machine }
-import ./model { can_change, is_permitted }
 import ./outline { Point }
 import ./pattern { Pattern, RowRange }
 import ./shaping { Refusal, plan }
 import ./slopes { Slope }
 import ./swatch { Length }
-
-// The nearest of `first`, `first + step` and so on to `numerator / denominator`. A tie goes up.
-fn nearest(numerator: Int, denominator: Int, first: Int, step: Int) -> Int {
-  var count = first
-  while count * denominator > numerator { count -= step }
-  while (count + step) * denominator - numerator <= numerator - count * denominator {
-    count += step
-  }
-
-  count
-}
-
-pub fn rows_for(job: Job) -> Int {
-  height = job.outline[job.outline.size - 1].height_mm
-  nearest(height.units * job.swatch.rows, job.swatch.washed_height_mm.units, 0, 1)
-}
-
-pub fn stitches_for(job: Job, point: Point) -> Int {
-  nearest(
-    point.width_mm.units * job.swatch.stitches,
-    job.swatch.washed_width_mm.units,
-    job.pattern.edge_stitches,
-    job.pattern.repeat,
-  )
-}
 
 fn is_too_narrow(job: Job, point: Point) -> Bool {
   stitches_for(job, point) < max(job.pattern.edge_stitches, 1)
@@ -44,7 +19,8 @@ fn is_too_narrow(job: Job, point: Point) -> Bool {
 
 fn is_too_wide(job: Job, point: Point) -> Bool { stitches_for(job, point) > job.machine.needles }
 
-// The stitches that a slope needs, and how many it gets by each of NOTES.md's two rules.
+// The stitches that a slope needs, and how many it gets at the machine's rate and on its
+// permitted rows.
 data Budget { needed: Int, at_full_rate: Int, on_permitted_rows: Int }
 
 fn largest_step(job: Job, change: Int) -> Int {

@@ -1,9 +1,9 @@
 // Judges edges that turn back from the knitter's side, by trying every way of knitting them.
 import random
+import ./counting_model { can_change }
 import ./fixtures { flat_bed, forbidding, line, merino_job, square_job }
 import ./job { Job }
 import ./machine { Machine }
-import ./model { can_change }
 import ./pattern { Pattern, RowRange }
 import ./shaping { plan }
 import ./slopes { Slope }

@@ -58,6 +58,12 @@ pub data Request {
 
 pub const sleeve = Request { outline: "0,120 400,187" }
 
+// A pattern with bands of forbidden rows, each given by its first row and its last.
+pub fn banded_pattern(bands: [(Int, Int)]) -> Text {
+  ranges = bands.map(((from, to)) => object([("from", "{from}"), ("to", "{to}")]))
+  object([("forbidden_rows", "[{ranges.join(",")}]")])
+}
+
 // Leaves out the fields that have no value.
 pub fn object(fields: [(Str, Text?)]) -> Text {
   written = fields.filter_map(((name, value)) => "\"{name}\":{try value}")

@@ -2,7 +2,7 @@
 import server/scenarios
 import ../fixtures { summary }
 import ../model { cast_off_steps, knit }
-import ../workstation { Request, error_for, plan_for, send, sleeve, with_server }
+import ../workstation { Request, banded_pattern, error_for, plan_for, send, sleeve, with_server }
 
 with scenarios
 
@@ -66,7 +66,7 @@ test "a tolerance applies to each edge by itself" {
   with_server(() => {
     banded = Request {
       outline: "0,200 101,200 101,170* 200,170",
-      pattern: `{"forbidden_rows":[{"from":37,"to":44}]}`,
+      pattern: banded_pattern([(37, 44)]),
       both_edges: "true",
     }
 
@@ -86,6 +86,26 @@ test "a whole piece that's too steep is told what one edge needs" {
       `"slope":{"from":{"height_mm":100.00,"width_mm":200.00},`
         + `"to":{"height_mm":100.00,"width_mm":170.00},"needed":9,"possible":3}`
     )
+  })
+}
+
+test "a whole gentle slope has single decreases to its end" {
+  with_server(() => {
+    whole = plan_for(Request { outline: "0,135 168,44", both_edges: "true" })
+    expect summary(whole) == (67, 82, 26, 4.38)
+
+    counts = knit(whole)
+    rows = List.filled_by(67, i => i + 1).filter(row => counts[row] != counts[row - 1])
+    expect rows.size == 28 and rows.last_items(2) == [64, 66]
+    expect rows.all(row => counts[row] == counts[row - 1] - 2)
+  })
+}
+
+test "a whole neck gets the same refusal and hint as its half" {
+  with_server(() => {
+    half = Request { outline: "0,171 479,171 489,141* 493,138 500,130* 580,104" }
+    expect send(half).contains("try removing the later one's marks")
+    expect send(Request { ..half, both_edges: "true" }) == send(half)
   })
 }
 

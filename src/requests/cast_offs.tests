@@ -4,7 +4,7 @@ import server/scenarios
 import ../departures { Departure }
 import ../fixtures { notation, summary }
 import ../model { cast_off_steps, knit }
-import ../workstation { Request, error_for, plan_for, send, sleeve, with_server }
+import ../workstation { Request, banded_pattern, error_for, plan_for, send, sleeve, with_server }
 
 with scenarios
 
@@ -83,7 +83,7 @@ test "a cast-off goes on the nearest row, and its departure is named by that row
 
 test "forbidden rows move a cast-off, as far as the tolerance allows" {
   with_server(() => {
-    banded = Request { outline: underarm, pattern: `{"forbidden_rows":[{"from":37,"to":44}]}` }
+    banded = Request { outline: underarm, pattern: banded_pattern([(37, 44)]) }
     expect cast_off_steps(plan_for(banded)) == [(36, 9)]
     expect plan_for(banded).departure == Departure { mm: 11, from_row: 36, to_row: 36 }
     expect error_for(Request { ..banded, tolerance_mm: "10" }) == "out_of_tolerance"
@@ -118,7 +118,7 @@ fn refused_departure(request: Request) -> Departure {
 
 test "a notch in a span is measured from the last count of the cast-off before it" {
   with_server(() => {
-    band = `{"forbidden_rows":[{"from":30,"to":47}]}`
+    band = banded_pattern([(30, 47)])
     notched = Request {
       outline: "0,200 100,200 100,170* 110,120 120,170 200,170",
       machine: "casting-off",
@@ -145,7 +145,7 @@ test "a notch in a span is measured from the last count of the cast-off before i
 
 test "a bulge in a span is measured from the first count of the cast-off after it" {
   with_server(() => {
-    band = `{"forbidden_rows":[{"from":41,"to":60}]}`
+    band = banded_pattern([(41, 60)])
     bulging = Request {
       outline: "0,200 100,200 110,240 120,200 120,170* 200,170",
       machine: "casting-off",
@@ -158,6 +158,21 @@ test "a bulge in a span is measured from the first count of the cast-off after i
     planned = plan_for(Request { ..bulging, tolerance_mm: "40" })
     expect summary(planned) == (80, 60, 51, 40) and planned.departure == bulge
     expect notation(planned.instructions) == "1x(40:-9*) 1x(40:0)"
+  })
+}
+
+test "an unmarked level step in a span is measured from the cast-off's last count" {
+  with_server(() => {
+    stepped = Request {
+      outline: "0,200 100,200 100,170* 105,170 105,159 140,170 200,170",
+      pattern: banded_pattern([(34, 43)]),
+    }
+
+    step = Departure { mm: 11, from_row: 33, to_row: 44 }
+    planned = plan_for(Request { ..stepped, tolerance_mm: "11" })
+    expect summary(planned) == (80, 60, 51, 11) and planned.departure == step
+    expect cast_off_steps(planned) == [(44, 9)]
+    expect refused_departure(Request { ..stepped, tolerance_mm: "10.99" }) == step
   })
 }
 

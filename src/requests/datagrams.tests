@@ -2,7 +2,7 @@
 import json
 import random
 import server/scenarios
-import ../workstation { Request, error_for, send, send_datagram, with_server }
+import ../workstation { Request, error_for, send, send_datagram, sleeve, with_server }
 
 with scenarios
 
@@ -13,6 +13,13 @@ test "a datagram that isn't a request gets no reply" {
     }
 
     expect send_datagram("SHAPE {"x".repeat(65)} 1") == ""
+  })
+}
+
+test "a reply has its request's id, which can be 64 letters, digits and signs" {
+  with_server(() => {
+    id = "aZ09-_.x".repeat(8)
+    expect send(Request { ..sleeve, id }) == "OK {id} {send(sleeve).trim_prefix("OK 1 ")}"
   })
 }
 

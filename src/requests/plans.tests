@@ -1,6 +1,6 @@
 // What a workstation gets for one edge that has no cast-off.
 import server/scenarios
-import ../workstation { Request, send, sleeve, with_server }
+import ../workstation { Request, banded_pattern, error_for, send, sleeve, with_server }
 
 with scenarios
 
@@ -43,13 +43,20 @@ test "a line across forbidden rows gets the same plan as 2, 11 or 41 points" {
   with_server(() => {
     replies = [2, 11, 41].map(count => {
       points = List.filled_by(count, i => "{400 * i / (count - 1)},{100 + 80 * i / (count - 1)}")
-      send(Request {
-        outline: points.join(" "),
-        pattern: `{"forbidden_rows":[{"from":41,"to":52}]}`,
-      })
+      send(Request { outline: points.join(" "), pattern: banded_pattern([(41, 52)]) })
     })
 
     expect replies[0].starts_with("OK 1 ") and replies[0].contains(`"departure":{"mm":3.67,`)
     expect replies[1] == replies[0] and replies[2] == replies[0]
+  })
+}
+
+test "a pattern can have 1,000 forbidden ranges, and those above the piece change nothing" {
+  with_server(() => {
+    most = banded_pattern(List.filled(1000, (161, 10_000)))
+    expect send(Request { ..sleeve, pattern: most }) == send(sleeve)
+
+    too_many = banded_pattern(List.filled(1001, (161, 10_000)))
+    expect error_for(Request { ..sleeve, pattern: too_many }) == "bad_request"
   })
 }

@@ -9,7 +9,7 @@ import ./fit
 import ./instructions { Step }
 import ./job { Job }
 import ./layouts { Layout }
-import ./outline { Part, Point, Span, Stretch, rows_below, span_at, top_row }
+import ./outline { Part, Point, Stretch, Widths, rows_below, top_row, widths_at }
 import ./pattern
 import ./steps {
   counts_around_row, each_part_is_knitted, has_counts, knits_fits, knits_part, stitches_in_row,
@@ -187,7 +187,7 @@ pub fn largest(job: Job, layout: Layout, fits: [Fitted], repeats: [Int]) -> Depa
     furthest = further(furthest, sideways(job, fits[at + 1].stretches, fits[at + 1].repeats))
   }
 
-  further(furthest, in_spans(job, layout)) else panic("the final count is above every span")
+  further(furthest, in_spans(job, layout)) else panic("the final count is above every widths")
 }
 
 // Of two that are equal, it's the one whose rows are lower.
@@ -216,9 +216,9 @@ fn sideways(job: Job, stretches: [Stretch], repeats: [Int]) -> Departure? {
   }
 
   departures = List.filled_by(stretches.size, i => {
-    Stretch { from_row, to_row, span, .. } = stretches[i]
+    Stretch { from_row, to_row, widths, .. } = stretches[i]
     Departure {
-      mm: job.swatch.width_in_mm(span.departure(job.width_of(repeats[i]))),
+      mm: job.swatch.width_in_mm(widths.departure(job.width_of(repeats[i]))),
       from_row,
       to_row,
     }
@@ -297,9 +297,9 @@ fn of_line(job: Job, layout: Layout, next: Int, overlap: Overlap) -> Departure? 
   (start, end) = (max(low, overlap.bottom), min(high, overlap.top))
   if start > end or (start == end and low != high) { return none }
   (above_start, below_end) = if low == high {
-    (to.span(job.swatch), from.span(job.swatch))
+    (to.widths(job.swatch), from.widths(job.swatch))
   } else {
-    (span_at(job.outline, job.swatch, next, start), span_at(job.outline, job.swatch, next, end))
+    (widths_at(job.outline, job.swatch, next, start), widths_at(job.outline, job.swatch, next, end))
   }
 
   repeats = job.repeats_at(job.outline[overlap.point])
@@ -320,17 +320,18 @@ fn of_line(job: Job, layout: Layout, next: Int, overlap: Overlap) -> Departure? 
 }
 
 // A sideways departure is named by all the rows from one permitted row to the next.
-fn beside_row(job: Job, layout: Layout, row: Int, span: Span, repeats: Int) -> Departure {
+fn beside_row(job: Job, layout: Layout, row: Int, widths: Widths, repeats: Int) -> Departure {
   proved require can_measure_spans(job, layout) and 1 <= row <= layout.rows + 1
   claim result.names(layout.rows, row)
   claim every hundredths: Int {
-    covers(job, span, repeats, hundredths * job.swatch.stitches) == (result.mm.units <= hundredths)
+    covers(job, widths, repeats, hundredths * job.swatch.stitches)
+      == (result.mm.units <= hundredths)
   }
 
   Layout { shaping_rows, rows, .. } = layout
   at = shaping_rows.partition_point(shaping_row => shaping_row < row)
   Departure {
-    mm: job.swatch.width_in_mm(span.departure(job.width_of(repeats))),
+    mm: job.swatch.width_in_mm(widths.departure(job.width_of(repeats))),
     from_row: min((shaping_rows.get(at - 1) else 0) + 1, rows),
     to_row: shaping_rows.get(at) else rows,
   }
@@ -389,7 +390,7 @@ fn of_step(
 
   if cast_off.removes(at) == 0 { return none }
   row = shaping_rows[at]
-  removed = Span { narrowest: job.width_of(repeats[at + 1]), widest: job.width_of(repeats[at]) }
+  removed = Widths { narrowest: job.width_of(repeats[at + 1]), widest: job.width_of(repeats[at]) }
   ticks = distance_to_marks(job, cast_off.marks, removed, row * job.swatch.row_ticks())
   proof distance_decides(job, shaping_rows, cast_off, repeats, at, removed, ticks)
   Departure { mm: job.swatch.height_in_mm(try ticks), from_row: row, to_row: row }
@@ -397,7 +398,7 @@ fn of_step(
 
 // The most ticks by which marked lines lie above or below a height, across some widths. Returns
 // none if they have none of those widths.
-fn distance_to_marks(job: Job, marks: Marks, widths: Span, height: Int) -> Int? {
+fn distance_to_marks(job: Job, marks: Marks, widths: Widths, height: Int) -> Int? {
   proved require marks.are_of(job) and 0 <= height <= max_height_ticks
   claim never panics
   claim is_distance_to(job, marks.first, marks.last, widths, height, result)

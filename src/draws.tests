@@ -196,7 +196,7 @@ pub fn cast_off_job(edit rng: Rng) -> Job {
 }
 
 // Has short lines that go in and out around its cast-offs, in a band of forbidden rows that
-// stretches their spans. Its lengths are whole or half counts, so many ends meet and figures tie.
+// lengthens their spans. Its lengths are whole or half counts, so many ends meet and figures tie.
 pub fn notched_job(edit rng: Rng) -> Job {
   var points = List<Point>(), height = 0, width = 10_000
   for _ in 0..3 + rng.below(8) {

@@ -88,7 +88,7 @@ pub fn fit_part(job: Job, layout: Layout, slopes: [GentleSlope], part: Part) -> 
   stretches = stretches_of(job.outline, job.swatch, layout.shaping_rows, layout.rows, part)
   proof can_be_fitted(job, layout.shaping_rows, layout.rows, part, stretches)
   proof can_be_refined(job, layout.shaping_rows, layout.rows, part, stretches)
-  proof spans_fit_the_outline(job, layout.shaping_rows, layout.rows, part, stretches)
+  proof widths_fit_the_outline(job, layout.shaping_rows, layout.rows, part, stretches)
   var repeats = fit.closest_repeats(job, ends, stretches)
   refine(job, stretches, edit repeats)
   share_steps(job, stretches, slopes, edit repeats)

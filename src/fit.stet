@@ -4,7 +4,7 @@
 // the last count. Those ranges are a *corridor*. We search for the narrowest one, and walk up it.
 // That settles only the largest departure, and refinement.stet then fits the rest of the edge.
 import ./job { Job }
-import ./outline { Span, Stretch }
+import ./outline { Stretch, Widths }
 
 data Range { low: Int, high: Int }
 
@@ -22,17 +22,17 @@ pub spec fn furthest(job: Job) -> Int {
 
 pub spec fn fit_the_bed(job: Job, stretches: [Stretch]) -> Bool {
   every stretch in stretches {
-    0 <= stretch.span.narrowest <= stretch.bottom_width <= stretch.span.widest <= furthest(job)
+    0 <= stretch.widths.narrowest <= stretch.bottom_width <= stretch.widths.widest <= furthest(job)
   }
 }
 
-// Whether all of a span's widths round to at most that many repeats.
-pub spec fn rounds_within(job: Job, span: Span, repeats: Int) -> Bool {
-  2 * span.widest < job.exact_width(repeats) + job.exact_width(repeats + 1)
+// Whether all of these widths round to at most that many repeats.
+pub spec fn rounds_within(job: Job, widths: Widths, repeats: Int) -> Bool {
+  2 * widths.widest < job.exact_width(repeats) + job.exact_width(repeats + 1)
 }
 
 pub spec fn fit_the_outline(job: Job, stretches: [Stretch]) -> Bool {
-  every stretch in stretches { rounds_within(job, stretch.span, job.widest_repeats()) }
+  every stretch in stretches { rounds_within(job, stretch.widths, job.widest_repeats()) }
 }
 
 // Whether that many steps are enough to get from one end to the other.
@@ -160,7 +160,7 @@ fn corridor(job: Job, ends: Ends, stretches: [Stretch], departure: Int) -> List<
           })
     }
 
-    near = repeats_within(job, stretches[at].span, departure)
+    near = repeats_within(job, stretches[at].widths, departure)
     range = Range { low: max(near.low, can_finish.low), high: min(near.high, can_finish.high) }
     if range.low > range.high { return none }
     ranges[at] = range
@@ -170,9 +170,9 @@ fn corridor(job: Job, ends: Ends, stretches: [Stretch], departure: Int) -> List<
   if ranges[0].low <= ends.first <= ranges[0].high { ranges } else { none }
 }
 
-// The counts that fit the bed, and are no further than `departure` from any width in the span.
-fn repeats_within(job: Job, span: Span, departure: Int) -> Range {
-  proved require 0 <= span.narrowest <= span.widest <= furthest(job)
+// The counts that fit the bed, and are no further than `departure` from any of the widths.
+fn repeats_within(job: Job, widths: Widths, departure: Int) -> Range {
+  proved require 0 <= widths.narrowest <= widths.widest <= furthest(job)
     and 0 <= departure <= furthest(job)
   claim result.low >= job.pattern.fewest_repeats()
     and result.high <= job.pattern.most_repeats(job.machine)
@@ -181,14 +181,14 @@ fn repeats_within(job: Job, span: Span, departure: Int) -> Range {
       and result.high == job.pattern.most_repeats(job.machine)
   }
 
-  claim if rounds_within(job, span, job.widest_repeats()) and result.low <= result.high {
+  claim if rounds_within(job, widths, job.widest_repeats()) and result.low <= result.high {
     result.low <= max(job.widest_repeats(), job.pattern.fewest_repeats())
   }
 
   edge_width = job.width_of(0)
   repeat_width = job.pattern.repeat * job.swatch.stitch_ticks()
-  fewest = (span.widest - departure - edge_width).ceil_div(repeat_width)
-  most = (span.narrowest + departure - edge_width).floor_div(repeat_width)
+  fewest = (widths.widest - departure - edge_width).ceil_div(repeat_width)
+  most = (widths.narrowest + departure - edge_width).floor_div(repeat_width)
   Range {
     low: max(fewest, job.pattern.fewest_repeats()),
     high: min(most, job.pattern.most_repeats(job.machine)),

@@ -54,18 +54,18 @@ pub spec fn Part.has_its_rows(self, swatch: Swatch, shaping_rows: [Int], rows: I
     and if @bottom < @top { @start <= @end } else { @end <= @start <= @end + 1 }
 }
 
-// The least and the greatest width of a part of an outline, in ticks, rounded outward.
-pub data Span { narrowest: Int, widest: Int }
+// The least and the greatest width of a piece of an outline, in ticks, rounded outward.
+pub data Widths { narrowest: Int, widest: Int }
 
-fn Span.with_span(self, other: Span) -> Span {
-  Span { narrowest: min(@narrowest, other.narrowest), widest: max(@widest, other.widest) }
+fn Widths.including(self, other: Widths) -> Widths {
+  Widths { narrowest: min(@narrowest, other.narrowest), widest: max(@widest, other.widest) }
 }
 
-// How far a straight edge of this width gets from that part of the outline.
-pub fn Span.departure(self, width: Int) -> Int { max(width - @narrowest, @widest - width) }
+// How far a straight edge of this width gets from that piece of the outline.
+pub fn Widths.departure(self, width: Int) -> Int { max(width - @narrowest, @widest - width) }
 
 // Rows in which the stitch count can't change, and the outline's widths beside them.
-pub data Stretch { from_row: Int, to_row: Int, bottom_width: Int, span: Span }
+pub data Stretch { from_row: Int, to_row: Int, bottom_width: Int, widths: Widths }
 
 // Stretch `i` has the rows above `rows_below` and up to `top_row`. The last has one row more than
 // the piece, for the final count.
@@ -75,7 +75,7 @@ pub spec fn top_row(shaping_rows: [Int], rows: Int, i: Int) -> Int {
   shaping_rows.get(i) else rows + 1
 }
 
-spec fn Span.between(self, bottom: Int, top: Int) -> Window {
+spec fn Widths.between(self, bottom: Int, top: Int) -> Window {
   Window { bottom, top, narrowest: @narrowest, widest: @widest }
 }
 
@@ -97,11 +97,11 @@ pub spec fn Part.window(
   }
 }
 
-pub spec fn Span.window(self, swatch: Swatch, part: Part, below: Int, top: Int) -> Window {
+pub spec fn Widths.window(self, swatch: Swatch, part: Part, below: Int, top: Int) -> Window {
   part.window(swatch, below, top, @narrowest, @widest)
 }
 
-// Whether each of a part's stretches names its rows, and spans just the widths that the outline
+// Whether each of a part's stretches names its rows, and has just the widths that the outline
 // takes beside them, at the part's heights.
 pub spec fn are_stretches_of(
   outline: Outline,
@@ -134,7 +134,7 @@ pub spec fn Stretch.is_beside(
 ) -> Bool {
   @from_row == min(below + 1, rows)
     and @to_row == min(top, rows)
-    and @span.window(swatch, part, below, top).just_holds(swatch, outline)
+    and @widths.window(swatch, part, below, top).just_holds(swatch, outline)
 }
 
 // Cuts a part after each shaping row. A piece's last stretch has the final stitch count. If the
@@ -151,7 +151,7 @@ pub fn stretches_of(
   proved require part.bottom < part.top and part.has_its_rows(swatch, shaping_rows, rows)
   claim never panics
   claim every stretch in result {
-    stretch.span.narrowest <= stretch.bottom_width <= stretch.span.widest
+    stretch.widths.narrowest <= stretch.bottom_width <= stretch.widths.widest
   }
 
   claim are_stretches_of(outline, swatch, shaping_rows, rows, part, result)
@@ -162,19 +162,19 @@ pub fn stretches_of(
 
     // The outline may end up to half a row above the last row.
     top = if at == shaping_rows.size { rows + 1 } else { shaping_rows[at] }
-    (bottom_width, span) = widths_between(
+    (bottom_width, widths) = widths_between(
       outline,
       swatch,
       max(below * swatch.row_ticks(), part.bottom),
       min(top * swatch.row_ticks(), part.top),
     )
-    Stretch { from_row: min(below + 1, rows), to_row: min(top, rows), bottom_width, span }
+    Stretch { from_row: min(below + 1, rows), to_row: min(top, rows), bottom_width, widths }
   })
 }
 
-// Returns the width at `bottom`, and the span from there to `top`. A level step at exactly either
+// Returns the width at `bottom`, and the widths from there to `top`. A level step at exactly either
 // height counts only with the width on this side of it.
-fn widths_between(outline: Outline, swatch: Swatch, bottom: Int, top: Int) -> (Int, Span) {
+fn widths_between(outline: Outline, swatch: Swatch, bottom: Int, top: Int) -> (Int, Widths) {
   proved require 0 <= bottom < top
   claim result.1.narrowest <= result.0 <= result.1.widest
   claim result.1.between(bottom, top).just_holds(swatch, outline)
@@ -186,28 +186,28 @@ fn widths_between(outline: Outline, swatch: Swatch, bottom: Int, top: Int) -> (I
   // Each search splits the points at its height.
   prove every i in 0..outline.size { (i < first) == (point_height(swatch, outline[i]) <= bottom) }
   prove every i in 0..outline.size { (i < end) == (point_height(swatch, outline[i]) < top) }
-  at_bottom = span_at(outline, swatch, first, bottom)
-  at_top = span_at(outline, swatch, end, top)
-  var span = at_bottom.with_span(at_top)
+  at_bottom = widths_at(outline, swatch, first, bottom)
+  at_top = widths_at(outline, swatch, end, top)
+  var widths = at_bottom.including(at_top)
   for at in first..end {
     // Lines are straight, so the outline's extremes are at the two heights or at its points.
-    invariant span.encloses(at_bottom, at_top, outline[first..at], swatch)
+    invariant widths.encloses(at_bottom, at_top, outline[first..at], swatch)
 
-    span = span.with_span(outline[at].span(swatch))
+    widths = widths.including(outline[at].widths(swatch))
   }
 
-  proof is_the_span(span, outline, swatch, Ends { bottom, top, first, end, at_bottom, at_top })
-  (at_bottom.narrowest, span)
+  proof are_the_widths(widths, outline, swatch, Ends { bottom, top, first, end, at_bottom, at_top })
+  (at_bottom.narrowest, widths)
 }
 
-pub fn Point.span(self, swatch: Swatch) -> Span {
+pub fn Point.widths(self, swatch: Swatch) -> Widths {
   width = swatch.width_ticks(@width_mm)
-  Span { narrowest: width, widest: width }
+  Widths { narrowest: width, widest: width }
 }
 
 // The width at a height on the line that ends at `outline[next]`. Above its last point, an outline
 // goes straight on.
-pub fn span_at(outline: Outline, swatch: Swatch, next: Int, height: Int) -> Span {
+pub fn widths_at(outline: Outline, swatch: Swatch, next: Int, height: Int) -> Widths {
   proved require 1 <= next <= outline.size
   proved require next == outline.size
     or point_height(swatch, outline[next - 1]) < point_height(swatch, outline[next])
@@ -215,10 +215,13 @@ pub fn span_at(outline: Outline, swatch: Swatch, next: Int, height: Int) -> Span
   claim result.is_at(outline, swatch, next, height)
 
   below = outline[next - 1]
-  above = outline.get(next) else return below.span(swatch)
+  above = outline.get(next) else return below.widths(swatch)
   base = swatch.width_ticks(below.width_mm)
   line_height = swatch.height_ticks(above.height_mm) - swatch.height_ticks(below.height_mm)
   gain =
     (swatch.width_ticks(above.width_mm) - base) * (height - swatch.height_ticks(below.height_mm))
-  Span { narrowest: base + gain.floor_div(line_height), widest: base + gain.ceil_div(line_height) }
+  Widths {
+    narrowest: base + gain.floor_div(line_height),
+    widest: base + gain.ceil_div(line_height),
+  }
 }

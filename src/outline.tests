@@ -1,29 +1,30 @@
 import ./fixtures { square, through, whole_part }
 
-fn between(narrowest: Length, widest: Length) -> Span {
-  Span { narrowest: square.width_ticks(narrowest), widest: square.width_ticks(widest) }
+fn between(narrowest: Length, widest: Length) -> Widths {
+  Widths { narrowest: square.width_ticks(narrowest), widest: square.width_ticks(widest) }
 }
 
-fn spans(outline: Outline, shaping_rows: [Int], rows: Int) -> List<Span> {
+fn stretch_widths(outline: Outline, shaping_rows: [Int], rows: Int) -> List<Widths> {
   stretches_of(outline, square, shaping_rows, rows, whole_part(outline, shaping_rows, rows))
-    .map(stretch => stretch.span)
+    .map(stretch => stretch.widths)
 }
 
-test "a stretch spans the widths at its ends, and at the points inside it" {
+test "a stretch has the widths at its ends, and at the points inside it" {
   bulge = through([(0, 10), (3, 16), (7, 12)])
-  expect spans(bulge, [2, 4], 7) == [between(10, 14), between(14, 16), between(12, 15)]
-  expect spans(bulge, [], 7) == [between(10, 16)]
+  expect stretch_widths(bulge, [2, 4], 7) == [between(10, 14), between(14, 16), between(12, 15)]
+  expect stretch_widths(bulge, [], 7) == [between(10, 16)]
 }
 
 test "a level step lies between two stretches if it's on a shaping row, and otherwise inside one" {
   underarm = through([(0, 10), (4, 10), (4, 7), (8, 7)])
-  expect spans(underarm, [4], 8) == [between(10, 10), between(7, 7)]
-  expect spans(underarm, [6], 8) == [between(7, 10), between(7, 7)]
+  expect stretch_widths(underarm, [4], 8) == [between(10, 10), between(7, 7)]
+  expect stretch_widths(underarm, [6], 8) == [between(7, 10), between(7, 7)]
 }
 
 test "the last stretch reaches the outline's top, whichever way the rows were rounded" {
-  expect spans(through([(0, 0), (4.4, 4.4)]), [4], 4) == [between(0, 4), between(4, 4.4)]
-  expect spans(through([(0, 0), (3.6, 3.6)]), [4], 4) == [between(0, 3.6), between(3.6, 3.6)]
+  expect stretch_widths(through([(0, 0), (4.4, 4.4)]), [4], 4) == [between(0, 4), between(4, 4.4)]
+  expect stretch_widths(through([(0, 0), (3.6, 3.6)]), [4], 4)
+    == [between(0, 3.6), between(3.6, 3.6)]
 }
 
 fn can_read(heights: [Int]) -> Bool {

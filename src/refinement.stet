@@ -12,19 +12,19 @@ import ./departures
 import ./evenness { GentleSlope }
 import ./fit { is_fit }
 import ./job { Job }
-import ./outline { Span, Stretch }
+import ./outline { Stretch, Widths }
 
 // A pass only widens stretches, or else only narrows them.
 data Pass { job: read Job, stretches: [Stretch], widens: Bool }
 
 // Whether the outline is less than a repeat beyond the counts that the bed can hold.
-spec fn is_near_the_bed(job: Job, span: Span) -> Bool {
-  job.exact_width(job.pattern.fewest_repeats() - 1) < span.narrowest <= span.widest
-    and span.widest < job.exact_width(job.pattern.most_repeats(job.machine) + 1)
+spec fn is_near_the_bed(job: Job, widths: Widths) -> Bool {
+  job.exact_width(job.pattern.fewest_repeats() - 1) < widths.narrowest <= widths.widest
+    and widths.widest < job.exact_width(job.pattern.most_repeats(job.machine) + 1)
 }
 
 pub spec fn are_near_the_bed(job: Job, stretches: [Stretch]) -> Bool {
-  every stretch in stretches { is_near_the_bed(job, stretch.span) }
+  every stretch in stretches { is_near_the_bed(job, stretch.widths) }
 }
 
 pub spec fn is_refined(job: Job, stretches: [Stretch], counts: [Int]) -> Bool {
@@ -185,8 +185,8 @@ fn Pass.overshoot(self, counts: [Int], at: Int) -> Int {
   proved require @can_move(counts) and 0 <= at < counts.size
   claim result == overshoot_of(@job, @stretches[at], counts[at], @widens)
 
-  (span, width) = (@stretches[at].span, @job.width_of(counts[at]))
-  if @widens { width - span.narrowest } else { span.widest - width }
+  (widths, width) = (@stretches[at].widths, @job.width_of(counts[at]))
+  if @widens { width - widths.narrowest } else { widths.widest - width }
 }
 
 // The most ticks by which it falls short of the outline.

@@ -162,7 +162,7 @@ proof fn row_is_nearly_as_close(
   // fixed.
   prove every i in 0..repeats.size {
     other[i] == repeats[i]
-      or (0 < i < repeats.size - 1 and departures.covers(job, stretches[i].span, other[i], ticks))
+      or (0 < i < repeats.size - 1 and departures.covers(job, stretches[i].widths, other[i], ticks))
   } by {
     below = rows_below(layout.shaping_rows, part.start + i)
     top = top_row(layout.shaping_rows, layout.rows, part.start + i)

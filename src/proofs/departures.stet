@@ -1,14 +1,14 @@
 // Why a departure that's measured on stretches is true of every row that the steps knit.
 part of departures
 
-pub spec fn covers(job: Job, span: Span, repeats: Int, ticks: Int) -> Bool {
+pub spec fn covers(job: Job, widths: Widths, repeats: Int, ticks: Int) -> Bool {
   width = job.exact_width(repeats)
-  max(width - span.narrowest, span.widest - width) <= ticks
+  max(width - widths.narrowest, widths.widest - width) <= ticks
 }
 
 pub spec fn covers_all(job: Job, stretches: [Stretch], repeats: [Int], hundredths: Int) -> Bool {
   stretches.size <= repeats.size and every i in 0..stretches.size {
-    covers(job, stretches[i].span, repeats[i], hundredths * job.swatch.stitches)
+    covers(job, stretches[i].widths, repeats[i], hundredths * job.swatch.stitches)
   }
 }
 
@@ -16,29 +16,29 @@ spec fn Departure.is_reached(self, job: Job, stretches: [Stretch], repeats: [Int
   stretches.size <= repeats.size and any i in 0..stretches.size {
     stretches[i].from_row == @from_row
       and stretches[i].to_row == @to_row
-      and not covers(job, stretches[i].span, repeats[i], (@mm.units - 1) * job.swatch.stitches)
+      and not covers(job, stretches[i].widths, repeats[i], (@mm.units - 1) * job.swatch.stitches)
   }
 }
 
 // A stretch is within some distance of the outline just when all of its rows are.
-pub proof fn span_stands_for_rows(
+pub proof fn widths_stand_for_rows(
   job: Job,
   part: Part,
-  span: Span,
+  widths: Widths,
   below: Int,
   top: Int,
   repeats: Int,
   ticks: Int,
 ) {
-  spec tight = span.window(job.swatch, part, below, top)
+  spec tight = widths.window(job.swatch, part, below, top)
 
   require below < top and tight.bottom < tight.top and tight.just_holds(job.swatch, job.outline)
 
   spec stitches = job.pattern.edge_stitches + repeats * job.pattern.repeat
-  claim covers(job, span, repeats, ticks)
+  claim covers(job, widths, repeats, ticks)
     == every row in below + 1..top + 1 { is_near(job, part, row, stitches, ticks) }
 
-  if covers(job, span, repeats, ticks) {
+  if covers(job, widths, repeats, ticks) {
     prove every row in below + 1..top + 1 { is_near(job, part, row, stitches, ticks) } by {
       around = window_around(job, part, row - 1, row, stitches, ticks)
       bounds.lower_and_wider(tight, around, job.swatch, job.outline)
@@ -65,10 +65,10 @@ pub proof fn stretch_stands_for_rows(
   spec below = rows_below(layout.shaping_rows, part.start + i)
   spec top = top_row(layout.shaping_rows, layout.rows, part.start + i)
   spec stitches = job.pattern.edge_stitches + repeats * job.pattern.repeat
-  claim covers(job, fitted.stretches[i].span, repeats, ticks)
+  claim covers(job, fitted.stretches[i].widths, repeats, ticks)
     == every row in below + 1..top + 1 { is_near(job, part, row, stitches, ticks) }
 
-  span_stands_for_rows(job, part, fitted.stretches[i].span, below, top, repeats, ticks)
+  widths_stand_for_rows(job, part, fitted.stretches[i].widths, below, top, repeats, ticks)
 }
 
 proof fn rows_make_a_window(job: Job, part: Part, below: Int, top: Int, stitches: Int, ticks: Int) {
@@ -171,7 +171,7 @@ proof fn rounding_loses_nothing(
 proof fn further_end_decides(
   job: Job,
   next: Int,
-  widths: Span,
+  widths: Widths,
   height: Int,
   inner: Int,
   outer: Int,
@@ -194,7 +194,7 @@ proof fn further_end_decides(
   bounds.end_heights_decide(window_across(widths, height, distance), job.swatch, from, to)
 }
 
-spec fn window_across(widths: Span, height: Int, ticks: Int) -> Window {
+spec fn window_across(widths: Widths, height: Int, ticks: Int) -> Window {
   Window {
     bottom: height - ticks,
     top: height + ticks,
@@ -203,7 +203,7 @@ spec fn window_across(widths: Span, height: Int, ticks: Int) -> Window {
   }
 }
 
-spec fn misses(job: Job, next: Int, widths: Span) -> Bool {
+spec fn misses(job: Job, next: Int, widths: Widths) -> Bool {
   1 <= next < job.outline.size
     and max(widths.narrowest, point_width(job.swatch, job.outline[next]))
       > min(widths.widest, point_width(job.swatch, job.outline[next - 1]))
@@ -213,7 +213,7 @@ spec fn is_distance_to(
   job: Job,
   first: Int,
   last: Int,
-  widths: Span,
+  widths: Widths,
   height: Int,
   distance: Int?,
 ) -> Bool {
@@ -226,7 +226,7 @@ proof fn one_more_line(
   job: Job,
   first: Int,
   next: Int,
-  widths: Span,
+  widths: Widths,
   height: Int,
   so_far: Int?,
   distance: Int,
@@ -246,7 +246,7 @@ proof fn distance_is_least(
   job: Job,
   first: Int,
   last: Int,
-  widths: Span,
+  widths: Widths,
   height: Int,
   distance: Int?,
   ticks: Int,
@@ -313,7 +313,7 @@ proof fn distance_decides(
   cast_off: CastOff,
   repeats: [Int],
   at: Int,
-  removed: Span,
+  removed: Widths,
   distance: Int?,
 ) {
   require can_measure_steps(job, shaping_rows, cast_off, repeats)
@@ -440,7 +440,13 @@ spec fn Overlap.ends_of(self, job: Job, from: Point, to: Point) -> (Int, Int) {
 }
 
 // Whether these are a line's widths just above the lowest of those, and just below the highest.
-spec fn Overlap.has_ends(self, job: Job, next: Int, above_start: Span, below_end: Span) -> Bool {
+spec fn Overlap.has_ends(
+  self,
+  job: Job,
+  next: Int,
+  above_start: Widths,
+  below_end: Widths,
+) -> Bool {
   if not (1 <= next < job.outline.size and 0 <= @point < job.outline.size) { return false }
   (from, to) = (job.outline[next - 1], job.outline[next])
   (start, end) = @ends_of(job, from, to)
@@ -460,8 +466,8 @@ proof fn ends_are_enough(
   job: Job,
   overlap: Overlap,
   next: Int,
-  above_start: Span,
-  below_end: Span,
+  above_start: Widths,
+  below_end: Widths,
 ) {
   require overlap.has_ends(job, next, above_start, below_end)
 
@@ -504,8 +510,8 @@ proof fn ends_are_in_rows(
   job: Job,
   overlap: Overlap,
   next: Int,
-  above_start: Span,
-  below_end: Span,
+  above_start: Widths,
+  below_end: Widths,
   first_row: Int,
   last_row: Int,
 ) {
@@ -528,7 +534,7 @@ proof fn ends_are_in_rows(
     }
   } by {
     if start < end {
-      span_is_tightest(job, next, start, above_start, width - ticks, width + ticks)
+      widths_are_tightest(job, next, start, above_start, width - ticks, width + ticks)
     }
   }
 
@@ -538,20 +544,20 @@ proof fn ends_are_in_rows(
     }
   } by {
     if start < end {
-      span_is_tightest(job, next, end, below_end, width - ticks, width + ticks)
+      widths_are_tightest(job, next, end, below_end, width - ticks, width + ticks)
     }
   }
 }
 
-proof fn span_is_tightest(
+proof fn widths_are_tightest(
   job: Job,
   next: Int,
   height: Int,
-  span: Span,
+  widths: Widths,
   narrowest: Int,
   widest: Int,
 ) {
-  require 1 <= next < job.outline.size and span.is_at(job.outline, job.swatch, next, height)
+  require 1 <= next < job.outline.size and widths.is_at(job.outline, job.swatch, next, height)
 
   spec from = job.outline[next - 1]
   spec to = job.outline[next]
@@ -559,7 +565,7 @@ proof fn span_is_tightest(
   require point_height(job.swatch, from) < point_height(job.swatch, to)
   require bounds.is_between_at(job.swatch, from, to, height, narrowest, widest)
 
-  claim narrowest <= span.narrowest and span.widest <= widest
+  claim narrowest <= widths.narrowest and widths.widest <= widest
 }
 
 proof fn line_reaches_it(
@@ -792,7 +798,7 @@ proof fn stretch_reaches_it(
   if departure.is_overstated(job, layout, cast_on, steps, layout.rows) {
     prove every i, stretch in fitted.stretches {
       if stretch.from_row == departure.from_row and stretch.to_row == departure.to_row {
-        covers(job, stretch.span, fitted.repeats[i], ticks)
+        covers(job, stretch.widths, fitted.repeats[i], ticks)
       }
     } by {
       stretch_has_rows(job, layout, part.start + i)

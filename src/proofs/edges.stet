@@ -5,12 +5,12 @@ proof fn can_be_fitted(job: Job, shaping_rows: [Int], rows: Int, part: Part, str
   require every point in job.outline { job.can_hold(job.repeats_at(point)) }
   require outline.are_stretches_of(job.outline, job.swatch, shaping_rows, rows, part, stretches)
   require every stretch in stretches {
-    stretch.span.narrowest <= stretch.bottom_width <= stretch.span.widest
+    stretch.widths.narrowest <= stretch.bottom_width <= stretch.widths.widest
   }
 
   claim fit.fit_the_bed(job, stretches)
 
-  spans_lie_between(job, shaping_rows, rows, part, stretches, 0, fit.furthest(job))
+  widths_lie_between(job, shaping_rows, rows, part, stretches, 0, fit.furthest(job))
 }
 
 proof fn can_be_finished(job: Job, from: outline.Point, to: outline.Point, steps: Int) {
@@ -43,10 +43,10 @@ proof fn can_be_refined(
   narrowest = job.exact_width(job.pattern.fewest_repeats() - 1) + 1
   widest = job.exact_width(job.pattern.most_repeats(job.machine) + 1) - 1
 
-  spans_lie_between(job, shaping_rows, rows, part, stretches, narrowest, widest)
+  widths_lie_between(job, shaping_rows, rows, part, stretches, narrowest, widest)
 }
 
-proof fn spans_fit_the_outline(
+proof fn widths_fit_the_outline(
   job: Job,
   shaping_rows: [Int],
   rows: Int,
@@ -59,10 +59,10 @@ proof fn spans_fit_the_outline(
   most = job.widest_repeats()
   widest = (job.exact_width(most) + job.exact_width(most + 1) - 1).floor_div(2)
 
-  spans_lie_between(job, shaping_rows, rows, part, stretches, 0, widest)
+  widths_lie_between(job, shaping_rows, rows, part, stretches, 0, widest)
 }
 
-proof fn spans_lie_between(
+proof fn widths_lie_between(
   job: Job,
   shaping_rows: [Int],
   rows: Int,
@@ -77,9 +77,9 @@ proof fn spans_lie_between(
   }
 
   claim every i in 0..stretches.size {
-    narrowest <= stretches[i].span.narrowest and stretches[i].span.widest <= widest
+    narrowest <= stretches[i].widths.narrowest and stretches[i].widths.widest <= widest
   } by {
-    tight = stretches[i].span.window(
+    tight = stretches[i].widths.window(
       job.swatch,
       part,
       outline.rows_below(shaping_rows, part.start + i),

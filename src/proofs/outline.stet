@@ -1,13 +1,13 @@
-// Why the widths at the ends of a stretch, and at the points inside it, give its span.
+// Why the widths at the ends of a stretch, and at the points inside it, give all its widths.
 part of outline
 
-spec fn Span.is_in(self, window: Window) -> Bool {
+spec fn Widths.is_in(self, window: Window) -> Bool {
   window.narrowest <= @narrowest and @widest <= window.widest
 }
 
-// Whether a span is the width at a height on the line that ends at `outline[next]`, rounded
+// Whether this is the width at a height on the line that ends at `outline[next]`, rounded
 // outward.
-pub spec fn Span.is_at(self, outline: Outline, swatch: Swatch, next: Int, height: Int) -> Bool {
+pub spec fn Widths.is_at(self, outline: Outline, swatch: Swatch, next: Int, height: Int) -> Bool {
   if not (1 <= next <= outline.size) { return false }
   below = outline[next - 1]
   above = outline.get(next) else return @narrowest == point_width(swatch, below) == @widest
@@ -17,7 +17,7 @@ pub spec fn Span.is_at(self, outline: Outline, swatch: Swatch, next: Int, height
 }
 
 // Where a range of heights meets the outline. The points strictly inside it are `first..end`.
-spec data Ends { bottom: Int, top: Int, first: Int, end: Int, at_bottom: Span, at_top: Span }
+spec data Ends { bottom: Int, top: Int, first: Int, end: Int, at_bottom: Widths, at_top: Widths }
 
 spec fn Ends.lie_on(self, outline: Outline, swatch: Swatch) -> Bool {
   0 <= @bottom < @top
@@ -30,8 +30,8 @@ spec fn Ends.lie_on(self, outline: Outline, swatch: Swatch) -> Bool {
     and @at_top.is_at(outline, swatch, @end, @top)
 }
 
-// Whether this is the least span that has two others and some points in it.
-spec fn Span.encloses(self, low: Span, high: Span, points: [Point], swatch: Swatch) -> Bool {
+// Whether these are the least widths that include two others and some points.
+spec fn Widths.encloses(self, low: Widths, high: Widths, points: [Point], swatch: Swatch) -> Bool {
   narrowest = min(low.narrowest, high.narrowest)
   widest = max(low.widest, high.widest)
   @narrowest <= narrowest
@@ -42,11 +42,11 @@ spec fn Span.encloses(self, low: Span, high: Span, points: [Point], swatch: Swat
     and (@widest == widest or any point in points { @widest == point_width(swatch, point) })
 }
 
-proof fn is_the_span(span: Span, outline: Outline, swatch: Swatch, ends: Ends) {
+proof fn are_the_widths(widths: Widths, outline: Outline, swatch: Swatch, ends: Ends) {
   require ends.lie_on(outline, swatch)
-  require span.encloses(ends.at_bottom, ends.at_top, outline[ends.first..ends.end], swatch)
+  require widths.encloses(ends.at_bottom, ends.at_top, outline[ends.first..ends.end], swatch)
 
-  spec window = span.between(ends.bottom, ends.top)
+  spec window = widths.between(ends.bottom, ends.top)
   claim window.just_holds(swatch, outline)
 
   prove every next in 1..outline.size {
@@ -62,7 +62,14 @@ proof fn is_the_span(span: Span, outline: Outline, swatch: Swatch, ends: Ends) {
       if next == ends.end {
         bounds.wider_limits(swatch, from, to, ends.top, high.narrowest, high.widest, window)
       } else {
-        prove is_between_at(swatch, from, to, point_height(swatch, to), span.narrowest, span.widest)
+        prove is_between_at(
+          swatch,
+          from,
+          to,
+          point_height(swatch, to),
+          widths.narrowest,
+          widths.widest,
+        )
       }
     }
 
@@ -70,10 +77,10 @@ proof fn is_the_span(span: Span, outline: Outline, swatch: Swatch, ends: Ends) {
   }
 
   // Moving the narrow side in would leave out an end or a point.
-  holds_ends_and_points(Window { ..window, narrowest: span.narrowest + 1 }, swatch, outline, ends)
+  holds_ends_and_points(Window { ..window, narrowest: widths.narrowest + 1 }, swatch, outline, ends)
 
   // So would moving the wide side in.
-  holds_ends_and_points(Window { ..window, widest: span.widest - 1 }, swatch, outline, ends)
+  holds_ends_and_points(Window { ..window, widest: widths.widest - 1 }, swatch, outline, ends)
 }
 
 proof fn holds_ends_and_points(window: Window, swatch: Swatch, outline: Outline, ends: Ends) {
@@ -87,8 +94,8 @@ proof fn holds_ends_and_points(window: Window, swatch: Swatch, outline: Outline,
   }
 
   if window.holds(swatch, outline) {
-    holds_span(window, swatch, outline, ends.first, window.bottom, ends.at_bottom)
-    holds_span(window, swatch, outline, ends.end, window.top, ends.at_top)
+    holds_widths(window, swatch, outline, ends.first, window.bottom, ends.at_bottom)
+    holds_widths(window, swatch, outline, ends.end, window.top, ends.at_top)
     prove every i in ends.first..ends.end {
       window.narrowest <= point_width(swatch, outline[i]) <= window.widest
     } by {
@@ -97,15 +104,15 @@ proof fn holds_ends_and_points(window: Window, swatch: Swatch, outline: Outline,
   }
 }
 
-proof fn holds_span(
+proof fn holds_widths(
   window: Window,
   swatch: Swatch,
   outline: Outline,
   next: Int,
   height: Int,
-  span: Span,
+  widths: Widths,
 ) {
-  require window.holds(swatch, outline) and span.is_at(outline, swatch, next, height)
+  require window.holds(swatch, outline) and widths.is_at(outline, swatch, next, height)
 
   spec start = max(point_height(swatch, outline[next - 1]), window.bottom)
   spec end = if next < outline.size {
@@ -116,7 +123,7 @@ proof fn holds_span(
 
   require start < end and start <= height <= end
 
-  claim span.is_in(window)
+  claim widths.is_in(window)
 
   if next < outline.size {
     (from, to) = (outline[next - 1], outline[next])

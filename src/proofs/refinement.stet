@@ -18,7 +18,7 @@ spec fn most_apart(job: Job, wider: Int, narrower: Int) -> Int {
 
 spec fn overshoot_of(job: Job, stretch: Stretch, repeats: Int, widens: Bool) -> Int {
   width = job.exact_width(repeats)
-  if widens { width - stretch.span.narrowest } else { stretch.span.widest - width }
+  if widens { width - stretch.widths.narrowest } else { stretch.widths.widest - width }
 }
 
 spec fn is_anchor(
@@ -137,9 +137,9 @@ proof fn moved_chain_fits(pass: Pass, before: [Int], after: [Int], chain: Chain,
 }
 
 proof fn stays_on_the_bed(job: Job, stretch: Stretch, count: Int, repeats: Int, widens: Bool) {
-  require job.can_hold(count) and is_near_the_bed(job, stretch.span) and repeats >= 1
+  require job.can_hold(count) and is_near_the_bed(job, stretch.widths) and repeats >= 1
   require count <= job.widest_repeats()
-    and fit.rounds_within(job, stretch.span, job.widest_repeats())
+    and fit.rounds_within(job, stretch.widths, job.widest_repeats())
   require overshoot_of(job, stretch, count, widens) + 2 * repeats * job.repeat_width()
     <= overshoot_of(job, stretch, count, not widens)
 
@@ -302,10 +302,10 @@ pub proof fn no_other_is_a_repeat_closer(
     and keeps_ends(counts, other)
   require is_refined(job, stretches, counts) and 0 <= at < counts.size and other[at] != counts[at]
   require every i in 0..counts.size {
-    other[i] == counts[i] or departures.covers(job, stretches[i].span, other[i], ticks)
+    other[i] == counts[i] or departures.covers(job, stretches[i].widths, other[i], ticks)
   }
 
-  claim departures.covers(job, stretches[at].span, counts[at], ticks + job.repeat_width() - 1)
+  claim departures.covers(job, stretches[at].widths, counts[at], ticks + job.repeat_width() - 1)
 
   widens = other[at] > counts[at]
   anchor = anchor_for(job, stretches, counts, widens, at)

@@ -9,7 +9,7 @@ import ./pattern { are_rising_rows, are_rows_below }
 // Marked lines lead from the outline's point at `first` to the one at `last`.
 pub data Marks { first: Int, last: Int }
 
-// Its span is the heights from `bottom` to `top`, and has the shaping rows `start..end`. `counts`
+// Its span is the heights from `bottom` to `top`, and has the permitted rows `start..end`. `counts`
 // has the repeats below each of those rows, and then above the last.
 pub data CastOff { marks: Marks, bottom: Int, top: Int, start: Int, end: Int, counts: List<Int> }
 
@@ -56,19 +56,19 @@ spec fn Marks.cross(self, job: Job, repeat: Int, half_ticks: Int, is_below: Bool
 
 // Whether each repeat is on the nearest row, with a tie going to the higher. Its middle is then
 // crossed below halfway to every higher row, and not below halfway to any lower one.
-pub spec fn CastOff.is_on_nearest_rows(self, job: Job, shaping_rows: [Int]) -> Bool {
-  @has_sizes(shaping_rows) and every at in @start..@end {
+pub spec fn CastOff.is_on_nearest_rows(self, job: Job, permitted_rows: [Int]) -> Bool {
+  @has_sizes(permitted_rows) and every at in @start..@end {
     every repeat in @counts[at - @start + 1] + 1..@counts[at - @start] + 1 {
-      every other in 0..shaping_rows.size {
-        halfway = (shaping_rows[at] + shaping_rows[other]) * job.swatch.washed_height_mm.units
+      every other in 0..permitted_rows.size {
+        halfway = (permitted_rows[at] + permitted_rows[other]) * job.swatch.washed_height_mm.units
         other == at or @marks.cross(job, repeat, halfway, other > at)
       }
     }
   }
 }
 
-pub spec fn CastOff.has_sizes(self, shaping_rows: [Int]) -> Bool {
-  0 <= @start < @end <= shaping_rows.size and @counts.size == @end - @start + 1
+pub spec fn CastOff.has_sizes(self, permitted_rows: [Int]) -> Bool {
+  0 <= @start < @end <= permitted_rows.size and @counts.size == @end - @start + 1
 }
 
 // Whether its counts go down from its first point's to its last point's.
@@ -82,27 +82,27 @@ pub spec fn CastOff.has_its_counts(self, job: Job) -> Bool {
 }
 
 // Whether its span is just what has its points and its steps' row tops, and `start..end` are the
-// shaping rows whose tops are in that.
-spec fn CastOff.has_its_span(self, job: Job, shaping_rows: [Int]) -> Bool {
-  if not (@marks.are_of(job) and @has_sizes(shaping_rows)) { return false }
+// permitted rows whose tops are in that.
+spec fn CastOff.has_its_span(self, job: Job, permitted_rows: [Int]) -> Bool {
+  if not (@marks.are_of(job) and @has_sizes(permitted_rows)) { return false }
   row_height = job.swatch.washed_height_mm.units
   lowest = point_height(job.swatch, job.outline[@marks.first])
   highest = point_height(job.swatch, job.outline[@marks.last])
   0 <= @bottom <= lowest
     and highest <= @top
     and (@bottom == lowest
-      or (@bottom == shaping_rows[@start] * row_height and @counts[0] != @counts[1]))
+      or (@bottom == permitted_rows[@start] * row_height and @counts[0] != @counts[1]))
     and (@top == highest
-      or (@top == shaping_rows[@end - 1] * row_height
+      or (@top == permitted_rows[@end - 1] * row_height
         and @counts[@counts.size - 2] != @counts[@counts.size - 1]))
-    and are_rows_below(shaping_rows, row_height, @start, @bottom)
-    and are_rows_below(shaping_rows, row_height, @end, @top + 1)
+    and are_rows_below(permitted_rows, row_height, @start, @bottom)
+    and are_rows_below(permitted_rows, row_height, @end, @top + 1)
 }
 
-pub spec fn CastOff.is_placed(self, job: Job, shaping_rows: [Int]) -> Bool {
+pub spec fn CastOff.is_placed(self, job: Job, permitted_rows: [Int]) -> Bool {
   @has_its_counts(job)
-    and @has_its_span(job, shaping_rows)
-    and @stays_near_its_marks(job, shaping_rows)
+    and @has_its_span(job, permitted_rows)
+    and @stays_near_its_marks(job, permitted_rows)
 }
 
 // ## Finding and placing them
@@ -136,41 +136,43 @@ pub fn marks_of(job: Job) -> List<Marks> {
   found
 }
 
-pub fn place(job: Job, shaping_rows: [Int], marks: Marks) -> CastOff {
-  proved require marks.are_of(job) and are_rising_rows(shaping_rows) and not shaping_rows.is_empty()
+pub fn place(job: Job, permitted_rows: [Int], marks: Marks) -> CastOff {
+  proved require marks.are_of(job)
+    and are_rising_rows(permitted_rows)
+    and not permitted_rows.is_empty()
   claim never panics
-  claim result.marks == marks and result.is_placed(job, shaping_rows)
-  claim result.is_on_nearest_rows(job, shaping_rows)
+  claim result.marks == marks and result.is_placed(job, permitted_rows)
+  claim result.is_on_nearest_rows(job, permitted_rows)
 
   (from, to) = (job.outline[marks.first], job.outline[marks.last])
   row_height = job.swatch.row_ticks()
   var bottom = job.swatch.height_ticks(from.height_mm), top = job.swatch.height_ticks(to.height_mm)
-  var start = shaping_rows.partition_point(row => row * row_height < bottom)
-  var end = shaping_rows.partition_point(row => row * row_height <= top)
+  var start = permitted_rows.partition_point(row => row * row_height < bottom)
+  var end = permitted_rows.partition_point(row => row * row_height <= top)
   proof marks_narrow_and_rise(job, marks)
-  prove are_rows_below(shaping_rows, row_height, start, bottom)
-  prove are_rows_below(shaping_rows, row_height, end, top + 1)
+  prove are_rows_below(permitted_rows, row_height, start, bottom)
+  prove are_rows_below(permitted_rows, row_height, end, top + 1)
   prove start <= end
 
   // The nearest row to a repeat may be the next one below the marks, or the next above them.
-  if repeats_left(job, shaping_rows, marks, start) != job.repeats_at(from) {
+  if repeats_left(job, permitted_rows, marks, start) != job.repeats_at(from) {
     start -= 1
-    bottom = shaping_rows[start] * row_height
+    bottom = permitted_rows[start] * row_height
   }
 
-  if repeats_left(job, shaping_rows, marks, end) != job.repeats_at(to) {
-    top = shaping_rows[end] * row_height
+  if repeats_left(job, permitted_rows, marks, end) != job.repeats_at(to) {
+    top = permitted_rows[end] * row_height
     end += 1
   }
 
-  counts = List.filled_by(end - start + 1, i => repeats_left(job, shaping_rows, marks, start + i))
+  counts = List.filled_by(end - start + 1, i => repeats_left(job, permitted_rows, marks, start + i))
   placed = CastOff { marks, bottom, top, start, end, counts }
-  proof counts_go_down(job, shaping_rows, placed)
-  proof rows_are_nearest(job, shaping_rows, placed)
+  proof counts_go_down(job, permitted_rows, placed)
+  proof rows_are_nearest(job, permitted_rows, placed)
   placed
 }
 
-// The repeats that it casts off on the shaping row at `at`.
+// The repeats that it casts off on the permitted row at `at`.
 pub spec fn CastOff.share_of(self, at: Int) -> Int {
   if 0 <= at - @start < @counts.size - 1 {
     @counts[at - @start] - @counts[at - @start + 1]
@@ -183,21 +185,21 @@ pub fn CastOff.removes(self, at: Int) -> Int {
   if @start <= at < @end { @counts[at - @start] - @counts[at - @start + 1] } else { 0 }
 }
 
-// The count that a cast-off leaves after that many shaping rows. A repeat waits for the next row if
-// the lines cross its middle at least halfway up to there. So the count is the nearest to their
+// The count that a cast-off leaves after that many permitted rows. A repeat waits for the next row
+// if the lines cross its middle at least halfway up to there. So the count is the nearest to their
 // width at that height.
-fn repeats_left(job: Job, shaping_rows: [Int], marks: Marks, done: Int) -> Int {
-  proved require marks.are_of(job) and are_rising_rows(shaping_rows)
-  proved require 0 <= done <= shaping_rows.size
+fn repeats_left(job: Job, permitted_rows: [Int], marks: Marks, done: Int) -> Int {
+  proved require marks.are_of(job) and are_rising_rows(permitted_rows)
+  proved require 0 <= done <= permitted_rows.size
   claim never panics
-  claim is_left(job, shaping_rows, marks, done, result)
+  claim is_left(job, permitted_rows, marks, done, result)
 
   if done == 0 { return job.repeats_at(job.outline[marks.first]) }
-  if done == shaping_rows.size { return job.repeats_at(job.outline[marks.last]) }
+  if done == permitted_rows.size { return job.repeats_at(job.outline[marks.last]) }
   repeats_at_height(
     job,
     marks,
-    (shaping_rows[done - 1] + shaping_rows[done]) * job.swatch.row_ticks(),
+    (permitted_rows[done - 1] + permitted_rows[done]) * job.swatch.row_ticks(),
   )
 }
 

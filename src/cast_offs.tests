@@ -2,15 +2,16 @@ import ./fixtures { merino_job }
 import ./pattern { Row }
 
 fn placed(job: Job) -> (CastOff, List<Int>) {
-  shaping_rows = job.pattern.shaping_rows(job.machine, job.swatch.nearest_rows(job.top().height_mm))
-  (place(job, shaping_rows, marks_of(job)[0]), shaping_rows)
+  permitted_rows =
+    job.pattern.list_permitted_rows(job.machine, job.swatch.nearest_rows(job.top().height_mm))
+  (place(job, permitted_rows, marks_of(job)[0]), permitted_rows)
 }
 
 // The row and the repeats of each of the first cast-off's steps.
 fn steps_for(points: Str, bands: [(Row, Row)] = []) -> List<(Int, Int)> {
-  (cast_off, shaping_rows) = placed(merino_job(points, bands))
+  (cast_off, permitted_rows) = placed(merino_job(points, bands))
   List
-    .filled_by(shaping_rows.size, at => (shaping_rows[at], cast_off.removes(at)))
+    .filled_by(permitted_rows.size, at => (permitted_rows[at], cast_off.removes(at)))
     .filter(step => step.1 != 0)
 }
 

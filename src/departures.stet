@@ -108,8 +108,8 @@ spec fn step_is_within(
   ticks: Int,
 ) -> Bool {
   every cast_off in layout.cast_offs {
-    every at in 0..layout.shaping_rows.size {
-      if layout.shaping_rows[at] == row and cast_off.share_of(at) != 0 {
+    every at in 0..layout.permitted_rows.size {
+      if layout.permitted_rows[at] == row and cast_off.share_of(at) != 0 {
         has_marks(window_of_step(job, row, before, after, ticks), job, cast_off.marks)
       }
     }
@@ -183,7 +183,7 @@ pub fn largest(job: Job, layout: Layout, fits: [Fitted], repeats: [Int]) -> Depa
       fits[at].stretches.is_empty()
     }
 
-    furthest = further(furthest, of_cast_off(job, layout.shaping_rows, cast_off, repeats))
+    furthest = further(furthest, of_cast_off(job, layout.permitted_rows, cast_off, repeats))
     furthest = further(furthest, sideways(job, fits[at + 1].stretches, fits[at + 1].repeats))
   }
 
@@ -328,27 +328,27 @@ fn beside_row(job: Job, layout: Layout, row: Int, widths: Widths, repeats: Int) 
       == (result.mm.units <= hundredths)
   }
 
-  Layout { shaping_rows, rows, .. } = layout
-  at = shaping_rows.partition_point(shaping_row => shaping_row < row)
+  Layout { permitted_rows, rows, .. } = layout
+  at = permitted_rows.partition_point(permitted_row => permitted_row < row)
   Departure {
     mm: job.swatch.width_in_mm(widths.departure(job.width_of(repeats))),
-    from_row: min((shaping_rows.get(at - 1) else 0) + 1, rows),
-    to_row: shaping_rows.get(at) else rows,
+    from_row: min((permitted_rows.get(at - 1) else 0) + 1, rows),
+    to_row: permitted_rows.get(at) else rows,
   }
 }
 
-fn of_cast_off(job: Job, shaping_rows: [Int], cast_off: CastOff, repeats: [Int]) -> Departure? {
-  proved require can_measure_steps(job, shaping_rows, cast_off, repeats)
+fn of_cast_off(job: Job, permitted_rows: [Int], cast_off: CastOff, repeats: [Int]) -> Departure? {
+  proved require can_measure_steps(job, permitted_rows, cast_off, repeats)
   claim never panics
   claim every hundredths: Int {
     if is_at_most(result, hundredths) {
       every at in cast_off.start..cast_off.end {
-        covers_step(job, shaping_rows, cast_off, repeats, at, hundredths)
+        covers_step(job, permitted_rows, cast_off, repeats, at, hundredths)
       }
     }
   }
 
-  claim if result is some(found) { found.is_reached_by(job, shaping_rows, cast_off, repeats) }
+  claim if result is some(found) { found.is_reached_by(job, permitted_rows, cast_off, repeats) }
 
   var furthest: Departure? = none
   for at in cast_off.start..cast_off.end {
@@ -356,12 +356,12 @@ fn of_cast_off(job: Job, shaping_rows: [Int], cast_off: CastOff, repeats: [Int])
     invariant every hundredths: Int {
       if is_at_most(furthest, hundredths) {
         every below in cast_off.start..at {
-          covers_step(job, shaping_rows, cast_off, repeats, below, hundredths)
+          covers_step(job, permitted_rows, cast_off, repeats, below, hundredths)
         }
       }
     }
 
-    furthest = further(furthest, of_step(job, shaping_rows, cast_off, repeats, at))
+    furthest = further(furthest, of_step(job, permitted_rows, cast_off, repeats, at))
   }
 
   furthest
@@ -369,30 +369,30 @@ fn of_cast_off(job: Job, shaping_rows: [Int], cast_off: CastOff, repeats: [Int])
 
 fn of_step(
   job: Job,
-  shaping_rows: [Int],
+  permitted_rows: [Int],
   cast_off: CastOff,
   repeats: [Int],
   at: Int,
 ) -> Departure? {
-  proved require can_measure_steps(job, shaping_rows, cast_off, repeats)
+  proved require can_measure_steps(job, permitted_rows, cast_off, repeats)
   proved require cast_off.start <= at < cast_off.end
   claim never panics
   claim every hundredths: Int {
     if is_at_most(result, hundredths) {
-      covers_step(job, shaping_rows, cast_off, repeats, at, hundredths)
+      covers_step(job, permitted_rows, cast_off, repeats, at, hundredths)
     }
   }
 
   claim if result is some(found) {
-    found.from_row == shaping_rows[at] == found.to_row
-      and not covers_step(job, shaping_rows, cast_off, repeats, at, found.mm.units - 1)
+    found.from_row == permitted_rows[at] == found.to_row
+      and not covers_step(job, permitted_rows, cast_off, repeats, at, found.mm.units - 1)
   }
 
   if cast_off.removes(at) == 0 { return none }
-  row = shaping_rows[at]
+  row = permitted_rows[at]
   removed = Widths { narrowest: job.width_of(repeats[at + 1]), widest: job.width_of(repeats[at]) }
   ticks = distance_to_marks(job, cast_off.marks, removed, row * job.swatch.row_ticks())
-  proof distance_decides(job, shaping_rows, cast_off, repeats, at, removed, ticks)
+  proof distance_decides(job, permitted_rows, cast_off, repeats, at, removed, ticks)
   Departure { mm: job.swatch.height_in_mm(try ticks), from_row: row, to_row: row }
 }
 

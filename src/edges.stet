@@ -27,7 +27,7 @@ pub spec fn Fitted.can_be_knitted(self, job: Job, part: Part) -> Bool {
 pub spec fn Fitted.is_closest(self, job: Job, layout: Layout, part: Part) -> Bool {
   if part.bottom >= part.top { return @stretches.is_empty() }
   outline.are_stretches_of(
-    job.outline, job.swatch, layout.shaping_rows, layout.rows, part, @stretches,
+    job.outline, job.swatch, layout.permitted_rows, layout.rows, part, @stretches,
   )
     and fit.fit_the_bed(job, @stretches)
     and fit.is_fit(job, @stretches, @repeats)
@@ -41,20 +41,20 @@ pub spec fn are_fits_of(job: Job, layout: Layout, fits: [Fitted]) -> Bool {
   }
 }
 
-// Whether the counts below each shaping row, and above the last, have the parts' counts in their
+// Whether the counts below each permitted row, and above the last, have the parts' counts in their
 // places, and the cast-offs' between them.
 pub spec fn are_joined(layout: Layout, fits: [Fitted], repeats: [Int]) -> Bool {
-  repeats.size == layout.shaping_rows.size + 1
+  repeats.size == layout.permitted_rows.size + 1
     and are_joined_up_to(layout, fits, repeats, layout.cast_offs.size)
 }
 
-// Whether each shaping row in a span removes just what's cast off there, and each other row makes
+// Whether each permitted row in a span removes just what's cast off there, and each other row makes
 // an ordinary step.
 pub spec fn are_counts_of(job: Job, layout: Layout, repeats: [Int]) -> Bool {
-  repeats.size == layout.shaping_rows.size + 1
+  repeats.size == layout.permitted_rows.size + 1
     and fit.has_ends(repeats, job.first_repeats(), job.final_repeats())
     and every count in repeats { job.can_hold(count) }
-    and every at in 0..layout.shaping_rows.size {
+    and every at in 0..layout.permitted_rows.size {
       if layout.is_in_span(at) {
         repeats[at] - repeats[at + 1] == removed_by(layout.cast_offs, at) >= 0
       } else {
@@ -85,19 +85,19 @@ pub fn fit_part(job: Job, layout: Layout, slopes: [GentleSlope], part: Part) -> 
     return Fitted { stretches: [], repeats: List.filled(part.end - part.start + 1, ends.first) }
   }
 
-  stretches = stretches_of(job.outline, job.swatch, layout.shaping_rows, layout.rows, part)
-  proof can_be_fitted(job, layout.shaping_rows, layout.rows, part, stretches)
-  proof can_be_refined(job, layout.shaping_rows, layout.rows, part, stretches)
-  proof widths_fit_the_outline(job, layout.shaping_rows, layout.rows, part, stretches)
+  stretches = stretches_of(job.outline, job.swatch, layout.permitted_rows, layout.rows, part)
+  proof can_be_fitted(job, layout.permitted_rows, layout.rows, part, stretches)
+  proof can_be_refined(job, layout.permitted_rows, layout.rows, part, stretches)
+  proof widths_fit_the_outline(job, layout.permitted_rows, layout.rows, part, stretches)
   var repeats = fit.closest_repeats(job, ends, stretches)
   refine(job, stretches, edit repeats)
   share_steps(job, stretches, slopes, edit repeats)
   Fitted { stretches, repeats }
 }
 
-// Returns the repeats below each shaping row, and then the final count. A cast-off's first and last
-// counts are those of the parts beside it. If two share a row, the part between them has no count,
-// and so they make one step.
+// Returns the repeats below each permitted row, and then the final count. A cast-off's first and
+// last counts are those of the parts beside it. If two share a row, the part between them has no
+// count, and so they make one step.
 pub fn join(layout: Layout, fits: [Fitted]) -> List<Int> {
   proved require can_be_joined(layout, fits)
   claim never panics

@@ -34,7 +34,7 @@ fn gentle_slope(job: Job, layout: Layout, from: Point, to: Point) -> GentleSlope
   // The last row may end a little above the outline.
   last_row = if to.height_mm == job.top().height_mm { layout.rows } else { top / row_height }
   rows_below = bottom / row_height
-  permitted = count_between(layout.shaping_rows, 1, rows_below + 1, last_row)
+  permitted = count_between(layout.permitted_rows, 1, rows_below + 1, last_row)
   if permitted < last_row / interval - rows_below / interval { return none }
   GentleSlope { first_row: bottom.ceil_div(row_height), last_row }
 }

@@ -73,8 +73,8 @@ pub fn closest_repeats(job: Job, ends: Ends, stretches: [Stretch]) -> List<Int> 
     low = max(ranges[at].low, previous - job.most_removed())
     high = min(ranges[at].high, previous + job.most_added())
 
-    // Where there's a choice, match the outline on the shaping row, as a knitter would. Aiming for
-    // the middle of the stretch would begin and end an even slope with steps of odd sizes.
+    // Where there's a choice, match the outline on the permitted row, as a knitter would. Aiming
+    // for the middle of the stretch would begin and end an even slope with steps of odd sizes.
     preferred = job.pattern.nearest_repeats(job.swatch, stretches[at].bottom_width)
     counts.push(min(max(preferred, low), high))
   }

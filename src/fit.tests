@@ -1,12 +1,12 @@
 import ./fixtures { square, square_job, whole_part }
 import ./swatch { Length }
 
-fn fitted(points: [(Length, Length)], shaping_rows: [Int]) -> List<Int> {
+fn fitted(points: [(Length, Length)], permitted_rows: [Int]) -> List<Int> {
   job = square_job(points)
   rows = square.nearest_rows(job.top().height_mm)
   ends = Ends { first: job.repeats_at(job.outline[0]), last: job.repeats_at(job.top()) }
-  part = whole_part(job.outline, shaping_rows, rows)
-  closest_repeats(job, ends, outline.stretches_of(job.outline, square, shaping_rows, rows, part))
+  part = whole_part(job.outline, permitted_rows, rows)
+  closest_repeats(job, ends, outline.stretches_of(job.outline, square, permitted_rows, rows, part))
 }
 
 test "a straight edge keeps its count" {
@@ -23,7 +23,7 @@ test "an even slope has even steps" {
   expect fitted([(0, 50), (8, 42)], [2, 4, 6, 8]) == [50, 48, 46, 44, 42]
 }
 
-test "the knitting gets ahead of the outline before a gap in the shaping rows" {
+test "the knitting gets ahead of the outline before a gap in the permitted rows" {
   expect fitted([(0, 50), (32, 58)], [2, 4, 6, 8, 26, 28, 30, 32])
     == [50, 51, 52, 53, 54, 55, 56, 57, 58]
   expect fitted([(0, 50), (16, 46)], [2, 4]) == [50, 49, 46]

@@ -44,9 +44,9 @@ fn part_way(from: Length, to: Length, done: Int, parts: Int) -> Length {
 }
 
 // The only part of an outline that has no cast-off, on the square swatch.
-pub fn whole_part(outline: Outline, shaping_rows: [Int], rows: Int) -> Part {
+pub fn whole_part(outline: Outline, permitted_rows: [Int], rows: Int) -> Part {
   top = (rows + 1) * square.row_ticks()
-  Part { first: 0, last: outline.size - 1, bottom: 0, top, start: 0, end: shaping_rows.size }
+  Part { first: 0, last: outline.size - 1, bottom: 0, top, start: 0, end: permitted_rows.size }
 }
 
 pub fn forbidding(from: Row, to: Row) -> Pattern {

@@ -11,21 +11,26 @@ import ./steepness { stitches_needed, stitches_per_step }
 
 // Part `i` is below cast-off `i`, and the last part is above them all. The first and the last may
 // have just one point.
-pub data Layout { rows: Row, shaping_rows: List<Int>, cast_offs: List<CastOff>, parts: List<Part> }
+pub data Layout {
+  rows: Row,
+  permitted_rows: List<Int>,
+  cast_offs: List<CastOff>,
+  parts: List<Part>,
+}
 
 // Whether it has every cast-off of the job, each in its place, and the parts between them.
 pub spec fn Layout.is_of(self, job: Job) -> Bool {
   @has_rows_of(job)
     and are_all_marks(job, @cast_offs.map(cast_off => cast_off.marks))
-    and every cast_off in @cast_offs { cast_off.is_placed(job, @shaping_rows) }
+    and every cast_off in @cast_offs { cast_off.is_placed(job, @permitted_rows) }
     and @has_parts_of(job)
 }
 
 pub spec fn Layout.has_rows_of(self, job: Job) -> Bool {
   @rows == job.swatch.nearest_rows(job.top().height_mm)
-    and @shaping_rows == job.pattern.permitted_rows(job.machine, @rows)
-    and are_rising_rows(@shaping_rows)
-    and every row in @shaping_rows {
+    and @permitted_rows == job.pattern.permitted_rows(job.machine, @rows)
+    and are_rising_rows(@permitted_rows)
+    and every row in @permitted_rows {
       row <= @rows and job.pattern.permits_shaping(job.machine, row)
     }
 }
@@ -39,7 +44,7 @@ spec fn Layout.has_parts_of(self, job: Job) -> Bool {
     and lowest.start == 0
     and highest.last == job.outline.size - 1
     and highest.top == (@rows + 1) * job.swatch.washed_height_mm.units
-    and highest.end == @shaping_rows.size
+    and highest.end == @permitted_rows.size
     and every i in 0..@cast_offs.size { is_between(@parts[i], @cast_offs[i], @parts[i + 1]) }
 }
 
@@ -64,7 +69,7 @@ pub fn layout_of(job: Job, rows: Row) -> Layout fails Slope {
   claim if succeeds and rows == job.swatch.nearest_rows(job.top().height_mm) { result.is_of(job) }
   claim if succeeds { result.cast_offs.size == marks_of(job).size }
   claim if succeeds {
-    every cast_off in result.cast_offs { cast_off.is_on_nearest_rows(job, result.shaping_rows) }
+    every cast_off in result.cast_offs { cast_off.is_on_nearest_rows(job, result.permitted_rows) }
   }
 
   claim fails
@@ -73,18 +78,18 @@ pub fn layout_of(job: Job, rows: Row) -> Layout fails Slope {
     marks_of(job).first() is some(marks) and has_no_rows(job, marks, slope)
   }
 
-  shaping_rows = job.pattern.shaping_rows(job.machine, rows)
+  permitted_rows = job.pattern.list_permitted_rows(job.machine, rows)
   marked = marks_of(job)
-  if shaping_rows.is_empty() and marked.first() is some(marks) {
+  if permitted_rows.is_empty() and marked.first() is some(marks) {
     fail slope_on(job, job.outline[marks.first], job.outline[marks.last], 0)
   }
 
-  placed = marked.map(marks => place(job, shaping_rows, marks))
-  parts = List.filled_by(placed.size + 1, i => part_below(job, shaping_rows, rows, placed, i))
-  Layout { rows, shaping_rows, cast_offs: placed, parts }
+  placed = marked.map(marks => place(job, permitted_rows, marks))
+  parts = List.filled_by(placed.size + 1, i => part_below(job, permitted_rows, rows, placed, i))
+  Layout { rows, permitted_rows, cast_offs: placed, parts }
 }
 
-fn part_below(job: Job, shaping_rows: [Int], rows: Row, placed: [CastOff], at: Int) -> Part {
+fn part_below(job: Job, permitted_rows: [Int], rows: Row, placed: [CastOff], at: Int) -> Part {
   below: read CastOff? = placed.get(at - 1)
   above: read CastOff? = placed.get(at)
   Part {
@@ -95,7 +100,7 @@ fn part_below(job: Job, shaping_rows: [Int], rows: Row, placed: [CastOff], at: I
     // The final count is measured as one more row.
     top: above?.bottom else ((rows + 1) * job.swatch.row_ticks()),
     start: below?.end else 0,
-    end: above?.start else shaping_rows.size,
+    end: above?.start else permitted_rows.size,
   }
 }
 
@@ -105,12 +110,12 @@ pub spec fn Layout.spans_row(self, job: Job, row: Int) -> Bool {
   }
 }
 
-// Whether the top of the shaping row at `at` is in a span.
+// Whether the top of the permitted row at `at` is in a span.
 pub fn Layout.is_in_span(self, at: Int) -> Bool {
   @cast_offs.any(cast_off => cast_off.start <= at < cast_off.end)
 }
 
-// The repeats that are cast off on the shaping row at `at`.
+// The repeats that are cast off on the permitted row at `at`.
 pub spec fn removed_by(placed: [CastOff], at: Int) -> Int {
   last = placed.last() else return 0
   removed_by(placed[..placed.size - 1], at) + last.share_of(at)
@@ -140,8 +145,8 @@ pub spec fn Layout.can_cast_off_below(self, job: Job, end: Int) -> Bool {
 }
 
 pub spec fn Layout.is_lowest_oversized(self, job: Job, row: Int, stitches: Int) -> Bool {
-  stitches > job.machine.max_cast_off and any at in 0..@shaping_rows.size {
-    row == @shaping_rows[at]
+  stitches > job.machine.max_cast_off and any at in 0..@permitted_rows.size {
+    row == @permitted_rows[at]
       and stitches == @stitches_cast_off(job, at)
       and @can_cast_off_below(job, at)
   }
@@ -154,10 +159,10 @@ pub fn Layout.oversized_step(self, job: Job) -> (Int, Int)? {
   claim if result is some((row, stitches)) {
     @is_lowest_oversized(job, row, stitches)
   } else {
-    @can_cast_off_below(job, @shaping_rows.size)
+    @can_cast_off_below(job, @permitted_rows.size)
   }
 
-  for at, row in @shaping_rows {
+  for at, row in @permitted_rows {
     stitches = @step_size(job, at)
     if stitches > job.machine.max_cast_off { return (row, stitches) }
   }

@@ -41,16 +41,16 @@ fn can_cast_off(from: Point, to: Point) -> Bool {
 }
 
 // An unmarked part of an outline has its points from `first` to `last`. The spans of the cast-offs
-// beside it leave it the heights between `bottom` and `top`, in ticks, and the shaping rows
+// beside it leave it the heights between `bottom` and `top`, in ticks, and the permitted rows
 // `start..end`. If those spans meet, it has none of either.
 pub data Part { first: Int, last: Int, bottom: Int, top: Int, start: Int, end: Int }
 
-// Whether `start..end` are just the shaping rows whose tops are between the part's heights.
-pub spec fn Part.has_its_rows(self, swatch: Swatch, shaping_rows: [Int], rows: Int) -> Bool {
+// Whether `start..end` are just the permitted rows whose tops are between the part's heights.
+pub spec fn Part.has_its_rows(self, swatch: Swatch, permitted_rows: [Int], rows: Int) -> Bool {
   row_height = swatch.washed_height_mm.units
   0 <= @bottom < (rows + 1) * row_height
-    and are_rows_below(shaping_rows, row_height, @start, @bottom + 1)
-    and are_rows_below(shaping_rows, row_height, @end, @top)
+    and are_rows_below(permitted_rows, row_height, @start, @bottom + 1)
+    and are_rows_below(permitted_rows, row_height, @end, @top)
     and if @bottom < @top { @start <= @end } else { @end <= @start <= @end + 1 }
 }
 
@@ -69,10 +69,10 @@ pub data Stretch { from_row: Int, to_row: Int, bottom_width: Int, widths: Widths
 
 // Stretch `i` has the rows above `rows_below` and up to `top_row`. The last has one row more than
 // the piece, for the final count.
-pub spec fn rows_below(shaping_rows: [Int], i: Int) -> Int { shaping_rows.get(i - 1) else 0 }
+pub spec fn rows_below(permitted_rows: [Int], i: Int) -> Int { permitted_rows.get(i - 1) else 0 }
 
-pub spec fn top_row(shaping_rows: [Int], rows: Int, i: Int) -> Int {
-  shaping_rows.get(i) else rows + 1
+pub spec fn top_row(permitted_rows: [Int], rows: Int, i: Int) -> Int {
+  permitted_rows.get(i) else rows + 1
 }
 
 spec fn Widths.between(self, bottom: Int, top: Int) -> Window {
@@ -106,7 +106,7 @@ pub spec fn Widths.window(self, swatch: Swatch, part: Part, below: Int, top: Int
 pub spec fn are_stretches_of(
   outline: Outline,
   swatch: Swatch,
-  shaping_rows: [Int],
+  permitted_rows: [Int],
   rows: Int,
   part: Part,
   stretches: [Stretch],
@@ -116,8 +116,8 @@ pub spec fn are_stretches_of(
       outline,
       swatch,
       part,
-      rows_below(shaping_rows, part.start + i),
-      top_row(shaping_rows, rows, part.start + i),
+      rows_below(permitted_rows, part.start + i),
+      top_row(permitted_rows, rows, part.start + i),
       rows,
     )
   }
@@ -137,31 +137,31 @@ pub spec fn Stretch.is_beside(
     and @widths.window(swatch, part, below, top).just_holds(swatch, outline)
 }
 
-// Cuts a part after each shaping row. A piece's last stretch has the final stitch count. If the
-// piece ends on a shaping row, that stretch has no row of its own, and is named after that one.
+// Cuts a part after each permitted row. A piece's last stretch has the final stitch count. If the
+// piece ends on a permitted row, that stretch has no row of its own, and is named after that one.
 pub fn stretches_of(
   outline: Outline,
   swatch: Swatch,
-  shaping_rows: [Int],
+  permitted_rows: [Int],
   rows: Int,
   part: Part,
 ) -> List<Stretch> {
-  proved require 0 <= rows <= max_rows and every row in shaping_rows { 1 <= row <= rows }
-  proved require every i in 1..shaping_rows.size { shaping_rows[i - 1] < shaping_rows[i] }
-  proved require part.bottom < part.top and part.has_its_rows(swatch, shaping_rows, rows)
+  proved require 0 <= rows <= max_rows and every row in permitted_rows { 1 <= row <= rows }
+  proved require every i in 1..permitted_rows.size { permitted_rows[i - 1] < permitted_rows[i] }
+  proved require part.bottom < part.top and part.has_its_rows(swatch, permitted_rows, rows)
   claim never panics
   claim every stretch in result {
     stretch.widths.narrowest <= stretch.bottom_width <= stretch.widths.widest
   }
 
-  claim are_stretches_of(outline, swatch, shaping_rows, rows, part, result)
+  claim are_stretches_of(outline, swatch, permitted_rows, rows, part, result)
 
   List.filled_by(part.end - part.start + 1, i => {
     at = part.start + i
-    below = if at == 0 { 0 } else { shaping_rows[at - 1] }
+    below = if at == 0 { 0 } else { permitted_rows[at - 1] }
 
     // The outline may end up to half a row above the last row.
-    top = if at == shaping_rows.size { rows + 1 } else { shaping_rows[at] }
+    top = if at == permitted_rows.size { rows + 1 } else { permitted_rows[at] }
     (bottom_width, widths) = widths_between(
       outline,
       swatch,

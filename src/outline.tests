@@ -4,8 +4,8 @@ fn between(narrowest: Length, widest: Length) -> Widths {
   Widths { narrowest: square.width_ticks(narrowest), widest: square.width_ticks(widest) }
 }
 
-fn stretch_widths(outline: Outline, shaping_rows: [Int], rows: Int) -> List<Widths> {
-  stretches_of(outline, square, shaping_rows, rows, whole_part(outline, shaping_rows, rows))
+fn stretch_widths(outline: Outline, permitted_rows: [Int], rows: Int) -> List<Widths> {
+  stretches_of(outline, square, permitted_rows, rows, whole_part(outline, permitted_rows, rows))
     .map(stretch => stretch.widths)
 }
 
@@ -15,7 +15,7 @@ test "a stretch has the widths at its ends, and at the points inside it" {
   expect stretch_widths(bulge, [], 7) == [between(10, 16)]
 }
 
-test "a level step lies between two stretches if it's on a shaping row, and otherwise inside one" {
+test "a level step lies between two stretches if it's on a permitted row, or else inside one" {
   underarm = through([(0, 10), (4, 10), (4, 7), (8, 7)])
   expect stretch_widths(underarm, [4], 8) == [between(10, 10), between(7, 7)]
   expect stretch_widths(underarm, [6], 8) == [between(7, 10), between(7, 7)]

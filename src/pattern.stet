@@ -49,6 +49,8 @@ pub fn Pattern.nearest_repeats(self, swatch: Swatch, width: Int) -> Int {
 }
 
 // ## Rows
+// A *shaping row* is one on which the machine can shape. It's *permitted* unless the pattern
+// forbids it.
 
 pub spec fn Pattern.permits_shaping(self, machine: Machine, row: Int) -> Bool {
   row % machine.shaping_interval == 0 and every range in @forbidden_rows {
@@ -75,7 +77,7 @@ pub spec fn are_rows_below(rows: [Int], row_height: Int, count: Int, height: Int
 fn RowRange.has(self, row: Row) -> Bool { @from <= row <= @to and (row - @from) % @interval == 0 }
 
 // Lists the rows of a piece on which a step may fall.
-pub fn Pattern.shaping_rows(self, machine: Machine, rows: Row) -> List<Int> {
+pub fn Pattern.list_permitted_rows(self, machine: Machine, rows: Row) -> List<Int> {
   claim result == @permitted_rows(machine, rows)
   claim every row in result { 1 <= row <= rows and @permits_shaping(machine, row) }
   claim every i in 1..result.size { result[i - 1] < result[i] }

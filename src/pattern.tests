@@ -18,13 +18,13 @@ test "the bed has to hold the edge stitches too" {
   expect Pattern { repeat: 4, edge_stitches: 201 }.most_repeats(flat_bed) == -1
 }
 
-test "a shaping row is one that both the machine and the pattern permit" {
-  expect Pattern {}.shaping_rows(flat_bed, 7) == [2, 4, 6]
-  expect Pattern {}.shaping_rows(flat_bed, 1).is_empty()
+test "a permitted row is a shaping row that the pattern doesn't forbid" {
+  expect Pattern {}.list_permitted_rows(flat_bed, 7) == [2, 4, 6]
+  expect Pattern {}.list_permitted_rows(flat_bed, 1).is_empty()
 
   cuff = RowRange { from: 1, to: 4 }
   cable = RowRange { from: 2, to: 14, interval: 6 }
-  expect Pattern { forbidden_rows: [cable, cuff] }.shaping_rows(flat_bed, 20)
+  expect Pattern { forbidden_rows: [cable, cuff] }.list_permitted_rows(flat_bed, 20)
     == [6, 10, 12, 16, 18, 20]
 }
 

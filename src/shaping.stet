@@ -59,7 +59,7 @@ spec fn laid_out(job: Job) -> Layout? {
 // Whether no cast-off step is over the machine's limit, and every part has the rows that it needs.
 pub spec fn has_room(job: Job) -> Bool {
   laid_out(job) is some(layout)
-    and layout.can_cast_off_below(job, layout.shaping_rows.size)
+    and layout.can_cast_off_below(job, layout.permitted_rows.size)
     and layout.parts_have_rows(job)
 }
 
@@ -245,7 +245,7 @@ pub fn plan(job: Job, tolerance: Length? = none) -> Plan fails Refusal {
   if tolerance is none
       or short_part is not none
       or not passes_without_forbidden_rows(job, joints, rows) {
-    check_slopes(job, joints, layout.shaping_rows)
+    check_slopes(job, joints, layout.permitted_rows)
   }
 
   proof steepness.no_shortfall_reaches_the_top(job, joints)
@@ -268,7 +268,7 @@ pub fn plan(job: Job, tolerance: Length? = none) -> Plan fails Refusal {
 fn closest_plan(job: Job, layout: Layout, joints: [Joint]) -> Plan {
   proved require layout.is_sound(job) and layout.parts_have_rows(job)
   proved require joints.size == job.outline.size
-  proved require layout.can_cast_off_below(job, layout.shaping_rows.size)
+  proved require layout.can_cast_off_below(job, layout.permitted_rows.size)
 
   gentle = gentle_slopes(job, layout, joints)
   fits = layout.parts.map(part => edges.fit_part(job, layout, gentle, part))
@@ -293,16 +293,16 @@ fn closest_plan(job: Job, layout: Layout, joints: [Joint]) -> Plan {
   }
 }
 
-fn check_slopes(job: Job, joints: [Joint], shaping_rows: [Int]) fails Refusal {
-  proved require slopes.are_shaping_rows(job, shaping_rows) and joints.size == job.outline.size
+fn check_slopes(job: Job, joints: [Joint], permitted_rows: [Int]) fails Refusal {
+  proved require slopes.are_permitted_rows(job, permitted_rows) and joints.size == job.outline.size
   claim never panics
   claim succeeds == steepness.slopes_have_rows(job, joints)
   claim if fails refusal {
     refusal is :too_steep(_) | :too_crowded(_) and is_deserved(job, joints, none, refusal)
   }
 
-  if slopes.too_steep(job, joints, shaping_rows) is some(slope) { fail :too_steep(slope) }
-  zigzags.check_rows(job, joints, shaping_rows) catch slope { fail :too_crowded(slope) }
+  if slopes.too_steep(job, joints, permitted_rows) is some(slope) { fail :too_steep(slope) }
+  zigzags.check_rows(job, joints, permitted_rows) catch slope { fail :too_crowded(slope) }
 }
 
 fn passes_without_forbidden_rows(job: Job, joints: [Joint], rows: Row) -> Bool {
@@ -312,7 +312,11 @@ fn passes_without_forbidden_rows(job: Job, joints: [Joint], rows: Row) -> Bool {
   claim result == steepness.slopes_have_rows(job.without_forbidden_rows(), joints)
 
   unforbidden = job.without_forbidden_rows()
-  check_slopes(unforbidden, joints, unforbidden.pattern.shaping_rows(job.machine, rows)) catch _ {
+  check_slopes(
+    unforbidden,
+    joints,
+    unforbidden.pattern.list_permitted_rows(job.machine, rows),
+  ) catch _ {
     return false
   }
 

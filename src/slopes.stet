@@ -38,7 +38,7 @@ pub spec fn Slope.joins(self, job: Job, start: Int, end: Int) -> Bool {
   job.outline.get(start) == @from and job.outline.get(end) == @to
 }
 
-pub spec fn are_shaping_rows(job: Job, rows: [Int]) -> Bool {
+pub spec fn are_permitted_rows(job: Job, rows: [Int]) -> Bool {
   rows == steepness.permitted_rows(job)
     and every row in rows { 1 <= row <= max_rows }
     and every i in 1..rows.size { rows[i - 1] < rows[i] }
@@ -48,8 +48,8 @@ pub spec fn are_shaping_rows(job: Job, rows: [Int]) -> Bool {
 // all. Every pair of points in a part is tried, since a steep slope may be drawn as many short
 // lines, each of which needs only one step. But forbidden rows count only from one corner to
 // another, since the rest of a line may make up for them.
-pub fn too_steep(job: Job, joints: [Joint], shaping_rows: [Int]) -> Slope? {
-  proved require are_shaping_rows(job, shaping_rows) and joints.size == job.outline.size
+pub fn too_steep(job: Job, joints: [Joint], permitted_rows: [Int]) -> Slope? {
+  proved require are_permitted_rows(job, permitted_rows) and joints.size == job.outline.size
   claim never panics
   claim if result is some(slope) { slope.is_worst(job, joints) }
   claim if result is none { no_shortfall_over(job, joints, 0) }
@@ -84,7 +84,7 @@ pub fn too_steep(job: Job, joints: [Joint], shaping_rows: [Int]) -> Slope? {
         continue
       }
 
-      found = slope_between(job, shaping_rows, from, to)
+      found = slope_between(job, permitted_rows, from, to)
       if found.shortfall() > (worst?.shortfall() else 0) { worst = found }
     }
   }
@@ -103,13 +103,13 @@ fn fits_at_full_rate(job: Job, from: Point, to: Point) -> Bool {
   change.abs() <= steps_at_full_rate(job, from, to) * largest_step(job, change)
 }
 
-fn slope_between(job: Job, shaping_rows: [Int], from: Point, to: Point) -> Slope {
-  proved require are_shaping_rows(job, shaping_rows)
+fn slope_between(job: Job, permitted_rows: [Int], from: Point, to: Point) -> Slope {
+  proved require are_permitted_rows(job, permitted_rows)
   claim result.from == from and result.to == to
   claim result.needed == steepness.stitches_needed(job, from, to)
   claim result.possible == steepness.stitches_possible(job, from, to)
 
-  slope_on(job, from, to, steps_between(job, shaping_rows, from, to))
+  slope_on(job, from, to, steps_between(job, permitted_rows, from, to))
 }
 
 pub fn slope_on(job: Job, from: Point, to: Point, rows: Int) -> Slope {
@@ -134,18 +134,18 @@ fn steps_at_full_rate(job: Job, from: Point, to: Point) -> Int {
   max(height.ceil_div(job.machine.shaping_interval * job.swatch.row_ticks()), 1)
 }
 
-// A slope gets the shaping rows inside it. Its ends seldom fall on one, so it may also borrow one
+// A slope gets the permitted rows inside it. Its ends seldom fall on one, so it may also borrow one
 // that's within an interval of either end, so long as that doesn't beat the machine's rate.
-fn steps_between(job: Job, shaping_rows: [Int], from: Point, to: Point) -> Int {
-  proved require are_shaping_rows(job, shaping_rows)
+fn steps_between(job: Job, permitted_rows: [Int], from: Point, to: Point) -> Int {
+  proved require are_permitted_rows(job, permitted_rows)
   claim result == steepness.steps_possible(job, from, to)
 
   row = job.swatch.row_ticks()
   interval = job.machine.shaping_interval * row
   bottom = job.swatch.height_ticks(from.height_mm)
   top = job.swatch.height_ticks(to.height_mm)
-  inside = count_between(shaping_rows, row, bottom + 1, top - 1)
-  nearby = count_between(shaping_rows, row, bottom - interval, top + interval)
+  inside = count_between(permitted_rows, row, bottom + 1, top - 1)
+  nearby = count_between(permitted_rows, row, bottom - interval, top + interval)
   min(min(inside + 1, nearby), steps_at_full_rate(job, from, to))
 }
 

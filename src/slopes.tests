@@ -9,7 +9,7 @@ fn steep_part(
 ) -> (Length, Length, Int, Int)? {
   job = square_job(points, pattern)
   rows = job.swatch.nearest_rows(points[points.size - 1].0)
-  slope = try too_steep(job, corners.joints_of(job), pattern.shaping_rows(job.machine, rows))
+  slope = try too_steep(job, corners.joints_of(job), pattern.list_permitted_rows(job.machine, rows))
   (slope.from.height_mm, slope.to.height_mm, slope.needed, slope.possible)
 }
 

@@ -62,7 +62,7 @@ pub spec fn casts_off_just_in_spans(job: Job, layout: Layout, steps: [Step]) -> 
 // each cast-off with its first point's count and leaves with its last point's.
 pub spec fn casts_off_exactly(job: Job, layout: Layout, cast_on: Int, steps: [Step]) -> Bool {
   every part in layout.parts { knits_its_ends(job, layout, part, cast_on, steps) }
-    and every at, row in layout.shaping_rows {
+    and every at, row in layout.permitted_rows {
       lost = stitches_in_row(cast_on, steps, row) - stitches_in_row(cast_on, steps, row + 1)
       not layout.spans_row(job, row) or lost == layout.stitches_cast_off(job, at)
     }
@@ -74,8 +74,9 @@ spec fn knits_its_ends(job: Job, layout: Layout, part: Part, cast_on: Int, steps
   (first, last) =
     (job.stitches_at(job.outline[part.first]), job.stitches_at(job.outline[part.last]))
   if part.start > part.end { return first == last }
-  stitches_in_row(cast_on, steps, rows_below(layout.shaping_rows, part.start) + 1) == first
-    and stitches_in_row(cast_on, steps, top_row(layout.shaping_rows, layout.rows, part.end)) == last
+  stitches_in_row(cast_on, steps, rows_below(layout.permitted_rows, part.start) + 1) == first
+    and stitches_in_row(cast_on, steps, top_row(layout.permitted_rows, layout.rows, part.end))
+      == last
 }
 
 pub proof fn whole_repeats_are_allowed(job: Job, repeats: Int) {
@@ -95,10 +96,10 @@ proof fn earlier_rows_stay(cast_on: Int, steps: [Step], next: Step) {
 }
 
 // Whether the steps knit every row of each stretch with that stretch's count. The first of them
-// has `start` shaping rows below it.
+// has `start` permitted rows below it.
 pub spec fn has_counts(
   job: Job,
-  shaping_rows: [Int],
+  permitted_rows: [Int],
   start: Int,
   repeats: [Int],
   rows: Int,
@@ -106,32 +107,32 @@ pub spec fn has_counts(
   steps: [Step],
 ) -> Bool {
   every i in 0..repeats.size {
-    every row in rows_below(shaping_rows, start + i) + 1
-        ..top_row(shaping_rows, rows, start + i) + 1 {
+    every row in rows_below(permitted_rows, start + i) + 1
+        ..top_row(permitted_rows, rows, start + i) + 1 {
       stitches_in_row(cast_on, steps, row)
         == job.pattern.edge_stitches + repeats[i] * job.pattern.repeat
     }
   }
 }
 
-// `repeats[i]` is the count below `shaping_rows[i]`, and `repeats[i + 1]` is the count above it.
+// `repeats[i]` is the count below `permitted_rows[i]`, and `repeats[i + 1]` is the count above it.
 pub fn steps_through(job: Job, layout: Layout, repeats: [Int]) -> List<Step> {
-  spec shaping_rows = layout.shaping_rows
+  spec permitted_rows = layout.permitted_rows
   spec rows = layout.rows
-  proved require layout.has_rows_of(job) and layout.can_cast_off_below(job, shaping_rows.size)
+  proved require layout.has_rows_of(job) and layout.can_cast_off_below(job, permitted_rows.size)
   proved require layout.knows_its_spans(job) and are_counts_of(job, layout, repeats)
 
   spec cast_on = job.pattern.stitches(repeats[0])
   claim is_knittable(job, cast_on, result) and total_rows(result) == rows
   claim cast_on + total_change(result) == job.pattern.stitches(repeats[repeats.size - 1])
   claim shapes_in_every_step(result) and casts_off_just_in_spans(job, layout, result)
-  claim has_counts(job, shaping_rows, 0, repeats, rows, cast_on, result)
+  claim has_counts(job, permitted_rows, 0, repeats, rows, cast_on, result)
   claim if job.is_as_wide_as(repeats) { has_no_row_over(job.widest_stitches(), cast_on, result) }
 
   proof whole_repeats_are_allowed(job, repeats[0])
   var steps = List<Step>(), knitted = 0
-  for at, row in layout.shaping_rows {
-    invariant 0 <= knitted <= if at == 0 { 0 } else { shaping_rows[at - 1] }
+  for at, row in layout.permitted_rows {
+    invariant 0 <= knitted <= if at == 0 { 0 } else { permitted_rows[at - 1] }
     invariant is_knittable(job, cast_on, steps) and total_rows(steps) == knitted
     invariant casts_off_just_in_spans(job, layout, steps)
     invariant cast_on + total_change(steps) == job.pattern.stitches(repeats[at])
@@ -140,11 +141,11 @@ pub fn steps_through(job: Job, layout: Layout, repeats: [Int]) -> List<Step> {
     }
 
     invariant every i in 0..at {
-      top_row(shaping_rows, rows, i) <= rows_below(shaping_rows, at)
+      top_row(permitted_rows, rows, i) <= rows_below(permitted_rows, at)
     }
 
     invariant every i in 0..at + 1 {
-      every below in rows_below(shaping_rows, i) + 1..top_row(shaping_rows, rows, i) + 1 {
+      every below in rows_below(permitted_rows, i) + 1..top_row(permitted_rows, rows, i) + 1 {
         stitches_in_row(cast_on, steps, below) == job.pattern.stitches(repeats[i])
       }
     }

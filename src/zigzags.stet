@@ -5,7 +5,7 @@ part proofs/zigzags
 import ./corners { Joint }
 import ./job { Job }
 import ./outline { Point }
-import ./slopes { Slope, are_shaping_rows, count_between, slope_on }
+import ./slopes { Slope, are_permitted_rows, count_between, slope_on }
 import ./steepness { is_leg, is_zigzag, zigzags_have_rows }
 
 // Whether a slope ends a zigzag whose other legs leave it too few rows, and has the true numbers.
@@ -57,8 +57,8 @@ spec fn are_spent(job: Job, joints: [Joint], widens: Bool, spent: [Int]) -> Bool
 }
 
 // Fails with the lowest slope that runs out of rows.
-pub fn check_rows(job: Job, joints: [Joint], shaping_rows: [Int]) fails Slope {
-  proved require are_shaping_rows(job, shaping_rows) and joints.size == job.outline.size
+pub fn check_rows(job: Job, joints: [Joint], permitted_rows: [Int]) fails Slope {
+  proved require are_permitted_rows(job, permitted_rows) and joints.size == job.outline.size
   claim never panics
   claim succeeds == zigzags_have_rows(job, joints)
   claim if fails slope {
@@ -71,8 +71,8 @@ pub fn check_rows(job: Job, joints: [Joint], shaping_rows: [Int]) fails Slope {
     invariant outward.size == end and are_spent(job, joints, true, outward)
     invariant inward.size == end and are_spent(job, joints, false, inward)
 
-    going_out = most_spent(job, joints, shaping_rows, true, inward)
-    going_in = most_spent(job, joints, shaping_rows, false, outward)
+    going_out = most_spent(job, joints, permitted_rows, true, inward)
+    going_in = most_spent(job, joints, permitted_rows, false, outward)
     outward.push(going_out)
     inward.push(going_in)
   }
@@ -82,11 +82,11 @@ pub fn check_rows(job: Job, joints: [Joint], shaping_rows: [Int]) fails Slope {
 fn most_spent(
   job: Job,
   joints: [Joint],
-  shaping_rows: [Int],
+  permitted_rows: [Int],
   widens: Bool,
   spent_below: [Int],
 ) -> Int fails Slope {
-  proved require are_shaping_rows(job, shaping_rows)
+  proved require are_permitted_rows(job, permitted_rows)
   proved require spent_below.size < job.outline.size == joints.size
   proved require are_spent(job, joints, not widens, spent_below)
   claim never panics
@@ -104,7 +104,7 @@ fn most_spent(
 
   end = spent_below.size
   to = job.outline[end]
-  (too_low, in_time) = rows_around(job, shaping_rows, to)
+  (too_low, in_time) = rows_around(job, permitted_rows, to)
   var most = too_low
   for tip, spent in spent_below {
     // Some zigzag does spend `most`, and has the rows for it.
@@ -139,8 +139,8 @@ fn most_spent(
   most
 }
 
-fn rows_around(job: Job, shaping_rows: [Int], point: Point) -> (Size, Size) {
-  proved require are_shaping_rows(job, shaping_rows)
+fn rows_around(job: Job, permitted_rows: [Int], point: Point) -> (Size, Size) {
+  proved require are_permitted_rows(job, permitted_rows)
   claim result.0 == steepness.rows_too_low(job, point)
   claim result.1 == steepness.rows_in_time(job, point)
   claim result.0 <= result.1
@@ -149,8 +149,8 @@ fn rows_around(job: Job, shaping_rows: [Int], point: Point) -> (Size, Size) {
   interval = job.machine.shaping_interval * row
   height = job.swatch.height_ticks(point.height_mm)
   (
-    count_between(shaping_rows, row, 0, height - interval - 1),
-    count_between(shaping_rows, row, 0, height + interval),
+    count_between(permitted_rows, row, 0, height - interval - 1),
+    count_between(permitted_rows, row, 0, height + interval),
   )
 }
 

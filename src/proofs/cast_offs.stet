@@ -1,20 +1,20 @@
-// Why the counts halfway between shaping rows put each repeat on its nearest row.
+// Why the counts halfway between permitted rows put each repeat on its nearest row.
 part of cast_offs
 
 // Whether its first row is the nearest to some height from its first point up, and its last row to
 // some height up to its last point.
-spec fn CastOff.stays_near_its_marks(self, job: Job, shaping_rows: [Int]) -> Bool {
-  @marks.are_of(job) and every done in 1..shaping_rows.size {
-    halfway = halfway_above(job, shaping_rows, done)
+spec fn CastOff.stays_near_its_marks(self, job: Job, permitted_rows: [Int]) -> Bool {
+  @marks.are_of(job) and every done in 1..permitted_rows.size {
+    halfway = halfway_above(job, permitted_rows, done)
     (done <= @start or 2 * point_height(job.swatch, job.outline[@marks.first]) < halfway)
       and (done >= @end or halfway <= 2 * point_height(job.swatch, job.outline[@marks.last]))
   }
 }
 
-// In half ticks, from the top of that many shaping rows to the top of the next.
-spec fn halfway_above(job: Job, shaping_rows: [Int], done: Int) -> Int {
-  if not (0 < done < shaping_rows.size) { return 0 }
-  (shaping_rows[done - 1] + shaping_rows[done]) * job.swatch.washed_height_mm.units
+// In half ticks, from the top of that many permitted rows to the top of the next.
+spec fn halfway_above(job: Job, permitted_rows: [Int], done: Int) -> Int {
+  if not (0 < done < permitted_rows.size) { return 0 }
+  (permitted_rows[done - 1] + permitted_rows[done]) * job.swatch.washed_height_mm.units
 }
 
 spec fn line_leaves(job: Job, from: Point, to: Point, half_ticks: Int, count: Int) -> Bool {
@@ -36,18 +36,18 @@ spec fn Marks.leave(self, job: Job, half_ticks: Int, count: Int) -> Bool {
     }
 }
 
-spec fn is_left(job: Job, shaping_rows: [Int], marks: Marks, done: Int, count: Int) -> Bool {
+spec fn is_left(job: Job, permitted_rows: [Int], marks: Marks, done: Int, count: Int) -> Bool {
   if not marks.are_of(job) { return false }
   if done == 0 { return count == job.repeats_at(job.outline[marks.first]) }
-  if done == shaping_rows.size { return count == job.repeats_at(job.outline[marks.last]) }
-  marks.leave(job, halfway_above(job, shaping_rows, done), count)
+  if done == permitted_rows.size { return count == job.repeats_at(job.outline[marks.last]) }
+  marks.leave(job, halfway_above(job, permitted_rows, done), count)
 }
 
-spec fn CastOff.has_what_is_left(self, job: Job, shaping_rows: [Int]) -> Bool {
-  are_rising_rows(shaping_rows)
+spec fn CastOff.has_what_is_left(self, job: Job, permitted_rows: [Int]) -> Bool {
+  are_rising_rows(permitted_rows)
     and @marks.are_of(job)
-    and @has_sizes(shaping_rows)
-    and every i in 0..@counts.size { is_left(job, shaping_rows, @marks, @start + i, @counts[i]) }
+    and @has_sizes(permitted_rows)
+    and every i in 0..@counts.size { is_left(job, permitted_rows, @marks, @start + i, @counts[i]) }
 }
 
 proof fn marks_narrow_and_rise(job: Job, marks: Marks) {
@@ -180,51 +180,56 @@ proof fn some_line_crosses(job: Job, marks: Marks, repeat: Int, half_ticks: Int,
   }
 }
 
-proof fn counts_go_down(job: Job, shaping_rows: [Int], placed: CastOff) {
-  require placed.has_what_is_left(job, shaping_rows)
+proof fn counts_go_down(job: Job, permitted_rows: [Int], placed: CastOff) {
+  require placed.has_what_is_left(job, permitted_rows)
   claim every i in 1..placed.counts.size { placed.counts[i] <= placed.counts[i - 1] } by {
     (marks, done, count) = (placed.marks, placed.start + i, placed.counts[i])
     marks_narrow_and_rise(job, marks)
-    if 1 < done < shaping_rows.size and count > placed.counts[i - 1] {
-      higher = halfway_above(job, shaping_rows, done)
-      is_below_higher_ones(job, marks, count, halfway_above(job, shaping_rows, done - 1), higher)
+    if 1 < done < permitted_rows.size and count > placed.counts[i - 1] {
+      higher = halfway_above(job, permitted_rows, done)
+      is_below_higher_ones(job, marks, count, halfway_above(job, permitted_rows, done - 1), higher)
       some_line_crosses(job, marks, count, higher, marks.last)
     }
   }
 }
 
-proof fn rows_are_nearest(job: Job, shaping_rows: [Int], placed: CastOff) {
-  require placed.has_what_is_left(job, shaping_rows)
-  claim placed.is_on_nearest_rows(job, shaping_rows)
+proof fn rows_are_nearest(job: Job, permitted_rows: [Int], placed: CastOff) {
+  require placed.has_what_is_left(job, permitted_rows)
+  claim placed.is_on_nearest_rows(job, permitted_rows)
 
   CastOff { marks, start, end, counts, .. } = placed
   row_height = job.swatch.washed_height_mm.units
   prove every at in start..end {
     every repeat in counts[at - start + 1] + 1..counts[at - start] + 1 {
-      every other in 0..shaping_rows.size {
+      every other in 0..permitted_rows.size {
         other == at
           or marks.cross(
             job,
             repeat,
-            (shaping_rows[at] + shaping_rows[other]) * row_height,
+            (permitted_rows[at] + permitted_rows[other]) * row_height,
             other > at,
           )
       }
     }
   } by {
-    halfway = (shaping_rows[at] + shaping_rows[other]) * row_height
+    halfway = (permitted_rows[at] + permitted_rows[other]) * row_height
     if other > at {
-      is_below_higher_ones(job, marks, repeat, halfway_above(job, shaping_rows, at + 1), halfway)
+      is_below_higher_ones(job, marks, repeat, halfway_above(job, permitted_rows, at + 1), halfway)
     } else if other < at {
-      is_below_higher_ones(job, marks, repeat, halfway, halfway_above(job, shaping_rows, at))
+      is_below_higher_ones(job, marks, repeat, halfway, halfway_above(job, permitted_rows, at))
     }
   }
 }
 
 // Halfway between two rows can't be both above a cast-off's first point and below an earlier one's
 // last.
-pub proof fn share_one_row_at_most(job: Job, shaping_rows: [Int], lower: CastOff, higher: CastOff) {
-  require lower.is_placed(job, shaping_rows) and higher.is_placed(job, shaping_rows)
+pub proof fn share_one_row_at_most(
+  job: Job,
+  permitted_rows: [Int],
+  lower: CastOff,
+  higher: CastOff,
+) {
+  require lower.is_placed(job, permitted_rows) and higher.is_placed(job, permitted_rows)
   require lower.marks.last < higher.marks.first
   claim lower.end <= higher.start + 1
 

@@ -4,8 +4,8 @@ part of closeness
 // Whether a knitting has these counts of repeats, one for each of a part's stretches.
 spec fn has_repeats(job: Job, layout: Layout, part: Part, knitting: [Int], repeats: [Int]) -> Bool {
   every i in 0..repeats.size {
-    below = rows_below(layout.shaping_rows, part.start + i)
-    every row in below + 1..top_row(layout.shaping_rows, layout.rows, part.start + i) + 1 {
+    below = rows_below(layout.permitted_rows, part.start + i)
+    every row in below + 1..top_row(layout.permitted_rows, layout.rows, part.start + i) + 1 {
       knitting.get(row - 1) == job.pattern.edge_stitches + repeats[i] * job.pattern.repeat
     }
   }
@@ -13,20 +13,22 @@ spec fn has_repeats(job: Job, layout: Layout, part: Part, knitting: [Int], repea
 
 spec fn repeats_of(job: Job, layout: Layout, part: Part, knitting: [Int]) -> [Int] {
   range_list(0, part.end - part.start + 1).map(i => {
-    stitches = knitting.get(rows_below(layout.shaping_rows, part.start + i)) else 0
+    stitches = knitting.get(rows_below(layout.permitted_rows, part.start + i)) else 0
     (stitches - job.pattern.edge_stitches) / job.pattern.repeat
   })
 }
 
 // No permitted row is inside a stretch, so the count can't change there.
 proof fn stretch_is_straight(job: Job, layout: Layout, knitting: [Int], i: Int, row: Int) {
-  require layout.has_rows_of(job) and 0 <= i <= layout.shaping_rows.size
+  require layout.has_rows_of(job) and 0 <= i <= layout.permitted_rows.size
   require knitting.size == layout.rows + 1 and is_permitted(job, layout, knitting)
-  require rows_below(layout.shaping_rows, i) < row <= top_row(layout.shaping_rows, layout.rows, i)
+  require rows_below(layout.permitted_rows, i)
+    < row
+    <= top_row(layout.permitted_rows, layout.rows, i)
   decreases row
-  claim knitting[row - 1] == knitting[rows_below(layout.shaping_rows, i)]
+  claim knitting[row - 1] == knitting[rows_below(layout.permitted_rows, i)]
 
-  if row - 1 > rows_below(layout.shaping_rows, i) {
+  if row - 1 > rows_below(layout.permitted_rows, i) {
     stretch_is_straight(job, layout, knitting, i, row - 1)
     permitted_row_is_listed(job, layout.rows, row - 1)
   }
@@ -54,16 +56,16 @@ proof fn knitting_is_a_fit(
   claim has_repeats(job, layout, part, knitting, repeats)
   claim fit.is_fit(job, stretches, repeats)
 
-  Layout { shaping_rows, rows, .. } = layout
+  Layout { permitted_rows, rows, .. } = layout
   prove every i in 0..repeats.size {
-    knitting[rows_below(shaping_rows, part.start + i)]
+    knitting[rows_below(permitted_rows, part.start + i)]
         == job.pattern.edge_stitches + repeats[i] * job.pattern.repeat
       and job.can_hold(repeats[i])
   }
 
   prove every i in 0..repeats.size {
-    every row in rows_below(shaping_rows, part.start + i) + 1
-        ..top_row(shaping_rows, rows, part.start + i) + 1 {
+    every row in rows_below(permitted_rows, part.start + i) + 1
+        ..top_row(permitted_rows, rows, part.start + i) + 1 {
       knitting.get(row - 1) == job.pattern.edge_stitches + repeats[i] * job.pattern.repeat
     }
   } by {
@@ -71,7 +73,7 @@ proof fn knitting_is_a_fit(
   }
 
   prove every i in 1..repeats.size { fit.can_step(job, repeats[i - 1], repeats[i]) } by {
-    row = shaping_rows[part.start + i - 1]
+    row = permitted_rows[part.start + i - 1]
     stretch_is_straight(job, layout, knitting, part.start + i - 1, row)
   }
 }
@@ -152,7 +154,7 @@ proof fn row_is_nearly_as_close(
 
   departures.other_rows_are_near(job, layout, part, row, stitches_in_row(cast_on, steps, row), most)
   Fitted { stretches, repeats } = fitted
-  at = departures.stretch_of_row(layout.shaping_rows, row) - part.start
+  at = departures.stretch_of_row(layout.permitted_rows, row) - part.start
   if not (0 <= at < stretches.size) { return }
 
   knitting_is_a_fit(job, layout, part, stretches, knitting)
@@ -164,8 +166,8 @@ proof fn row_is_nearly_as_close(
     other[i] == repeats[i]
       or (0 < i < repeats.size - 1 and departures.covers(job, stretches[i].widths, other[i], ticks))
   } by {
-    below = rows_below(layout.shaping_rows, part.start + i)
-    top = top_row(layout.shaping_rows, layout.rows, part.start + i)
+    below = rows_below(layout.permitted_rows, part.start + i)
+    top = top_row(layout.permitted_rows, layout.rows, part.start + i)
     stitches = job.pattern.edge_stitches + other[i] * job.pattern.repeat
     if other[i] != repeats[i] {
       prove every inside in below + 1..top + 1 {

@@ -62,8 +62,8 @@ pub proof fn stretch_stands_for_rows(
   require layout.has_rows_of(job) and layout.can_have(job, part)
   require fitted.is_closest(job, layout, part) and 0 <= i < fitted.stretches.size
 
-  spec below = rows_below(layout.shaping_rows, part.start + i)
-  spec top = top_row(layout.shaping_rows, layout.rows, part.start + i)
+  spec below = rows_below(layout.permitted_rows, part.start + i)
+  spec top = top_row(layout.permitted_rows, layout.rows, part.start + i)
   spec stitches = job.pattern.edge_stitches + repeats * job.pattern.repeat
   claim covers(job, fitted.stretches[i].widths, repeats, ticks)
     == every row in below + 1..top + 1 { is_near(job, part, row, stitches, ticks) }
@@ -84,12 +84,12 @@ proof fn rows_make_a_window(job: Job, part: Part, below: Int, top: Int, stitches
   }
 }
 
-pub spec fn stretch_of_row(shaping_rows: [Int], row: Int) -> Int {
-  claim 0 <= result <= shaping_rows.size
-  claim result == 0 or shaping_rows[result - 1] < row
-  claim result == shaping_rows.size or row <= shaping_rows[result]
+pub spec fn stretch_of_row(permitted_rows: [Int], row: Int) -> Int {
+  claim 0 <= result <= permitted_rows.size
+  claim result == 0 or permitted_rows[result - 1] < row
+  claim result == permitted_rows.size or row <= permitted_rows[result]
 
-  shaping_rows.find_where(shaping_row => row <= shaping_row) else shaping_rows.size
+  permitted_rows.find_where(permitted_row => row <= permitted_row) else permitted_rows.size
 }
 
 // A row that isn't in one of a part's stretches has none of its heights.
@@ -101,9 +101,9 @@ pub proof fn other_rows_are_near(
   stitches: Int,
   ticks: Int,
 ) {
-  require part.has_its_rows(job.swatch, layout.shaping_rows, layout.rows)
+  require part.has_its_rows(job.swatch, layout.permitted_rows, layout.rows)
 
-  spec at = stretch_of_row(layout.shaping_rows, row)
+  spec at = stretch_of_row(layout.permitted_rows, row)
   claim (part.bottom < part.top and part.start <= at <= part.end)
     or is_near(job, part, row, stitches, ticks)
 }
@@ -266,67 +266,67 @@ proof fn distance_is_least(
 
 spec fn can_measure_steps(
   job: Job,
-  shaping_rows: [Int],
+  permitted_rows: [Int],
   cast_off: CastOff,
   repeats: [Int],
 ) -> Bool {
-  pattern.are_rising_rows(shaping_rows)
+  pattern.are_rising_rows(permitted_rows)
     and cast_off.marks.are_of(job)
-    and cast_off.has_sizes(shaping_rows)
+    and cast_off.has_sizes(permitted_rows)
     and every count in cast_off.counts { job.can_hold(count) }
-    and repeats.size == shaping_rows.size + 1
+    and repeats.size == permitted_rows.size + 1
     and every count in repeats { job.can_hold(count) }
 }
 
 spec fn covers_step(
   job: Job,
-  shaping_rows: [Int],
+  permitted_rows: [Int],
   cast_off: CastOff,
   repeats: [Int],
   at: Int,
   hundredths: Int,
 ) -> Bool {
   opaque
-  if not (0 <= at < shaping_rows.size < repeats.size) { return false }
+  if not (0 <= at < permitted_rows.size < repeats.size) { return false }
   before = job.pattern.edge_stitches + repeats[at] * job.pattern.repeat
   after = job.pattern.edge_stitches + repeats[at + 1] * job.pattern.repeat
-  window = window_of_step(job, shaping_rows[at], before, after, hundredths * job.swatch.rows)
+  window = window_of_step(job, permitted_rows[at], before, after, hundredths * job.swatch.rows)
   cast_off.share_of(at) == 0 or has_marks(window, job, cast_off.marks)
 }
 
 spec fn Departure.is_reached_by(
   self,
   job: Job,
-  shaping_rows: [Int],
+  permitted_rows: [Int],
   cast_off: CastOff,
   repeats: [Int],
 ) -> Bool {
-  cast_off.has_sizes(shaping_rows) and any at in cast_off.start..cast_off.end {
-    @from_row == shaping_rows[at] == @to_row
-      and not covers_step(job, shaping_rows, cast_off, repeats, at, @mm.units - 1)
+  cast_off.has_sizes(permitted_rows) and any at in cast_off.start..cast_off.end {
+    @from_row == permitted_rows[at] == @to_row
+      and not covers_step(job, permitted_rows, cast_off, repeats, at, @mm.units - 1)
   }
 }
 
 proof fn distance_decides(
   job: Job,
-  shaping_rows: [Int],
+  permitted_rows: [Int],
   cast_off: CastOff,
   repeats: [Int],
   at: Int,
   removed: Widths,
   distance: Int?,
 ) {
-  require can_measure_steps(job, shaping_rows, cast_off, repeats)
+  require can_measure_steps(job, permitted_rows, cast_off, repeats)
   require cast_off.start <= at < cast_off.end and cast_off.share_of(at) != 0
   require removed.narrowest == job.exact_width(repeats[at + 1])
     and removed.widest == job.exact_width(repeats[at])
 
-  spec height = shaping_rows[at] * job.swatch.washed_height_mm.units
+  spec height = permitted_rows[at] * job.swatch.washed_height_mm.units
 
   require is_distance_to(job, cast_off.marks.first, cast_off.marks.last, removed, height, distance)
 
   claim every hundredths: Int {
-    covers_step(job, shaping_rows, cast_off, repeats, at, hundredths)
+    covers_step(job, permitted_rows, cast_off, repeats, at, hundredths)
       == if distance is some(ticks) { ticks <= hundredths * job.swatch.rows } else { true }
   } by {
     distance_is_least(
@@ -352,8 +352,8 @@ proof fn taller_window_has_lines(window: Window, taller: Window, job: Job, first
 // ## Unmarked lines in spans
 
 pub spec fn can_measure_spans(job: Job, layout: Layout) -> Bool {
-  pattern.are_rising_rows(layout.shaping_rows)
-    and every row in layout.shaping_rows { row <= layout.rows }
+  pattern.are_rising_rows(layout.permitted_rows)
+    and every row in layout.permitted_rows { row <= layout.rows }
     and every point in job.outline { job.can_hold(job.repeats_at(point)) }
     and every part in layout.parts {
       0 <= part.first <= part.last < job.outline.size
@@ -632,7 +632,7 @@ pub spec fn can_be_measured(job: Job, layout: Layout, fits: [Fitted], repeats: [
   fits.size == layout.cast_offs.size + 1
     and not fits[layout.cast_offs.size].stretches.is_empty()
     and every cast_off in layout.cast_offs {
-      can_measure_steps(job, layout.shaping_rows, cast_off, repeats)
+      can_measure_steps(job, layout.permitted_rows, cast_off, repeats)
     }
     and every fitted in fits {
       fitted.stretches.size <= fitted.repeats.size
@@ -663,7 +663,7 @@ pub spec fn covers_up_to(
     }
     and every i in 0..done {
       every at in layout.cast_offs[i].start..layout.cast_offs[i].end {
-        covers_step(job, layout.shaping_rows, layout.cast_offs[i], repeats, at, hundredths)
+        covers_step(job, layout.permitted_rows, layout.cast_offs[i], repeats, at, hundredths)
       }
     }
 }
@@ -677,7 +677,7 @@ pub spec fn Departure.is_reached_anywhere(
 ) -> Bool {
   any fitted in fits { @is_reached(job, fitted.stretches, fitted.repeats) }
     or any cast_off in layout.cast_offs {
-      @is_reached_by(job, layout.shaping_rows, cast_off, repeats)
+      @is_reached_by(job, layout.permitted_rows, cast_off, repeats)
     }
 }
 
@@ -703,7 +703,7 @@ pub proof fn is_true(
     each_part_is_knitted(job, layout, fits, repeats, cast_on, steps, i)
     stretch_reaches_it(job, layout, i, fits[i], cast_on, steps, departure)
   } else if layout.cast_offs.find_where(
-    cast_off => departure.is_reached_by(job, layout.shaping_rows, cast_off, repeats)
+    cast_off => departure.is_reached_by(job, layout.permitted_rows, cast_off, repeats)
   ) is some(i) {
     step_reaches_it(job, layout, i, repeats, cast_on, steps, departure)
   }
@@ -745,7 +745,7 @@ proof fn rows_stay_within(
   }
 
   prove every i in 0..layout.cast_offs.size {
-    every at, row in layout.shaping_rows {
+    every at, row in layout.permitted_rows {
       (before, after) =
         (stitches_in_row(cast_on, steps, row), stitches_in_row(cast_on, steps, row + 1))
       window = window_of_step(job, row, before, after, hundredths * job.swatch.rows)
@@ -753,7 +753,7 @@ proof fn rows_stay_within(
     }
   } by {
     counts_around_row(job, layout, repeats, cast_on, steps, at)
-    prove covers_step(job, layout.shaping_rows, layout.cast_offs[i], repeats, at, hundredths)
+    prove covers_step(job, layout.permitted_rows, layout.cast_offs[i], repeats, at, hundredths)
   }
 }
 
@@ -774,7 +774,7 @@ proof fn row_is_near(
   claim is_near(job, part, row, stitches_in_row(cast_on, steps, row), ticks)
 
   other_rows_are_near(job, layout, part, row, stitches_in_row(cast_on, steps, row), ticks)
-  i = stretch_of_row(layout.shaping_rows, row) - part.start
+  i = stretch_of_row(layout.permitted_rows, row) - part.start
   if 0 <= i < fitted.stretches.size {
     stretch_stands_for_rows(job, layout, part, fitted, i, fitted.repeats[i], ticks)
   }
@@ -802,8 +802,9 @@ proof fn stretch_reaches_it(
       }
     } by {
       stretch_has_rows(job, layout, part.start + i)
-      below = rows_below(layout.shaping_rows, part.start + i)
-      prove every row in below + 1..top_row(layout.shaping_rows, layout.rows, part.start + i) + 1 {
+      below = rows_below(layout.permitted_rows, part.start + i)
+      prove every row in below + 1
+          ..top_row(layout.permitted_rows, layout.rows, part.start + i) + 1 {
         is_near(job, part, row, stitches_in_row(cast_on, steps, row), ticks)
       }
 
@@ -823,9 +824,9 @@ proof fn step_reaches_it(
 ) {
   require layout.has_rows_of(job)
     and 0 <= i < layout.cast_offs.size
-    and layout.shaping_rows.size < repeats.size
-  require has_counts(job, layout.shaping_rows, 0, repeats, layout.rows, cast_on, steps)
-  require departure.is_reached_by(job, layout.shaping_rows, layout.cast_offs[i], repeats)
+    and layout.permitted_rows.size < repeats.size
+  require has_counts(job, layout.permitted_rows, 0, repeats, layout.rows, cast_on, steps)
+  require departure.is_reached_by(job, layout.permitted_rows, layout.cast_offs[i], repeats)
   claim not departure.is_overstated(job, layout, cast_on, steps, layout.rows)
 }
 

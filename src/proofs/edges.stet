@@ -1,16 +1,22 @@
 // Why a job that isn't refused can always be fitted, and its parts joined.
 part of edges
 
-proof fn can_be_fitted(job: Job, shaping_rows: [Int], rows: Int, part: Part, stretches: [Stretch]) {
+proof fn can_be_fitted(
+  job: Job,
+  permitted_rows: [Int],
+  rows: Int,
+  part: Part,
+  stretches: [Stretch],
+) {
   require every point in job.outline { job.can_hold(job.repeats_at(point)) }
-  require outline.are_stretches_of(job.outline, job.swatch, shaping_rows, rows, part, stretches)
+  require outline.are_stretches_of(job.outline, job.swatch, permitted_rows, rows, part, stretches)
   require every stretch in stretches {
     stretch.widths.narrowest <= stretch.bottom_width <= stretch.widths.widest
   }
 
   claim fit.fit_the_bed(job, stretches)
 
-  widths_lie_between(job, shaping_rows, rows, part, stretches, 0, fit.furthest(job))
+  widths_lie_between(job, permitted_rows, rows, part, stretches, 0, fit.furthest(job))
 }
 
 proof fn can_be_finished(job: Job, from: outline.Point, to: outline.Point, steps: Int) {
@@ -30,48 +36,48 @@ proof fn can_be_finished(job: Job, from: outline.Point, to: outline.Point, steps
 
 proof fn can_be_refined(
   job: Job,
-  shaping_rows: [Int],
+  permitted_rows: [Int],
   rows: Int,
   part: Part,
   stretches: [Stretch],
 ) {
   require every point in job.outline { job.can_hold(job.repeats_at(point)) }
-  require outline.are_stretches_of(job.outline, job.swatch, shaping_rows, rows, part, stretches)
+  require outline.are_stretches_of(job.outline, job.swatch, permitted_rows, rows, part, stretches)
   require fit.fit_the_bed(job, stretches)
   claim refinement.are_near_the_bed(job, stretches)
 
   narrowest = job.exact_width(job.pattern.fewest_repeats() - 1) + 1
   widest = job.exact_width(job.pattern.most_repeats(job.machine) + 1) - 1
 
-  widths_lie_between(job, shaping_rows, rows, part, stretches, narrowest, widest)
+  widths_lie_between(job, permitted_rows, rows, part, stretches, narrowest, widest)
 }
 
 proof fn widths_fit_the_outline(
   job: Job,
-  shaping_rows: [Int],
+  permitted_rows: [Int],
   rows: Int,
   part: Part,
   stretches: [Stretch],
 ) {
-  require outline.are_stretches_of(job.outline, job.swatch, shaping_rows, rows, part, stretches)
+  require outline.are_stretches_of(job.outline, job.swatch, permitted_rows, rows, part, stretches)
   claim fit.fit_the_outline(job, stretches)
 
   most = job.widest_repeats()
   widest = (job.exact_width(most) + job.exact_width(most + 1) - 1).floor_div(2)
 
-  widths_lie_between(job, shaping_rows, rows, part, stretches, 0, widest)
+  widths_lie_between(job, permitted_rows, rows, part, stretches, 0, widest)
 }
 
 proof fn widths_lie_between(
   job: Job,
-  shaping_rows: [Int],
+  permitted_rows: [Int],
   rows: Int,
   part: Part,
   stretches: [Stretch],
   narrowest: Int,
   widest: Int,
 ) {
-  require outline.are_stretches_of(job.outline, job.swatch, shaping_rows, rows, part, stretches)
+  require outline.are_stretches_of(job.outline, job.swatch, permitted_rows, rows, part, stretches)
   require every point in job.outline {
     narrowest <= bounds.point_width(job.swatch, point) <= widest
   }
@@ -82,8 +88,8 @@ proof fn widths_lie_between(
     tight = stretches[i].widths.window(
       job.swatch,
       part,
-      outline.rows_below(shaping_rows, part.start + i),
-      outline.top_row(shaping_rows, rows, part.start + i),
+      outline.rows_below(permitted_rows, part.start + i),
+      outline.top_row(permitted_rows, rows, part.start + i),
     )
     bounds.none_is_narrower(
       tight,
@@ -97,13 +103,13 @@ proof fn widths_lie_between(
 // ## Joining
 
 pub spec fn can_be_joined(layout: Layout, fits: [Fitted]) -> Bool {
-  Layout { parts, shaping_rows, cast_offs, .. } = layout
+  Layout { parts, permitted_rows, cast_offs, .. } = layout
   fits.size == parts.size == cast_offs.size + 1
     and parts[0].start == 0
-    and parts[cast_offs.size].end == shaping_rows.size <= 10_000
+    and parts[cast_offs.size].end == permitted_rows.size <= 10_000
     and every i in 0..parts.size { fits[i].repeats.size == parts[i].end - parts[i].start + 1 }
     and every i in 0..cast_offs.size {
-      cast_offs[i].has_sizes(shaping_rows)
+      cast_offs[i].has_sizes(permitted_rows)
         and parts[i].end == cast_offs[i].start
         and parts[i + 1].start == cast_offs[i].end
     }
@@ -152,7 +158,7 @@ spec fn is_spanned(layout: Layout, done: Int, at: Int) -> Bool {
     and any i in 0..done { layout.cast_offs[i].start <= at < layout.cast_offs[i].end }
 }
 
-// Whether the first `done` cast-offs account for the change on a shaping row.
+// Whether the first `done` cast-offs account for the change on a permitted row.
 spec fn is_step(job: Job, layout: Layout, done: Int, at: Int, before: Int, after: Int) -> Bool {
   if not (0 <= done <= layout.cast_offs.size) { return false }
   removed = removed_by(layout.cast_offs[..done], at)
@@ -251,7 +257,7 @@ pub proof fn joined_counts_can_be_knitted(
   prove is_chain(job, layout, fits, repeats)
   has_its_ends(job, layout, fits, repeats, 0)
   has_its_ends(job, layout, fits, repeats, last)
-  prove every at in 0..layout.shaping_rows.size {
+  prove every at in 0..layout.permitted_rows.size {
     is_step(job, layout, last, at, repeats[at], repeats[at + 1])
       and is_spanned(layout, last, at) == layout.is_in_span(at)
   } by {

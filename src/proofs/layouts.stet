@@ -7,7 +7,7 @@ pub spec fn Layout.is_sound(self, job: Job) -> Bool {
     and @has_parts_of(job)
     and @cast_offs.size <= job.outline.size
     and every cast_off in @cast_offs {
-      cast_off.has_sizes(@shaping_rows)
+      cast_off.has_sizes(@permitted_rows)
         and cast_off.has_its_counts(job)
         and every count in cast_off.counts { job.can_hold(count) }
     }
@@ -16,24 +16,24 @@ pub spec fn Layout.is_sound(self, job: Job) -> Bool {
 }
 
 pub spec fn Layout.knows_its_spans(self, job: Job) -> Bool {
-  every at in 0..@shaping_rows.size { @is_in_span(at) == @spans_row(job, @shaping_rows[at]) }
+  every at in 0..@permitted_rows.size { @is_in_span(at) == @spans_row(job, @permitted_rows[at]) }
 }
 
-// Whether a part's rows are in no span, and the shaping rows next to them are.
+// Whether a part's rows are in no span, and the permitted rows next to them are.
 pub spec fn Layout.can_have(self, job: Job, part: Part) -> Bool {
   0 <= part.first <= part.last < job.outline.size
     and part.top >= 0
-    and part.has_its_rows(job.swatch, @shaping_rows, @rows)
+    and part.has_its_rows(job.swatch, @permitted_rows, @rows)
     and every at in part.start..part.end { not @is_in_span(at) }
     and (part.start == 0 or @is_in_span(part.start - 1))
-    and (part.end == @shaping_rows.size or @is_in_span(part.end))
+    and (part.end == @permitted_rows.size or @is_in_span(part.end))
 }
 
 pub proof fn is_sound_on_the_bed(job: Job, layout: Layout) {
   require layout.is_of(job) and every point in job.outline { job.can_hold(job.repeats_at(point)) }
   claim layout.is_sound(job)
 
-  (placed, shaping_rows) = (layout.cast_offs, layout.shaping_rows)
+  (placed, permitted_rows) = (layout.cast_offs, layout.permitted_rows)
   cast_offs_are_in_order(job, layout)
   prove every i in 0..placed.size { i <= placed[i].marks.first }
 
@@ -41,12 +41,14 @@ pub proof fn is_sound_on_the_bed(job: Job, layout: Layout) {
     part_is_sound(job, layout, i)
   }
 
-  prove every at in 0..shaping_rows.size {
-    layout.is_in_span(at) == layout.spans_row(job, shaping_rows[at])
+  prove every at in 0..permitted_rows.size {
+    layout.is_in_span(at) == layout.spans_row(job, permitted_rows[at])
   } by {
     prove every cast_off in placed {
       (cast_off.start <= at < cast_off.end)
-        == (cast_off.bottom <= shaping_rows[at] * job.swatch.washed_height_mm.units <= cast_off.top)
+        == (cast_off.bottom
+          <= permitted_rows[at] * job.swatch.washed_height_mm.units
+          <= cast_off.top)
     }
   }
 }
@@ -60,7 +62,7 @@ proof fn cast_offs_are_in_order(job: Job, layout: Layout) {
       placed[i].marks.last < placed[j].marks.first and placed[i].end <= placed[j].start + 1
     }
   } by {
-    cast_offs.share_one_row_at_most(job, layout.shaping_rows, placed[i], placed[j])
+    cast_offs.share_one_row_at_most(job, layout.permitted_rows, placed[i], placed[j])
   }
 }
 
@@ -80,7 +82,7 @@ proof fn part_is_sound(job: Job, layout: Layout, i: Int) {
 
   prove 0 <= part.bottom < (layout.rows + 1) * row_height
   more_rows_below_higher(
-    layout.shaping_rows,
+    layout.permitted_rows,
     row_height,
     part.start,
     part.bottom + 1,
@@ -88,7 +90,7 @@ proof fn part_is_sound(job: Job, layout: Layout, i: Int) {
     part.top,
   )
   more_rows_below_higher(
-    layout.shaping_rows,
+    layout.permitted_rows,
     row_height,
     part.end,
     part.top,

@@ -2,8 +2,8 @@
 part of steps
 
 proof fn machine_can_make(job: Job, layout: Layout, repeats: [Int], at: Int, step: Step) {
-  require are_counts_of(job, layout, repeats) and 0 <= at < layout.shaping_rows.size
-  require layout.can_cast_off_below(job, layout.shaping_rows.size)
+  require are_counts_of(job, layout, repeats) and 0 <= at < layout.permitted_rows.size
+  require layout.can_cast_off_below(job, layout.permitted_rows.size)
   require step.change == (repeats[at + 1] - repeats[at]) * job.pattern.repeat and step.change != 0
   require step.cast_off == layout.is_in_span(at)
   claim machine_can_move(job, step)
@@ -21,7 +21,7 @@ pub spec fn knits_fits(
   layout.is_sound(job)
     and edges.are_fits_of(job, layout, fits)
     and edges.are_joined(layout, fits, repeats)
-    and has_counts(job, layout.shaping_rows, 0, repeats, layout.rows, cast_on, steps)
+    and has_counts(job, layout.permitted_rows, 0, repeats, layout.rows, cast_on, steps)
 }
 
 pub spec fn knits_part(
@@ -38,7 +38,7 @@ pub spec fn knits_part(
     and fitted.can_be_knitted(job, part)
     and fitted.is_closest(job, layout, part)
     and has_counts(
-      job, layout.shaping_rows, part.start, fitted.repeats, layout.rows, cast_on, steps,
+      job, layout.permitted_rows, part.start, fitted.repeats, layout.rows, cast_on, steps,
     )
 }
 
@@ -92,18 +92,18 @@ proof fn part_has_its_ends(
   claim knits_its_ends(job, layout, part, cast_on, steps)
 
   if part.start <= part.end {
-    prove stitches_in_row(cast_on, steps, rows_below(layout.shaping_rows, part.start) + 1)
+    prove stitches_in_row(cast_on, steps, rows_below(layout.permitted_rows, part.start) + 1)
       == job.pattern.stitches(fitted.repeats[0])
-    prove stitches_in_row(cast_on, steps, top_row(layout.shaping_rows, layout.rows, part.end))
+    prove stitches_in_row(cast_on, steps, top_row(layout.permitted_rows, layout.rows, part.end))
       == job.pattern.stitches(fitted.repeats[part.end - part.start])
   }
 }
 
 pub proof fn stretch_has_rows(job: Job, layout: Layout, at: Int) {
-  require layout.has_rows_of(job) and 0 <= at <= layout.shaping_rows.size
+  require layout.has_rows_of(job) and 0 <= at <= layout.permitted_rows.size
   claim 0
-    <= rows_below(layout.shaping_rows, at)
-    < top_row(layout.shaping_rows, layout.rows, at)
+    <= rows_below(layout.permitted_rows, at)
+    < top_row(layout.permitted_rows, layout.rows, at)
     <= layout.rows + 1
 }
 
@@ -115,10 +115,10 @@ pub proof fn counts_around_row(
   steps: [Step],
   at: Int,
 ) {
-  require layout.has_rows_of(job) and 0 <= at < layout.shaping_rows.size < repeats.size
-  require has_counts(job, layout.shaping_rows, 0, repeats, layout.rows, cast_on, steps)
+  require layout.has_rows_of(job) and 0 <= at < layout.permitted_rows.size < repeats.size
+  require has_counts(job, layout.permitted_rows, 0, repeats, layout.rows, cast_on, steps)
 
-  spec row = layout.shaping_rows[at]
+  spec row = layout.permitted_rows[at]
   claim stitches_in_row(cast_on, steps, row)
     == job.pattern.edge_stitches + repeats[at] * job.pattern.repeat
   claim stitches_in_row(cast_on, steps, row + 1)

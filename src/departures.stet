@@ -15,7 +15,7 @@ import ./fit
 import ./instructions { Step }
 import ./job { Job }
 import ./layouts { Layout }
-import ./outline { Part, Point, Stretch, Widths, rows_below, top_row, widths_at }
+import ./outline { Part, Point, Stretch, Widths, rows_below, stretch_rows, top_row, widths_at }
 import ./pattern
 import ./steps {
   counts_around_row, each_part_is_knitted, has_counts, knits_fits, knits_part, stitches_in_row,
@@ -53,9 +53,8 @@ spec fn Departure.is_overstated(
   stays_within(job, layout, cast_on, steps, @from_row, last_named, @mm.units - 1)
 }
 
-// Whether each row from `first` to `last` is within that many hundredths of a millimetre of the
-// outline, each unmarked line in a span there is within that many of its count, and each cast-off
-// step on those rows is within that many of its marks.
+// Whether all three measures are within that many hundredths of a millimetre, in each row from
+// `first` to `last`.
 pub spec fn stays_within(
   job: Job,
   layout: Layout,
@@ -65,45 +64,38 @@ pub spec fn stays_within(
   last: Int,
   hundredths: Int,
 ) -> Bool {
-  every row in first..last + 1 {
-    (before, after) =
-      (stitches_in_row(cast_on, steps, row), stitches_in_row(cast_on, steps, row + 1))
-    is_within(job, layout, row, before, hundredths * job.swatch.stitches)
-      and spanned_lines_are_within(job, layout, row, hundredths * job.swatch.stitches)
-      and step_is_within(job, layout, row, before, after, hundredths * job.swatch.rows)
-  }
+  every row in first..last + 1 { row_is_within(job, layout, cast_on, steps, row, hundredths) }
+}
+
+spec fn row_is_within(
+  job: Job,
+  layout: Layout,
+  cast_on: Int,
+  steps: [Step],
+  row: Int,
+  hundredths: Int,
+) -> Bool {
+  (before, after) = (stitches_in_row(cast_on, steps, row), stitches_in_row(cast_on, steps, row + 1))
+  is_within(job, layout, row, before, hundredths * job.swatch.stitches)
+    and step_is_within(job, layout, row, before, after, hundredths * job.swatch.rows)
+    and spanned_lines_are_within(job, layout, row, hundredths * job.swatch.stitches)
 }
 
 pub fn largest(job: Job, layout: Layout, fits: [Fitted], repeats: [Int]) -> Departure {
-  proved require can_be_measured(job, layout, fits, repeats) and can_measure_spans(job, layout)
+  proved require can_be_measured(job, layout, fits, repeats)
   claim never panics
-  claim covers_up_to(job, layout, fits, repeats, layout.cast_offs.size, result.mm.units)
-  claim covers_spans(job, layout, layout.parts.size, result.mm.units)
-  claim result.is_reached_anywhere(job, layout, fits, repeats)
-    or result.is_reached_in_spans(job, layout)
+  claim covers_piece(job, layout, fits, repeats, result.mm.units)
+  claim result.is_reached(job, layout, fits, repeats)
 
-  var furthest = sideways(job, fits[0].stretches, fits[0].repeats)
-  for at, cast_off in layout.cast_offs {
-    invariant every hundredths: Int {
-      if is_at_most(furthest, hundredths) {
-        covers_up_to(job, layout, fits, repeats, at, hundredths)
-      }
-    }
-
-    invariant if furthest is some(found) {
-      found.is_reached_anywhere(job, layout, fits, repeats)
-    } else {
-      fits[at].stretches.is_empty()
-    }
-
-    furthest = further(furthest, of_cast_off(job, layout.permitted_rows, cast_off, repeats))
-    furthest = further(furthest, sideways(job, fits[at + 1].stretches, fits[at + 1].repeats))
-  }
-
-  further(furthest, in_spans(job, layout)) else panic("the final count is above every widths")
+  stretch = of_stretches(job, fits)
+  step = of_cast_off_steps(job, layout, repeats)
+  line = of_spanned_lines(job, layout)
+  further(further(stretch, step), line) else panic("the final count is above every span")
 }
 
-// Of two that are equal, it's the one whose rows are lower.
+// Of two that are equal, it's the one whose rows are lower. Every measure ends its rows at the
+// first permitted one, so two that start alike are the same, and the order of combining doesn't
+// matter.
 fn further(one: Departure?, other: Departure?) -> Departure? {
   first = one else return other
   second = other else return first
@@ -111,5 +103,20 @@ fn further(one: Departure?, other: Departure?) -> Departure? {
     second
   } else {
     first
+  }
+}
+
+// How far a count is to the side of some widths, in the stretch that has these rows.
+fn sideways(job: Job, widths: Widths, repeats: Int, from_row: Int, to_row: Int) -> Departure {
+  claim result.from_row == from_row and result.to_row == to_row
+  claim every hundredths: Int {
+    covers(job, widths, repeats, hundredths * job.swatch.stitches)
+      == (result.mm.units <= hundredths)
+  }
+
+  Departure {
+    mm: job.swatch.width_in_mm(widths.departure(job.width_of(repeats))),
+    from_row,
+    to_row,
   }
 }

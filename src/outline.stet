@@ -137,8 +137,13 @@ pub spec fn Stretch.is_beside(
     and @widths.window(swatch, part, below, top).just_holds(swatch, outline)
 }
 
-// Cuts a part after each permitted row. A piece's last stretch has the final stitch count. If the
-// piece ends on a permitted row, that stretch has no row of its own, and is named after that one.
+// The first and the last row of the stretch that has `at` permitted rows below it. If the piece
+// ends on a permitted row, its last stretch has no row of its own, and is named after that one.
+pub fn stretch_rows(permitted_rows: [Int], rows: Int, at: Int) -> (Int, Int) {
+  (min((permitted_rows.get(at - 1) else 0) + 1, rows), permitted_rows.get(at) else rows)
+}
+
+// Cuts a part after each permitted row. A piece's last stretch has the final stitch count.
 pub fn stretches_of(
   outline: Outline,
   swatch: Swatch,
@@ -168,7 +173,8 @@ pub fn stretches_of(
       max(below * swatch.row_ticks(), part.bottom),
       min(top * swatch.row_ticks(), part.top),
     )
-    Stretch { from_row: min(below + 1, rows), to_row: min(top, rows), bottom_width, widths }
+    (from_row, to_row) = stretch_rows(permitted_rows, rows, at)
+    Stretch { from_row, to_row, bottom_width, widths }
   })
 }
 

@@ -41,8 +41,31 @@ spec fn has_lines(window: Window, job: Job, first: Int, last: Int) -> Bool {
   }
 }
 
+fn of_cast_off_steps(job: Job, layout: Layout, repeats: [Int]) -> Departure? {
+  proved require can_measure_steps(job, layout, repeats)
+  claim never panics
+  claim every hundredths: Int {
+    if is_at_most(result, hundredths) {
+      covers_steps(job, layout, repeats, layout.cast_offs.size, hundredths)
+    }
+  }
+
+  claim if result is some(found) { found.is_reached_by_steps(job, layout, repeats) }
+
+  var furthest: Departure? = none
+  for done, cast_off in layout.cast_offs {
+    invariant every hundredths: Int {
+      if is_at_most(furthest, hundredths) { covers_steps(job, layout, repeats, done, hundredths) }
+    }
+
+    furthest = further(furthest, of_cast_off(job, layout.permitted_rows, cast_off, repeats))
+  }
+
+  furthest
+}
+
 fn of_cast_off(job: Job, permitted_rows: [Int], cast_off: CastOff, repeats: [Int]) -> Departure? {
-  proved require can_measure_steps(job, permitted_rows, cast_off, repeats)
+  proved require can_measure_cast_off(job, permitted_rows, cast_off, repeats)
   claim never panics
   claim every hundredths: Int {
     if is_at_most(result, hundredths) {
@@ -52,7 +75,9 @@ fn of_cast_off(job: Job, permitted_rows: [Int], cast_off: CastOff, repeats: [Int
     }
   }
 
-  claim if result is some(found) { found.is_reached_by(job, permitted_rows, cast_off, repeats) }
+  claim if result is some(found) {
+    found.is_reached_by_cast_off(job, permitted_rows, cast_off, repeats)
+  }
 
   var furthest: Departure? = none
   for at in cast_off.start..cast_off.end {
@@ -78,7 +103,7 @@ fn of_step(
   repeats: [Int],
   at: Int,
 ) -> Departure? {
-  proved require can_measure_steps(job, permitted_rows, cast_off, repeats)
+  proved require can_measure_cast_off(job, permitted_rows, cast_off, repeats)
   proved require cast_off.start <= at < cast_off.end
   claim never panics
   claim every hundredths: Int {

@@ -34,39 +34,39 @@ spec fn lines_are_near(
 data Overlap { bottom: Int, top: Int, point: Int }
 
 // No stretch has the heights in a span, so the unmarked lines there are measured one by one.
-fn in_spans(job: Job, layout: Layout) -> Departure? {
-  proved require can_measure_spans(job, layout)
+fn of_spanned_lines(job: Job, layout: Layout) -> Departure? {
+  proved require can_measure_lines(job, layout)
   claim never panics
   claim every hundredths: Int {
-    if is_at_most(result, hundredths) { covers_spans(job, layout, layout.parts.size, hundredths) }
+    if is_at_most(result, hundredths) { covers_lines(job, layout, layout.parts.size, hundredths) }
   }
 
-  claim if result is some(found) { found.is_reached_in_spans(job, layout) }
+  claim if result is some(found) { found.is_reached_by_lines(job, layout) }
 
   top = (layout.rows + 1) * job.swatch.row_ticks()
   var furthest: Departure? = none
   for done, part in layout.parts {
     invariant every hundredths: Int {
-      if is_at_most(furthest, hundredths) { covers_spans(job, layout, done, hundredths) }
+      if is_at_most(furthest, hundredths) { covers_lines(job, layout, done, hundredths) }
     }
 
     below = Overlap { bottom: 0, top: part.bottom, point: part.first }
     above = Overlap { bottom: part.top, top, point: part.last }
-    furthest = further(furthest, of_lines(job, layout, part, below))
-    furthest = further(furthest, of_lines(job, layout, part, above))
+    furthest = further(furthest, of_overlap(job, layout, part, below))
+    furthest = further(furthest, of_overlap(job, layout, part, above))
   }
 
   furthest
 }
 
-fn of_lines(job: Job, layout: Layout, part: Part, overlap: Overlap) -> Departure? {
-  proved require can_measure_spans(job, layout) and overlap.is_of(job, layout, part)
+fn of_overlap(job: Job, layout: Layout, part: Part, overlap: Overlap) -> Departure? {
+  proved require can_measure_lines(job, layout) and overlap.is_of(job, layout, part)
   claim never panics
   claim every hundredths: Int {
     if is_at_most(result, hundredths) { overlap.is_covered(job, part, part.last, hundredths) }
   }
 
-  claim if result is some(found) { found.is_reached_in_spans(job, layout) }
+  claim if result is some(found) { found.is_reached_by_lines(job, layout) }
 
   var furthest: Departure? = none
   for next in part.first + 1..part.last + 1 {
@@ -86,7 +86,7 @@ fn of_lines(job: Job, layout: Layout, part: Part, overlap: Overlap) -> Departure
 // Measures what an overlap has of the line that ends at `outline[next]`. It's straight, so it's
 // furthest off just above the lowest of those heights, or just below the highest.
 fn of_line(job: Job, layout: Layout, next: Int, overlap: Overlap) -> Departure? {
-  proved require can_measure_spans(job, layout) and 1 <= next < job.outline.size
+  proved require can_measure_lines(job, layout) and 1 <= next < job.outline.size
   proved require overlap.is_in_piece(job, layout)
   claim never panics
   claim every hundredths: Int {
@@ -122,20 +122,16 @@ fn of_line(job: Job, layout: Layout, next: Int, overlap: Overlap) -> Departure? 
   furthest
 }
 
-// A sideways departure is named by all the rows from one permitted row to the next.
+// It's named like a stretch, by all the rows from one permitted row to the next.
 fn beside_row(job: Job, layout: Layout, row: Int, widths: Widths, repeats: Int) -> Departure {
-  proved require can_measure_spans(job, layout) and 1 <= row <= layout.rows + 1
+  proved require can_measure_lines(job, layout) and 1 <= row <= layout.rows + 1
   claim result.names(layout.rows, row)
   claim every hundredths: Int {
     covers(job, widths, repeats, hundredths * job.swatch.stitches)
       == (result.mm.units <= hundredths)
   }
 
-  Layout { permitted_rows, rows, .. } = layout
-  at = permitted_rows.partition_point(permitted_row => permitted_row < row)
-  Departure {
-    mm: job.swatch.width_in_mm(widths.departure(job.width_of(repeats))),
-    from_row: min((permitted_rows.get(at - 1) else 0) + 1, rows),
-    to_row: permitted_rows.get(at) else rows,
-  }
+  at = layout.permitted_rows.partition_point(permitted_row => permitted_row < row)
+  (from_row, to_row) = stretch_rows(layout.permitted_rows, layout.rows, at)
+  sideways(job, widths, repeats, from_row, to_row)
 }

@@ -25,27 +25,54 @@ spec fn window_around(
   part.window(job.swatch, below, top, width - ticks, width + ticks)
 }
 
-fn sideways(job: Job, stretches: [Stretch], repeats: [Int]) -> Departure? {
+fn of_stretches(job: Job, fits: [Fitted]) -> Departure? {
+  proved require can_measure_stretches(job, fits)
+  claim never panics
+  claim every hundredths: Int {
+    if is_at_most(result, hundredths) { covers_stretches(job, fits, fits.size, hundredths) }
+  }
+
+  claim if result is some(found) {
+    found.is_reached_by_stretches(job, fits)
+  } else {
+    every fitted in fits { fitted.stretches.is_empty() }
+  }
+
+  var furthest: Departure? = none
+  for done, fitted in fits {
+    invariant every hundredths: Int {
+      if is_at_most(furthest, hundredths) { covers_stretches(job, fits, done, hundredths) }
+    }
+
+    invariant if furthest is some(found) {
+      found.is_reached_by_stretches(job, fits)
+    } else {
+      every i in 0..done { fits[i].stretches.is_empty() }
+    }
+
+    furthest = further(furthest, of_part(job, fitted.stretches, fitted.repeats))
+  }
+
+  furthest
+}
+
+fn of_part(job: Job, stretches: [Stretch], repeats: [Int]) -> Departure? {
   proved require stretches.size <= repeats.size and fit.fit_the_bed(job, stretches)
   proved require every count in repeats { job.can_hold(count) }
   claim never panics
   claim every hundredths: Int {
-    if is_at_most(result, hundredths) { covers_all(job, stretches, repeats, hundredths) }
+    if is_at_most(result, hundredths) { covers_part(job, stretches, repeats, hundredths) }
   }
 
   claim if result is some(found) {
-    found.is_reached(job, stretches, repeats)
+    found.is_reached_in_part(job, stretches, repeats)
   } else {
     stretches.is_empty()
   }
 
   departures = List.filled_by(stretches.size, i => {
     Stretch { from_row, to_row, widths, .. } = stretches[i]
-    Departure {
-      mm: job.swatch.width_in_mm(widths.departure(job.width_of(repeats[i]))),
-      from_row,
-      to_row,
-    }
+    sideways(job, widths, repeats[i], from_row, to_row)
   })
 
   departures.max_by(departure => departure.mm)

@@ -144,7 +144,7 @@ proof fn distance_is_least(
   }
 }
 
-spec fn can_measure_steps(
+spec fn can_measure_cast_off(
   job: Job,
   permitted_rows: [Int],
   cast_off: CastOff,
@@ -174,7 +174,7 @@ spec fn covers_step(
   cast_off.share_of(at) == 0 or has_marks(window, job, cast_off.marks)
 }
 
-spec fn Departure.is_reached_by(
+spec fn Departure.is_reached_by_cast_off(
   self,
   job: Job,
   permitted_rows: [Int],
@@ -187,6 +187,27 @@ spec fn Departure.is_reached_by(
   }
 }
 
+spec fn can_measure_steps(job: Job, layout: Layout, repeats: [Int]) -> Bool {
+  every cast_off in layout.cast_offs {
+    can_measure_cast_off(job, layout.permitted_rows, cast_off, repeats)
+  }
+}
+
+// Whether that many hundredths cover the steps of the first `done` cast-offs.
+spec fn covers_steps(job: Job, layout: Layout, repeats: [Int], done: Int, hundredths: Int) -> Bool {
+  done <= layout.cast_offs.size and every i in 0..done {
+    every at in layout.cast_offs[i].start..layout.cast_offs[i].end {
+      covers_step(job, layout.permitted_rows, layout.cast_offs[i], repeats, at, hundredths)
+    }
+  }
+}
+
+spec fn Departure.is_reached_by_steps(self, job: Job, layout: Layout, repeats: [Int]) -> Bool {
+  any cast_off in layout.cast_offs {
+    @is_reached_by_cast_off(job, layout.permitted_rows, cast_off, repeats)
+  }
+}
+
 proof fn distance_decides(
   job: Job,
   permitted_rows: [Int],
@@ -196,7 +217,7 @@ proof fn distance_decides(
   removed: Widths,
   distance: Int?,
 ) {
-  require can_measure_steps(job, permitted_rows, cast_off, repeats)
+  require can_measure_cast_off(job, permitted_rows, cast_off, repeats)
   require cast_off.start <= at < cast_off.end and cast_off.share_of(at) != 0
   require removed.narrowest == job.exact_width(repeats[at + 1])
     and removed.widest == job.exact_width(repeats[at])
@@ -229,6 +250,57 @@ proof fn taller_window_has_lines(window: Window, taller: Window, job: Job, first
   claim has_lines(taller, job, first, last)
 }
 
+proof fn step_is_within_more(
+  job: Job,
+  layout: Layout,
+  row: Int,
+  before: Int,
+  after: Int,
+  ticks: Int,
+  more: Int,
+) {
+  require step_is_within(job, layout, row, before, after, ticks) and ticks <= more
+  claim step_is_within(job, layout, row, before, after, more)
+
+  window = window_of_step(job, row, before, after, ticks)
+  taller = window_of_step(job, row, before, after, more)
+  prove every cast_off in layout.cast_offs {
+    if has_marks(window, job, cast_off.marks) { has_marks(taller, job, cast_off.marks) }
+  } by {
+    taller_window_has_lines(window, taller, job, cast_off.marks.first, cast_off.marks.last)
+  }
+}
+
+proof fn steps_cover_row(
+  job: Job,
+  layout: Layout,
+  fits: [Fitted],
+  repeats: [Int],
+  cast_on: Int,
+  steps: [Step],
+  row: Int,
+  hundredths: Int,
+) {
+  require knits_fits(job, layout, fits, repeats, cast_on, steps)
+  require covers_steps(job, layout, repeats, layout.cast_offs.size, hundredths)
+
+  spec before = stitches_in_row(cast_on, steps, row)
+  spec after = stitches_in_row(cast_on, steps, row + 1)
+  claim step_is_within(job, layout, row, before, after, hundredths * job.swatch.rows)
+
+  window = window_of_step(job, row, before, after, hundredths * job.swatch.rows)
+  prove every i in 0..layout.cast_offs.size {
+    every at in 0..layout.permitted_rows.size {
+      if layout.permitted_rows[at] == row and layout.cast_offs[i].share_of(at) != 0 {
+        has_marks(window, job, layout.cast_offs[i].marks)
+      }
+    }
+  } by {
+    counts_around_row(job, layout, repeats, cast_on, steps, at)
+    prove covers_step(job, layout.permitted_rows, layout.cast_offs[i], repeats, at, hundredths)
+  }
+}
+
 proof fn step_reaches_it(
   job: Job,
   layout: Layout,
@@ -242,6 +314,6 @@ proof fn step_reaches_it(
     and 0 <= i < layout.cast_offs.size
     and layout.permitted_rows.size < repeats.size
   require has_counts(job, layout.permitted_rows, 0, repeats, layout.rows, cast_on, steps)
-  require departure.is_reached_by(job, layout.permitted_rows, layout.cast_offs[i], repeats)
+  require departure.is_reached_by_cast_off(job, layout.permitted_rows, layout.cast_offs[i], repeats)
   claim not departure.is_overstated(job, layout, cast_on, steps, layout.rows)
 }

@@ -1,7 +1,7 @@
 // Why a spanned line is furthest from its count at one of its ends.
 part of departures
 
-pub spec fn can_measure_spans(job: Job, layout: Layout) -> Bool {
+spec fn can_measure_lines(job: Job, layout: Layout) -> Bool {
   pattern.are_rising_rows(layout.permitted_rows)
     and every row in layout.permitted_rows { row <= layout.rows }
     and every point in job.outline { job.can_hold(job.repeats_at(point)) }
@@ -43,7 +43,7 @@ spec fn Overlap.is_covered(self, job: Job, part: Part, last: Int, hundredths: In
 }
 
 // Whether that many hundredths cover what the spans take from the first `done` parts.
-pub spec fn covers_spans(job: Job, layout: Layout, done: Int, hundredths: Int) -> Bool {
+spec fn covers_lines(job: Job, layout: Layout, done: Int, hundredths: Int) -> Bool {
   top = (layout.rows + 1) * job.swatch.washed_height_mm.units
   ticks = hundredths * job.swatch.stitches
   done <= layout.parts.size and every i in 0..done {
@@ -77,7 +77,7 @@ spec fn Departure.is_reached_on_line(
   }
 }
 
-pub spec fn Departure.is_reached_in_spans(self, job: Job, layout: Layout) -> Bool {
+spec fn Departure.is_reached_by_lines(self, job: Job, layout: Layout) -> Bool {
   any row in 1..layout.rows + 2 {
     @names(layout.rows, row)
       and not spanned_lines_are_within(job, layout, row, (@mm.units - 1) * job.swatch.stitches)
@@ -228,7 +228,7 @@ proof fn line_reaches_it(
 ) {
   require overlap.is_of(job, layout, part) and part.first < next <= part.last
   require if departure is some(found) { found.is_reached_on_line(job, layout, overlap, next) }
-  claim if departure is some(found) { found.is_reached_in_spans(job, layout) }
+  claim if departure is some(found) { found.is_reached_by_lines(job, layout) }
 
   prove every row in 1..layout.rows + 2 {
     every ticks: Int {
@@ -239,8 +239,8 @@ proof fn line_reaches_it(
   }
 }
 
-proof fn spans_cover_row(job: Job, layout: Layout, row: Int, hundredths: Int) {
-  require covers_spans(job, layout, layout.parts.size, hundredths) and 1 <= row <= layout.rows + 1
+proof fn lines_cover_row(job: Job, layout: Layout, row: Int, hundredths: Int) {
+  require covers_lines(job, layout, layout.parts.size, hundredths) and 1 <= row <= layout.rows + 1
   claim spanned_lines_are_within(job, layout, row, hundredths * job.swatch.stitches)
 }
 

@@ -6,18 +6,37 @@ pub spec fn covers(job: Job, widths: Widths, repeats: Int, ticks: Int) -> Bool {
   max(width - widths.narrowest, widths.widest - width) <= ticks
 }
 
-pub spec fn covers_all(job: Job, stretches: [Stretch], repeats: [Int], hundredths: Int) -> Bool {
+spec fn covers_part(job: Job, stretches: [Stretch], repeats: [Int], hundredths: Int) -> Bool {
   stretches.size <= repeats.size and every i in 0..stretches.size {
     covers(job, stretches[i].widths, repeats[i], hundredths * job.swatch.stitches)
   }
 }
 
-spec fn Departure.is_reached(self, job: Job, stretches: [Stretch], repeats: [Int]) -> Bool {
+spec fn Departure.is_reached_in_part(self, job: Job, stretches: [Stretch], repeats: [Int]) -> Bool {
   stretches.size <= repeats.size and any i in 0..stretches.size {
     stretches[i].from_row == @from_row
       and stretches[i].to_row == @to_row
       and not covers(job, stretches[i].widths, repeats[i], (@mm.units - 1) * job.swatch.stitches)
   }
+}
+
+spec fn can_measure_stretches(job: Job, fits: [Fitted]) -> Bool {
+  every fitted in fits {
+    fitted.stretches.size <= fitted.repeats.size
+      and fit.fit_the_bed(job, fitted.stretches)
+      and every count in fitted.repeats { job.can_hold(count) }
+  }
+}
+
+// Whether that many hundredths cover the stretches of the first `done` parts.
+spec fn covers_stretches(job: Job, fits: [Fitted], done: Int, hundredths: Int) -> Bool {
+  done <= fits.size and every i in 0..done {
+    covers_part(job, fits[i].stretches, fits[i].repeats, hundredths)
+  }
+}
+
+spec fn Departure.is_reached_by_stretches(self, job: Job, fits: [Fitted]) -> Bool {
+  any fitted in fits { @is_reached_in_part(job, fitted.stretches, fitted.repeats) }
 }
 
 // A stretch is within some distance of the outline just when all of its rows are.
@@ -119,6 +138,38 @@ pub proof fn is_near_more(job: Job, part: Part, row: Int, stitches: Int, ticks: 
   }
 }
 
+proof fn is_within_more(job: Job, layout: Layout, row: Int, stitches: Int, ticks: Int, more: Int) {
+  require is_within(job, layout, row, stitches, ticks) and ticks <= more
+  claim is_within(job, layout, row, stitches, more)
+
+  prove every part in layout.parts { is_near(job, part, row, stitches, more) } by {
+    is_near_more(job, part, row, stitches, ticks, more)
+  }
+}
+
+proof fn stretches_cover_row(
+  job: Job,
+  layout: Layout,
+  fits: [Fitted],
+  repeats: [Int],
+  cast_on: Int,
+  steps: [Step],
+  row: Int,
+  hundredths: Int,
+) {
+  require knits_fits(job, layout, fits, repeats, cast_on, steps) and 1 <= row <= layout.rows + 1
+  require covers_stretches(job, fits, fits.size, hundredths)
+
+  spec stitches = stitches_in_row(cast_on, steps, row)
+  spec ticks = hundredths * job.swatch.stitches
+  claim is_within(job, layout, row, stitches, ticks)
+
+  prove every i in 0..fits.size { is_near(job, layout.parts[i], row, stitches, ticks) } by {
+    each_part_is_knitted(job, layout, fits, repeats, cast_on, steps, i)
+    row_is_near(job, layout, layout.parts[i], fits[i], cast_on, steps, row, hundredths)
+  }
+}
+
 proof fn row_is_near(
   job: Job,
   layout: Layout,
@@ -130,7 +181,7 @@ proof fn row_is_near(
   hundredths: Int,
 ) {
   require knits_part(job, layout, part, fitted, cast_on, steps) and 1 <= row <= layout.rows + 1
-  require covers_all(job, fitted.stretches, fitted.repeats, hundredths)
+  require covers_part(job, fitted.stretches, fitted.repeats, hundredths)
 
   spec ticks = hundredths * job.swatch.stitches
   claim is_near(job, part, row, stitches_in_row(cast_on, steps, row), ticks)
@@ -153,7 +204,7 @@ proof fn stretch_reaches_it(
 ) {
   require 0 <= at < layout.parts.size
     and knits_part(job, layout, layout.parts[at], fitted, cast_on, steps)
-  require departure.is_reached(job, fitted.stretches, fitted.repeats)
+  require departure.is_reached_in_part(job, fitted.stretches, fitted.repeats)
   claim not departure.is_overstated(job, layout, cast_on, steps, layout.rows)
 
   (part, ticks) = (layout.parts[at], (departure.mm.units - 1) * job.swatch.stitches)

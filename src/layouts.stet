@@ -6,7 +6,7 @@ import ./cast_offs { CastOff, Marks, are_all_marks, marks_of, place }
 import ./job { Job }
 import ./outline { Part }
 import ./pattern { Row, are_rising_rows }
-import ./slopes { Slope, slope_on }
+import ./slopes { Cause, Slope, slope_on }
 import ./steepness { stitches_needed, stitches_per_step }
 
 // Part `i` is below cast-off `i`, and the last part is above them all. The first and the last may
@@ -180,15 +180,10 @@ pub spec fn Layout.parts_have_rows(self, job: Job) -> Bool {
   every part in @parts { has_enough_rows(job, part) }
 }
 
-pub spec fn Layout.is_lowest_short(
-  self,
-  job: Job,
-  slope: Slope,
-  is_between_cast_offs: Bool,
-) -> Bool {
+pub spec fn Layout.is_lowest_short(self, job: Job, cause: Cause, slope: Slope) -> Bool {
   slope.needed == stitches_needed(job, slope.from, slope.to) and any at, part in @parts {
     slope.joins(job, part.first, part.last)
-      and is_between_cast_offs == (0 < at < @cast_offs.size)
+      and cause == (if 0 < at < @cast_offs.size { :two_cast_offs } else { :one_cast_off })
       and slope.possible
         == max(part.end - part.start, 0) * stitches_per_step(job, slope.from, slope.to)
       and not has_enough_rows(job, part)
@@ -196,22 +191,20 @@ pub spec fn Layout.is_lowest_short(
   }
 }
 
-pub data ShortPart { slope: Slope, is_between_cast_offs: Bool }
-
 // The lowest part that can't get from its first count to its last on the rows that it's left.
-pub fn Layout.short_part(self, job: Job) -> ShortPart? {
+pub fn Layout.short_part(self, job: Job) -> (Cause, Slope)? {
   proved require @is_sound(job)
   claim never panics
   claim (result is none) == @parts_have_rows(job)
-  claim if result is some(ShortPart { slope, is_between_cast_offs }) {
-    slope.needed > slope.possible and @is_lowest_short(job, slope, is_between_cast_offs)
+  claim if result is some((cause, slope)) {
+    slope.needed > slope.possible and @is_lowest_short(job, cause, slope)
   }
 
   for at, part in @parts {
     slope =
       slope_on(job, job.outline[part.first], job.outline[part.last], max(part.end - part.start, 0))
     if slope.needed > slope.possible {
-      return ShortPart { slope, is_between_cast_offs: 0 < at < @cast_offs.size }
+      return (if 0 < at < @cast_offs.size { :two_cast_offs } else { :one_cast_off }, slope)
     }
   }
 

@@ -10,7 +10,7 @@ fn oversized(points: Str) -> (Int, Int)? {
 // The stitches that the lowest short part needs, and those that are possible.
 fn shortage(points: Str) -> (Int, Int)? {
   job = merino_job(points)
-  laid_out(job).short_part(job).map(short => (short.slope.needed, short.slope.possible))
+  laid_out(job).short_part(job).map(((_, slope)) => (slope.needed, slope.possible))
 }
 
 test "the lowest step over the machine's limit is found, though two cast-offs make it" {

@@ -311,7 +311,9 @@ test "with no forbidden rows, an outline within the machine's rate is never call
 
     if not keeps_to_the_rate(job) { continue }
     checked_count += 1
-    _ = plan(job) catch refusal { expect refusal is not :too_steep(_) | :too_crowded(_) }
+    _ = plan(job) catch refusal {
+      expect refusal is not :too_steep(:own_rows | :slopes_below, _)
+    }
   }
 
   expect checked_count > 500

@@ -5,7 +5,7 @@ import ./departures { Departure }
 import ./outline { Point }
 import ./pattern { max_rows }
 import ./shaping { Refusal }
-import ./slopes { Slope }
+import ./slopes { Cause, Slope }
 
 pub type Code =
   | bad_request
@@ -52,8 +52,7 @@ pub spec fn Problem.reports(self, refusal: Refusal) -> Bool {
     :too_wide(point, _) => @error == :too_wide and @point == point.unmarked()
     :cast_off_too_large(row, stitches) =>
       @error == :cast_off_too_large and @row == row and @stitches == stitches
-    :too_steep(slope) | :too_crowded(slope) | :out_of_rows(slope) | :squeezed(slope) =>
-      @error == :too_steep and @slope == slope.unmarked()
+    :too_steep(_, slope) => @error == :too_steep and @slope == slope.unmarked()
     :out_of_tolerance(departure) => @error == :out_of_tolerance and @departure == departure
   }
 }
@@ -83,25 +82,9 @@ pub fn of_refusal(refusal: Refusal) -> Problem {
       row,
       stitches,
     }
-    :too_steep(slope) => Problem {
+    :too_steep(cause, slope) => Problem {
       error: :too_steep,
-      message: describe(slope, "permitted rows"),
-      slope: slope.unmarked(),
-    }
-    :too_crowded(slope) => Problem {
-      error: :too_steep,
-      message: describe(slope, "the permitted rows that the slopes below it leave"),
-      slope: slope.unmarked(),
-    }
-    :out_of_rows(slope) => Problem {
-      error: :too_steep,
-      message: describe(slope, "the permitted rows that are left for it"),
-      slope: slope.unmarked(),
-    }
-    :squeezed(slope) => Problem {
-      error: :too_steep,
-      message: describe(slope, "the permitted rows that are left for it")
-        + ": the cast-offs before and after it take its rows, so try removing the later one's marks",
+      message: describe(cause, slope),
       slope: slope.unmarked(),
     }
     :out_of_tolerance(departure) => Problem {
@@ -124,8 +107,23 @@ pub fn of_long_reply(bytes: Int, max_datagram_size: Int) -> Problem {
   }
 }
 
-fn describe(slope: Slope, rows: Str) -> Text {
+fn describe(cause: Cause, slope: Slope) -> Text {
   place = "from {slope.from.height_mm} to {slope.to.height_mm} mm up"
   needed = slope.needed.with_noun("stitch", "stitches")
-  "{place}, the edge moves {needed}, but whole repeats on {rows} can move {slope.possible}"
+  possible = "whole repeats on {rows_counted(cause)} can move {slope.possible}"
+  hint = if cause == :two_cast_offs {
+    ": the cast-offs before and after it take its rows, so try removing the later one's marks"
+  } else {
+    ""
+  }
+
+  "{place}, the edge moves {needed}, but {possible}{hint}"
+}
+
+fn rows_counted(cause: Cause) -> Str {
+  match cause {
+    :own_rows => "permitted rows"
+    :slopes_below => "the permitted rows that the slopes below it leave"
+    :no_permitted_row | :one_cast_off | :two_cast_offs => "the permitted rows that are left for it"
+  }
 }

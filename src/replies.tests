@@ -3,7 +3,7 @@
 import json { Node }
 import random
 import server/scenarios
-import ./counting_model { rows_for, stitches_for }
+import ./counting_model { is_permitted, rows_for, stitches_for }
 import ./departures { Departure }
 import ./draws { cast_off_job, notched_job, random_job, varied_job }
 import ./instructions { Instruction, Run }
@@ -11,7 +11,7 @@ import ./job { Job }
 import ./model { check_against_model }
 import ./outline { Point }
 import ./shaping { Plan }
-import ./slopes { Slope }
+import ./slopes { Cause, Slope }
 import ./swatch { Length, Millimetres }
 import ./verdicts { check_nothing_to_refuse, check_refusal }
 import ./workstation { object, send_datagram, with_catalog }
@@ -140,14 +140,18 @@ fn check_error(job: Job, reply: Node) {
       expect reply.at("message").text().contains(" {stitches_for(job, point)} needles")
     }
     "too_steep" if reply.at("message").text().contains("the slopes below it") =>
-      check_refusal(job, :too_crowded(read_slope(reply.at("slope"))))
+      check_refusal(job, :too_steep(:slopes_below, read_slope(reply.at("slope"))))
     "too_steep" if blames_cast_offs(reply) =>
-      check_refusal(job, :squeezed(read_slope(reply.at("slope"))))
-    "too_steep" if reply.at("message").text().contains("left for it") =>
-      check_refusal(job, :out_of_rows(read_slope(reply.at("slope"))))
+      check_refusal(job, :too_steep(:two_cast_offs, read_slope(reply.at("slope"))))
+    "too_steep" if reply.at("message").text().contains("left for it") => {
+      // These two have the same message.
+      has_rows = any row in 1..rows_for(job) + 1 { is_permitted(job, row) }
+      cause: Cause = if has_rows { :one_cast_off } else { :no_permitted_row }
+      check_refusal(job, :too_steep(cause, read_slope(reply.at("slope"))))
+    }
     "cast_off_too_large" =>
       check_refusal(job, :cast_off_too_large(reply.at("row").int(), reply.at("stitches").int()))
-    "too_steep" => check_refusal(job, :too_steep(read_slope(reply.at("slope"))))
+    "too_steep" => check_refusal(job, :too_steep(:own_rows, read_slope(reply.at("slope"))))
     else => panic("the request is valid, and its reply is short")
   }
 }

@@ -13,7 +13,7 @@ import ./job { Job }
 import ./layouts { Layout, layout_of }
 import ./outline { Point }
 import ./pattern { Row }
-import ./slopes { Slope }
+import ./slopes { Cause, Slope }
 import ./steepness
 import ./steps {
   cast_offs_are_exact, casts_off_exactly, casts_off_just_in_spans, has_no_row_over,
@@ -44,10 +44,7 @@ pub type Refusal =
   | too_narrow(Point)
   | too_wide(Point, stitches: Int)
   | cast_off_too_large(row: Int, stitches: Int)
-  | too_steep(Slope)
-  | too_crowded(Slope)  // too steep for the rows that the slopes below it leave
-  | out_of_rows(Slope)  // too steep for the rows that one cast-off leaves, or a cast-off with none
-  | squeezed(Slope)     // too steep for the rows that the cast-offs before and after it leave
+  | too_steep(Cause, Slope)
   | out_of_tolerance(Departure)
 
 // This is none if the piece has too few or too many rows, or has no row for a cast-off.
@@ -63,14 +60,17 @@ pub spec fn has_room(job: Job) -> Bool {
     and layout.parts_have_rows(job)
 }
 
-// Only an outline that has a cast-off can be.
-spec fn is_out_of_rows(job: Job, slope: Slope) -> Bool {
-  lowest = marks_of(job).first() else return false
-  if laid_out(job) is some(layout) {
-    return layout.is_lowest_short(job, slope, is_between_cast_offs: false)
+spec fn is_too_steep(job: Job, joints: [Joint], cause: Cause, slope: Slope) -> Bool {
+  slope.needed > slope.possible and match cause {
+    :own_rows => slope.is_worst(job, joints)
+    :slopes_below => zigzags.is_crowded(job, joints, slope)
+    :no_permitted_row => steepness.permitted_rows(job).is_empty()
+      and marks_of(job).first() is some(lowest)
+      and layouts.has_no_rows(job, lowest, slope)
+    :one_cast_off | :two_cast_offs => not marks_of(job).is_empty()
+      and laid_out(job) is some(layout)
+      and layout.is_lowest_short(job, cause, slope)
   }
-
-  steepness.permitted_rows(job).is_empty() and layouts.has_no_rows(job, lowest, slope)
 }
 
 spec fn is_deserved(job: Job, joints: [Joint], tolerance: Length?, refusal: Refusal) -> Bool {
@@ -83,14 +83,9 @@ spec fn is_deserved(job: Job, joints: [Joint], tolerance: Length?, refusal: Refu
     :too_wide(point, stitches) => job.outline.has(point)
       and stitches == job.stitches_at(point)
       and stitches > job.machine.needles
-    :too_steep(slope) => slope.needed > slope.possible and slope.is_worst(job, joints)
-    :too_crowded(slope) => slope.needed > slope.possible and zigzags.is_crowded(job, joints, slope)
     :cast_off_too_large(row, stitches) =>
       laid_out(job) is some(layout) and layout.is_lowest_oversized(job, row, stitches)
-    :out_of_rows(slope) => slope.needed > slope.possible and is_out_of_rows(job, slope)
-    :squeezed(slope) => slope.needed > slope.possible
-      and laid_out(job) is some(layout)
-      and layout.is_lowest_short(job, slope, is_between_cast_offs: true)
+    :too_steep(cause, slope) => is_too_steep(job, joints, cause, slope)
     :out_of_tolerance(departure) => tolerance is some(most) and departure.mm > most
   }
 }
@@ -223,10 +218,7 @@ pub fn plan(job: Job, tolerance: Length? = none) -> Plan fails Refusal {
     steepness.slopes_have_rows(job, joints_of(job)) or is_excused
   }
 
-  claim if fails refusal
-      and refusal is :too_steep(_) | :too_crowded(_) | :out_of_rows(_) | :squeezed(_) {
-    not is_excused
-  }
+  claim if fails refusal and refusal is :too_steep(_, _) { not is_excused }
 
   // No row is further from the outline than the tolerance.
   claim if succeeds { result.keeps_to(job, layout_of(job, result.rows), tolerance) }
@@ -236,7 +228,7 @@ pub fn plan(job: Job, tolerance: Length? = none) -> Plan fails Refusal {
   joints = joints_of(job)
   layout = layout_of(job, rows) catch slope {
     check_slopes(job, joints, [])
-    fail :out_of_rows(slope)
+    fail :too_steep(:no_permitted_row, slope)
   }
 
   proof layouts.is_sound_on_the_bed(job, layout)
@@ -249,10 +241,7 @@ pub fn plan(job: Job, tolerance: Length? = none) -> Plan fails Refusal {
   }
 
   proof steepness.no_shortfall_reaches_the_top(job, joints)
-  if short_part is some(short) {
-    if short.is_between_cast_offs { fail :squeezed(short.slope) }
-    fail :out_of_rows(short.slope)
-  }
+  if short_part is some((cause, slope)) { fail :too_steep(cause, slope) }
 
   proof steepness.passing_slopes_are_within_rate(job, joints)
   closest = closest_plan(job, layout, joints)
@@ -298,11 +287,16 @@ fn check_slopes(job: Job, joints: [Joint], permitted_rows: [Int]) fails Refusal 
   claim never panics
   claim succeeds == steepness.slopes_have_rows(job, joints)
   claim if fails refusal {
-    refusal is :too_steep(_) | :too_crowded(_) and is_deserved(job, joints, none, refusal)
+    refusal is :too_steep(:own_rows | :slopes_below, _) and is_deserved(job, joints, none, refusal)
   }
 
-  if slopes.too_steep(job, joints, permitted_rows) is some(slope) { fail :too_steep(slope) }
-  zigzags.check_rows(job, joints, permitted_rows) catch slope { fail :too_crowded(slope) }
+  if slopes.too_steep(job, joints, permitted_rows) is some(slope) {
+    fail :too_steep(:own_rows, slope)
+  }
+
+  zigzags.check_rows(job, joints, permitted_rows) catch slope {
+    fail :too_steep(:slopes_below, slope)
+  }
 }
 
 fn passes_without_forbidden_rows(job: Job, joints: [Joint], rows: Row) -> Bool {

@@ -51,7 +51,7 @@ test "increases that a cuff forbids are made up above it, and the departure show
 
 test "a steep slope is refused, though the piece has rows to spare" {
   job = square_job([(0, 50), (100, 50), (110, 56), (200, 56)])
-  expect plan(job) fails :too_steep(Slope { needed: 6, possible: 5, .. })
+  expect plan(job) fails :too_steep(:own_rows, Slope { needed: 6, possible: 5, .. })
 }
 
 test "a width has to fit between the edge stitches and the bed" {
@@ -108,8 +108,8 @@ test "marks that would remove nothing change nothing" {
 
 test "a cast-off in a piece with no permitted row is too steep, with any tolerance" {
   job = merino_job("0,200 100,200 100,170* 200,170", [(1, 80)])
-  expect plan(job) fails :out_of_rows(Slope { needed: 9, possible: 0, .. })
-  expect plan(job, 10_000) fails :out_of_rows(Slope { needed: 9, possible: 0, .. })
+  expect plan(job) fails :too_steep(:no_permitted_row, Slope { needed: 9, possible: 0, .. })
+  expect plan(job, 10_000) fails :too_steep(:no_permitted_row, Slope { needed: 9, possible: 0, .. })
 }
 
 test "a line in two spans is measured from the cast-off that's next to it" {
@@ -152,7 +152,7 @@ test "a round neck gets a plan if its marks stop at the first line that's too ge
     (depth, width) = (60 + rng.below(60), 60 + rng.below(40))
     neck = round_neck(depth, width, lines: 6 + rng.below(19))
     _ = plan(merino_job(neck.join(" "))) catch refusal {
-      expect refusal is :squeezed(_)
+      expect refusal is :too_steep(:two_cast_offs, _)
       squeezed_count += 1
     }
 

@@ -12,6 +12,14 @@ import ./steepness { no_shortfall_over, shortfall }
 // how many can be.
 pub data Slope is Json { from: Point, to: Point, needed: Int, possible: Int }
 
+// Why a slope has too few rows.
+pub type Cause =
+  | own_rows          // it would be too steep even if it were alone
+  | slopes_below      // the edge turns back, and the slopes below it take its rows
+  | no_permitted_row  // it's a cast-off, in a piece that has no row to put it on
+  | one_cast_off      // it's the first or the last part, and the span beside it takes its rows
+  | two_cast_offs     // it's a part between two cast-offs, whose spans take its rows
+
 pub fn Slope.unmarked(self) -> Slope {
   Slope { ..self, from: @from.unmarked(), to: @to.unmarked() }
 }

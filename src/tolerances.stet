@@ -30,7 +30,7 @@ pub proof fn other_refusals_are_as_without_one(job: Job, tolerance: Length) {
     plan(job) fails same and same == refusal
   }
 
-  claim if plan(job) fails refusal and refusal is not :too_steep(_) | :too_crowded(_) {
+  claim if plan(job) fails refusal and refusal is not :too_steep(:own_rows | :slopes_below, _) {
     plan(job, tolerance) fails same and same == refusal
   }
 }

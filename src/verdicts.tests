@@ -10,7 +10,7 @@ import ./machine { Machine }
 import ./outline { Point }
 import ./pattern { Pattern, RowRange }
 import ./shaping { Refusal, plan }
-import ./slopes { Slope }
+import ./slopes { Cause, Slope }
 import ./swatch { Length }
 
 fn is_too_narrow(job: Job, point: Point) -> Bool {
@@ -160,14 +160,17 @@ fn short_of_rows(job: Job) -> Slope? {
   none
 }
 
-// Whether the lowest part that's short of rows has a cast-off before it and another after it.
-fn is_short_between_cast_offs(job: Job) -> Bool {
-  slope = short_of_rows(job) else return false
+// What takes the rows, in a job that's short of them.
+fn cause_of_shortage(job: Job) -> Cause {
+  slope = short_of_rows(job) else panic("the job is short of rows")
   cuts = cuts_of(job)
-  any i in 1..cuts.size {
+  if cuts.any(cut => cut.rows.is_empty()) { return :no_permitted_row }
+  is_between = any i in 1..cuts.size {
     job.outline[cuts[i - 1].last].unmarked() == slope.from
       and job.outline[cuts[i].first].unmarked() == slope.to
   }
+
+  if is_between { :two_cast_offs } else { :one_cast_off }
 }
 
 fn slope_with(job: Job, from: Point, to: Point, rows: Int) -> Slope {
@@ -192,12 +195,12 @@ pub fn check_refusal(job: Job, refusal: Refusal) {
       check_sizes(job)
       expect oversized_step(job) == (row, stitches)
     }
-    :too_steep(slope) => check_slope(job, slope)
-    :too_crowded(slope) => check_crowded_slope(job, slope)
-    :out_of_rows(slope) | :squeezed(slope) => {
+    :too_steep(:own_rows, slope) => check_slope(job, slope)
+    :too_steep(:slopes_below, slope) => check_crowded_slope(job, slope)
+    :too_steep(cause, slope) => {
       check_sizes_and_slopes(job)
       expect not cuts_of(job).is_empty() and short_of_rows(job) == slope.unmarked()
-      expect is_short_between_cast_offs(job) == (refusal is :squeezed(_))
+      expect cause == cause_of_shortage(job)
     }
     :out_of_tolerance(_) => panic("no tolerance was given")
   }
@@ -238,11 +241,11 @@ fn checked_verdict(job: Job) -> Text {
       :too_long(_) => "long"
       :too_narrow(_) => "narrow"
       :too_wide(_, _) => "wide"
-      :too_steep(slope) => cause(job, slope)
-      :too_crowded(_) => "crowded"
+      :too_steep(:own_rows, slope) => broken_limit(job, slope)
+      :too_steep(:slopes_below, _) => "crowded"
       :cast_off_too_large(_, _) => "oversized"
-      :out_of_rows(_) => "out of rows"
-      :squeezed(_) => "squeezed"
+      :too_steep(:no_permitted_row | :one_cast_off, _) => "out of rows"
+      :too_steep(:two_cast_offs, _) => "squeezed"
       :out_of_tolerance(_) => panic("no tolerance was given")
     }
   }
@@ -251,7 +254,7 @@ fn checked_verdict(job: Job) -> Text {
   "plan"
 }
 
-fn cause(job: Job, slope: Slope) -> Text {
+fn broken_limit(job: Job, slope: Slope) -> Text {
   found = budget(job, slope.from, slope.to)
   if found.needed <= found.at_full_rate { return "rows" }
   single = budget(Job { ..job, pattern: Pattern {} }, slope.from, slope.to)

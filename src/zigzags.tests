@@ -68,7 +68,7 @@ test "an edge that turns back gets a plan only if every one of its tips could be
   for _ in 0..6000 {
     job = random_zigzag(edit rng)
     _ = plan(job) catch refusal {
-      if refusal is :too_crowded(_) {
+      if refusal is :too_steep(:slopes_below, _) {
         expect not can_knit_every_tip(job)
         check_refusal(job, refusal)
         seen.increment("crowded")
@@ -90,13 +90,13 @@ test "both sides of a peak can't have the row at its tip, however many points dr
   expect plan(square_job(peak, forbidding(30, 48))).rows == 61
 
   one_row_short = square_job(peak, forbidding(30, 50))
-  expect plan(one_row_short) fails :too_crowded(Slope { needed: 30, possible: 27, .. })
+  expect plan(one_row_short) fails :too_steep(:slopes_below, Slope { needed: 30, possible: 27, .. })
 }
 
 test "teeth that are too fine for the shaping rows are refused, though no side is over the rate" {
   teeth = List.filled_by(21, i => (Length.units(100 * i), Length.units(5000 + 100 * (i % 2))))
   job = square_job(teeth, machine: Machine { ..flat_bed, max_increase: 3 })
-  expect plan(job) fails :too_crowded(Slope { needed: 1, possible: 0, .. })
+  expect plan(job) fails :too_steep(:slopes_below, Slope { needed: 1, possible: 0, .. })
 }
 
 test "a traced edge that wavers by less than a stitch is knitted straight, even around a tie" {
@@ -106,6 +106,6 @@ test "a traced edge that wavers by less than a stitch is knitted straight, even 
 
 test "teeth are judged within their own part, and a cast-off isn't the side of one" {
   teeth = "0,200 50,200 50,100* 52.5,104 55,100 57.5,104 60,100 62.5,104 65,100 67.5,104 100,104"
-  expect plan(merino_job(teeth)) fails :too_crowded(_)
+  expect plan(merino_job(teeth)) fails :too_steep(:slopes_below, _)
   expect plan(merino_job("0,100 50,120 50,100* 100,120 100,100* 150,120")).final_stitches == 36
 }

@@ -10,18 +10,24 @@ import ./slopes { Cause, Slope, slope_on }
 import ./steepness { stitches_needed, stitches_per_step }
 
 // Part `i` is below cast-off `i`, and the last part is above them all. The first and the last may
-// have just one point.
+// have just one point. A piece that has no permitted row has nowhere to put its cast-offs. Then
+// `cast_offs` is empty, and `unplaced` is the lowest of them.
 pub data Layout {
   rows: Row,
   permitted_rows: List<Int>,
   cast_offs: List<CastOff>,
   parts: List<Part>,
+  unplaced: Marks?,
 }
 
 // Whether it has every cast-off of the job, each in its place, and the parts between them.
 pub spec fn Layout.is_of(self, job: Job) -> Bool {
   @has_rows_of(job)
-    and are_all_marks(job, @cast_offs.map(cast_off => cast_off.marks))
+    and if @unplaced is some(marks) {
+      marks.are_of(job) and @cast_offs.is_empty()
+    } else {
+      are_all_marks(job, @cast_offs.map(cast_off => cast_off.marks))
+    }
     and every cast_off in @cast_offs { cast_off.is_placed(job, @permitted_rows) }
     and @has_parts_of(job)
 }
@@ -63,30 +69,31 @@ pub spec fn has_no_rows(job: Job, marks: Marks, slope: Slope) -> Bool {
     and slope.needed > slope.possible == 0
 }
 
-// Fails with the lowest cast-off if the piece has no permitted row to put it on.
-pub fn layout_of(job: Job, rows: Row) -> Layout fails Slope {
+pub fn layout_of(job: Job, rows: Row) -> Layout {
   claim never panics
-  claim if succeeds and rows == job.swatch.nearest_rows(job.top().height_mm) { result.is_of(job) }
-  claim if succeeds { result.cast_offs.size == marks_of(job).size }
-  claim if succeeds {
-    every cast_off in result.cast_offs { cast_off.is_on_nearest_rows(job, result.permitted_rows) }
+  claim if rows == job.swatch.nearest_rows(job.top().height_mm) { result.is_of(job) }
+  claim every cast_off in result.cast_offs {
+    cast_off.is_on_nearest_rows(job, result.permitted_rows)
   }
 
-  claim fails
-    == (job.pattern.permitted_rows(job.machine, rows).is_empty() and not marks_of(job).is_empty())
-  claim if fails slope {
-    marks_of(job).first() is some(marks) and has_no_rows(job, marks, slope)
+  // Every cast-off is placed, unless the piece has no permitted row.
+  claim if job.pattern.permitted_rows(job.machine, rows).is_empty() {
+    result.unplaced == marks_of(job).first() and result.cast_offs.is_empty()
+  } else {
+    result.unplaced is none and result.cast_offs.size == marks_of(job).size
   }
 
   permitted_rows = job.pattern.list_permitted_rows(job.machine, rows)
   marked = marks_of(job)
-  if permitted_rows.is_empty() and marked.first() is some(marks) {
-    fail slope_on(job, job.outline[marks.first], job.outline[marks.last], 0)
+  unplaced: Marks? = if permitted_rows.is_empty() { marked.first() } else { none }
+  placed: List<CastOff> = if unplaced is none {
+    marked.map(marks => place(job, permitted_rows, marks))
+  } else {
+    []
   }
 
-  placed = marked.map(marks => place(job, permitted_rows, marks))
   parts = List.filled_by(placed.size + 1, i => part_below(job, permitted_rows, rows, placed, i))
-  Layout { rows, permitted_rows, cast_offs: placed, parts }
+  Layout { rows, permitted_rows, cast_offs: placed, parts, unplaced }
 }
 
 fn part_below(job: Job, permitted_rows: [Int], rows: Row, placed: [CastOff], at: Int) -> Part {
@@ -176,6 +183,11 @@ pub spec fn has_enough_rows(job: Job, part: Part) -> Bool {
   stitches_needed(job, from, to) <= max(part.end - part.start, 0) * stitches_per_step(job, from, to)
 }
 
+// Whether every cast-off has a row, and every part has as many as it needs.
+pub spec fn Layout.has_no_shortage(self, job: Job) -> Bool {
+  @unplaced is none and @parts_have_rows(job)
+}
+
 pub spec fn Layout.parts_have_rows(self, job: Job) -> Bool {
   every part in @parts { has_enough_rows(job, part) }
 }
@@ -191,13 +203,23 @@ pub spec fn Layout.is_lowest_short(self, job: Job, cause: Cause, slope: Slope) -
   }
 }
 
-// The lowest part that can't get from its first count to its last on the rows that it's left.
-pub fn Layout.short_part(self, job: Job) -> (Cause, Slope)? {
-  proved require @is_sound(job)
+// The lowest cast-off if it has no row, or else the lowest part that can't get from its first count
+// to its last on the rows that it's left.
+pub fn Layout.shortage(self, job: Job) -> (Cause, Slope)? {
+  proved require @is_sound(job) and if @unplaced is some(marks) { marks.are_of(job) }
   claim never panics
-  claim (result is none) == @parts_have_rows(job)
+  claim (result is none) == @has_no_shortage(job)
   claim if result is some((cause, slope)) {
-    slope.needed > slope.possible and @is_lowest_short(job, cause, slope)
+    slope.needed > slope.possible
+      and if @unplaced is some(marks) {
+        cause == :no_permitted_row and has_no_rows(job, marks, slope)
+      } else {
+        @is_lowest_short(job, cause, slope)
+      }
+  }
+
+  if @unplaced is some(marks) {
+    return (:no_permitted_row, slope_on(job, job.outline[marks.first], job.outline[marks.last], 0))
   }
 
   for at, part in @parts {

@@ -10,7 +10,7 @@ fn oversized(points: Str) -> (Int, Int)? {
 // The stitches that the lowest short part needs, and those that are possible.
 fn shortage(points: Str) -> (Int, Int)? {
   job = merino_job(points)
-  laid_out(job).short_part(job).map(((_, slope)) => (slope.needed, slope.possible))
+  laid_out(job).shortage(job).map(((_, slope)) => (slope.needed, slope.possible))
 }
 
 test "the lowest step over the machine's limit is found, though two cast-offs make it" {
@@ -27,11 +27,10 @@ test "a part has only the rows that the spans beside it leave" {
 }
 
 test "a cast-off needs a permitted row" {
-  expect laid_out(merino_job("0,200 100,200 100,170* 200,170", [(1, 80)])) fails Slope {
-    needed: 9,
-    possible: 0,
-    ..,
-  }
+  job = merino_job("0,200 100,200 100,170* 200,170", [(1, 80)])
+  expect laid_out(job).shortage(job)
+    is some((:no_permitted_row, Slope { needed: 9, possible: 0, .. }))
 
-  expect laid_out(merino_job("0,200 100,200 100,199* 200,199", [(1, 80)])).parts.size == 1
+  unmarked = laid_out(merino_job("0,200 100,200 100,199* 200,199", [(1, 80)]))
+  expect unmarked.parts.size == 1 and unmarked.unplaced is none
 }

@@ -47,17 +47,17 @@ pub type Refusal =
   | too_steep(Cause, Slope)
   | out_of_tolerance(Departure)
 
-// This is none if the piece has too few or too many rows, or has no row for a cast-off.
+// This is none if the piece has too few or too many rows.
 spec fn laid_out(job: Job) -> Layout? {
   rows = try Row.of(job.swatch.nearest_rows(job.top().height_mm))
-  if layout_of(job, rows) returns layout { layout } else { none }
+  layout_of(job, rows)
 }
 
-// Whether no cast-off step is over the machine's limit, and every part has the rows that it needs.
+// Whether no cast-off step is over the machine's limit, and nothing is short of rows.
 pub spec fn has_room(job: Job) -> Bool {
   laid_out(job) is some(layout)
     and layout.can_cast_off_below(job, layout.permitted_rows.size)
-    and layout.parts_have_rows(job)
+    and layout.has_no_shortage(job)
 }
 
 spec fn is_too_steep(job: Job, joints: [Joint], cause: Cause, slope: Slope) -> Bool {
@@ -69,6 +69,7 @@ spec fn is_too_steep(job: Job, joints: [Joint], cause: Cause, slope: Slope) -> B
       and layouts.has_no_rows(job, lowest, slope)
     :one_cast_off | :two_cast_offs => not marks_of(job).is_empty()
       and laid_out(job) is some(layout)
+      and layout.unplaced is none
       and layout.is_lowest_short(job, cause, slope)
   }
 }
@@ -94,7 +95,7 @@ spec fn is_deserved(job: Job, joints: [Joint], tolerance: Length?, refusal: Refu
 spec fn can_make_up(job: Job) -> Bool {
   steepness.slopes_have_rows(job.without_forbidden_rows(), joints_of(job))
     and laid_out(job) is some(layout)
-    and layout.parts_have_rows(job)
+    and layout.has_no_shortage(job)
 }
 
 spec fn Plan.keeps_to(self, job: Job, layout: Layout, tolerance: Length?) -> Bool {
@@ -223,26 +224,29 @@ pub fn plan(job: Job, tolerance: Length? = none) -> Plan fails Refusal {
   // No row is further from the outline than the tolerance.
   claim if succeeds { result.keeps_to(job, layout_of(job, result.rows), tolerance) }
 
+  // The job gets the first of five refusals that it deserves.
+  // 1. The piece is too short, long, narrow or wide.
   rows = row_count(job)
   check_widths(job, copies: 1)
-  joints = joints_of(job)
-  layout = layout_of(job, rows) catch slope {
-    check_slopes(job, joints, [])
-    fail :too_steep(:no_permitted_row, slope)
-  }
 
+  // 2. A step casts off more than the machine can.
+  layout = layout_of(job, rows)
   proof layouts.is_sound_on_the_bed(job, layout)
   if layout.oversized_step(job) is some((row, stitches)) { fail :cast_off_too_large(row, stitches) }
-  short_part = layout.short_part(job)
-  if tolerance is none
-      or short_part is not none
-      or not passes_without_forbidden_rows(job, joints, rows) {
-    check_slopes(job, joints, layout.permitted_rows)
-  }
 
+  // 3. A slope is too steep. With a tolerance, the rest of the edge may make up for forbidden rows,
+  // but only if it could be knitted without them, and has the rows to reach each of its counts.
+  joints = joints_of(job)
+  shortage = layout.shortage(job)
+  may_make_up =
+    tolerance is not none and shortage is none and passes_without_forbidden_rows(job, joints, rows)
+  if not may_make_up { check_slopes(job, joints, layout.permitted_rows) }
+
+  // 4. A cast-off has no row, or the spans leave a part too few.
   proof steepness.no_shortfall_reaches_the_top(job, joints)
-  if short_part is some((cause, slope)) { fail :too_steep(cause, slope) }
+  if shortage is some((cause, slope)) { fail :too_steep(cause, slope) }
 
+  // 5. The closest knitting is further off than the tolerance.
   proof steepness.passing_slopes_are_within_rate(job, joints)
   closest = closest_plan(job, layout, joints)
   if tolerance is some(most) and closest.departure.mm > most {
@@ -255,7 +259,7 @@ pub fn plan(job: Job, tolerance: Length? = none) -> Plan fails Refusal {
 
 // This isn't given the tolerance, which must never change a plan.
 fn closest_plan(job: Job, layout: Layout, joints: [Joint]) -> Plan {
-  proved require layout.is_sound(job) and layout.parts_have_rows(job)
+  proved require layout.is_sound(job) and layout.has_no_shortage(job)
   proved require joints.size == job.outline.size
   proved require layout.can_cast_off_below(job, layout.permitted_rows.size)
 

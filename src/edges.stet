@@ -2,12 +2,12 @@
 part proofs/edges
 
 import ./bounds
-import ./evenness { GentleSlope }
+import ./evenness { GentleSlope, share_steps }
 import ./fit { Ends }
 import ./job { Job }
 import ./layouts { Layout, has_enough_rows, removed_by }
 import ./outline { Part, Stretch, stretches_of }
-import ./refinement { refine, share_steps }
+import ./refinement { refine }
 import ./steepness
 
 // The repeats in each of a part's stretches. If spans take all of its heights, `stretches` is

@@ -4,18 +4,15 @@
 // *held back* if it would drag the first or the last stretch, or if after a move of one repeat it
 // or a stretch that it dragged would overshoot the outline by more than it still fell short. A
 // stretch that holds it back is its *anchor*. So no move adds to the largest departure.
-//
-// After that, a double step on a gentle slope is shared with an idle row, if that's any closer.
 part proofs/refinement
 
 import ./departures
-import ./evenness { GentleSlope }
 import ./fit { is_fit }
 import ./job { Job }
 import ./outline { Stretch, Widths }
 
 // A pass only widens stretches, or else only narrows them.
-data Pass { job: read Job, stretches: [Stretch], widens: Bool }
+pub data Pass { job: read Job, stretches: [Stretch], widens: Bool }
 
 // Whether the outline is less than a repeat beyond the counts that the bed can hold.
 spec fn is_near_the_bed(job: Job, widths: Widths) -> Bool {
@@ -171,7 +168,7 @@ fn Pass.holds_back(self, counts: [Int], anchor: Int, at: Int) -> Bool {
 }
 
 // How many repeats the stretch at `at` can move before it drags the other one.
-fn Pass.slack(self, counts: [Int], at: Int, other: Int) -> Int {
+pub fn Pass.slack(self, counts: [Int], at: Int, other: Int) -> Int {
   proved require @can_move(counts) and 0 <= at < counts.size and 0 <= other < counts.size
   claim result == slack_of(@job, counts, @widens, at, other)
 
@@ -181,7 +178,7 @@ fn Pass.slack(self, counts: [Int], at: Int, other: Int) -> Int {
 }
 
 // The most ticks by which a stretch is past the outline, in the direction of this pass.
-fn Pass.overshoot(self, counts: [Int], at: Int) -> Int {
+pub fn Pass.overshoot(self, counts: [Int], at: Int) -> Int {
   proved require @can_move(counts) and 0 <= at < counts.size
   claim result == overshoot_of(@job, @stretches[at], counts[at], @widens)
 
@@ -190,55 +187,9 @@ fn Pass.overshoot(self, counts: [Int], at: Int) -> Int {
 }
 
 // The most ticks by which it falls short of the outline.
-fn Pass.shortfall(self, counts: [Int], at: Int) -> Int {
+pub fn Pass.shortfall(self, counts: [Int], at: Int) -> Int {
   proved require @can_move(counts) and 0 <= at < counts.size
   claim result == overshoot_of(@job, @stretches[at], counts[at], not @widens)
 
   Pass { ..self, widens: not @widens }.overshoot(counts, at)
-}
-
-// ## Double steps
-
-// Sharing a step makes no row idle and no step larger, so going up the edge once is enough.
-pub fn share_steps(job: Job, stretches: [Stretch], slopes: [GentleSlope], edit counts: List<Int>) {
-  proved require is_fit(job, stretches, counts) and are_near_the_bed(job, stretches)
-  proved require fit.fit_the_outline(job, stretches) and job.is_as_wide_as(counts)
-  proved require is_refined(job, stretches, counts) and have_rows(stretches)
-  claim never panics
-  claim is_fit(job, stretches, counts) and is_refined(job, stretches, counts)
-  claim keeps_ends(old counts, counts) and job.is_as_wide_as(counts)
-
-  // No stretch ends up further from the outline.
-  claim is_no_further(job, stretches, old counts, counts)
-
-  for at in 1..stretches.size - 1 {
-    invariant is_fit(job, stretches, counts) and is_refined(job, stretches, counts)
-
-    (below, above) = (counts[at] - counts[at - 1], counts[at + 1] - counts[at])
-    if min(below.abs(), above.abs()) != 0 or (below + above).abs() < 2 { continue }
-
-    // The two rows have to be neighbours, with the step on a gentle slope.
-    (lower, upper) = (stretches[at].from_row - 1, stretches[at].to_row)
-    row = if above == 0 { lower } else { upper }
-    if upper - lower > job.machine.shaping_interval { continue }
-    if not slopes.any(slope => slope.first_row <= row <= slope.last_row) { continue }
-
-    pass = Pass { job, stretches, widens: above > below }
-    if pass.is_worth_moving_alone(counts, at) {
-      spec before = counts
-      counts[at] += if pass.widens { 1 } else { -1 }
-      proof lone_move_stays_refined(pass, before, counts, at)
-    }
-  }
-}
-
-// Whether moving a stretch by a repeat brings it closer, and frees no other. It frees none if each
-// neighbour has slack, or is as strong an anchor, as it always is along a straight slope.
-fn Pass.is_worth_moving_alone(self, counts: [Int], at: Int) -> Bool {
-  proved require @can_move(counts) and 0 < at < counts.size - 1
-
-  overshoot = @overshoot(counts, at)
-  overshoot + @job.repeat_width() < @shortfall(counts, at)
-    and (@slack(counts, at - 1, at) > 0 or @overshoot(counts, at - 1) >= overshoot)
-    and (@slack(counts, at + 1, at) > 0 or @overshoot(counts, at + 1) >= overshoot)
 }

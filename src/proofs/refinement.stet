@@ -1,7 +1,7 @@
 // Why the passes end with every stretch held back, and why no run can then be a repeat closer.
 part of refinement
 
-spec fn slack_of(job: Job, counts: [Int], widens: Bool, at: Int, other: Int) -> Int {
+pub spec fn slack_of(job: Job, counts: [Int], widens: Bool, at: Int, other: Int) -> Int {
   if not (0 <= at < counts.size and 0 <= other < counts.size) { return 0 }
   (wider, narrower) = if widens { (at, other) } else { (other, at) }
   most_apart(job, wider, narrower) - (counts[wider] - counts[narrower])
@@ -16,12 +16,12 @@ spec fn most_apart(job: Job, wider: Int, narrower: Int) -> Int {
   }
 }
 
-spec fn overshoot_of(job: Job, stretch: Stretch, repeats: Int, widens: Bool) -> Int {
+pub spec fn overshoot_of(job: Job, stretch: Stretch, repeats: Int, widens: Bool) -> Int {
   width = job.exact_width(repeats)
   if widens { width - stretch.widths.narrowest } else { stretch.widths.widest - width }
 }
 
-spec fn is_anchor(
+pub spec fn is_anchor(
   job: Job,
   stretches: [Stretch],
   counts: [Int],
@@ -38,7 +38,7 @@ spec fn is_anchor(
         < overshoot_of(job, stretches[anchor], counts[anchor], widens) + 2 * job.repeat_width())
 }
 
-spec fn is_held(job: Job, stretches: [Stretch], counts: [Int], widens: Bool, at: Int) -> Bool {
+pub spec fn is_held(job: Job, stretches: [Stretch], counts: [Int], widens: Bool, at: Int) -> Bool {
   any anchor in 0..counts.size { is_anchor(job, stretches, counts, widens, anchor, at) }
 }
 
@@ -48,7 +48,7 @@ spec fn are_held(job: Job, stretches: [Stretch], counts: [Int], widens: Bool) ->
 
 // ## A pass
 
-spec fn Pass.can_move(self, counts: [Int]) -> Bool {
+pub spec fn Pass.can_move(self, counts: [Int]) -> Bool {
   is_fit(@job, @stretches, counts)
     and are_near_the_bed(@job, @stretches)
     and fit.fit_the_outline(@job, @stretches)
@@ -87,7 +87,7 @@ spec fn Pass.overshoots_most(self, counts: [Int], chain: Chain, anchor: Int) -> 
     }
 }
 
-spec fn is_moved(before: [Int], after: [Int], start: Int, end: Int, change: Int) -> Bool {
+pub spec fn is_moved(before: [Int], after: [Int], start: Int, end: Int, change: Int) -> Bool {
   after.size == before.size and every at in 0..after.size {
     after[at] == before[at] + if start <= at < end { change } else { 0 }
   }
@@ -175,7 +175,13 @@ proof fn moved_chain_stays_held(
   }
 }
 
-spec fn anchor_for(job: Job, stretches: [Stretch], counts: [Int], widens: Bool, at: Int) -> Int {
+pub spec fn anchor_for(
+  job: Job,
+  stretches: [Stretch],
+  counts: [Int],
+  widens: Bool,
+  at: Int,
+) -> Int {
   claim if is_held(job, stretches, counts, widens, at) {
     is_anchor(job, stretches, counts, widens, result, at)
   }
@@ -185,7 +191,7 @@ spec fn anchor_for(job: Job, stretches: [Stretch], counts: [Int], widens: Bool, 
     else 0
 }
 
-proof fn slack_is_not_negative(
+pub proof fn slack_is_not_negative(
   job: Job,
   stretches: [Stretch],
   counts: [Int],
@@ -200,88 +206,6 @@ proof fn slack_is_not_negative(
   if other != at {
     nearer = if other < at { other + 1 } else { other - 1 }
     slack_is_not_negative(job, stretches, counts, widens, at, nearer)
-  }
-}
-
-// ## Double steps
-
-pub spec fn have_rows(stretches: [Stretch]) -> Bool {
-  every stretch in stretches {
-    1 <= stretch.from_row <= 10_000 and 1 <= stretch.to_row <= 10_000
-  }
-}
-
-spec fn departure_of(job: Job, stretch: Stretch, repeats: Int) -> Int {
-  max(overshoot_of(job, stretch, repeats, true), overshoot_of(job, stretch, repeats, false))
-}
-
-pub spec fn is_no_further(job: Job, stretches: [Stretch], before: [Int], after: [Int]) -> Bool {
-  before.size == stretches.size == after.size and every i, stretch in stretches {
-    departure_of(job, stretch, after[i]) <= departure_of(job, stretch, before[i])
-  }
-}
-
-// Whether all that a stretch holds back by way of a neighbour is held back by that neighbour too.
-spec fn Pass.can_spare(self, counts: [Int], at: Int, neighbour: Int) -> Bool {
-  0 <= at < counts.size == @stretches.size
-    and 0 <= neighbour < counts.size
-    and (slack_of(@job, counts, @widens, neighbour, at) > 0
-      or overshoot_of(@job, @stretches[neighbour], counts[neighbour], @widens)
-        >= overshoot_of(@job, @stretches[at], counts[at], @widens))
-}
-
-// Whether one stretch has moved a repeat closer, from one neighbour's count toward the other's.
-spec fn Pass.is_lone_move(self, before: [Int], after: [Int], at: Int) -> Bool {
-  @can_move(before)
-    and 0 < at < before.size - 1
-    and is_moved(before, after, at, at + 1, if @widens { 1 } else { -1 })
-    and min(before[at - 1], before[at + 1]) <= after[at] <= max(before[at - 1], before[at + 1])
-    and (before[at] == before[at - 1] or before[at] == before[at + 1])
-    and overshoot_of(@job, @stretches[at], before[at], @widens) + @job.repeat_width()
-      < overshoot_of(@job, @stretches[at], before[at], not @widens)
-    and @can_spare(before, at, at - 1)
-    and @can_spare(before, at, at + 1)
-}
-
-proof fn lone_move_stays_refined(pass: Pass, before: [Int], after: [Int], moved: Int) {
-  require pass.is_lone_move(before, after, moved) and is_refined(pass.job, pass.stretches, before)
-  claim pass.can_move(after) and is_refined(pass.job, pass.stretches, after)
-  claim is_no_further(pass.job, pass.stretches, before, after)
-
-  Pass { job, stretches, widens } = pass
-  prove pass.can_move(after)
-  prove every at in 0..after.size { is_held(job, stretches, after, not widens, at) } by {
-    if at != moved {
-      anchor = anchor_for(job, stretches, before, not widens, at)
-      slack_is_not_negative(job, stretches, after, not widens, at, anchor)
-    }
-  }
-
-  prove every at in 0..after.size { is_held(job, stretches, after, widens, at) } by {
-    lone_move_frees_none(pass, before, after, moved, at)
-  }
-}
-
-// What the moved stretch held back is held back by its neighbour on that side.
-proof fn lone_move_frees_none(pass: Pass, before: [Int], after: [Int], moved: Int, at: Int) {
-  require pass.is_lone_move(before, after, moved) and pass.can_move(after) and 0 <= at < after.size
-  require is_held(pass.job, pass.stretches, before, pass.widens, at)
-  claim is_held(pass.job, pass.stretches, after, pass.widens, at)
-
-  Pass { job, stretches, widens } = pass
-  anchor = anchor_for(job, stretches, before, widens, at)
-  if at == moved {
-    slack_is_not_negative(job, stretches, after, widens, at, anchor)
-
-    // It moved without dragging any other, so it was its own anchor.
-    prove anchor == at
-  } else if anchor == moved {
-    neighbour = if at < moved { moved - 1 } else { moved + 1 }
-    slack_is_not_negative(job, stretches, before, widens, at, neighbour)
-    slack_is_not_negative(job, stretches, before, widens, neighbour, moved)
-    prove is_anchor(job, stretches, after, widens, neighbour, at)
-  } else {
-    prove is_anchor(job, stretches, after, widens, anchor, at)
   }
 }
 

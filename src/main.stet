@@ -34,7 +34,7 @@ fn receive(socket: net.Socket) -> tasks.Next<Datagram> {
 }
 
 fn answer(socket: net.Socket, request: Datagram) {
-  // The hardest request takes about 200 ms, which other workstations shouldn't have to wait for.
+  // A hard request has taken 1.6 s on a busy machine, and others shouldn't have to wait for one.
   catalog = Current.get()
   some(some(reply)) = cores.compute(() => protocol.reply_to(request.bytes, catalog)) else return
 

@@ -1,6 +1,6 @@
 #!/usr/bin/env bash
-# Runs README.md's own commands against the built server, with other requests in place of its
-# sleeve. The program's path is in PROGRAM, and a free port is in PORT.
+# Runs README.md's own commands against the built server, with its sleeve and then with other
+# requests. The program's path is in PROGRAM, and a free port is in PORT.
 set -euo pipefail
 project=$(dirname "$0")/..
 
@@ -16,8 +16,15 @@ fail() {
 }
 
 # The block that opens the socket, sends the sleeve and prints the reply.
-sed -n '/^    exec 3<>/,/^$/p' "$project/README.md" |
-  sed -e "s|/7400|/$PORT|" -e "s|'SHAPE sleeve .*'|\"\$(<request)\"|" >ask.sh
+sed -n '/^    exec 3<>/,/^$/p' "$project/README.md" | sed "s|/7400|/$PORT|" >sleeve.sh
+sed "s|'SHAPE sleeve .*'|\"\$(<request)\"|" sleeve.sh >ask.sh
+
+check_first_sleeve() {
+  local shown
+  shown=$(sed -n '/^    OK sleeve /,/^$/s/^ *//p' "$project/README.md" | tr -d '\n')
+  timeout 20 bash sleeve.sh >reply || fail "the sleeve's commands didn't finish"
+  [[ $(<reply) == "$shown" ]] || fail "README.md doesn't show the sleeve's reply, $(<reply)"
+}
 
 # Takes a request, what its reply starts with, and any size to pad it to, as README.md says to. The
 # whole reply is left in the file `reply`.
@@ -83,6 +90,7 @@ check_any_reply_size() {
   [[ $(wc -c <reply) -gt 60000 ]] || fail "the longest reply has only $(wc -c <reply) bytes"
 }
 
+check_first_sleeve
 check_any_request_size
 check_any_reply_size
 check_long_request

@@ -45,19 +45,13 @@ fn of_cast_off_steps(job: Job, layout: Layout, repeats: [Int]) -> Departure? {
   proved require can_measure_steps(job, layout, repeats)
   claim never panics
   claim every hundredths: Int {
-    if is_at_most(result, hundredths) {
-      covers_steps(job, layout, repeats, layout.cast_offs.size, hundredths)
-    }
+    if is_at_most(result, hundredths) { covers_steps(job, layout, repeats, hundredths) }
   }
 
   claim if result is some(found) { found.is_reached_by_steps(job, layout, repeats) }
 
   var furthest: Departure? = none
-  for done, cast_off in layout.cast_offs {
-    invariant every hundredths: Int {
-      if is_at_most(furthest, hundredths) { covers_steps(job, layout, repeats, done, hundredths) }
-    }
-
+  for cast_off in layout.cast_offs {
     furthest = further(furthest, of_cast_off(job, layout.permitted_rows, cast_off, repeats))
   }
 

@@ -29,7 +29,7 @@ fn of_stretches(job: Job, fits: [Fitted]) -> Departure? {
   proved require can_measure_stretches(job, fits)
   claim never panics
   claim every hundredths: Int {
-    if is_at_most(result, hundredths) { covers_stretches(job, fits, fits.size, hundredths) }
+    if is_at_most(result, hundredths) { covers_stretches(job, fits, hundredths) }
   }
 
   claim if result is some(found) {
@@ -39,17 +39,7 @@ fn of_stretches(job: Job, fits: [Fitted]) -> Departure? {
   }
 
   var furthest: Departure? = none
-  for done, fitted in fits {
-    invariant every hundredths: Int {
-      if is_at_most(furthest, hundredths) { covers_stretches(job, fits, done, hundredths) }
-    }
-
-    invariant if furthest is some(found) {
-      found.is_reached_by_stretches(job, fits)
-    } else {
-      every i in 0..done { fits[i].stretches.is_empty() }
-    }
-
+  for fitted in fits {
     furthest = further(furthest, of_part(job, fitted.stretches, fitted.repeats))
   }
 

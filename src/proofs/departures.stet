@@ -19,8 +19,8 @@ pub spec fn covers_piece(
   repeats: [Int],
   hundredths: Int,
 ) -> Bool {
-  covers_stretches(job, fits, fits.size, hundredths)
-    and covers_steps(job, layout, repeats, layout.cast_offs.size, hundredths)
+  covers_stretches(job, fits, hundredths)
+    and covers_steps(job, layout, repeats, hundredths)
     and covers_lines(job, layout, layout.parts.size, hundredths)
 }
 

@@ -193,11 +193,10 @@ spec fn can_measure_steps(job: Job, layout: Layout, repeats: [Int]) -> Bool {
   }
 }
 
-// Whether that many hundredths cover the steps of the first `done` cast-offs.
-spec fn covers_steps(job: Job, layout: Layout, repeats: [Int], done: Int, hundredths: Int) -> Bool {
-  done <= layout.cast_offs.size and every i in 0..done {
-    every at in layout.cast_offs[i].start..layout.cast_offs[i].end {
-      covers_step(job, layout.permitted_rows, layout.cast_offs[i], repeats, at, hundredths)
+spec fn covers_steps(job: Job, layout: Layout, repeats: [Int], hundredths: Int) -> Bool {
+  every cast_off in layout.cast_offs {
+    every at in cast_off.start..cast_off.end {
+      covers_step(job, layout.permitted_rows, cast_off, repeats, at, hundredths)
     }
   }
 }
@@ -282,7 +281,7 @@ proof fn steps_cover_row(
   hundredths: Int,
 ) {
   require knits_fits(job, layout, fits, repeats, cast_on, steps)
-  require covers_steps(job, layout, repeats, layout.cast_offs.size, hundredths)
+  require covers_steps(job, layout, repeats, hundredths)
 
   spec before = stitches_in_row(cast_on, steps, row)
   spec after = stitches_in_row(cast_on, steps, row + 1)

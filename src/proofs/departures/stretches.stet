@@ -28,10 +28,9 @@ spec fn can_measure_stretches(job: Job, fits: [Fitted]) -> Bool {
   }
 }
 
-// Whether that many hundredths cover the stretches of the first `done` parts.
-spec fn covers_stretches(job: Job, fits: [Fitted], done: Int, hundredths: Int) -> Bool {
-  done <= fits.size and every i in 0..done {
-    covers_part(job, fits[i].stretches, fits[i].repeats, hundredths)
+spec fn covers_stretches(job: Job, fits: [Fitted], hundredths: Int) -> Bool {
+  every fitted in fits {
+    covers_part(job, fitted.stretches, fitted.repeats, hundredths)
   }
 }
 
@@ -158,7 +157,7 @@ proof fn stretches_cover_row(
   hundredths: Int,
 ) {
   require knits_fits(job, layout, fits, repeats, cast_on, steps) and 1 <= row <= layout.rows + 1
-  require covers_stretches(job, fits, fits.size, hundredths)
+  require covers_stretches(job, fits, hundredths)
 
   spec stitches = stitches_in_row(cast_on, steps, row)
   spec ticks = hundredths * job.swatch.stitches
